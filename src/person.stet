@@ -1,0 +1,15 @@
+// Someone in the family tree. They needn't have an account: a baby or a late grandfather has none.
+
+// These count up from 1, and aren't used again after someone is removed.
+pub type PersonId = Int
+
+// A form shows the message that follows each `where`.
+pub type Name = Text
+  where not it.is_blank() and it.char_count() <= 100, "Enter a name of up to 100 characters."
+
+pub type Home = Text where it.char_count() <= 100, "Keep this to 100 characters."
+
+// This only chooses between words such as mother, father and parent.
+pub type Gender = female | male | unstated
+
+pub data Person { name: Name, gender: Gender = :unstated, home: Home = "", is_late: Bool = false }
