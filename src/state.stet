@@ -3,6 +3,8 @@
 import server/members
 import server/saved_state
 import server/store
+import ./lineage
+import ./paths { Link }
 import ./person { Person, PersonId }
 import ./roles { Role }
 
@@ -10,13 +12,33 @@ import ./roles { Role }
 pub type UserName = Text
   where not it.is_blank() and it.char_count() <= 100, "Enter a name of up to 100 characters."
 
+// A tie's key says all that there is to say about it.
+pub data Tie {}
+
 pub type State {
   // By user id. Show these to others, and not email addresses.
   pub names: store.Table<Text, UserName> = store.Table(),
   pub people: store.Table<PersonId, Person> = store.Table(),
+  last_person_id: PersonId = 0,
+  pub parentage: store.Table<(PersonId, PersonId), Tie> = store.Table(),  // by parent and child
+  pub marriages: store.Table<(PersonId, PersonId), Tie> = store.Table(),  // the lower id first
 }
 
 pub State is store.Tables
+
+pub fn State.add_person(edit self, take person: Person) -> PersonId {
+  @last_person_id += 1
+  @people.insert(@last_person_id, person)
+  @last_person_id
+}
+
+pub fn State.links_to_children(self) -> List<Link> {
+  @parentage.all().keys().map(((parent, child)) => lineage.link_to_child(parent, child))
+}
+
+pub fn State.closes_a_loop(self, parent: PersonId, child: PersonId) -> Bool {
+  lineage.closes_a_loop(@links_to_children(), lineage.link_to_child(parent, child))
+}
 
 pub const database = saved_state.Database<State>.new()
 
@@ -40,7 +62,7 @@ pub State is saved_state.Stored {
   // nothing is saved. To add a rule, copy one of these, and test it in state.tests.
   fn rules(before: State, after: State, edit tx: saved_state.Tx) {
     // A new table won't compile until it's listed here. Give it a rule, or write `name: _`.
-    State { names, people } = after
+    State { names, people, last_person_id: _, parentage, marriages } = after
 
     only_own_name = names.all_changes(before.names, (member_id, _, _) => member_id == tx.user_id)
     tx.guard_rule(
@@ -49,9 +71,23 @@ pub State is saved_state.Stored {
     )
 
     is_tree_unchanged = people.all_changes(before.people, (_, _, _) => false)
-    tx.guard_rule(
+      and parentage.all_changes(before.parentage, (_, _, _) => false)
+      and marriages.all_changes(before.marriages, (_, _, _) => false)
+    kept_tree = tx.keeps_rule(
       "only an organizer changes the family tree",
       is_tree_unchanged or tx.role >= Role.staff.rank(),
     )
+    proved require kept_tree
+  }
+
+  // A new release also tests these on all the rows that it starts with.
+  fn invariants(before: State, after: State, edit checks: saved_state.Checks) {
+    // lineage.no_new_loop proves that it's enough to test the ties that are new.
+    has_no_loop = after.parentage.all_changes(before.parentage, (pair, _, tie) => {
+      tie is none or not after.closes_a_loop(pair.0, pair.1)
+    })
+
+    kept_ancestry = checks.keeps_rule("nobody is their own ancestor", has_no_loop)
+    proved require kept_ancestry
   }
 }

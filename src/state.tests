@@ -21,3 +21,13 @@ test "only an organizer changes the family tree" {
   expect is_allowed("ann", Role.staff.rank(), current => current.people.put(1, ama))
   expect not is_allowed("bo", current => current.people.put(1, ama))
 }
+
+test "nobody is their own ancestor" {
+  for last_child in 1..=4 {
+    is_saved = is_allowed("ann", Role.staff.rank(), current => {
+      for pair in [(1, 2), (2, 3), (3, last_child)] { current.parentage.put(pair, Tie {}) }
+    })
+
+    expect is_saved == (last_child == 4)
+  }
+}
