@@ -1,0 +1,33 @@
+// The whole family as one plain value, for the code that works out relationships and audiences.
+import ./paths { Link, Step }
+import ./person { Person, PersonId }
+
+// Each recorded tie is two links, one in each direction.
+pub data Tree { people: Map<PersonId, Person>, links: List<Link> }
+
+// Each pair in `parentage` is a parent and then their child.
+pub fn Tree.new(
+  take people: Map<PersonId, Person>,
+  parentage: [(PersonId, PersonId)],
+  marriages: [(PersonId, PersonId)],
+) -> Tree {
+  var links = List<Link>()
+  for (parent, child) in parentage {
+    links.push(Link { from: parent, step: :child, to: child })
+    links.push(Link { from: child, step: :parent, to: parent })
+  }
+
+  for (one, other) in marriages {
+    links.push(Link { from: one, step: :spouse, to: other })
+    links.push(Link { from: other, step: :spouse, to: one })
+  }
+
+  Tree { people, links }
+}
+
+// Posts and replies can outlast the people that they name.
+pub fn Tree.person(self, id: PersonId) -> Person {
+  @people.get(id) else Person { name: "A former relative" }
+}
+
+pub fn Tree.is_living(self, id: PersonId) -> Bool { @people.get(id)?.is_late == false }
