@@ -8,24 +8,29 @@
 //          Abena              Esi     =     Kojo          Ama = Daniel
 //                                                             │
 //                                                            Baby
+import server/scenarios { TestClient, anonymous, checkpoint }
+import ./account { mailed_code, signed_in }
+import ./membership
 import ./person { Gender, Person, PersonId }
+import ./recording { Details }
+import ./reset
 import ./tree { Tree }
 
-pub table Who | full_name: Str | gender: Gender | home: Str {
-  akosua | "Akosua Mensah" | :female | "Kumasi"
-  kwabena | "Kwabena Mensah" | :male | ""
-  kwame | "Kwame Mensah" | :male | "Accra"
-  efua | "Efua Owusu" | :female | "London"
-  yaw | "Yaw Mensah" | :male | "Toronto"
-  adwoa | "Adwoa Mensah" | :female | "Accra"
-  kofi | "Kofi Owusu" | :male | "London"
-  ama | "Ama Boateng" | :female | "Kumasi"
-  kojo | "Kojo Owusu" | :male | "Hamburg"
-  esi | "Esi Mensah" | :female | "Hamburg"
-  daniel | "Daniel Boateng" | :male | "Kumasi"
-  baby | "Baby Boateng" | :unstated | "Kumasi"
-  abena | "Abena Mensah" | :female | "New York"
-  yaa | "Yaa Owusu" | :female | "Cape Coast"
+pub table Who | full_name: Str   | gender: Gender | home: Str {
+  akosua      | "Akosua Mensah"  | :female        | "Kumasi"
+  kwabena     | "Kwabena Mensah" | :male          | ""
+  kwame       | "Kwame Mensah"   | :male          | "Accra"
+  efua        | "Efua Owusu"     | :female        | "London"
+  yaw         | "Yaw Mensah"     | :male          | "Toronto"
+  adwoa       | "Adwoa Mensah"   | :female        | "Accra"
+  kofi        | "Kofi Owusu"     | :male          | "London"
+  ama         | "Ama Boateng"    | :female        | "Kumasi"
+  kojo        | "Kojo Owusu"     | :male          | "Hamburg"
+  esi         | "Esi Mensah"     | :female        | "Hamburg"
+  daniel      | "Daniel Boateng" | :male          | "Kumasi"
+  baby        | "Baby Boateng"   | :unstated      | "Kumasi"
+  abena       | "Abena Mensah"   | :female        | "New York"
+  yaa         | "Yaa Owusu"      | :female        | "Cape Coast"
 }
 
 // They're recorded in the order above.
@@ -33,12 +38,12 @@ pub fn Who.id(self) -> PersonId { Int(self) + 1 }
 
 pub table Who.parents(self) -> List<Who> {
   :kwame or :efua or :yaw => [:akosua, :kwabena]
-  :kofi => [:yaa]
-  :ama or :kojo => [:efua, :kofi]
-  :esi => [:adwoa, :kwame]
-  :abena => [:yaw]
-  :baby => [:ama, :daniel]
-  else => []
+  :kofi                   => [:yaa]
+  :ama or :kojo           => [:efua, :kofi]
+  :esi                    => [:adwoa, :kwame]
+  :abena                  => [:yaw]
+  :baby                   => [:ama, :daniel]
+  else                    => []
 }
 
 pub const couples: List<(Who, Who)> = [
@@ -55,4 +60,37 @@ pub fn mensah_tree() -> Tree {
     Who.all.flat_map(child => child.parents().map(parent => (parent.id(), child.id()))),
     couples.map(((one, other)) => (one.id(), other.id())),
   )
+}
+
+// Records the family on the server, and returns its organizer, Abena.
+pub fn organized() -> TestClient {
+  abena = signed_in("admin")
+  for who in Who.all {
+    _ = abena.send(Server.recording.add_person(Details(who.person())))
+  }
+
+  for child in Who.all {
+    for parent in child.parents() {
+      abena.send(Server.recording.tie(child.id(), :parent, parent.id()))
+    }
+  }
+
+  for (one, other) in couples {
+    abena.send(Server.recording.tie(one.id(), :spouse, other.id()))
+  }
+
+  abena.send(Server.membership.take_place(Who.abena.id()))
+  abena
+}
+
+// Invites one of them, who accepts and signs in.
+pub fn invited(organizer: TestClient, who: Who) -> TestClient {
+  invited_as(organizer, who.id(), who.name)
+}
+
+pub fn invited_as(organizer: TestClient, id: PersonId, name: Str) -> TestClient {
+  since = checkpoint()
+  organizer.send(Server.membership.invite(id, "{name}@example.com"))
+  anonymous().send(Server.reset.set_password(mailed_code(name, since), "a-password"))
+  signed_in(name)
 }

@@ -45,6 +45,10 @@ export mutation change_person(
 // For someone who was recorded by mistake. Their ties go with them.
 export mutation remove_person(_: Staff, edit db: State, id: PersonId, seen: Seen<Details>) {
   seen.check_unchanged(Details(recorded(db, id)))
+  if db.account_of(id) is not none {
+    fail calls.invalid("{seen.value.name} has an account. Remove that first, under Invitations.")
+  }
+
   for pair in db.parentage.all().keys() {
     if pair.0 == id or pair.1 == id { db.parentage.remove(pair) }
   }

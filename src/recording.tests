@@ -1,6 +1,6 @@
 import tasks
 import server/scenarios { TestClient }
-import ./account { joined, signed_in }
+import ./account { signed_in }
 import ./main { play }
 
 fn add(organizer: TestClient, name: Str) -> PersonId {

@@ -4,7 +4,7 @@ import server/http
 import ./account
 import ./account_mail
 import ./family
-import ./people
+import ./membership
 import ./recording
 import ./reset
 import ./state { database }
@@ -20,11 +20,10 @@ pub fn config() -> http.Config {
 pub fn add(edit router: backend.Router) {
   account.add_routes(edit router)
   family.add_routes(edit router)
-  people.add_routes(edit router)
+  membership.add_routes(edit router)
   recording.add_routes(edit router)
   reset.add_routes(edit router)
   backend.add_sign_out(edit router, database)
-  router.background(() => account_mail.send_codes(database))
   router.background(() => account_mail.send_links(database))
 }
 

@@ -8,16 +8,18 @@ import ./paths { Link }
 import ./person { Person, PersonId }
 import ./roles { Role }
 
-// A form shows the message that follows each `where`.
-pub type UserName = Text
-  where not it.is_blank() and it.char_count() <= 100, "Enter a name of up to 100 characters."
-
 // A tie's key says all that there is to say about it.
 pub data Tie {}
 
+pub data PlaceIndexes { person: store.Index<PersonId> }
+
+pub PlaceIndexes is store.Indexes<Text, PersonId> {
+  fn add_keys(edit self, _account_id: Text, id: PersonId) { @person.add_unique(id) }
+}
+
 pub type State {
-  // By user id. Show these to others, and not email addresses.
-  pub names: store.Table<Text, UserName> = store.Table(),
+  // Whom each account belongs to, by the account's id.
+  pub places: store.Table<Text, PersonId, store.InMemory, PlaceIndexes> = store.Table(),
   pub people: store.Table<PersonId, Person> = store.Table(),
   last_person_id: PersonId = 0,
   pub parentage: store.Table<(PersonId, PersonId), Tie> = store.Table(),  // by parent and child
@@ -30,6 +32,10 @@ pub fn State.add_person(edit self, take person: Person) -> PersonId {
   @last_person_id += 1
   @people.insert(@last_person_id, person)
   @last_person_id
+}
+
+pub fn State.account_of(self, id: PersonId) -> Text? {
+  @places.find(it => it.person, id).map(((account_id, _)) => account_id)
 }
 
 pub fn State.links_to_children(self) -> List<Link> {
@@ -47,36 +53,35 @@ pub const store_options: saved_state.Options = saved_state.Options {
   members: members.Options {
     token_transport: :cookie,
     names: :confirmed_emails,
-    // So that an admin who leaves can be removed by another. Any admin can then demote or disable
-    // the rest, so say that in your README.
-    top_role: Role.admin.rank(),
+    // So that an organizer who leaves can be removed by another.
+    top_role: Role.organizer.rank(),
   },
 }
 
 pub State is saved_state.Stored {
   keeps_members = true
   keeps_jobs = true
-  staff_role = Role.staff.rank()  // The lowest rank for an export that takes `Staff`.
+  staff_role = Role.organizer.rank()  // The lowest rank for an export that takes `Staff`.
 
-  // This runs after every change, whichever mutation, job or sign-up made it. If a rule is broken,
-  // nothing is saved. To add a rule, copy one of these, and test it in state.tests.
+  // This runs after every change, and nothing is saved if a rule is broken. Each `proved require`
+  // has the prover show that no mutation could break that rule.
   fn rules(before: State, after: State, edit tx: saved_state.Tx) {
-    // A new table won't compile until it's listed here. Give it a rule, or write `name: _`.
-    State { names, people, last_person_id: _, parentage, marriages } = after
+    State { places, people, last_person_id: _, parentage, marriages } = after
+    is_organizer = tx.role >= Role.organizer.rank()
 
-    only_own_name = names.all_changes(before.names, (member_id, _, _) => member_id == tx.user_id)
-    tx.guard_rule(
-      "only staff can set someone else's name",
-      only_own_name or tx.role >= Role.staff.rank(),
-    )
+    places_stay = places.all_changes(before.places, (_, old_place, new_place) => {
+      is_organizer and (old_place is none or new_place is none)
+    })
+
+    kept_places =
+      tx.keeps_rule("an organizer gives an account its place, which never changes", places_stay)
+    proved require kept_places
 
     is_tree_unchanged = people.all_changes(before.people, (_, _, _) => false)
       and parentage.all_changes(before.parentage, (_, _, _) => false)
       and marriages.all_changes(before.marriages, (_, _, _) => false)
-    kept_tree = tx.keeps_rule(
-      "only an organizer changes the family tree",
-      is_tree_unchanged or tx.role >= Role.staff.rank(),
-    )
+    kept_tree =
+      tx.keeps_rule("only an organizer changes the family tree", is_tree_unchanged or is_organizer)
     proved require kept_tree
   }
 

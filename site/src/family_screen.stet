@@ -1,13 +1,12 @@
 // Everyone in the family.
 import ../../src/family
-import ./layout { Layout }
+import ./layout { Shell }
 
-view FamilyScreen() at "/" in Layout {
+view FamilyScreen() at "/" in Shell {
   live everyone = await Server.family.everyone()
 
   <header>
     <h1>"The family"</h1>
-    <button on.click={Server.sign_out("/")}>"Sign out"</button>
   </header>
   <ul class="list">
     for relative in @everyone { <li>{relative.name}</li> }
