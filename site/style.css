@@ -31,3 +31,18 @@ h1, h2, h3 { overflow-wrap: anywhere }
 .sign-in-again > .row { order: -1 }
 .sign-in-again::backdrop { background: var(--background) }
 .password-form { max-width: 27rem }
+
+.notice { padding: 1rem 1.25rem; border: 1px solid var(--gold); border-radius: var(--radius); background: var(--gold-wash) }
+
+/* Relatives */
+.name-tag { display: inline-flex; align-items: center; gap: .625rem; min-width: 0; color: inherit; text-decoration: none }
+.name-tag > span:last-child { display: grid; line-height: 1.3; overflow-wrap: anywhere }
+.name-tag b { font-weight: 600 }
+.name-tag small { color: var(--primary-text) }
+.name-tag:hover b { text-decoration: underline }
+.person-row { display: flex; align-items: center; justify-content: space-between; gap: .75rem }
+.profile > .avatar { width: 4rem; height: 4rem; font-size: 1.4rem }
+.ties { --column-width: 16rem; --gap: 1rem; align-items: stretch }
+.chain { display: flex; flex-wrap: wrap; gap: 1rem; padding: 0; list-style: none }
+.chain li { display: flex; align-items: center; gap: 1rem; margin: 0 }
+.chain li + li::before { content: "→"; color: var(--muted-foreground) }

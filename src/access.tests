@@ -6,6 +6,7 @@ import ./main { play }
 import ./membership
 import ./mensahs { invited, invited_as, organized, Who }
 import ./recording { Details }
+import ./person
 
 // This fails if a user can see or change what's another's, or use what's only for organizers. It
 // finds each export by itself.
@@ -29,7 +30,7 @@ fn set_up_users(name: Str) -> Customer {
   }
 }
 
-fn newcomer(organizer: TestClient, name: Str) -> (TestClient, PersonId) {
+fn newcomer(organizer: TestClient, name: Str) -> (TestClient, person.PersonId) {
   id = organizer.send(Server.recording.add_person(Details { name: "A relative" }))
   (invited_as(organizer, id, name), id)
 }

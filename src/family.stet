@@ -1,16 +1,52 @@
-// The family tree, as the page reads it.
+// The family tree, as it looks to the person who's reading it.
 import server/backend { User }
 import ./access
+import ./kinship { Relative }
 import ./person { PersonId }
+import ./recording { Details, recorded }
 import ./state { State }
 
-pub data Relative { key id: PersonId, name: Text, home: Text, is_late: Bool }
+pub data Listed {
+  key id: PersonId,
+  name: Text,
+  relation: Text,
+  home: Text,
+  is_late: Bool,
+  parents: List<PersonId>,
+  spouses: List<PersonId>,
+  children: List<PersonId>,
+}
 
-export query everyone(user: User, db: State) -> List<Relative> {
-  access.people(db, user).map((id, person) => Relative {
+export query everyone(user: User, db: State) -> List<Listed> {
+  kin = access.family(db, user)
+  kin.tree.people.map((id, person) => Listed {
     id,
     name: person.name,
+    relation: kin.relative(id).relation,
     home: person.home,
     is_late: person.is_late,
+    parents: kin.tree.next_to(id, :parent),
+    spouses: kin.tree.next_to(id, :spouse),
+    children: kin.tree.next_to(id, :child),
   })
+}
+
+// `chain` leads from the reader to this person.
+pub data Profile {
+  details: Details,
+  chain: List<Relative>,
+  parents: List<Relative>,
+  spouses: List<Relative>,
+  children: List<Relative>,
+}
+
+export query profile(user: User, db: State, id: PersonId) -> Profile {
+  kin = access.family(db, user)
+  Profile {
+    details: Details(recorded(db, id)),
+    chain: kin.chain_to(id),
+    parents: kin.relatives(kin.tree.next_to(id, :parent)),
+    spouses: kin.relatives(kin.tree.next_to(id, :spouse)),
+    children: kin.relatives(kin.tree.next_to(id, :child)),
+  }
 }

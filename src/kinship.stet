@@ -19,6 +19,8 @@ pub fn Kinship.relative(self, id: PersonId) -> Relative {
   @chain_to(id).last() else Relative { id, name: @tree.person(id).name, relation: "" }
 }
 
+pub fn Kinship.relatives(self, ids: [PersonId]) -> List<Relative> { ids.map(id => @relative(id)) }
+
 // The reader, and then each person whom the words for `id` pass through: you, your mother, your
 // mother's brother. It's empty if no connection is recorded.
 pub fn Kinship.chain_to(self, id: PersonId) -> List<Relative> {

@@ -7,6 +7,7 @@ import ./lineage
 import ./paths { Link }
 import ./person { Person, PersonId }
 import ./roles { Role }
+import ./tree { Tree }
 
 // A tie's key says all that there is to say about it.
 pub data Tie {}
@@ -36,6 +37,10 @@ pub fn State.add_person(edit self, take person: Person) -> PersonId {
 
 pub fn State.account_of(self, id: PersonId) -> Text? {
   @places.find(it => it.person, id).map(((account_id, _)) => account_id)
+}
+
+pub fn State.family_tree(self) -> Tree {
+  Tree(@people.all().to_map(), @parentage.all().keys(), @marriages.all().keys())
 }
 
 pub fn State.links_to_children(self) -> List<Link> {

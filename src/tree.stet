@@ -31,3 +31,8 @@ pub fn Tree.person(self, id: PersonId) -> Person {
 }
 
 pub fn Tree.is_living(self, id: PersonId) -> Bool { @people.get(id)?.is_late == false }
+
+// Someone's parents, children or spouses.
+pub fn Tree.next_to(self, id: PersonId, step: Step) -> List<PersonId> {
+  @links.filter(link => link.from == id and link.step == step).map(link => link.to)
+}

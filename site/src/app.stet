@@ -5,6 +5,8 @@ import ./layout { Doorstep }
 import ./account_screen
 import ./family_screen
 import ./invitations_screen
+import ./news_screen
+import ./person_screen
 import ./reset_screens
 import ./sign_in { SignInForm }
 

@@ -7,7 +7,7 @@ import widgets/menus { Menu, MenuItem }
 import widgets/toasts
 import ../../src/family
 import ../../src/membership { Account, Standing }
-import ./layout { Field, Shell }
+import ./layout { Field, FormButtons, Shell }
 
 // An organizer who hasn't taken their place yet has an account and no `place`.
 data Entry { id: Text, place: Int?, name: Text, email: Text, status: Text }
@@ -94,10 +94,7 @@ view InviteButton(place: Int, name: Str) {
           "Whoever opens the link will read this person's news, so check the address."
         </p>
         <Field label="Their email" name="email" type="email" required autocomplete="off"/>
-        <footer>
-          <button class="primary">"Send the invitation"</button>
-          <button type="button" on.click={@is_open = false}>"Cancel"</button>
-        </footer>
+        <FormButtons submit="Send the invitation" on.cancel={@is_open = false}/>
       </form>
     </dialog.Dialog>
   }

@@ -41,7 +41,10 @@ pub view Shell(children: view()) in Layout {
     <header>
       <a class="brand" href="/"><Icon name={icons.drum}/>"News Through the Family"</a>
       <nav>
-        <a href="/" aria-current={if @section == "family" { "page" }}>
+        <a href="/" aria-current={if @section == "news" { "page" }}>
+          <Icon name={icons.newspaper}/>"News"
+        </a>
+        <a href="/family" aria-current={if @section == "family" { "page" }}>
           <Icon name={icons.network}/>"Family"
         </a>
         if @me.is_organizer {
@@ -67,3 +70,10 @@ pub view Shell(children: view()) in Layout {
 // An input and its label. If what's typed is refused, Stet puts the reason after the label, inside
 // the div.
 pub view Field(label: Str, ...input) {<div><label>{label} <input .../></label></div>}
+
+pub view FormButtons(submit: Str, on.cancel) {
+  <footer>
+    <button class="primary">{submit}</button>
+    <button type="button" on.click={on.cancel()}>"Cancel"</button>
+  </footer>
+}

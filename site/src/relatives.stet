@@ -1,0 +1,57 @@
+// How a relative is shown, and picked, wherever they appear.
+import avatar { Avatar }
+import text_search
+import widgets/combobox { Option }
+import ../../src/family { Listed }
+import ../../src/kinship { Relative }
+
+// Their initials, their name, and what they are to the reader.
+pub view NameTag(relative: Relative) {
+  <a class="name-tag" href="/family/{relative.id}">
+    <Avatar name={relative.name}/>
+    <span><b>{relative.name}</b><small>{relative.relation}</small></span>
+  </a>
+}
+
+// A form's field for one of `people`, which gives their id.
+pub view PersonField(label: Str, name: HtmlName, people: [Listed]) {
+  var typed = ""
+
+  <div>
+    <label>
+      {label}
+      <combobox.SearchableSelect
+        name={name}
+        required
+        placeholder="Type a name"
+        options={options_for(people, @typed)}
+        on.search={@typed = value}
+      />
+    </label>
+  </div>
+}
+
+const max_options = 100
+
+// People can be found by their relationship too, as by "mother's brother".
+pub fn options_for(people: [Listed], typed: Str) -> List<Option> {
+  var options = List<Option>()
+  for person in people {
+    option = option_for(people, person)
+    if text_search.contains("{option.label} {person.relation}", typed) { options.push(option) }
+    if options.size == max_options { break }
+  }
+
+  options
+}
+
+// Day names make namesakes common, and each option needs a label of its own.
+fn option_for(people: [Listed], person: Listed) -> Option {
+  has_namesake = people.any(other => other.name == person.name and other.id != person.id)
+  if not has_namesake { return Option { value: "{person.id}", label: person.name } }
+  hints: List<Text> = [person.relation, person.home, "no. {person.id}"]
+  Option {
+    value: "{person.id}",
+    label: "{person.name} ({hints.filter(it => not it.is_empty()).join(", ")})",
+  }
+}

@@ -1,0 +1,73 @@
+import test_tabs { BrowserTab, css }
+import server/scenarios
+import ./account { signed_in }
+import ./main { play }
+import ./mensahs { invited, organized, Who }
+
+fn add_by_form(tab: BrowserTab, button: Str, name: Str, gender: Str) {
+  tab.click(button)
+  tab.type("Full name", name)
+  tab.type("Gender", gender)
+  tab.click("Add")
+}
+
+test "an organizer starts from nothing, and is told why a loop is refused"
+    with scenarios, test_tabs {
+  play(() => {
+    tab = signed_in("admin").open_tab("/family")
+    add_by_form(tab, "Add a person", "Abena", "female")
+    tab.click("This is me")
+    tab.click("Yes, I am")
+    add_by_form(tab, "Add a parent", "Yaw", "male")
+    add_by_form(tab, "Add a spouse", "Kweku", "male")
+    add_by_form(tab, "Add a child", "Afia", "female")
+    expect tab.texts(css(".ties small")) == ["your father", "your husband", "your daughter"]
+
+    tab.visit("/family/2")
+    tab.click("Add a parent")
+    tab.click("Already in the tree")
+    tab.type("Who", "Afia")
+    tab.click("Add")
+    expect tab.is_visible(
+      "Afia can't be a parent of Yaw, because nobody can be their own ancestor."
+    )
+    expect tab.count(css(".ties-parent .name-tag")) == 0
+  })
+}
+
+test "an organizer corrects a name, a tie and a person" with scenarios, test_tabs {
+  play(() => {
+    tab = organized().open_tab("/family/{Who.kojo.id()}")
+    tab.click("Edit")
+    tab.type("Full name", "Kwadwo Owusu")
+    tab.click("Save")
+    expect tab.texts(css("h1")) == ["Kwadwo Owusu"]
+    tab.click("Remove the tie to Kofi Owusu")
+    tab.click("Remove the tie")
+    expect tab.texts(css(".ties b")) == ["Efua Owusu", "Esi Mensah"]
+
+    tab.click("Remove")
+    tab.click("Remove them")
+    expect tab.is_visible("13 people, and what each is to you")
+    tab.visit("/family/{Who.esi.id()}")
+    expect tab.texts(css(".ties b")) == ["Kwame Mensah", "Adwoa Mensah"]
+    tab.visit("/family/{Who.efua.id()}")
+    expect tab.texts(css(".ties-child b")) == ["Ama Boateng"]
+  })
+}
+
+test "a relative sees how they're connected, and can't change the tree" with scenarios, test_tabs {
+  play(() => {
+    ama = invited(organized(), :ama)
+    tab = ama.open_tab("/family")
+    tab.type("Search", "brother")
+    expect tab.texts(css(".row-link"))
+      == ["Abena Mensah", "Adwoa Mensah", "Esi Mensah", "Kojo Owusu", "Kwame Mensah", "Yaw Mensah"]
+    tab.click("Kwame Mensah")
+    expect tab.texts(css(".chain b")) == ["Ama Boateng", "Efua Owusu", "Kwame Mensah"]
+    expect tab.texts(css(".chain small")) == ["you", "your mother", "your mother's brother"]
+    expect tab.count(css("main button")) == 0
+    expect ama.send(Server.recording.tie(Who.yaa.id(), :child, Who.esi.id())) fails e
+      and e.kind is :forbidden
+  })
+}
