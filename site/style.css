@@ -6,11 +6,11 @@
 :root {
   --font-size: 16px;
   --font-heading: "Iowan Old Style", "Palatino Linotype", Palatino, Georgia, serif;
+  --background: light-dark(#fcf9f2, #14120e);
   --gold: #e0a416;
   --gold-wash: light-dark(#fdf3d7, #33290f);
 }
 
-body { background: light-dark(#fbf7ef, var(--background)) }
 h1, h2, h3 { overflow-wrap: anywhere }
 
 .kente {
@@ -41,8 +41,9 @@ h1, h2, h3 { overflow-wrap: anywhere }
 .name-tag small { color: var(--primary-text) }
 .name-tag:hover b { text-decoration: underline }
 .person-row { display: flex; align-items: center; justify-content: space-between; gap: .75rem }
-.profile > .avatar { width: 4rem; height: 4rem; font-size: 1.4rem }
+.profile > .avatar { width: 4rem; height: 4rem; margin-inline-end: .5rem; font-size: 1.4rem }
 .ties { --column-width: 16rem; --gap: 1rem; align-items: stretch }
+.ties > .card { align-content: start }
 .chain { display: flex; flex-wrap: wrap; gap: 1rem; padding: 0; list-style: none }
 .chain li { display: flex; align-items: center; gap: 1rem; margin: 0 }
 .chain li + li::before { content: "→"; color: var(--muted-foreground) }

@@ -3,6 +3,7 @@ import server/scenarios
 import ./account { signed_in }
 import ./main { play }
 import ./mensahs { invited, organized, Who }
+import ./recording { Details }
 
 fn add_by_form(tab: BrowserTab, button: Str, name: Str, gender: Str) {
   tab.click(button)
@@ -60,6 +61,7 @@ test "a relative sees how they're connected, and can't change the tree" with sce
   play(() => {
     ama = invited(organized(), :ama)
     tab = ama.open_tab("/family")
+    tab.click("Directory")
     tab.type("Search", "brother")
     expect tab.texts(css(".row-link"))
       == ["Abena Mensah", "Adwoa Mensah", "Esi Mensah", "Kojo Owusu", "Kwame Mensah", "Yaw Mensah"]
@@ -69,5 +71,30 @@ test "a relative sees how they're connected, and can't change the tree" with sce
     expect tab.count(css("main button")) == 0
     expect ama.send(Server.recording.tie(Who.yaa.id(), :child, Who.esi.id())) fails e
       and e.kind is :forbidden
+  })
+}
+
+test "the chart has each generation in its column, and a child of cousins once"
+    with scenarios, test_tabs {
+  play(() => {
+    abena = organized()
+    afia = abena.send(Server.recording.add_person(Details { name: "Afia" }))
+    for parent in [Who.kojo, Who.esi] {
+      abena.send(Server.recording.tie(afia, :parent, parent.id()))
+    }
+
+    abena.send(Server.recording.add_relative(Who.kwame.id(), :child, Details { name: "Kweku" }))
+
+    tab = abena.open_tab("/family")
+    expect tab.texts(css(".chart > li > .household b")) == ["Akosua Mensah", "Kwabena Mensah"]
+    expect tab.texts(css(".chart > li > ul > li > .household b"))
+      == ["Kwame Mensah", "Adwoa Mensah", "Efua Owusu", "Kofi Owusu", "Yaw Mensah"]
+    expect tab.texts(css(".chart li li li li b")) == ["Afia", "Baby Boateng"]
+    expect tab.texts(css(".other-parents")) == ["Child of Kwame Mensah"]  // Kweku isn't Adwoa's.
+    expect tab.texts(css(".others b")) == ["Yaa Owusu"]
+
+    tab.type("Descendants of", "Yaa Owusu")
+    expect tab.texts(css(".household > .tag b"))
+      == ["Yaa Owusu", "Kofi Owusu", "Ama Boateng", "Baby Boateng", "Kojo Owusu", "Afia"]
   })
 }

@@ -2,12 +2,16 @@
 import fields
 import icons { Icon }
 import extra/data_table
+import widgets/tabs
 import ../../src/account
 import ../../src/family { Listed }
+import ./family_chart { FamilyChart }
 import ./layout { Shell }
 import ./person_forms { AddPersonDialog }
 
-view FamilyScreen() at "/family" in Shell {
+table Show | label: Str { chart | "Chart"; list | "Directory" }
+
+view FamilyScreen(edit show: Show = :chart, head: Int? = none) at "/family" in Shell {
   live me = await Server.account.me()
   live everyone = await Server.family.everyone()
   var is_adding = false
@@ -30,7 +34,15 @@ view FamilyScreen() at "/family" in Shell {
       "Begin by adding yourself. From your own page you can add your parents, spouse and children."
     </p>
   } else {
-    <Directory everyone={@everyone}/>
+    <tabs.Tabs id="family" aria-label="Views" items={Show.all} selected={@show} on.select={@show = value}>
+      view label(tab) { {tab.label} }
+    </tabs.Tabs>
+    <tabs.Panel id="family" class="stack">
+      match @show {
+        :chart => <FamilyChart everyone={@everyone} chosen_head={head}/>
+        :list => <Directory everyone={@everyone}/>
+      }
+    </tabs.Panel>
   }
 }
 
