@@ -1,0 +1,55 @@
+// Whom a post is addressed to, in terms of kinship, and who that comes to.
+import ./paths { Link }
+import ./person { PersonId }
+import ./tree { Tree }
+
+// An abusua is the Akan family line, which passes only from a mother to her children.
+pub type Circle = descendants_and_spouses | descendants | abusua | household | alone
+
+pub type Group = everyone | around(circle: Circle, id: PersonId)
+
+// The living people in any of these groups. Someone who's in several is here once.
+pub fn members(tree: Tree, groups: [Group]) -> Set<PersonId> {
+  Set.of(
+    groups.flat_map(group => members_of(tree, group)).filter(id => tree.is_living(id)).sorted()
+  )
+}
+
+fn members_of(tree: Tree, group: Group) -> List<PersonId> {
+  :around(circle, id) = group else return tree.people.keys()
+  match circle {
+    :descendants_and_spouses => descendants(tree, id).flat_map(one => with_spouses(tree, one))
+    :descendants => descendants(tree, id)
+    :abusua => paths.shortest_from(tree.links.filter(link => is_maternal(tree, link)), id).keys()
+    :household => with_spouses(tree, id) + tree.next_to(id, :child)
+    :alone => [id]
+  }
+}
+
+fn descendants(tree: Tree, id: PersonId) -> List<PersonId> {
+  downward = tree.links.filter(link => link.step is :child)
+  paths.shortest_from(downward, id).keys().filter(other => other != id)
+}
+
+fn with_spouses(tree: Tree, id: PersonId) -> List<PersonId> { [id] + tree.next_to(id, :spouse) }
+
+// Whether it's between a mother and her child.
+fn is_maternal(tree: Tree, link: Link) -> Bool {
+  match link.step {
+    :parent => tree.person(link.to).gender is :female
+    :child => tree.person(link.from).gender is :female
+    :spouse => false
+  }
+}
+
+pub fn describe(tree: Tree, group: Group) -> Text {
+  :around(circle, id) = group else return "The whole family"
+  name = tree.person(id).name
+  match circle {
+    :descendants_and_spouses => "{name}'s descendants and their spouses"
+    :descendants => "{name}'s descendants"
+    :abusua => "{name}'s abusua"
+    :household => "{name}'s household"
+    :alone => name
+  }
+}
