@@ -1,10 +1,46 @@
 // Who may see and do what. Queries and mutations get their rows from these functions, and don't
 // test the user themselves. Those that are only for organizers take `Staff`.
+import calls
 import server/backend { User }
+import server/private_rows
 import ./kinship { Kinship }
+import ./person { PersonId }
+import ./post { Post, Words }
 import ./state { State }
 
 // Everyone who is signed in may see the whole tree.
 pub fn family(db: State, user: User) -> Kinship {
   Kinship(db.family_tree(), db.places.get(user.id))
+}
+
+pub fn place(db: State, user: User) -> PersonId {
+  db.places.get(user.id)
+    else fail calls.forbidden("First find yourself in the family tree, and choose “This is me”.")
+}
+
+// A post that `reader` may see, with its words unwrapped.
+pub data OpenPost { id: Text, reader: PersonId, post: Post, words: Words }
+
+// This is the only way to a post's words, as main.stet claims.
+pub fn find_post(db: State, user: User, id: Str) -> OpenPost? {
+  claim (result is not none)
+    == (db.places.row(user.id) is some(me) and db.posts.row(id) is some(saved) and is_their_turn(saved, me))
+
+  // The harm to rule out is that an elder hears the news secondhand, without the host choosing so.
+  claim if result is some(open) and open.post.released_at is none and any elder in open.post.elders { not open.post.acknowledged.has(elder) } {
+    open.reader == open.post.host or open.post.elders.has(open.reader)
+  }
+
+  (reader, post) = (try db.places.get(user.id), try db.posts.get(id))
+  if not post.has_reached(reader) { return none }
+  words = try post.words.read(private_rows.read_as(post.words.owner))
+  OpenPost { id, reader, post, words }
+}
+
+// The brief's rule, kept apart from the code that it checks.
+spec fn is_their_turn(post: Post, id: PersonId) -> Bool {
+  have_all_heard = every elder in post.elders { post.acknowledged.has(elder) }
+  id == post.host
+    or post.elders.has(id)
+    or (post.readers.has(id) and (have_all_heard or post.released_at is not none))
 }

@@ -6,6 +6,8 @@ import server/store
 import ./lineage
 import ./paths { Link }
 import ./person { Person, PersonId }
+import ./post { Post }
+import ./post_rules
 import ./roles { Role }
 import ./tree { Tree }
 
@@ -25,6 +27,7 @@ pub type State {
   last_person_id: PersonId = 0,
   pub parentage: store.Table<(PersonId, PersonId), Tie> = store.Table(),  // by parent and child
   pub marriages: store.Table<(PersonId, PersonId), Tie> = store.Table(),  // the lower id first
+  pub posts: store.Table<Text, Post> = store.Table(),
 }
 
 pub State is store.Tables
@@ -71,7 +74,7 @@ pub State is saved_state.Stored {
   // This runs after every change, and nothing is saved if a rule is broken. Each `proved require`
   // has the prover show that no mutation could break that rule.
   fn rules(before: State, after: State, edit tx: saved_state.Tx) {
-    State { places, people, last_person_id: _, parentage, marriages } = after
+    State { places, people, last_person_id: _, parentage, marriages, posts } = after
     is_organizer = tx.role >= Role.organizer.rank()
 
     places_stay = places.all_changes(before.places, (_, old_place, new_place) => {
@@ -88,6 +91,34 @@ pub State is saved_state.Stored {
     kept_tree =
       tx.keeps_rule("only an organizer changes the family tree", is_tree_unchanged or is_organizer)
     proved require kept_tree
+
+    actor = before.places.get(tx.user_id)
+    kept_hosts = tx.keeps_rule(
+      "only its host writes, edits, releases, readdresses or takes down a post",
+      posts.all_changes(before.posts, (_, was, now) => post_rules.is_left_to_host(was, now, actor)),
+    )
+    proved require kept_hosts
+
+    kept_elders = tx.keeps_rule(
+      "nobody acknowledges for an elder, or changes which elders were named",
+      posts.all_changes(
+        before.posts,
+        (_, was, now) => post_rules.elders_speak_for_themselves(was, now, actor),
+      ),
+    )
+    proved require kept_elders
+
+    kept_words = tx.keeps_rule(
+      "the elders are asked again if a held post is edited",
+      posts.all_changes(before.posts, (_, was, now) => post_rules.edits_are_heard_again(was, now)),
+    )
+    proved require kept_words
+
+    kept_out = tx.keeps_rule(
+      "news that has gone out is never held again",
+      posts.all_changes(before.posts, (_, was, now) => post_rules.stays_out(was, now)),
+    )
+    proved require kept_out
   }
 
   // A new release also tests these on all the rows that it starts with.

@@ -1,10 +1,38 @@
 // These tests break each rule in `State.rules` on purpose. The mutations never do, so nothing else
 // would notice if a rule were weakened or removed.
+import server/private_rows { Private }
+import ./post { Words }
 
-// Returns whether the rules let `user_id` make this edit.
+fn words(headline: Str) -> Private<Words> { Private("1", Words { headline, message: "Come." }) }
+
+// Bo and Cy are its elders, and Di is the wider family.
+fn anns_post() -> Post {
+  Post {
+    host: 1,
+    words: words("A girl"),
+    groups: [],
+    readers: Set.of([4]),
+    elders: Set.of([2, 3]),
+    posted_at: Moment.epoch(),
+  }
+}
+
+fn change_held(edit current: State, change: fn(edit Post)) {
+  _ = current.posts.update("held", change)
+}
+
+fn acknowledge(edit current: State, elder: PersonId) {
+  change_held(edit current, held => { held.acknowledged[elder] = Moment.epoch() })
+}
+
+// Returns whether the rules let `user_id` make this edit. Ann has one post that's out, and one that
+// Bo has acknowledged and Cy hasn't.
 fn is_allowed(user_id: Str, role: Int = 0, make_edit: fn(edit State)) -> Bool {
   var before = State {}
-  before.places.insert("ann", 1)
+  for i, name in ["ann", "bo", "cy", "di"] { before.places.insert(name, i + 1) }
+  before.posts.insert("held", anns_post())
+  acknowledge(edit before, 2)
+  before.posts.insert("out", Post { ..anns_post(), released_at: Moment.epoch() })
   var after = copy before, tx = saved_state.fake_tx(user_id, Moment.epoch(), role)
   make_edit(edit after)
   saved_state.run_rules(before, after, edit tx)
@@ -31,4 +59,36 @@ test "nobody is their own ancestor" {
 
     expect is_saved == (last_child == 4)
   }
+}
+
+test "only its host writes, edits, releases, readdresses or takes down a post" {
+  user = each("ann", "cy", "di", "")
+  what = each(0..5)
+  is_saved = is_allowed(user, Role.organizer.rank(), current => match what {
+    0 => current.posts.put("new", anns_post())
+    1 => current.posts.put("held", Post { ..anns_post(), words: words("A boy") })
+    2 => change_held(edit current, held => { held.released_at = Moment.epoch() })
+    3 => change_held(edit current, held => { held.readers.add(5) })
+    else => current.posts.remove("held")
+  })
+
+  expect is_saved == (user == "ann")
+}
+
+test "nobody acknowledges for an elder, or changes which elders were named" {
+  expect is_allowed("cy", current => acknowledge(edit current, 3))
+  expect not is_allowed(each("ann", "bo", "di"), current => acknowledge(edit current, 3))
+  expect not is_allowed("ann", current => change_held(edit current, held => {
+    held.elders = Set.of([2])
+  }))
+}
+
+test "the elders are asked again if a held post is edited" {
+  expect not is_allowed("ann", current => change_held(edit current, held => {
+    held.words = words("A boy")
+  }))
+}
+
+test "news that has gone out is never held again" {
+  expect not is_allowed("ann", current => current.posts.put("out", anns_post()))
 }

@@ -1,0 +1,37 @@
+// A post, and whose turn it is to see it.
+import server/private_rows { Private }
+import ./audience { Group }
+import ./person { PersonId }
+
+pub type Headline = Text
+  where not it.is_blank() and it.char_count() <= 120, "Give it a headline of up to 120 characters."
+
+pub type Message = Text
+  where not it.is_blank() and it.char_count() <= 5_000, "Write a message of up to 5,000 characters."
+
+pub data Words { headline: Headline, message: Message }
+
+// `readers` is who was in `groups` when the host last chose.
+pub data Post {
+  host: PersonId,
+  words: Private<Words>,
+  groups: List<Group>,
+  readers: Set<PersonId>,
+  elders: Set<PersonId>,
+  posted_at: Moment,
+  acknowledged: Map<PersonId, Moment> = Map(),
+  released_at: Moment? = none,
+  edited_at: Moment? = none,
+}
+
+// Whether it has gone out to the wider family. That's worked out each time, and not saved, so no
+// change can set it too early.
+pub fn Post.is_out(self) -> Bool {
+  @released_at is not none or @elders.all(elder => @acknowledged.has(elder))
+}
+
+pub fn Post.hears_first(self, id: PersonId) -> Bool { id == @host or @elders.has(id) }
+
+pub fn Post.has_reached(self, id: PersonId) -> Bool {
+  @hears_first(id) or (@readers.has(id) and @is_out())
+}

@@ -1,0 +1,31 @@
+// How a saved post may change. State.rules applies each of these to every change. `before` is none
+// for a new post, `after` is none for one that's taken down, and `actor` is who made the change.
+import ./person { PersonId }
+import ./post { Post }
+
+// All that anyone else can do to a post is add an acknowledgment.
+pub fn is_left_to_host(before: Post?, after: Post?, actor: PersonId?) -> Bool {
+  was = before else return after?.host == actor
+  now = after else return was.host == actor
+  if was.host == actor { return now.host == was.host }
+  now == Post { ..was, acknowledged: now.acknowledged }
+    and was.acknowledged.all((elder, _) => now.acknowledged.has(elder))
+}
+
+pub fn elders_speak_for_themselves(before: Post?, after: Post?, actor: PersonId?) -> Bool {
+  now = after else return true
+  was = before else return now.acknowledged.is_empty()
+  now.elders == was.elders
+    and now.acknowledged.all((elder, _) => was.acknowledged.has(elder) or elder == actor)
+}
+
+// An elder's acknowledgment can't send out words that they haven't read.
+pub fn edits_are_heard_again(before: Post?, after: Post?) -> Bool {
+  (some(was), some(now)) = (before, after) else return true
+  was.is_out() or now.words == was.words or now.acknowledged.is_empty()
+}
+
+pub fn stays_out(before: Post?, after: Post?) -> Bool {
+  (some(was), some(now)) = (before, after) else return true
+  now.is_out() or not was.is_out()
+}
