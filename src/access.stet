@@ -24,10 +24,14 @@ pub data OpenPost { id: Text, reader: PersonId, post: Post, words: Words }
 // This is the only way to a post's words, as main.stet claims.
 pub fn find_post(db: State, user: User, id: Str) -> OpenPost? {
   claim (result is not none)
-    == (db.places.row(user.id) is some(me) and db.posts.row(id) is some(saved) and is_their_turn(saved, me))
+    == (db.places.row(user.id) is some(me)
+      and db.posts.row(id) is some(saved)
+      and is_their_turn(saved, me))
 
   // The harm to rule out is that an elder hears the news secondhand, without the host choosing so.
-  claim if result is some(open) and open.post.released_at is none and any elder in open.post.elders { not open.post.acknowledged.has(elder) } {
+  claim if result is some(open)
+      and open.post.released_at is none
+      and any elder in open.post.elders { not open.post.acknowledged.has(elder) } {
     open.reader == open.post.host or open.post.elders.has(open.reader)
   }
 
@@ -43,4 +47,43 @@ spec fn is_their_turn(post: Post, id: PersonId) -> Bool {
   id == post.host
     or post.elders.has(id)
     or (post.readers.has(id) and (have_all_heard or post.released_at is not none))
+}
+
+pub fn posts(db: State, user: User) -> List<OpenPost> {
+  db.posts.all().keys().filter_map(id => find_post(db, user, id))
+}
+
+// A post that's held gets the same answer as one that doesn't exist.
+pub fn post(db: State, user: User, id: Str) -> OpenPost {
+  find_post(db, user, id)
+    else fail calls.not_found("There's no news for you here. It may have been taken down.")
+}
+
+pub type Part = host | elder | reader
+
+pub fn OpenPost.part(self) -> Part {
+  if @reader == @post.host { :host } else if @post.elders.has(@reader) { :elder } else { :reader }
+}
+
+pub fn post_to_host(db: State, user: User, id: Str) -> OpenPost {
+  open = post(db, user, id)
+  if open.part() != :host {
+    fail calls.forbidden("Only the host of this news can do that.")
+  }
+
+  open
+}
+
+pub fn post_to_acknowledge(db: State, user: User, id: Str) -> OpenPost {
+  open = post(db, user, id)
+  if open.part() != :elder {
+    fail calls.forbidden("Only the elders who were named can do that.")
+  }
+
+  open
+}
+
+// The wider family isn't told of an elder whom the host didn't wait for.
+pub fn OpenPost.elders_shown(self) -> List<PersonId> {
+  @post.elders.keys().filter(elder => @part() != :reader or not @post.awaits(elder))
 }

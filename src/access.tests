@@ -1,18 +1,30 @@
+import calls { Seen }
 import server/access_test { Customer }
 import server/scenarios { TestClient, anonymous }
 import server/two_worlds
 import ./account { signed_in }
+import ./hosting { Address, announce, birth }
 import ./main { play }
 import ./membership
 import ./mensahs { invited, invited_as, organized, Who }
 import ./recording { Details }
-import ./person
+import ./news
+import ./person { PersonId }
+import ./post { Words }
 
 // This fails if a user can see or change what's another's, or use what's only for organizers. It
 // finds each export by itself.
 test "each route keeps users apart" with scenarios {
   set_time_limit(5m)
-  access_test.run(play, set_up_users, [:shared("/_calls/reset/*"), :shared("/_calls/family/*")])
+  access_test.run(play, set_up_users, [
+    :shared("/_calls/reset/*"),
+    // The tree is everyone's, and a host may address anyone in it.
+    :shared("/_calls/family/*"),
+    :shared("/_calls/hosting/preview"),
+    :shared_input("POST /_calls/hosting/publish", "elders"),
+    :shared_input("POST /_calls/hosting/publish", "around"),
+    :shared_input("POST /_calls/hosting/publish", "previewed"),
+  ])
 }
 
 // This is called for each of two users, on one server.
@@ -22,15 +34,27 @@ fn set_up_users(name: Str) -> Customer {
   (signed_out, other_id) = newcomer(organizer, "old-{name}")
   expect signed_out.post("/_calls/sign_out", "").status() == 204
   organizer.send(Server.recording.tie(id, :child, other_id))
+
+  // The user has news for their own elder, which the other user mustn't see.
+  (elder, elder_id) = newcomer(organizer, "elder-{name}")
+  to_elder = Address {
+    groups: [:around(:alone, elder_id)],
+    previewed: [elder_id],
+    elders: [elder_id],
+  }
+
+  words = Words { headline: "News from {name}", message: "Only for {name}'s elder" }
+  post_id = user.send(Server.hosting.publish(to_elder, words))
+  elder.send(Server.news.acknowledge(post_id, Seen.of(words)))
   Customer {
-    people: [user],
+    people: [user, elder],
     staff: [organizer],
     staff_only: ["/_calls/membership/*", "/_calls/recording/*"],
-    refused: [(signed_out, "/_calls/account/me /_calls/family/*")],
+    refused: [(signed_out, "/_calls/account/me /_calls/family/* /_calls/news/* /_calls/hosting/*")],
   }
 }
 
-fn newcomer(organizer: TestClient, name: Str) -> (TestClient, person.PersonId) {
+fn newcomer(organizer: TestClient, name: Str) -> (TestClient, PersonId) {
   id = organizer.send(Server.recording.add_person(Details { name: "A relative" }))
   (invited_as(organizer, id, name), id)
 }
@@ -47,5 +71,21 @@ test "only an organizer can tell what someone's email address is" with scenarios
       () => abena.post_call(Server.membership.invite(Who.ama.id(), "ama@example.com")),
       () => abena.post_call(Server.membership.invite(Who.ama.id(), "amy@example.com")),
     )
+  })
+}
+
+test "the wider family, and even the organizer, can't tell that a post is being held"
+    with scenarios {
+  set_time_limit(5m)
+  two_worlds.run(play, worlds => {
+    abena = organized()
+    (ama, kwame, kojo) = (invited(abena, :ama), invited(abena, :kwame), invited(abena, :kojo))
+    _ = worlds.secretly(owner: ama, outsiders: [copy kojo, copy abena, anonymous()], () => {
+      id = announce(ama, [:kwame, :akosua])
+      kwame.send(Server.news.acknowledge(id, Seen.of(birth)))
+      ama.post_call(Server.news.one(id))
+    })
+
+    _ = announce(kojo, [], Words { ..birth, headline: "Visiting in May" })
   })
 }

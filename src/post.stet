@@ -35,3 +35,11 @@ pub fn Post.hears_first(self, id: PersonId) -> Bool { id == @host or @elders.has
 pub fn Post.has_reached(self, id: PersonId) -> Bool {
   @hears_first(id) or (@readers.has(id) and @is_out())
 }
+
+pub fn Post.awaits(self, id: PersonId) -> Bool { @elders.has(id) and not @acknowledged.has(id) }
+
+// When their turn came, for someone whom it has reached.
+pub fn Post.arrival_for(self, id: PersonId) -> Moment {
+  if @hears_first(id) { return @posted_at }
+  @released_at else @acknowledged.values().max() else @posted_at
+}

@@ -4,7 +4,9 @@ import server/http
 import ./account
 import ./account_mail
 import ./family
+import ./hosting
 import ./membership
+import ./news
 import ./recording
 import ./reset
 import ./state { database }
@@ -20,7 +22,9 @@ pub fn config() -> http.Config {
 pub fn add(edit router: backend.Router) {
   account.add_routes(edit router)
   family.add_routes(edit router)
+  hosting.add_routes(edit router)
   membership.add_routes(edit router)
+  news.add_routes(edit router)
   recording.add_routes(edit router)
   reset.add_routes(edit router)
   backend.add_sign_out(edit router, database)

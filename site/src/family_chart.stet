@@ -7,7 +7,12 @@ import ./relatives { NameTag }
 
 pub view FamilyChart(everyone: [Listed], chosen_head: Int?) {
   live people = Map.of(everyone, person => (person.id, person))
-  live head = if chosen_head is some(id) and @people.has(id) { id } else { branches.usual_head(@people) else 0 }
+  live head = if chosen_head is some(id) and @people.has(id) {
+    id
+  } else {
+    branches.usual_head(@people) else 0
+  }
+
   live chart = branches.branch_of(@people, @head)
   live drawn = Set.of(@chart?.ids() else [])
   live others = everyone.filter(person => not @drawn.has(person.id))
@@ -36,7 +41,9 @@ pub view FamilyChart(everyone: [Listed], chosen_head: Int?) {
 view Limb(branch: Branch, people: People, above: Listed?) {
   <li>
     <div class="household">
-      if above is some(parent) { <OtherParents child={branch.person} parent={parent} people={people}/> }
+      if above is some(parent) {
+        <OtherParents child={branch.person} parent={parent} people={people}/>
+      }
       <Tag person={branch.person}/>
       for spouse in branch.spouses {
         <div class="spouse"><span class="married">"married to"</span><Tag person={spouse}/></div>
@@ -55,6 +62,7 @@ view Limb(branch: Branch, people: People, above: Listed?) {
 // A child who hangs from a couple is taken to be theirs, so this speaks up when that isn't so.
 view OtherParents(child: Listed, parent: Listed, people: People) {
   others = child.parents.filter(id => id != parent.id)
+
   if others != parent.spouses {
     names = others.filter_map(id => people.get(id)?.name)
     <small class="muted other-parents">"Child of {([parent.name] + names).join(" and ")}"</small>

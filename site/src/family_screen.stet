@@ -9,7 +9,10 @@ import ./family_chart { FamilyChart }
 import ./layout { Shell }
 import ./person_forms { AddPersonDialog }
 
-table Show | label: Str { chart | "Chart"; list | "Directory" }
+table Show | label: Str {
+  chart    | "Chart"
+  list     | "Directory"
+}
 
 view FamilyScreen(edit show: Show = :chart, head: Int? = none) at "/family" in Shell {
   live me = await Server.account.me()
@@ -34,7 +37,13 @@ view FamilyScreen(edit show: Show = :chart, head: Int? = none) at "/family" in S
       "Begin by adding yourself. From your own page you can add your parents, spouse and children."
     </p>
   } else {
-    <tabs.Tabs id="family" aria-label="Views" items={Show.all} selected={@show} on.select={@show = value}>
+    <tabs.Tabs
+      id="family"
+      aria-label="Views"
+      items={Show.all}
+      selected={@show}
+      on.select={@show = value}
+    >
       view label(tab) { {tab.label} }
     </tabs.Tabs>
     <tabs.Panel id="family" class="stack">

@@ -1,0 +1,102 @@
+// What a host does: address a post, send it, release it and take it down.
+import calls { Seen }
+import codec
+import server/backend { After, Tx, User }
+import server/private_rows { Private }
+import ./access
+import ./audience { Group }
+import ./kinship { Kinship, Relative }
+import ./person { PersonId }
+import ./post { Post, Words }
+import ./state { State }
+import ./tree { Tree }
+
+// Someone with no account can be addressed, and finds the news waiting when they join.
+pub data Addressee { relative: Relative, has_account: Bool }
+
+pub fn addressee(db: State, kin: Kinship, id: PersonId) -> Addressee {
+  Addressee { relative: kin.relative(id), has_account: db.account_of(id) is not none }
+}
+
+// Each group takes a search of the tree, so a caller can't send any number of them.
+pub type Groups = List<Group> where it.size <= 50, "Choose at most 50 groups."
+
+fn readers_for(tree: Tree, groups: [Group], host: PersonId) -> List<PersonId> {
+  audience.members(tree, groups).keys().filter(id => id != host)
+}
+
+// `labels` has one for each group.
+pub data Preview { labels: List<Text>, readers: List<Addressee> }
+
+export query preview(user: User, db: State, groups: Groups) -> Preview {
+  kin = access.family(db, user)
+  Preview {
+    labels: groups.map(group => audience.describe(kin.tree, group)),
+    readers: readers_for(kin.tree, groups, access.place(db, user))
+      .map(id => addressee(db, kin, id)),
+  }
+}
+
+// `previewed` is who the host was told would get the post. The tree may have changed since.
+pub data Address { groups: Groups, previewed: List<PersonId>, elders: List<PersonId> }
+
+// A gap between counted ids would tell the family that something is being held.
+pub fn random_id() -> Text { codec.hex(Random.bytes(12)) }
+
+export mutation publish(_: User, address: Address, words: Words) -> After<NewPost, Text> {
+  After(NewPost { id: random_id(), address, words })
+}
+
+data NewPost { id: Text, address: Address, words: Words }
+
+NewPost is backend.Change {
+  fn save(self, user: User, edit db: State, edit tx: Tx) -> Text {
+    host = access.place(db, user)
+    check_address(db.family_tree(), @address, host)
+    post = Post {
+      host,
+      words: Private(@id, @words),
+      groups: @address.groups,
+      readers: Set.of(@address.previewed),
+      elders: Set.of(@address.elders),
+      posted_at: tx.now,
+    }
+
+    db.posts.insert(@id, post)
+    @id
+  }
+}
+
+fn check_address(tree: Tree, address: Address, host: PersonId) {
+  if address.previewed != readers_for(tree, address.groups, host) {
+    fail calls.invalid(
+      "The people in that audience have just changed. Check who will get this, and send it again."
+    )
+  }
+
+  if address.previewed.is_empty() {
+    fail calls.invalid("Choose an audience that has someone in it besides you.")
+  }
+
+  for elder in address.elders {
+    if elder == host {
+      fail calls.invalid("You can't be an elder for your own news.")
+    }
+
+    if not tree.is_living(elder) {
+      fail calls.invalid("{tree.person(elder).name} can no longer be named as an elder.")
+    }
+  }
+}
+
+// If the last elder has acknowledged it meanwhile, it's out already, as the host wanted.
+export mutation release(user: User, edit db: State, edit tx: Tx, id: Text, seen: Seen<Words>) {
+  open = access.post_to_host(db, user, id)
+  seen.check_unchanged(open.words)
+  if not open.post.is_out() { db.posts.put(id, Post { ..open.post, released_at: tx.now }) }
+}
+
+export mutation take_down(user: User, edit db: State, id: Text, seen: Seen<Words>) {
+  seen.check_unchanged(access.post_to_host(db, user, id).words)
+  db.posts.remove(id)
+}

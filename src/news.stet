@@ -1,0 +1,91 @@
+// Reading the news, and acknowledging it as an elder.
+import calls { Seen }
+import text_search
+import server/backend { Tx, User }
+import ./access { OpenPost, Part }
+import ./audience
+import ./hosting { addressee, Addressee }
+import ./kinship { Kinship, Relative }
+import ./post { Words }
+import ./state { State }
+
+// `awaited` is how many elders it's still held for, so it's 0 once the post is out.
+pub data Story {
+  key id: Text,
+  writer: Relative,
+  words: Words,
+  arrived_at: Moment,
+  awaited: Int,
+  needs_my_acknowledgment: Bool,
+}
+
+fn Story.new(kin: Kinship, open: OpenPost) -> Story {
+  post = open.post
+  Story {
+    id: open.id,
+    writer: kin.relative(post.host),
+    words: open.words,
+    arrived_at: post.arrival_for(open.reader),
+    awaited: if post.is_out() { 0 } else { post.elders.count(elder => post.awaits(elder)) },
+    needs_my_acknowledgment: post.awaits(open.reader),
+  }
+}
+
+pub data Feed { stories: List<Story>, has_older: Bool }
+
+pub type PageNumber = Int where 1 <= it <= 1_000_000
+
+const page_size = 20
+
+// What's waiting for the reader's acknowledgment comes first, and then the newest.
+export query feed(user: User, db: State, search: Text, page: PageNumber) -> Feed {
+  kin = access.family(db, user)
+  var stories = access.posts(db, user).map(open => Story(kin, open))
+  stories.retain(story => matches(story, search))
+  stories.sort_by(story => (not story.needs_my_acknowledgment, -story.arrived_at.ms()))
+  (start, end) = (min((page - 1) * page_size, stories.size), min(page * page_size, stories.size))
+  Feed { stories: stories[start..end], has_older: end < stories.size }
+}
+
+fn matches(story: Story, search: Str) -> Bool {
+  Story { writer, words, .. } = story
+  search.is_blank()
+    or text_search.contains("{writer.name} {words.headline} {words.message}", search.trim())
+}
+
+pub data Elder { addressee: Addressee, acknowledged_at: Moment? }
+
+pub data FullStory {
+  story: Story,
+  my_part: Part,
+  audience: List<Text>,
+  elders: List<Elder>,
+  was_released: Bool,
+  was_edited: Bool,
+}
+
+export query one(user: User, db: State, id: Text) -> FullStory {
+  (open, kin) = (access.post(db, user, id), access.family(db, user))
+  post = open.post
+  FullStory {
+    story: Story(kin, open),
+    my_part: open.part(),
+    audience: post.groups.map(group => audience.describe(kin.tree, group)),
+    elders: open.elders_shown().map(elder => Elder {
+      addressee: addressee(db, kin, elder),
+      acknowledged_at: post.acknowledged.get(elder),
+    }),
+    was_released: post.released_at is not none and post.hears_first(open.reader),
+    was_edited: post.edited_at is not none,
+  }
+}
+
+// `seen` is what the elder read, so they can't acknowledge an edit unread.
+export mutation acknowledge(user: User, edit db: State, edit tx: Tx, id: Text, seen: Seen<Words>) {
+  open = access.post_to_acknowledge(db, user, id)
+  seen.check_unchanged(open.words)
+  if not open.post.awaits(open.reader) { return }
+  var post = copy open.post
+  post.acknowledged[open.reader] = tx.now
+  db.posts.put(id, post)
+}
