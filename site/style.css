@@ -47,3 +47,25 @@ h1, h2, h3 { overflow-wrap: anywhere }
 .chain { display: flex; flex-wrap: wrap; gap: 1rem; padding: 0; list-style: none }
 .chain li { display: flex; align-items: center; gap: 1rem; margin: 0 }
 .chain li + li::before { content: "→"; color: var(--muted-foreground) }
+
+/* News */
+.with-aside { display: grid; grid-template-columns: minmax(0, 1fr); gap: 1.25rem; align-items: start }
+@media (min-width: 56rem) {
+  .with-aside { grid-template-columns: minmax(0, 1fr) 23rem }
+}
+.fact { display: flex; align-items: center; gap: .5rem }
+.fact > svg, .person-row > :not(.name-tag) { flex: none }
+.story, .letter { display: grid; gap: .75rem; overflow-wrap: anywhere }
+.story { position: relative }
+.story:hover { border-color: var(--primary) }
+.story h2 { font-family: var(--font-heading); font-size: 1.45rem }
+.story h2 a { color: inherit; text-decoration: none }
+/* The headline's link covers its whole card. */
+.story h2 a::after { content: ""; position: absolute; inset: 0 }
+.story.for-elder { border-color: var(--gold); background: var(--gold-wash) }
+.excerpt { display: -webkit-box; -webkit-box-orient: vertical; -webkit-line-clamp: 3; overflow: hidden }
+.stage > svg, .acknowledge h2 > svg { color: light-dark(#946200, var(--gold)) }
+.letter { gap: 1.25rem; padding: clamp(1.25rem, 3vw, 2rem) }
+.message { white-space: pre-wrap; overflow-wrap: anywhere }
+.letter .message { font-size: 1.125rem; line-height: 1.65 }
+.acknowledge button { min-height: 3.25rem; padding-inline: 1.75rem; font-size: 1.125rem }

@@ -53,7 +53,7 @@ fn matches(story: Story, search: Str) -> Bool {
     or text_search.contains("{writer.name} {words.headline} {words.message}", search.trim())
 }
 
-pub data Elder { addressee: Addressee, acknowledged_at: Moment? }
+pub data Elder { addressee: Addressee, has_heard: Bool }
 
 pub data FullStory {
   story: Story,
@@ -73,7 +73,7 @@ export query one(user: User, db: State, id: Text) -> FullStory {
     audience: post.groups.map(group => audience.describe(kin.tree, group)),
     elders: open.elders_shown().map(elder => Elder {
       addressee: addressee(db, kin, elder),
-      acknowledged_at: post.acknowledged.get(elder),
+      has_heard: post.acknowledged.has(elder),
     }),
     was_released: post.released_at is not none and post.hears_first(open.reader),
     was_edited: post.edited_at is not none,

@@ -1,4 +1,5 @@
 import tasks
+import test_tabs { css }
 import server/scenarios { TestClient, anonymous, wait }
 import ./hosting { announce, birth }
 import ./main { play }
@@ -69,5 +70,77 @@ test "news that was held is new when it arrives, and an elder's own comes first"
     expect headlines(kwame) == ["A girl!", "Chairs"]
     kwame.send(Server.news.acknowledge(id, Seen.of(birth)))
     expect headlines(kwame) == ["Chairs", "A girl!"] and headlines(abena) == ["A girl!", "Chairs"]
+  })
+}
+
+// ## Through the page
+
+test "news appears on an open screen when the last elder acknowledges it"
+    with scenarios, test_tabs {
+  play(() => {
+    abena = organized()
+    (yaw, akosua, efua) = (invited(abena, :yaw), invited(abena, :akosua), invited(abena, :efua))
+    id = announce(yaw, [:akosua, :efua])
+
+    // Kojo is in the audience twice, as a descendant and as another's husband.
+    (kojo, host, elder) =
+      (invited(abena, :kojo).open_tab("/"), yaw.open_tab("/news/{id}"), akosua.open_tab("/"))
+    expect elder.texts(css(".story .name-tag small")) == ["your son"]
+    elder.click("A girl!")
+    elder.click("I have heard this news")
+    wait(5s)
+    expect host.is_visible("1 of 2 acknowledged. The wider family can't see this yet.")
+    expect host.texts(css(".elders .badge")) == ["Heard", "Waiting"]
+    expect not elder.is_visible("Release to the family")
+      and not host.is_visible("I have heard this news")
+    expect kojo.is_visible("No news has reached you yet.")
+
+    efua.send(Server.news.acknowledge(id, Seen.of(birth)))
+    wait(5s)
+    expect kojo.texts(css(".story h2")) == ["A girl!"]
+    expect kojo.texts(css(".story .name-tag small")) == ["your mother's brother"]
+    expect host.is_visible("All have heard, and it has gone out to the family.")
+  })
+}
+
+test "a host releases news, and readers aren't told who hadn't heard" with scenarios, test_tabs {
+  play(() => {
+    abena = organized()
+    (ama, kwame) = (invited(abena, :ama), invited(abena, :kwame))
+    id = announce(ama, [:akosua, :kwame, :yaa])
+    kwame.send(Server.news.acknowledge(id, Seen.of(birth)))
+    host = ama.open_tab("/")
+    expect host.texts(css(".stage")) == ["Held for 2 elders"]
+    host.click("A girl!")
+    expect host.is_visible("1 of 3 acknowledged. The wider family can't see this yet.")
+    expect host.texts(css(".elders .badge")) == ["No account", "Heard", "No account"]
+    host.click("Release to the family")
+    host.click("Release it")
+
+    reader = abena.open_tab("/news/{id}")
+    expect reader.texts(css(".elders b")) == ["Kwame Mensah"] and not reader.is_visible("Take down")
+    expect reader.texts(css(".audience")) == ["To: Akosua Mensah's descendants and their spouses"]
+    host.click("Take down")
+    host.click("Take it down")
+    wait(5s)
+    expect host.address() == "/" and not reader.is_visible("A girl!")
+  })
+}
+
+test "older news is on the next page, and can be searched for" with scenarios, test_tabs {
+  play(() => {
+    abena = organized()
+    for day in 1..=22 {
+      _ = announce(abena, [], Words { ..birth, headline: "Day {day}" })
+      wait(1m)
+    }
+
+    tab = abena.open_tab("/")
+    expect tab.count(css(".story")) == 20
+    tab.click("Older news")
+    expect tab.texts(css(".story h2")) == ["Day 2", "Day 1"] and not tab.is_visible("Older news")
+    tab.type("Search the news", "day 2")
+    wait(2s)
+    expect tab.texts(css(".story h2")) == ["Day 22", "Day 21", "Day 20", "Day 2"]
   })
 }

@@ -9,6 +9,7 @@ import ./news_screen
 import ./person_screen
 import ./reset_screens
 import ./sign_in { SignInForm }
+import ./story_screen
 
 // The page's settings, which an ordinary app leaves as they are.
 const config = site.Config {}

@@ -1,0 +1,80 @@
+// One post in full, with what its host, its elders and its readers can each do.
+import calls
+import icons { Icon }
+import ../../src/news { Elder, FullStory, Story }
+import ./host_panel { HostPanel, ReleaseButton }
+import ./layout { Shell }
+import ./news_screen { Byline }
+import ./relatives { NameTag }
+
+view StoryScreen(id: Text) at "/news/{id}" in Shell {
+  live full = await Server.news.one(id)
+  live story = @full.story
+
+  <title>{@story.words.headline}</title>
+  <div class="with-aside">
+    <div class="stack">
+      <article class="card letter">
+        <Byline story={@story}/>
+        <h1>{@story.words.headline}</h1>
+        <p class="message">{@story.words.message}</p>
+        <p class="fact muted audience"><Icon name={icons.users}/>"To: {@full.audience.join(" · ")}"</p>
+      </article>
+      if @story.needs_my_acknowledgment { <Acknowledge story={@story}/> }
+    </div>
+    <aside class="stack">
+      if not @full.elders.is_empty() { <Elders full={@full}/> }
+      if @full.my_part is :host { <HostPanel story={@story}/> }
+    </aside>
+  </div>
+}
+
+view Acknowledge(story: Story) {
+  live decision = calls.deciding_on(story.words)
+
+  <div class="notice stack acknowledge">
+    <h2 class="fact"><Icon name={icons.crown}/>"{story.writer.name} wanted you to hear this first"</h2>
+    <p>
+      match story.awaited {
+        0 => "It has since been released to the family, but you can still acknowledge it."
+        1 => "The wider family will see it as soon as you acknowledge it."
+        else => "The wider family will see it once every named elder has acknowledged it."
+      }
+    </p>
+    <button class="primary" on.click={await Server.news.acknowledge(story.id, @decision.seen)}>
+      "I have heard this news"
+    </button>
+  </div>
+}
+
+view Elders(full: FullStory) {
+  live awaited = full.story.awaited
+
+  <article class="card stack elders">
+    <hgroup>
+      <h2>if full.my_part is :reader { "Elders who have heard" } else { "The elders hear first" }</h2>
+      if @awaited > 0 {
+        <p>"{full.elders.size - @awaited} of {full.elders.size} acknowledged. The wider family can't see this yet."</p>
+      } else if full.was_released {
+        <p>"The host released this to the family without waiting."</p>
+      } else if full.my_part != :reader {
+        <p>"All have heard, and it has gone out to the family."</p>
+      }
+    </hgroup>
+    for elder in full.elders key elder.addressee.relative.id { <ElderRow elder={elder}/> }
+    if full.my_part is :host and @awaited > 0 { <ReleaseButton story={full.story}/> }
+  </article>
+}
+
+view ElderRow(elder: Elder) {
+  <div class="person-row">
+    <NameTag relative={elder.addressee.relative}/>
+    if elder.has_heard {
+      <span class="badge success"><Icon name={icons.check}/>"Heard"</span>
+    } else if elder.addressee.has_account {
+      <span class="badge warning">"Waiting"</span>
+    } else {
+      <span class="badge">"No account"</span>
+    }
+  </div>
+}
