@@ -69,3 +69,11 @@ h1, h2, h3 { overflow-wrap: anywhere }
 .message { white-space: pre-wrap; overflow-wrap: anywhere }
 .letter .message { font-size: 1.125rem; line-height: 1.65 }
 .acknowledge button { min-height: 3.25rem; padding-inline: 1.75rem; font-size: 1.125rem }
+
+/* Writing */
+form.with-aside { max-width: none }
+textarea.roomy { min-height: 9rem }
+.group-row { display: flex; flex-wrap: wrap; gap: .5rem }
+.group-row > :not(button) { flex: 1 1 14rem; width: auto; min-width: 0 }
+.group-row input { width: 100% }
+.roll { --gap: .625rem; max-height: 24rem; overflow-y: auto }

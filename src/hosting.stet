@@ -25,13 +25,12 @@ fn readers_for(tree: Tree, groups: [Group], host: PersonId) -> List<PersonId> {
   audience.members(tree, groups).keys().filter(id => id != host)
 }
 
-// `labels` has one for each group.
-pub data Preview { labels: List<Text>, readers: List<Addressee> }
+pub data Preview { elders: List<Addressee>, readers: List<Addressee> }
 
-export query preview(user: User, db: State, groups: Groups) -> Preview {
+export query preview(user: User, db: State, groups: Groups, elders: List<PersonId>) -> Preview {
   kin = access.family(db, user)
   Preview {
-    labels: groups.map(group => audience.describe(kin.tree, group)),
+    elders: Set.of(elders).map(id => addressee(db, kin, id)),
     readers: readers_for(kin.tree, groups, access.place(db, user))
       .map(id => addressee(db, kin, id)),
   }

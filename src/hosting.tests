@@ -1,4 +1,5 @@
-import server/scenarios { TestClient, kill, start }
+import test_tabs { BrowserTab, css }
+import server/scenarios { TestClient, kill, start, wait }
 import ./main { play }
 import ./mensahs { invited, organized, Who }
 import ./news { headlines }
@@ -9,7 +10,7 @@ pub const birth = Words { headline: "A girl!", message: "Mother and baby are bot
 // Akosua's descendants and their spouses, as this host's preview shows them.
 pub fn address(host: TestClient, elders: [Who]) -> Address {
   groups: List<Group> = [:around(:descendants_and_spouses, Who.akosua.id())]
-  previewed = host.send(Server.hosting.preview(groups)).readers.map(it => it.relative.id)
+  previewed = host.send(Server.hosting.preview(groups, [])).readers.map(it => it.relative.id)
   Address { groups, previewed, elders: elders.map(elder => elder.id()) }
 }
 
@@ -69,5 +70,83 @@ test "a post is saved once, and stays held, through a crash" with scenarios {
     kill()
     start([])
     expect headlines(ama) == ["A girl!"] and headlines(abena) == []
+  })
+}
+
+// ## Through the page
+
+fn drafted(host: TestClient) -> BrowserTab {
+  tab = host.open_tab("/")
+  tab.click("Share news")
+  tab.type("Headline", birth.headline)
+  tab.type("Message", birth.message)
+  tab.type("Person for group 1", "Efua Owusu")
+  tab
+}
+
+test "a host sees who will hear first and who next, each once" with scenarios, test_tabs {
+  play(() => {
+    abena = organized()
+    (tab, kojo) = (drafted(invited(abena, :ama)), invited(abena, :kojo))
+    tab.click("Add another group")
+    tab.type("Group 2", "Household (with spouse and children)")
+    tab.type("Person for group 2", "Kwame")
+    tab.press("enter")
+    tab.type("Elders", "Kwame")
+    tab.click(css("[role=option]"))
+    expect tab.texts(css("aside h3")) == ["First, 1 elder", "Then, 5 relatives"]
+    expect tab.texts(css(".first b")) == ["Kwame Mensah"]
+    expect tab.texts(css(".later b"))
+      == ["Adwoa Mensah", "Kojo Owusu", "Esi Mensah", "Daniel Boateng", "Baby Boateng"]
+    tab.click("Remove group 1")
+    expect tab.value("Person for group 1") == "Kwame Mensah"
+    expect tab.texts(css(".later b")) == ["Adwoa Mensah", "Esi Mensah"]
+    tab.click("Add another group")
+    tab.type("Group 2", "The whole family")
+    tab.click("Send to the elders first")
+    expect tab.texts(css(".audience")) == ["To: Kwame Mensah's household · The whole family"]
+    expect tab.is_visible("0 of 1 acknowledged. The wider family can't see this yet.")
+    expect headlines(kojo) == []
+  })
+}
+
+test "news isn't sent past an elder whose name was typed but not picked" with scenarios, test_tabs {
+  play(() => {
+    abena = organized()
+    tab = drafted(abena)
+    tab.type("Elders", "Akosua")
+    tab.click("Send to the audience now")
+    expect tab.is_visible("Pick “Akosua” from the list of elders, or clear that field.")
+    expect headlines(abena) == []
+  })
+}
+
+test "news is posted once, whatever the network does" with scenarios, test_tabs {
+  play(() => {
+    abena = organized()
+    tab = drafted(abena)
+    tab.set_network(each(:lost_request(1), :lost_reply(1), :repeat(5s)))
+    tab.click("Send to the audience now")
+    wait(45s)
+    expect headlines(abena) == ["A girl!"] and tab.texts(css("h1")) == ["A girl!"]
+  })
+}
+
+test "a reload doesn't bring back a draft without its elders" with scenarios, test_tabs {
+  play(() => {
+    tab = drafted(organized())
+    tab.type("Elders", "Akosua")
+    tab.click(css("[role=option]"))
+    wait(2s)
+    tab.reload()
+    expect tab.value("Headline") == "A girl!" and tab.texts(css(".first b")) == ["Akosua Mensah"]
+  })
+}
+
+test "Enter in a field doesn't send news before its elders are named" with scenarios, test_tabs {
+  play(() => {
+    abena = organized()
+    drafted(abena).press_in(each("Headline", "Person for group 1", "Elders"), "enter")
+    expect headlines(abena) == []
   })
 }

@@ -3,6 +3,7 @@ import calls { CallError }
 import site
 import ./layout { Doorstep }
 import ./account_screen
+import ./compose_screen
 import ./family_screen
 import ./invitations_screen
 import ./news_screen

@@ -52,7 +52,7 @@ view Limb(branch: Branch, people: People, above: Listed?) {
     if not branch.children.is_empty() {
       <ul>
         for child in branch.children key child.person.id {
-          <Limb branch={child} people={people} above={branch.person}/>
+          <Limb branch={child} people={people} above={copy branch.person}/>
         }
       </ul>
     }

@@ -32,7 +32,12 @@ view TakeDownButton(story: Story) {
 
   fn take_down() {
     detail = "It will be deleted for everyone. This can't be undone."
-    if await dialog.confirm("Take this news down?", detail: detail, accept: "Take it down", is_destructive: true) {
+    if await dialog.confirm(
+      "Take this news down?",
+      detail: detail,
+      accept: "Take it down",
+      is_destructive: true,
+    ) {
       await Server.hosting.take_down(story.id, @decision.seen)
       router.replace("/")
     }

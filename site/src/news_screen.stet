@@ -12,20 +12,39 @@ view NewsScreen(edit search: Text = "", edit page: PageNumber = 1) at "/" in She
 
   <header>
     <hgroup><h1>"Family news"</h1><p>"Akwaaba, {@me.name}"</p></hgroup>
+    if @me.place is not none {
+      <a class="button primary" href="/share"><Icon name={icons.megaphone}/>"Share news"</a>
+    }
   </header>
   if @me.place is none {
     <FirstSteps/>
   } else {
     <div class="with-aside">
       <div class="stack">
-        <input type="search" aria-label="Search the news" placeholder="Search the news" value={edit @search} on.input={@page = 1}/>
+        <input
+          type="search"
+          aria-label="Search the news"
+          placeholder="Search the news"
+          value={edit @search}
+          on.input={@page = 1}
+        />
         for story in @feed.stories { <StoryCard story={story}/> }
         if @feed.stories.is_empty() {
-          <p class="empty">if @search.is_blank() { "No news has reached you yet." } else { "None of your news matches that." }</p>
+          <p class="empty">
+            if @search.is_blank() {
+              "No news has reached you yet."
+            } else {
+              "None of your news matches that."
+            }
+          </p>
         }
         <div class="row">
-          if @page > 1 { <a href="/?search={@search}&page={@page - 1}">"Newer news"</a> }
-          if @feed.has_older { <a class="end" href="/?search={@search}&page={@page + 1}">"Older news"</a> }
+          if @page > 1 {
+            <a href="/?search={@search}&page={@page - 1}">"Newer news"</a>
+          }
+          if @feed.has_older {
+            <a class="end" href="/?search={@search}&page={@page + 1}">"Older news"</a>
+          }
         </div>
       </div>
     </div>
@@ -38,9 +57,13 @@ view StoryCard(story: Story) {
     <h2><a href="/news/{story.id}">{story.words.headline}</a></h2>
     <p class="excerpt">{story.words.message}</p>
     if story.needs_my_acknowledgment {
-      <p class="fact stage"><Icon name={icons.crown}/><b>"Open this to acknowledge it as an elder"</b></p>
+      <p class="fact stage">
+        <Icon name={icons.crown}/><b>"Open this to acknowledge it as an elder"</b>
+      </p>
     } else if story.awaited > 0 {
-      <p class="fact stage"><Icon name={icons.hourglass}/>"Held for {story.awaited.with_noun("elder", "elders")}"</p>
+      <p class="fact stage">
+        <Icon name={icons.hourglass}/>"Held for {story.awaited.with_noun("elder", "elders")}"
+      </p>
     }
   </article>
 }

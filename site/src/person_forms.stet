@@ -73,6 +73,7 @@ pub view AddTieDialog(id: Int, name: Str, step: Step, on.close) {
       } else {
         <form
           on.submit={
+            // allow(unchecked-edit): This only adds a tie, and its field starts empty.
             await Server.recording.tie(id, step, form)
             on.close()
           }

@@ -68,9 +68,9 @@ view Ties(id: Int, profile: family.Profile, step: Step, may_change: Bool) {
 
   <article class="card stack ties-{step.name}">
     (heading, relatives) = match step {
-      :parent => ("Parents", profile.parents)
-      :spouse => ("Married to", profile.spouses)
-      :child => ("Children", profile.children)
+      :parent => ("Parents", copy profile.parents)
+      :spouse => ("Married to", copy profile.spouses)
+      :child => ("Children", copy profile.children)
     }
     <h2>{heading}</h2>
     if relatives.is_empty() { <p class="muted">"None recorded."</p> }

@@ -6,8 +6,8 @@ import ../../src/family { Listed }
 import ../../src/kinship { Relative }
 
 // Their initials, their name, and what they are to the reader.
-pub view NameTag(relative: Relative) {
-  <a class="name-tag" href="/family/{relative.id}">
+pub view NameTag(relative: Relative, ...a) {
+  <a class="name-tag" href="/family/{relative.id}" ...>
     <Avatar name={relative.name}/>
     <span><b>{relative.name}</b><small>{relative.relation}</small></span>
   </a>
@@ -31,6 +31,15 @@ pub view PersonField(label: Str, name: HtmlName, people: [Listed]) {
   </div>
 }
 
+pub view PersonOption(option: Option, people: [Listed]) {
+  <span>
+    "{option.label} "
+    <small class="muted">
+      {people.first_where(it => it.id == option.value.to_int())?.relation else ""}
+    </small>
+  </span>
+}
+
 const max_options = 100
 
 // People can be found by their relationship too, as by "mother's brother".
@@ -43,6 +52,10 @@ pub fn options_for(people: [Listed], typed: Str) -> List<Option> {
   }
 
   options
+}
+
+pub fn option_with_value(people: [Listed], value: Str) -> Option? {
+  option_for(people, try people.first_where(it => it.id == value.to_int()))
 }
 
 // Day names make namesakes common, and each option needs a label of its own.

@@ -18,7 +18,9 @@ view StoryScreen(id: Text) at "/news/{id}" in Shell {
         <Byline story={@story}/>
         <h1>{@story.words.headline}</h1>
         <p class="message">{@story.words.message}</p>
-        <p class="fact muted audience"><Icon name={icons.users}/>"To: {@full.audience.join(" · ")}"</p>
+        <p class="fact muted audience">
+          <Icon name={icons.users}/>"To: {@full.audience.join(" · ")}"
+        </p>
       </article>
       if @story.needs_my_acknowledgment { <Acknowledge story={@story}/> }
     </div>
@@ -33,7 +35,9 @@ view Acknowledge(story: Story) {
   live decision = calls.deciding_on(story.words)
 
   <div class="notice stack acknowledge">
-    <h2 class="fact"><Icon name={icons.crown}/>"{story.writer.name} wanted you to hear this first"</h2>
+    <h2 class="fact">
+      <Icon name={icons.crown}/>"{story.writer.name} wanted you to hear this first"
+    </h2>
     <p>
       match story.awaited {
         0 => "It has since been released to the family, but you can still acknowledge it."
@@ -52,9 +56,13 @@ view Elders(full: FullStory) {
 
   <article class="card stack elders">
     <hgroup>
-      <h2>if full.my_part is :reader { "Elders who have heard" } else { "The elders hear first" }</h2>
+      <h2>
+        if full.my_part is :reader { "Elders who have heard" } else { "The elders hear first" }
+      </h2>
       if @awaited > 0 {
-        <p>"{full.elders.size - @awaited} of {full.elders.size} acknowledged. The wider family can't see this yet."</p>
+        <p>
+          "{full.elders.size - @awaited} of {full.elders.size} acknowledged. The wider family can't see this yet."
+        </p>
       } else if full.was_released {
         <p>"The host released this to the family without waiting."</p>
       } else if full.my_part != :reader {

@@ -1,0 +1,96 @@
+// The fields in which a host builds an audience out of kinship groups, and names the elders.
+import editing { Draft }
+import icons { Icon }
+import widgets/combobox { MultiSelect, Option }
+import ../../src/audience { Circle, Group }
+import ../../src/family { Listed }
+import ./relatives { option_with_value, options_for, PersonOption }
+
+pub table Reach | label: Str                             | circle: Circle? {
+  in_laws_too   | "Descendants and their spouses"        | :descendants_and_spouses
+  descendants   | "Descendants only"                     | :descendants
+  abusua        | "Abusua (the mother's line)"           | :abusua
+  household     | "Household (with spouse and children)" | :household
+  alone         | "One person"                           | :alone
+  everyone      | "The whole family"                     | none
+}
+
+// `person` is the value of the option that was picked.
+pub data Choice { key id: Int, reach: Reach = :in_laws_too, person: Text? = none }
+
+// This is none until the row is complete.
+pub fn Choice.group(self) -> Group? {
+  circle = @reach.circle else return :everyone
+  :around(circle, try @person?.to_int())
+}
+
+pub data Addressing { choices: List<Choice> = [Choice { id: 0 }], elders: List<Text> = [] }
+
+pub view AudiencePicker(edit to: Draft<Addressing>, everyone: [Listed]) {
+  for i, choice in @to.choices {
+    <div class="group-row">
+      // allow(old-index): A row only moves at a click on Remove, when nobody is typing in it.
+      <ChoiceFields choice={edit @to.choices[i]} number={i + 1} everyone={everyone}/>
+      if @to.choices.size > 1 {
+        <button
+          type="button"
+          class="ghost icon"
+          aria-label="Remove group {i + 1}"
+          on.click={_ = @to.choices.remove(i)}
+        >
+          <Icon name={icons.x}/>
+        </button>
+      }
+    </div>
+  }
+  <button type="button" class="small" on.click={@to.choices.add().id.set(Random.below(1 << 50))}>
+    <Icon name={icons.plus}/>"Add another group"
+  </button>
+}
+
+view ChoiceFields(edit choice: Draft<Choice>, number: Int, everyone: [Listed]) {
+  var typed = ""
+  live reach = @choice.reach.value()
+
+  <select aria-label="Group {number}" value={edit @choice.reach}>
+    for option in Reach.all { <option value={option.name}>{option.label}</option> }
+  </select>
+  if @reach != :everyone {
+    <div>
+      <combobox.SelectField
+        aria-label="Person for group {number}"
+        placeholder={if @reach == :alone { "Who? Type a name" } else { "Whose? Type a name" }}
+        required
+        mode={:auto_highlight}
+        value={edit @choice.person}
+        saved={option_with_value(everyone, @choice.person.text())}
+        options={options_for(everyone, @typed)}
+        on.search={@typed = value}
+      />
+    </div>
+  }
+}
+
+pub view ElderPicker(edit to: Draft<Addressing>, edit typed: Text, people: [Listed]) {
+  live chosen = @to.elders.map(elder => {
+    option_with_value(people, elder.text())
+      else Option { value: elder.text(), label: "No longer listed" }
+  })
+
+  <div class="card stack">
+    <hgroup>
+      <h2>"Should any elders hear first?"</h2>
+      <p>"Nobody else will see it until they've all acknowledged it, or you release it."</p>
+    </hgroup>
+    <MultiSelect
+      aria-label="Elders"
+      placeholder="Type a name"
+      chosen={@chosen}
+      options={options_for(people, @typed)}
+      on.search={@typed = value}
+      on.change={@to.elders.set(value.map(option => option.value))}
+    >
+      view row(option) { <PersonOption option={option} people={people}/> }
+    </MultiSelect>
+  </div>
+}

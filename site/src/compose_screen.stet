@@ -1,0 +1,111 @@
+// Where a host writes news, addresses it and names its elders.
+import calls
+import drafts
+import editing { Draft }
+import router
+import ../../src/account
+import ../../src/family
+import ../../src/hosting { Address, Addressee, Groups, Preview }
+import ../../src/post { Words }
+import ./address_fields { Addressing, AudiencePicker, ElderPicker }
+import ./layout { Shell }
+import ./relatives { NameTag }
+import ./words_fields { WordsFields }
+
+// The whole form is one draft, so that a reload can't bring back the words without the elders.
+data Composition { words: Words, to: Addressing }
+
+view ComposeScreen() at "/share" in Shell {
+  live me = await Server.account.me()
+  live everyone = await Server.family.everyone()
+  var draft = Draft<Composition>.blank()
+  var unpicked_elder = ""
+  live groups = Groups.of(@draft.to.choices.filter_map(choice => choice.value()?.group())) else []
+  live elders = @draft.to.elders.filter_map(elder => elder.text().to_int())
+  live latest = Server.hosting.preview(@groups, @elders)
+  live preview = calls.keep_previous(@latest)
+
+  fn send(composed: Composition) -> Text {
+    // A host who has only typed an elder's name would expect the post to be held.
+    if not @unpicked_elder.is_blank() {
+      fail calls.invalid("Pick “{@unpicked_elder}” from the list of elders, or clear that field.")
+    }
+
+    previewed = @preview.value?.readers.map(reader => reader.relative.id) else []
+    await Server.hosting.publish(
+      Address { groups: @groups, previewed, elders: @elders },
+      composed.words,
+    )
+  }
+
+  <title>"Share news"</title>
+  <h1>"Share news"</h1>
+  <form
+    class="with-aside"
+    edits={edit @draft}
+    key={0}
+    on.submit={
+      id = await send(form)
+      form.reset()
+      router.replace("/news/{id}")
+    }
+  >
+    // Enter presses a form's first button. This one stops it from sending news that isn't ready.
+    <button hidden disabled>"Not yet"</button>
+    <div class="stack">
+      <div class="card stack">
+        <h2>"What's the news?"</h2><WordsFields words={edit @draft.words}/>
+      </div>
+      <div class="card stack">
+        <h2>"Who is it for?"</h2>
+        <AudiencePicker to={edit @draft.to} everyone={@everyone}/>
+      </div>
+      <ElderPicker
+        to={edit @draft.to}
+        typed={edit @unpicked_elder}
+        people={@everyone.filter(it => not it.is_late and it.id != @me.place)}
+      />
+    </div>
+    <aside class="card stack">
+      <h2>"How it will travel"</h2>
+      if @preview.value is some(preview) { <Journey preview={preview}/> }
+      <button class="primary" disabled={@latest is none}>
+        if @elders.is_empty() { "Send to the audience now" } else { "Send to the elders first" }
+      </button>
+      <drafts.Autosave name="news"/>
+    </aside>
+  </form>
+}
+
+view Journey(preview: Preview) {
+  live later = preview.readers.filter(reader => not preview.elders.has(reader))
+
+  if not preview.elders.is_empty() {
+    <div class="notice stack first">
+      <h3>"First, {preview.elders.size.with_noun("elder", "elders")}"</h3>
+      <Addressees people={preview.elders}/>
+      if preview.elders.any(elder => not elder.has_account) {
+        <small>
+          "An elder with no account can't acknowledge it. Tell them yourself, and then release it."
+        </small>
+      }
+    </div>
+  }
+  if preview.readers.is_empty() {
+    <p class="muted">"Nobody is in the audience yet."</p>
+  } else if not @later.is_empty() {
+    <h3>
+      "{if preview.elders.is_empty() { "At once" } else { "Then" }}, {@later.size.with_noun("relative", "relatives")}"
+    </h3>
+    <div class="stack roll later"><Addressees people={@later}/></div>
+  }
+}
+
+view Addressees(people: [Addressee]) {
+  for person in people key person.relative.id {
+    <div class="person-row">
+      <NameTag relative={person.relative} target="_blank"/>
+      if not person.has_account { <span class="badge">"No account"</span> }
+    </div>
+  }
+}
