@@ -1,4 +1,4 @@
-import calls { Seen }
+import calls { Edit, Seen }
 import server/access_test { Customer }
 import server/scenarios { TestClient, anonymous }
 import server/two_worlds
@@ -8,6 +8,7 @@ import ./main { play }
 import ./membership
 import ./mensahs { invited, invited_as, organized, Who }
 import ./recording { Details }
+import ./revising
 import ./news
 import ./person { PersonId }
 import ./post { Words }
@@ -46,6 +47,8 @@ fn set_up_users(name: Str) -> Customer {
   words = Words { headline: "News from {name}", message: "Only for {name}'s elder" }
   post_id = user.send(Server.hosting.publish(to_elder, words))
   elder.send(Server.news.acknowledge(post_id, Seen.of(words)))
+  _ = user.send(Server.revising.reword(post_id, Seen.of(false), Edit.of(words, words)))
+  user.send(Server.revising.readdress(post_id, Seen.of(user.send(Server.revising.drift(post_id)))))
   Customer {
     people: [user, elder],
     staff: [organizer],

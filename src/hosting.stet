@@ -21,7 +21,7 @@ pub fn addressee(db: State, kin: Kinship, id: PersonId) -> Addressee {
 // Each group takes a search of the tree, so a caller can't send any number of them.
 pub type Groups = List<Group> where it.size <= 50, "Choose at most 50 groups."
 
-fn readers_for(tree: Tree, groups: [Group], host: PersonId) -> List<PersonId> {
+pub fn readers_for(tree: Tree, groups: [Group], host: PersonId) -> List<PersonId> {
   audience.members(tree, groups).keys().filter(id => id != host)
 }
 

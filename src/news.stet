@@ -76,7 +76,7 @@ export query one(user: User, db: State, id: Text) -> FullStory {
       has_heard: post.acknowledged.has(elder),
     }),
     was_released: post.released_at is not none and post.hears_first(open.reader),
-    was_edited: post.edited_at is not none,
+    was_edited: post.edited_at is some(at) and at > post.arrival_for(open.reader),
   }
 }
 

@@ -9,6 +9,7 @@ import ./invitations_screen
 import ./news_screen
 import ./person_screen
 import ./reset_screens
+import ./reword_screen
 import ./sign_in { SignInForm }
 import ./story_screen
 

@@ -1,16 +1,43 @@
 // What only a post's host sees beside it.
 import calls
 import icons { Icon }
+import locale
 import router
 import widgets/dialog
 import ../../src/hosting
 import ../../src/news { Story }
+import ../../src/revising { Drift }
 
 pub view HostPanel(story: Story) {
+  live drift = Server.revising.drift(story.id)
+
   <article class="card stack">
     <h2>"Your post"</h2>
-    <div class="row"><TakeDownButton story={story}/></div>
+    <div class="row">
+      <a class="button" href="/news/{story.id}/edit"><Icon name={icons.pencil}/>"Edit"</a>
+      <TakeDownButton story={story}/>
+    </div>
+    if @drift is some(drift) and drift.added.size + drift.dropped.size > 0 {
+      <DriftNotice id={story.id} drift={drift}/>
+    }
   </article>
+}
+
+view DriftNotice(id: Str, drift: Drift) {
+  live decision = calls.deciding_on(drift)
+
+  <div class="notice stack drift">
+    <h3>"The family tree has changed"</h3>
+    if not drift.added.is_empty() {
+      <p>"Now in this audience: {locale.list(drift.added.map(it => it.name))}"</p>
+    }
+    if not drift.dropped.is_empty() {
+      <p>"No longer in it: {locale.list(drift.dropped.map(it => it.name))}"</p>
+    }
+    <button on.click={await Server.revising.readdress(id, @decision.seen)}>
+      "Update who gets this"
+    </button>
+  </div>
 }
 
 pub view ReleaseButton(story: Story) {

@@ -20,6 +20,7 @@ view StoryScreen(id: Text) at "/news/{id}" in Shell {
         <p class="message">{@story.words.message}</p>
         <p class="fact muted audience">
           <Icon name={icons.users}/>"To: {@full.audience.join(" · ")}"
+          if @full.was_edited { <span class="badge">"Edited"</span> }
         </p>
       </article>
       if @story.needs_my_acknowledgment { <Acknowledge story={@story}/> }

@@ -1,0 +1,37 @@
+// Where a host edits a post.
+import calls
+import editing { Draft }
+import router
+import ../../src/news
+import ../../src/revising
+import ./layout { FormButtons, Shell }
+import ./words_fields { WordsFields }
+
+view RewordScreen(id: Text) at "/news/{id}/edit" in Shell {
+  live full = await Server.news.one(id)
+  live is_held = @full.story.awaited > 0
+  live decision = calls.deciding_on(@is_held)
+  var draft = Draft.of(@full.story.words)
+
+  <title>"Edit your news"</title>
+  <h1>"Edit your news"</h1>
+  <form
+    class="card"
+    edits={edit @draft}
+    key={id}
+    on.submit={
+      await Server.revising.reword(id, @decision.seen, form)
+      router.return_to("/news/{id}")
+    }
+  >
+    <WordsFields words={edit @draft}/>
+    <p class="notice">
+      if @is_held {
+        "Any elder who has acknowledged this will be asked again."
+      } else {
+        "This has gone out, so the family will see your change at once."
+      }
+    </p>
+    <FormButtons submit="Save" on.cancel={router.return_to("/news/{id}")}/>
+  </form>
+}

@@ -1,0 +1,54 @@
+// How a host changes what a post says, or who gets it, after sending it.
+import calls { Edit, Seen }
+import server/backend { Tx, User }
+import server/private_rows { Private }
+import ./access
+import ./hosting { readers_for }
+import ./kinship { Kinship, Relative }
+import ./post { Post, Words }
+import ./state { State }
+
+// `is_held` stops an edit that was meant for the elders' eyes if the post has gone out meanwhile.
+export mutation reword(
+  user: User,
+  edit db: State,
+  edit tx: Tx,
+  id: Text,
+  is_held: Seen<Bool>,
+  change: Edit<Words>,
+) -> Words {
+  open = access.post_to_host(db, user, id)
+  is_held.check_unchanged(
+    not open.post.is_out(),
+    message: "This has just gone out to the family. Save again to change it for everyone.",
+  )
+  words = change.over(open.words)
+  if words == open.words { return words }
+
+  var post = Post { ..open.post, words: Private(id, words), edited_at: tx.now }
+  if not open.post.is_out() { post.acknowledged = Map() }
+  db.posts.put(id, post)
+  words
+}
+
+// How a post's readers would change if its groups were looked up in today's tree.
+pub data Drift { added: List<Relative>, dropped: List<Relative> }
+
+fn Drift.new(kin: Kinship, post: Post) -> Drift {
+  current = readers_for(kin.tree, post.groups, post.host)
+  Drift {
+    added: kin.relatives(current.filter(id => not post.readers.has(id))),
+    dropped: kin.relatives(post.readers.keys().filter(id => not current.has(id))),
+  }
+}
+
+export query drift(user: User, db: State, id: Text) -> Drift {
+  Drift(access.family(db, user), access.post_to_host(db, user, id).post)
+}
+
+export mutation readdress(user: User, edit db: State, id: Text, seen: Seen<Drift>) {
+  (open, kin) = (access.post_to_host(db, user, id), access.family(db, user))
+  seen.check_unchanged(Drift(kin, open.post))
+  readers = Set.of(readers_for(kin.tree, open.post.groups, open.post.host))
+  db.posts.put(id, Post { ..open.post, readers })
+}

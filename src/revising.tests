@@ -1,0 +1,73 @@
+import test_tabs { css }
+import server/scenarios { wait }
+import ./hosting { announce, birth }
+import ./main { play }
+import ./mensahs { invited, organized, Who }
+import ./news { headlines }
+import ./recording
+
+const twins = Words { ..birth, headline: "Twins!" }
+
+test "editing a held post asks its elders again" with scenarios, test_tabs {
+  play(() => {
+    abena = organized()
+    (ama, akosua, kwame) = (invited(abena, :ama), invited(abena, :akosua), invited(abena, :kwame))
+    id = announce(ama, [:akosua, :kwame])
+    akosua.send(Server.news.acknowledge(id, Seen.of(birth)))
+    wait(1m)
+    tab = ama.open_tab("/news/{id}")
+    tab.click("Edit")
+    tab.type("Headline", "Twins!")
+    tab.click("Save")
+    expect tab.texts(css(".elders .badge")) == ["Waiting", "Waiting"] and tab.is_visible("Edited")
+
+    expect kwame.send(Server.news.acknowledge(id, Seen.of(birth))) fails e
+      and e.code == "changed_elsewhere"
+    kwame.send(Server.news.acknowledge(id, Seen.of(twins)))
+    expect headlines(abena) == []
+
+    // Saving the same words undoes nothing.
+    _ = ama.send(Server.revising.reword(id, Seen.of(true), Edit.of(twins, twins)))
+    akosua.send(Server.news.acknowledge(id, Seen.of(twins)))
+    expect headlines(abena) == ["Twins!"] and not abena.send(Server.news.one(id)).was_edited
+  })
+}
+
+test "a post that's out stays out when its host, and only its host, edits it" with scenarios {
+  play(() => {
+    abena = organized()
+    (ama, kwame) = (invited(abena, :ama), invited(abena, :kwame))
+    id = announce(ama, [:kwame])
+    kwame.send(Server.news.acknowledge(id, Seen.of(birth)))
+    expect ama.send(Server.revising.reword(id, Seen.of(true), Edit.of(birth, twins))) fails e
+      and e.message.contains("has just gone out")
+
+    editing = Server.revising.reword(id, Seen.of(false), Edit.of(birth, twins))
+    expect kwame.send(editing) fails e and e.kind is :forbidden
+    expect abena.send(editing) fails e and e.kind is :forbidden
+    _ = ama.send(editing)
+    expect headlines(abena) == ["Twins!"]
+  })
+}
+
+test "a change to the tree changes a post's readers only when its host says so"
+    with scenarios, test_tabs {
+  play(() => {
+    abena = organized()
+    (ama, yaa, adwoa) = (invited(abena, :ama), invited(abena, :yaa), invited(abena, :adwoa))
+    id = announce(ama, [])
+    abena.send(Server.recording.tie(Who.yaw.id(), :spouse, Who.yaa.id()))
+    abena.send(Server.recording.untie(Who.adwoa.id(), :spouse, Who.kwame.id()))
+    expect headlines(yaa) == [] and headlines(adwoa) == ["A girl!"]
+    seen = Seen.of(ama.send(Server.revising.drift(id)))
+    expect abena.send(Server.revising.readdress(id, seen)) fails e and e.kind is :forbidden
+
+    tab = ama.open_tab("/news/{id}")
+    expect tab.texts(css(".drift p"))
+      == ["Now in this audience: Yaa Owusu", "No longer in it: Adwoa Mensah"]
+    tab.click("Update who gets this")
+    expect headlines(yaa) == ["A girl!"]
+      and headlines(adwoa) == []
+      and tab.count(css(".drift")) == 0
+  })
+}
