@@ -77,3 +77,4 @@ textarea.roomy { min-height: 9rem }
 .group-row > :not(button) { flex: 1 1 14rem; width: auto; min-width: 0 }
 .group-row input { width: 100% }
 .roll { --gap: .625rem; max-height: 24rem; overflow-y: auto }
+.when { --column-width: 9rem; --gap: 1rem }

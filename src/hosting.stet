@@ -5,6 +5,7 @@ import server/backend { After, Tx, User }
 import server/private_rows { Private }
 import ./access
 import ./audience { Group }
+import ./gathering { zone_names }
 import ./kinship { Kinship, Relative }
 import ./person { PersonId }
 import ./post { Post, Words }
@@ -52,6 +53,7 @@ NewPost is backend.Change {
   fn save(self, user: User, edit db: State, edit tx: Tx) -> Text {
     host = access.place(db, user)
     check_address(db.family_tree(), @address, host)
+    if @words.gathering is some(gathering) { gathering.check_is_ahead(tx.now) }
     post = Post {
       host,
       words: Private(@id, @words),
@@ -99,3 +101,5 @@ export mutation take_down(user: User, edit db: State, id: Text, seen: Seen<Words
   seen.check_unchanged(access.post_to_host(db, user, id).words)
   db.posts.remove(id)
 }
+
+export query time_zones(_: User) -> List<Text> { zone_names() }

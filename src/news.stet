@@ -1,7 +1,7 @@
 // Reading the news, and acknowledging it as an elder.
 import calls { Seen }
 import text_search
-import server/backend { Tx, User }
+import server/backend { Now, Tx, User }
 import ./access { OpenPost, Part }
 import ./audience
 import ./hosting { addressee, Addressee }
@@ -15,6 +15,7 @@ pub data Story {
   writer: Relative,
   words: Words,
   arrived_at: Moment,
+  gathers_at: Moment?,
   awaited: Int,
   needs_my_acknowledgment: Bool,
 }
@@ -26,9 +27,15 @@ fn Story.new(kin: Kinship, open: OpenPost) -> Story {
     writer: kin.relative(post.host),
     words: open.words,
     arrived_at: post.arrival_for(open.reader),
+    gathers_at: open.words.gathering?.starts_at(),
     awaited: if post.is_out() { 0 } else { post.elders.count(elder => post.awaits(elder)) },
     needs_my_acknowledgment: post.awaits(open.reader),
   }
+}
+
+fn stories_for(db: State, user: User) -> List<Story> {
+  kin = access.family(db, user)
+  access.posts(db, user).map(open => Story(kin, open))
 }
 
 pub data Feed { stories: List<Story>, has_older: Bool }
@@ -39,8 +46,7 @@ const page_size = 20
 
 // What's waiting for the reader's acknowledgment comes first, and then the newest.
 export query feed(user: User, db: State, search: Text, page: PageNumber) -> Feed {
-  kin = access.family(db, user)
-  var stories = access.posts(db, user).map(open => Story(kin, open))
+  var stories = stories_for(db, user)
   stories.retain(story => matches(story, search))
   stories.sort_by(story => (not story.needs_my_acknowledgment, -story.arrived_at.ms()))
   (start, end) = (min((page - 1) * page_size, stories.size), min(page * page_size, stories.size))
@@ -51,6 +57,12 @@ fn matches(story: Story, search: Str) -> Bool {
   Story { writer, words, .. } = story
   search.is_blank()
     or text_search.contains("{writer.name} {words.headline} {words.message}", search.trim())
+}
+
+export query coming_up(user: User, db: State, now: Now) -> List<Story> {
+  var stories = stories_for(db, user)
+  stories.retain(story => story.gathers_at is some(start) and start > now)
+  stories.sorted_by(story => story.gathers_at else now)
 }
 
 pub data Elder { addressee: Addressee, has_heard: Bool }

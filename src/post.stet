@@ -1,6 +1,7 @@
 // A post, and whose turn it is to see it.
 import server/private_rows { Private }
 import ./audience { Group }
+import ./gathering { Gathering }
 import ./person { PersonId }
 
 pub type Headline = Text
@@ -9,7 +10,7 @@ pub type Headline = Text
 pub type Message = Text
   where not it.is_blank() and it.char_count() <= 5_000, "Write a message of up to 5,000 characters."
 
-pub data Words { headline: Headline, message: Message }
+pub data Words { headline: Headline, message: Message, gathering: Gathering? = none }
 
 // `readers` is who was in `groups` when the host last chose.
 pub data Post {

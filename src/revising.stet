@@ -24,6 +24,9 @@ export mutation reword(
   )
   words = change.over(open.words)
   if words == open.words { return words }
+  if words.gathering is some(moved) and moved != open.words.gathering {
+    moved.check_is_ahead(tx.now)
+  }
 
   var post = Post { ..open.post, words: Private(id, words), edited_at: tx.now }
   if not open.post.is_out() { post.acknowledged = Map() }

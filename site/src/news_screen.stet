@@ -3,12 +3,14 @@ import icons { Icon }
 import widgets/relative_time { RelativeTime }
 import ../../src/account
 import ../../src/news { PageNumber, Story }
+import ./gathering_views { ComingUp, WhenAndWhere }
 import ./layout { Shell }
 import ./relatives { NameTag }
 
 view NewsScreen(edit search: Text = "", edit page: PageNumber = 1) at "/" in Shell {
   live me = await Server.account.me()
   live feed = await Server.news.feed(@search, @page)
+  live coming_up = await Server.news.coming_up()
 
   <header>
     <hgroup><h1>"Family news"</h1><p>"Akwaaba, {@me.name}"</p></hgroup>
@@ -47,6 +49,7 @@ view NewsScreen(edit search: Text = "", edit page: PageNumber = 1) at "/" in She
           }
         </div>
       </div>
+      <ComingUp stories={@coming_up}/>
     </div>
   }
 }
@@ -56,6 +59,9 @@ view StoryCard(story: Story) {
     <Byline story={story}/>
     <h2><a href="/news/{story.id}">{story.words.headline}</a></h2>
     <p class="excerpt">{story.words.message}</p>
+    if story.words.gathering is some(gathering) {
+      <WhenAndWhere gathering={gathering} starts_at={story.gathers_at}/>
+    }
     if story.needs_my_acknowledgment {
       <p class="fact stage">
         <Icon name={icons.crown}/><b>"Open this to acknowledge it as an elder"</b>

@@ -2,6 +2,7 @@
 import calls
 import icons { Icon }
 import ../../src/news { Elder, FullStory, Story }
+import ./gathering_views { WhenAndWhere }
 import ./host_panel { HostPanel, ReleaseButton }
 import ./layout { Shell }
 import ./news_screen { Byline }
@@ -18,6 +19,9 @@ view StoryScreen(id: Text) at "/news/{id}" in Shell {
         <Byline story={@story}/>
         <h1>{@story.words.headline}</h1>
         <p class="message">{@story.words.message}</p>
+        if @story.words.gathering is some(gathering) {
+          <WhenAndWhere gathering={gathering} starts_at={@story.gathers_at}/>
+        }
         <p class="fact muted audience">
           <Icon name={icons.users}/>"To: {@full.audience.join(" · ")}"
           if @full.was_edited { <span class="badge">"Edited"</span> }

@@ -1,0 +1,43 @@
+// How a gathering is shown to relatives whose clocks disagree.
+import icons { Icon }
+import locale
+import time
+import ../../src/gathering { Gathering }
+import ../../src/news { Story }
+
+pub view WhenAndWhere(gathering: Gathering, starts_at: Moment?) {
+  <div class="gathering">
+    <CalendarLeaf day={gathering.day}/>
+    <div>
+      <p><b>"{locale.date(gathering.day, :full)} at {locale.time(gathering.time)}"</b></p>
+      <p class="fact"><Icon name={icons.map_pin}/>{gathering.venue}</p>
+      if starts_at is some(start) and locale.moment_at(gathering.day, gathering.time) != start {
+        <p class="fact muted">
+          <Icon name={icons.globe}/>"{locale.date_time(start)} where you are"
+        </p>
+      }
+    </div>
+  </div>
+}
+
+pub view ComingUp(stories: [Story]) {
+  <aside class="card stack coming-up">
+    <h2>"Coming up"</h2>
+    if stories.is_empty() {
+      <p class="muted">"The gatherings that you're invited to will be listed here."</p>
+    }
+    for story in stories {
+      gathering = story.words.gathering else continue
+      <a class="name-tag" href="/news/{story.id}">
+        <CalendarLeaf day={gathering.day}/>
+        <span><b>{story.words.headline}</b><small>{gathering.venue}</small></span>
+      </a>
+    }
+  </aside>
+}
+
+view CalendarLeaf(day: time.Date) {
+  <span class="leaf">
+    <span>{locale.month_name(day.month, short: true)}</span><span>"{day.day}"</span>
+  </span>
+}

@@ -1,0 +1,74 @@
+import calls { Edit, Seen }
+import test_tabs { css }
+import server/scenarios { wait }
+import ./hosting { announce, birth }
+import ./main { play }
+import ./mensahs { organized }
+import ./news
+import ./post { Words }
+import ./revising
+
+// A scene begins on 2027-03-01, just after 09:00 UTC.
+pub fn outdooring(day: Str, zone_name: Str = "Africa/Accra", at: Str = "05:30") -> Words {
+  gathering = Gathering {
+    venue: "The family house",
+    day: time.Date.parse(day) else never,
+    time: time.TimeOfDay.parse(at) else never,
+    zone_name,
+  }
+
+  Words { ..birth, headline: "Outdooring on {day}", gathering }
+}
+
+fn start_of(words: Words) -> Moment? { words.gathering?.starts_at() }
+
+test "a gathering starts by the clocks at its venue, in winter and in summer" {
+  expect start_of(outdooring("2027-07-01")) == time.parse("2027-07-01T05:30:00Z")
+  expect start_of(outdooring("2027-03-08", "America/Toronto")) == time.parse("2027-03-08T10:30:00Z")
+  expect start_of(outdooring("2027-07-01", "America/Toronto")) == time.parse("2027-07-01T09:30:00Z")
+  expect start_of(outdooring("2027-03-14", "America/Toronto", "02:30")) is none
+  expect start_of(outdooring("2027-07-01", "Africa/Atlantis")) is none
+}
+
+test "gatherings are listed soonest first, and can't be set in the past" with scenarios {
+  play(() => {
+    abena = organized()
+    (past, soon) = (outdooring("2027-03-01"), outdooring("2027-03-01", at: "10:00"))
+    expect announce(abena, [], past) fails e and e.message.contains("already passed")
+    _ = announce(abena, [], outdooring("9999-12-31"))
+    id = announce(abena, [], soon)
+    _ = announce(abena, [], outdooring("2027-03-08"))
+    expect abena.send(Server.news.coming_up()).map(it => it.words.headline)
+      == ["Outdooring on 2027-03-01", "Outdooring on 2027-03-08", "Outdooring on 9999-12-31"]
+
+    // Once it's over, its host can still add their thanks.
+    wait(1h)
+    expect abena.send(Server.news.coming_up()).size == 2
+    expect abena.send(Server.revising.reword(id, Seen.of(false), Edit.of(soon, past))) fails e
+      and e.message.contains("already passed")
+    _ = abena.send(
+      Server.revising.reword(
+        id,
+        Seen.of(false),
+        Edit.of(soon, Words { ..soon, message: "Medaase!" }),
+      )
+    )
+  })
+}
+
+test "a gathering is shown in its own time and in the reader's" with scenarios, test_tabs {
+  play(() => {
+    tab = organized().open_tab("/share")
+    tab.type("Headline", "Thanksgiving")
+    tab.type("Message", "All are welcome.")
+    tab.click("This invites people to a gathering")
+    tab.type("Where", "Yaw's house")
+    tab.type("Date", "2027-03-06")
+    tab.type("Time there", "20:00")
+    tab.type("Time zone", "Toronto")
+    tab.type("Group 1", "The whole family")
+    tab.click("Send to the audience now")
+    expect tab.texts(css(".gathering p"))
+      == ["Saturday, March 6, 2027 at 8:00 PM", "Yaw's house", "Mar 7, 2027, 1:00 AM where you are"]
+  })
+}
