@@ -3,10 +3,12 @@ import server/access_test { Customer }
 import server/scenarios { TestClient, anonymous }
 import server/two_worlds
 import ./account { signed_in }
+import ./gathering { outdooring }
 import ./hosting { Address, announce, birth }
 import ./main { play }
 import ./membership
 import ./mensahs { invited, invited_as, organized, Who }
+import ./receipts
 import ./recording { Details }
 import ./revising
 import ./news
@@ -44,11 +46,17 @@ fn set_up_users(name: Str) -> Customer {
     elders: [elder_id],
   }
 
-  words = Words { headline: "News from {name}", message: "Only for {name}'s elder" }
+  words = Words {
+    ..outdooring("2030-01-01"),
+    headline: "News from {name}",
+    message: "Only for {name}'s elder",
+  }
+
   post_id = user.send(Server.hosting.publish(to_elder, words))
   elder.send(Server.news.acknowledge(post_id, Seen.of(words)))
   _ = user.send(Server.revising.reword(post_id, Seen.of(false), Edit.of(words, words)))
   user.send(Server.revising.readdress(post_id, Seen.of(user.send(Server.revising.drift(post_id)))))
+  user.send(Server.receipts.answer(post_id, Seen.of(words.gathers_at()), :coming))
   Customer {
     people: [user, elder],
     staff: [organizer],

@@ -15,6 +15,8 @@ pub data Gathering {
   zone_name: Text = "Africa/Accra",
 }
 
+pub type Answer = coming | from_afar | not_coming
+
 // This is none if there's no such zone, or if its clocks skip that time.
 pub fn Gathering.starts_at(self) -> Moment? {
   clocks = try tzdata.load(@zone_name)

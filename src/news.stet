@@ -16,11 +16,12 @@ pub data Story {
   words: Words,
   arrived_at: Moment,
   gathers_at: Moment?,
+  is_new: Bool,
   awaited: Int,
   needs_my_acknowledgment: Bool,
 }
 
-fn Story.new(kin: Kinship, open: OpenPost) -> Story {
+fn Story.new(db: State, kin: Kinship, open: OpenPost) -> Story {
   post = open.post
   Story {
     id: open.id,
@@ -28,6 +29,7 @@ fn Story.new(kin: Kinship, open: OpenPost) -> Story {
     words: open.words,
     arrived_at: post.arrival_for(open.reader),
     gathers_at: open.words.gathering?.starts_at(),
+    is_new: open.part() != :host and not db.receipts.has((open.id, open.reader)),
     awaited: if post.is_out() { 0 } else { post.elders.count(elder => post.awaits(elder)) },
     needs_my_acknowledgment: post.awaits(open.reader),
   }
@@ -35,7 +37,7 @@ fn Story.new(kin: Kinship, open: OpenPost) -> Story {
 
 fn stories_for(db: State, user: User) -> List<Story> {
   kin = access.family(db, user)
-  access.posts(db, user).map(open => Story(kin, open))
+  access.posts(db, user).map(open => Story(db, kin, open))
 }
 
 pub data Feed { stories: List<Story>, has_older: Bool }
@@ -80,7 +82,7 @@ export query one(user: User, db: State, id: Text) -> FullStory {
   (open, kin) = (access.post(db, user, id), access.family(db, user))
   post = open.post
   FullStory {
-    story: Story(kin, open),
+    story: Story(db, kin, open),
     my_part: open.part(),
     audience: post.groups.map(group => audience.describe(kin.tree, group)),
     elders: open.elders_shown().map(elder => Elder {

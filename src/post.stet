@@ -12,6 +12,8 @@ pub type Message = Text
 
 pub data Words { headline: Headline, message: Message, gathering: Gathering? = none }
 
+pub fn Words.gathers_at(self) -> Moment? { @gathering?.starts_at() }
+
 // `readers` is who was in `groups` when the host last chose.
 pub data Post {
   host: PersonId,
@@ -36,6 +38,9 @@ pub fn Post.hears_first(self, id: PersonId) -> Bool { id == @host or @elders.has
 pub fn Post.has_reached(self, id: PersonId) -> Bool {
   @hears_first(id) or (@readers.has(id) and @is_out())
 }
+
+// An elder who is in the audience too is here once.
+pub fn Post.recipients(self) -> List<PersonId> { @elders.union(@readers).keys() }
 
 pub fn Post.awaits(self, id: PersonId) -> Bool { @elders.has(id) and not @acknowledged.has(id) }
 

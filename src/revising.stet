@@ -28,6 +28,9 @@ export mutation reword(
     moved.check_is_ahead(tx.now)
   }
 
+  // A gathering at another time is fresh news, and everyone has to answer again.
+  if words.gathers_at() != open.words.gathers_at() { db.forget_receipts(id) }
+
   var post = Post { ..open.post, words: Private(id, words), edited_at: tx.now }
   if not open.post.is_out() { post.acknowledged = Map() }
   db.posts.put(id, post)

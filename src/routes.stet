@@ -7,6 +7,7 @@ import ./family
 import ./hosting
 import ./membership
 import ./news
+import ./receipts
 import ./recording
 import ./reset
 import ./revising
@@ -26,6 +27,7 @@ pub fn add(edit router: backend.Router) {
   hosting.add_routes(edit router)
   membership.add_routes(edit router)
   news.add_routes(edit router)
+  receipts.add_routes(edit router)
   recording.add_routes(edit router)
   reset.add_routes(edit router)
   revising.add_routes(edit router)

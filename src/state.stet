@@ -3,6 +3,7 @@
 import server/members
 import server/saved_state
 import server/store
+import ./gathering { Answer }
 import ./lineage
 import ./paths { Link }
 import ./person { Person, PersonId }
@@ -13,6 +14,9 @@ import ./tree { Tree }
 
 // A tie's key says all that there is to say about it.
 pub data Tie {}
+
+// Someone has one for each post that they've opened.
+pub data Receipt { answer: Answer? = none }
 
 pub data PlaceIndexes { person: store.Index<PersonId> }
 
@@ -28,6 +32,7 @@ pub type State {
   pub parentage: store.Table<(PersonId, PersonId), Tie> = store.Table(),  // by parent and child
   pub marriages: store.Table<(PersonId, PersonId), Tie> = store.Table(),  // the lower id first
   pub posts: store.Table<Text, Post> = store.Table(),
+  pub receipts: store.Table<(Text, PersonId), Receipt> = store.Table(),  // by post and reader
 }
 
 pub State is store.Tables
@@ -54,6 +59,14 @@ pub fn State.closes_a_loop(self, parent: PersonId, child: PersonId) -> Bool {
   lineage.closes_a_loop(@links_to_children(), lineage.link_to_child(parent, child))
 }
 
+pub fn State.forget_receipts(edit self, post_id: Str) {
+  for key in @receipts.all().under(post_id).keys() { @receipts.remove(key) }
+}
+
+fn State.is_host(self, post_id: Str, someone: PersonId?) -> Bool {
+  @posts.get(post_id) is some(post) and post.host == someone
+}
+
 pub const database = saved_state.Database<State>.new()
 
 // Users sign in with an email address that they've shown is theirs. Their session is in a cookie.
@@ -74,7 +87,7 @@ pub State is saved_state.Stored {
   // This runs after every change, and nothing is saved if a rule is broken. Each `proved require`
   // has the prover show that no mutation could break that rule.
   fn rules(before: State, after: State, edit tx: saved_state.Tx) {
-    State { places, people, last_person_id: _, parentage, marriages, posts } = after
+    State { places, people, last_person_id: _, parentage, marriages, posts, receipts } = after
     is_organizer = tx.role >= Role.organizer.rank()
 
     places_stay = places.all_changes(before.places, (_, old_place, new_place) => {
@@ -119,6 +132,13 @@ pub State is saved_state.Stored {
       posts.all_changes(before.posts, (_, was, now) => post_rules.stays_out(was, now)),
     )
     proved require kept_out
+
+    only_own_receipts = receipts.all_changes(before.receipts, (key, _, now) => {
+      key.1 == actor or (now is none and before.is_host(key.0, actor))
+    })
+
+    kept_receipts = tx.keeps_rule("nobody answers in someone else's name", only_own_receipts)
+    proved require kept_receipts
   }
 
   // A new release also tests these on all the rows that it starts with.

@@ -92,3 +92,9 @@ test "the elders are asked again if a held post is edited" {
 test "news that has gone out is never held again" {
   expect not is_allowed("ann", current => current.posts.put("out", anns_post()))
 }
+
+test "nobody answers in someone else's name" {
+  user = each("ann", "bo", "di")
+  expect is_allowed(user, current => current.receipts.put(("out", 4), Receipt { answer: :coming }))
+    == (user == "di")
+}

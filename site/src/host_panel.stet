@@ -6,10 +6,13 @@ import router
 import widgets/dialog
 import ../../src/hosting
 import ../../src/news { Story }
+import ../../src/receipts { Delivery }
 import ../../src/revising { Drift }
+import ./relatives { NameTag }
 
 pub view HostPanel(story: Story) {
   live drift = Server.revising.drift(story.id)
+  live deliveries = Server.receipts.deliveries(story.id)
 
   <article class="card stack">
     <h2>"Your post"</h2>
@@ -17,10 +20,31 @@ pub view HostPanel(story: Story) {
       <a class="button" href="/news/{story.id}/edit"><Icon name={icons.pencil}/>"Edit"</a>
       <TakeDownButton story={story}/>
     </div>
+    if @deliveries is some(deliveries) { <Deliveries deliveries={deliveries}/> }
     if @drift is some(drift) and drift.added.size + drift.dropped.size > 0 {
       <DriftNotice id={story.id} drift={drift}/>
     }
   </article>
+}
+
+view Deliveries(deliveries: [Delivery]) {
+  <details>
+    <summary>"Opened by {deliveries.count(it => it.is_opened)} of {deliveries.size}"</summary>
+    <div class="stack roll">
+      for delivery in deliveries key delivery.addressee.relative.id {
+        <div class="person-row">
+          <NameTag relative={delivery.addressee.relative}/>
+          if delivery.is_opened {
+            <span class="badge success">"Opened"</span>
+          } else {
+            <span class="badge">
+              if delivery.addressee.has_account { "Not yet" } else { "No account" }
+            </span>
+          }
+        </div>
+      }
+    </div>
+  </details>
 }
 
 view DriftNotice(id: Str, drift: Drift) {

@@ -77,7 +77,10 @@ view StoryCard(story: Story) {
 pub view Byline(story: Story) {
   <div class="person-row byline">
     <NameTag relative={story.writer}/>
-    <small class="muted"><RelativeTime at={story.arrived_at} is_past={true}/></small>
+    <small class="muted fact">
+      if story.is_new { <span class="badge primary">"New"</span> }
+      <RelativeTime at={story.arrived_at} is_past={true}/>
+    </small>
   </div>
 }
 

@@ -31,6 +31,9 @@ view RewordScreen(id: Text) at "/news/{id}/edit" in Shell {
       } else {
         "This has gone out, so the family will see your change at once."
       }
+      if @full.story.words.gathering is not none {
+        " If you move the gathering, everyone will have to answer again."
+      }
     </p>
     <FormButtons submit="Save" on.cancel={router.return_to("/news/{id}")}/>
   </form>

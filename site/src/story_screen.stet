@@ -2,7 +2,9 @@
 import calls
 import icons { Icon }
 import ../../src/news { Elder, FullStory, Story }
+import ../../src/receipts
 import ./gathering_views { WhenAndWhere }
+import ./guest_list { Guests }
 import ./host_panel { HostPanel, ReleaseButton }
 import ./layout { Shell }
 import ./news_screen { Byline }
@@ -10,7 +12,14 @@ import ./relatives { NameTag }
 
 view StoryScreen(id: Text) at "/news/{id}" in Shell {
   live full = await Server.news.one(id)
+  live guest_list = await Server.receipts.guest_list(id)
   live story = @full.story
+
+  task mark_opened {
+    run while @story.is_new
+
+    await Server.receipts.mark_opened(id)
+  }
 
   <title>{@story.words.headline}</title>
   <div class="with-aside">
@@ -28,6 +37,7 @@ view StoryScreen(id: Text) at "/news/{id}" in Shell {
         </p>
       </article>
       if @story.needs_my_acknowledgment { <Acknowledge story={@story}/> }
+      if @story.words.gathering is not none { <Guests story={@story} list={@guest_list}/> }
     </div>
     <aside class="stack">
       if not @full.elders.is_empty() { <Elders full={@full}/> }
