@@ -69,6 +69,7 @@ h1, h2, h3 { overflow-wrap: anywhere }
 .message { white-space: pre-wrap; overflow-wrap: anywhere }
 .letter .message { font-size: 1.125rem; line-height: 1.65 }
 .acknowledge button { min-height: 3.25rem; padding-inline: 1.75rem; font-size: 1.125rem }
+.reply { display: grid; gap: .375rem; padding-bottom: 1rem; border-bottom: 1px solid var(--border) }
 
 /* Writing */
 form.with-aside { max-width: none }

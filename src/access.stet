@@ -5,7 +5,7 @@ import server/backend { User }
 import server/private_rows
 import ./kinship { Kinship }
 import ./person { PersonId }
-import ./post { Post, Words }
+import ./post { Post, Reply, Words }
 import ./state { State }
 
 // Everyone who is signed in may see the whole tree.
@@ -86,4 +86,31 @@ pub fn post_to_acknowledge(db: State, user: User, id: Str) -> OpenPost {
 // The wider family isn't told of an elder whom the host didn't wait for.
 pub fn OpenPost.elders_shown(self) -> List<PersonId> {
   @post.elders.keys().filter(elder => @part() != :reader or not @post.awaits(elder))
+}
+
+// This is the only way to a reply's text, as main.stet claims.
+pub fn reply_text(db: State, user: User, post_id: Str, id: Str) -> Text? {
+  claim (result is not none)
+    == (db.places.row(user.id) is some(me)
+      and db.posts.row(post_id) is some(saved)
+      and db.replies.row((post_id, id)) is some(said)
+      and is_their_turn(saved, me)
+      and (not said.is_among_elders or me == saved.host or saved.elders.has(me)))
+
+  (open, reply) = (try find_post(db, user, post_id), try db.replies.get((post_id, id)))
+  if reply.is_among_elders and open.part() is :reader { return none }
+  some(try reply.text.read(private_rows.read_as(reply.text.owner)))
+}
+
+pub fn OpenPost.may_remove(self, reply: Reply) -> Bool {
+  reply.writer == @reader or @part() is :host
+}
+
+pub fn check_may_remove_reply(db: State, user: User, post_id: Str, id: Str) {
+  open = post(db, user, post_id)
+  (some(_), some(reply)) = (reply_text(db, user, post_id, id), db.replies.get((post_id, id)))
+    else fail calls.not_found("That reply has been removed.")
+  if not open.may_remove(reply) {
+    fail calls.forbidden("Only its writer or the host can remove a reply.")
+  }
 }

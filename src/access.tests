@@ -10,6 +10,7 @@ import ./membership
 import ./mensahs { invited, invited_as, organized, Who }
 import ./receipts
 import ./recording { Details }
+import ./replies
 import ./revising
 import ./news
 import ./person { PersonId }
@@ -57,6 +58,7 @@ fn set_up_users(name: Str) -> Customer {
   _ = user.send(Server.revising.reword(post_id, Seen.of(false), Edit.of(words, words)))
   user.send(Server.revising.readdress(post_id, Seen.of(user.send(Server.revising.drift(post_id)))))
   user.send(Server.receipts.answer(post_id, Seen.of(words.gathers_at()), :coming))
+  user.send(Server.replies.add(post_id, false, "A reply from {name}"))
   Customer {
     people: [user, elder],
     staff: [organizer],
@@ -92,8 +94,11 @@ test "the wider family, and even the organizer, can't tell that a post is being 
     abena = organized()
     (ama, kwame, kojo) = (invited(abena, :ama), invited(abena, :kwame), invited(abena, :kojo))
     _ = worlds.secretly(owner: ama, outsiders: [copy kojo, copy abena, anonymous()], () => {
-      id = announce(ama, [:kwame, :akosua])
-      kwame.send(Server.news.acknowledge(id, Seen.of(birth)))
+      words = outdooring("2030-01-01")
+      id = announce(ama, [:kwame, :akosua], words)
+      kwame.send(Server.news.acknowledge(id, Seen.of(words)))
+      kwame.send(Server.receipts.answer(id, Seen.of(words.gathers_at()), :coming))
+      kwame.send(Server.replies.add(id, false, "Ayekoo!"))
       ama.post_call(Server.news.one(id))
     })
 

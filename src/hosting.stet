@@ -100,6 +100,7 @@ export mutation release(user: User, edit db: State, edit tx: Tx, id: Text, seen:
 export mutation take_down(user: User, edit db: State, id: Text, seen: Seen<Words>) {
   seen.check_unchanged(access.post_to_host(db, user, id).words)
   db.forget_receipts(id)
+  for key in db.replies.all().under(id).keys() { db.replies.remove(key) }
   db.posts.remove(id)
 }
 

@@ -17,8 +17,8 @@ import ./membership
 import ./routes
 import ./state { database }
 
-// Nothing else can look inside a post, so no query can show one out of turn.
-claim never uses private_rows.read_as except [access.find_post]
+// Nothing else can look inside a post or a reply, so no query can show one out of turn.
+claim never uses private_rows.read_as except [access.find_post, access.reply_text]
 
 fn main() {
   system.private_file_modes()  // so that this machine's other users can't read what it saves

@@ -49,3 +49,6 @@ pub fn Post.arrival_for(self, id: PersonId) -> Moment {
   if @hears_first(id) { return @posted_at }
   @released_at else @acknowledged.values().max() else @posted_at
 }
+
+// One that `is_among_elders` is only for the post's host and its elders.
+pub data Reply { writer: PersonId, text: Private<Message>, at: Moment, is_among_elders: Bool }

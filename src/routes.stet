@@ -9,6 +9,7 @@ import ./membership
 import ./news
 import ./receipts
 import ./recording
+import ./replies
 import ./reset
 import ./revising
 import ./state { database }
@@ -29,6 +30,7 @@ pub fn add(edit router: backend.Router) {
   news.add_routes(edit router)
   receipts.add_routes(edit router)
   recording.add_routes(edit router)
+  replies.add_routes(edit router)
   reset.add_routes(edit router)
   revising.add_routes(edit router)
   backend.add_sign_out(edit router, database)

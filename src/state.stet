@@ -7,7 +7,7 @@ import ./gathering { Answer }
 import ./lineage
 import ./paths { Link }
 import ./person { Person, PersonId }
-import ./post { Post }
+import ./post { Post, Reply }
 import ./post_rules
 import ./roles { Role }
 import ./tree { Tree }
@@ -33,6 +33,7 @@ pub type State {
   pub marriages: store.Table<(PersonId, PersonId), Tie> = store.Table(),  // the lower id first
   pub posts: store.Table<Text, Post> = store.Table(),
   pub receipts: store.Table<(Text, PersonId), Receipt> = store.Table(),  // by post and reader
+  pub replies: store.Table<(Text, Text), Reply> = store.Table(),         // by post and id
 }
 
 pub State is store.Tables
@@ -87,7 +88,8 @@ pub State is saved_state.Stored {
   // This runs after every change, and nothing is saved if a rule is broken. Each `proved require`
   // has the prover show that no mutation could break that rule.
   fn rules(before: State, after: State, edit tx: saved_state.Tx) {
-    State { places, people, last_person_id: _, parentage, marriages, posts, receipts } = after
+    State { places, people, last_person_id: _, parentage, marriages, posts, receipts, replies } =
+      after
     is_organizer = tx.role >= Role.organizer.rank()
 
     places_stay = places.all_changes(before.places, (_, old_place, new_place) => {
@@ -139,6 +141,17 @@ pub State is saved_state.Stored {
 
     kept_receipts = tx.keeps_rule("nobody answers in someone else's name", only_own_receipts)
     proved require kept_receipts
+
+    only_own_replies = replies.all_changes(before.replies, (key, was, now) => match now {
+      some(reply) => was is none and reply.writer == actor
+      none => was?.writer == actor or before.is_host(key.0, actor)
+    })
+
+    kept_replies = tx.keeps_rule(
+      "a reply is its writer's, and only they or the host can remove it",
+      only_own_replies,
+    )
+    proved require kept_replies
   }
 
   // A new release also tests these on all the rows that it starts with.

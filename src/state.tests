@@ -17,6 +17,10 @@ fn anns_post() -> Post {
   }
 }
 
+fn dis_reply() -> Reply {
+  Reply { writer: 4, text: Private("out", "Ayekoo!"), at: Moment.epoch(), is_among_elders: false }
+}
+
 fn change_held(edit current: State, change: fn(edit Post)) {
   _ = current.posts.update("held", change)
 }
@@ -32,6 +36,7 @@ fn is_allowed(user_id: Str, role: Int = 0, make_edit: fn(edit State)) -> Bool {
   for i, name in ["ann", "bo", "cy", "di"] { before.places.insert(name, i + 1) }
   before.posts.insert("held", anns_post())
   acknowledge(edit before, 2)
+  before.replies.insert(("out", "1"), dis_reply())
   before.posts.insert("out", Post { ..anns_post(), released_at: Moment.epoch() })
   var after = copy before, tx = saved_state.fake_tx(user_id, Moment.epoch(), role)
   make_edit(edit after)
@@ -97,4 +102,11 @@ test "nobody answers in someone else's name" {
   user = each("ann", "bo", "di")
   expect is_allowed(user, current => current.receipts.put(("out", 4), Receipt { answer: :coming }))
     == (user == "di")
+}
+
+test "a reply is its writer's, and only they or the host can remove it" {
+  user = each("ann", "bo", "di", "")
+  expect is_allowed(user, current => current.replies.put(("out", "2"), dis_reply()))
+    == (user == "di")
+  expect is_allowed(user, current => current.replies.remove(("out", "1"))) == (user is "ann" | "di")
 }

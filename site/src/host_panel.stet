@@ -82,7 +82,7 @@ view TakeDownButton(story: Story) {
   live decision = calls.deciding_on(story.words)
 
   fn take_down() {
-    detail = "It will be deleted for everyone. This can't be undone."
+    detail = "It will be deleted for everyone, with its replies. This can't be undone."
     if await dialog.confirm(
       "Take this news down?",
       detail: detail,

@@ -3,16 +3,19 @@ import calls
 import icons { Icon }
 import ../../src/news { Elder, FullStory, Story }
 import ../../src/receipts
+import ../../src/replies
 import ./gathering_views { WhenAndWhere }
 import ./guest_list { Guests }
 import ./host_panel { HostPanel, ReleaseButton }
 import ./layout { Shell }
 import ./news_screen { Byline }
 import ./relatives { NameTag }
+import ./reply_thread { ReplyThread }
 
 view StoryScreen(id: Text) at "/news/{id}" in Shell {
   live full = await Server.news.one(id)
   live guest_list = await Server.receipts.guest_list(id)
+  live thread = await Server.replies.list(id)
   live story = @full.story
 
   task mark_opened {
@@ -38,6 +41,7 @@ view StoryScreen(id: Text) at "/news/{id}" in Shell {
       </article>
       if @story.needs_my_acknowledgment { <Acknowledge story={@story}/> }
       if @story.words.gathering is not none { <Guests story={@story} list={@guest_list}/> }
+      <ReplyThread full={@full} thread={@thread}/>
     </div>
     <aside class="stack">
       if not @full.elders.is_empty() { <Elders full={@full}/> }

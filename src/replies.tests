@@ -1,0 +1,48 @@
+import calls { Seen }
+import test_tabs { css }
+import server/scenarios { wait }
+import ./hosting { announce, birth }
+import ./main { play }
+import ./mensahs { invited, organized }
+
+test "what an elder writes while news is held stays among the elders" with scenarios, test_tabs {
+  play(() => {
+    abena = organized()
+    (ama, akosua) = (invited(abena, :ama), invited(abena, :akosua))
+    id = announce(ama, [:akosua])
+    expect abena.send(Server.replies.add(id, false, "Ayekoo!")) fails e and e.kind is :not_found
+    akosua.send(Server.replies.add(id, false, "Wait for the eighth day."))
+
+    tab = akosua.open_tab("/news/{id}")
+    tab.type("Your reply", "And call your uncle.")
+    ama.send(Server.hosting.release(id, Seen.of(birth)))
+    wait(5s)
+    tab.click("Reply")
+    wait(5s)
+    tab.click("Only for the host and the elders")
+    tab.type("Your reply", "Blessings on her.")
+    tab.click("Reply")
+    expect tab.texts(css(".reply p"))
+      == ["Wait for the eighth day.", "And call your uncle.", "Blessings on her."]
+
+    reader = abena.open_tab("/news/{id}")
+    expect reader.texts(css(".reply p")) == ["Blessings on her."]
+    expect reader.texts(css(".reply .name-tag small")) == ["your father's mother"]
+    expect abena.send(Server.replies.add(id, true, "Me too")) fails e and e.kind is :forbidden
+  })
+}
+
+test "a reply is removed only by its writer or the host" with scenarios {
+  play(() => {
+    abena = organized()
+    (ama, kojo) = (invited(abena, :ama), invited(abena, :kojo))
+    id = announce(ama, [])
+    kojo.send(Server.replies.add(id, false, "Ayekoo!"))
+    [reply] = abena.send(Server.replies.list(id)) else never
+    removing = Server.replies.remove(id, reply.id)
+    expect not reply.may_remove
+    expect abena.send(removing) fails e and e.kind is :forbidden
+    if each(true, false) { ama.send(removing) } else { kojo.send(removing) }
+    expect abena.send(Server.replies.list(id)) == []
+  })
+}
