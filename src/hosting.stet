@@ -7,6 +7,7 @@ import ./access
 import ./audience { Group }
 import ./gathering { zone_names }
 import ./kinship { Kinship, Relative }
+import ./notices
 import ./person { PersonId }
 import ./post { Post, Words }
 import ./state { State }
@@ -63,6 +64,7 @@ NewPost is backend.Change {
       posted_at: tx.now,
     }
 
+    notices.send_for(edit tx, @id, none, post)
     db.posts.insert(@id, post)
     @id
   }
@@ -94,7 +96,10 @@ fn check_address(tree: Tree, address: Address, host: PersonId) {
 export mutation release(user: User, edit db: State, edit tx: Tx, id: Text, seen: Seen<Words>) {
   open = access.post_to_host(db, user, id)
   seen.check_unchanged(open.words)
-  if not open.post.is_out() { db.posts.put(id, Post { ..open.post, released_at: tx.now }) }
+  if open.post.is_out() { return }
+  post = Post { ..open.post, released_at: tx.now }
+  notices.send_for(edit tx, id, open.post, post)
+  db.posts.put(id, post)
 }
 
 export mutation take_down(user: User, edit db: State, id: Text, seen: Seen<Words>) {

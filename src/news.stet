@@ -6,6 +6,7 @@ import ./access { OpenPost, Part }
 import ./audience
 import ./hosting { addressee, Addressee }
 import ./kinship { Kinship, Relative }
+import ./notices
 import ./post { Words }
 import ./state { State }
 
@@ -101,5 +102,6 @@ export mutation acknowledge(user: User, edit db: State, edit tx: Tx, id: Text, s
   if not open.post.awaits(open.reader) { return }
   var post = copy open.post
   post.acknowledged[open.reader] = tx.now
+  notices.send_for(edit tx, id, open.post, post)
   db.posts.put(id, post)
 }

@@ -5,6 +5,7 @@ import server/private_rows { Private }
 import ./access
 import ./hosting { readers_for }
 import ./kinship { Kinship, Relative }
+import ./notices
 import ./post { Post, Words }
 import ./state { State }
 
@@ -29,10 +30,12 @@ export mutation reword(
   }
 
   // A gathering at another time is fresh news, and everyone has to answer again.
-  if words.gathers_at() != open.words.gathers_at() { db.forget_receipts(id) }
+  has_moved = words.gathers_at() != open.words.gathers_at()
+  if has_moved { db.forget_receipts(id) }
 
   var post = Post { ..open.post, words: Private(id, words), edited_at: tx.now }
   if not open.post.is_out() { post.acknowledged = Map() }
+  notices.send_for(edit tx, id, if has_moved { none } else { open.post }, post)
   db.posts.put(id, post)
   words
 }
@@ -52,9 +55,11 @@ export query drift(user: User, db: State, id: Text) -> Drift {
   Drift(access.family(db, user), access.post_to_host(db, user, id).post)
 }
 
-export mutation readdress(user: User, edit db: State, id: Text, seen: Seen<Drift>) {
+export mutation readdress(user: User, edit db: State, edit tx: Tx, id: Text, seen: Seen<Drift>) {
   (open, kin) = (access.post_to_host(db, user, id), access.family(db, user))
   seen.check_unchanged(Drift(kin, open.post))
   readers = Set.of(readers_for(kin.tree, open.post.groups, open.post.host))
-  db.posts.put(id, Post { ..open.post, readers })
+  post = Post { ..open.post, readers }
+  notices.send_for(edit tx, id, open.post, post)
+  db.posts.put(id, post)
 }

@@ -7,6 +7,7 @@ import ./family
 import ./hosting
 import ./membership
 import ./news
+import ./notices
 import ./receipts
 import ./recording
 import ./replies
@@ -35,6 +36,7 @@ pub fn add(edit router: backend.Router) {
   revising.add_routes(edit router)
   backend.add_sign_out(edit router, database)
   router.background(() => account_mail.send_links(database))
+  router.background(() => notices.keep_sending())
 }
 
 // Says who sent each request.
