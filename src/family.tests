@@ -23,6 +23,8 @@ test "an organizer starts from nothing, and is told why a loop is refused"
     add_by_form(tab, "Add a spouse", "Kweku", "male")
     add_by_form(tab, "Add a child", "Afia", "female")
     expect tab.texts(css(".ties small")) == ["your father", "your husband", "your daughter"]
+    tab.visit("/family/4")
+    expect tab.texts(css(".ties-parent b")) == ["Abena", "Kweku"]
 
     tab.visit("/family/2")
     tab.click("Add a parent")
@@ -83,7 +85,7 @@ test "the chart has each generation in its column, and a child of cousins once"
       abena.send(Server.recording.tie(afia, :parent, parent.id()))
     }
 
-    abena.send(Server.recording.add_relative(Who.kwame.id(), :child, Details { name: "Kweku" }))
+    abena.send(Server.recording.add_relative([Who.kwame.id()], :child, Details { name: "Kweku" }))
 
     tab = abena.open_tab("/family")
     expect tab.texts(css(".chart > li > .household b")) == ["Akosua Mensah", "Kwabena Mensah"]

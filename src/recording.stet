@@ -25,10 +25,16 @@ export mutation add_person(_: Staff, edit db: State, details: Details) -> Person
   db.add_person(details.to_person())
 }
 
-// Adds someone new as the parent, child or spouse of someone who's recorded already.
-export mutation add_relative(_: Staff, edit db: State, id: PersonId, step: Step, details: Details) {
+// Adds someone new as the parent, child or spouse of each of `ids`, such as a couple's baby.
+export mutation add_relative(
+  _: Staff,
+  edit db: State,
+  ids: List<PersonId>,
+  step: Step,
+  details: Details,
+) {
   other = db.add_person(details.to_person())
-  tie_together(edit db, id, step, other)
+  tie_together(edit db, ids, step, other)
 }
 
 export mutation change_person(
@@ -62,7 +68,7 @@ export mutation remove_person(_: Staff, edit db: State, id: PersonId, seen: Seen
 
 // Records `other` as the parent, child or spouse of `id`.
 export mutation tie(_: Staff, edit db: State, id: PersonId, step: Step, other: PersonId) {
-  tie_together(edit db, id, step, other)
+  tie_together(edit db, [id], step, other)
 }
 
 export mutation untie(_: Staff, edit db: State, id: PersonId, step: Step, other: PersonId) {
@@ -73,21 +79,34 @@ export mutation untie(_: Staff, edit db: State, id: PersonId, step: Step, other:
   }
 }
 
-fn tie_together(edit db: State, id: PersonId, step: Step, other: PersonId) {
+fn tie_together(edit db: State, ids: [PersonId], step: Step, other: PersonId) {
   match step {
-    :parent => add_parent(edit db, other, id)
-    :child => add_parent(edit db, id, other)
-    :spouse => marry(edit db, id, other)
+    :parent => add_parentage(edit db, ids.map(id => (other, id)))
+    :child => add_parentage(edit db, ids.map(id => (id, other)))
+    :spouse => for id in ids { marry(edit db, id, other) }
   }
 }
 
-fn add_parent(edit db: State, parent: PersonId, child: PersonId) {
-  (parent_name, child_name) = (recorded(db, parent).name, recorded(db, child).name)
-  db.parentage.put((parent, child), state.Tie {})
-  if db.closes_a_loop(parent, child) {
-    fail calls.invalid(
-      "{parent_name} can't be a parent of {child_name}, because nobody can be their own ancestor."
-    )
+// The ties are tested once they're all in place. A refusal saves none of them.
+fn add_parentage(edit db: State, pairs: [(PersonId, PersonId)]) {
+  spec earlier = db.parentage
+  for pair in pairs {
+    invariant every key: (PersonId, PersonId) {
+      pairs.has(key) or db.parentage.row(key) == earlier.row(key)
+    }
+
+    db.parentage.put(pair, state.Tie {})
+  }
+
+  for done, (parent, child) in pairs {
+    invariant every pair in pairs[..done] { not db.closes_a_loop(pair.0, pair.1) }
+
+    (parent_name, child_name) = (recorded(db, parent).name, recorded(db, child).name)
+    if db.closes_a_loop(parent, child) {
+      fail calls.invalid(
+        "{parent_name} can't be a parent of {child_name}, because nobody can be their own ancestor."
+      )
+    }
   }
 }
 

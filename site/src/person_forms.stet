@@ -3,6 +3,7 @@ import editing { Draft }
 import router
 import widgets/dialog { Dialog }
 import ../../src/family
+import ../../src/kinship { Relative }
 import ../../src/paths { Step }
 import ../../src/recording { Details }
 import ./layout { Field, FormButtons }
@@ -46,10 +47,12 @@ pub view EditPersonDialog(id: Int, details: Details, on.close) {
   </Dialog>
 }
 
-pub view AddTieDialog(id: Int, name: Str, step: Step, on.close) {
+pub view AddTieDialog(id: Int, name: Str, step: Step, spouses: [Relative], on.close) {
   live everyone = Server.family.everyone()
   var draft = Draft<Details>.blank()
   var is_new = true
+  var other_parent: Int? = if step is :child and spouses.size == 1 { spouses[0].id } else { none }
+  live ids: List<Int> = if @other_parent is some(other) { [id, other] } else { [id] }
 
   <Dialog aria-label="A new tie" on.close={on.close()}>
     <div class="stack">
@@ -63,11 +66,14 @@ pub view AddTieDialog(id: Int, name: Str, step: Step, on.close) {
           edits={edit @draft}
           key={step}
           on.submit={
-            await Server.recording.add_relative(id, step, form)
+            await Server.recording.add_relative(@ids, step, form)
             on.close()
           }
         >
           <PersonFields person={edit @draft}/>
+          if step is :child and not spouses.is_empty() {
+            <OtherParentField chosen={edit @other_parent} spouses={spouses}/>
+          }
           <FormButtons submit="Add" on.cancel={on.close()}/>
         </form>
       } else {
@@ -98,4 +104,14 @@ view PersonFields(edit person: Draft<Details>) {
   </label>
   <Field label="Town or city" value={edit @person.home} autocomplete="off"/>
   <label><input type="checkbox" checked={edit @person.is_late}/> "Has passed on"</label>
+}
+
+view OtherParentField(edit chosen: Int?, spouses: [Relative]) {
+  <label>
+    "Other parent"
+    <select value={edit @chosen}>
+      for spouse in spouses { <option value={spouse.id}>{spouse.name}</option> }
+      <option value="">"Someone else, or not known"</option>
+    </select>
+  </label>
 }

@@ -94,7 +94,13 @@ view Ties(id: Int, profile: family.Profile, step: Step, may_change: Bool) {
       </button>
     }
     if @is_adding {
-      <AddTieDialog id={id} name={profile.details.name} step={step} on.close={@is_adding = false}/>
+      <AddTieDialog
+        id={id}
+        name={profile.details.name}
+        step={step}
+        spouses={profile.spouses}
+        on.close={@is_adding = false}
+      />
     }
   </article>
 }
