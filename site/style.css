@@ -13,6 +13,10 @@
 
 h1, h2, h3 { overflow-wrap: anywhere }
 
+/* The look spaces an article as prose, but these are cards, which have gaps of their own. */
+article.card :is(h1, h2, h3, p, ol, details) { margin-block: 0 }
+article.card form { max-width: none }
+
 .kente {
   height: 12px;
   background:
@@ -22,7 +26,7 @@ h1, h2, h3 { overflow-wrap: anywhere }
     linear-gradient(var(--gold) 25%, #17603a 25% 75%, var(--gold) 75%);
 }
 
-.doorstep { padding-top: 10vh }
+.doorstep { width: 100%; max-width: 32rem; margin-inline: auto; padding: 12vh 1rem 2rem }
 .sign-in { width: 100%; max-width: 27rem; margin-inline: auto }
 .sign-in > svg { width: 2.5rem; height: 2.5rem; color: var(--primary-text) }
 .signed-out { visibility: hidden }
@@ -51,7 +55,8 @@ h1, h2, h3 { overflow-wrap: anywhere }
 /* News */
 .with-aside { display: grid; grid-template-columns: minmax(0, 1fr); gap: 1.25rem; align-items: start }
 @media (min-width: 56rem) {
-  .with-aside { grid-template-columns: minmax(0, 1fr) 23rem }
+  .with-aside { grid-template-columns: minmax(0, 1fr) 23rem; grid-template-rows: auto 1fr }
+  .with-aside > aside { grid-row: span 2 }
 }
 .fact { display: flex; align-items: center; gap: .5rem }
 .fact > svg, .person-row > :not(.name-tag) { flex: none }

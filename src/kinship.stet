@@ -1,5 +1,5 @@
 // Puts the connection between two people into words, such as "your mother's brother".
-import ./paths { Link, Paths, Step }
+import ./paths { Link, Paths }
 import ./person { Gender, PersonId }
 import ./tree { Tree }
 

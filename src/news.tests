@@ -88,6 +88,7 @@ test "news appears on an open screen when the last elder acknowledges it"
     expect elder.texts(css(".story .name-tag small")) == ["your son"]
     elder.click("A girl!")
     elder.click("I have heard this news")
+    expect elder.is_visible("Medaase. Yaw Mensah can see that you've heard.")
     wait(5s)
     expect host.is_visible("1 of 2 acknowledged. The wider family can't see this yet.")
     expect host.texts(css(".elders .badge")) == ["Heard", "Waiting"]

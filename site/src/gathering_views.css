@@ -1,4 +1,5 @@
 .gathering { display: flex; align-items: center; gap: 1rem; padding: .875rem; border-radius: var(--radius); background: var(--background) }
+.gathering > div { display: grid; gap: .125rem }
 .leaf {
   flex: none; display: grid; width: 3.5rem; overflow: hidden; text-align: center;
   border: 1px solid var(--border); border-radius: var(--radius); background: var(--card);

@@ -27,7 +27,7 @@ pub view Layout(children: view()) {
 
 // Goes around the screens that a visitor can see.
 pub view Doorstep(children: view()) in Layout {
-  <main class="flow narrow doorstep">children()</main>
+  <main class="doorstep stack">children()</main>
 }
 
 // Goes around the screens that need an account.

@@ -63,7 +63,7 @@ view ReplyForm(full: FullStory) {
     <div class="row">
       <button>"Reply"</button>
       if full.my_part != :reader and not full.elders.is_empty() {
-        <label>
+        <label class="end">
           <input type="checkbox" checked={edit @is_among_elders} disabled={@is_held}/>
           "Only for the host and the elders"
         </label>

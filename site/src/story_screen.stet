@@ -1,6 +1,7 @@
 // One post in full, with what its host, its elders and its readers can each do.
 import calls
 import icons { Icon }
+import widgets/toasts
 import ../../src/news { Elder, FullStory, Story }
 import ../../src/receipts
 import ../../src/replies
@@ -41,17 +42,22 @@ view StoryScreen(id: Text) at "/news/{id}" in Shell {
       </article>
       if @story.needs_my_acknowledgment { <Acknowledge story={@story}/> }
       if @story.words.gathering is not none { <Guests story={@story} list={@guest_list}/> }
-      <ReplyThread full={@full} thread={@thread}/>
     </div>
     <aside class="stack">
       if not @full.elders.is_empty() { <Elders full={@full}/> }
       if @full.my_part is :host { <HostPanel story={@story}/> }
     </aside>
+    <ReplyThread full={@full} thread={@thread}/>
   </div>
 }
 
 view Acknowledge(story: Story) {
   live decision = calls.deciding_on(story.words)
+
+  fn acknowledge() {
+    await Server.news.acknowledge(story.id, @decision.seen)
+    toasts.show("Medaase. {story.writer.name} can see that you've heard.", kind: :success)
+  }
 
   <div class="notice stack acknowledge">
     <h2 class="fact">
@@ -64,9 +70,7 @@ view Acknowledge(story: Story) {
         else => "The wider family will see it once every named elder has acknowledged it."
       }
     </p>
-    <button class="primary" on.click={await Server.news.acknowledge(story.id, @decision.seen)}>
-      "I have heard this news"
-    </button>
+    <button class="primary" on.click={await acknowledge()}>"I have heard this news"</button>
   </div>
 }
 
