@@ -64,7 +64,7 @@ NewPost is backend.Change {
       posted_at: tx.now,
     }
 
-    notices.send_for(edit tx, @id, none, post)
+    notices.send_for(db, edit tx, @id, none, post)
     db.posts.insert(@id, post)
     @id
   }
@@ -98,7 +98,7 @@ export mutation release(user: User, edit db: State, edit tx: Tx, id: Text, seen:
   seen.check_unchanged(open.words)
   if open.post.is_out() { return }
   post = Post { ..open.post, released_at: tx.now }
-  notices.send_for(edit tx, id, open.post, post)
+  notices.send_for(db, edit tx, id, open.post, post)
   db.posts.put(id, post)
 }
 

@@ -102,6 +102,6 @@ export mutation acknowledge(user: User, edit db: State, edit tx: Tx, id: Text, s
   if not open.post.awaits(open.reader) { return }
   var post = copy open.post
   post.acknowledged[open.reader] = tx.now
-  notices.send_for(edit tx, id, open.post, post)
+  notices.send_for(db, edit tx, id, open.post, post)
   db.posts.put(id, post)
 }

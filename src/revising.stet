@@ -35,7 +35,7 @@ export mutation reword(
 
   var post = Post { ..open.post, words: Private(id, words), edited_at: tx.now }
   if not open.post.is_out() { post.acknowledged = Map() }
-  notices.send_for(edit tx, id, if has_moved { none } else { open.post }, post)
+  notices.send_for(db, edit tx, id, if has_moved { none } else { open.post }, post)
   db.posts.put(id, post)
   words
 }
@@ -60,6 +60,6 @@ export mutation readdress(user: User, edit db: State, edit tx: Tx, id: Text, see
   seen.check_unchanged(Drift(kin, open.post))
   readers = Set.of(readers_for(kin.tree, open.post.groups, open.post.host))
   post = Post { ..open.post, readers }
-  notices.send_for(edit tx, id, open.post, post)
+  notices.send_for(db, edit tx, id, open.post, post)
   db.posts.put(id, post)
 }
