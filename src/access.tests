@@ -93,7 +93,7 @@ test "the wider family, and even the organizer, can't tell that a post is being 
   two_worlds.run(play, worlds => {
     abena = organized()
     (ama, kwame, kojo) = (invited(abena, :ama), invited(abena, :kwame), invited(abena, :kojo))
-    _ = worlds.secretly(owner: ama, outsiders: [copy kojo, copy abena, anonymous()], () => {
+    secret = worlds.secretly(owner: ama, outsiders: [copy kojo, copy abena, anonymous()], () => {
       words = outdooring("2030-01-01")
       id = announce(ama, [:kwame, :akosua], words)
       kwame.send(Server.news.acknowledge(id, Seen.of(words)))
@@ -102,6 +102,21 @@ test "the wider family, and even the organizer, can't tell that a post is being 
       ama.post_call(Server.news.one(id))
     })
 
+    held = Server.news.one("").result_in(secret.body)?.story else never
+    _ = kojo.post_call(Server.revising.reword(held.id, Seen.of(true), Edit.of(held.words, birth)))
     _ = announce(kojo, [], Words { ..birth, headline: "Visiting in May" })
+  })
+}
+
+test "the wider family can't tell that the host and the elders wrote to each other" with scenarios {
+  set_time_limit(5m)
+  two_worlds.run(play, worlds => {
+    abena = organized()
+    (kwame, kojo) = (invited(abena, :kwame), invited(abena, :kojo))
+    id = announce(abena, [:kwame])
+    replying = Server.replies.add(id, true, "Wait for the eighth day.")
+    _ = worlds.secretly(owner: kwame, outsiders: [copy kojo], () => kwame.post_call(replying))
+    kwame.send(Server.news.acknowledge(id, Seen.of(birth)))
+    kojo.send(Server.replies.add(id, false, "Ayekoo!"))
   })
 }

@@ -3,7 +3,7 @@ import server/scenarios { TestClient, kill, start, wait }
 import ./main { play }
 import ./mensahs { invited, organized, Who }
 import ./news { headlines }
-import ./recording
+import ./recording { Details }
 
 pub const birth = Words { headline: "A girl!", message: "Mother and baby are both well." }
 
@@ -70,6 +70,17 @@ test "a post is saved once, and stays held, through a crash" with scenarios {
     kill()
     start([])
     expect headlines(ama) == ["A girl!"] and headlines(abena) == []
+  })
+}
+
+test "removing an elder from the tree doesn't send out what was held for them" with scenarios {
+  play(() => {
+    abena = organized()
+    ama = invited(abena, :ama)
+    id = announce(ama, [:yaa])
+    abena.send(Server.recording.remove_person(Who.yaa.id(), Seen.of(Details(Who.yaa.person()))))
+    expect headlines(abena) == []
+    expect ama.send(Server.news.one(id)).elders[0].addressee.relative.name == "A former relative"
   })
 }
 
@@ -148,5 +159,20 @@ test "Enter in a field doesn't send news before its elders are named" with scena
     abena = organized()
     drafted(abena).press_in(each("Headline", "Person for group 1", "Elders"), "enter")
     expect headlines(abena) == []
+  })
+}
+
+test "a host can tell two namesakes apart" with scenarios, test_tabs {
+  play(() => {
+    abena = organized()
+    abena.send(Server.recording.add_relative([Who.abena.id()], :child, Details {
+      name: "Yaw Mensah",
+    }))
+
+    tab = drafted(abena)
+    tab.type("Elders", "Yaw")
+    tab.press("enter")
+    expect tab.has_text(css(".chip"), "Yaw Mensah (your father, Toronto, no. 5)")
+    expect tab.texts(css(".first .name-tag small")) == ["your father"]
   })
 }

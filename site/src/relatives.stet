@@ -32,11 +32,12 @@ pub view PersonField(label: Str, name: HtmlName, people: [Listed]) {
 }
 
 pub view PersonOption(option: Option, people: [Listed]) {
+  person = people.first_where(it => it.id == option.value.to_int()) else return
+
   <span>
     "{option.label} "
-    <small class="muted">
-      {people.first_where(it => it.id == option.value.to_int())?.relation else ""}
-    </small>
+    // A namesake's label has the relationship in it already.
+    if option.label == person.name { <small class="muted">{person.relation}</small> }
   </span>
 }
 
