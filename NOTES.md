@@ -6,6 +6,7 @@ Each has the answer that the app gives today.
 - **What makes a connection shortest?** The fewest recorded parent and spouse ties, so a brother is two ties away. An uncle who is also your father-in-law is "your wife's father". Of two that are as short, the one through fewer marriages wins.
 - **Is a grandmother one of "her descendants and their spouses"?** No, and nor is her husband. The host can add her, or name her as an elder.
 - **Does an audience follow later changes to the tree?** Only when the host says so. Otherwise a new in-law would be handed years of old news.
+- **How far is an organizer trusted?** They choose the address at which each person is invited. So a dishonest one could invite their own in someone's place, and read and acknowledge as that person. If that person had joined, they'd find themselves locked out.
 
 ## Who may do what
 - **A visitor** can only sign in. Nobody joins without an invitation.
@@ -19,9 +20,27 @@ Each has the answer that the app gives today.
 - Nobody but its host, its elders and its audience ever sees a post.
 - Nobody acknowledges for an elder, and nobody changes which elders were named.
 - Only its host edits a post, releases it, changes its readers or takes it down.
+- If a held post is edited, every elder has to acknowledge it again.
+- A reply that's written while a post is held stays between its host and its elders.
 - News that has gone out to the family is never held again.
 - Someone related in two ways gets one copy, labeled by the shortest connection.
 - Nobody is recorded as their own ancestor.
 - Only an organizer changes the family tree.
 - An account belongs to one person in the tree, and a person has at most one account.
 - Nobody posts, replies or answers in someone else's name.
+
+## Other rules
+- A person can have any number of parents and spouses. A half-brother is called a brother.
+- An abusua is everyone who is joined to a person only by ties between a mother and her child. A household is a person, their spouses and their children.
+- Someone who has passed on still connects the others, but can't be addressed, named as an elder or invited. Any account of theirs works until an organizer disables it.
+- An elder needn't be in the audience, or have an account, but can't be the host. A post that's held for someone who can't acknowledge it waits until its host releases it.
+- An elder can still acknowledge a released post. The wider family is shown only the elders who have.
+- A post is refused if its audience has nobody but the host, or has changed since the host's preview.
+- Someone who joins later finds the news that was addressed to them.
+- A reader's list has what awaits their acknowledgment first, and then what reached them most recently.
+- Each person who has joined is mailed when their turn comes. The mail names the writer and has none of the news.
+- A post's host sees who has opened it. Everyone who can see a gathering sees who is coming.
+- A gathering can't be set in the past, and answers close when it begins. Changing its time clears the answers and mails its readers again.
+- A reply can't be edited. Its writer or the host can remove it.
+- A person with an account can't be removed from the tree, and an account that's in use has to be disabled before it's removed.
+- Organizers can demote or disable each other, but not themselves.
