@@ -16,7 +16,7 @@ NOTES.md has the rules in words. In the code, start at src/post.stet, src/access
 
 ## What's proved
 - **Whose turn it is.** A post's words can only be read through one function. It gives them to the host and the elders, to the saved readers once every elder has acknowledged the post or it has been released, and to nobody else. The same goes for a reply's text, and one that's marked as among the elders goes only to them and the host.
-- **Who can send a post out.** No mutation lets anyone acknowledge for an elder, change which elders were named, or edit a held post and keep its acknowledgments. Only its host can write, edit, release, readdress or delete a post, and one that's out is never held again.
+- **Who can send a post out.** No mutation lets anyone acknowledge in an elder's place, change which elders were named, or edit a held post and keep its acknowledgments. Only its host can write, edit, release, readdress or delete a post, and one that's out is never held again.
 - **Nobody is their own ancestor.** Each new parent tie is checked for a loop on every call. It's proved that no mutation saves a tie that fails the check, that the check finds a loop of any length among the links that it's given and objects to nothing else, and that checking just the new ties is enough.
 - **The shortest connection.** Among the links that it's given, the search finds a real path to everyone who can be reached, and no path is shorter.
 - **Who changes the rest.** Only an organizer changes the tree or gives an account its place. Nobody replies or answers in another's name.

@@ -67,6 +67,8 @@ test "a relative sees how they're connected, and can't change the tree" with sce
     tab.type("Search", "brother")
     expect tab.texts(css(".row-link"))
       == ["Abena Mensah", "Adwoa Mensah", "Esi Mensah", "Kojo Owusu", "Kwame Mensah", "Yaw Mensah"]
+    expect tab.texts(css("tbody td"))[..3]
+      == ["Abena Mensah", "your mother's brother's daughter", "New York"]
     tab.click("Kwame Mensah")
     expect tab.texts(css(".chain b")) == ["Ama Boateng", "Efua Owusu", "Kwame Mensah"]
     expect tab.texts(css(".chain small")) == ["you", "your mother", "your mother's brother"]

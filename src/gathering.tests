@@ -70,5 +70,8 @@ test "a gathering is shown in its own time and in the reader's" with scenarios, 
     tab.click("Send to the audience now")
     expect tab.texts(css(".gathering p"))
       == ["Saturday, March 6, 2027 at 8:00 PM", "Yaw's house", "Mar 7, 2027, 1:00 AM where you are"]
+    tab.click("News")
+    expect tab.texts(css(".coming-up .leaf span")) == ["Mar", "6"]
+    expect tab.texts(css(".coming-up b")) == ["Thanksgiving"]
   })
 }

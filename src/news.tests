@@ -87,6 +87,7 @@ test "news appears on an open screen when the last elder acknowledges it"
       (invited(abena, :kojo).open_tab("/"), yaw.open_tab("/news/{id}"), akosua.open_tab("/"))
     expect elder.texts(css(".story .name-tag small")) == ["your son"]
     elder.click("A girl!")
+    expect elder.has_text(css(".acknowledge"), "once every named elder has acknowledged it")
     elder.click("I have heard this news")
     expect elder.is_visible("Medaase. Yaw Mensah can see that you've heard.")
     wait(5s)
@@ -96,7 +97,9 @@ test "news appears on an open screen when the last elder acknowledges it"
       and not host.is_visible("I have heard this news")
     expect kojo.is_visible("No news has reached you yet.")
 
-    efua.send(Server.news.acknowledge(id, Seen.of(birth)))
+    last_elder = efua.open_tab("/news/{id}")
+    expect last_elder.has_text(css(".acknowledge"), "as soon as you acknowledge it")
+    last_elder.click("I have heard this news")
     wait(5s)
     expect kojo.texts(css(".story h2")) == ["A girl!"]
     expect kojo.texts(css(".story .name-tag small")) == ["your mother's brother"]
