@@ -59,6 +59,7 @@ test "a change to the tree changes a post's readers only when its host says so"
     abena.send(Server.recording.tie(Who.yaw.id(), :spouse, Who.yaa.id()))
     abena.send(Server.recording.untie(Who.adwoa.id(), :spouse, Who.kwame.id()))
     expect headlines(yaa) == [] and headlines(adwoa) == ["A girl!"]
+    expect abena.send(Server.revising.drift(id)) fails e and e.kind is :forbidden
     seen = Seen.of(ama.send(Server.revising.drift(id)))
     expect abena.send(Server.revising.readdress(id, seen)) fails e and e.kind is :forbidden
 
