@@ -64,8 +64,8 @@ NewPost is backend.Change {
       posted_at: tx.now,
     }
 
-    notices.send_for(db, edit tx, @id, none, post)
-    db.posts.insert(@id, post)
+    db.add_post(@id, post)
+    notices.send_for(db, edit tx, @id, none)
     @id
   }
 }
@@ -97,16 +97,13 @@ export mutation release(user: User, edit db: State, edit tx: Tx, id: Text, seen:
   open = access.post_to_host(db, user, id)
   seen.check_unchanged(open.words)
   if open.post.is_out() { return }
-  post = Post { ..open.post, released_at: tx.now }
-  notices.send_for(db, edit tx, id, open.post, post)
-  db.posts.put(id, post)
+  db.release_post(id, tx.now)
+  notices.send_for(db, edit tx, id, open.post)
 }
 
 export mutation take_down(user: User, edit db: State, id: Text, seen: Seen<Words>) {
   seen.check_unchanged(access.post_to_host(db, user, id).words)
-  db.forget_receipts(id)
-  for key in db.replies.all().under(id).keys() { db.replies.remove(key) }
-  db.posts.remove(id)
+  db.remove_post(id)
 }
 
 export query time_zones(_: User) -> List<Text> { zone_names() }

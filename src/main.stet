@@ -13,12 +13,23 @@ import server/http
 import server/private_rows
 import server/saved_state
 import ./access
+import ./hosting
 import ./membership
+import ./news
+import ./revising
 import ./routes
 import ./state { database }
 
 // Nothing else can look inside a post or a reply, so no query can show one out of turn.
 claim never uses private_rows.read_as except [access.find_post, access.reply_text]
+
+// Each change to a post is made only when someone asks for that very change.
+claim never uses state.State.add_post except [hosting.NewPost.save]
+claim never uses state.State.release_post except [hosting.release]
+claim never uses state.State.acknowledge_post except [news.acknowledge]
+claim never uses state.State.reword_post except [revising.reword]
+claim never uses state.State.readdress_post except [revising.readdress]
+claim never uses state.State.remove_post except [hosting.take_down]
 
 fn main() {
   system.private_file_modes()  // so that this machine's other users can't read what it saves

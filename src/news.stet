@@ -100,8 +100,6 @@ export mutation acknowledge(user: User, edit db: State, edit tx: Tx, id: Text, s
   open = access.post_to_acknowledge(db, user, id)
   seen.check_unchanged(open.words)
   if not open.post.awaits(open.reader) { return }
-  var post = copy open.post
-  post.acknowledged[open.reader] = tx.now
-  notices.send_for(db, edit tx, id, open.post, post)
-  db.posts.put(id, post)
+  db.acknowledge_post(id, open.reader, tx.now)
+  notices.send_for(db, edit tx, id, open.post)
 }

@@ -27,7 +27,8 @@ Notices is jobs.Queue {
 
 // Tells those whom a post has just reached, and the elders who are being asked again. With no
 // `before`, it tells everyone whose turn has come.
-pub fn send_for(db: State, edit tx: Tx, post_id: Str, before: Post?, after: Post) {
+pub fn send_for(db: State, edit tx: Tx, post_id: Str, before: Post?) {
+  after = db.posts.get(post_id) else panic("a post is saved before its notices are sent")
   for id in after.recipients() {
     if db.account_of(id) is none { continue }
     knows = before is some(was) and was.has_reached(id) and (was.awaits(id) or not after.awaits(id))

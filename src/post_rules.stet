@@ -12,6 +12,19 @@ pub fn is_left_to_host(before: Post?, after: Post?, actor: PersonId?) -> Bool {
     and was.acknowledged.all((elder, _) => now.acknowledged.has(elder))
 }
 
+// Each of these can show a post to more people, so none may ride along with another change.
+pub fn decisions_come_alone(before: Post?, after: Post?) -> Bool {
+  now = after else return true
+  was = before else return now.released_at is none
+  if now.released_at != was.released_at {
+    return now == Post { ..was, released_at: now.released_at }
+  }
+
+  if now.readers != was.readers { return now == Post { ..was, readers: now.readers } }
+  now.acknowledged.all((elder, _) => was.acknowledged.has(elder))
+    or now == Post { ..was, acknowledged: now.acknowledged }
+}
+
 pub fn elders_speak_for_themselves(before: Post?, after: Post?, actor: PersonId?) -> Bool {
   now = after else return true
   was = before else return now.acknowledged.is_empty()

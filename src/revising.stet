@@ -1,7 +1,6 @@
 // How a host changes what a post says, or who gets it, after sending it.
 import calls { Edit, Seen }
 import server/backend { Tx, User }
-import server/private_rows { Private }
 import ./access
 import ./hosting { readers_for }
 import ./kinship { Kinship, Relative }
@@ -33,10 +32,8 @@ export mutation reword(
   has_moved = words.gathers_at() != open.words.gathers_at()
   if has_moved { db.forget_receipts(id) }
 
-  var post = Post { ..open.post, words: Private(id, words), edited_at: tx.now }
-  if not open.post.is_out() { post.acknowledged = Map() }
-  notices.send_for(db, edit tx, id, if has_moved { none } else { open.post }, post)
-  db.posts.put(id, post)
+  db.reword_post(id, words, tx.now)
+  notices.send_for(db, edit tx, id, if has_moved { none } else { open.post })
   words
 }
 
@@ -58,8 +55,6 @@ export query drift(user: User, db: State, id: Text) -> Drift {
 export mutation readdress(user: User, edit db: State, edit tx: Tx, id: Text, seen: Seen<Drift>) {
   (open, kin) = (access.post_to_host(db, user, id), access.family(db, user))
   seen.check_unchanged(Drift(kin, open.post))
-  readers = Set.of(readers_for(kin.tree, open.post.groups, open.post.host))
-  post = Post { ..open.post, readers }
-  notices.send_for(db, edit tx, id, open.post, post)
-  db.posts.put(id, post)
+  db.readdress_post(id, Set.of(readers_for(kin.tree, open.post.groups, open.post.host)))
+  notices.send_for(db, edit tx, id, open.post)
 }

@@ -72,3 +72,17 @@ test "a change to the tree changes a post's readers only when its host says so"
       and tab.count(css(".drift")) == 0
   })
 }
+
+test "updating who gets a held post doesn't send it past its elders" with scenarios {
+  play(() => {
+    abena = organized()
+    (ama, kwame, yaa) = (invited(abena, :ama), invited(abena, :kwame), invited(abena, :yaa))
+    id = announce(ama, [:kwame])
+    abena.send(Server.recording.tie(Who.yaw.id(), :spouse, Who.yaa.id()))
+    ama.send(Server.revising.readdress(id, Seen.of(ama.send(Server.revising.drift(id)))))
+    expect headlines(abena) == [] and headlines(yaa) == []
+
+    kwame.send(Server.news.acknowledge(id, Seen.of(birth)))
+    expect headlines(abena) == ["A girl!"] and headlines(yaa) == ["A girl!"]
+  })
+}

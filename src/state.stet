@@ -1,13 +1,14 @@
 // What the server saves, and the rules that it follows. Rows are held in memory, and each change is
 // synced to a log on disk before the reply is sent.
 import server/members
+import server/private_rows { Private }
 import server/saved_state
 import server/store
 import ./gathering { Answer }
 import ./lineage
 import ./paths { Link }
 import ./person { Person, PersonId }
-import ./post { Post, Reply }
+import ./post { Post, Reply, Words }
 import ./post_rules
 import ./roles { Role }
 import ./tree { Tree }
@@ -31,7 +32,7 @@ pub type State {
   last_person_id: PersonId = 0,
   pub parentage: store.Table<(PersonId, PersonId), Tie> = store.Table(),  // by parent and child
   pub marriages: store.Table<(PersonId, PersonId), Tie> = store.Table(),  // the lower id first
-  pub posts: store.Table<Text, Post> = store.Table(),
+  pub readonly posts: store.Table<Text, Post> = store.Table(),
   pub receipts: store.Table<(Text, PersonId), Receipt> = store.Table(),  // by post and reader
   pub replies: store.Table<(Text, Text), Reply> = store.Table(),         // by post and id
 }
@@ -58,6 +59,36 @@ pub fn State.links_to_children(self) -> List<Link> {
 
 pub fn State.closes_a_loop(self, parent: PersonId, child: PersonId) -> Bool {
   lineage.closes_a_loop(@links_to_children(), lineage.link_to_child(parent, child))
+}
+
+// Other modules can change a post only by the methods below, and main.stet claims that each is used
+// by just one mutation. So a post can't be released, say, as a side effect of something else.
+pub fn State.add_post(edit self, id: Str, take post: Post) { @posts.insert(id, post) }
+
+pub fn State.release_post(edit self, id: Str, now: Moment) {
+  _ = @posts.update(id, post => { post.released_at = now })
+}
+
+pub fn State.acknowledge_post(edit self, id: Str, elder: PersonId, now: Moment) {
+  _ = @posts.update(id, post => { post.acknowledged[elder] = now })
+}
+
+pub fn State.reword_post(edit self, id: Str, words: Words, now: Moment) {
+  _ = @posts.update(id, post => {
+    if not post.is_out() { post.acknowledged = Map() }
+    post.words = Private(id, words)
+    post.edited_at = now
+  })
+}
+
+pub fn State.readdress_post(edit self, id: Str, readers: Set<PersonId>) {
+  _ = @posts.update(id, post => { post.readers = readers })
+}
+
+pub fn State.remove_post(edit self, id: Str) {
+  @forget_receipts(id)
+  for key in @replies.all().under(id).keys() { @replies.remove(key) }
+  @posts.remove(id)
 }
 
 pub fn State.forget_receipts(edit self, post_id: Str) {
@@ -113,6 +144,12 @@ pub State is saved_state.Stored {
       posts.all_changes(before.posts, (_, was, now) => post_rules.is_left_to_host(was, now, actor)),
     )
     proved require kept_hosts
+
+    kept_apart = tx.keeps_rule(
+      "a release, an acknowledgment or a change of readers comes with no other change to its post",
+      posts.all_changes(before.posts, (_, was, now) => post_rules.decisions_come_alone(was, now)),
+    )
+    proved require kept_apart
 
     kept_elders = tx.keeps_rule(
       "nobody acknowledges for an elder, or changes which elders were named",

@@ -1,7 +1,5 @@
 // These tests break each rule in `State.rules` on purpose. The mutations never do, so nothing else
 // would notice if a rule were weakened or removed.
-import server/private_rows { Private }
-import ./post { Words }
 
 fn words(headline: Str) -> Private<Words> { Private("1", Words { headline, message: "Come." }) }
 
@@ -78,6 +76,28 @@ test "only its host writes, edits, releases, readdresses or takes down a post" {
   })
 
   expect is_saved == (user == "ann")
+}
+
+test "a release, an acknowledgment or a change of readers comes with no other change to its post" {
+  held = Post { ..anns_post(), acknowledged: Map.of([2], elder => (elder, Moment.epoch())) }
+  (now, readers, reworded) =
+    (Moment.epoch(), Set.of([4, 5]), Post { ..anns_post(), words: words("A boy") })
+  for post in [Post { ..held, released_at: now }, Post { ..held, readers }, copy reworded] {
+    expect is_allowed("ann", current => current.posts.put("held", post))
+  }
+
+  for post in [
+    Post { ..held, released_at: now, readers },
+    Post { ..reworded, released_at: now },
+    Post { ..reworded, readers },
+  ] {
+    expect not is_allowed("ann", current => current.posts.put("held", post))
+  }
+
+  expect not is_allowed("ann", current => current.posts.put("new", Post {
+    ..anns_post(),
+    released_at: now,
+  }))
 }
 
 test "nobody acknowledges for an elder, or changes which elders were named" {
