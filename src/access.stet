@@ -28,6 +28,10 @@ pub fn find_post(db: State, user: User, id: Str) -> OpenPost? {
       and db.posts.row(id) is some(saved)
       and is_their_turn(saved, me))
 
+  claim if result is some(open) {
+    open.id == id and open.reader == db.places.row(user.id) and open.post == db.posts.row(id)
+  }
+
   // The harm to rule out is that an elder hears the news secondhand, without the host choosing so.
   claim if result is some(open)
       and open.post.released_at is none

@@ -30,7 +30,14 @@ pub data Post {
 // Whether it has gone out to the wider family. That's worked out each time, and not saved, so no
 // change can set it too early.
 pub fn Post.is_out(self) -> Bool {
+  claim result == not is_held(self)
+
   @released_at is not none or @elders.all(elder => @acknowledged.has(elder))
+}
+
+// Some elder has yet to acknowledge it, and its host hasn't released it.
+pub spec fn is_held(post: Post) -> Bool {
+  post.released_at is none and any elder in post.elders { not post.acknowledged.has(elder) }
 }
 
 pub fn Post.hears_first(self, id: PersonId) -> Bool { id == @host or @elders.has(id) }

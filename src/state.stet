@@ -189,6 +189,14 @@ pub State is saved_state.Stored {
       only_own_replies,
     )
     proved require kept_replies
+
+    held_replies_are_marked = replies.all_changes(before.replies, (key, _, now) => {
+      now?.is_among_elders != false or before.posts.get(key.0)?.is_out() == true
+    })
+
+    kept_marks =
+      tx.keeps_rule("a reply to a held post is marked as among the elders", held_replies_are_marked)
+    proved require kept_marks
   }
 
   // A new release also tests these on all the rows that it starts with.

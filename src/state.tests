@@ -19,6 +19,8 @@ fn dis_reply() -> Reply {
   Reply { writer: 4, text: Private("out", "Ayekoo!"), at: Moment.epoch(), is_among_elders: false }
 }
 
+fn cys_reply() -> Reply { Reply { ..dis_reply(), writer: 3, is_among_elders: true } }
+
 fn change_held(edit current: State, change: fn(edit Post)) {
   _ = current.posts.update("held", change)
 }
@@ -35,6 +37,7 @@ fn is_allowed(user_id: Str, role: Int = 0, make_edit: fn(edit State)) -> Bool {
   before.posts.insert("held", anns_post())
   acknowledge(edit before, 2)
   before.replies.insert(("out", "1"), dis_reply())
+  before.replies.insert(("out", "while held"), cys_reply())
   before.posts.insert("out", Post { ..anns_post(), released_at: Moment.epoch() })
   var after = copy before, tx = saved_state.fake_tx(user_id, Moment.epoch(), role)
   make_edit(edit after)
@@ -129,4 +132,17 @@ test "a reply is its writer's, and only they or the host can remove it" {
   expect is_allowed(user, current => current.replies.put(("out", "2"), dis_reply()))
     == (user == "di")
   expect is_allowed(user, current => current.replies.remove(("out", "1"))) == (user is "ann" | "di")
+}
+
+test "a reply to a held post is marked as among the elders, and stays so" {
+  unmarked = Reply { ..cys_reply(), is_among_elders: false }
+  expect is_allowed("cy", current => current.replies.put(("held", "2"), cys_reply()))
+  expect not is_allowed("cy", current => current.replies.put(("held", "2"), unmarked))
+  expect not is_allowed("cy", current => current.replies.put(("out", "while held"), unmarked))
+
+  // The last elder wrote it before their acknowledgment sent the post out.
+  expect not is_allowed("cy", current => {
+    acknowledge(edit current, 3)
+    current.replies.put(("held", "2"), unmarked)
+  })
 }
