@@ -13,6 +13,32 @@ pub spec fn is_path(links: [Link], start: PersonId, end: PersonId, path: [Link])
   last.to == end and links.has(last) and is_path(links, start, last.from, path[..path.size - 1])
 }
 
+// To a claim, "any list" means one that fits in memory. "Any Route" may be of any length.
+pub spec data Route { path: List<Link> }
+
+pub spec fn leads_to(links: [Link], start: PersonId, end: PersonId) -> Bool {
+  any route: Route { is_path(links, start, end, route.path) }
+}
+
+pub proof fn a_path_leads_there(links: [Link], start: PersonId, end: PersonId, path: [Link]) {
+  require is_path(links, start, end, path)
+  claim leads_to(links, start, end)
+
+  prove is_path(links, start, end, Route { path }.path)
+}
+
+// No other path is shorter, or as short through fewer marriages.
+pub spec fn is_shortest(links: [Link], start: PersonId, end: PersonId, path: [Link]) -> Bool {
+  is_path(links, start, end, path) and every other: Route {
+    if is_path(links, start, end, other.path) { is_no_worse(path, other.path) }
+  }
+}
+
+spec fn is_no_worse(path: [Link], other: [Link]) -> Bool {
+  if path.size != other.size { return path.size < other.size }
+  path.count(link => link.step is :spouse) <= other.count(link => link.step is :spouse)
+}
+
 pub fn marriages_in(path: [Link]) -> Int { path.count(link => link.step is :spouse) }
 
 // Whether going by `path` and then `link` is shorter than `known`, or as short with fewer
@@ -33,34 +59,72 @@ fn is_shortcut(found: Paths, link: Link) -> Bool {
 
 // Takes shortcuts until there are none left, which in a family takes only a few rounds.
 pub fn shortest_from(links: [Link], start: PersonId) -> Paths {
-  claim result.get(start) is some(own) and own.is_empty()
-  claim every end, path in result { is_path(links, start, end, path) }
-  claim every link in links { not is_shortcut(result, link) }
+  claim every end: PersonId { result.has(end) == leads_to(links, start, end) }
+  claim every end, path in result { is_shortest(links, start, end, path) }
 
   var found = Paths()
   found[start] = []
   loop {
+    invariant are_paths_from(links, start, found)
+
     var is_settled = true
-    for link in links {
+    for done, link in links {
+      invariant are_paths_from(links, start, found)
+      invariant if is_settled {
+        every earlier in links[..done] { not is_shortcut(found, earlier) }
+      }
+
       if is_shortcut(found, link) {
         found[link.to] = (found.get(link.from) else never) + [link]
         is_settled = false
       }
     }
 
-    if is_settled { return found }
+    if is_settled {
+      proof settled_paths_are_shortest(links, start, found)
+      return found
+    }
   }
 }
 
-// Whatever path joins two people, the search finds one that's no longer. If it's just as long, it
-// goes through no more marriages.
-pub proof fn none_is_shorter(links: [Link], start: PersonId, end: PersonId, path: [Link]) {
+spec fn are_paths_from(links: [Link], start: PersonId, found: Paths) -> Bool {
+  found.get(start) is some(own)
+    and own.is_empty()
+    and every end, path in found { is_path(links, start, end, path) }
+}
+
+proof fn settled_paths_are_shortest(links: [Link], start: PersonId, found: Paths) {
+  require are_paths_from(links, start, found)
+  require every link in links { not is_shortcut(found, link) }
+  claim every end: PersonId { found.has(end) == leads_to(links, start, end) }
+  claim every end, path in found { is_shortest(links, start, end, path) }
+
+  prove every end, path in found { leads_to(links, start, end) } by {
+    a_path_leads_there(links, start, end, path)
+  }
+
+  prove every end: PersonId, route: Route {
+    if is_path(links, start, end, route.path) {
+      found.get(end) is some(best) and is_no_worse(best, route.path)
+    }
+  } by {
+    none_is_shorter(links, start, found, end, route.path)
+  }
+}
+
+proof fn none_is_shorter(
+  links: [Link],
+  start: PersonId,
+  found: Paths,
+  end: PersonId,
+  path: [Link],
+) {
+  require are_paths_from(links, start, found)
+  require every link in links { not is_shortcut(found, link) }
   require is_path(links, start, end, path)
-  claim shortest_from(links, start).get(end) is some(found)
-    and found.size <= path.size
-    and (found.size < path.size or marriages_in(found) <= marriages_in(path))
+  claim found.get(end) is some(best) and is_no_worse(best, path)
 
   if path.last() is some(last) {
-    none_is_shorter(links, start, last.from, path[..path.size - 1])
+    none_is_shorter(links, start, found, last.from, path[..path.size - 1])
   }
 }

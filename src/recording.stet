@@ -2,6 +2,7 @@
 import calls { Edit, Seen }
 import unicode
 import server/backend { Staff }
+import ./lineage
 import ./paths { Step }
 import ./person { Gender, Home, Name, Person, PersonId }
 import ./state { State }
@@ -89,6 +90,10 @@ fn tie_together(edit db: State, ids: [PersonId], step: Step, other: PersonId) {
 
 // The ties are tested once they're all in place. A refusal saves none of them.
 fn add_parentage(edit db: State, pairs: [(PersonId, PersonId)]) {
+  claim if succeeds {
+    lineage.new_links_pass(old db.lines_of_descent(), db.lines_of_descent())
+  }
+
   spec earlier = db.parentage
   for pair in pairs {
     invariant every key: (PersonId, PersonId) {
@@ -99,7 +104,9 @@ fn add_parentage(edit db: State, pairs: [(PersonId, PersonId)]) {
   }
 
   for done, (parent, child) in pairs {
-    invariant every pair in pairs[..done] { not db.closes_a_loop(pair.0, pair.1) }
+    invariant every pair in pairs[..done] {
+      not paths.leads_to(db.lines_of_descent(), pair.1, pair.0)
+    }
 
     (parent_name, child_name) = (recorded(db, parent).name, recorded(db, child).name)
     if db.closes_a_loop(parent, child) {

@@ -49,16 +49,53 @@ pub fn State.account_of(self, id: PersonId) -> Text? {
   @places.find(it => it.person, id).map(((account_id, _)) => account_id)
 }
 
+// Whether a saved tie says just what this link does.
+pub spec fn State.has_tie(self, link: Link) -> Bool {
+  (forward, backward) = ((link.from, link.to), (link.to, link.from))
+  match link.step {
+    :child => @parentage.row(forward) is not none
+    :parent => @parentage.row(backward) is not none
+    :spouse => @marriages.row(forward) is not none or @marriages.row(backward) is not none
+  }
+}
+
 pub fn State.family_tree(self) -> Tree {
+  claim every id: PersonId { result.people.get(id) == @people.row(id) }
+  claim every link: Link { result.links.has(link) == @has_tie(link) }
+
   Tree(@people.all().to_map(), @parentage.all().keys(), @marriages.all().keys())
 }
 
+pub spec fn State.lines_of_descent(self) -> [Link] {
+  claim every link: Link { result.has(link) == (link.step is :child and @has_tie(link)) }
+
+  @parentage.entries().map(((pair, _)) => Link { from: pair.0, step: :child, to: pair.1 })
+}
+
+spec fn State.nobody_is_their_own_ancestor(self) -> Bool {
+  lineage.has_no_loop(@lines_of_descent())
+}
+
+pub proof fn a_new_tree_has_no_loop() { claim State {}.nobody_is_their_own_ancestor() }
+
 pub fn State.links_to_children(self) -> List<Link> {
+  claim result == @lines_of_descent()
+
   @parentage.all().keys().map(((parent, child)) => lineage.link_to_child(parent, child))
 }
 
 pub fn State.closes_a_loop(self, parent: PersonId, child: PersonId) -> Bool {
+  claim result == paths.leads_to(@lines_of_descent(), child, parent)
+
   lineage.closes_a_loop(@links_to_children(), lineage.link_to_child(parent, child))
+}
+
+fn State.no_tie_closes_a_loop(self) -> Bool {
+  claim if result { @nobody_is_their_own_ancestor() }
+
+  links = @links_to_children()
+  proof lineage.stays_without_loops([], links)
+  links.all(link => not lineage.closes_a_loop(links, link))
 }
 
 // Other modules can change a post only by the methods below, and main.stet claims that each is used
@@ -138,6 +175,13 @@ pub State is saved_state.Stored {
       tx.keeps_rule("only an organizer changes the family tree", is_tree_unchanged or is_organizer)
     proved require kept_tree
 
+    has_no_new_loop = parentage.all_changes(before.parentage, (pair, _, tie) => {
+      tie is none or not after.closes_a_loop(pair.0, pair.1)
+    })
+
+    kept_ancestry = tx.keeps_rule("no new tie makes someone their own ancestor", has_no_new_loop)
+    proved require kept_ancestry
+
     actor = before.places.get(tx.user_id)
     kept_hosts = tx.keeps_rule(
       "only its host writes, edits, releases, readdresses or takes down a post",
@@ -201,12 +245,16 @@ pub State is saved_state.Stored {
 
   // A new release also tests these on all the rows that it starts with.
   fn invariants(before: State, after: State, edit checks: saved_state.Checks) {
-    // lineage.no_new_loop proves that it's enough to test the ties that are new.
-    has_no_loop = after.parentage.all_changes(before.parentage, (pair, _, tie) => {
-      tie is none or not after.closes_a_loop(pair.0, pair.1)
-    })
+    // `rules` tests each new tie, so this is for the ties that a release starts with.
+    starts_with_no_loop = before.parentage.size() > 0 or after.no_tie_closes_a_loop()
+    checks.guard_rule("nobody is their own ancestor", starts_with_no_loop)
 
-    kept_ancestry = checks.keeps_rule("nobody is their own ancestor", has_no_loop)
-    proved require kept_ancestry
+    // Every change leaves a tree with no loop at all, whether of old ties or of new ones.
+    proof lineage.stays_without_loops(before.lines_of_descent(), after.lines_of_descent())
+    proved require if before.nobody_is_their_own_ancestor()
+        and checks.have_passed()
+        and starts_with_no_loop {
+      after.nobody_is_their_own_ancestor()
+    }
   }
 }

@@ -34,6 +34,7 @@ fn acknowledge(edit current: State, elder: PersonId) {
 fn is_allowed(user_id: Str, role: Int = 0, make_edit: fn(edit State)) -> Bool {
   var before = State {}
   for i, name in ["ann", "bo", "cy", "di"] { before.places.insert(name, i + 1) }
+  before.parentage.insert((1, 2), Tie {})
   before.posts.insert("held", anns_post())
   acknowledge(edit before, 2)
   before.replies.insert(("out", "1"), dis_reply())
@@ -55,6 +56,8 @@ test "only an organizer changes the family tree" {
   ama = Person { name: "Ama" }
   expect is_allowed("ann", Role.organizer.rank(), current => current.people.put(1, ama))
   expect not is_allowed("bo", current => current.people.put(1, ama))
+  expect not is_allowed("bo", current => current.parentage.remove((1, 2)))
+  expect not is_allowed("bo", current => current.marriages.put((2, 3), Tie {}))
 }
 
 test "nobody is their own ancestor" {

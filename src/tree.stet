@@ -11,6 +11,15 @@ pub fn Tree.new(
   parentage: [(PersonId, PersonId)],
   marriages: [(PersonId, PersonId)],
 ) -> Tree {
+  claim identical(result.people, old people)
+  claim every link: Link {
+    result.links.has(link) == match link.step {
+      :child => parentage.has((link.from, link.to))
+      :parent => parentage.has((link.to, link.from))
+      :spouse => marriages.has((link.from, link.to)) or marriages.has((link.to, link.from))
+    }
+  }
+
   var links = List<Link>()
   for (parent, child) in parentage {
     links.push(Link { from: parent, step: :child, to: child })
@@ -34,5 +43,9 @@ pub fn Tree.is_living(self, id: PersonId) -> Bool { @people.get(id)?.is_late == 
 
 // Someone's parents, children or spouses.
 pub fn Tree.next_to(self, id: PersonId, step: Step) -> List<PersonId> {
+  claim every other: PersonId {
+    result.has(other) == @links.has(Link { from: id, step, to: other })
+  }
+
   @links.filter(link => link.from == id and link.step == step).map(link => link.to)
 }
