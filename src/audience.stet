@@ -1,4 +1,5 @@
 // Whom a post is addressed to, in terms of kinship, and who that comes to.
+import ./audience_rules
 import ./paths { Link }
 import ./person { PersonId }
 import ./tree { Tree }
@@ -10,12 +11,23 @@ pub type Group = everyone | around(circle: Circle, id: PersonId)
 
 // The living people in any of these groups. Someone who's in several is here once.
 pub fn members(tree: Tree, groups: [Group]) -> Set<PersonId> {
-  Set.of(
-    groups.flat_map(group => members_of(tree, group)).filter(id => tree.is_living(id)).sorted()
-  )
+  claim every id: PersonId {
+    result.has(id) == audience_rules.is_addressed(tree, groups, id)
+  }
+
+  gathered = groups.flat_map(group => members_of(tree, group))
+  prove every id: PersonId {
+    gathered.has(id) == any group in groups { audience_rules.is_in(tree, group, id) }
+  }
+
+  Set.of(gathered.filter(id => tree.is_living(id)).sorted())
 }
 
 fn members_of(tree: Tree, group: Group) -> List<PersonId> {
+  claim every someone: PersonId {
+    result.has(someone) == audience_rules.is_in(tree, group, someone)
+  }
+
   :around(circle, id) = group else return tree.people.keys()
   match circle {
     :descendants_and_spouses => descendants(tree, id).flat_map(one => with_spouses(tree, one))
@@ -27,6 +39,10 @@ fn members_of(tree: Tree, group: Group) -> List<PersonId> {
 }
 
 fn descendants(tree: Tree, id: PersonId) -> List<PersonId> {
+  claim every other: PersonId {
+    result.has(other) == audience_rules.descends_from(tree, id, other)
+  }
+
   downward = tree.links.filter(link => link.step is :child)
   paths.shortest_from(downward, id).keys().filter(other => other != id)
 }

@@ -1,3 +1,4 @@
+import ./drawn_family { Draw, everyone, Family, Someone }
 import ./mensahs { mensah_tree, Who }
 
 fn who_is_in(groups: [Group]) -> List<Who> {
@@ -28,4 +29,20 @@ test "nobody who has passed on, or isn't in the tree, is in an audience" {
   expect who_is_in([:everyone]) == Who.all.filter(who => who != :kwabena)
   expect who_is_in([:around(:alone, Who.kwabena.id())]) == []
   for circle in Circle.all { expect who_is_in([:around(circle, 99)]) == [] }
+}
+
+test "every group in a generated family has the people that a plain model gives it" (draw: Draw) {
+  family = Family(draw)
+  groups = everyone.flat_map(id => Circle.all.map(circle => Group.around(circle, id)))
+  for group in groups + [Group.everyone] {
+    expect members(family.tree(), [group]).keys() == family.audience([group])
+  }
+}
+
+test "groups that overlap have each of their people once" (
+  draw: Draw,
+  chosen: [(Circle, Someone)],
+) {
+  (family, groups) = (Family(draw), chosen.map(((circle, id)) => Group.around(circle, id)))
+  expect members(family.tree(), groups).keys() == family.audience(groups)
 }

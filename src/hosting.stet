@@ -5,6 +5,7 @@ import server/backend { After, Tx, User }
 import server/private_rows { Private }
 import ./access
 import ./audience { Group }
+import ./audience_rules { is_addressed }
 import ./gathering { zone_names }
 import ./kinship { Kinship, Relative }
 import ./notices
@@ -24,6 +25,10 @@ pub fn addressee(db: State, kin: Kinship, id: PersonId) -> Addressee {
 pub type Groups = List<Group> where it.size <= 50, "Choose at most 50 groups."
 
 pub fn readers_for(tree: Tree, groups: [Group], host: PersonId) -> List<PersonId> {
+  claim every id: PersonId {
+    result.has(id) == (id != host and is_addressed(tree, groups, id))
+  }
+
   audience.members(tree, groups).keys().filter(id => id != host)
 }
 

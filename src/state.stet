@@ -4,6 +4,7 @@ import server/members
 import server/private_rows { Private }
 import server/saved_state
 import server/store
+import ./audience_rules { is_addressed }
 import ./gathering { Answer }
 import ./lineage
 import ./paths { Link }
@@ -98,9 +99,20 @@ fn State.no_tie_closes_a_loop(self) -> Bool {
   links.all(link => not lineage.closes_a_loop(links, link))
 }
 
+// Whether these are just the living people who are in its groups today, apart from its host.
+spec fn State.are_readers_for(self, post: Post, readers: Set<PersonId>) -> Bool {
+  every id: PersonId {
+    readers.has(id) == (id != post.host and is_addressed(@family_tree(), post.groups, id))
+  }
+}
+
 // Other modules can change a post only by the methods below, and main.stet claims that each is used
 // by just one mutation. So a post can't be released, say, as a side effect of something else.
-pub fn State.add_post(edit self, id: Str, take post: Post) { @posts.insert(id, post) }
+pub fn State.add_post(edit self, id: Str, take post: Post) {
+  proved require @are_readers_for(post, post.readers)
+
+  @posts.insert(id, post)
+}
 
 pub fn State.release_post(edit self, id: Str, now: Moment) {
   _ = @posts.update(id, post => { post.released_at = now })
@@ -119,6 +131,8 @@ pub fn State.reword_post(edit self, id: Str, words: Words, now: Moment) {
 }
 
 pub fn State.readdress_post(edit self, id: Str, readers: Set<PersonId>) {
+  proved require @posts.row(id) is some(saved) and @are_readers_for(saved, readers)
+
   _ = @posts.update(id, post => { post.readers = readers })
 }
 
