@@ -10,6 +10,8 @@ import ./state { State }
 
 // Everyone who is signed in may see the whole tree.
 pub fn family(db: State, user: User) -> Kinship {
+  claim identical(result.tree, db.family_tree()) and result.reader == db.places.row(user.id)
+
   Kinship(db.family_tree(), db.places.get(user.id))
 }
 
@@ -23,11 +25,7 @@ pub data OpenPost { id: Text, reader: PersonId, post: Post, words: Words }
 
 // This is the only way to a post's words, as main.stet claims.
 pub fn find_post(db: State, user: User, id: Str) -> OpenPost? {
-  claim (result is not none)
-    == (db.places.row(user.id) is some(me)
-      and db.posts.row(id) is some(saved)
-      and is_their_turn(saved, me))
-
+  claim (result is not none) == may_see(db, user, id)
   claim if result is some(open) {
     open.id == id and open.reader == db.places.row(user.id) and open.post == db.posts.row(id)
   }
@@ -46,14 +44,32 @@ pub fn find_post(db: State, user: User, id: Str) -> OpenPost? {
 }
 
 // The brief's rule, kept apart from the code that it checks.
-spec fn is_their_turn(post: Post, id: PersonId) -> Bool {
+pub spec fn is_their_turn(post: Post, id: PersonId) -> Bool {
   have_all_heard = every elder in post.elders { post.acknowledged.has(elder) }
   id == post.host
     or post.elders.has(id)
     or (post.readers.has(id) and (have_all_heard or post.released_at is not none))
 }
 
+pub spec fn may_see(db: State, user: User, id: Str) -> Bool {
+  db.places.row(user.id) is some(me)
+    and db.posts.row(id) is some(saved)
+    and is_their_turn(saved, me)
+}
+
 pub fn posts(db: State, user: User) -> List<OpenPost> {
+  claim every open in result {
+    may_see(db, user, open.id) and open.post == db.posts.row(open.id)
+  }
+
+  claim every id: Text {
+    if may_see(db, user, id) {
+      any open in result { open.id == id }
+    }
+  }
+
+  claim every i in 0..result.size, j in 0..i { result[i].id != result[j].id }
+
   db.posts.all().keys().filter_map(id => find_post(db, user, id))
 }
 
@@ -94,16 +110,19 @@ pub fn OpenPost.elders_shown(self) -> List<PersonId> {
 
 // This is the only way to a reply's text, as main.stet claims.
 pub fn reply_text(db: State, user: User, post_id: Str, id: Str) -> Text? {
-  claim (result is not none)
-    == (db.places.row(user.id) is some(me)
-      and db.posts.row(post_id) is some(saved)
-      and db.replies.row((post_id, id)) is some(said)
-      and is_their_turn(saved, me)
-      and (not said.is_among_elders or me == saved.host or saved.elders.has(me)))
+  claim (result is not none) == may_see_reply(db, user, post_id, id)
 
   (open, reply) = (try find_post(db, user, post_id), try db.replies.get((post_id, id)))
   if reply.is_among_elders and open.part() is :reader { return none }
   some(try reply.text.read(private_rows.read_as(reply.text.owner)))
+}
+
+pub spec fn may_see_reply(db: State, user: User, post_id: Str, id: Str) -> Bool {
+  db.places.row(user.id) is some(me)
+    and db.posts.row(post_id) is some(saved)
+    and db.replies.row((post_id, id)) is some(said)
+    and is_their_turn(saved, me)
+    and (not said.is_among_elders or me == saved.host or saved.elders.has(me))
 }
 
 pub fn OpenPost.may_remove(self, reply: Reply) -> Bool {

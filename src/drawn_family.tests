@@ -89,3 +89,57 @@ pub fn Family.audience(self, groups: [Group]) -> List<PersonId> {
     id => @people.get(id)?.is_late == false and groups.any(group => @is_in(group, id))
   )
 }
+
+// `words` has one word for each tie, or for the two that make a sibling.
+data Walk { at: PersonId, marriages: Int = 0, words: List<Text> = [] }
+
+fn Family.word(self, id: PersonId, choices: [Str]) -> Text {
+  choices[Int(@people.get(id)?.gender else never)]
+}
+
+fn Family.steps_on(self, walk: Walk) -> List<Walk> {
+  var longer = List<Walk>()
+  for at in everyone {
+    if @parentage.has((at, walk.at)) {
+      longer.push(Walk {
+        ..walk,
+        at,
+        words: walk.words + [@word(at, ["mother", "father", "parent"])],
+      })
+    }
+
+    if @parentage.has((walk.at, at)) {
+      words = if walk.words.last() is some("mother" | "father" | "parent") {
+        walk.words[..walk.words.size - 1] + [@word(at, ["sister", "brother", "sibling"])]
+      } else {
+        walk.words + [@word(at, ["daughter", "son", "child"])]
+      }
+
+      longer.push(Walk { ..walk, at, words })
+    }
+
+    if @are_married(walk.at, at) {
+      words = walk.words + [@word(at, ["wife", "husband", "spouse"])]
+      longer.push(Walk { at, marriages: walk.marriages + 1, words })
+    }
+  }
+
+  longer
+}
+
+// Several connections may be as short, and the rules allow any of their labels.
+pub fn Family.fair_labels(self, reader: PersonId, other: PersonId) -> List<Text> {
+  if reader == other { return ["you"] }
+  var walks: List<Walk> = [Walk { at: reader }], reached = Set.of([reader])
+  while not walks.is_empty() {
+    walks = walks.flat_map(walk => @steps_on(walk)).filter(walk => not reached.has(walk.at))
+    reached.extend(walks.map(walk => walk.at))
+    arrived = walks.filter(walk => walk.at == other)
+    fewest = arrived.map(walk => walk.marriages).min() else continue
+    return arrived
+      .filter(walk => walk.marriages == fewest)
+      .map(walk => "your {walk.words.join("'s ")}")
+  }
+
+  [""]
+}

@@ -1,5 +1,6 @@
 // Puts the connection between two people into words, such as "your mother's brother".
-import ./paths { Link, Paths }
+import ./kinship_rules { ends_in_sibling, introduces, label }
+import ./paths { is_shortest, leads_to, Link, Paths }
 import ./person { Gender, PersonId }
 import ./tree { Tree }
 
@@ -7,15 +8,23 @@ import ./tree { Tree }
 pub data Relative { key id: PersonId, name: Text, relation: Text }
 
 // The family as it looks from one person's place in it.
-pub type Kinship { pub readonly tree: Tree, paths: Paths }
+pub type Kinship { pub readonly tree: Tree, pub readonly reader: PersonId?, paths: Paths }
+  claim every id: PersonId {
+    @paths.has(id) == (@reader is some(start) and leads_to(@tree.links, start, id))
+  }
+  claim every id, path in @paths {
+    @reader is some(start) and is_shortest(@tree.links, start, id, path)
+  }
 
 // An organizer who hasn't yet taken their own place is related to nobody.
 pub fn Kinship.new(take tree: Tree, reader: PersonId?) -> Kinship {
   found = if reader is some(id) { paths.shortest_from(tree.links, id) } else { Paths() }
-  Kinship { tree, paths: found }
+  Kinship { tree, reader, paths: found }
 }
 
 pub fn Kinship.relative(self, id: PersonId) -> Relative {
+  claim introduces(@tree, @reader, id, result)
+
   @chain_to(id).last() else Relative { id, name: @tree.person(id).name, relation: "" }
 }
 
@@ -24,13 +33,29 @@ pub fn Kinship.relatives(self, ids: [PersonId]) -> List<Relative> { ids.map(id =
 // The reader, and then each person whom the words for `id` pass through: you, your mother, your
 // mother's brother. It's empty if no connection is recorded.
 pub fn Kinship.chain_to(self, id: PersonId) -> List<Relative> {
+  claim result.is_empty() == not @paths.has(id)
+  claim if @paths.get(id) is some(shortest) {
+    result.last() is some(last)
+      and last.id == id
+      and last.name == @tree.person(id).name
+      and last.relation == label(@tree, shortest)
+  }
+
   path = @paths.get(id) else return []
-  reader = path.first()?.from else id
+  reader = @reader else never
   var chain: List<Relative> = [
     Relative { id: reader, name: @tree.person(reader).name, relation: "you" },
   ]
   var whose = "your"
-  for (term, next) in terms_for(path) {
+  terms = terms_for(path)
+  proof terms_spell_the_label(@tree, path)
+  for done, (term, next) in terms {
+    invariant whose == if done == 0 { "your" } else { "{spelled(@tree, terms[..done])}'s" }
+    invariant chain.last() is some(last)
+      and last.relation == spelled(@tree, terms[..done])
+      and last.id == (if done == 0 { reader } else { terms[done - 1].1 })
+      and last.name == @tree.person(last.id).name
+
     person = @tree.person(next)
     relation = "{whose} {word_for(term, person.gender)}"
     whose = "{relation}'s"
@@ -44,8 +69,12 @@ type Term = parent | child | spouse | sibling
 
 // A parent's child is a brother or a sister, so those two links make one term.
 fn terms_for(path: [Link]) -> List<(Term, PersonId)> {
+  claim result == terms_in(path)
+
   var terms = List<(Term, PersonId)>()
-  for link in path {
+  for done, link in path {
+    invariant terms == terms_in(path[..done])
+
     match link.step {
       :child if terms.last() is some((:parent, _)) => terms[terms.size - 1] = (:sibling, link.to)
       :child => terms.push((:child, link.to))
@@ -70,4 +99,42 @@ table word_for(term: Term, gender: Gender) -> Str {
   :sibling | :female   => "sister"
   :sibling | :male     => "brother"
   :sibling | :unstated => "sibling"
+}
+
+// ## Why a path's terms spell its label
+
+spec fn terms_in(path: [Link]) -> [(Term, PersonId)] {
+  claim result.is_empty() == path.is_empty()
+  claim if path.last() is some(link) {
+    result.last() is some((term, id))
+      and id == link.to
+      and (term is :parent) == (link.step is :parent)
+  }
+
+  last = path.last() else return []
+  if ends_in_sibling(path) {
+    return terms_in(path[..path.size - 2]) + [(Term.sibling, last.to)]
+  }
+
+  term: Term = match last.step {
+    :parent => :parent
+    :child => :child
+    :spouse => :spouse
+  }
+
+  terms_in(path[..path.size - 1]) + [(term, last.to)]
+}
+
+spec fn spelled(tree: Tree, terms: [(Term, PersonId)]) -> Text {
+  (term, id) = terms.last() else return "you"
+  whose: Text = if terms.size == 1 { "your" } else { "{spelled(tree, terms[..terms.size - 1])}'s" }
+  "{whose} {word_for(term, tree.people.get(id)?.gender else :unstated)}"
+}
+
+proof fn terms_spell_the_label(tree: Tree, path: [Link]) {
+  claim spelled(tree, terms_in(path)) == label(tree, path)
+
+  if not path.is_empty() {
+    terms_spell_the_label(tree, path[..path.size - if ends_in_sibling(path) { 2 } else { 1 }])
+  }
 }

@@ -1,3 +1,4 @@
+import ./drawn_family { Draw, everyone, Family }
 import ./mensahs { mensah_tree, Who }
 
 fn relation(reader: Who, other: Who) -> Text {
@@ -38,4 +39,17 @@ test "blood comes before a marriage that's just as near, whichever was recorded 
 test "nothing is said where no connection is recorded" {
   expect Kinship(Tree(men(2), [], []), each(some(1), none)).relative(2).relation == ""
   expect Kinship(Tree(men(2), [], []), 1).relative(9).name == "A former relative"
+}
+
+test "in a generated family, each label is that of a shortest connection" (draw: Draw) {
+  family = Family(draw)
+  for reader in everyone {
+    kin = Kinship(family.tree(), reader)
+    for other in everyone {
+      expect family.fair_labels(reader, other).has(kin.relative(other).relation)
+      for between in kin.chain_to(other) {
+        expect family.fair_labels(reader, between.id).has(between.relation)
+      }
+    }
+  }
 }

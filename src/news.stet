@@ -6,6 +6,7 @@ import ./access { OpenPost, Part }
 import ./audience
 import ./hosting { addressee, Addressee }
 import ./kinship { Kinship, Relative }
+import ./kinship_rules { introduces }
 import ./notices
 import ./post { Words }
 import ./state { State }
@@ -36,7 +37,28 @@ fn Story.new(db: State, kin: Kinship, open: OpenPost) -> Story {
   }
 }
 
+// It's the user's turn, and the post's host is introduced to them by the saved ties.
+spec fn is_rightly_shown(db: State, user: User, story: Story) -> Bool {
+  access.may_see(db, user, story.id)
+    and db.posts.row(story.id) is some(post)
+    and introduces(db.family_tree(), db.places.row(user.id), post.host, story.writer)
+}
+
+// No post is listed twice.
+spec fn are_rightly_listed(db: State, user: User, stories: [Story]) -> Bool {
+  every i in 0..stories.size {
+    is_rightly_shown(db, user, stories[i]) and every j in 0..i { stories[i].id != stories[j].id }
+  }
+}
+
 fn stories_for(db: State, user: User) -> List<Story> {
+  claim are_rightly_listed(db, user, result)
+  claim every id: Text {
+    if access.may_see(db, user, id) {
+      any story in result { story.id == id }
+    }
+  }
+
   kin = access.family(db, user)
   access.posts(db, user).map(open => Story(db, kin, open))
 }
@@ -49,6 +71,8 @@ const page_size = 20
 
 // What's waiting for the reader's acknowledgment comes first, and then the newest.
 export query feed(user: User, db: State, search: Text, page: PageNumber) -> Feed {
+  claim succeeds and are_rightly_listed(db, user, result.stories)
+
   var stories = stories_for(db, user)
   stories.retain(story => matches(story, search))
   stories.sort_by(story => (not story.needs_my_acknowledgment, -story.arrived_at.ms()))
@@ -63,6 +87,8 @@ fn matches(story: Story, search: Str) -> Bool {
 }
 
 export query coming_up(user: User, db: State, now: Now) -> List<Story> {
+  claim succeeds and are_rightly_listed(db, user, result)
+
   var stories = stories_for(db, user)
   stories.retain(story => story.gathers_at is some(start) and start > now)
   stories.sorted_by(story => story.gathers_at else now)
@@ -80,6 +106,11 @@ pub data FullStory {
 }
 
 export query one(user: User, db: State, id: Text) -> FullStory {
+  claim succeeds == access.may_see(db, user, id)
+  claim if succeeds {
+    result.story.id == id and is_rightly_shown(db, user, result.story)
+  }
+
   (open, kin) = (access.post(db, user, id), access.family(db, user))
   post = open.post
   FullStory {

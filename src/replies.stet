@@ -5,6 +5,7 @@ import server/private_rows { Private }
 import ./access
 import ./hosting { random_id }
 import ./kinship { Relative }
+import ./kinship_rules { introduces }
 import ./post { Message, Reply }
 import ./state { State }
 
@@ -17,10 +18,23 @@ pub data ShownReply {
   may_remove: Bool,
 }
 
+// The user may see it, and its writer is introduced to them by the saved ties.
+spec fn is_rightly_shown(db: State, user: User, post_id: Text, shown: ShownReply) -> Bool {
+  access.may_see_reply(db, user, post_id, shown.id)
+    and db.replies.row((post_id, shown.id)) is some(saved)
+    and introduces(db.family_tree(), db.places.row(user.id), saved.writer, shown.writer)
+}
+
 export query list(user: User, db: State, post_id: Text) -> List<ShownReply> {
+  claim if succeeds {
+    every listed in result { is_rightly_shown(db, user, post_id, listed) }
+  }
+
   (open, kin) = (access.post(db, user, post_id), access.family(db, user))
   var shown = List<ShownReply>()
   for row in db.replies.all().under(post_id) {
+    invariant every earlier in shown { is_rightly_shown(db, user, post_id, earlier) }
+
     (id, reply) = (row.key().1, row.value())
     text = access.reply_text(db, user, post_id, id) else continue
     shown.push(ShownReply {
