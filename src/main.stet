@@ -10,12 +10,14 @@ import server/compression
 import server/config
 import server/earlier_pages
 import server/http
+import server/password_reset
 import server/private_rows
 import server/saved_state
 import ./access
 import ./hosting
 import ./membership
 import ./news
+import ./notices
 import ./revising
 import ./routes
 import ./state { database }
@@ -30,6 +32,9 @@ claim never uses state.State.acknowledge_post except [news.acknowledge]
 claim never uses state.State.reword_post except [revising.reword]
 claim never uses state.State.readdress_post except [revising.readdress]
 claim never uses state.State.remove_post except [hosting.take_down]
+
+// The only other mail is a link to choose a password.
+claim never uses Net.connect except [notices.send, password_reset.mail_codes]
 
 fn main() {
   system.private_file_modes()  // so that this machine's other users can't read what it saves

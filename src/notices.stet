@@ -6,8 +6,13 @@ import smtp
 import server/backend { Tx }
 import server/jobs
 import server/mail
+import server/members
+import server/private_rows
+import server/saved_state
+import ./access { is_their_turn }
 import ./account_mail
-import ./kinship { Kinship }
+import ./kinship { Kinship, Relative }
+import ./kinship_rules { introduces }
 import ./mail_settings { Mailer }
 import ./membership
 import ./person { PersonId }
@@ -44,9 +49,21 @@ pub fn keep_sending() {
   Notices {}.run_calls(database, :one_peer, job => send(mailer, site_url, job.value))
 }
 
-fn send(mailer: Mailer, site_url: Href, notice: Notice) {
-  (subject, text) = compose(database.state(), site_url, notice) else return
-  account_id = database.state().account_of(notice.to) else return
+// This is the only way that news is mailed, as main.stet claims. A notice may have waited for days,
+// so whose turn it is gets looked up afresh.
+pub fn send(mailer: Mailer, site_url: Href, notice: Notice) {
+  claim before mail.try_send_smtp(_, _, sent) {
+    last saved_state.Database<State>.state returned saved
+      and last saved_state.Database<State>.members returned accounts
+      and is_due(saved, accounts, notice, sent)
+  }
+
+  claim never uses network except [mail.try_send_smtp]
+  claim never uses private_rows.read_as
+
+  db = database.state()
+  (subject, text) = compose(db, site_url, notice) else return
+  account_id = db.account_of(notice.to) else return
   member = database.members().get(account_id) else return
   if membership.standing_of(member) != :joined { return }
 
@@ -57,8 +74,38 @@ fn send(mailer: Mailer, site_url: Href, notice: Notice) {
   jobs.require_sent(mail.try_send_smtp(mailer.relay, "", message))
 }
 
+// The mail goes to one address, which is that of an account in use by someone whose turn has come.
+spec fn is_due(db: State, accounts: members.Members, notice: Notice, sent: smtp.Mail) -> Bool {
+  db.posts.row(notice.post_id) is some(post)
+    and is_their_turn(post, notice.to)
+    and sent.to.size == 1
+    and sent.cc.is_empty()
+    and sent.bcc.is_empty()
+    and any account_id: Text {
+      db.places.row(account_id) == notice.to
+        and accounts.get(account_id) is some(member)
+        and member.name == sent.to[0].address.as_str()
+        and not member.disabled
+        and not member.invited
+    }
+}
+
 // Returns a subject and a text, or none if the notice has been overtaken, as by a take-down.
 fn compose(db: State, site_url: Href, notice: Notice) -> (Text, Text)? {
+  claim (result is not none)
+    == (db.posts.row(notice.post_id) is some(saved)
+      and is_their_turn(saved, notice.to)
+      and db.people.row(notice.to)?.is_late == false)
+
+  claim if result is some((_, text)) and db.posts.row(notice.post_id) is some(saved) {
+    any host: Relative {
+      introduces(db.family_tree(), notice.to, saved.host, host)
+        and text.starts_with(
+          if host.relation == "" { "{host.name}" } else { "{host.name}, {host.relation}," }
+        )
+    }
+  }
+
   post = try db.posts.get(notice.post_id)
   kin = Kinship(db.family_tree(), notice.to)
   if not post.has_reached(notice.to) or not kin.tree.is_living(notice.to) { return none }

@@ -1,11 +1,12 @@
 import calls { Edit, Seen }
-import server/scenarios { Checkpoint, checkpoint, last_as_reply, wait }
+import server/scenarios { Checkpoint, checkpoint, last_as_reply, set_peer, wait }
 import ./gathering { outdooring }
 import ./hosting { announce, birth }
 import ./main { play }
 import ./mensahs { invited, organized, Who }
 import ./news
 import ./post { Words }
+import ./recording
 import ./revising
 
 fn mail_counts(since: Checkpoint, people: [Who]) -> List<Int> {
@@ -59,5 +60,35 @@ test "no news is mailed to an address whose invitation hasn't been accepted" wit
     abena.send(Server.membership.invite(Who.kojo.id(), "kojo@example.com"))
     _ = announce(abena, [])
     expect mail_counts(since, [:kojo]) == [1]  // the invitation
+  })
+}
+
+test "mail that waits for the relay goes only to those who still have the post" with scenarios {
+  play(() => {
+    abena = organized()
+    _ = (invited(abena, :kojo), invited(abena, :adwoa))
+    since = checkpoint()
+    set_peer("smtp", :down)
+    (id, mistake) = (announce(abena, []), announce(abena, []))
+    abena.send(Server.hosting.take_down(mistake, Seen.of(birth)))
+    abena.send(Server.recording.untie(Who.adwoa.id(), :spouse, Who.kwame.id()))
+    abena.send(Server.revising.readdress(id, Seen.of(abena.send(Server.revising.drift(id)))))
+    expect mail_counts(since, [:kojo, :adwoa]) == [0, 0]
+
+    set_peer("smtp", :ok)
+    wait(15m)
+    expect mail_counts(since, [:kojo, :adwoa]) == [1, 0]
+  })
+}
+
+test "an elder's mail asks them to acknowledge, and no mail or log has the news" with scenarios {
+  play(() => {
+    abena = organized()
+    (_, since) = (invited(abena, :efua), checkpoint())
+    _ = announce(abena, [:efua])
+    expect mail_counts(since, [:efua]) == [1]
+    expect last_as_reply(since.outgoing_calls("MAIL efua@example.com")).body
+      .starts_with("Abena Mensah, your brother's daughter, would like you to hear some news first.")
+    expect since.places_reached(birth.headline) == [] and since.places_reached(birth.message) == []
   })
 }
