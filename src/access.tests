@@ -3,8 +3,9 @@ import server/access_test { Customer }
 import server/scenarios { TestClient, anonymous }
 import server/two_worlds
 import ./account { signed_in }
+import ./audience { Circle, Group }
 import ./gathering { outdooring }
-import ./hosting { Address, announce, birth }
+import ./hosting { Address, address_to, announce, birth }
 import ./main { play }
 import ./membership
 import ./mensahs { invited, invited_as, organized, Who }
@@ -17,7 +18,8 @@ import ./person { PersonId }
 import ./post { Words }
 
 // This fails if a user can see or change what's another's, or use what's only for organizers. It
-// finds each export by itself.
+// finds each export by itself. It reports that it can't post to `:everyone`, since that takes in
+// the other user's relatives too. The two-worlds tests below do post to them.
 test "each route keeps users apart" with scenarios {
   set_time_limit(5m)
   access_test.run(play, set_up_users, [
@@ -34,31 +36,39 @@ test "each route keeps users apart" with scenarios {
 // This is called for each of two users, on one server.
 fn set_up_users(name: Str) -> Customer {
   organizer = signed_in("admin")
-  (user, id) = newcomer(organizer, name)
+  (first_session, id) = newcomer(organizer, name)
+  changed = first_session.post_call(Server.account.change_password("a-password", "a-password"))
+  user = first_session.with_login(changed)
   (signed_out, other_id) = newcomer(organizer, "old-{name}")
   expect signed_out.post("/_calls/sign_out", "").status() == 204
-  organizer.send(Server.recording.tie(id, :child, other_id))
 
-  // The user has news for their own elder, which the other user mustn't see.
+  // The user has news for their own side of the family, which the other user mustn't see.
   (elder, elder_id) = newcomer(organizer, "elder-{name}")
-  to_elder = Address {
-    groups: [:around(:alone, elder_id)],
-    previewed: [elder_id],
-    elders: [elder_id],
-  }
-
+  organizer.send(Server.recording.tie(id, :child, other_id))
+  organizer.send(Server.recording.tie(id, :parent, elder_id))
   words = Words {
     ..outdooring("2030-01-01"),
     headline: "News from {name}",
     message: "Only for {name}'s elder",
   }
 
+  // One post stays held, and the other goes out.
+  groups = Circle.all.map(circle => Group.around(circle, elder_id))
+  held_id = user.send(Server.hosting.publish(address_to(user, groups, [elder_id, other_id]), words))
+  _ = user.send(Server.revising.reword(held_id, Seen.of(true), Edit.of(words, words)))
+  to_elder = address_to(user, [:around(:household, elder_id)], [elder_id])
   post_id = user.send(Server.hosting.publish(to_elder, words))
   elder.send(Server.news.acknowledge(post_id, Seen.of(words)))
   _ = user.send(Server.revising.reword(post_id, Seen.of(false), Edit.of(words, words)))
   user.send(Server.revising.readdress(post_id, Seen.of(user.send(Server.revising.drift(post_id)))))
   user.send(Server.receipts.answer(post_id, Seen.of(words.gathers_at()), :coming))
   user.send(Server.replies.add(post_id, false, "A reply from {name}"))
+
+  // This gives both posts' audiences someone new.
+  organizer.send(Server.recording.add_relative([elder_id], :child, Details {
+    name: "{name}'s sister",
+  }))
+
   Customer {
     people: [user, elder],
     staff: [organizer],
@@ -72,18 +82,45 @@ fn newcomer(organizer: TestClient, name: Str) -> (TestClient, PersonId) {
   (invited_as(organizer, id, name), id)
 }
 
+// two_worlds can't make up these calls, since their arguments have to agree with each other. So
+// each outsider sends them about someone else's post, and then about one of their own.
+fn pry(outsiders: [TestClient], id: Text, words: Words) {
+  groups: List<Group> = [:everyone, :around(:descendants_and_spouses, Who.akosua.id())]
+  elders: List<PersonId> = [Who.kwame.id(), Who.akosua.id()]
+  for outsider in outsiders {
+    act_on(outsider, id, words)
+    previewing = Server.hosting.preview(groups, elders)
+    readers = previewing.result_in(outsider.post_call(previewing).body)?.readers else []
+    address = Address { groups, previewed: readers.map(it => it.relative.id), elders }
+    publishing = Server.hosting.publish(address, words)
+    if publishing.result_in(outsider.post_call(publishing).body) is some(own) {
+      act_on(outsider, own, words)
+    }
+  }
+}
+
+fn act_on(someone: TestClient, id: Text, words: Words) {
+  _ = someone.post_call(Server.news.acknowledge(id, Seen.of(words)))
+  _ = someone.post_call(Server.receipts.answer(id, Seen.of(words.gathers_at()), :coming))
+  for is_held in [true, false] {
+    _ = someone.post_call(Server.revising.reword(id, Seen.of(is_held), Edit.of(words, words)))
+  }
+}
+
 // Each test below plays a scene twice, changing only a secret, and fails if any route then sends an
 // outsider something different.
 test "only an organizer can tell what someone's email address is" with scenarios {
   set_time_limit(5m)
   two_worlds.run(play, worlds => {
-    abena = organized()
+    (abena, words) = (organized(), outdooring("2030-01-01"))
+    outsiders = [invited(abena, :kojo), anonymous()]
     _ = worlds.secretly_either(
       owner: abena,
-      outsiders: [invited(abena, :kojo), anonymous()],
+      outsiders: outsiders,
       () => abena.post_call(Server.membership.invite(Who.ama.id(), "ama@example.com")),
       () => abena.post_call(Server.membership.invite(Who.ama.id(), "amy@example.com")),
     )
+    pry(outsiders, announce(abena, [], words), words)
   })
 }
 
@@ -91,10 +128,11 @@ test "the wider family, and even the organizer, can't tell that a post is being 
     with scenarios {
   set_time_limit(5m)
   two_worlds.run(play, worlds => {
-    abena = organized()
+    (abena, words) = (organized(), outdooring("2030-01-01"))
     (ama, kwame, kojo) = (invited(abena, :ama), invited(abena, :kwame), invited(abena, :kojo))
-    secret = worlds.secretly(owner: ama, outsiders: [copy kojo, copy abena, anonymous()], () => {
-      words = outdooring("2030-01-01")
+    outsiders = [copy kojo, copy abena, anonymous()]
+    secret = worlds.secretly(owner: ama, outsiders: outsiders, () => {
+      _ = ama.send(Server.hosting.publish(address_to(ama, [:everyone], [Who.kwame.id()]), birth))
       id = announce(ama, [:kwame, :akosua], words)
       kwame.send(Server.news.acknowledge(id, Seen.of(words)))
       kwame.send(Server.receipts.answer(id, Seen.of(words.gathers_at()), :coming))
@@ -105,18 +143,33 @@ test "the wider family, and even the organizer, can't tell that a post is being 
     held = Server.news.one("").result_in(secret.body)?.story else never
     _ = kojo.post_call(Server.revising.reword(held.id, Seen.of(true), Edit.of(held.words, birth)))
     _ = announce(kojo, [], Words { ..birth, headline: "Visiting in May" })
+    pry(outsiders, held.id, words)
   })
 }
 
 test "the wider family can't tell that the host and the elders wrote to each other" with scenarios {
   set_time_limit(5m)
   two_worlds.run(play, worlds => {
-    abena = organized()
+    (abena, words) = (organized(), outdooring("2030-01-01"))
     (kwame, kojo) = (invited(abena, :kwame), invited(abena, :kojo))
-    id = announce(abena, [:kwame])
+    id = announce(abena, [:kwame], words)
     replying = Server.replies.add(id, true, "Wait for the eighth day.")
     _ = worlds.secretly(owner: kwame, outsiders: [copy kojo], () => kwame.post_call(replying))
-    kwame.send(Server.news.acknowledge(id, Seen.of(birth)))
+    kwame.send(Server.news.acknowledge(id, Seen.of(words)))
     kojo.send(Server.replies.add(id, false, "Ayekoo!"))
+    pry([kojo], id, words)
+  })
+}
+
+test "someone outside its audience can't tell that a post has gone out" with scenarios {
+  set_time_limit(5m)
+  two_worlds.run(play, worlds => {
+    (abena, words) = (organized(), outdooring("2030-01-01"))
+    yaa = invited(abena, :yaa)
+    secret = worlds.secretly(owner: abena, outsiders: [copy yaa], () => {
+      abena.post_call(Server.news.one(announce(abena, [], words)))
+    })
+
+    pry([yaa], Server.news.one("").result_in(secret.body)?.story.id else never, words)
   })
 }

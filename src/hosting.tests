@@ -7,11 +7,19 @@ import ./recording { Details }
 
 pub const birth = Words { headline: "A girl!", message: "Mother and baby are both well." }
 
-// Akosua's descendants and their spouses, as this host's preview shows them.
+// These groups, as this host's preview shows them.
+pub fn address_to(host: TestClient, groups: Groups, elders: [PersonId]) -> Address {
+  previewed = host.send(Server.hosting.preview(groups, elders)).readers.map(it => it.relative.id)
+  Address { groups, previewed, elders }
+}
+
+// Akosua's descendants and their spouses.
 pub fn address(host: TestClient, elders: [Who]) -> Address {
-  groups: List<Group> = [:around(:descendants_and_spouses, Who.akosua.id())]
-  previewed = host.send(Server.hosting.preview(groups, [])).readers.map(it => it.relative.id)
-  Address { groups, previewed, elders: elders.map(elder => elder.id()) }
+  address_to(
+    host,
+    [:around(:descendants_and_spouses, Who.akosua.id())],
+    elders.map(elder => elder.id()),
+  )
 }
 
 pub fn announce(host: TestClient, elders: [Who], words: Words = birth) -> Text {
