@@ -3,7 +3,7 @@ import calls { Edit, Seen }
 import unicode
 import server/backend { Staff }
 import ./lineage
-import ./paths { Step }
+import ./paths { Link, Step }
 import ./person { Gender, Home, Name, Person, PersonId }
 import ./state { State }
 
@@ -51,6 +51,12 @@ export mutation change_person(
 
 // For someone who was recorded by mistake. Their ties go with them.
 export mutation remove_person(_: Staff, edit db: State, id: PersonId, seen: Seen<Details>) {
+  claim if succeeds {
+    every link: Link {
+      db.has_tie(link) == ((old db).has_tie(link) and link.from != id and link.to != id)
+    }
+  }
+
   seen.check_unchanged(Details(recorded(db, id)))
   if db.account_of(id) is not none {
     fail calls.invalid("{seen.value.name} has an account. Remove that first, under Invitations.")
@@ -69,6 +75,8 @@ export mutation remove_person(_: Staff, edit db: State, id: PersonId, seen: Seen
 
 // Records `other` as the parent, child or spouse of `id`.
 export mutation tie(_: Staff, edit db: State, id: PersonId, step: Step, other: PersonId) {
+  claim if succeeds { db.has_tie(Link { from: id, step, to: other }) }
+
   tie_together(edit db, [id], step, other)
 }
 

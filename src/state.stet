@@ -170,8 +170,7 @@ pub State is saved_state.Stored {
   // This runs after every change, and nothing is saved if a rule is broken. Each `proved require`
   // has the prover show that no mutation could break that rule.
   fn rules(before: State, after: State, edit tx: saved_state.Tx) {
-    State { places, people, last_person_id: _, parentage, marriages, posts, receipts, replies } =
-      after
+    State { places, people, last_person_id, parentage, marriages, posts, receipts, replies } = after
     is_organizer = tx.role >= Role.organizer.rank()
 
     places_stay = places.all_changes(before.places, (_, old_place, new_place) => {
@@ -181,6 +180,30 @@ pub State is saved_state.Stored {
     kept_places =
       tx.keeps_rule("an organizer gives an account its place, which never changes", places_stay)
     proved require kept_places
+
+    places_are_people = places.all_new_values(
+      before.places,
+      id => id,
+      id => people.has(id) and places.count_by(it => it.person, id) == 1,
+    )
+      and people.all_changes(
+        before.people,
+        (id, _, now) => now is not none or places.count_by(it => it.person, id) == 0,
+      )
+    kept_accounts = tx.keeps_rule(
+      "an account belongs to someone in the tree, who has no other",
+      places_are_people,
+    )
+    proved require kept_accounts
+
+    // Posts name people by id, so a newcomer with a used one would take over someone else's news.
+    ids_are_fresh = last_person_id >= before.last_person_id
+      and people.all_changes(before.people, (id, was, _) => {
+        was is not none or before.last_person_id < id <= last_person_id
+      })
+
+    kept_ids = tx.keeps_rule("a person's id is never used again", ids_are_fresh)
+    proved require kept_ids
 
     is_tree_unchanged = people.all_changes(before.people, (_, _, _) => false)
       and parentage.all_changes(before.parentage, (_, _, _) => false)

@@ -30,10 +30,15 @@ fn acknowledge(edit current: State, elder: PersonId) {
 }
 
 // Returns whether the rules let `user_id` make this edit. Ann has one post that's out, and one that
-// Bo has acknowledged and Cy hasn't.
+// Bo has acknowledged and Cy hasn't. Flo is person 5, and has no account.
 fn is_allowed(user_id: Str, role: Int = 0, make_edit: fn(edit State)) -> Bool {
   var before = State {}
-  for i, name in ["ann", "bo", "cy", "di"] { before.places.insert(name, i + 1) }
+  for name in ["ann", "bo", "cy", "di"] {
+    id = before.add_person(Person { name })
+    before.places.insert(name, id)
+  }
+
+  _ = before.add_person(Person { name: "flo" })
   before.parentage.insert((1, 2), Tie {})
   before.posts.insert("held", anns_post())
   acknowledge(edit before, 2)
@@ -47,9 +52,30 @@ fn is_allowed(user_id: Str, role: Int = 0, make_edit: fn(edit State)) -> Bool {
 }
 
 test "an organizer gives an account its place, which never changes" {
-  expect is_allowed("ann", Role.organizer.rank(), current => current.places.put("flo", 9))
-  expect not is_allowed("flo", current => current.places.put("flo", 9))
-  expect not is_allowed("ann", Role.organizer.rank(), current => current.places.put("ann", 9))
+  expect is_allowed("ann", Role.organizer.rank(), current => current.places.put("flo", 5))
+  expect not is_allowed("flo", current => current.places.put("flo", 5))
+  expect not is_allowed("ann", Role.organizer.rank(), current => current.places.put("ann", 5))
+}
+
+test "an account belongs to someone in the tree, who has no other" {
+  organizer = Role.organizer.rank()
+  expect not is_allowed("ann", organizer, current => current.places.put("flo", 9))
+  expect not is_allowed("ann", organizer, current => current.places.put("flo", 4))
+  expect not is_allowed("ann", organizer, current => current.people.remove(4))
+  expect is_allowed("ann", organizer, current => current.people.remove(5))
+}
+
+test "a person's id is never used again" {
+  (organizer, ama) = (Role.organizer.rank(), Person { name: "Ama" })
+  expect is_allowed("ann", organizer, current => _ = current.add_person(ama))
+  for id in [0, 6] {
+    expect not is_allowed("ann", organizer, current => current.people.put(id, ama))
+  }
+
+  expect not is_allowed("ann", organizer, current => {
+    current.people.remove(5)
+    current.last_person_id = 4
+  })
 }
 
 test "only an organizer changes the family tree" {
