@@ -10,7 +10,7 @@ import ./gathering { zone_names }
 import ./kinship { Kinship, Relative }
 import ./notices
 import ./person { PersonId }
-import ./post { Post, Words }
+import ./post { is_held, Post, Words }
 import ./state { State }
 import ./tree { Tree }
 
@@ -57,6 +57,17 @@ data NewPost { id: Text, address: Address, words: Words }
 
 NewPost is backend.Change {
   fn save(self, user: User, edit db: State, edit tx: Tx) -> Text {
+    // The post waits for each elder whom its host named, and is for just the people they were
+    // shown.
+    claim if succeeds {
+      db.posts.row(result) is some(saved)
+        and saved.groups == @address.groups
+        and every id: PersonId {
+          saved.elders.has(id) == @address.elders.has(id)
+            and saved.readers.has(id) == @address.previewed.has(id)
+        }
+    }
+
     host = access.place(db, user)
     check_address(db.family_tree(), @address, host)
     if @words.gathering is some(gathering) { gathering.check_is_ahead(tx.now) }
@@ -99,6 +110,8 @@ fn check_address(tree: Tree, address: Address, host: PersonId) {
 
 // If the last elder has acknowledged it meanwhile, it's out already, as the host wanted.
 export mutation release(user: User, edit db: State, edit tx: Tx, id: Text, seen: Seen<Words>) {
+  claim if succeeds { db.posts.row(id) is some(saved) and not is_held(saved) }
+
   open = access.post_to_host(db, user, id)
   seen.check_unchanged(open.words)
   if open.post.is_out() { return }

@@ -128,6 +128,13 @@ export query one(user: User, db: State, id: Text) -> FullStory {
 
 // `seen` is what the elder read, so they can't acknowledge an edit unread.
 export mutation acknowledge(user: User, edit db: State, edit tx: Tx, id: Text, seen: Seen<Words>) {
+  claim if succeeds {
+    db.places.row(user.id) is some(me)
+      and db.posts.row(id) is some(saved)
+      and saved.elders.has(me)
+      and saved.acknowledged.has(me)
+  }
+
   open = access.post_to_acknowledge(db, user, id)
   seen.check_unchanged(open.words)
   if not open.post.awaits(open.reader) { return }

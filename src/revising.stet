@@ -8,6 +8,11 @@ import ./notices
 import ./post { Post, Words }
 import ./state { State }
 
+// Nothing in this file may send a post past its elders.
+spec fn is_still_held(db: State, id: Text) -> Bool {
+  db.posts.row(id) is some(saved) and post.is_held(saved)
+}
+
 // `is_held` stops an edit that was meant for the elders' eyes if the post has gone out meanwhile.
 export mutation reword(
   user: User,
@@ -17,6 +22,8 @@ export mutation reword(
   is_held: Seen<Bool>,
   change: Edit<Words>,
 ) -> Words {
+  claim if is_still_held(old db, id) { is_still_held(db, id) }
+
   open = access.post_to_host(db, user, id)
   is_held.check_unchanged(
     not open.post.is_out(),
@@ -53,6 +60,8 @@ export query drift(user: User, db: State, id: Text) -> Drift {
 }
 
 export mutation readdress(user: User, edit db: State, edit tx: Tx, id: Text, seen: Seen<Drift>) {
+  claim if is_still_held(old db, id) { is_still_held(db, id) }
+
   (open, kin) = (access.post_to_host(db, user, id), access.family(db, user))
   seen.check_unchanged(Drift(kin, open.post))
   db.readdress_post(id, Set.of(readers_for(kin.tree, open.post.groups, open.post.host)))
