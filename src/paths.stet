@@ -61,21 +61,32 @@ fn is_shortcut(found: Paths, link: Link) -> Bool {
 pub fn shortest_from(links: [Link], start: PersonId) -> Paths {
   claim every end: PersonId { result.has(end) == leads_to(links, start, end) }
   claim every end, path in result { is_shortest(links, start, end, path) }
+  claim terminates
 
   var found = Paths()
   found[start] = []
   loop {
+    decreases (unreached(links, found), total_length(links, found), total_marriages(links, found))
     invariant are_paths_from(links, start, found)
 
+    spec at_first = found
     var is_settled = true
     for done, link in links {
       invariant are_paths_from(links, start, found)
+      invariant if is_settled {
+        identical(found, at_first)
+      } else {
+        is_progress(links, at_first, found)
+      }
+
       invariant if is_settled {
         every earlier in links[..done] { not is_shortcut(found, earlier) }
       }
 
       if is_shortcut(found, link) {
+        spec was = found
         found[link.to] = (found.get(link.from) else never) + [link]
+        proof a_shortcut_is_progress(links, done, was, found)
         is_settled = false
       }
     }
@@ -127,4 +138,39 @@ proof fn none_is_shorter(
   if path.last() is some(last) {
     none_is_shorter(links, start, found, last.from, path[..path.size - 1])
   }
+}
+
+// The search ends because each shortcut lowers one of these three, and raises no earlier one.
+spec fn unreached(links: [Link], found: Paths) -> Int {
+  links.count(link => not found.has(link.to))
+}
+
+spec fn total_length(links: [Link], found: Paths) -> Int {
+  links.sum(link => path_to(found, link.to).size)
+}
+
+spec fn total_marriages(links: [Link], found: Paths) -> Int {
+  links.sum(link => path_to(found, link.to).count(on_way => on_way.step is :spouse))
+}
+
+spec fn path_to(found: Paths, id: PersonId) -> [Link] { found.get(id) else [] }
+
+spec fn is_progress(links: [Link], was: Paths, now: Paths) -> Bool {
+  if unreached(links, now) != unreached(links, was) {
+    return unreached(links, now) < unreached(links, was)
+  }
+
+  if total_length(links, now) != total_length(links, was) {
+    return total_length(links, now) < total_length(links, was)
+  }
+
+  total_marriages(links, now) < total_marriages(links, was)
+}
+
+proof fn a_shortcut_is_progress(links: [Link], at: Int, was: Paths, now: Paths) {
+  require 0 <= at < links.size and is_shortcut(was, links[at])
+  require now.has(links[at].to)
+    and path_to(now, links[at].to) == path_to(was, links[at].from) + [links[at]]
+  require every id: PersonId { id == links[at].to or now.get(id) == was.get(id) }
+  claim is_progress(links, was, now)
 }
