@@ -1,9 +1,13 @@
+import calls { Edit }
 import test_tabs { BrowserTab, css }
-import server/scenarios { TestClient, kill, start, wait }
+import server/scenarios { TestClient, kill, start, stored_rows, wait }
 import ./main { play }
 import ./mensahs { invited, organized, Who }
 import ./news { headlines }
+import ./receipts
 import ./recording { Details }
+import ./replies
+import ./revising
 
 pub const birth = Words { headline: "A girl!", message: "Mother and baby are both well." }
 
@@ -40,8 +44,43 @@ test "only the host releases a post or takes it down" with scenarios {
 
     ama.send(releasing)
     expect headlines(abena) == ["A girl!"]
+    expect kwame.send(Server.news.one(id)).was_released
+    expect not abena.send(Server.news.one(id)).was_released
     ama.send(taking_down)
     expect headlines(abena) == [] and headlines(kwame) == [] and headlines(ama) == []
+  })
+}
+
+test "a stale screen can't release or take down words that it didn't show" with scenarios {
+  play(() => {
+    abena = organized()
+    (kojo, id) = (invited(abena, :kojo), announce(abena, [:kwame]))
+    twins = Words { ..birth, headline: "Twins!" }
+    _ = abena.send(Server.revising.reword(id, Seen.of(true), Edit.of(birth, twins)))
+    for call in [
+      Server.hosting.release(id, Seen.of(birth)),
+      Server.hosting.take_down(id, Seen.of(birth)),
+    ] {
+      expect abena.send(call) fails e and e.code == "changed_elsewhere"
+    }
+
+    expect headlines(abena) == ["Twins!"] and headlines(kojo) == []
+  })
+}
+
+test "taking a post down deletes its replies and receipts, and no other's" with scenarios {
+  play(() => {
+    abena = organized()
+    (kept, mistake) = (announce(abena, []), announce(abena, []))
+    for id in [copy kept, copy mistake] {
+      abena.send(Server.replies.add(id, false, "Ayekoo!"))
+      abena.send(Server.receipts.mark_opened(id))
+    }
+
+    abena.send(Server.hosting.take_down(mistake, Seen.of(birth)))
+    for name in ["posts", "replies", "receipts"] {
+      expect stored_rows(name).map(row => row.key.contains(kept)) == [true]
+    }
   })
 }
 

@@ -61,3 +61,11 @@ test "answers are asked for again if a gathering moves, and close when it begins
       and e.message == "That gathering has already begun."
   })
 }
+
+test "news with no gathering takes no answers" with scenarios {
+  play(() => {
+    (abena, no_start) = (organized(), Seen.of(hosting.birth.gathers_at()))
+    expect abena.send(Server.receipts.answer(announce(abena, []), no_start, :coming)) fails e
+      and e.message == "This news has no gathering."
+  })
+}

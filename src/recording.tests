@@ -1,6 +1,7 @@
 import tasks
 import server/scenarios { TestClient }
 import ./account { signed_in }
+import ./family
 import ./main { play }
 
 fn add(organizer: TestClient, name: Str) -> PersonId {
@@ -56,5 +57,31 @@ test "a tie needs two people who are both still in the tree" with scenarios {
       expect organizer.send(Server.recording.tie(kofi, step, yaw)) fails e
         and e.message == "That person isn't in the family tree."
     }
+  })
+}
+
+test "each kind of tie can be undone, whoever was recorded first" with scenarios {
+  play(() => {
+    organizer = signed_in("admin")
+    (kofi, yaw) = (add(organizer, "Kofi"), add(organizer, "Yaw"))
+    untied = organizer.send(Server.family.everyone())
+    for step in Step.all {
+      for (one, other) in [(kofi, yaw), (yaw, kofi)] {
+        organizer.send(Server.recording.tie(one, step, other))
+        expect organizer.send(Server.family.everyone()) != untied
+        organizer.send(Server.recording.untie(one, step, other))
+        expect organizer.send(Server.family.everyone()) == untied
+      }
+    }
+  })
+}
+
+test "a stale screen can't remove someone who has been renamed since" with scenarios {
+  play(() => {
+    organizer = signed_in("admin")
+    (id, shown) = (add(organizer, "Kofi"), Details { name: "Kofi" })
+    _ = organizer.send(Server.recording.change_person(id, Edit.of(shown, Details { name: "Yaw" })))
+    expect organizer.send(Server.recording.remove_person(id, Seen.of(shown))) fails e
+      and e.code == "changed_elsewhere"
   })
 }

@@ -86,3 +86,14 @@ test "updating who gets a held post doesn't send it past its elders" with scenar
     expect headlines(abena) == ["A girl!"] and headlines(yaa) == ["A girl!"]
   })
 }
+
+test "updating who gets a post adds nobody whom its host wasn't shown" with scenarios {
+  play(() => {
+    abena = organized()
+    (yaa, id) = (invited(abena, :yaa), announce(abena, []))
+    seen = Seen.of(abena.send(Server.revising.drift(id)))
+    abena.send(Server.recording.tie(Who.yaw.id(), :spouse, Who.yaa.id()))
+    expect abena.send(Server.revising.readdress(id, seen)) fails e and e.code == "changed_elsewhere"
+    expect headlines(yaa) == []
+  })
+}
