@@ -54,7 +54,6 @@ proof fn part_of_a_loop_is_old(
   if line.last() is some(last) {
     earlier = line[..line.size - 1]
     paths_join(after, end, start, last.from, way_back, earlier)
-    paths.a_path_leads_there(after, end, last.from, way_back + earlier)
     paths_join(after, last.from, end, start, [last], way_back)
     part_of_a_loop_is_old(before, after, start, last.from, earlier, [last] + way_back)
   }

@@ -95,6 +95,8 @@ fn State.no_tie_closes_a_loop(self) -> Bool {
   claim if result { @nobody_is_their_own_ancestor() }
 
   links = @links_to_children()
+
+  // Every tie counts as new to a tree that had none.
   proof lineage.stays_without_loops([], links)
   links.all(link => not lineage.closes_a_loop(links, link))
 }
