@@ -18,8 +18,11 @@ Each has the answer that the app gives today.
 ## Rules that always hold
 - The wider family sees nothing of a post until every named elder has acknowledged it or its host releases it.
 - Nobody but its host, its elders and its audience ever sees a post.
+- A post's readers are the living people who were in its groups when its host sent it, or last updated who gets it.
+- Nobody is mailed about a post before their turn.
 - Nobody acknowledges for an elder, and nobody changes which elders were named.
 - Only its host edits a post, releases it, changes its readers or takes it down.
+- A post is released only when its host asks for just that. Editing it or updating who gets it leaves it held.
 - If a held post is edited, every elder has to acknowledge it again.
 - A reply that's written while a post is held stays between its host and its elders.
 - News that has gone out to the family is never held again.
@@ -27,6 +30,7 @@ Each has the answer that the app gives today.
 - Nobody is recorded as their own ancestor.
 - Only an organizer changes the family tree.
 - An account belongs to one person in the tree, and a person has at most one account.
+- Someone new to the tree never takes over a removed person's news, or their part as an elder.
 - Nobody posts, replies or answers in someone else's name.
 
 ## Other rules
