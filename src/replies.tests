@@ -32,6 +32,25 @@ test "what an elder writes while news is held stays among the elders" with scena
   })
 }
 
+test "a private reply is still private after a look at another screen" with scenarios, test_tabs {
+  play(() => {
+    abena = organized()
+    (ama, akosua) = (invited(abena, :ama), invited(abena, :akosua))
+    id = announce(ama, [:akosua])
+    tab = akosua.open_tab("/news/{id}")
+    tab.click("I have heard this news")
+    wait(20s)
+    expect tab.is_checked("Only for the host and the elders")
+    tab.type("Your reply", "Call your uncle.")
+    tab.click("Family")
+    tab.back()
+    if tab.is_visible("Continue here") { tab.click("Continue here") }
+    tab.click("Reply")
+    expect ama.send(Server.replies.list(id)).map(it => it.text) == ["Call your uncle."]
+    expect abena.send(Server.replies.list(id)) == []
+  })
+}
+
 test "a reply is removed only by its writer or the host" with scenarios {
   play(() => {
     abena = organized()
