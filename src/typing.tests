@@ -1,0 +1,110 @@
+// The page puts back what someone had typed when they return to a screen. However they left it, and
+// whatever became of the post meanwhile, what they meant for the elders must not then be one press
+// away from the whole family.
+import calls { Seen }
+import test_tabs { BrowserTab, css }
+import server/scenarios { TestClient, wait }
+import ./hosting { announce, birth }
+import ./main { play }
+import ./mensahs { invited, organized }
+import ./news { headlines }
+import ./replies
+
+type Absence = staying | reloading | going_back | following_a_link | closing_the_tab
+
+const secret = "Not for everyone"
+
+// Takes them away from their screen while `meanwhile` happens, and returns the tab that has it
+// then. What they had typed has to be there, at least to copy.
+fn interrupt(
+  who: TestClient,
+  take tab: BrowserTab,
+  absence: Absence,
+  meanwhile: fn(),
+) -> BrowserTab {
+  address = tab.address()
+  wait(3s)
+  match absence {
+    :staying | :reloading => {}
+    :going_back | :following_a_link => tab.click("Family")
+    :closing_the_tab => tab.close()
+  }
+
+  meanwhile()
+  wait(3s)
+  match absence {
+    :staying => {}
+    :reloading => tab.reload()
+    :going_back => tab.back()
+    :following_a_link => tab.visit(address)
+    :closing_the_tab => tab = who.open_tab(address)
+  }
+
+  wait(3s)
+  if tab.is_visible("Continue here") { tab.click("Continue here") }
+  expect tab.screen().contains(secret)
+  tab
+}
+
+type GoesOut = before_opening | before_typing | while_away
+
+test "a private reply stays private" with scenarios, test_tabs {
+  (absence, goes_out, is_second) = (each(Absence.all), each(GoesOut.all), each(false, true))
+  play(() => {
+    abena = organized()
+    (kwame, kojo, id) = (invited(abena, :kwame), invited(abena, :kojo), announce(abena, [:kwame]))
+    releasing = Server.hosting.release(id, Seen.of(birth))
+    if goes_out is :before_opening { abena.send(releasing) }
+    var tab = kwame.open_tab("/news/{id}")
+    if goes_out is :before_typing { abena.send(releasing) }
+    wait(3s)
+    if is_second {
+      type_privately(tab, "Ayekoo!")
+      tab.click("Reply")
+      wait(3s)
+    }
+
+    type_privately(tab, secret)
+    tab = interrupt(kwame, tab, absence, () => abena.send(releasing))
+    tab.click("Reply")
+    expect kojo.send(Server.replies.list(id)) == []
+  })
+}
+
+fn type_privately(tab: BrowserTab, text: Str) {
+  private = "Only for the host and the elders"
+  if not tab.is_checked(private) { tab.click(private) }
+  tab.type("Your reply", text)
+}
+
+test "an edit for the elders to hear doesn't go straight out" with scenarios, test_tabs {
+  absence = each(Absence.all)
+  play(() => {
+    abena = organized()
+    (kwame, kojo, id) = (invited(abena, :kwame), invited(abena, :kojo), announce(abena, [:kwame]))
+    var tab = abena.open_tab("/news/{id}/edit")
+    tab.type("Headline", secret)
+    acknowledging = Server.news.acknowledge(id, Seen.of(birth))
+    tab = interrupt(abena, tab, absence, () => kwame.send(acknowledging))
+    tab.click("Save")
+    expect headlines(kojo) == [birth.headline]
+  })
+}
+
+test "news doesn't go past an elder whose name was entered" with scenarios, test_tabs {
+  (absence, is_picked) = (each(Absence.all), each(true, false))
+  play(() => {
+    abena = organized()
+    kojo = invited(abena, :kojo)
+    var tab = abena.open_tab("/share")
+    tab.type("Headline", secret)
+    tab.type("Message", birth.message)
+    tab.type("Group 1", "The whole family")
+    tab.type("Elders", "Akosua")
+    if is_picked { tab.click(css("[role=option]")) }
+    tab = interrupt(abena, tab, absence, () => {})
+    tab.click(css("aside .primary"))
+    expect headlines(kojo) == []
+    expect headlines(abena) == if is_picked { [secret] } else { [] }
+  })
+}
