@@ -133,7 +133,7 @@ test "removing an elder from the tree doesn't send out what was held for them" w
 
 // ## Through the page
 
-fn drafted(host: TestClient) -> BrowserTab {
+pub fn drafted(host: TestClient) -> BrowserTab {
   tab = host.open_tab("/")
   tab.click("Share news")
   tab.type("Headline", birth.headline)

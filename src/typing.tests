@@ -4,7 +4,7 @@
 import calls { Seen }
 import test_tabs { BrowserTab, css }
 import server/scenarios { TestClient, wait }
-import ./hosting { announce, birth }
+import ./hosting { announce, birth, drafted }
 import ./main { play }
 import ./mensahs { invited, organized }
 import ./news { headlines }
@@ -46,6 +46,8 @@ fn interrupt(
   tab
 }
 
+const private_box = "Only for the host and the elders"
+
 type GoesOut = before_opening | before_typing | while_away
 
 test "a private reply stays private" with scenarios, test_tabs {
@@ -58,23 +60,19 @@ test "a private reply stays private" with scenarios, test_tabs {
     var tab = kwame.open_tab("/news/{id}")
     if goes_out is :before_typing { abena.send(releasing) }
     wait(3s)
+    if not tab.is_checked(private_box) { tab.click(private_box) }
     if is_second {
-      type_privately(tab, "Ayekoo!")
+      tab.type("Your reply", "Ayekoo!")
       tab.click("Reply")
       wait(3s)
     }
 
-    type_privately(tab, secret)
+    tab.type("Your reply", secret)
     tab = interrupt(kwame, tab, absence, () => abena.send(releasing))
     tab.click("Reply")
     expect kojo.send(Server.replies.list(id)) == []
+    expect abena.send(Server.replies.list(id)).last()?.text == secret
   })
-}
-
-fn type_privately(tab: BrowserTab, text: Str) {
-  private = "Only for the host and the elders"
-  if not tab.is_checked(private) { tab.click(private) }
-  tab.type("Your reply", text)
 }
 
 test "an edit for the elders to hear doesn't go straight out" with scenarios, test_tabs {
@@ -92,6 +90,7 @@ test "an edit for the elders to hear doesn't go straight out" with scenarios, te
 }
 
 test "news doesn't go past an elder whose name was entered" with scenarios, test_tabs {
+  set_time_limit(2m)
   (absence, is_picked) = (each(Absence.all), each(true, false))
   play(() => {
     abena = organized()
@@ -106,5 +105,32 @@ test "news doesn't go past an elder whose name was entered" with scenarios, test
     tab.click(css("aside .primary"))
     expect headlines(kojo) == []
     expect headlines(abena) == if is_picked { [secret] } else { [] }
+  })
+}
+
+test "a host can give up on an elder whose name a reload took out of its field"
+    with scenarios, test_tabs {
+  set_time_limit(2m)
+  play(() => {
+    abena = organized()
+    tab = drafted(abena)
+    tab.type("Elders", "Akosua")
+    wait(3s)
+    tab.reload()
+    expect tab.is_visible("You had typed “Akosua” here, but hadn't picked anyone.")
+    tab.click("Clear it")
+    tab.click("Send to the audience now")
+    expect headlines(abena) == [birth.headline]
+  })
+}
+
+test "a reply can still be copied if its post is taken down" with scenarios, test_tabs {
+  play(() => {
+    abena = organized()
+    (kojo, id) = (invited(abena, :kojo), announce(abena, []))
+    tab = kojo.open_tab("/news/{id}")
+    tab.type("Your reply", secret)
+    taking_down = Server.hosting.take_down(id, Seen.of(birth))
+    _ = interrupt(kojo, tab, each(:staying, :reloading), () => abena.send(taking_down))
   })
 }

@@ -24,7 +24,12 @@ pub fn Choice.group(self) -> Group? {
   :around(circle, try @person?.to_int())
 }
 
-pub data Addressing { choices: List<Choice> = [Choice { id: 0 }], elders: List<Text> = [] }
+// `unpicked_elder` is a name that has been typed in the elders' field, and not yet picked.
+pub data Addressing {
+  choices: List<Choice> = [Choice { id: 0 }],
+  elders: List<Text> = [],
+  unpicked_elder: Text = "",
+}
 
 pub view AudiencePicker(edit to: Draft<Addressing>, everyone: [Listed]) {
   for i, choice in @to.choices {
@@ -71,7 +76,8 @@ view ChoiceFields(edit choice: Draft<Choice>, number: Int, everyone: [Listed]) {
   }
 }
 
-pub view ElderPicker(edit to: Draft<Addressing>, edit typed: Text, people: [Listed]) {
+pub view ElderPicker(edit to: Draft<Addressing>, people: [Listed]) {
+  var typed = ""
   live chosen = @to.elders.map(elder => {
     option_with_value(people, elder.text())
       else Option { value: elder.text(), label: "No longer listed" }
@@ -87,10 +93,21 @@ pub view ElderPicker(edit to: Draft<Addressing>, edit typed: Text, people: [List
       placeholder="Type a name"
       chosen={@chosen}
       options={options_for(people, @typed)}
-      on.search={@typed = value}
+      on.search={
+        @typed = value
+        @to.unpicked_elder.set(value)
+      }
       on.change={@to.elders.set(value.map(option => option.value))}
     >
       view row(option) { <PersonOption option={option} people={people}/> }
     </MultiSelect>
+
+    // A draft that's brought back can't put the name in the field again.
+    if @typed.is_blank() and not @to.unpicked_elder.text().is_blank() {
+      <div class="notice row">
+        <p>"You had typed “{@to.unpicked_elder.text()}” here, but hadn't picked anyone."</p>
+        <button type="button" class="end" on.click={@to.unpicked_elder.set("")}>"Clear it"</button>
+      </div>
+    }
   </div>
 }

@@ -19,7 +19,6 @@ view ComposeScreen() at "/share" in Shell {
   live me = await Server.account.me()
   live everyone = await Server.family.everyone()
   var draft = Draft<Composition>.blank()
-  var unpicked_elder = ""
   live groups = Groups.of(@draft.to.choices.filter_map(choice => choice.value()?.group())) else []
   live elders = @draft.to.elders.filter_map(elder => elder.text().to_int())
   live latest = Server.hosting.preview(@groups, @elders)
@@ -27,8 +26,8 @@ view ComposeScreen() at "/share" in Shell {
 
   fn send(composed: Composition) -> Text {
     // A host who has only typed an elder's name would expect the post to be held.
-    if not @unpicked_elder.is_blank() {
-      fail calls.invalid("Pick “{@unpicked_elder}” from the list of elders, or clear that field.")
+    if not composed.to.unpicked_elder.is_blank() {
+      fail calls.invalid("Pick “{composed.to.unpicked_elder}” from the list of elders, or clear that field.")
     }
 
     previewed = @preview.value?.readers.map(reader => reader.relative.id) else []
@@ -62,7 +61,6 @@ view ComposeScreen() at "/share" in Shell {
       </div>
       <ElderPicker
         to={edit @draft.to}
-        typed={edit @unpicked_elder}
         people={@everyone.filter(it => not it.is_late and it.id != @me.place)}
       />
     </div>

@@ -1,5 +1,6 @@
 // What the screens share.
 import avatar { Avatar }
+import drafts
 import icons { Icon }
 import router
 import widgets/dialog
@@ -17,6 +18,7 @@ pub view Layout(children: view()) {
   <div class.signed-out={Server.session_ended}>
     <div class="kente"></div>
     children()
+    <drafts.UnsavedDrafts/>
   </div>
   <dialog.ConfirmDialog/>
   <toasts.ToastList/>

@@ -1,8 +1,11 @@
 // The replies under a post, and the form for another.
+import drafts
+import editing { Draft }
 import icons { Icon }
 import widgets/dialog
 import widgets/relative_time { RelativeTime }
 import ../../src/news { FullStory }
+import ../../src/post { Message }
 import ../../src/replies { ShownReply }
 import ./relatives { NameTag }
 
@@ -45,29 +48,46 @@ view ReplyRow(post_id: Str, reply: ShownReply) {
   </div>
 }
 
+// These are one draft, so that a reply can't come back after a reload without its privacy.
+data Writing { text: Message, is_among_elders: Bool = false }
+
 view ReplyForm(full: FullStory) {
   live is_held = full.story.awaited > 0
 
-  // This stays ticked if the post goes out while a private reply is being typed.
-  var is_among_elders = full.story.awaited > 0
+  // The box stays as it is if the post goes out meanwhile, and from one reply to the next.
+  var starts_private = full.story.awaited > 0
+  var draft = Draft<Writing>.blank().preset((edit new) => new.is_among_elders.set(@starts_private))
+
+  fn send(writing: Writing) {
+    await Server.replies.add(full.story.id, writing.is_among_elders, writing.text)
+    @starts_private = writing.is_among_elders
+  }
 
   <form
+    edits={edit @draft}
+    key={full.story.id}
     on.submit={
-      await Server.replies.add(full.story.id, @is_among_elders, form)
+      await send(form)
       form.reset()
     }
   >
     <div>
-      <textarea name="text" aria-label="Your reply" placeholder="Write a reply" required></textarea>
+      <textarea
+        aria-label="Your reply"
+        placeholder="Write a reply"
+        value={edit @draft.text}
+        required
+      ></textarea>
     </div>
     <div class="row">
       <button>"Reply"</button>
       if full.my_part != :reader and not full.elders.is_empty() {
         <label class="end">
-          <input type="checkbox" checked={edit @is_among_elders} disabled={@is_held}/>
+          <input type="checkbox" checked={edit @draft.is_among_elders} disabled={@is_held}/>
           "Only for the host and the elders"
         </label>
       }
     </div>
+    <drafts.Autosave name="reply"/>
   </form>
 }

@@ -11,6 +11,10 @@ view RewordScreen(id: Text) at "/news/{id}/edit" in Shell {
   live full = await Server.news.one(id)
   live is_held = @full.story.awaited > 0
   live decision = calls.deciding_on(@is_held)
+
+  // As part of the form's key, this keeps what was typed for the elders from being put back after a
+  // reload if the post has gone out since. It's quoted instead.
+  var was_held = @is_held
   var draft = Draft.of(@full.story.words)
 
   <title>"Edit your news"</title>
@@ -18,7 +22,7 @@ view RewordScreen(id: Text) at "/news/{id}/edit" in Shell {
   <form
     class="card"
     edits={edit @draft}
-    key={id}
+    key={(id, @was_held)}
     on.submit={
       await Server.revising.reword(id, @decision.seen, form)
       router.return_to("/news/{id}")
