@@ -1,6 +1,6 @@
 #!/usr/bin/env node
-// Runs the built server with a family of 1,000 and 200 posts of the longest kind, and checks that
-// its answers are still right. It prints how long each read takes.
+// Runs the built server with a family of 1,000 and 3,000 posts of the longest kind, and checks
+// that its answers are still right. It prints how long each read takes.
 import assert from "node:assert/strict";
 import { spawn } from "node:child_process";
 import { randomUUID } from "node:crypto";
@@ -62,11 +62,11 @@ try {
   const { readers } = await timed("hosting/preview", { groups, elders: [] });
   assert.equal(readers.length, 998);
   const address = { groups, previewed: readers.map(reader => reader.relative.id), elders: [] };
-  for (let number = 1; number <= 200; number++) {
-    const words = { headline: `News ${number}`, message: "ɛ".repeat(5000) };
+  for (let number = 1; number <= 3000; number++) {
+    const words = { headline: `News ${number}`, message: "🎉".repeat(5000) };
     await call("hosting/publish", { address, words });
   }
-  const { stories, has_older } = await timed("news/feed", { search: "", page: 10 });
+  const { stories, has_older } = await timed("news/feed", { search: "", page: 150 });
   assert(stories.length === 20 && !has_older);
 } finally {
   server.kill();
