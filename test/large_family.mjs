@@ -1,9 +1,10 @@
 #!/usr/bin/env node
 // Runs the built server with a family of 1,000 and 3,000 posts of the longest kind, and checks
-// that its answers are still right. It prints how long each read takes.
+// that every query still answers rightly, within a request's limits. It prints how long each takes.
 import assert from "node:assert/strict";
 import { spawn } from "node:child_process";
 import { randomUUID } from "node:crypto";
+import { readdirSync, readFileSync } from "node:fs";
 import { setTimeout as sleep } from "node:timers/promises";
 
 const { PROGRAM, URL } = process.env;
@@ -50,24 +51,73 @@ async function recordFamily() {
   await call("membership/take_place", { id: 1000 });
 }
 
+async function postNews(groups) {
+  const { readers } = await call("hosting/preview", { groups, elders: [] });
+  assert.equal(readers.length, 998);
+  const address = { groups, previewed: readers.map(reader => reader.relative.id), elders: [] };
+  const gathering = { venue: "🎉".repeat(200), day: "9999-01-01", time: "05:30" };
+  let id;
+  for (let number = 1; number <= 3000; number++) {
+    const words = { headline: `News ${number}`, message: "🎉".repeat(5000), gathering };
+    id = await call("hosting/publish", { address, words });
+  }
+  for (let number = 1; number <= 100; number++) {
+    await call("replies/add", { post_id: id, is_among_elders: false, text: "🎉".repeat(5000) });
+  }
+  return id;
+}
+
+// Each query, with its costliest arguments and a test of its answer.
+function reads(groups, id) {
+  const everyone = Array.from({ length: 1000 }, (_, index) => index + 1);
+  const aunt = `your ${"mother's ".repeat(8)}sister`;
+  return [
+    ["account/me", {}, me => me.place === 1000],
+    ["family/everyone", {}, people => people[1].relation === aunt],
+    ["family/profile", { id: 1 }, profile => profile.chain.length === 10],
+    [
+      "hosting/preview",
+      { groups: Array(50).fill(groups[0]), elders: everyone },
+      preview => preview.readers.length === 998 && preview.elders.length === 1000,
+    ],
+    ["hosting/time_zones", {}, zones => zones.includes("Africa/Accra")],
+    ["membership/list", {}, accounts => accounts.length === 1],
+    ["news/coming_up", {}, gatherings => gatherings.length === 3000],
+    ["news/feed", { search: "", page: 150 }, feed => feed.stories.length === 20 && !feed.has_older],
+    ["news/feed", { search: "news 2999", page: 1 }, feed => feed.stories.length === 1],
+    ["news/feed", { search: "é".repeat(900_000), page: 1 }, feed => feed.stories.length === 0],
+    ["news/one", { id }, full => full.story.words.headline === "News 3000"],
+    ["receipts/deliveries", { id }, deliveries => deliveries.length === 998],
+    ["receipts/guest_list", { id }, list => list.is_open],
+    ["replies/list", { post_id: id }, replies => replies.length === 100],
+    ["revising/drift", { id }, drift => drift.added.length + drift.dropped.length === 0],
+  ];
+}
+
+function queriesInSource() {
+  const folder = `${import.meta.dirname}/../src`;
+  return readdirSync(folder).filter(file => file.endsWith(".stet")).flatMap(file => {
+    const found = readFileSync(`${folder}/${file}`, "utf8").matchAll(/^export query (\w+)/gm);
+    return [...found].map(match => `${file.replace(".stet", "")}/${match[1]}`);
+  });
+}
+
 try {
   await signIn();
   await recordFamily();
   const loop = { id: 1, step: "parent", other: 1000 };
   await assert.rejects(call("recording/tie", loop), /their own ancestor/);
-  const everyone = await timed("family/everyone");
-  assert.equal(everyone[1].relation, `your ${"mother's ".repeat(8)}sister`);
 
   const groups = [{ around: ["descendants", 1] }];
-  const { readers } = await timed("hosting/preview", { groups, elders: [] });
-  assert.equal(readers.length, 998);
-  const address = { groups, previewed: readers.map(reader => reader.relative.id), elders: [] };
-  for (let number = 1; number <= 3000; number++) {
-    const words = { headline: `News ${number}`, message: "🎉".repeat(5000) };
-    await call("hosting/publish", { address, words });
+  const cases = reads(groups, await postNews(groups));
+  assert.deepEqual(new Set(cases.map(([name]) => name)), new Set(queriesInSource()));
+  const failures = [];
+  for (const [name, args, isRight] of cases) {
+    await timed(name, args)
+      .then(answer => assert(isRight(answer), `${name}: the answer is wrong`))
+      .catch(error => failures.push(error.message));
   }
-  const { stories, has_older } = await timed("news/feed", { search: "", page: 150 });
-  assert(stories.length === 20 && !has_older);
+  assert.deepEqual(failures, []);
 } finally {
   server.kill();
 }
