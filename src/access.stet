@@ -57,20 +57,22 @@ pub spec fn may_see(db: State, user: User, id: Str) -> Bool {
     and is_their_turn(saved, me)
 }
 
-pub fn posts(db: State, user: User) -> List<OpenPost> {
-  claim every open in result {
-    may_see(db, user, open.id) and open.post == db.posts.row(open.id)
+// The user may see each of these posts, and none is here twice.
+pub spec fn are_for(db: State, user: User, ids: [Text]) -> Bool {
+  every i in 0..ids.size {
+    may_see(db, user, ids[i]) and every j in 0..i { ids[i] != ids[j] }
   }
+}
 
+// All of a reader's posts may not fit in memory at once, so this gives just their ids.
+pub fn post_ids(db: State, user: User) -> List<Text> {
+  claim are_for(db, user, result)
   claim every id: Text {
-    if may_see(db, user, id) {
-      any open in result { open.id == id }
-    }
+    if may_see(db, user, id) { result.has(id) }
   }
 
-  claim every i in 0..result.size, j in 0..i { result[i].id != result[j].id }
-
-  db.posts.all().keys().filter_map(id => find_post(db, user, id))
+  reader = db.places.get(user.id) else return []
+  db.posts.all().keys().filter(id => db.posts.read(id, post => post.has_reached(reader)) == true)
 }
 
 // A post that's held gets the same answer as one that doesn't exist.

@@ -38,7 +38,7 @@ test "gatherings are listed soonest first, and can't be set in the past" with sc
     _ = announce(abena, [], outdooring("9999-12-31"))
     id = announce(abena, [], soon)
     _ = announce(abena, [], outdooring("2027-03-08"))
-    expect abena.send(Server.news.coming_up()).map(it => it.words.headline)
+    expect abena.send(Server.news.coming_up()).map(it => it.headline)
       == ["Outdooring on 2027-03-01", "Outdooring on 2027-03-08", "Outdooring on 9999-12-31"]
 
     // Once it's over, its host can still add their thanks.

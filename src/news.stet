@@ -4,12 +4,14 @@ import text_search
 import server/backend { Now, Tx, User }
 import ./access { OpenPost, Part }
 import ./audience
+import ./gathering { Gathering }
 import ./hosting { addressee, Addressee }
 import ./kinship { Kinship, Relative }
 import ./kinship_rules { introduces }
 import ./notices
 import ./post { Words }
 import ./state { State }
+import ./tree { Tree }
 
 // `awaited` is how many elders it's still held for, so it's 0 once the post is out.
 pub data Story {
@@ -51,16 +53,17 @@ spec fn are_rightly_listed(db: State, user: User, stories: [Story]) -> Bool {
   }
 }
 
-fn stories_for(db: State, user: User) -> List<Story> {
-  claim are_rightly_listed(db, user, result)
-  claim every id: Text {
-    if access.may_see(db, user, id) {
-      any story in result { story.id == id }
-    }
-  }
+fn stories_for(db: State, user: User, ids: [Text]) -> List<Story> {
+  proved require access.are_for(db, user, ids)
+  claim succeeds and are_rightly_listed(db, user, result)
 
   kin = access.family(db, user)
-  access.posts(db, user).map(open => Story(db, kin, open))
+  opened = ids.map(id => access.post(db, user, id))
+  prove every i in 0..ids.size {
+    opened[i].id == ids[i] and opened[i].post == db.posts.row(ids[i])
+  }
+
+  opened.map(open => Story(db, kin, open))
 }
 
 pub data Feed { stories: List<Story>, has_older: Bool }
@@ -73,25 +76,57 @@ const page_size = 20
 export query feed(user: User, db: State, search: Text, page: PageNumber) -> Feed {
   claim succeeds and are_rightly_listed(db, user, result.stories)
 
-  var stories = stories_for(db, user)
-  stories.retain(story => matches(story, search))
-  stories.sort_by(story => (not story.needs_my_acknowledgment, -story.arrived_at.ms()))
-  (start, end) = (min((page - 1) * page_size, stories.size), min(page * page_size, stories.size))
-  Feed { stories: stories[start..end], has_older: end < stories.size }
+  ids = ids_in_order(db, user, search)
+  (start, end) = (min((page - 1) * page_size, ids.size), min(page * page_size, ids.size))
+  Feed { stories: stories_for(db, user, ids[start..end]), has_older: end < ids.size }
 }
 
-fn matches(story: Story, search: Str) -> Bool {
-  Story { writer, words, .. } = story
-  search.is_blank()
-    or text_search.contains("{writer.name} {words.headline} {words.message}", search.trim())
+fn ids_in_order(db: State, user: User, search: Str) -> List<Text> {
+  claim succeeds and access.are_for(db, user, result)
+
+  var ids = access.post_ids(db, user)
+  if not search.is_blank() {
+    (tree, wanted) = (db.family_tree(), text_search.fold(search.trim()))
+    ids.retain(id => searched_text(tree, access.post(db, user, id)).contains(wanted))
+  }
+
+  ranks = Map.of(ids, id => (id, rank(access.post(db, user, id))))
+  ids.sorted_by(id => ranks.get(id) else never)
 }
 
-export query coming_up(user: User, db: State, now: Now) -> List<Story> {
-  claim succeeds and are_rightly_listed(db, user, result)
+fn rank(open: OpenPost) -> (Bool, Int) {
+  (not open.post.awaits(open.reader), -open.post.arrival_for(open.reader).ms())
+}
 
-  var stories = stories_for(db, user)
-  stories.retain(story => story.gathers_at is some(start) and start > now)
-  stories.sorted_by(story => story.gathers_at else now)
+fn searched_text(tree: Tree, open: OpenPost) -> Text {
+  writer = tree.person(open.post.host)
+  text_search.fold("{writer.name} {open.words.headline} {open.words.message}")
+}
+
+pub data Upcoming { key id: Text, headline: Text, gathering: Gathering, starts_at: Moment }
+
+spec fn are_rightly_upcoming(db: State, user: User, listed: [Upcoming]) -> Bool {
+  every i in 0..listed.size {
+    access.may_see(db, user, listed[i].id) and every j in 0..i { listed[i].id != listed[j].id }
+  }
+}
+
+export query coming_up(user: User, db: State, now: Now) -> List<Upcoming> {
+  claim succeeds and are_rightly_upcoming(db, user, result)
+
+  var gatherings = access.post_ids(db, user).filter_map(id => upcoming(db, user, id, now))
+  prove are_rightly_upcoming(db, user, gatherings)
+  gatherings.sort_by(it => it.starts_at)
+  gatherings
+}
+
+fn upcoming(db: State, user: User, id: Text, now: Moment) -> Upcoming? {
+  claim if result is some(it) { it.id == id }
+
+  words = (try access.find_post(db, user, id)).words
+  (gathering, starts_at) = (try words.gathering, try words.gathers_at())
+  if starts_at <= now { return none }
+  Upcoming { id, headline: words.headline, gathering, starts_at }
 }
 
 pub data Elder { addressee: Addressee, has_heard: Bool }

@@ -73,6 +73,19 @@ test "news that was held is new when it arrives, and an elder's own comes first"
   })
 }
 
+test "a search finds the writer, the headline or the message, whatever their case and accents"
+    with scenarios {
+  play(() => {
+    abena = organized()
+    _ = announce(abena, [], Words { headline: "Renée is here", message: "Ɛyɛ anigye." })
+    for search in ["abena MENSAH", " renee ", "RENÉE", "ɛyɛ", " "] {
+      expect abena.send(Server.news.feed(search, 1)).stories.size == 1
+    }
+
+    expect abena.send(Server.news.feed("twins", 1)).stories == []
+  })
+}
+
 // ## Through the page
 
 test "news appears on an open screen when the last elder acknowledges it"

@@ -27,7 +27,9 @@ view ComposeScreen() at "/share" in Shell {
   fn send(composed: Composition) -> Text {
     // A host who has only typed an elder's name would expect the post to be held.
     if not composed.to.unpicked_elder.is_blank() {
-      fail calls.invalid("Pick “{composed.to.unpicked_elder}” from the list of elders, or clear that field.")
+      fail calls.invalid(
+        "Pick “{composed.to.unpicked_elder}” from the list of elders, or clear that field."
+      )
     }
 
     previewed = @preview.value?.readers.map(reader => reader.relative.id) else []

@@ -3,7 +3,7 @@ import icons { Icon }
 import locale
 import time
 import ../../src/gathering { Gathering }
-import ../../src/news { Story }
+import ../../src/news { Upcoming }
 
 pub view WhenAndWhere(gathering: Gathering, starts_at: Moment?) {
   <div class="gathering">
@@ -20,17 +20,16 @@ pub view WhenAndWhere(gathering: Gathering, starts_at: Moment?) {
   </div>
 }
 
-pub view ComingUp(stories: [Story]) {
+pub view ComingUp(gatherings: [Upcoming]) {
   <aside class="card stack coming-up">
     <h2>"Coming up"</h2>
-    if stories.is_empty() {
+    if gatherings.is_empty() {
       <p class="muted">"The gatherings that you're invited to will be listed here."</p>
     }
-    for story in stories {
-      gathering = story.words.gathering else continue
-      <a class="name-tag" href="/news/{story.id}">
-        <CalendarLeaf day={gathering.day}/>
-        <span><b>{story.words.headline}</b><small>{gathering.venue}</small></span>
+    for upcoming in gatherings {
+      <a class="name-tag" href="/news/{upcoming.id}">
+        <CalendarLeaf day={upcoming.gathering.day}/>
+        <span><b>{upcoming.headline}</b><small>{upcoming.gathering.venue}</small></span>
       </a>
     }
   </aside>

@@ -49,7 +49,7 @@ view NewsScreen(edit search: Text = "", edit page: PageNumber = 1) at "/" in She
           }
         </div>
       </div>
-      <ComingUp stories={@coming_up}/>
+      <ComingUp gatherings={@coming_up}/>
     </div>
   }
 }
