@@ -1,6 +1,6 @@
 import test_tabs { css }
 import server/scenarios { wait }
-import ./hosting { announce, birth }
+import ./hosting { address_to, announce, birth }
 import ./main { play }
 import ./mensahs { invited, organized, Who }
 import ./news { headlines }
@@ -70,6 +70,22 @@ test "a change to the tree changes a post's readers only when its host says so"
     expect headlines(yaa) == ["A girl!"]
       and headlines(adwoa) == []
       and tab.count(css(".drift")) == 0
+  })
+}
+
+test "an old post is the newest for someone who has just been added to it" with scenarios {
+  play(() => {
+    abena = organized()
+    (yaa, kojo, id) = (invited(abena, :yaa), invited(abena, :kojo), announce(abena, []))
+    wait(1h)
+    _ = abena.send(Server.revising.reword(id, Seen.of(false), Edit.of(birth, twins)))
+    chairs = Words { ..birth, headline: "Chairs" }
+    _ = abena.send(Server.hosting.publish(address_to(abena, [:everyone], []), chairs))
+    wait(1h)
+    abena.send(Server.recording.tie(Who.yaw.id(), :spouse, Who.yaa.id()))
+    abena.send(Server.revising.readdress(id, Seen.of(abena.send(Server.revising.drift(id)))))
+    expect headlines(yaa) == ["Twins!", "Chairs"] and headlines(kojo) == ["Chairs", "Twins!"]
+    expect not yaa.send(Server.news.one(id)).was_edited
   })
 }
 
