@@ -1,5 +1,6 @@
 // Plays generated steps on the real server and on a plain model of NOTES.md. After each, it
-// compares whether the step was allowed, what everyone can read, and how much mail they've had.
+// compares whether the step was allowed, what everyone can read, when it reached them, and how much
+// mail they've had.
 import calls { Edit, Seen }
 import server/scenarios { Checkpoint, TestClient, checkpoint, kill, start, wait }
 import ./hosting { announce, birth }
@@ -29,10 +30,11 @@ data Model {
   words: Words = birth,
   have_heard: Set<Who> = Set(),
   is_released: Bool = false,
-  is_adwoa_married: Bool = true,
-  is_adwoa_addressed: Bool = true,
+  is_adwoa_married: Bool,
+  is_adwoa_addressed: Bool,
   replies: List<Said> = [],
   mailed: List<Who> = elders,
+  reached_at: Map<Who, Moment>,
 }
 
 fn Model.is_held(self) -> Bool { not @is_released and @have_heard.size < elders.size }
@@ -67,7 +69,10 @@ fn Model.apply(edit self, who: Who, act: Act, words: Words) {
     :release => @is_released = true
   }
 
-  @mailed.extend(unaware.filter(one => @sees(one)))
+  for reached in unaware.filter(one => @sees(one)) {
+    @mailed.push(reached)
+    @reached_at[reached] = Clock.now()
+  }
 }
 
 fn play_act(
@@ -106,6 +111,9 @@ fn compare(clients: [TestClient], id: Text, since: Checkpoint, model: Model) {
     expect since.outgoing_calls("MAIL {who.name}@").size == model.mailed.count(one => one == who)
     expect headlines(clients[i]) == if model.sees(who) { [model.words.headline] } else { [] }
     if model.sees(who) {
+      // The model reads the clock just after each step, and steps are five seconds apart.
+      reached_at = model.reached_at.get(who) else never
+      expect reached_at - 1s <= clients[i].send(Server.news.one(id)).story.arrived_at <= reached_at
       expect clients[i].send(Server.replies.list(id)).map(shown => shown.text)
         == model.replies
           .filter(said => hears_first(who) or not said.is_private)
@@ -114,13 +122,23 @@ fn compare(clients: [TestClient], id: Text, since: Checkpoint, model: Model) {
   }
 }
 
-test "the server agrees with a plain model of a post's life" (steps: [Step; 16]) with scenarios {
+test "the server agrees with a plain model of a post's life" (
+  starts_married: Bool,
+  steps: [Step; 16],
+) with scenarios {
   set_time_limit(2m)
   play(() => {
     abena = organized()
     clients = cast.map(who => invited(abena, who))
+    (wife, husband) = (Who.adwoa.id(), Who.kwame.id())
+    if not starts_married { abena.send(Server.recording.untie(wife, :spouse, husband)) }
     (since, id) = (checkpoint(), announce(clients[0], elders))
-    var model = Model {}
+    var model = Model {
+      is_adwoa_married: starts_married,
+      is_adwoa_addressed: starts_married,
+      reached_at: Map.of(cast.filter(hears_first), who => (who, Clock.now())),
+    }
+
     compare(clients, id, since, model)
     for number, step in steps {
       match step {
@@ -129,7 +147,6 @@ test "the server agrees with a plain model of a post's life" (steps: [Step; 16])
           start([])
         }
         :marry_or_part => {
-          (wife, husband) = (Who.adwoa.id(), Who.kwame.id())
           model.is_adwoa_married = not model.is_adwoa_married
           abena.send(
             if model.is_adwoa_married {
