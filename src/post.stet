@@ -14,7 +14,8 @@ pub data Words { headline: Headline, message: Message, gathering: Gathering? = n
 
 pub fn Words.gathers_at(self) -> Moment? { @gathering?.starts_at() }
 
-// `readers` is who was in `groups` when the host last chose.
+// `readers` is who was in `groups` when the host last chose. `added_at` has those who weren't
+// there from the start.
 pub data Post {
   host: PersonId,
   words: Private<Words>,
@@ -25,6 +26,7 @@ pub data Post {
   acknowledged: Map<PersonId, Moment> = Map(),
   released_at: Moment? = none,
   edited_at: Moment? = none,
+  added_at: Map<PersonId, Moment> = Map(),
 }
 
 // Whether it has gone out to the wider family. That's worked out each time, and not saved, so no
@@ -54,7 +56,8 @@ pub fn Post.awaits(self, id: PersonId) -> Bool { @elders.has(id) and not @acknow
 // When their turn came, for someone whom it has reached.
 pub fn Post.arrival_for(self, id: PersonId) -> Moment {
   if @hears_first(id) { return @posted_at }
-  @released_at else @acknowledged.values().max() else @posted_at
+  went_out_at = @released_at else @acknowledged.values().max() else @posted_at
+  max(went_out_at, @added_at.get(id) else went_out_at)
 }
 
 // One that `is_among_elders` is only for the post's host and its elders.

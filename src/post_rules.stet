@@ -20,7 +20,10 @@ pub fn decisions_come_alone(before: Post?, after: Post?) -> Bool {
     return now == Post { ..was, released_at: now.released_at }
   }
 
-  if now.readers != was.readers { return now == Post { ..was, readers: now.readers } }
+  if now.readers != was.readers {
+    return now == Post { ..was, readers: now.readers, added_at: now.added_at }
+  }
+
   now.acknowledged.all((elder, _) => was.acknowledged.has(elder))
     or now == Post { ..was, acknowledged: now.acknowledged }
 }

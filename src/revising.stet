@@ -64,6 +64,7 @@ export mutation readdress(user: User, edit db: State, edit tx: Tx, id: Text, see
 
   (open, kin) = (access.post_to_host(db, user, id), access.family(db, user))
   seen.check_unchanged(Drift(kin, open.post))
-  db.readdress_post(id, Set.of(readers_for(kin.tree, open.post.groups, open.post.host)))
+  readers = Set.of(readers_for(kin.tree, open.post.groups, open.post.host))
+  db.readdress_post(id, readers, tx.now)
   notices.send_for(db, edit tx, id, open.post)
 }

@@ -132,10 +132,16 @@ pub fn State.reword_post(edit self, id: Str, words: Words, now: Moment) {
   })
 }
 
-pub fn State.readdress_post(edit self, id: Str, readers: Set<PersonId>) {
+pub fn State.readdress_post(edit self, id: Str, readers: Set<PersonId>, now: Moment) {
   proved require @posts.row(id) is some(saved) and @are_readers_for(saved, readers)
 
-  _ = @posts.update(id, post => { post.readers = readers })
+  _ = @posts.update(id, post => {
+    for reader in readers {
+      if not post.readers.has(reader) { post.added_at[reader] = now }
+    }
+
+    post.readers = readers
+  })
 }
 
 pub fn State.remove_post(edit self, id: Str) {
