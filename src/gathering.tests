@@ -56,6 +56,22 @@ test "gatherings are listed soonest first, and can't be set in the past" with sc
   })
 }
 
+fn at_the_hall(words: Words) -> Words {
+  gathering = words.gathering else return words
+  Words { ..words, gathering: Gathering { ..gathering, venue: "The church hall" } }
+}
+
+test "a host can change the venue just after a gathering has begun" with scenarios {
+  play(() => {
+    (abena, planned) = (organized(), outdooring("2027-03-01", at: "10:00"))
+    id = announce(abena, [], planned)
+    wait(70m)
+    change = Edit.of(planned, at_the_hall(planned))
+    _ = abena.send(Server.revising.reword(id, Seen.of(false), change))
+    expect abena.send(Server.news.one(id)).story.words.gathering?.venue == "The church hall"
+  })
+}
+
 test "a gathering is shown in its own time and in the reader's" with scenarios, test_tabs {
   play(() => {
     tab = organized().open_tab("/share")
