@@ -72,6 +72,31 @@ test "a host can change the venue just after a gathering has begun" with scenari
   })
 }
 
+// By the time of the edit, `begun` began an hour ago.
+type When = no_gathering | begun | ahead | yesterday | impossible
+
+table When.words(self) -> Words {
+  :no_gathering => birth
+  :begun        => outdooring("2027-03-01", at: "10:00")
+  :ahead        => outdooring("2027-03-08")
+  :yesterday    => outdooring("2027-02-28")
+  :impossible   => outdooring("2027-03-14", "America/Toronto", "02:30")
+}
+
+test "an edit is refused only if it sets a time that nobody could come at" with scenarios {
+  (was, now) = (each(When.no_gathering, When.begun, When.ahead), each(When.all))
+  edited = if each(true, false) { at_the_hall(now.words()) } else { now.words() }
+  play(() => {
+    abena = organized()
+    id = announce(abena, [], was.words())
+    wait(2h)
+    editing = Server.revising.reword(id, Seen.of(false), Edit.of(was.words(), edited))
+    is_fair = now == was or now is :no_gathering | :ahead
+    expect abena.post_call(editing).status() == if is_fair { 200 } else { 400 }
+    expect abena.send(Server.news.one(id)).story.words == if is_fair { edited } else { was.words() }
+  })
+}
+
 test "a gathering is shown in its own time and in the reader's" with scenarios, test_tabs {
   play(() => {
     tab = organized().open_tab("/share")
