@@ -31,12 +31,12 @@ export mutation reword(
   )
   words = change.over(open.words)
   if words == open.words { return words }
-  if words.gathering is some(moved) and moved != open.words.gathering {
-    moved.check_is_ahead(tx.now)
+  has_moved = words.gathers_at() != open.words.gathers_at()
+  if words.gathering is some(gathering) and (has_moved or gathering.starts_at() is none) {
+    gathering.check_is_ahead(tx.now)
   }
 
   // A gathering at another time is fresh news, and everyone has to answer again.
-  has_moved = words.gathers_at() != open.words.gathers_at()
   if has_moved { db.forget_receipts(id) }
 
   db.reword_post(id, words, tx.now)
