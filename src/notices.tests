@@ -1,5 +1,5 @@
 import calls { Edit, Seen }
-import server/scenarios { Checkpoint, checkpoint, last_as_reply, set_peer, wait }
+import server/scenarios { Checkpoint, checkpoint, kill, last_as_reply, set_peer, start, wait }
 import ./gathering { outdooring }
 import ./hosting { announce, birth }
 import ./main { play }
@@ -78,6 +78,26 @@ test "mail that waits for the relay goes only to those who still have the post" 
     set_peer("smtp", :ok)
     wait(15m)
     expect mail_counts(since, [:kojo, :adwoa]) == [1, 0]
+  })
+}
+
+test "a mail that a crash repeats has the same id, so that a mailbox shows it once" with scenarios {
+  play(() => {
+    abena = organized()
+    (_, since) = (invited(abena, :kojo), checkpoint())
+    set_peer("smtp", :slow(20s))
+    _ = announce(abena, [])
+    wait(5s)
+    kill()
+    set_peer("smtp", :ok)
+    start([])
+    wait(5m)
+    _ = announce(abena, [])
+    expect mail_counts(since, [:kojo]) == [3]
+    [first, repeated, other] = since.outgoing_calls("MAIL kojo@example.com")
+        .map(sent => sent.header("message-id"))
+      else never
+    expect first == repeated and first != other
   })
 }
 
