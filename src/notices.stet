@@ -46,22 +46,22 @@ pub fn send_for(db: State, edit tx: Tx, post_id: Str, before: Post?) {
 // Sends the notices until the server stops. account_mail logs what's wrong with the settings.
 pub fn keep_sending() {
   (mailer, site_url) = account_mail.read_settings() catch _ { return }
-  Notices {}.run_calls(database, :one_peer, job => send(mailer, site_url, job.value))
+  Notices {}.run_calls(database, :one_peer, job => send(mailer, site_url, job))
 }
 
 // This is the only way that news is mailed, as main.stet claims. A notice may have waited for days,
 // so whose turn it is gets looked up afresh.
-pub fn send(mailer: Mailer, site_url: Href, notice: Notice) {
+pub fn send(mailer: Mailer, site_url: Href, job: jobs.Job<Notice>) {
   claim before mail.try_send_smtp(_, _, sent) {
     last saved_state.Database<State>.state returned saved
       and last saved_state.Database<State>.members returned accounts
-      and is_due(saved, accounts, notice, sent)
+      and is_due(saved, accounts, job.value, sent)
   }
 
   claim never uses network except [mail.try_send_smtp]
   claim never uses private_rows.read_as
 
-  db = database.state()
+  (db, notice) = (database.state(), job.value)
   (subject, text) = compose(db, site_url, notice) else return
   account_id = db.account_of(notice.to) else return
   member = database.members().get(account_id) else return
@@ -71,7 +71,9 @@ pub fn send(mailer: Mailer, site_url: Href, notice: Notice) {
     smtp.Address.parse_international(member.name) else fail jobs.give_up(error.other("bad address"))
   sender = smtp.Mailbox { name: "News Through the Family", address: mailer.sender }
   message = smtp.Mail { sender, to: [smtp.Mailbox { name: "", address }], subject, text }
-  jobs.require_sent(mail.try_send_smtp(mailer.relay, "", message))
+
+  // The key lets a mailbox hide a repeat. Its wording may differ, but it has the same link.
+  jobs.require_sent(mail.try_send_smtp(mailer.relay, job.idempotency_key, message))
 }
 
 // The mail goes to one address, which is that of an account in use by someone whose turn has come.
