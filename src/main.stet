@@ -1,6 +1,7 @@
 // Starts the server, which embeds the built page. Its settings are HOST, PORT, HOSTS, DATA,
 // STET_BEHIND_PROXY, ADMIN_EMAIL, ADMIN_PASSWORD and those in mail_settings.stet.
 
+import calls
 import cores
 import settings
 import system
@@ -32,6 +33,15 @@ claim never uses state.State.acknowledge_post except [news.acknowledge]
 claim never uses state.State.reword_post except [revising.reword]
 claim never uses state.State.readdress_post except [revising.readdress]
 claim never uses state.State.remove_post except [hosting.take_down]
+
+// Nor can one of those decisions be made for someone, by calling its mutation from another file, or
+// by making up what they saw.
+claim never uses hosting.release except [hosting.add_routes]
+claim never uses hosting.take_down except [hosting.add_routes]
+claim never uses news.acknowledge except [news.add_routes]
+claim never uses revising.reword except [revising.add_routes]
+claim never uses revising.readdress except [revising.add_routes]
+claim never uses calls.Seen.of
 
 // The only other mail is a link to choose a password.
 claim never uses Net.connect except [notices.send, password_reset.mail_codes]
