@@ -30,6 +30,8 @@ pub fn find_post(db: State, user: User, id: Str) -> OpenPost? {
     open.id == id and open.reader == db.places.row(user.id) and open.post == db.posts.row(id)
   }
 
+  claim if result is some(open) { open.post.says(open.words) }
+
   // The harm to rule out is that an elder hears the news secondhand, without the host choosing so.
   claim if result is some(open)
       and open.post.released_at is none

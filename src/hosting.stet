@@ -50,6 +50,10 @@ pub data Address { groups: Groups, previewed: List<PersonId>, elders: List<Perso
 pub fn random_id() -> Text { codec.hex(Random.bytes(12)) }
 
 export mutation publish(_: User, address: Address, words: Words) -> After<NewPost, Text> {
+  claim if succeeds {
+    result.value.address == address and result.value.words == words
+  }
+
   After(NewPost { id: random_id(), address, words })
 }
 
@@ -61,6 +65,7 @@ NewPost is backend.Change {
     // shown.
     claim if succeeds {
       db.posts.row(result) is some(saved)
+        and saved.says(@words)
         and saved.groups == @address.groups
         and every id: PersonId {
           saved.elders.has(id) == @address.elders.has(id)
@@ -110,7 +115,9 @@ fn check_address(tree: Tree, address: Address, host: PersonId) {
 
 // If the last elder has acknowledged it meanwhile, it's out already, as the host wanted.
 export mutation release(user: User, edit db: State, edit tx: Tx, id: Text, seen: Seen<Words>) {
-  claim if succeeds { db.posts.row(id) is some(saved) and not is_held(saved) }
+  claim if succeeds {
+    db.posts.row(id) is some(saved) and not is_held(saved) and saved.says(seen.value)
+  }
 
   open = access.post_to_host(db, user, id)
   seen.check_unchanged(open.words)

@@ -168,6 +168,7 @@ export mutation acknowledge(user: User, edit db: State, edit tx: Tx, id: Text, s
       and db.posts.row(id) is some(saved)
       and saved.elders.has(me)
       and saved.acknowledged.has(me)
+      and saved.says(seen.value)
   }
 
   open = access.post_to_acknowledge(db, user, id)

@@ -53,6 +53,9 @@ pub fn Post.recipients(self) -> List<PersonId> { @elders.union(@readers).keys() 
 
 pub fn Post.awaits(self, id: PersonId) -> Bool { @elders.has(id) and not @acknowledged.has(id) }
 
+// Whether these are its words. Only a claim can ask, since the answer would give them away.
+pub spec fn Post.says(self, words: Words) -> Bool { @words == Private(@words.owner, words) }
+
 // When their turn came, for someone whom it has reached.
 pub fn Post.arrival_for(self, id: PersonId) -> Moment {
   if @hears_first(id) { return @posted_at }

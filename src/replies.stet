@@ -56,6 +56,8 @@ export mutation add(
   is_among_elders: Bool,
   text: Message,
 ) -> After<NewReply, ()> {
+  claim if succeeds { result.value.is_among_elders == is_among_elders }
+
   After(NewReply { post_id, id: random_id(), is_among_elders, text })
 }
 
@@ -63,6 +65,11 @@ data NewReply { post_id: Text, id: Text, is_among_elders: Bool, text: Message }
 
 NewReply is backend.Change {
   fn save(self, user: User, edit db: State, edit tx: Tx) {
+    // A reply that its writer kept from the wider family is marked, even once its post is out.
+    claim if succeeds and @is_among_elders {
+      db.replies.row((@post_id, @id))?.is_among_elders == true
+    }
+
     open = access.post(db, user, @post_id)
     if @is_among_elders and open.part() is :reader {
       fail calls.forbidden("Only the host and the elders can write among themselves.")

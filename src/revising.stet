@@ -24,6 +24,9 @@ export mutation reword(
 ) -> Words {
   claim if is_still_held(old db, id) { is_still_held(db, id) }
 
+  // What its host wrote for the elders to hear doesn't go straight to the family.
+  claim if succeeds and is_held.value { is_still_held(db, id) }
+
   open = access.post_to_host(db, user, id)
   is_held.check_unchanged(
     not open.post.is_out(),
