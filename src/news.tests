@@ -120,6 +120,24 @@ test "news appears on an open screen when the last elder acknowledges it"
   })
 }
 
+// The two-worlds tests call each query, but keep no screen open to follow changes.
+test "an open screen is sent nothing at all while a post is held" with scenarios, test_tabs {
+  play(() => {
+    abena = organized()
+    (kwame, tab) = (invited(abena, :kwame), invited(abena, :kojo).open_tab("/"))
+    wait(5s)
+    before = tab.received_text()
+    id = announce(abena, [:kwame, :akosua])
+    kwame.send(Server.news.acknowledge(id, Seen.of(birth)))
+    wait(5s)
+    expect tab.received_text() == before
+
+    abena.send(Server.hosting.release(id, Seen.of(birth)))
+    wait(5s)
+    expect tab.received_text().contains(birth.headline)
+  })
+}
+
 test "a host releases news, and readers aren't told who hadn't heard" with scenarios, test_tabs {
   play(() => {
     abena = organized()
