@@ -124,6 +124,27 @@ test "a host can give up on an elder whose name a reload took out of its field"
   })
 }
 
+test "an elder's name that outlasts a discarded draft still stops the news"
+    with scenarios, test_tabs {
+  set_time_limit(2m)
+  play(() => {
+    abena = organized()
+    tab = drafted(abena)
+    wait(3s)
+    tab.reload()
+    tab.type("Elders", "Akosua")
+    tab.press("escape")
+    tab.click("Discard")
+    tab.click("Discard them all")
+    tab.type("Headline", secret)
+    tab.type("Message", birth.message)
+    tab.type("Group 1", "The whole family")
+    tab.click("Send to the audience now")
+    expect tab.is_visible("Pick “Akosua” from the list of elders, or clear that field.")
+    expect headlines(abena) == []
+  })
+}
+
 test "a reply can still be copied if its post is taken down" with scenarios, test_tabs {
   play(() => {
     abena = organized()
