@@ -76,8 +76,7 @@ view ChoiceFields(edit choice: Draft<Choice>, number: Int, everyone: [Listed]) {
   }
 }
 
-pub view ElderPicker(edit to: Draft<Addressing>, people: [Listed]) {
-  var typed = ""
+pub view ElderPicker(edit to: Draft<Addressing>, edit typed: Text, people: [Listed]) {
   live chosen = @to.elders.map(elder => {
     option_with_value(people, elder.text())
       else Option { value: elder.text(), label: "No longer listed" }

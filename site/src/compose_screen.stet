@@ -19,17 +19,19 @@ view ComposeScreen() at "/share" in Shell {
   live me = await Server.account.me()
   live everyone = await Server.family.everyone()
   var draft = Draft<Composition>.blank()
+  var typed_elder = ""
   live groups = Groups.of(@draft.to.choices.filter_map(choice => choice.value()?.group())) else []
   live elders = @draft.to.elders.filter_map(elder => elder.text().to_int())
   live latest = Server.hosting.preview(@groups, @elders)
   live preview = calls.keep_previous(@latest)
 
   fn send(composed: Composition) -> Text {
-    // A host who has only typed an elder's name would expect the post to be held.
-    if not composed.to.unpicked_elder.is_blank() {
-      fail calls.invalid(
-        "Pick “{composed.to.unpicked_elder}” from the list of elders, or clear that field."
-      )
+    // A host who has only typed an elder's name would expect the post to be held. A reload empties
+    // the field and keeps the draft, and Discard does the opposite.
+    for name in [@typed_elder, composed.to.unpicked_elder] {
+      if not name.is_blank() {
+        fail calls.invalid("Pick “{name}” from the list of elders, or clear that field.")
+      }
     }
 
     previewed = @preview.value?.readers.map(reader => reader.relative.id) else []
@@ -63,6 +65,7 @@ view ComposeScreen() at "/share" in Shell {
       </div>
       <ElderPicker
         to={edit @draft.to}
+        typed={edit @typed_elder}
         people={@everyone.filter(it => not it.is_late and it.id != @me.place)}
       />
     </div>
