@@ -6,7 +6,11 @@ Each has the answer that the app gives today.
 - **What makes a connection shortest?** The fewest recorded parent and spouse ties, so a brother is two ties away. An uncle who is also your father-in-law is "your wife's father". Of two that are as short, the one through fewer marriages wins.
 - **Is a grandmother one of "her descendants and their spouses"?** No, and nor is her husband. The host can add her, or name her as an elder.
 - **Does an audience follow later changes to the tree?** Only when the host says so. Otherwise a new in-law would be handed years of old news.
-- **How far is an organizer trusted?** They choose the address at which each person is invited. So a dishonest one could invite their own in someone's place, and read and acknowledge as that person. If that person had joined, they'd find themselves locked out.
+- **How far is an organizer trusted?** They choose the address at which each person is invited. So a dishonest one could invite their own in an elder's or a host's place, read that person's news, and acknowledge or release it. If that person had joined, they'd find themselves locked out. If not, the organizer can remove the account again, and the post just shows "Heard". A second organizer could be made to approve each invitation.
+- **Should one relative's writing be limited?** It isn't. About 8,000 replies of the longest kind stop a post's screen from opening, even for its host, and enough posts would fill the server. Disabling the account stops more, but removes none. There could be a limit for each day, or pages of replies.
+- **Should an edit to news that's out go back to the elders?** It doesn't. The family sees it at once, marked "Edited", beside the elders who heard the earlier words. It could be held for them instead.
+- **Should a host be told that an elder can't sign in?** Only if the elder has no account. One who is disabled, or hasn't accepted their invitation, shows as "Waiting" and gets no mail about the post. Saying so would show every relative who has joined or been disabled.
+- **Who looks after a post whose host is gone?** Nobody. If the host's account is disabled or removed, nobody can release it or take it down. An organizer could be allowed to.
 
 ## Who may do what
 - **A visitor** can only sign in. Nobody joins without an invitation.
@@ -41,10 +45,11 @@ Each has the answer that the app gives today.
 - An elder can still acknowledge a released post. The wider family is shown only the elders who have.
 - A post is refused if its audience has nobody but the host, or has changed since the host's preview.
 - Someone who joins later finds the news that was addressed to them.
-- A reader's list has what awaits their acknowledgment first, and then what reached them most recently.
+- A reader's list has what awaits their acknowledgment first, and then what reached them most recently. A post reaches someone whom its host adds later at that time.
 - Each person who has joined is mailed when their turn comes. The mail names the writer and has none of the news.
 - A post's host sees who has opened it. Everyone who can see a gathering sees who is coming.
-- A gathering can't be set in the past, and answers close when it begins. Changing its time clears the answers and mails its readers again.
+- A gathering can't be set in the past, and answers close when it begins. Changing its time clears the answers and mails its readers again. Its venue can be changed at any time.
+- News or a reply that hasn't been sent is kept on the writer's device, with who it was for, even after they sign out. An edit that was typed while its post was held isn't put back in the form once the post is out.
 - A reply can't be edited. Its writer or the host can remove it.
 - A person with an account can't be removed from the tree, and an account that's in use has to be disabled before it's removed.
 - Organizers can demote or disable each other, but not themselves.

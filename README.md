@@ -17,8 +17,8 @@ NOTES.md has the rules in words. In the code, start at src/post.stet, src/access
 ## What's proved
 - **Whose turn it is.** A post's words can only be read through one function. It gives them to the host and the elders, to the post's readers once every elder has acknowledged it or it has been released, and to nobody else.
 - **Who its readers are.** When a post is sent, and when its host updates who gets it, its readers are exactly the living people in its groups, apart from the host. Nothing else changes them. src/audience_rules.stet says who is in each kind of group, and the proof starts from the saved people and ties.
-- **Who can send a post out.** Only its host can write, edit, release, readdress or delete a post, and each of those, like an acknowledgment, happens only by way of its own mutation. Editing or readdressing a held post leaves it held. Nobody acknowledges in an elder's place, changes which elders were named, or edits a held post and keeps its acknowledgments. A post that's out is never held again.
-- **Replies among the elders.** A reply that's saved while its post is held is marked, and keeps its mark. A marked reply's text goes only to the host and the elders, and any other's only to those who can see the post.
+- **Who can send a post out.** Only its host can write, edit, release, readdress or delete a post, and each of those, like an acknowledgment, happens only by way of its own mutation. A post is saved with the words and the elders that its host sent. An acknowledgment or a release is for the very words that its sender saw. Editing or readdressing a held post leaves it held, and an edit that was sent for a held post is refused once that's out. Nobody acknowledges in an elder's place, changes which elders were named, or edits a held post and keeps its acknowledgments. A post that's out is never held again.
+- **Replies among the elders.** A reply that's saved while its post is held, or that's sent as private, is marked, and keeps its mark. A marked reply's text goes only to the host and the elders, and any other's only to those who can see the post.
 - **Mail.** A mail about a post goes to one address, that of someone whose turn has come and whose account is in use. The code that sends it can't read the news, and nothing else sends mail but the code for choosing a password.
 - **One copy, labeled by the shortest connection.** No page of a reader's news has a post twice. The writer of each post and reply that they're shown is labeled by a shortest path through the saved ties, in the words that src/kinship_rules.stet gives it. The search for it always ends.
 - **Nobody is their own ancestor.** The saved ties have no loop at first, or after any change. The test for a loop objects only to real ones.
@@ -27,7 +27,7 @@ NOTES.md has the rules in words. In the code, start at src/post.stet, src/access
 ### Where the proofs stop
 - They take Stet's store, sign-in and mail client on trust, and say nothing of a call that panics.
 - They end at what the server replies, and don't cover the page.
-- They don't stop one mutation from calling another by name, as a new one could call `hosting.release`. None does.
+- No other file can call the mutations that edit, release, readdress, acknowledge or delete a post, and no code can make up what a caller saw. But a new mutation in the same file, as beside `hosting.release`, could pass on what its own caller saw. None does.
 - A post's host, readers and times aren't wrapped as its words are, so it's the tests that keep a query from showing those.
 - A mail is judged by the data that was read just before it was sent. Its text is proved to begin with the writer's label where it's composed, and only tested from there on.
 - They're about this program's changes, and not about rows that another version saved.
@@ -36,11 +36,13 @@ NOTES.md has the rules in words. In the code, start at src/post.stet, src/access
 Each rule in `State.rules` is tested on every change, as well as proved. A new version tests the saved ties for a loop before it starts, and that's the only rule that it tests on old rows.
 
 ## What's only tested
-- That nobody can even tell that there's a held post, a private reply or a post that isn't for them. The tests play a scene with and without one, and compare what every route sends.
+- That nobody can even tell that there's a held post, a private reply or a post that isn't for them. The tests play a scene with and without one, and compare what every route sends. Another checks that an open screen is sent nothing. None compares how long a reply takes.
 - That a fair request is accepted, and a stale one refused.
-- That each person does get their mail, and only once. A crash just as a mail is sent can repeat it.
+- That each person does get their mail, and only once. A crash just as a mail is sent can repeat it, with the same Message-ID, which many mailboxes then hide.
 - The order, the pages and the search of a reader's news, and the labels of anyone but a writer.
 - Invitations, gatherings and all of the page, with stale screens, races, lost replies and restarts.
+- That typing which the page puts back is still for the same people.
+- That every query answers for a family of 1,000 with 3,000 posts of the longest kind.
 
 src/model.tests plays generated steps in a post's life against a plain model, and src/drawn_family.tests gives audiences and labels a model on generated families. The access test can't make up a post to the whole family, and says so. The tests of what nobody can tell cover one.
 
