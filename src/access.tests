@@ -95,6 +95,7 @@ fn pry(outsiders: [TestClient], id: Text, words: Words) {
     publishing = Server.hosting.publish(address, words)
     if publishing.result_in(outsider.post_call(publishing).body) is some(own) {
       act_on(outsider, own, words)
+      _ = outsider.post_call(publishing)  // in place of the one that they just took down
     }
   }
 }
@@ -105,6 +106,9 @@ fn act_on(someone: TestClient, id: Text, words: Words) {
   for is_held in [true, false] {
     _ = someone.post_call(Server.revising.reword(id, Seen.of(is_held), Edit.of(words, words)))
   }
+
+  _ = someone.post_call(Server.hosting.release(id, Seen.of(words)))
+  _ = someone.post_call(Server.hosting.take_down(id, Seen.of(words)))
 }
 
 // Each test below plays a scene twice, changing only a secret, and fails if any route then sends an
