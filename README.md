@@ -27,7 +27,7 @@ NOTES.md has the rules in words. In the code, start at src/post.stet, src/access
 ### Where the proofs stop
 - They take Stet's store, sign-in and mail client on trust, and say nothing of a call that panics.
 - They end at what the server replies, and don't cover the page.
-- No other file can call the mutations that edit, release, readdress, acknowledge or delete a post, and no code can make up what a caller saw. But a new mutation in the same file, as beside `hosting.release`, could pass on what its own caller saw. None does.
+- No other file can call the mutations that edit, release, readdress, acknowledge or delete a post, and no code can make up what a caller saw with `Seen.of`. But a new mutation in the same file, as beside `hosting.release`, could pass on what its own caller saw. None does.
 - A post's host, readers and times aren't wrapped as its words are, so it's the tests that keep a query from showing those.
 - A mail is judged by the data that was read just before it was sent. Its text is proved to begin with the writer's label where it's composed, and only tested from there on.
 - They're about this program's changes, and not about rows that another version saved.
