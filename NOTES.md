@@ -2,30 +2,25 @@
 
 ## Open questions
 Each has the answer that the app gives today.
-- **Who may host?** Any relative may post, and is that post's host.
-- **What makes a connection shortest?** The fewest recorded parent and spouse ties, so a brother is two ties away. An uncle who is also your father-in-law is "your wife's father". Of two that are as short, the one through fewer marriages wins.
 - **Is a grandmother one of "her descendants and their spouses"?** No, and nor is her husband. The host can add her, or name her as an elder.
-- **Does an audience follow later changes to the tree?** Only when the host says so. Otherwise a new in-law would be handed years of old news.
-- **How far is an organizer trusted?** They choose the address at which each person is invited. So a dishonest one could invite their own in an elder's or a host's place, read that person's news, and acknowledge or release it. If that person had joined, they'd find themselves locked out. If not, the organizer can remove the account again, and the post just shows "Heard". A second organizer could be made to approve each invitation.
 - **Should one relative's writing be limited?** It isn't. About 8,000 replies of the longest kind stop a post's screen from opening, even for its host, and enough posts would fill the server. Disabling the account stops more, but removes none. There could be a limit for each day, or pages of replies.
 - **Should an edit to news that's out go back to the elders?** It doesn't. The family sees it at once, marked "Edited", beside the elders who heard the earlier words. It could be held for them instead.
 - **Should a host be told that an elder can't sign in?** Only if the elder has no account. One who is disabled, or hasn't accepted their invitation, shows as "Waiting" and gets no mail about the post. Saying so would show every relative who has joined or been disabled.
-- **Who looks after a post whose host is gone?** Nobody. If the host's account is disabled or removed, nobody can release it or take it down. An organizer could be allowed to.
 
 ## Who may do what
 - **A visitor** can only sign in. Nobody joins without an invitation.
-- **A relative** sees the family tree, and the news whose turn has come to them. They can post, reply, and say whether they're coming to a gathering.
+- **A relative** sees the family tree, and the news whose turn has come to them. They can reply, and say whether they're coming to a gathering. Any relative may post, and is that post's host.
 - **A post's host** always sees it, and can edit it, release it or take it down.
 - **A post's elders** see it at once, and can acknowledge it.
-- **An organizer** is a relative who also records people, parents and spouses, and invites people. The role shows them no more news than anyone else.
+- **An organizer** is a relative who also records people, parents and spouses, and invites people. They're trusted with invitations, which nobody else has to approve. The role shows them no more news than anyone else.
 
 ## Rules that always hold
 - The wider family sees nothing of a post until every named elder has acknowledged it or its host releases it.
 - Nobody but its host, its elders and its audience ever sees a post.
-- A post's readers are the living people who were in its groups when its host sent it, or last updated who gets it.
+- A post's readers are the living people who were in its groups when its host sent it, or last updated who gets it. A change to the tree changes them only when the host says so.
 - Nobody is mailed about a post before their turn.
 - Nobody acknowledges for an elder, and nobody changes which elders were named.
-- Only its host edits a post, releases it, changes its readers or takes it down.
+- Only its host edits a post, releases it, changes its readers or takes it down. An organizer can't, even if the host's account is disabled or removed.
 - A post is released only when its host asks for just that. Editing it or updating who gets it leaves it held.
 - If a held post is edited, every elder has to acknowledge it again.
 - A reply that's written while a post is held stays between its host and its elders.
@@ -39,6 +34,7 @@ Each has the answer that the app gives today.
 
 ## Other rules
 - A person can have any number of parents and spouses. A half-brother is called a brother.
+- The shortest connection has the fewest recorded parent and spouse ties, so a brother is two ties away. An uncle who is also your father-in-law is "your wife's father". Of two that are as short, the one through fewer marriages wins.
 - An abusua is everyone who is joined to a person only by ties between a mother and her child. A household is a person, their spouses and their children.
 - Someone who has passed on still connects the others, but can't be addressed, named as an elder or invited. Any account of theirs works until an organizer disables it.
 - An elder needn't be in the audience, or have an account, but can't be the host. A post that's held for someone who can't acknowledge it waits until its host releases it.

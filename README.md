@@ -46,7 +46,7 @@ Each rule in `State.rules` is tested on every change, as well as proved. A new v
 
 src/model.tests plays generated steps in a post's life against a plain model, and src/drawn_family.tests gives audiences and labels a model on generated families. The access test can't make up a post to the whole family, and says so. The tests of what nobody can tell cover one.
 
-An organizer chooses whose address is whose, so has to be trusted. NOTES.md says what that allows.
+An organizer chooses whose address is whose, so has to be trusted. A dishonest one could invite their own address in an elder's or a host's place, read that person's news, and acknowledge or release it. If that person had joined, they'd find themselves locked out. If not, the organizer can remove the account again, and the post just shows "Heard".
 
 ## Parts of Stet that it leaves
 The family chart is plain lists. A row of extra/tree_view is one item on one line, where the chart needs couples and a column for each generation. extra/zoomable would shrink the names to fit a phone, where the chart reflows. There are no uploads, since this copy of Stet has no package to take the location out of a baby's photo.
