@@ -133,21 +133,21 @@ test "removing an elder from the tree doesn't send out what was held for them" w
 
 // ## Through the page
 
-pub fn drafted(host: TestClient) -> BrowserTab { drafted_to(host, :efua, []) }
+pub fn drafted(host: TestClient) -> BrowserTab { drafted_to(host, :efua) }
 
 // It's for that person's descendants and their spouses.
-pub fn drafted_to(host: TestClient, named: Who, elders: [Who]) -> BrowserTab {
+pub fn drafted_to(host: TestClient, named: Who) -> BrowserTab {
   tab = host.open_tab("/")
   tab.click("Share news")
   tab.type("Headline", birth.headline)
   tab.type("Message", birth.message)
   tab.type("Person for group 1", named.full_name)
-  for elder in elders {
-    tab.type("Elders", elder.full_name)
-    tab.click(css("[role=option]"))
-  }
-
   tab
+}
+
+pub fn name_elder(tab: BrowserTab, elder: Who) {
+  tab.type("Elders", elder.full_name)
+  tab.click(css("[role=option]"))
 }
 
 test "a host sees who will hear first and who next, each once" with scenarios, test_tabs {

@@ -1,11 +1,14 @@
 // A host is never left waiting for someone who can't answer.
+import calls { Seen }
 import test_tabs { BrowserTab, css }
-import server/scenarios { TestClient, anonymous, checkpoint, wait }
+import server/scenarios { TestClient, anonymous, as_user, checkpoint, wait }
 import ./account { mailed_code }
-import ./hosting { drafted_to }
+import ./hosting { announce, birth, drafted_to, name_elder }
 import ./main { play }
 import ./membership
 import ./mensahs { invited, organized, Who }
+import ./news
+import ./receipts
 import ./reset
 
 const advice = "Tell them yourself, and then release it."
@@ -29,7 +32,8 @@ test "a host is told which elders can't sign in, and the other elders aren't"
     abena.send(Server.membership.set_disabled(account_id(abena, :yaw), true))
 
     elders: List<Who> = [:kwame, :efua, :yaw, :akosua]
-    host = drafted_to(ama, :akosua, elders)
+    host = drafted_to(ama, :akosua)
+    for elder in elders { name_elder(host, elder) }
     expect elders.map(who => mark(host, ".first", who))
       == ["", "Can't sign in", "Can't sign in", "No account"]
     expect host.has_text(css(".first"), advice)
@@ -43,5 +47,73 @@ test "a host is told which elders can't sign in, and the other elders aren't"
     wait(5s)
     expect host.texts(css(".elders .badge"))
       == ["Waiting", "Waiting", "Can't sign in", "No account"]
+  })
+}
+
+type Event = invite | join | open | acknowledge | disable | enable | remove
+
+// An event that can't happen just now is refused, and changes nothing.
+fn try_event(organizer: TestClient, post_id: Text, who: Who, event: Event) {
+  accounts = organizer.send(Server.membership.list())
+  account = accounts.first_where(it => it.place == who.id())
+  id = account?.id else "nobody"
+  _ = match event {
+    :invite => organizer.post_call(Server.membership.invite(who.id(), "{who.name}@example.com"))
+    :join => {
+      if account is none or account?.standing == :invited { _ = invited(organizer, who) }
+      return
+    }
+    :open => session_of(who)?.post_call(Server.receipts.mark_opened(post_id)) else return
+    :acknowledge =>
+      session_of(who)?.post_call(Server.news.acknowledge(post_id, Seen.of(birth))) else return
+    :disable => organizer.post_call(Server.membership.set_disabled(id, true))
+    :enable => organizer.post_call(Server.membership.set_disabled(id, false))
+    :remove => organizer.post_call(Server.membership.remove(id))
+  }
+}
+
+fn session_of(who: Who) -> TestClient? {
+  wait(1h)  // so that earlier failures don't count against this try
+  reply = anonymous().post_call(Server.account.sign_in("{who.name}@example.com", "a-password"))
+  if reply.status() < 300 { as_user(who.name).with_login(reply) } else { none }
+}
+
+// It learns whether Efua can sign in by trying to, and not from what's saved about her account.
+test "each of a host's lists says truly whether someone can sign in, whatever has happened" (
+  starts_joined: Bool,
+  events: [Event; 6],
+) with scenarios, test_tabs {
+  set_time_limit(2m)
+  play(() => {
+    abena = organized()
+    (ama, kwame) = (invited(abena, :ama), invited(abena, :kwame))
+    if starts_joined { _ = invited(abena, :efua) }
+    id = announce(ama, [:efua, :kwame])
+    for event in events { try_event(abena, id, :efua, event) }
+
+    has_account = abena.send(Server.membership.list()).any(it => it.place == Who.efua.id())
+    obstacle: Text? = if session_of(:efua) is not none {
+      none
+    } else if has_account {
+      "Can't sign in"
+    } else {
+      "No account"
+    }
+
+    host = drafted_to(ama, :akosua)
+    expect mark(host, ".later", :efua) == (obstacle else "")
+    name_elder(host, :efua)
+    expect mark(host, ".first", :efua) == (obstacle else "")
+    expect host.has_text(css(".first"), advice) == (obstacle is not none)
+
+    // What she did while she could still counts.
+    has_heard = ama.send(Server.news.one(id)).story.awaited == 1
+    has_opened = ama.send(Server.receipts.deliveries(id)).any(it => it.is_opened)
+    host.visit("/news/{id}")
+    host.click(css("summary"))
+    expect mark(host, ".elders", :efua) == if has_heard { "Heard" } else { obstacle else "Waiting" }
+    expect mark(host, ".roll", :efua) == if has_opened { "Opened" } else { obstacle else "Not yet" }
+    expect mark(kwame.open_tab("/news/{id}"), ".elders", :efua)
+      == if has_heard { "Heard" } else if has_account { "Waiting" } else { "No account" }
   })
 }
