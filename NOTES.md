@@ -5,7 +5,6 @@ Each has the answer that the app gives today.
 - **Is a grandmother one of "her descendants and their spouses"?** No, and nor is her husband. The host can add her, or name her as an elder.
 - **Should one relative's writing be limited?** It isn't. About 8,000 replies of the longest kind stop a post's screen from opening, even for its host, and enough posts would fill the server. Disabling the account stops more, but removes none. There could be a limit for each day, or pages of replies.
 - **Should an edit to news that's out go back to the elders?** It doesn't. The family sees it at once, marked "Edited", beside the elders who heard the earlier words. It could be held for them instead.
-- **Should a host be told that an elder can't sign in?** Only if the elder has no account. One who is disabled, or hasn't accepted their invitation, shows as "Waiting" and gets no mail about the post. Saying so would show every relative who has joined or been disabled.
 
 ## Who may do what
 - **A visitor** can only sign in. Nobody joins without an invitation.
@@ -38,6 +37,7 @@ Each has the answer that the app gives today.
 - An abusua is everyone who is joined to a person only by ties between a mother and her child. A household is a person, their spouses and their children.
 - Someone who has passed on still connects the others, but can't be addressed, named as an elder or invited. Any account of theirs works until an organizer disables it.
 - An elder needn't be in the audience, or have an account, but can't be the host. A post that's held for someone who can't acknowledge it waits until its host releases it.
+- A host is shown "Can't sign in" for anyone who is disabled or hasn't accepted their invitation, and isn't told which. That's in the preview, among the elders and in the list of who has opened the post, unless they show as "Heard" or "Opened". Other elders see "Waiting". Since any relative may host, any can learn from a preview who can't sign in.
 - An elder can still acknowledge a released post. The wider family is shown only the elders who have.
 - A post is refused if its audience has nobody but the host, or has changed since the host's preview.
 - Someone who joins later finds the news that was addressed to them.

@@ -27,6 +27,7 @@ test "each route keeps users apart" with scenarios {
     // The tree is everyone's, and a host may address anyone in it.
     :shared("/_calls/family/*"),
     :shared("/_calls/hosting/preview"),
+    :shared("/_calls/hosting/locked_out"),
     :shared_input("POST /_calls/hosting/publish", "elders"),
     :shared_input("POST /_calls/hosting/publish", "around"),
     :shared_input("POST /_calls/hosting/publish", "previewed"),

@@ -8,10 +8,11 @@ import ./audience { Group }
 import ./audience_rules { is_addressed }
 import ./gathering { zone_names }
 import ./kinship { Kinship, Relative }
+import ./membership
 import ./notices
 import ./person { PersonId }
 import ./post { is_held, Post, Words }
-import ./state { State }
+import ./state { database, State }
 import ./tree { Tree }
 
 // Someone with no account can be addressed, and finds the news waiting when they join.
@@ -19,6 +20,17 @@ pub data Addressee { relative: Relative, has_account: Bool }
 
 pub fn addressee(db: State, kin: Kinship, id: PersonId) -> Addressee {
   Addressee { relative: kin.relative(id), has_account: db.account_of(id) is not none }
+}
+
+// Those who have an account but can't sign in, for either reason. Any relative may host, so any may
+// ask. It's not part of Addressee, since a query that takes `db` can't read the accounts.
+export query locked_out(_: User) -> List<PersonId> {
+  db = database.state()
+  database.members()
+    .list().items
+    .filter(member => membership.standing_of(member) != :joined)
+    .filter_map(member => db.places.get(member.id))
+    .sorted()
 }
 
 // Each group takes a search of the tree, so a caller can't send any number of them.

@@ -50,6 +50,19 @@ test "a host is told which elders can't sign in, and the other elders aren't"
   })
 }
 
+test "someone who is disabled later still shows what they did" with scenarios, test_tabs {
+  play(() => {
+    abena = organized()
+    (yaw, id) = (invited(abena, :yaw), announce(abena, [:yaw]))
+    yaw.send(Server.receipts.mark_opened(id))
+    yaw.send(Server.news.acknowledge(id, Seen.of(birth)))
+    abena.send(Server.membership.set_disabled(account_id(abena, :yaw), true))
+    host = abena.open_tab("/news/{id}")
+    host.click(css("summary"))
+    expect mark(host, ".elders", :yaw) == "Heard" and mark(host, ".roll", :yaw) == "Opened"
+  })
+}
+
 type Event = invite | join | open | acknowledge | disable | enable | remove
 
 // An event that can't happen just now is refused, and changes nothing.

@@ -75,6 +75,7 @@ function reads(groups, id) {
     ["account/me", {}, me => me.place === 1000],
     ["family/everyone", {}, people => people[1].relation === aunt],
     ["family/profile", { id: 1 }, profile => profile.chain.length === 10],
+    ["hosting/locked_out", {}, ids => ids.length === 0],
     [
       "hosting/preview",
       { groups: Array(50).fill(groups[0]), elders: everyone },

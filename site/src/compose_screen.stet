@@ -6,10 +6,11 @@ import router
 import ../../src/account
 import ../../src/family
 import ../../src/hosting { Address, Addressee, Groups, Preview }
+import ../../src/person { PersonId }
 import ../../src/post { Words }
 import ./address_fields { Addressing, AudiencePicker, ElderPicker }
 import ./layout { Shell }
-import ./relatives { NameTag }
+import ./relatives { NameTag, obstacle }
 import ./words_fields { WordsFields }
 
 // The whole form is one draft, so that a reload can't bring back the words without the elders.
@@ -18,6 +19,7 @@ data Composition { words: Words, to: Addressing }
 view ComposeScreen() at "/share" in Shell {
   live me = await Server.account.me()
   live everyone = await Server.family.everyone()
+  live locked_out = await Server.hosting.locked_out()
   var draft = Draft<Composition>.blank()
   var typed_elder = ""
   live groups = Groups.of(@draft.to.choices.filter_map(choice => choice.value()?.group())) else []
@@ -71,7 +73,7 @@ view ComposeScreen() at "/share" in Shell {
     </div>
     <aside class="card stack">
       <h2>"How it will travel"</h2>
-      if @preview.value is some(preview) { <Journey preview={preview}/> }
+      if @preview.value is some(preview) { <Journey preview={preview} locked_out={@locked_out}/> }
       <button class="primary" disabled={@latest is none}>
         if @elders.is_empty() { "Send to the audience now" } else { "Send to the elders first" }
       </button>
@@ -80,16 +82,18 @@ view ComposeScreen() at "/share" in Shell {
   </form>
 }
 
-view Journey(preview: Preview) {
+view Journey(preview: Preview, locked_out: [PersonId]) {
   live later = preview.readers.filter(reader => not preview.elders.has(reader))
 
   if not preview.elders.is_empty() {
     <div class="notice stack first">
       <h3>"First, {preview.elders.size.with_noun("elder", "elders")}"</h3>
-      <Addressees people={preview.elders}/>
-      if preview.elders.any(elder => not elder.has_account) {
+      <Addressees people={preview.elders} locked_out={locked_out}/>
+      stuck = preview.elders.filter(elder => obstacle(elder, locked_out) is not none)
+      if not stuck.is_empty() {
+        which = if stuck.any(it => it.has_account) { "who can't sign in" } else { "with no account" }
         <small>
-          "An elder with no account can't acknowledge it. Tell them yourself, and then release it."
+          "An elder {which} can't acknowledge it. Tell them yourself, and then release it."
         </small>
       }
     </div>
@@ -100,15 +104,15 @@ view Journey(preview: Preview) {
     <h3>
       "{if preview.elders.is_empty() { "At once" } else { "Then" }}, {@later.size.with_noun("relative", "relatives")}"
     </h3>
-    <div class="stack roll later"><Addressees people={@later}/></div>
+    <div class="stack roll later"><Addressees people={@later} locked_out={locked_out}/></div>
   }
 }
 
-view Addressees(people: [Addressee]) {
+view Addressees(people: [Addressee], locked_out: [PersonId]) {
   for person in people key person.relative.id {
     <div class="person-row">
       <NameTag relative={person.relative} target="_blank"/>
-      if not person.has_account { <span class="badge">"No account"</span> }
+      if obstacle(person, locked_out) is some(words) { <span class="badge">{words}</span> }
     </div>
   }
 }

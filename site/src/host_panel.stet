@@ -6,11 +6,12 @@ import router
 import widgets/dialog
 import ../../src/hosting
 import ../../src/news { Story }
+import ../../src/person { PersonId }
 import ../../src/receipts { Delivery }
 import ../../src/revising { Drift }
-import ./relatives { NameTag }
+import ./relatives { NameTag, obstacle }
 
-pub view HostPanel(story: Story) {
+pub view HostPanel(story: Story, locked_out: [PersonId]) {
   live drift = Server.revising.drift(story.id)
   live deliveries = Server.receipts.deliveries(story.id)
 
@@ -20,14 +21,14 @@ pub view HostPanel(story: Story) {
       <a class="button" href="/news/{story.id}/edit"><Icon name={icons.pencil}/>"Edit"</a>
       <TakeDownButton story={story}/>
     </div>
-    if @deliveries is some(deliveries) { <Deliveries deliveries={deliveries}/> }
+    if @deliveries is some(deliveries) { <Deliveries deliveries={deliveries} locked_out={locked_out}/> }
     if @drift is some(drift) and drift.added.size + drift.dropped.size > 0 {
       <DriftNotice id={story.id} drift={drift}/>
     }
   </article>
 }
 
-view Deliveries(deliveries: [Delivery]) {
+view Deliveries(deliveries: [Delivery], locked_out: [PersonId]) {
   <details>
     <summary>"Opened by {deliveries.count(it => it.is_opened)} of {deliveries.size}"</summary>
     <div class="stack roll">
@@ -37,9 +38,7 @@ view Deliveries(deliveries: [Delivery]) {
           if delivery.is_opened {
             <span class="badge success">"Opened"</span>
           } else {
-            <span class="badge">
-              if delivery.addressee.has_account { "Not yet" } else { "No account" }
-            </span>
+            <span class="badge">{obstacle(delivery.addressee, locked_out) else "Not yet"}</span>
           }
         </div>
       }

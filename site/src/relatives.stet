@@ -3,7 +3,9 @@ import avatar { Avatar }
 import text_search
 import widgets/combobox { Option }
 import ../../src/family { Listed }
+import ../../src/hosting { Addressee }
 import ../../src/kinship { Relative }
+import ../../src/person { PersonId }
 
 // Their initials, their name, and what they are to the reader.
 pub view NameTag(relative: Relative, ...a) {
@@ -11,6 +13,12 @@ pub view NameTag(relative: Relative, ...a) {
     <Avatar name={relative.name}/>
     <span><b>{relative.name}</b><small>{relative.relation}</small></span>
   </a>
+}
+
+// What keeps someone from answering, in the words of their badge.
+pub fn obstacle(person: Addressee, locked_out: [PersonId]) -> Text? {
+  if not person.has_account { return "No account" }
+  if locked_out.has(person.relative.id) { "Can't sign in" } else { none }
 }
 
 // A form's field for one of `people`, which gives their id.

@@ -2,7 +2,9 @@
 import calls
 import icons { Icon }
 import widgets/toasts
+import ../../src/hosting
 import ../../src/news { Elder, FullStory, Story }
+import ../../src/person { PersonId }
 import ../../src/receipts
 import ../../src/replies
 import ./gathering_views { WhenAndWhere }
@@ -10,7 +12,7 @@ import ./guest_list { Guests }
 import ./host_panel { HostPanel, ReleaseButton }
 import ./layout { Shell }
 import ./news_screen { Byline }
-import ./relatives { NameTag }
+import ./relatives { NameTag, obstacle }
 import ./reply_thread { ReplyThread }
 
 view StoryScreen(id: Text) at "/news/{id}" in Shell {
@@ -44,11 +46,18 @@ view StoryScreen(id: Text) at "/news/{id}" in Shell {
       if @story.words.gathering is not none { <Guests story={@story} list={@guest_list}/> }
     </div>
     <aside class="stack">
-      if not @full.elders.is_empty() { <Elders full={@full}/> }
-      if @full.my_part is :host { <HostPanel story={@story}/> }
+      if @full.my_part is :host { <HostsAside full={@full}/> } else { <Elders full={@full}/> }
     </aside>
     <ReplyThread full={@full} thread={@thread}/>
   </div>
+}
+
+// Only the host is shown who can't sign in.
+view HostsAside(full: FullStory) {
+  live locked_out = Server.hosting.locked_out()
+
+  <Elders full={full} locked_out={@locked_out else []}/>
+  <HostPanel story={full.story} locked_out={@locked_out else []}/>
 }
 
 view Acknowledge(story: Story) {
@@ -74,9 +83,10 @@ view Acknowledge(story: Story) {
   </div>
 }
 
-view Elders(full: FullStory) {
+view Elders(full: FullStory, locked_out: [PersonId] = []) {
   live awaited = full.story.awaited
 
+  if full.elders.is_empty() { return }
   <article class="card stack elders">
     <hgroup>
       <h2>
@@ -92,20 +102,20 @@ view Elders(full: FullStory) {
         <p>"All have heard, and it has gone out to the family."</p>
       }
     </hgroup>
-    for elder in full.elders key elder.addressee.relative.id { <ElderRow elder={elder}/> }
+    for elder in full.elders key elder.addressee.relative.id { <ElderRow elder={elder} locked_out={locked_out}/> }
     if full.my_part is :host and @awaited > 0 { <ReleaseButton story={full.story}/> }
   </article>
 }
 
-view ElderRow(elder: Elder) {
+view ElderRow(elder: Elder, locked_out: [PersonId]) {
   <div class="person-row">
     <NameTag relative={elder.addressee.relative}/>
     if elder.has_heard {
       <span class="badge success"><Icon name={icons.check}/>"Heard"</span>
-    } else if elder.addressee.has_account {
-      <span class="badge warning">"Waiting"</span>
+    } else if obstacle(elder.addressee, locked_out) is some(words) {
+      <span class="badge">{words}</span>
     } else {
-      <span class="badge">"No account"</span>
+      <span class="badge warning">"Waiting"</span>
     }
   </div>
 }
