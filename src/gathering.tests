@@ -56,10 +56,12 @@ test "gatherings are listed soonest first, and can't be set in the past" with sc
   })
 }
 
-fn at_the_hall(words: Words) -> Words {
+pub fn at_venue(words: Words, venue: Venue) -> Words {
   gathering = words.gathering else return words
-  Words { ..words, gathering: Gathering { ..gathering, venue: "The church hall" } }
+  Words { ..words, gathering: Gathering { ..gathering, venue } }
 }
+
+pub fn at_the_hall(words: Words) -> Words { at_venue(words, "The church hall") }
 
 test "a host can change the venue just after a gathering has begun" with scenarios {
   play(() => {

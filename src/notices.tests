@@ -1,11 +1,14 @@
 import calls { Edit, Seen }
-import server/scenarios { Checkpoint, checkpoint, kill, last_as_reply, set_peer, start, wait }
-import ./gathering { outdooring }
+import server/scenarios {
+  Checkpoint, TestClient, checkpoint, kill, last_as_reply, set_peer, start, wait,
+}
+import ./gathering { at_the_hall, at_venue, outdooring }
 import ./hosting { announce, birth }
 import ./main { play }
 import ./mensahs { invited, organized, Who }
 import ./news
 import ./post { Words }
+import ./receipts
 import ./recording
 import ./revising
 
@@ -110,5 +113,67 @@ test "an elder's mail asks them to acknowledge, and no mail or log has the news"
     expect last_as_reply(since.outgoing_calls("MAIL efua@example.com")).body
       .starts_with("Abena Mensah, your brother's daughter, would like you to hear some news first.")
     expect since.places_reached(birth.headline) == [] and since.places_reached(birth.message) == []
+  })
+}
+
+// ## When a venue changes
+
+const has_news = "has news for you."
+const has_new_place = "has changed the place of a gathering."
+
+// How each mail to them begins, after the words that introduce Ama.
+fn mail_to(since: Checkpoint, who: Who) -> List<Text> {
+  wait(1m)
+  since.outgoing_calls("MAIL {who.name}@example.com")
+    .map(sent => Text(sent.body.lines()[0].cut_last(',').1?.trim() else ""))
+}
+
+fn edit_to(host: TestClient, id: Text, words: Words) {
+  story = host.send(Server.news.one(id)).story
+  _ = host.send(Server.revising.reword(id, Seen.of(story.awaited > 0), Edit.of(story.words, words)))
+}
+
+test "guests are mailed when a venue changes, and keep their answers" with scenarios {
+  play(() => {
+    abena = organized()
+    (ama, kojo, _) = (invited(abena, :ama), invited(abena, :kojo), invited(abena, :esi))
+    (planned, guests) = (outdooring("2027-03-08"), [Who.abena, Who.kojo, Who.esi])
+    id = announce(ama, [], planned)
+    kojo.send(Server.receipts.answer(id, Seen.of(planned.gathers_at()), :coming))
+    wait(1m)
+
+    since = checkpoint()
+    edit_to(ama, id, at_the_hall(planned))
+    for who in guests { expect mail_to(since, who) == [has_new_place] }
+    expect last_as_reply(since.outgoing_calls("MAIL kojo@example.com")).body.lines().join(" ")
+      == "Ama Boateng, your sister, {has_new_place}  https://app.example/news/{id}"
+    for secret in ["The family house", "The church hall", planned.headline] {
+      expect since.places_reached(secret) == []
+    }
+
+    edit_to(ama, id, Words { ..at_the_hall(planned), message: "Wear white." })
+    expect mail_counts(since, guests) == [1, 1, 1]
+    expect kojo.send(Server.receipts.guest_list(id)).my_answer == :coming
+
+    edit_to(ama, id, at_venue(outdooring("2027-03-09"), "The school"))
+    for who in guests { expect mail_to(since, who) == [has_new_place, has_news] }
+    expect kojo.send(Server.receipts.guest_list(id)).guests == [] and mail_to(since, :ama) == []
+  })
+}
+
+test "a new venue isn't mailed while its post is held, or once it has begun" with scenarios {
+  play(() => {
+    abena = organized()
+    (ama, kwame, _) = (invited(abena, :ama), invited(abena, :kwame), invited(abena, :kojo))
+    (since, planned) = (checkpoint(), outdooring("2027-03-01", at: "10:00"))
+    id = announce(ama, [:kwame], planned)
+    edit_to(ama, id, at_the_hall(planned))
+    expect mail_to(since, :kojo) == []
+    kwame.send(Server.news.acknowledge(id, Seen.of(at_the_hall(planned))))
+    expect mail_to(since, :kojo) == [has_news]
+
+    wait(1h)
+    edit_to(ama, id, at_venue(planned, "The school"))
+    expect mail_counts(since, [:ama, :kwame, :kojo]) == [0, 1, 1]
   })
 }
