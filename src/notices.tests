@@ -177,3 +177,57 @@ test "a new venue isn't mailed while its post is held, or once it has begun" wit
     expect mail_counts(since, [:ama, :kwame, :kojo]) == [0, 1, 1]
   })
 }
+
+type Stage = held | released | out | begun
+
+// London keeps Accra's time in March, so `same_moment` changes only how the time is written.
+type Timing = as_planned | same_moment | another_day | called_off
+
+table Timing.words(self) -> Words {
+  :as_planned  => outdooring("2027-03-01", at: "10:00")
+  :same_moment => outdooring("2027-03-01", "Europe/London", "10:00")
+  :another_day => outdooring("2027-03-08")
+  :called_off  => birth
+}
+
+// Kwame and Efua are the elders, and only Kwame has heard until it's `out`. Kojo is in the
+// audience, and so is Esi, who is only invited. Yaa isn't.
+test "any edit to where or when to go is mailed once, to just those who have the news"
+    with scenarios {
+  set_time_limit(2m)
+  (stage, timing) = (each(Stage.all), each(Timing.all))
+  (has_new_venue, message) = (each(true, false), each(birth.message, "Wear white."))
+  timed = Words { ..timing.words(), message }
+  (planned, edited) =
+    (Timing.as_planned.words(), if has_new_venue { at_the_hall(timed) } else { timed })
+  play(() => {
+    abena = organized()
+    [ama, kwame, efua, _, _] =
+      [Who.ama, Who.kwame, Who.efua, Who.kojo, Who.yaa].map(who => invited(abena, who)) else never
+    abena.send(Server.membership.invite(Who.esi.id(), "esi@example.com"))
+    id = announce(ama, [:kwame, :efua], planned)
+    kwame.send(Server.news.acknowledge(id, Seen.of(planned)))
+    if stage is :released { ama.send(Server.hosting.release(id, Seen.of(planned))) }
+    if stage is :out | :begun { efua.send(Server.news.acknowledge(id, Seen.of(planned))) }
+    wait(if stage is :begun { 1h } else { 1m })
+
+    since = checkpoint()
+    edit_to(ama, id, edited)
+    has_new_time = timing is :another_day | :called_off
+    asking: List<Text> = ["would like you to hear some news first."]
+    for who in [Who.ama, Who.kwame, Who.efua, Who.kojo, Who.esi, Who.yaa] {
+      expect mail_to(since, who) == match (stage, who) {
+        (:held, :kwame) if edited != planned => asking
+        (:held, :efua) if has_new_time => asking
+        (:held, _) | (_, :ama | :esi | :yaa) => []
+        _ if has_new_time => [has_news]
+        (:released | :out, _) if has_new_venue => [has_new_place]
+        else => []
+      }
+    }
+
+    for secret in ["The family house", "The church hall", edited.headline, edited.message] {
+      expect since.places_reached(secret) == []
+    }
+  })
+}
