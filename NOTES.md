@@ -17,7 +17,7 @@ Each has the answer that the app gives today.
 - The wider family sees nothing of a post until every named elder has acknowledged it or its host releases it.
 - Nobody but its host, its elders and its audience ever sees a post.
 - A post's readers are the living people who were in its groups when its host sent it, or last updated who gets it. A change to the tree changes them only when the host says so.
-- Nobody is mailed about a post before their turn.
+- Nobody is mailed about a post before their turn, and no mail has any of the news, not even a venue.
 - Nobody acknowledges for an elder, and nobody changes which elders were named.
 - Only its host edits a post, releases it, changes its readers or takes it down. An organizer can't, even if the host's account is disabled or removed.
 - A post is released only when its host asks for just that. Editing it or updating who gets it leaves it held.
@@ -42,9 +42,10 @@ Each has the answer that the app gives today.
 - A post is refused if its audience has nobody but the host, or has changed since the host's preview.
 - Someone who joins later finds the news that was addressed to them.
 - A reader's list has what awaits their acknowledgment first, and then what reached them most recently. A post reaches someone whom its host adds later at that time.
-- Each person who has joined is mailed when their turn comes. The mail names the writer and has none of the news.
+- Each person who has joined is mailed when their turn comes. Every mail about a post names its writer, and links to it.
 - A post's host sees who has opened it. Everyone who can see a gathering sees who is coming.
-- A gathering can't be set in the past, and answers close when it begins. Changing its time clears the answers and mails its readers again. Its venue can be changed at any time.
+- A gathering can't be set in the past, and answers close when it begins. Changing its time clears the answers and mails its readers again.
+- A venue can be changed at any time, and the answers are kept. If the post is out and the gathering hasn't begun, each person who has joined and whose turn has come is mailed that its place has changed, apart from the host. If its time changes too, they get only the mail for that.
 - News or a reply that hasn't been sent is kept on the writer's device, with who it was for, even after they sign out. An edit that was typed while its post was held isn't put back in the form once the post is out.
 - A reply can't be edited. Its writer or the host can remove it.
 - A person with an account can't be removed from the tree, and an account that's in use has to be disabled before it's removed.

@@ -1,5 +1,5 @@
-// The mail that tells someone that their turn has come. It names the writer, and leaves the news
-// itself to be read after signing in.
+// The mail that tells someone that their turn has come, or that a venue has changed. It names the
+// writer, and leaves the news itself to be read after signing in.
 import error
 import json { Json }
 import smtp
@@ -19,7 +19,7 @@ import ./person { PersonId }
 import ./post { Post }
 import ./state { database, State }
 
-data Notice { post_id: Text, to: PersonId }
+data Notice { post_id: Text, to: PersonId, is_of_new_venue: Bool = false }
 
 Notice is Json { is_saved = true }
 
@@ -39,6 +39,15 @@ pub fn send_for(db: State, edit tx: Tx, post_id: Str, before: Post?) {
     knows = before is some(was) and was.has_reached(id) and (was.awaits(id) or not after.awaits(id))
     if after.has_reached(id) and not knows {
       Notices {}.add(edit tx, post_id, Notice { post_id, to: id })
+    }
+  }
+}
+
+// Tells everyone whose turn has come, apart from the host.
+pub fn send_for_new_venue(db: State, edit tx: Tx, post_id: Str, post: Post) {
+  for id in post.recipients() {
+    if db.account_of(id) is not none and post.has_reached(id) {
+      Notices {}.add(edit tx, post_id, Notice { post_id, to: id, is_of_new_venue: true })
     }
   }
 }
@@ -120,6 +129,13 @@ fn compose(db: State, site_url: Href, notice: Notice) -> (Text, Text)? {
   }
 
   link: Href = "{site_url}/news/{notice.post_id}"
+  if notice.is_of_new_venue {
+    return (
+      "A family gathering's place has changed",
+      "{who} has changed the place of a gathering.\n\n{link}\n",
+    )
+  }
+
   if post.is_out() {
     return ("Family news", "{who} has news for you.\n\n{link}\n")
   }

@@ -12,9 +12,14 @@ import ./receipts
 import ./recording
 import ./revising
 
+// Abena is the organizer, and has that address.
+fn mailbox(who: Who) -> Text {
+  if who is :abena { "MAIL admin@example.com" } else { "MAIL {who.name}@example.com" }
+}
+
 fn mail_counts(since: Checkpoint, people: [Who]) -> List<Int> {
   wait(1m)
-  people.map(who => Int(since.outgoing_calls("MAIL {who.name}@example.com").size))
+  people.map(who => Int(since.outgoing_calls(mailbox(who)).size))
 }
 
 test "each person is mailed once, when their turn comes" with scenarios {
@@ -124,7 +129,7 @@ const has_new_place = "has changed the place of a gathering."
 // How each mail to them begins, after the words that introduce Ama.
 fn mail_to(since: Checkpoint, who: Who) -> List<Text> {
   wait(1m)
-  since.outgoing_calls("MAIL {who.name}@example.com")
+  since.outgoing_calls(mailbox(who))
     .map(sent => Text(sent.body.lines()[0].cut_last(',').1?.trim() else ""))
 }
 

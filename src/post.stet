@@ -14,6 +14,11 @@ pub data Words { headline: Headline, message: Message, gathering: Gathering? = n
 
 pub fn Words.gathers_at(self) -> Moment? { @gathering?.starts_at() }
 
+// Whether it has a gathering that hasn't begun.
+pub fn Words.gathers_after(self, now: Moment) -> Bool {
+  @gathers_at() is some(start) and now < start
+}
+
 // `readers` is who was in `groups` when the host last chose. `added_at` has those who weren't
 // there from the start.
 pub data Post {

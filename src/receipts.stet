@@ -1,7 +1,7 @@
 // Who has opened a post, and who is coming to its gathering.
 import calls { Seen }
 import server/backend { Now, Tx, User }
-import ./access { OpenPost }
+import ./access
 import ./gathering { Answer }
 import ./hosting { addressee, Addressee }
 import ./kinship { Relative }
@@ -38,12 +38,8 @@ export query guest_list(user: User, db: State, now: Now, id: Text) -> GuestList 
   GuestList {
     guests,
     my_answer: db.receipts.get((id, open.reader))?.answer,
-    is_open: takes_answers(open, now),
+    is_open: open.words.gathers_after(now),
   }
-}
-
-fn takes_answers(open: OpenPost, now: Moment) -> Bool {
-  open.words.gathers_at() is some(start) and now < start
 }
 
 // `start` is the time that they were shown, so they can't agree to another unawares.
@@ -58,6 +54,9 @@ export mutation answer(
   open = access.post(db, user, id)
   start.check_unchanged(open.words.gathers_at())
   if open.words.gathering is none { fail calls.invalid("This news has no gathering.") }
-  if not takes_answers(open, tx.now) { fail calls.invalid("That gathering has already begun.") }
+  if not open.words.gathers_after(tx.now) {
+    fail calls.invalid("That gathering has already begun.")
+  }
+
   db.receipts.put((id, open.reader), Receipt { answer: choice })
 }

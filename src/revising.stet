@@ -44,6 +44,11 @@ export mutation reword(
 
   db.reword_post(id, words, tx.now)
   notices.send_for(db, edit tx, id, if has_moved { none } else { open.post })
+  has_new_venue = words.gathering?.venue != open.words.gathering?.venue
+  if has_new_venue and not has_moved and open.post.is_out() and words.gathers_after(tx.now) {
+    notices.send_for_new_venue(db, edit tx, id, open.post)
+  }
+
   words
 }
 

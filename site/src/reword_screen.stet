@@ -36,7 +36,7 @@ view RewordScreen(id: Text) at "/news/{id}/edit" in Shell {
         "This has gone out, so the family will see your change at once."
       }
       if @full.story.words.gathering is not none {
-        " If you move the gathering, everyone will have to answer again."
+        " If you change the gathering's time, everyone will have to answer again."
       }
     </p>
     <FormButtons submit="Save" on.cancel={router.return_to("/news/{id}")}/>
