@@ -1,5 +1,5 @@
 import test_tabs { css }
-import server/scenarios { wait }
+import server/scenarios { TestClient, wait }
 import ./hosting { address_to, announce, birth }
 import ./main { play }
 import ./mensahs { invited, organized, Who }
@@ -47,6 +47,34 @@ test "a post that's out stays out when its host, and only its host, edits it" wi
     expect abena.send(editing) fails e and e.kind is :forbidden
     _ = ama.send(editing)
     expect headlines(abena) == ["Twins!"]
+  })
+}
+
+fn elder_badges(reader: TestClient, id: Str) -> List<Text> {
+  reader.open_tab("/news/{id}").texts(css(".elders .badge"))
+}
+
+test "everyone is shown which elders heard a post before its edit" with scenarios, test_tabs {
+  play(() => {
+    abena = organized()
+    [ama, kwame, efua, kojo, yaa] =
+      [Who.ama, Who.kwame, Who.efua, Who.kojo, Who.yaa].map(who => invited(abena, who)) else never
+    (id, edited) = (announce(ama, [:kwame, :efua]), Words { ..birth, message: "She is Adjoa." })
+    kwame.send(Server.news.acknowledge(id, Seen.of(birth)))
+    ama.send(Server.hosting.release(id, Seen.of(birth)))
+    _ = ama.send(Server.revising.reword(id, Seen.of(false), Edit.of(birth, edited)))
+    efua.send(Server.news.acknowledge(id, Seen.of(edited)))
+    abena.send(Server.recording.tie(Who.yaw.id(), :spouse, Who.yaa.id()))
+    ama.send(Server.revising.readdress(id, Seen.of(ama.send(Server.revising.drift(id)))))
+    for reader in [copy ama, copy kwame, kojo, yaa] {
+      expect elder_badges(reader, id) == ["Heard before the edit", "Heard"]
+    }
+
+    other = announce(ama, [:kwame, :efua])
+    kwame.send(Server.news.acknowledge(other, Seen.of(birth)))
+    _ = ama.send(Server.revising.reword(other, Seen.of(true), Edit.of(birth, edited)))
+    for elder in [kwame, efua] { elder.send(Server.news.acknowledge(other, Seen.of(edited))) }
+    expect elder_badges(ama, other) == ["Heard", "Heard"]
   })
 }
 
