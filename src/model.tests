@@ -1,6 +1,6 @@
 // Plays generated steps on the real server and on a plain model of NOTES.md. After each, it
-// compares whether the step was allowed, what everyone can read, when it reached them, and how much
-// mail they've had.
+// compares whether the step was allowed, what everyone can read, when it reached them, what they're
+// told of the elders, and how much mail they've had.
 import calls { Edit, Seen }
 import server/scenarios { Checkpoint, TestClient, checkpoint, kill, start, wait }
 import ./hosting { announce, birth }
@@ -28,7 +28,7 @@ data Said { text: Text, is_private: Bool }
 
 data Model {
   words: Words = birth,
-  have_heard: Set<Who> = Set(),
+  have_heard: Map<Who, Words> = Map(),  // with the words that each heard
   is_released: Bool = false,
   is_adwoa_married: Bool,
   is_adwoa_addressed: Bool,
@@ -57,13 +57,13 @@ fn Model.allows(self, who: Who, act: Act) -> Bool {
 fn Model.apply(edit self, who: Who, act: Act, words: Words) {
   unaware = cast.filter(one => not @sees(one))
   match act {
-    :acknowledge => @have_heard.add(who)
+    :acknowledge => if not @have_heard.has(who) { @have_heard[who] = @words }
     :reply => @replies.push(Said { text: words.message, is_private: @is_held() })
     :reply_privately => @replies.push(Said { text: words.message, is_private: true })
     :open => {}
     :reword => {
       @words = words
-      if @is_held() { @mailed.extend(replace(edit @have_heard, Set()).keys()) }
+      if @is_held() { @mailed.extend(replace(edit @have_heard, Map()).keys()) }
     }
     :readdress => @is_adwoa_addressed = @is_adwoa_married
     :release => @is_released = true
@@ -113,7 +113,12 @@ fn compare(clients: [TestClient], id: Text, since: Checkpoint, model: Model) {
     if model.sees(who) {
       // The model reads the clock just after each step, and steps are five seconds apart.
       reached_at = model.reached_at.get(who) else never
-      expect reached_at - 1s <= clients[i].send(Server.news.one(id)).story.arrived_at <= reached_at
+      full = clients[i].send(Server.news.one(id))
+      expect reached_at - 1s <= full.story.arrived_at <= reached_at
+      expect full.elders.map(elder => elder.has_heard)
+        == elders
+          .filter(elder => hears_first(who) or model.have_heard.has(elder))
+          .map(elder => model.have_heard.get(elder) == model.words)
       expect clients[i].send(Server.replies.list(id)).map(shown => shown.text)
         == model.replies
           .filter(said => hears_first(who) or not said.is_private)

@@ -1,5 +1,5 @@
 import test_tabs { css }
-import server/scenarios { TestClient, wait }
+import server/scenarios { TestClient, move_clock, wait }
 import ./hosting { address_to, announce, birth }
 import ./main { play }
 import ./mensahs { invited, organized, Who }
@@ -75,6 +75,22 @@ test "everyone is shown which elders heard a post before its edit" with scenario
     _ = ama.send(Server.revising.reword(other, Seen.of(true), Edit.of(birth, edited)))
     for elder in [kwame, efua] { elder.send(Server.news.acknowledge(other, Seen.of(edited))) }
     expect elder_badges(ama, other) == ["Heard", "Heard"]
+  })
+}
+
+test "what an elder heard doesn't depend on the server's clock" with scenarios, test_tabs {
+  (before_edit, after_edit) = (each(-1h, 1h), each(-1h, 1h))
+  play(() => {
+    abena = organized()
+    (kwame, efua) = (invited(abena, :kwame), invited(abena, :efua))
+    id = announce(abena, [:kwame, :efua])
+    kwame.send(Server.news.acknowledge(id, Seen.of(birth)))
+    abena.send(Server.hosting.release(id, Seen.of(birth)))
+    move_clock(before_edit)
+    _ = abena.send(Server.revising.reword(id, Seen.of(false), Edit.of(birth, twins)))
+    move_clock(after_edit)
+    efua.send(Server.news.acknowledge(id, Seen.of(twins)))
+    expect elder_badges(abena, id) == ["Heard before the edit", "Heard"]
   })
 }
 
