@@ -4,7 +4,6 @@
 Each has the answer that the app gives today.
 - **Is a grandmother one of "her descendants and their spouses"?** No, and nor is her husband. The host can add her, or name her as an elder.
 - **Should one relative's writing be limited?** It isn't. About 8,000 replies of the longest kind stop a post's screen from opening, even for its host, and enough posts would fill the server. Disabling the account stops more, but removes none. There could be a limit for each day, or pages of replies.
-- **Should an edit to news that's out go back to the elders?** It doesn't. The family sees it at once, marked "Edited", beside the elders who heard the earlier words. It could be held for them instead.
 
 ## Who may do what
 - **A visitor** can only sign in. Nobody joins without an invitation.
@@ -22,6 +21,7 @@ Each has the answer that the app gives today.
 - Only its host edits a post, releases it, changes its readers or takes it down. An organizer can't, even if the host's account is disabled or removed.
 - A post is released only when its host asks for just that. Editing it or updating who gets it leaves it held.
 - If a held post is edited, every elder has to acknowledge it again.
+- An edit to news that's out doesn't go back to the elders. One who acknowledged before the latest edit shows as "Heard before the edit", to everyone who is shown that elder.
 - A reply that's written while a post is held stays between its host and its elders.
 - News that has gone out to the family is never held again.
 - Someone related in two ways gets one copy, labeled by the shortest connection.
@@ -37,11 +37,11 @@ Each has the answer that the app gives today.
 - An abusua is everyone who is joined to a person only by ties between a mother and her child. A household is a person, their spouses and their children.
 - Someone who has passed on still connects the others, but can't be addressed, named as an elder or invited. Any account of theirs works until an organizer disables it.
 - An elder needn't be in the audience, or have an account, but can't be the host. A post that's held for someone who can't acknowledge it waits until its host releases it.
-- A host is shown "Can't sign in" for anyone who is disabled or hasn't accepted their invitation, and isn't told which. That's in the preview, among the elders and in the list of who has opened the post, unless they show as "Heard" or "Opened". Other elders see "Waiting". Since any relative may host, any can learn from a preview who can't sign in.
-- An elder can still acknowledge a released post. The wider family is shown only the elders who have.
+- A host is shown "Can't sign in" for anyone who is disabled or hasn't accepted their invitation, and isn't told which. That's in the preview, among the elders and in the list of who has opened the post, unless that place shows that they've heard it or opened it. Other elders see "Waiting". Since any relative may host, any can learn from a preview who can't sign in.
+- An elder can still acknowledge a released post, but not a second time after an edit. The wider family is shown only the elders who have.
 - A post is refused if its audience has nobody but the host, or has changed since the host's preview.
 - Someone who joins later finds the news that was addressed to them.
-- A reader's list has what awaits their acknowledgment first, and then what reached them most recently. A post reaches someone whom its host adds later at that time.
+- A reader's list has what awaits their acknowledgment first, and then what reached them most recently. A post reaches someone whom its host adds later at that time. It's marked "Edited" only for those whom it had reached before the edit.
 - Each person who has joined is mailed when their turn comes. Every mail about a post names its writer, and links to it.
 - A post's host sees who has opened it. Everyone who can see a gathering sees who is coming.
 - A gathering can't be set in the past, and answers close when it begins. Changing its time clears the answers and mails its readers again.

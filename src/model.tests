@@ -7,7 +7,7 @@ import ./hosting { announce, birth }
 import ./main { play }
 import ./mensahs { invited, organized, Who }
 import ./news { headlines }
-import ./post { Words }
+import ./post { Hearing, Words }
 import ./receipts
 import ./recording
 import ./replies
@@ -43,6 +43,11 @@ fn hears_first(who: Who) -> Bool { who == :ama or elders.has(who) }
 
 fn Model.sees(self, who: Who) -> Bool {
   hears_first(who) or (not @is_held() and (who != :adwoa or @is_adwoa_addressed))
+}
+
+fn Model.hearing(self, elder: Who) -> Hearing {
+  words = @have_heard.get(elder) else return :not_yet
+  if words == @words { :heard } else { :before_edit }
 }
 
 fn Model.allows(self, who: Who, act: Act) -> Bool {
@@ -115,10 +120,10 @@ fn compare(clients: [TestClient], id: Text, since: Checkpoint, model: Model) {
       reached_at = model.reached_at.get(who) else never
       full = clients[i].send(Server.news.one(id))
       expect reached_at - 1s <= full.story.arrived_at <= reached_at
-      expect full.elders.map(elder => elder.has_heard)
+      expect full.elders.map(elder => elder.hearing)
         == elders
           .filter(elder => hears_first(who) or model.have_heard.has(elder))
-          .map(elder => model.have_heard.get(elder) == model.words)
+          .map(elder => model.hearing(elder))
       expect clients[i].send(Server.replies.list(id)).map(shown => shown.text)
         == model.replies
           .filter(said => hears_first(who) or not said.is_private)

@@ -9,7 +9,7 @@ import ./hosting { addressee, Addressee }
 import ./kinship { Kinship, Relative }
 import ./kinship_rules { introduces }
 import ./notices
-import ./post { Words }
+import ./post { Hearing, Words }
 import ./state { State }
 import ./tree { Tree }
 
@@ -129,7 +129,7 @@ fn upcoming(db: State, user: User, id: Text, now: Moment) -> Upcoming? {
   Upcoming { id, headline: words.headline, gathering, starts_at }
 }
 
-pub data Elder { addressee: Addressee, has_heard: Bool }
+pub data Elder { addressee: Addressee, hearing: Hearing }
 
 pub data FullStory {
   story: Story,
@@ -146,6 +146,10 @@ export query one(user: User, db: State, id: Text) -> FullStory {
     result.story.id == id and is_rightly_shown(db, user, result.story)
   }
 
+  claim if succeeds and db.posts.row(id) is some(saved) {
+    every elder in result.elders { elder.hearing == saved.hearing(elder.addressee.relative.id) }
+  }
+
   (open, kin) = (access.post(db, user, id), access.family(db, user))
   post = open.post
   FullStory {
@@ -154,7 +158,7 @@ export query one(user: User, db: State, id: Text) -> FullStory {
     audience: post.groups.map(group => audience.describe(kin.tree, group)),
     elders: open.elders_shown().map(elder => Elder {
       addressee: addressee(db, kin, elder),
-      has_heard: post.acknowledged.has(elder),
+      hearing: post.hearing(elder),
     }),
     was_released: post.released_at is not none and post.hears_first(open.reader),
     was_edited: post.edited_at is some(at) and at > post.arrival_for(open.reader),

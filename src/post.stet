@@ -58,6 +58,16 @@ pub fn Post.recipients(self) -> List<PersonId> { @elders.union(@readers).keys() 
 
 pub fn Post.awaits(self, id: PersonId) -> Bool { @elders.has(id) and not @acknowledged.has(id) }
 
+pub type Hearing = not_yet | before_edit | heard
+
+// State.rules keeps these two times in the order in which things happened.
+pub fn Post.hearing(self, elder: PersonId) -> Hearing {
+  claim (result is :not_yet) == not @acknowledged.has(elder)
+
+  heard_at = @acknowledged.get(elder) else return :not_yet
+  if @edited_at is some(at) and heard_at < at { :before_edit } else { :heard }
+}
+
 // Whether these are its words. Only a claim can ask, since the answer would give them away.
 pub spec fn Post.says(self, words: Words) -> Bool { @words == Private(@words.owner, words) }
 

@@ -41,6 +41,20 @@ pub fn edits_are_heard_again(before: Post?, after: Post?) -> Bool {
   was.is_out() or now.words == was.words or now.acknowledged.is_empty()
 }
 
+// An elder counts as having heard a post from when they acknowledge it until its words change.
+pub fn hearing_follows_the_words(before: Post?, after: Post?) -> Bool {
+  (some(was), some(now)) = (before, after) else return true
+  now.acknowledged.all((elder, _) => {
+    now.hearing(elder) == if now.words != was.words {
+      :before_edit
+    } else if was.acknowledged.has(elder) {
+      was.hearing(elder)
+    } else {
+      :heard
+    }
+  })
+}
+
 pub fn stays_out(before: Post?, after: Post?) -> Bool {
   (some(was), some(now)) = (before, after) else return true
   now.is_out() or not was.is_out()

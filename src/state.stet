@@ -120,16 +120,21 @@ pub fn State.release_post(edit self, id: Str, now: Moment) {
   _ = @posts.update(id, post => { post.released_at = now })
 }
 
+// The clock can be set back, so this and `reword_post` each date themselves after the other.
 pub fn State.acknowledge_post(edit self, id: Str, elder: PersonId, now: Moment) {
-  _ = @posts.update(id, post => { post.acknowledged[elder] = now })
+  _ = @posts.update(id, post => { post.acknowledged[elder] = max(now, post.edited_at else now) })
 }
 
 pub fn State.reword_post(edit self, id: Str, words: Words, now: Moment) {
   _ = @posts.update(id, post => {
     if not post.is_out() { post.acknowledged = Map() }
     post.words = Private(id, words)
-    post.edited_at = now
+    post.edited_at = max(now, post.acknowledged.values().max().map(just_after) else now)
   })
+}
+
+fn just_after(at: Moment) -> Moment {
+  Moment.checked_from_micros(at.micros() + 1) else panic("no clock is 18,000 years fast")
 }
 
 pub fn State.readdress_post(edit self, id: Str, readers: Set<PersonId>, now: Moment) {
@@ -254,6 +259,15 @@ pub State is saved_state.Stored {
       posts.all_changes(before.posts, (_, was, now) => post_rules.edits_are_heard_again(was, now)),
     )
     proved require kept_words
+
+    kept_hearing = tx.keeps_rule(
+      "an elder has heard only the words that they acknowledged",
+      posts.all_changes(
+        before.posts,
+        (_, was, now) => post_rules.hearing_follows_the_words(was, now),
+      ),
+    )
+    proved require kept_hearing
 
     kept_out = tx.keeps_rule(
       "news that has gone out is never held again",

@@ -143,6 +143,23 @@ test "nobody acknowledges for an elder, or changes which elders were named" {
 test "the elders are asked again if a held post is edited" {
   expect not is_allowed("ann", current => change_held(edit current, held => {
     held.words = words("A boy")
+    held.edited_at = Moment.epoch() + 1s
+  }))
+}
+
+test "an elder has heard only the words that they acknowledged" {
+  (early, late) = (Moment.epoch(), Moment.epoch() + 1s)
+  out = Post { ..anns_post(), released_at: early }
+  heard = Post { ..out, acknowledged: Map.of([2], elder => (elder, early)) }
+  edited = Post { ..heard, words: words("A boy"), edited_at: late }
+  expect post_rules.hearing_follows_the_words(heard, edited)
+  expect not post_rules.hearing_follows_the_words(heard, Post { ..edited, edited_at: early })
+  expect not post_rules.hearing_follows_the_words(edited, Post { ..edited, edited_at: none })
+  expect not post_rules.hearing_follows_the_words(Post { ..edited, acknowledged: Map() }, edited)
+
+  // This dates an edit that never happened.
+  expect not is_allowed("ann", current => change_held(edit current, held => {
+    held.edited_at = late
   }))
 }
 

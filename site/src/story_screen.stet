@@ -110,8 +110,10 @@ view Elders(full: FullStory, locked_out: [PersonId] = []) {
 view ElderRow(elder: Elder, locked_out: [PersonId]) {
   <div class="person-row">
     <NameTag relative={elder.addressee.relative}/>
-    if elder.has_heard {
+    if elder.hearing is :heard {
       <span class="badge success"><Icon name={icons.check}/>"Heard"</span>
+    } else if elder.hearing is :before_edit {
+      <span class="badge">"Heard before the edit"</span>
     } else if obstacle(elder.addressee, locked_out) is some(words) {
       <span class="badge">{words}</span>
     } else {
