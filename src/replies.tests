@@ -1,9 +1,10 @@
 import calls { Seen }
-import test_tabs { css }
-import server/scenarios { wait }
+import test_tabs { BrowserTab, css }
+import server/scenarios { TestClient, wait }
 import ./hosting { announce, birth }
 import ./main { play }
 import ./mensahs { invited, organized }
+import ./news
 
 test "what an elder writes while news is held stays among the elders" with scenarios, test_tabs {
   play(() => {
@@ -63,5 +64,59 @@ test "a reply is removed only by its writer or the host" with scenarios {
     expect abena.send(removing) fails e and e.kind is :forbidden
     if each(true, false) { ama.send(removing) } else { kojo.send(removing) }
     expect abena.send(Server.replies.list(id)) == []
+  })
+}
+
+// ## Long threads
+
+const show_earlier = "Show earlier replies"
+
+fn numbers(first: Int, last: Int) -> List<Text> {
+  List.filled_by(last - first + 1, i => "{first + i}")
+}
+
+fn write(writer: TestClient, id: Text, texts: [Text], is_private: Bool = false) {
+  for text in texts {
+    writer.send(Server.replies.add(id, is_private, Message.of(text) else never))
+  }
+}
+
+fn thread_on(tab: BrowserTab) -> List<Text> {
+  wait(2s)
+  tab.texts(css(".reply p"))
+}
+
+test "a long thread is shown 50 at a time, from its end" with scenarios, test_tabs {
+  play(() => {
+    abena = organized()
+    (ama, kojo) = (invited(abena, :ama), invited(abena, :kojo))
+    id = announce(ama, [])
+    write(abena, id, numbers(1, 120))
+    tab = kojo.open_tab("/news/{id}")
+    expect thread_on(tab) == numbers(71, 120)
+    tab.click(show_earlier)
+    expect thread_on(tab) == numbers(21, 120)
+
+    last = each(120, 121)
+    write(abena, id, numbers(121, last))
+    expect thread_on(tab) == numbers(21, last)
+    tab.click(show_earlier)
+    expect thread_on(tab) == numbers(1, last) and not tab.is_visible(show_earlier)
+  })
+}
+
+test "private replies neither shorten a reader's page nor give it a button"
+    with scenarios, test_tabs {
+  play(() => {
+    abena = organized()
+    (ama, kwame, kojo) = (invited(abena, :ama), invited(abena, :kwame), invited(abena, :kojo))
+    id = announce(ama, [:kwame])
+    write(kwame, id, numbers(1, 30), is_private: true)
+    kwame.send(Server.news.acknowledge(id, Seen.of(birth)))
+    write(abena, id, numbers(31, 80))
+    write(kwame, id, numbers(81, 110), is_private: true)
+    (reader, host) = (kojo.open_tab("/news/{id}"), ama.open_tab("/news/{id}"))
+    expect thread_on(reader) == numbers(31, 80) and not reader.is_visible(show_earlier)
+    expect thread_on(host) == numbers(61, 110) and host.is_visible(show_earlier)
   })
 }

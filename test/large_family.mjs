@@ -1,6 +1,7 @@
 #!/usr/bin/env node
-// Runs the built server with a family of 1,000 and 3,000 posts of the longest kind, and checks
-// that every query still answers rightly, within a request's limits. It prints how long each takes.
+// Runs the built server with a family of 1,000, and 3,000 posts and 9,000 replies of the longest
+// kind. It checks that every query still answers rightly, within a request's limits, and prints how
+// long each takes.
 import assert from "node:assert/strict";
 import { spawn } from "node:child_process";
 import { randomUUID } from "node:crypto";
@@ -61,7 +62,7 @@ async function postNews(groups) {
     const words = { headline: `News ${number}`, message: "🎉".repeat(5000), gathering };
     id = await call("hosting/publish", { address, words });
   }
-  for (let number = 1; number <= 100; number++) {
+  for (let number = 1; number <= 9000; number++) {
     await call("replies/add", { post_id: id, is_among_elders: false, text: "🎉".repeat(5000) });
   }
   return id;
@@ -90,7 +91,7 @@ function reads(groups, id) {
     ["news/one", { id }, full => full.story.words.headline === "News 3000"],
     ["receipts/deliveries", { id }, deliveries => deliveries.length === 998],
     ["receipts/guest_list", { id }, list => list.is_open],
-    ["replies/list", { post_id: id }, replies => replies.length === 100],
+    ["replies/list", { post_id: id }, replies => replies.length === 50],
     ["revising/drift", { id }, drift => drift.added.length + drift.dropped.length === 0],
   ];
 }
