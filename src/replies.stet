@@ -26,6 +26,8 @@ spec fn is_rightly_shown(db: State, user: User, post_id: Text, shown: ShownReply
 }
 
 export query list(user: User, db: State, post_id: Text) -> List<ShownReply> {
+  // However many replies there are, the answer is small enough to send.
+  claim if succeeds { result.size <= 50 }
   claim if succeeds {
     every listed in result { is_rightly_shown(db, user, post_id, listed) }
   }

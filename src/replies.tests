@@ -1,6 +1,7 @@
 import calls { Seen }
+import json
 import test_tabs { BrowserTab, css }
-import server/scenarios { TestClient, wait }
+import server/scenarios { TestClient, stored_rows, wait }
 import ./hosting { announce, birth }
 import ./main { play }
 import ./mensahs { invited, organized }
@@ -119,4 +120,62 @@ test "private replies neither shorten a reader's page nor give it a button"
     expect thread_on(reader) == numbers(31, 80) and not reader.is_visible(show_earlier)
     expect thread_on(host) == numbers(61, 110) and host.is_visible(show_earlier)
   })
+}
+
+type Burst = Int where 1 <= it <= 70
+type Move = write(Burst) | write_privately(Burst) | remove(Burst) | click | click_twice
+
+// `oldest` is the number of the earliest reply that the reader has asked for.
+fn should_show(visible: [Int], oldest: Int?) -> List<Int> {
+  newest = visible.reversed().chunks(50).first() else []
+  visible.filter(number => newest.has(number) or (oldest is some(from) and number >= from))
+}
+
+// The model is never told of a reply that the reader may not see, so can't give one away.
+test "an open thread has each reply once, with no gaps, while others come and go" (
+  is_elder: Bool,
+  moves: [Move; 8],
+) with scenarios, test_tabs {
+  set_time_limit(3m)
+  play(() => {
+    abena = organized()
+    (kwame, kojo, id) = (invited(abena, :kwame), invited(abena, :kojo), announce(abena, [:kwame]))
+    kwame.send(Server.news.acknowledge(id, Seen.of(birth)))
+    write(abena, id, numbers(1, 110))
+    tab = (if is_elder { kwame } else { kojo }).open_tab("/news/{id}")
+    var visible = List.filled_by(110, i => i + 1), written = 110, oldest: Int? = none
+    for move in moves {
+      match move {
+        :write(count) | :write_privately(count) => {
+          is_private = move is :write_privately(_)
+          write(abena, id, numbers(written + 1, written + count), is_private: is_private)
+          if is_elder or not is_private { visible += List.filled_by(count, i => written + 1 + i) }
+          written += count
+        }
+        :remove(nth) => {
+          shown = should_show(visible, oldest)
+          number = shown[(nth - 1) % shown.size]
+          abena.send(Server.replies.remove(id, saved_id(number)))
+          visible.retain(other => other != number)
+        }
+        :click | :click_twice => for _ in 0..(if move is :click { 1 } else { 2 }) {
+          hidden = visible.size - should_show(visible, oldest).size
+          if hidden == 0 { break }
+          wait(2s)
+          tab.click(show_earlier)
+          oldest = visible[max(0, hidden - 50)]
+        }
+      }
+
+      shown = should_show(visible, oldest)
+      expect thread_on(tab) == shown.map(number => "{number}")
+      expect tab.is_visible(show_earlier) == (shown.size < visible.size)
+    }
+  })
+}
+
+// It's found in the store, so as not to depend on the query that's being tested.
+fn saved_id(number: Int) -> Text {
+  row = stored_rows("replies").first_where(it => it.value.contains("\"{number}\"")) else never
+  json.decode<List<Text>>(row.key)[1]
 }
