@@ -156,10 +156,8 @@ export query one(user: User, db: State, id: Text) -> FullStory {
     story: Story(db, kin, open),
     my_part: open.part(),
     audience: post.groups.map(group => audience.describe(kin.tree, group)),
-    elders: open.elders_shown().map(elder => Elder {
-      addressee: addressee(db, kin, elder),
-      hearing: post.hearing(elder),
-    }),
+    elders: open.elders_shown()
+      .map(elder => Elder { addressee: addressee(db, kin, elder), hearing: post.hearing(elder) }),
     was_released: post.released_at is not none and post.hears_first(open.reader),
     was_edited: post.edited_at is some(at) and at > post.arrival_for(open.reader),
   }

@@ -45,13 +45,14 @@ pub fn edits_are_heard_again(before: Post?, after: Post?) -> Bool {
 pub fn hearing_follows_the_words(before: Post?, after: Post?) -> Bool {
   (some(was), some(now)) = (before, after) else return true
   now.acknowledged.all((elder, _) => {
-    now.hearing(elder) == if now.words != was.words {
-      :before_edit
-    } else if was.acknowledged.has(elder) {
-      was.hearing(elder)
-    } else {
-      :heard
-    }
+    now.hearing(elder)
+      == if now.words != was.words {
+        :before_edit
+      } else if was.acknowledged.has(elder) {
+        was.hearing(elder)
+      } else {
+        :heard
+      }
   })
 }
 

@@ -91,7 +91,11 @@ view Journey(preview: Preview, locked_out: [PersonId]) {
       <Addressees people={preview.elders} locked_out={locked_out}/>
       stuck = preview.elders.filter(elder => obstacle(elder, locked_out) is not none)
       if not stuck.is_empty() {
-        which = if stuck.any(it => it.has_account) { "who can't sign in" } else { "with no account" }
+        which = if stuck.any(it => it.has_account) {
+          "who can't sign in"
+        } else {
+          "with no account"
+        }
         <small>
           "An elder {which} can't acknowledge it. Tell them yourself, and then release it."
         </small>

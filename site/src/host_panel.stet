@@ -21,7 +21,9 @@ pub view HostPanel(story: Story, locked_out: [PersonId]) {
       <a class="button" href="/news/{story.id}/edit"><Icon name={icons.pencil}/>"Edit"</a>
       <TakeDownButton story={story}/>
     </div>
-    if @deliveries is some(deliveries) { <Deliveries deliveries={deliveries} locked_out={locked_out}/> }
+    if @deliveries is some(deliveries) {
+      <Deliveries deliveries={deliveries} locked_out={locked_out}/>
+    }
     if @drift is some(drift) and drift.added.size + drift.dropped.size > 0 {
       <DriftNotice id={story.id} drift={drift}/>
     }
