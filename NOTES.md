@@ -3,7 +3,6 @@
 ## Open questions
 Each has the answer that the app gives today.
 - **Is a grandmother one of "her descendants and their spouses"?** No, and nor is her husband. The host can add her, or name her as an elder.
-- **Should one relative's writing be limited?** It isn't. About 8,000 replies of the longest kind stop a post's screen from opening, even for its host, and enough posts would fill the server. Disabling the account stops more, but removes none. There could be a limit for each day, or pages of replies.
 
 ## Who may do what
 - **A visitor** can only sign in. Nobody joins without an invitation.
@@ -23,6 +22,8 @@ Each has the answer that the app gives today.
 - If a held post is edited, every elder has to acknowledge it again.
 - An edit to news that's out doesn't go back to the elders. One who acknowledged before the latest edit shows as "Heard before the edit", to everyone who is shown that elder.
 - A reply that's written while a post is held stays between its host and its elders.
+- A reader can't tell that there are replies which they may not see, whether by a count, a short page or the button.
+- A post's screen opens however many replies it has.
 - News that has gone out to the family is never held again.
 - Someone related in two ways gets one copy, labeled by the shortest connection.
 - Nobody is recorded as their own ancestor.
@@ -47,6 +48,8 @@ Each has the answer that the app gives today.
 - A gathering can't be set in the past, and answers close when it begins. Changing its time clears the answers and mails its readers again.
 - A venue can be changed at any time, and the answers are kept. If the post is out and the gathering hasn't begun, each person who has joined and whose turn has come is mailed that its place has changed, apart from the host. If its time changes too, they get only the mail for that.
 - News or a reply that hasn't been sent is kept on the writer's device, with who it was for, even after they sign out. An edit that was typed while its post was held isn't put back in the form once the post is out.
+- A post shows the newest 50 replies that its reader may see, oldest first. "Show earlier replies" brings 50 more, and is there only if that reader has more to see. Once it has been pressed, new replies push none off the screen, until the screen is left or reloaded. Every reply can be reached, and none is shown twice.
+- Nothing limits how much a relative writes.
 - A reply can't be edited. Its writer or the host can remove it.
 - A person with an account can't be removed from the tree, and an account that's in use has to be disabled before it's removed.
 - Organizers can demote or disable each other, but not themselves.

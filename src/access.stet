@@ -3,10 +3,11 @@
 import calls
 import server/backend { User }
 import server/private_rows
+import server/store
 import ./kinship { Kinship }
 import ./person { PersonId }
-import ./post { Post, Reply, Words }
-import ./state { State }
+import ./post { Bookmark, Post, Reply, Words }
+import ./state { ReplyOrder, State }
 
 // Everyone who is signed in may see the whole tree.
 pub fn family(db: State, user: User) -> Kinship {
@@ -127,6 +128,58 @@ pub spec fn may_see_reply(db: State, user: User, post_id: Str, id: Str) -> Bool 
     and db.replies.row((post_id, id)) is some(said)
     and is_their_turn(saved, me)
     and (not said.is_among_elders or me == saved.host or saved.elders.has(me))
+}
+
+// The newest `count` replies that the user may see, newest first. A reader's come from an index
+// that has no private ones, so those can't shorten a page.
+pub fn newest_replies(db: State, user: User, post_id: Str, count: Size) -> List<Text> {
+  claim if succeeds { result.size <= count }
+  claim if succeeds {
+    every id in result { may_see_reply(db, user, post_id, id) }
+  }
+
+  claim if succeeds {
+    every i in 0..result.size {
+      every j in 0..i { is_no_later(db, post_id, result[i], result[j]) }
+    }
+  }
+
+  // One is left out only if the list is full of later ones.
+  claim if succeeds {
+    every id: Text {
+      if may_see_reply(db, user, post_id, id) and not result.has(id) {
+        result.size == count and every other in result { is_no_later(db, post_id, id, other) }
+      }
+    }
+  }
+
+  keys = replies_for(db, post(db, user, post_id)).reversed().limit(count).keys()
+  prove every key in keys { key.0 == post_id }
+  keys.map(key => key.1)
+}
+
+spec fn is_no_later(db: State, post_id: Str, id: Str, other: Str) -> Bool {
+  db.replies.row((post_id, id)) is some(one)
+    and db.replies.row((post_id, other)) is some(another)
+    and one.at <= another.at
+}
+
+// How many replies the user may see, from `start` on. It needn't be a reply that's still there.
+pub fn count_replies_from(db: State, user: User, post_id: Str, start: Bookmark) -> Size {
+  replies_for(db, post(db, user, post_id)).from((post_id, start.at, start.id)).count()
+}
+
+fn replies_for(
+  db: State,
+  open: OpenPost,
+) -> store.Iter<(Text, Text), Reply, store.InMemory, store.ByIndex<ReplyOrder>> {
+  from db
+
+  if open.part() is :reader {
+    db.replies.all_by(it => it.for_family).under(open.id)
+  } else {
+    db.replies.all_by(it => it.all).under(open.id)
+  }
 }
 
 pub fn OpenPost.may_remove(self, reply: Reply) -> Bool {

@@ -11,11 +11,11 @@ import ./membership
 import ./mensahs { invited, invited_as, organized, Who }
 import ./receipts
 import ./recording { Details }
-import ./replies
+import ./replies { PageOfIds }
 import ./revising
 import ./news
 import ./person { PersonId }
-import ./post { Words }
+import ./post { Bookmark, Words }
 
 // This fails if a user can see or change what's another's, or use what's only for organizers. It
 // finds each export by itself. It reports that it can't post to `:everyone`, since that takes in
@@ -108,6 +108,9 @@ fn act_on(someone: TestClient, id: Text, words: Words) {
     _ = someone.post_call(Server.revising.reword(id, Seen.of(is_held), Edit.of(words, words)))
   }
 
+  listing = Server.replies.list(id, Bookmark { at: Moment.epoch(), id: "" })
+  listed = listing.result_in(someone.post_call(listing).body)?.newest else []
+  _ = someone.post_call(Server.replies.with_ids(id, PageOfIds.of(listed.map(it => it.id)) else []))
   _ = someone.post_call(Server.hosting.release(id, Seen.of(words)))
   _ = someone.post_call(Server.hosting.take_down(id, Seen.of(words)))
 }

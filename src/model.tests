@@ -124,7 +124,7 @@ fn compare(clients: [TestClient], id: Text, since: Checkpoint, model: Model) {
         == elders
           .filter(elder => hears_first(who) or model.have_heard.has(elder))
           .map(elder => model.hearing(elder))
-      expect clients[i].send(Server.replies.list(id)).map(shown => shown.text)
+      expect clients[i].send(Server.replies.list(id, none)).newest.map(shown => shown.text)
         == model.replies
           .filter(said => hears_first(who) or not said.is_private)
           .map(said => said.text)

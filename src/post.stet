@@ -80,3 +80,6 @@ pub fn Post.arrival_for(self, id: PersonId) -> Moment {
 
 // One that `is_among_elders` is only for the post's host and its elders.
 pub data Reply { writer: PersonId, text: Private<Message>, at: Moment, is_among_elders: Bool }
+
+// A reply's place among its post's, which still means the same once it has been removed.
+pub data Bookmark { at: Moment, id: Text }

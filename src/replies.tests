@@ -1,5 +1,4 @@
 import calls { Seen }
-import json
 import test_tabs { BrowserTab, css }
 import server/scenarios { TestClient, stored_rows, wait }
 import ./hosting { announce, birth }
@@ -48,8 +47,8 @@ test "a private reply is still private after a look at another screen" with scen
     tab.back()
     if tab.is_visible("Continue here") { tab.click("Continue here") }
     tab.click("Reply")
-    expect ama.send(Server.replies.list(id)).map(it => it.text) == ["Call your uncle."]
-    expect abena.send(Server.replies.list(id)) == []
+    expect ama.send(Server.replies.list(id, none)).newest.map(it => it.text) == ["Call your uncle."]
+    expect abena.send(Server.replies.list(id, none)).newest == []
   })
 }
 
@@ -59,12 +58,12 @@ test "a reply is removed only by its writer or the host" with scenarios {
     (ama, kojo) = (invited(abena, :ama), invited(abena, :kojo))
     id = announce(ama, [])
     kojo.send(Server.replies.add(id, false, "Ayekoo!"))
-    [reply] = abena.send(Server.replies.list(id)) else never
+    [reply] = abena.send(Server.replies.list(id, none)).newest else never
     removing = Server.replies.remove(id, reply.id)
     expect not reply.may_remove
     expect abena.send(removing) fails e and e.kind is :forbidden
     if each(true, false) { ama.send(removing) } else { kojo.send(removing) }
-    expect abena.send(Server.replies.list(id)) == []
+    expect abena.send(Server.replies.list(id, none)).newest == []
   })
 }
 
@@ -119,6 +118,13 @@ test "private replies neither shorten a reader's page nor give it a button"
     (reader, host) = (kojo.open_tab("/news/{id}"), ama.open_tab("/news/{id}"))
     expect thread_on(reader) == numbers(31, 80) and not reader.is_visible(show_earlier)
     expect thread_on(host) == numbers(61, 110) and host.is_visible(show_earlier)
+
+    // Nor does it help to know a private reply's id, or its place.
+    hosts_thread = ama.send(Server.replies.list(id, none))
+    ids = PageOfIds.of(hosts_thread.newest.map(reply => reply.id)) else never
+    expect kojo.send(Server.replies.with_ids(id, ids)).map(reply => reply.text) == numbers(61, 80)
+    expect kojo.send(Server.replies.list(id, hosts_thread.next_start))
+      == kojo.send(Server.replies.list(id, none))
   })
 }
 
@@ -177,5 +183,5 @@ test "an open thread has each reply once, with no gaps, while others come and go
 // It's found in the store, so as not to depend on the query that's being tested.
 fn saved_id(number: Int) -> Text {
   row = stored_rows("replies").first_where(it => it.value.contains("\"{number}\"")) else never
-  json.decode<List<Text>>(row.key)[1]
+  Text(row.key.split('"').list()[3])
 }

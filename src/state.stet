@@ -26,6 +26,18 @@ pub PlaceIndexes is store.Indexes<Text, PersonId> {
   fn add_keys(edit self, _account_id: Text, id: PersonId) { @person.add_unique(id) }
 }
 
+// A reply's post, time and id, so that a post's replies are in the order they were written.
+pub type ReplyOrder = (Text, Moment, Text)
+
+pub data ReplyIndexes { all: store.Index<ReplyOrder>, for_family: store.Index<ReplyOrder> }
+
+pub ReplyIndexes is store.Indexes<(Text, Text), Reply> {
+  fn add_keys(edit self, key: (Text, Text), reply: Reply) {
+    @all.add((key.0, reply.at, key.1))
+    if not reply.is_among_elders { @for_family.add((key.0, reply.at, key.1)) }
+  }
+}
+
 pub type State {
   // Whom each account belongs to, by the account's id.
   pub places: store.Table<Text, PersonId, store.InMemory, PlaceIndexes> = store.Table(),
@@ -35,7 +47,9 @@ pub type State {
   pub marriages: store.Table<(PersonId, PersonId), Tie> = store.Table(),  // the lower id first
   pub readonly posts: store.Table<Text, Post> = store.Table(),
   pub receipts: store.Table<(Text, PersonId), Receipt> = store.Table(),  // by post and reader
-  pub replies: store.Table<(Text, Text), Reply> = store.Table(),         // by post and id
+
+  // By post and id.
+  pub replies: store.Table<(Text, Text), Reply, store.InMemory, ReplyIndexes> = store.Table(),
 }
 
 pub State is store.Tables

@@ -70,8 +70,8 @@ test "a private reply stays private" with scenarios, test_tabs {
     tab.type("Your reply", secret)
     tab = interrupt(kwame, tab, absence, () => abena.send(releasing))
     tab.click("Reply")
-    expect kojo.send(Server.replies.list(id)) == []
-    expect abena.send(Server.replies.list(id)).last()?.text == secret
+    expect kojo.send(Server.replies.list(id, none)).newest == []
+    expect abena.send(Server.replies.list(id, none)).newest.last()?.text == secret
   })
 }
 

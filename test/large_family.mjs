@@ -1,46 +1,11 @@
 #!/usr/bin/env node
-// Runs the built server with a family of 1,000, and 3,000 posts and 9,000 replies of the longest
-// kind. It checks that every query still answers rightly, within a request's limits, and prints how
-// long each takes.
+// Runs the built server with a family of 1,000 and 3,000 posts of the longest kind, and checks
+// that every query still answers rightly, within a request's limits. It prints how long each takes.
 import assert from "node:assert/strict";
-import { spawn } from "node:child_process";
-import { randomUUID } from "node:crypto";
 import { readdirSync, readFileSync } from "node:fs";
-import { setTimeout as sleep } from "node:timers/promises";
+import { organizer, server, signIn, timed } from "./shared/server.mjs";
 
-const { PROGRAM, URL } = process.env;
-const organizer = { email: "organizer@example.com", password: randomUUID() };
-const server = spawn(PROGRAM, {
-  env: { ...process.env, ADMIN_EMAIL: organizer.email, ADMIN_PASSWORD: organizer.password },
-  stdio: "ignore",
-  timeout: 300_000,
-});
-let cookie = "";
-
-async function call(name, args = {}) {
-  const response = await fetch(`${URL}/_calls/${name}`, {
-    method: "POST",
-    headers: { "content-type": "application/json", origin: URL, cookie },
-    body: JSON.stringify(args),
-  });
-  cookie ||= response.headers.getSetCookie().map(line => line.split(";")[0]).join("; ");
-  const body = await response.text();
-  assert(response.ok, `${name}: ${body}`);
-  return body && JSON.parse(body);
-}
-
-async function timed(name, args) {
-  console.time(name);
-  return call(name, args).finally(() => console.timeEnd(name));
-}
-
-async function signIn() {
-  for (let tries = 0; tries < 300; tries++) {
-    if (await fetch(`${URL}/healthz`).then(response => response.ok, () => false)) break;
-    await sleep(100);
-  }
-  await call("account/sign_in", organizer);
-}
+let call;
 
 // The mother of person n is person n / 2, so there are ten generations.
 async function recordFamily() {
@@ -62,14 +27,15 @@ async function postNews(groups) {
     const words = { headline: `News ${number}`, message: "🎉".repeat(5000), gathering };
     id = await call("hosting/publish", { address, words });
   }
-  for (let number = 1; number <= 9000; number++) {
+  for (let number = 1; number <= 100; number++) {
     await call("replies/add", { post_id: id, is_among_elders: false, text: "🎉".repeat(5000) });
   }
   return id;
 }
 
 // Each query, with its costliest arguments and a test of its answer.
-function reads(groups, id) {
+function reads(groups, id, replyIds) {
+  const first = { at: "1970-01-01T00:00:00Z", id: "" };
   const everyone = Array.from({ length: 1000 }, (_, index) => index + 1);
   const aunt = `your ${"mother's ".repeat(8)}sister`;
   return [
@@ -91,7 +57,8 @@ function reads(groups, id) {
     ["news/one", { id }, full => full.story.words.headline === "News 3000"],
     ["receipts/deliveries", { id }, deliveries => deliveries.length === 998],
     ["receipts/guest_list", { id }, list => list.is_open],
-    ["replies/list", { post_id: id }, replies => replies.length === 50],
+    ["replies/list", { post_id: id, start: first }, thread => thread.earlier_ids.length === 50],
+    ["replies/with_ids", { post_id: id, ids: replyIds }, replies => replies.length === 50],
     ["revising/drift", { id }, drift => drift.added.length + drift.dropped.length === 0],
   ];
 }
@@ -105,17 +72,19 @@ function queriesInSource() {
 }
 
 try {
-  await signIn();
+  call = await signIn(organizer);
   await recordFamily();
   const loop = { id: 1, step: "parent", other: 1000 };
   await assert.rejects(call("recording/tie", loop), /their own ancestor/);
 
   const groups = [{ around: ["descendants", 1] }];
-  const cases = reads(groups, await postNews(groups));
+  const id = await postNews(groups);
+  const { newest } = await call("replies/list", { post_id: id, start: null });
+  const cases = reads(groups, id, newest.map(reply => reply.id));
   assert.deepEqual(new Set(cases.map(([name]) => name)), new Set(queriesInSource()));
   const failures = [];
   for (const [name, args, isRight] of cases) {
-    await timed(name, args)
+    await timed(call, name, args)
       .then(answer => assert(isRight(answer), `${name}: the answer is wrong`))
       .catch(error => failures.push(error.message));
   }

@@ -1,21 +1,60 @@
 // The replies under a post, and the form for another.
+import calls
 import drafts
 import editing { Draft }
 import icons { Icon }
 import widgets/dialog
 import widgets/relative_time { RelativeTime }
+import ../../share/paging { replies_per_page }
 import ../../src/news { FullStory }
-import ../../src/post { Message }
-import ../../src/replies { ShownReply }
+import ../../src/post { Bookmark, Message }
+import ../../src/replies { PageOfIds, ShownReply, Thread }
 import ./relatives { NameTag }
 
-pub view ReplyThread(full: FullStory, thread: [ShownReply]) {
+// `opening` is what the screen came with. Which replies are shown is always one answer from the
+// server, so none can be doubled or skipped, and one that's removed goes from any page.
+pub view ReplyThread(full: FullStory, opening: Thread) {
+  var start: Bookmark? = none
+  var kept = Map<Text, ShownReply>()
+  live latest = Server.replies.list(full.story.id, @start)
+  live known = calls.keep_previous(@latest)
+  live thread = @known.value else opening
+  live shown = @thread.earlier_ids.filter_map(id => @kept.get(id)) + @thread.newest
+  live missing = @thread.earlier_ids.filter(id => not @kept.has(id)).reversed()
+
+  // So that a reply stays on the screen when a new one pushes it out of the newest page.
+  task keep_shown {
+    restart on @thread
+
+    @kept = Map.of(@shown, reply => (reply.id, reply))
+  }
+
   <article class="card stack">
     <h2>"Replies"</h2>
-    if thread.is_empty() { <p class="muted">"Nobody has replied yet."</p> }
-    for reply in thread { <ReplyRow post_id={full.story.id} reply={reply}/> }
+    if @shown.is_empty() { <p class="muted">"Nobody has replied yet."</p> }
+    if @thread.next_start is some(next) {
+      <button on.click={@start = next}>"Show earlier replies"</button>
+    }
+    if not @missing.is_empty() {
+      <Fetching post_id={full.story.id} missing={@missing} kept={edit @kept}/>
+    }
+    for reply in @shown { <ReplyRow post_id={full.story.id} reply={reply}/> }
     <ReplyForm full={full}/>
   </article>
+}
+
+// Adds the missing replies to `kept`, a page at a time.
+view Fetching(post_id: Str, missing: [Text], edit kept: Map<Text, ShownReply>) {
+  live ids = PageOfIds.of(missing[..min(missing.size, replies_per_page)]) else never
+  live page = Server.replies.with_ids(post_id, @ids)
+
+  task keep_page {
+    restart on @page
+
+    for reply in @page else [] { @kept[reply.id] = reply }
+  }
+
+  <p class="muted" role="status">"Loading earlier replies…"</p>
 }
 
 view ReplyRow(post_id: Str, reply: ShownReply) {

@@ -18,7 +18,7 @@ import ./reply_thread { ReplyThread }
 view StoryScreen(id: Text) at "/news/{id}" in Shell {
   live full = await Server.news.one(id)
   live guest_list = await Server.receipts.guest_list(id)
-  live thread = await Server.replies.list(id)
+  live thread = await Server.replies.list(id, none)
   live story = @full.story
 
   task mark_opened {
@@ -48,7 +48,7 @@ view StoryScreen(id: Text) at "/news/{id}" in Shell {
     <aside class="stack">
       if @full.my_part is :host { <HostsAside full={@full}/> } else { <Elders full={@full}/> }
     </aside>
-    <ReplyThread full={@full} thread={@thread}/>
+    <ReplyThread full={@full} opening={@thread}/>
   </div>
 }
 
@@ -102,7 +102,9 @@ view Elders(full: FullStory, locked_out: [PersonId] = []) {
         <p>"All have heard, and it has gone out to the family."</p>
       }
     </hgroup>
-    for elder in full.elders key elder.addressee.relative.id { <ElderRow elder={elder} locked_out={locked_out}/> }
+    for elder in full.elders key elder.addressee.relative.id {
+      <ElderRow elder={elder} locked_out={locked_out}/>
+    }
     if full.my_part is :host and @awaited > 0 { <ReleaseButton story={full.story}/> }
   </article>
 }
