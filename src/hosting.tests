@@ -231,3 +231,38 @@ test "a host can tell two namesakes apart" with scenarios, test_tabs {
     expect tab.texts(css(".first .name-tag small")) == ["your father"]
   })
 }
+
+// ## The person whose descendants it's for
+
+fn warnings(tab: BrowserTab) -> List<Text> { tab.texts(css(".left-out p")) }
+
+test "a host is told that the grandmother won't get her descendants' news, and can add her"
+    with scenarios, test_tabs {
+  play(() => {
+    abena = organized()
+    (tab, akosua) = (drafted_to(invited(abena, :ama), :akosua), invited(abena, :akosua))
+    expect tab.texts(css("aside h3")) == ["At once, 10 relatives"]
+    expect warnings(tab) == ["Akosua Mensah won't get this."]
+
+    is_added = each(true, false)
+    if is_added {
+      tab.click("Add Akosua Mensah")
+      expect tab.texts(css("aside h3")) == ["At once, 11 relatives"] and warnings(tab) == []
+      expect tab.value("Group 2") == "alone" and tab.value("Person for group 2") == "Akosua Mensah"
+    }
+
+    tab.click("Send to the audience now")
+    expect headlines(abena) == ["A girl!"]
+    expect headlines(akosua) == if is_added { ["A girl!"] } else { [] }
+  })
+}
+
+test "nothing is said of an elder, the host or someone who has passed on"
+    with scenarios, test_tabs {
+  play(() => {
+    named = each(Who.akosua, Who.ama, Who.kwabena)
+    tab = drafted_to(invited(organized(), :ama), named)
+    if named is :akosua { name_elder(tab, :akosua) }
+    expect tab.count(css(".later b")) > 0 and warnings(tab) == []
+  })
+}
