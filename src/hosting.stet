@@ -44,14 +44,28 @@ pub fn readers_for(tree: Tree, groups: [Group], host: PersonId) -> List<PersonId
   audience.members(tree, groups).keys().filter(id => id != host)
 }
 
-pub data Preview { elders: List<Addressee>, readers: List<Addressee> }
+// `left_out` has those who won't get the news, though it's addressed to their descendants.
+pub data Preview { elders: List<Addressee>, readers: List<Addressee>, left_out: List<Relative> }
 
 export query preview(user: User, db: State, groups: Groups, elders: List<PersonId>) -> Preview {
+  claim if succeeds {
+    every id: PersonId {
+      result.left_out.any(warned => warned.id == id)
+        == ((groups.has(:around(:descendants, id))
+            or groups.has(:around(:descendants_and_spouses, id)))
+          and db.people.row(id)?.is_late == false
+          and db.places.row(user.id) != id
+          and not elders.has(id)
+          and not is_addressed(db.family_tree(), groups, id))
+    }
+  }
+
   kin = access.family(db, user)
   Preview {
     elders: Set.of(elders).map(id => addressee(db, kin, id)),
     readers: readers_for(kin.tree, groups, access.place(db, user))
       .map(id => addressee(db, kin, id)),
+    left_out: [],
   }
 }
 
