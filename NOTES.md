@@ -2,7 +2,7 @@
 
 ## Open questions
 Each has the answer that the app gives today.
-- **Is a grandmother one of "her descendants and their spouses"?** No, and nor is her husband. The host can add her, or name her as an elder.
+- **Should someone who is added to a post after an edit see "Edited"?** They don't, since they never had the earlier words. They do see "Heard before the edit" beside an elder.
 
 ## Who may do what
 - **A visitor** can only sign in. Nobody joins without an invitation.
@@ -36,6 +36,7 @@ Each has the answer that the app gives today.
 - A person can have any number of parents and spouses. A half-brother is called a brother.
 - The shortest connection has the fewest recorded parent and spouse ties, so a brother is two ties away. An uncle who is also your father-in-law is "your wife's father". Of two that are as short, the one through fewer marriages wins.
 - An abusua is everyone who is joined to a person only by ties between a mother and her child. A household is a person, their spouses and their children.
+- A descendants group, of either kind, leaves out its named person and their spouse. The preview says that the named person won't get the news, unless they've passed on, are the host, or are already an elder or in the audience. A button adds them as a "One person" group, and the host can still send without them.
 - Someone who has passed on still connects the others, but can't be addressed, named as an elder or invited. Any account of theirs works until an organizer disables it.
 - An elder needn't be in the audience, or have an account, but can't be the host. A post that's held for someone who can't acknowledge it waits until its host releases it.
 - A host is shown "Can't sign in" for anyone who is disabled or hasn't accepted their invitation, and isn't told which. That's in the preview, among the elders and in the list of who has opened the post, unless that place shows that they've heard it or opened it. Other elders see "Waiting". Since any relative may host, any can learn from a preview who can't sign in.

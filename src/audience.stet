@@ -58,6 +58,11 @@ fn is_maternal(tree: Tree, link: Link) -> Bool {
   }
 }
 
+// The person whose descendants it is, if it's that kind of group.
+pub fn ancestor_of(group: Group) -> PersonId? {
+  if group is :around(:descendants | :descendants_and_spouses, id) { id } else { none }
+}
+
 pub fn describe(tree: Tree, group: Group) -> Text {
   :around(circle, id) = group else return "The whole family"
   name = tree.person(id).name

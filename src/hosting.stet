@@ -60,12 +60,23 @@ export query preview(user: User, db: State, groups: Groups, elders: List<PersonI
     }
   }
 
-  kin = access.family(db, user)
+  (kin, host) = (access.family(db, user), access.place(db, user))
+  readers = readers_for(kin.tree, groups, host)
+  ancestors = Set.of(groups.filter_map(audience.ancestor_of)).keys()
+  prove every id: PersonId {
+    ancestors.has(id)
+      == (groups.has(:around(:descendants, id))
+        or groups.has(:around(:descendants_and_spouses, id)))
+  }
+
+  left_out = ancestors.filter(id => {
+    kin.tree.is_living(id) and id != host and not elders.has(id) and not readers.has(id)
+  })
+
   Preview {
     elders: Set.of(elders).map(id => addressee(db, kin, id)),
-    readers: readers_for(kin.tree, groups, access.place(db, user))
-      .map(id => addressee(db, kin, id)),
-    left_out: [],
+    readers: readers.map(id => addressee(db, kin, id)),
+    left_out: kin.relatives(left_out),
   }
 }
 

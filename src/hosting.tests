@@ -257,6 +257,21 @@ test "a host is told that the grandmother won't get her descendants' news, and c
   })
 }
 
+test "someone who heads two groups is named once" with scenarios {
+  play(() => {
+    (akosua, efua) = (Who.akosua.id(), Who.efua.id())
+    groups: Groups = [
+      :around(:descendants, akosua),
+      :around(:descendants_and_spouses, akosua),
+      :around(:descendants, efua),
+    ]
+
+    // Efua is in the audience already, as Akosua's daughter.
+    expect organized().send(Server.hosting.preview(groups, [])).left_out.map(it => it.id)
+      == [akosua]
+  })
+}
+
 test "nothing is said of an elder, the host or someone who has passed on"
     with scenarios, test_tabs {
   play(() => {

@@ -30,7 +30,11 @@ pub fn Kinship.relative(self, id: PersonId) -> Relative {
   @chain_to(id).last() else Relative { id, name: @tree.person(id).name, relation: "" }
 }
 
-pub fn Kinship.relatives(self, ids: [PersonId]) -> List<Relative> { ids.map(id => @relative(id)) }
+pub fn Kinship.relatives(self, ids: [PersonId]) -> List<Relative> {
+  claim every id: PersonId { result.any(relative => relative.id == id) == ids.has(id) }
+
+  ids.map(id => @relative(id))
+}
 
 // The reader, and then each person whom the words for `id` pass through: you, your mother, your
 // mother's brother. It's empty if no connection is recorded.

@@ -4,6 +4,7 @@ import icons { Icon }
 import widgets/combobox { MultiSelect, Option }
 import ../../src/audience { Circle, Group }
 import ../../src/family { Listed }
+import ../../src/kinship { Relative }
 import ./relatives { option_with_value, options_for, PersonOption }
 
 pub table Reach | label: Str                             | circle: Circle? {
@@ -17,6 +18,8 @@ pub table Reach | label: Str                             | circle: Circle? {
 
 // `person` is the value of the option that was picked.
 pub data Choice { key id: Int, reach: Reach = :in_laws_too, person: Text? = none }
+
+fn new_choice_id() -> Int { Random.below(1 << 50) }
 
 // This is none until the row is complete.
 pub fn Choice.group(self) -> Group? {
@@ -48,9 +51,22 @@ pub view AudiencePicker(edit to: Draft<Addressing>, everyone: [Listed]) {
       }
     </div>
   }
-  <button type="button" class="small" on.click={@to.choices.add().id.set(Random.below(1 << 50))}>
+  <button type="button" class="small" on.click={@to.choices.add().id.set(new_choice_id())}>
     <Icon name={icons.plus}/>"Add another group"
   </button>
+}
+
+// `is_stale` stops a second press from adding them twice, before the preview has caught up.
+pub view LeftOut(edit to: Draft<Addressing>, person: Relative, is_stale: Bool) {
+  fn add_them() {
+    @to.choices.add().set(Choice { id: new_choice_id(), reach: :alone, person: "{person.id}" })
+  }
+
+  <div class="notice stack left-out">
+    <p>"{person.name} won't get this."</p>
+    <small>"A group of someone's descendants doesn't include that person."</small>
+    <button type="button" disabled={is_stale} on.click={add_them()}>"Add {person.name}"</button>
+  </div>
 }
 
 view ChoiceFields(edit choice: Draft<Choice>, number: Int, everyone: [Listed]) {

@@ -8,7 +8,7 @@ import ../../src/family
 import ../../src/hosting { Address, Addressee, Groups, Preview }
 import ../../src/person { PersonId }
 import ../../src/post { Words }
-import ./address_fields { Addressing, AudiencePicker, ElderPicker }
+import ./address_fields { Addressing, AudiencePicker, ElderPicker, LeftOut }
 import ./layout { Shell }
 import ./relatives { NameTag, obstacle }
 import ./words_fields { WordsFields }
@@ -74,6 +74,9 @@ view ComposeScreen() at "/share" in Shell {
     <aside class="card stack">
       <h2>"How it will travel"</h2>
       if @preview.value is some(preview) { <Journey preview={preview} locked_out={@locked_out}/> }
+      for person in @preview.value?.left_out else [] {
+        <LeftOut to={edit @draft.to} person={person} is_stale={@latest is none}/>
+      }
       <button class="primary" disabled={@latest is none}>
         if @elders.is_empty() { "Send to the audience now" } else { "Send to the elders first" }
       </button>
