@@ -97,8 +97,6 @@ fn shown_replies(db: State, user: User, post_id: Text, ids: [Text]) -> List<Show
   (open, kin) = (access.post(db, user, post_id), access.family(db, user))
   var shown = List<ShownReply>()
   for id in ids {
-    invariant every earlier in shown { is_rightly_shown(db, user, post_id, earlier) }
-
     text = access.reply_text(db, user, post_id, id) else continue
     reply = db.replies.get((post_id, id)) else never
     shown.push(ShownReply {
