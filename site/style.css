@@ -45,6 +45,7 @@ article.card form { max-width: none }
 .name-tag small { color: var(--primary-text) }
 .name-tag:hover b { text-decoration: underline }
 .person-row { display: flex; align-items: center; justify-content: space-between; gap: .75rem }
+.elders .badge { max-width: 7rem; height: auto; white-space: normal; text-align: center }
 .profile > .avatar { width: 4rem; height: 4rem; margin-inline-end: .5rem; font-size: 1.4rem }
 .ties { --column-width: 16rem; --gap: 1rem; align-items: stretch }
 .ties > .card { align-content: start }
