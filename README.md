@@ -10,7 +10,7 @@ It's written in Stet, and needs Node 22.15 or later.
 Open http://127.0.0.1:8081 and sign in. You're the organizer: add yourself and your relatives under Family, and invite them under Invitations. With no mail settings, each mail is printed in the terminal.
 
     stet prove              # proves the claims
-    stet test --scripts     # runs the tests, and the built server with a family of 1,000
+    stet test --scripts     # runs the tests, and the built server with a family of 1,000 and a long thread
 
 NOTES.md has the rules in words. In the code, start at src/post.stet, src/access.stet and src/state.stet. The page is in site/.
 
@@ -18,6 +18,9 @@ NOTES.md has the rules in words. In the code, start at src/post.stet, src/access
 - **Whose turn it is.** A post's words can only be read through one function. It gives them to the host and the elders, to the post's readers once every elder has acknowledged it or it has been released, and to nobody else.
 - **Who its readers are.** When a post is sent, and when its host updates who gets it, its readers are exactly the living people in its groups, apart from the host. Nothing else changes them. src/audience_rules.stet says who is in each kind of group, and the proof starts from the saved people and ties.
 - **Who can send a post out.** Only its host can write, edit, release, readdress or delete a post, and each of those, like an acknowledgment, happens only by way of its own mutation. A post is saved with the words and the elders that its host sent. An acknowledgment or a release is for the very words that its sender saw. Editing or readdressing a held post leaves it held, and an edit that was sent for a held post is refused once that's out. Nobody acknowledges in an elder's place, changes which elders were named, or edits a held post and keeps its acknowledgments. A post that's out is never held again.
+- **What an elder has heard.** An elder is given as "Heard" from when they acknowledge a post until its words change, and as "Heard before the edit" once they've changed on a post that's out. That holds even if the server's clock is set back.
+- **Who is left out.** A preview names just those whose descendants are addressed, and who are living, aren't the host, aren't an elder and aren't in the audience.
+- **Long threads.** No answer has the text of more than 50 replies, and every reply or id in one is for that reader. A page has fewer than 50, or has no button, only if the reader has been given every reply that they may see.
 - **Replies among the elders.** A reply that's saved while its post is held, or that's sent as private, is marked, and keeps its mark. A marked reply's text goes only to the host and the elders, and any other's only to those who can see the post.
 - **Mail.** A mail about a post goes to one address, that of someone whose turn has come and whose account is in use. The code that sends it can't read the news, and nothing else sends mail but the code for choosing a password.
 - **One copy, labeled by the shortest connection.** No page of a reader's news has a post twice. The writer of each post and reply that they're shown is labeled by a shortest path through the saved ties, in the words that src/kinship_rules.stet gives it. The search for it always ends.
@@ -38,13 +41,15 @@ Each rule in `State.rules` is tested on every change, as well as proved. A new v
 ## What's only tested
 - That nobody can even tell that there's a held post, a private reply or a post that isn't for them. The tests play a scene with and without one, and compare what every route sends. Another checks that an open screen is sent nothing. None compares how long a reply takes.
 - That a fair request is accepted, and a stale one refused.
-- That each person does get their mail, and only once. A crash just as a mail is sent can repeat it, with the same Message-ID, which many mailboxes then hide.
+- That a thread shows its newest replies in order, each once and with no gaps, and has the button only if there's more to see.
+- Who is shown as "Can't sign in", and to whom.
+- That each person does get their mail, and only once, and which edits send one. A crash just as a mail is sent can repeat it, with the same Message-ID, which many mailboxes then hide.
 - The order, the pages and the search of a reader's news, and the labels of anyone but a writer.
 - Invitations, gatherings and all of the page, with stale screens, races, lost replies and restarts.
 - That typing which the page puts back is still for the same people.
-- That every query answers for a family of 1,000 with 3,000 posts of the longest kind.
+- That every query answers for a family of 1,000 with 3,000 posts of the longest kind, and that a post with 9,000 such replies can be read to its start and taken down.
 
-src/model.tests plays generated steps in a post's life against a plain model, and src/drawn_family.tests gives audiences and labels a model on generated families. The access test can't make up a post to the whole family, and says so. The tests of what nobody can tell cover one.
+src/model.tests plays generated steps in a post's life against a plain model, src/replies.tests does the same for an open thread, and src/drawn_family.tests gives audiences and labels a model on generated families. The access test can't make up a post to the whole family, and says so. The tests of what nobody can tell cover one.
 
 An organizer chooses whose address is whose, so has to be trusted. A dishonest one could invite their own address in an elder's or a host's place, read that person's news, and acknowledge or release it. If that person had joined, they'd find themselves locked out. If not, the organizer can remove the account again, and the post just shows "Heard".
 

@@ -33,7 +33,7 @@ pub data Thread { earlier_ids: List<Text>, newest: List<ShownReply>, next_start:
 
 // The newest page of replies, and any others from `start` on.
 export query list(user: User, db: State, post_id: Text, start: Bookmark?) -> Thread {
-  // However many replies there are, the answer is small enough to send.
+  // However many replies there are, the screen opens with just one page of them.
   claim if succeeds { result.newest.size <= 50 }
   claim if succeeds and start is none { result.earlier_ids.is_empty() }
   claim if succeeds {
