@@ -19,7 +19,7 @@ NOTES.md has the rules in words. In the code, start at src/post.stet, src/access
 - **Who its readers are.** When a post is sent, and when its host updates who gets it, its readers are exactly the living people in its groups, apart from the host. Nothing else changes them. src/audience_rules.stet says who is in each kind of group, and the proof starts from the saved people and ties.
 - **Who can send a post out.** Only its host can write, edit, release, readdress or delete a post, and each of those, like an acknowledgment, happens only by way of its own mutation. A post is saved with the words and the elders that its host sent. An acknowledgment or a release is for the very words that its sender saw. Editing or readdressing a held post leaves it held, and an edit that was sent for a held post is refused once that's out. Nobody acknowledges in an elder's place, changes which elders were named, or edits a held post and keeps its acknowledgments. A post that's out is never held again.
 - **What an elder has heard.** An elder is given as "Heard" from when they acknowledge a post until its words change, and as "Heard before the edit" once they've changed on a post that's out. That holds even if the server's clock is set back.
-- **Who is left out.** A preview names just those whose descendants are addressed, and who are living, aren't the host, aren't an elder and aren't in the audience.
+- **Who is left out.** A preview warns of just those whose descendants are addressed, and who are living, aren't the host, aren't an elder and aren't in the audience.
 - **Long threads.** No answer has the text of more than 50 replies, and every reply or id in one is for that reader. A page has fewer than 50, or has no button, only if the reader has been given every reply that they may see.
 - **Replies among the elders.** A reply that's saved while its post is held, or that's sent as private, is marked, and keeps its mark. A marked reply's text goes only to the host and the elders, and any other's only to those who can see the post.
 - **Mail.** A mail about a post goes to one address, that of someone whose turn has come and whose account is in use. The code that sends it can't read the news, and nothing else sends mail but the code for choosing a password.
