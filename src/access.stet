@@ -37,7 +37,9 @@ pub fn find_post(db: State, user: User, id: Str) -> OpenPost? {
   claim if result is some(open)
       and open.post.released_at is none
       and any elder in open.post.elders { not open.post.acknowledged.has(elder) } {
-    open.reader == open.post.host or open.post.elders.has(open.reader)
+    open.reader == open.post.host
+      or open.post.elders.has(open.reader)
+      or any _, spokesperson in open.post.spokespeople { spokesperson.id == open.reader }
   }
 
   (reader, post) = (try db.places.get(user.id), try db.posts.get(id))
@@ -51,6 +53,7 @@ pub spec fn is_their_turn(post: Post, id: PersonId) -> Bool {
   have_all_heard = every elder in post.elders { post.acknowledged.has(elder) }
   id == post.host
     or post.elders.has(id)
+    or (any _, spokesperson in post.spokespeople { spokesperson.id == id })
     or (post.readers.has(id) and (have_all_heard or post.released_at is not none))
 }
 
@@ -84,10 +87,13 @@ pub fn post(db: State, user: User, id: Str) -> OpenPost {
     else fail calls.not_found("There's no news for you here. It may have been taken down.")
 }
 
-pub type Part = host | elder | reader
+// Someone who has several parts is given the first of them.
+pub type Part = host | elder | spokesperson | reader
 
 pub fn OpenPost.part(self) -> Part {
-  if @reader == @post.host { :host } else if @post.elders.has(@reader) { :elder } else { :reader }
+  if @reader == @post.host { return :host }
+  if @post.elders.has(@reader) { return :elder }
+  if @post.is_spokesperson(@reader) { :spokesperson } else { :reader }
 }
 
 pub fn post_to_host(db: State, user: User, id: Str) -> OpenPost {

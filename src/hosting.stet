@@ -11,7 +11,8 @@ import ./kinship { Kinship, Relative }
 import ./membership
 import ./notices
 import ./person { PersonId }
-import ./post { is_held, Post, Words }
+import ./post { is_held, Post, Spokesperson, Words }
+import ./recording { recorded }
 import ./state { database, State }
 import ./tree { Tree }
 
@@ -81,7 +82,12 @@ export query preview(user: User, db: State, groups: Groups, elders: List<PersonI
 }
 
 // `previewed` is who the host was told would get the post. The tree may have changed since.
-pub data Address { groups: Groups, previewed: List<PersonId>, elders: List<PersonId> }
+pub data Address {
+  groups: Groups,
+  previewed: List<PersonId>,
+  elders: List<PersonId>,
+  spokespeople: Map<PersonId, PersonId> = Map(),  // by elder
+}
 
 // A gap between counted ids would tell the family that something is being held.
 pub fn random_id() -> Text { codec.hex(Random.bytes(12)) }
@@ -106,6 +112,7 @@ NewPost is backend.Change {
         and saved.groups == @address.groups
         and every id: PersonId {
           saved.elders.has(id) == @address.elders.has(id)
+            and saved.spokesperson_of(id) == @address.spokespeople.get(id)
             and saved.readers.has(id) == @address.previewed.has(id)
         }
     }
@@ -113,6 +120,16 @@ NewPost is backend.Change {
     host = access.place(db, user)
     check_address(db.family_tree(), @address, host)
     if @words.gathering is some(gathering) { gathering.check_is_ahead(tx.now) }
+    var spokespeople = Map<PersonId, Spokesperson>()
+    for elder, id in @address.spokespeople {
+      if not @address.elders.has(elder) {
+        fail calls.invalid("Only an elder can have a spokesperson.")
+      }
+
+      check_can_speak_for(db, id, elder)
+      spokespeople[elder] = Spokesperson { id, since: tx.now }
+    }
+
     post = Post {
       host,
       words: Private(@id, @words),
@@ -120,6 +137,7 @@ NewPost is backend.Change {
       readers: Set.of(@address.previewed),
       elders: Set.of(@address.elders),
       posted_at: tx.now,
+      spokespeople,
     }
 
     db.add_post(@id, post)
@@ -147,6 +165,18 @@ fn check_address(tree: Tree, address: Address, host: PersonId) {
     if not tree.is_living(elder) {
       fail calls.invalid("{tree.person(elder).name} can no longer be named as an elder.")
     }
+  }
+}
+
+pub fn check_can_speak_for(db: State, id: PersonId, elder: PersonId) {
+  person = recorded(db, id)
+  if id == elder {
+    fail calls.invalid("{person.name} can't be their own spokesperson.")
+  }
+
+  if person.is_late { fail calls.invalid("{person.name} has passed on.") }
+  if db.account_of(id) is none {
+    fail calls.invalid("{person.name} has no account, so can't be a spokesperson.")
   }
 }
 

@@ -19,6 +19,10 @@ pub fn Words.gathers_after(self, now: Moment) -> Bool {
   @gathers_at() is some(start) and now < start
 }
 
+// Someone who carries a post to an elder. `since` is when they last became one of that post's
+// spokespeople, which may have been for another elder.
+pub data Spokesperson { id: PersonId, since: Moment }
+
 // `readers` is who was in `groups` when the host last chose. `added_at` has those who weren't
 // there from the start.
 pub data Post {
@@ -32,6 +36,7 @@ pub data Post {
   released_at: Moment? = none,
   edited_at: Moment? = none,
   added_at: Map<PersonId, Moment> = Map(),
+  spokespeople: Map<PersonId, Spokesperson> = Map(),  // by elder
 }
 
 // Whether it has gone out to the wider family. That's worked out each time, and not saved, so no
@@ -47,14 +52,30 @@ pub spec fn is_held(post: Post) -> Bool {
   post.released_at is none and any elder in post.elders { not post.acknowledged.has(elder) }
 }
 
-pub fn Post.hears_first(self, id: PersonId) -> Bool { id == @host or @elders.has(id) }
+pub fn Post.spokesperson_of(self, elder: PersonId) -> PersonId? { @spokespeople.get(elder)?.id }
+
+// This is none for anyone who isn't a spokesperson now.
+pub fn Post.spokesperson_since(self, id: PersonId) -> Moment? {
+  @spokespeople.values().filter(it => it.id == id).map(it => it.since).min()
+}
+
+pub fn Post.is_spokesperson(self, id: PersonId) -> Bool {
+  @spokespeople.any((_, it) => it.id == id)
+}
+
+pub fn Post.hears_first(self, id: PersonId) -> Bool {
+  id == @host or @elders.has(id) or @is_spokesperson(id)
+}
 
 pub fn Post.has_reached(self, id: PersonId) -> Bool {
   @hears_first(id) or (@readers.has(id) and @is_out())
 }
 
-// An elder who is in the audience too is here once.
-pub fn Post.recipients(self) -> List<PersonId> { @elders.union(@readers).keys() }
+// Someone who has several parts is here once. The host isn't here, even as a spokesperson.
+pub fn Post.recipients(self) -> List<PersonId> {
+  spokespeople = Set.of(@spokespeople.values().map(it => it.id).filter(id => id != @host))
+  @elders.union(spokespeople).union(@readers).keys()
+}
 
 pub fn Post.awaits(self, id: PersonId) -> Bool { @elders.has(id) and not @acknowledged.has(id) }
 
@@ -73,12 +94,13 @@ pub spec fn Post.says(self, words: Words) -> Bool { @words == Private(@words.own
 
 // When their turn came, for someone whom it has reached.
 pub fn Post.arrival_for(self, id: PersonId) -> Moment {
-  if @hears_first(id) { return @posted_at }
+  if id == @host or @elders.has(id) { return @posted_at }
+  if @spokesperson_since(id) is some(since) { return since }
   went_out_at = @released_at else @acknowledged.values().max() else @posted_at
   max(went_out_at, @added_at.get(id) else went_out_at)
 }
 
-// One that `is_among_elders` is only for the post's host and its elders.
+// One that `is_among_elders` is only for the post's host, its elders and their spokespeople.
 pub data Reply { writer: PersonId, text: Private<Message>, at: Moment, is_among_elders: Bool }
 
 // A reply's place among its post's, which still means the same once it has been removed.
