@@ -114,6 +114,15 @@ pub fn post_to_acknowledge(db: State, user: User, id: Str) -> OpenPost {
   open
 }
 
+pub fn post_to_speak_for(db: State, user: User, id: Str, elder: PersonId) -> OpenPost {
+  open = post(db, user, id)
+  if open.post.spokesperson_of(elder) != open.reader {
+    fail calls.forbidden("Only that elder's spokesperson can do that.")
+  }
+
+  open
+}
+
 // The wider family isn't told of an elder whom the host didn't wait for.
 pub fn OpenPost.elders_shown(self) -> List<PersonId> {
   @post.elders.keys().filter(elder => @part() != :reader or not @post.awaits(elder))

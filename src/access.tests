@@ -65,7 +65,13 @@ fn set_up_users(name: Str) -> Customer {
   user.send(Server.receipts.answer(post_id, Seen.of(words.gathers_at()), :coming))
   user.send(Server.replies.add(post_id, false, "A reply from {name}"))
 
-  // This gives both posts' audiences someone new.
+  // The user speaks for an elder.
+  spokespeople = Map.of([other_id], other => (other, id))
+  through_user = Address { ..address_to(user, groups, [elder_id, other_id]), spokespeople }
+  carried_id = user.send(Server.hosting.publish(through_user, words))
+  user.send(Server.news.confirm(carried_id, other_id, Seen.of(words)))
+
+  // This gives the posts' audiences someone new.
   organizer.send(Server.recording.add_relative([elder_id], :child, Details {
     name: "{name}'s sister",
   }))
@@ -92,7 +98,9 @@ fn pry(outsiders: [TestClient], id: Text, words: Words) {
     act_on(outsider, id, words)
     previewing = Server.hosting.preview(groups, elders)
     readers = previewing.result_in(outsider.post_call(previewing).body)?.readers else []
-    address = Address { groups, previewed: readers.map(it => it.relative.id), elders }
+    me = Server.account.me().result_in(outsider.post_call(Server.account.me()).body)?.place else 0
+    spokespeople = Map.of([Who.akosua.id()], elder => (elder, me))
+    address = Address { groups, previewed: readers.map(it => it.relative.id), elders, spokespeople }
     publishing = Server.hosting.publish(address, words)
     if publishing.result_in(outsider.post_call(publishing).body) is some(own) {
       act_on(outsider, own, words)
@@ -103,6 +111,7 @@ fn pry(outsiders: [TestClient], id: Text, words: Words) {
 
 fn act_on(someone: TestClient, id: Text, words: Words) {
   _ = someone.post_call(Server.news.acknowledge(id, Seen.of(words)))
+  _ = someone.post_call(Server.news.confirm(id, Who.akosua.id(), Seen.of(words)))
   _ = someone.post_call(Server.receipts.answer(id, Seen.of(words.gathers_at()), :coming))
   for is_held in [true, false] {
     _ = someone.post_call(Server.revising.reword(id, Seen.of(is_held), Edit.of(words, words)))

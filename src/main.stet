@@ -30,6 +30,7 @@ claim never uses private_rows.read_as except [access.find_post, access.reply_tex
 claim never uses state.State.add_post except [hosting.NewPost.save]
 claim never uses state.State.release_post except [hosting.release]
 claim never uses state.State.acknowledge_post except [news.acknowledge]
+claim never uses state.State.confirm_post except [news.confirm]
 claim never uses state.State.reword_post except [revising.reword]
 claim never uses state.State.readdress_post except [revising.readdress]
 claim never uses state.State.remove_post except [hosting.take_down]
@@ -39,6 +40,7 @@ claim never uses state.State.remove_post except [hosting.take_down]
 claim never uses hosting.release except [hosting.add_routes]
 claim never uses hosting.take_down except [hosting.add_routes]
 claim never uses news.acknowledge except [news.add_routes]
+claim never uses news.confirm except [news.add_routes]
 claim never uses revising.reword except [revising.add_routes]
 claim never uses revising.readdress except [revising.add_routes]
 claim never uses calls.Seen.of

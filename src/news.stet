@@ -1,4 +1,4 @@
-// Reading the news, and acknowledging it as an elder.
+// Reading the news, and acknowledging it as an elder or for one.
 import calls { Seen }
 import text_search
 import server/backend { Now, Tx, User }
@@ -9,7 +9,8 @@ import ./hosting { addressee, Addressee }
 import ./kinship { Kinship, Relative }
 import ./kinship_rules { introduces }
 import ./notices
-import ./post { Hearing, Words }
+import ./person { PersonId }
+import ./post { Hearing, Post, Words }
 import ./state { State }
 import ./tree { Tree }
 
@@ -23,6 +24,7 @@ pub data Story {
   is_new: Bool,
   awaited: Int,
   needs_my_acknowledgment: Bool,
+  to_tell: List<Relative>,
 }
 
 fn Story.new(db: State, kin: Kinship, open: OpenPost) -> Story {
@@ -36,8 +38,16 @@ fn Story.new(db: State, kin: Kinship, open: OpenPost) -> Story {
     is_new: open.part() != :host and not db.receipts.has((open.id, open.reader)),
     awaited: if post.is_out() { 0 } else { post.elders.count(elder => post.awaits(elder)) },
     needs_my_acknowledgment: post.awaits(open.reader),
+    to_tell: kin.relatives(elders_to_tell(db, open)),
   }
 }
+
+// Those for whom the reader can still confirm.
+fn elders_to_tell(db: State, open: OpenPost) -> List<PersonId> {
+  open.post.elders_of(open.reader).filter(elder => open.post.awaits(elder) and is_living(db, elder))
+}
+
+fn is_living(db: State, id: PersonId) -> Bool { db.people.get(id)?.is_late == false }
 
 // It's the user's turn, and the post's host is introduced to them by the saved ties.
 spec fn is_rightly_shown(db: State, user: User, story: Story) -> Bool {
@@ -72,7 +82,7 @@ pub type PageNumber = Int where 1 <= it <= 1_000_000
 
 const page_size = 20
 
-// What's waiting for the reader's acknowledgment comes first, and then the newest.
+// What's waiting for the reader's acknowledgment or confirmation comes first, and then the newest.
 export query feed(user: User, db: State, search: Text, page: PageNumber) -> Feed {
   claim succeeds and are_rightly_listed(db, user, result.stories)
 
@@ -90,12 +100,13 @@ fn ids_in_order(db: State, user: User, search: Str) -> List<Text> {
     ids.retain(id => searched_text(tree, access.post(db, user, id)).contains(wanted))
   }
 
-  ranks = Map.of(ids, id => (id, rank(access.post(db, user, id))))
+  ranks = Map.of(ids, id => (id, rank(db, access.post(db, user, id))))
   ids.sorted_by(id => ranks.get(id) else never)
 }
 
-fn rank(open: OpenPost) -> (Bool, Int) {
-  (not open.post.awaits(open.reader), -open.post.arrival_for(open.reader).ms())
+fn rank(db: State, open: OpenPost) -> (Bool, Int) {
+  is_waiting = open.post.awaits(open.reader) or not elders_to_tell(db, open).is_empty()
+  (not is_waiting, -open.post.arrival_for(open.reader).ms())
 }
 
 fn searched_text(tree: Tree, open: OpenPost) -> Text {
@@ -129,7 +140,18 @@ fn upcoming(db: State, user: User, id: Text, now: Moment) -> Upcoming? {
   Upcoming { id, headline: words.headline, gathering, starts_at }
 }
 
-pub data Elder { addressee: Addressee, hearing: Hearing }
+// `through` is the spokesperson who has yet to tell them, or the one who did. It's none for an
+// elder who acknowledged in person.
+pub data Elder { addressee: Addressee, hearing: Hearing, through: Addressee? }
+
+fn Elder.new(db: State, kin: Kinship, post: Post, id: PersonId) -> Elder {
+  through = if post.awaits(id) { post.spokesperson_of(id) } else { post.heard_through.get(id) }
+  Elder {
+    addressee: addressee(db, kin, id),
+    hearing: post.hearing(id),
+    through: through.map(spokesperson => addressee(db, kin, spokesperson)),
+  }
+}
 
 pub data FullStory {
   story: Story,
@@ -156,8 +178,7 @@ export query one(user: User, db: State, id: Text) -> FullStory {
     story: Story(db, kin, open),
     my_part: open.part(),
     audience: post.groups.map(group => audience.describe(kin.tree, group)),
-    elders: open.elders_shown()
-      .map(elder => Elder { addressee: addressee(db, kin, elder), hearing: post.hearing(elder) }),
+    elders: open.elders_shown().map(elder => Elder(db, kin, post, elder)),
     was_released: post.released_at is not none and post.hears_first(open.reader),
     was_edited: post.edited_at is some(at) and at > post.arrival_for(open.reader),
   }
@@ -177,5 +198,34 @@ export mutation acknowledge(user: User, edit db: State, edit tx: Tx, id: Text, s
   seen.check_unchanged(open.words)
   if not open.post.awaits(open.reader) { return }
   db.acknowledge_post(id, open.reader, tx.now)
+  notices.send_for(db, edit tx, id, open.post)
+}
+
+// A spokesperson says that they've told their elder the words in `seen`.
+export mutation confirm(
+  user: User,
+  edit db: State,
+  edit tx: Tx,
+  id: Text,
+  elder: PersonId,
+  seen: Seen<Words>,
+) {
+  claim if succeeds {
+    db.places.row(user.id) is some(me)
+      and db.posts.row(id) is some(saved)
+      and saved.spokespeople.get(elder)?.id == me
+      and db.people.row(elder)?.is_late == false
+      and not saved.awaits(elder)
+      and saved.says(seen.value)
+  }
+
+  open = access.post_to_speak_for(db, user, id, elder)
+  seen.check_unchanged(open.words)
+  if not is_living(db, elder) {
+    fail calls.invalid("{db.family_tree().person(elder).name} can no longer be told.")
+  }
+
+  if not open.post.awaits(elder) { return }
+  db.confirm_post(id, elder, open.reader, tx.now)
   notices.send_for(db, edit tx, id, open.post)
 }

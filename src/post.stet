@@ -37,6 +37,7 @@ pub data Post {
   edited_at: Moment? = none,
   added_at: Map<PersonId, Moment> = Map(),
   spokespeople: Map<PersonId, Spokesperson> = Map(),  // by elder
+  heard_through: Map<PersonId, PersonId> = Map(),     // who confirmed in an elder's place
 }
 
 // Whether it has gone out to the wider family. That's worked out each time, and not saved, so no
@@ -78,6 +79,11 @@ pub fn Post.recipients(self) -> List<PersonId> {
 }
 
 pub fn Post.awaits(self, id: PersonId) -> Bool { @elders.has(id) and not @acknowledged.has(id) }
+
+// The elders for whom this person is the spokesperson.
+pub fn Post.elders_of(self, id: PersonId) -> List<PersonId> {
+  @spokespeople.keys().filter(elder => @spokesperson_of(elder) == id)
+}
 
 pub type Hearing = not_yet | before_edit | heard
 

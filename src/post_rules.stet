@@ -8,7 +8,7 @@ pub fn is_left_to_host(before: Post?, after: Post?, actor: PersonId?) -> Bool {
   was = before else return after?.host == actor
   now = after else return was.host == actor
   if was.host == actor { return now.host == was.host }
-  now == Post { ..was, acknowledged: now.acknowledged }
+  now == Post { ..was, acknowledged: now.acknowledged, heard_through: now.heard_through }
     and was.acknowledged.all((elder, _) => now.acknowledged.has(elder))
 }
 
@@ -25,14 +25,22 @@ pub fn decisions_come_alone(before: Post?, after: Post?) -> Bool {
   }
 
   now.acknowledged.all((elder, _) => was.acknowledged.has(elder))
-    or now == Post { ..was, acknowledged: now.acknowledged }
+    or now == Post { ..was, acknowledged: now.acknowledged, heard_through: now.heard_through }
 }
 
-pub fn elders_speak_for_themselves(before: Post?, after: Post?, actor: PersonId?) -> Bool {
+// A spokesperson's word is saved as theirs, and whichever word came first stands.
+pub fn elders_speak_or_are_spoken_for(before: Post?, after: Post?, actor: PersonId?) -> Bool {
   now = after else return true
   was = before else return now.acknowledged.is_empty()
-  now.elders == was.elders
-    and now.acknowledged.all((elder, _) => was.acknowledged.has(elder) or elder == actor)
+  now.elders == was.elders and now.acknowledged.all((elder, _) => {
+    through = now.heard_through.get(elder)
+    if was.acknowledged.has(elder) { return through == was.heard_through.get(elder) }
+    if through is none {
+      elder == actor
+    } else {
+      through == actor and was.spokesperson_of(elder) == actor
+    }
+  })
 }
 
 // An elder's acknowledgment can't send out words that they haven't read.

@@ -1,13 +1,15 @@
 // A spokesperson carries news to an elder. Ama hosts, to Akosua's descendants and their spouses.
-import calls { Seen }
-import server/scenarios { TestClient }
-import ./hosting { Address, address, birth }
+import calls { Edit, Seen }
+import test_tabs { BrowserTab, css }
+import server/scenarios { TestClient, wait }
+import ./hosting { Address, address, announce, birth }
 import ./main { play }
 import ./mensahs { invited, organized, Who }
 import ./news { headlines }
 import ./post { Words }
 import ./receipts
 import ./recording { Details }
+import ./revising
 
 // Each pair is an elder and then their spokesperson.
 pub fn announce_through(
@@ -29,7 +31,7 @@ pub fn usual_four() -> (TestClient, TestClient, TestClient, TestClient) {
 pub fn record_passing(organizer: TestClient, who: Who) {
   living = Details(who.person())
   late = Details { ..living, is_late: true }
-  _ = organizer.send(Server.recording.change_person(who.id(), calls.Edit.of(living, late)))
+  _ = organizer.send(Server.recording.change_person(who.id(), Edit.of(living, late)))
 }
 
 test "a spokesperson sees a post at once, and keeps it, even from outside its audience"
@@ -74,5 +76,142 @@ test "the host's list of who has opened a post has each spokesperson once" with 
     id = announce_through(ama, pairs, pairs.map(pair => pair.0))
     listed = ama.send(Server.receipts.deliveries(id)).map(it => it.addressee.relative.id)
     expect listed.sorted() == Who.all.filter(who => who is not :ama | :kwabena).map(who => who.id())
+  })
+}
+
+// ## Confirming
+
+pub fn acknowledge(elder: TestClient, id: Text, words: Words = birth) {
+  elder.send(Server.news.acknowledge(id, Seen.of(words)))
+}
+
+pub fn confirm(spokesperson: TestClient, id: Text, elder: Who = :akosua, words: Words = birth) {
+  spokesperson.send(Server.news.confirm(id, elder.id(), Seen.of(words)))
+}
+
+// What's beside each elder on their screen.
+fn marks(reader: TestClient, id: Text) -> List<Text> {
+  reader.open_tab("/news/{id}").texts(css(".elders .badge"))
+}
+
+fn buttons(tab: BrowserTab) -> List<Text> {
+  wait(2s)
+  tab.texts(css(".acknowledge button"))
+}
+
+test "a spokesperson's confirmation counts for the elder, and is shown as the spokesperson's"
+    with scenarios, test_tabs {
+  play(() => {
+    (abena, ama, kwame, kojo) = usual_four()
+    id = announce_through(ama)
+    for insider in [copy ama, copy kwame, copy abena] {
+      expect marks(insider, id) == ["Waiting for Abena Mensah", "Waiting"]
+    }
+
+    tab = abena.open_tab("/")
+    expect tab.texts(css(".stage")) == ["Open this to carry it to Akosua Mensah"]
+    tab.click("A girl!")
+    tab.click("I have told Akosua Mensah")
+    expect buttons(tab) == [] and headlines(kojo) == []
+    acknowledge(kwame, id)
+    expect marks(kojo, id) == ["Heard through Abena Mensah", "Heard"]
+  })
+}
+
+test "an elder who speaks for two others has a button for each" with scenarios, test_tabs {
+  play(() => {
+    (abena, ama, _, kojo) = usual_four()
+    (efua, _) = (invited(abena, :efua), invited(abena, :yaw))
+    id = announce_through(ama, [(:akosua, :efua), (:yaw, :efua)], [:akosua, :yaw, :efua])
+    tab = efua.open_tab("/news/{id}")
+    expect buttons(tab)
+      == ["I have heard this news", "I have told Akosua Mensah", "I have told Yaw Mensah"]
+    tab.click("I have heard this news")
+    tab.click("I have told Akosua Mensah")
+    expect buttons(tab) == ["I have told Yaw Mensah"] and headlines(kojo) == []
+    expect tab.is_visible("2 of 3 acknowledged. The wider family can't see this yet.")
+    tab.click("I have told Yaw Mensah")
+    expect marks(kojo, id) == ["Heard through Efua Owusu", "Heard through Efua Owusu", "Heard"]
+  })
+}
+
+test "a host who speaks for one elder still waits for the other" with scenarios, test_tabs {
+  play(() => {
+    (_, ama, _, kojo) = usual_four()
+    id = announce_through(ama, [(:akosua, :ama)])
+    ama.open_tab("/news/{id}").click("I have told Akosua Mensah")
+    expect marks(ama, id) == ["Heard through Ama Boateng", "Waiting"] and headlines(kojo) == []
+  })
+}
+
+test "a confirmation is for the words that were on the screen" with scenarios, test_tabs {
+  play(() => {
+    (abena, ama, kwame, kojo) = usual_four()
+    id = announce_through(ama)
+    (second, third) =
+      (Words { ..birth, message: "Twins!" }, Words { ..birth, message: "Triplets!" })
+    confirm(abena, id)
+    _ = ama.send(Server.revising.reword(id, Seen.of(true), Edit.of(birth, second)))
+    expect confirm(abena, id) fails e and e.code == "changed_elsewhere"
+    expect marks(ama, id) == ["Waiting for Abena Mensah", "Waiting"]
+
+    confirm(abena, id, words: second)
+    acknowledge(kwame, id, second)
+    _ = ama.send(Server.revising.reword(id, Seen.of(false), Edit.of(second, third)))
+    confirm(abena, id, words: third)  // The first one stands.
+    expect marks(kojo, id)
+      == ["Heard through Abena Mensah before the edit", "Heard before the edit"]
+  })
+}
+
+test "nobody confirms for another's elder, or for one who has passed on" with scenarios {
+  play(() => {
+    (abena, ama, kwame, kojo) = usual_four()
+    id = announce_through(ama)
+    expect confirm(abena, id, :kwame) fails e and e.kind is :forbidden
+    expect acknowledge(abena, id) fails e and e.kind is :forbidden
+    for other in [copy ama, copy kwame] {
+      expect confirm(other, id) fails e and e.kind is :forbidden
+    }
+
+    expect confirm(kojo, id) fails e and e.kind is :not_found
+    record_passing(abena, :akosua)
+    expect confirm(abena, id) fails e and e.message == "Akosua Mensah can no longer be told."
+    story = abena.send(Server.news.one(id)).story
+    expect story.awaited == 2 and story.to_tell == []
+  })
+}
+
+test "the wider family is told only of a spokesperson through whom an elder heard"
+    with scenarios, test_tabs {
+  play(() => {
+    (abena, ama, kwame, kojo) = usual_four()
+    esi = invited(abena, :esi)
+    id = announce_through(ama, [(:akosua, :abena), (:kwame, :esi)])
+    acknowledge(kwame, id)
+    expect buttons(esi.open_tab("/news/{id}")) == []
+    confirm(esi, id, :kwame)  // from a screen that's out of date
+    expect marks(ama, id) == ["Waiting for Abena Mensah", "Heard"]
+
+    ama.send(Server.hosting.release(id, Seen.of(birth)))
+    tab = kojo.open_tab("/news/{id}")
+    expect tab.texts(css(".elders b")) == ["Kwame Mensah"] and marks(kojo, id) == ["Heard"]
+    for name in ["Esi", "Abena"] { expect not tab.received_text().contains(name) }
+    abena.open_tab("/news/{id}").click("I have told Akosua Mensah")
+    expect marks(kojo, id) == ["Heard through Abena Mensah", "Heard"]
+  })
+}
+
+test "a post tops a spokesperson's list until all of their elders have heard" with scenarios {
+  play(() => {
+    (abena, ama, kwame, _) = usual_four()
+    id = announce_through(ama, [(:akosua, :abena), (:kwame, :abena)])
+    wait(1h)
+    _ = announce(ama, [], Words { ..birth, headline: "Chairs" })
+    if each(true, false) { ama.send(Server.hosting.release(id, Seen.of(birth))) }
+    acknowledge(kwame, id)
+    expect headlines(abena) == ["A girl!", "Chairs"]
+    if each(true, false) { confirm(abena, id) } else { record_passing(abena, :akosua) }
+    expect headlines(abena) == ["Chairs", "A girl!"]
   })
 }

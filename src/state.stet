@@ -134,14 +134,34 @@ pub fn State.release_post(edit self, id: Str, now: Moment) {
   _ = @posts.update(id, post => { post.released_at = now })
 }
 
-// The clock can be set back, so this and `reword_post` each date themselves after the other.
+// The clock can be set back, so these two date themselves after an edit, and an edit after them.
 pub fn State.acknowledge_post(edit self, id: Str, elder: PersonId, now: Moment) {
-  _ = @posts.update(id, post => { post.acknowledged[elder] = max(now, post.edited_at else now) })
+  _ = @posts.update(id, post => {
+    post.acknowledged[elder] = max(now, post.edited_at else now)
+    _ = post.heard_through.swap_remove(elder)
+  })
+}
+
+pub fn State.confirm_post(
+  edit self,
+  id: Str,
+  elder: PersonId,
+  spokesperson: PersonId,
+  now: Moment,
+) {
+  _ = @posts.update(id, post => {
+    post.acknowledged[elder] = max(now, post.edited_at else now)
+    post.heard_through[elder] = spokesperson
+  })
 }
 
 pub fn State.reword_post(edit self, id: Str, words: Words, now: Moment) {
   _ = @posts.update(id, post => {
-    if not post.is_out() { post.acknowledged = Map() }
+    if not post.is_out() {
+      post.acknowledged = Map()
+      post.heard_through = Map()
+    }
+
     post.words = Private(id, words)
     post.edited_at = max(now, post.acknowledged.values().max().map(just_after) else now)
   })
@@ -260,10 +280,10 @@ pub State is saved_state.Stored {
     proved require kept_apart
 
     kept_elders = tx.keeps_rule(
-      "nobody acknowledges for an elder, or changes which elders were named",
+      "only an elder or their spokesperson acknowledges, and nobody changes which elders were named",
       posts.all_changes(
         before.posts,
-        (_, was, now) => post_rules.elders_speak_for_themselves(was, now, actor),
+        (_, was, now) => post_rules.elders_speak_or_are_spoken_for(was, now, actor),
       ),
     )
     proved require kept_elders

@@ -1,9 +1,10 @@
 // These tests break each rule in `State.rules` on purpose. The mutations never do, so nothing else
 // would notice if a rule were weakened or removed.
+import ./post { Spokesperson }
 
 fn words(headline: Str) -> Private<Words> { Private("1", Words { headline, message: "Come." }) }
 
-// Bo and Cy are its elders, and Di is the wider family.
+// Bo and Cy are its elders, Bo speaks for Cy, and Di is the wider family.
 fn anns_post() -> Post {
   Post {
     host: 1,
@@ -12,6 +13,7 @@ fn anns_post() -> Post {
     readers: Set.of([4]),
     elders: Set.of([2, 3]),
     posted_at: Moment.epoch(),
+    spokespeople: Map.of([3], elder => (elder, Spokesperson { id: 2, since: Moment.epoch() })),
   }
 }
 
@@ -27,6 +29,10 @@ fn change_held(edit current: State, change: fn(edit Post)) {
 
 fn acknowledge(edit current: State, elder: PersonId) {
   change_held(edit current, held => { held.acknowledged[elder] = Moment.epoch() })
+}
+
+fn confirm(edit current: State, elder: PersonId, through: PersonId) {
+  current.confirm_post("held", elder, through, Moment.epoch())
 }
 
 // Returns whether the rules let `user_id` make this edit. Ann has one post that's out, and one that
@@ -132,12 +138,25 @@ test "a release, an acknowledgment or a change of readers comes with no other ch
   }))
 }
 
-test "nobody acknowledges for an elder, or changes which elders were named" {
+test "nobody acknowledges in an elder's own name, or changes which elders were named" {
   expect is_allowed("cy", current => acknowledge(edit current, 3))
   expect not is_allowed(each("ann", "bo", "di"), current => acknowledge(edit current, 3))
   expect not is_allowed("ann", current => change_held(edit current, held => {
     held.elders = Set.of([2])
   }))
+}
+
+test "only an elder's spokesperson confirms for them, and the first word stands" {
+  (user, through) = (each("ann", "bo", "cy", "di"), each(1..=4))
+  expect is_allowed(user, current => confirm(edit current, 3, through))
+    == (user == "bo" and through == 2)
+
+  // Bo has acknowledged in person.
+  expect not is_allowed(user, current => confirm(edit current, 2, through))
+
+  heard = Post { ..anns_post(), acknowledged: Map.of([3], elder => (elder, Moment.epoch())) }
+  told = Post { ..heard, heard_through: Map.of([3], elder => (elder, 2)) }
+  expect not post_rules.elders_speak_or_are_spoken_for(told, heard, through)
 }
 
 test "the elders are asked again if a held post is edited" {

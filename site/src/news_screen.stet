@@ -1,5 +1,6 @@
 // The first screen: the news that has reached this reader.
 import icons { Icon }
+import locale
 import widgets/relative_time { RelativeTime }
 import ../../src/account
 import ../../src/news { PageNumber, Story }
@@ -55,7 +56,10 @@ view NewsScreen(edit search: Text = "", edit page: PageNumber = 1) at "/" in She
 }
 
 view StoryCard(story: Story) {
-  <article class="card story" class.for-elder={story.needs_my_acknowledgment}>
+  <article
+    class="card story"
+    class.for-elder={story.needs_my_acknowledgment or not story.to_tell.is_empty()}
+  >
     <Byline story={story}/>
     <h2><a href="/news/{story.id}">{story.words.headline}</a></h2>
     <p class="excerpt">{story.words.message}</p>
@@ -65,6 +69,11 @@ view StoryCard(story: Story) {
     if story.needs_my_acknowledgment {
       <p class="fact stage">
         <Icon name={icons.crown}/><b>"Open this to acknowledge it as an elder"</b>
+      </p>
+    } else if not story.to_tell.is_empty() {
+      <p class="fact stage">
+        <Icon name={icons.crown}/>
+        <b>"Open this to carry it to {locale.list(story.to_tell.map(it => it.name))}"</b>
       </p>
     } else if story.awaited > 0 {
       <p class="fact stage">

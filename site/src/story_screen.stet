@@ -1,8 +1,9 @@
-// One post in full, with what its host, its elders and its readers can each do.
+// One post in full, with what its host, elders, spokespeople and readers can each do.
 import calls
 import icons { Icon }
 import widgets/toasts
 import ../../src/hosting
+import ../../src/kinship { Relative }
 import ../../src/news { Elder, FullStory, Story }
 import ../../src/person { PersonId }
 import ../../src/receipts
@@ -43,6 +44,7 @@ view StoryScreen(id: Text) at "/news/{id}" in Shell {
         </p>
       </article>
       if @story.needs_my_acknowledgment { <Acknowledge story={@story}/> }
+      if not @story.to_tell.is_empty() { <Confirm story={@story}/> }
       if @story.words.gathering is not none { <Guests story={@story} list={@guest_list}/> }
     </div>
     <aside class="stack">
@@ -83,6 +85,29 @@ view Acknowledge(story: Story) {
   </div>
 }
 
+view Confirm(story: Story) {
+  live decision = calls.deciding_on(story.words)
+
+  fn confirm(elder: Relative) {
+    await Server.news.confirm(story.id, elder.id, @decision.seen)
+    toasts.show("Medaase. {elder.name} is now shown as having heard.", kind: :success)
+  }
+
+  <div class="notice stack acknowledge confirm">
+    <h2 class="fact"><Icon name={icons.crown}/>"This news is yours to carry"</h2>
+    <p>
+      if story.awaited == 0 {
+        "It has since been released to the family, but you can still tell them and confirm it."
+      } else {
+        "Tell them first, and then confirm it here. That counts as their acknowledgment."
+      }
+    </p>
+    for elder in story.to_tell {
+      <button class="primary" on.click={await confirm(elder)}>"I have told {elder.name}"</button>
+    }
+  </div>
+}
+
 view Elders(full: FullStory, locked_out: [PersonId] = []) {
   live awaited = full.story.awaited
 
@@ -104,18 +129,31 @@ view Elders(full: FullStory, locked_out: [PersonId] = []) {
     </hgroup>
     for elder in full.elders key elder.addressee.relative.id {
       <ElderRow elder={elder} locked_out={locked_out}/>
+      if full.my_part is :host and elder.hearing is :not_yet and elder.through is some(through) {
+        if obstacle(through, locked_out) is some(words) {
+          <small class="danger stuck">"{through.relative.name}: {words}"</small>
+        }
+      }
     }
     if full.my_part is :host and @awaited > 0 { <ReleaseButton story={full.story}/> }
   </article>
 }
 
 view ElderRow(elder: Elder, locked_out: [PersonId]) {
+  live heard: Text = if elder.through is some(it) {
+    "Heard through {it.relative.name}"
+  } else {
+    "Heard"
+  }
+
   <div class="person-row">
     <NameTag relative={elder.addressee.relative}/>
     if elder.hearing is :heard {
-      <span class="badge success"><Icon name={icons.check}/>"Heard"</span>
+      <span class="badge success"><Icon name={icons.check}/>{@heard}</span>
     } else if elder.hearing is :before_edit {
-      <span class="badge">"Heard before the edit"</span>
+      <span class="badge">"{@heard} before the edit"</span>
+    } else if elder.through is some(through) {
+      <span class="badge warning">"Waiting for {through.relative.name}"</span>
     } else if obstacle(elder.addressee, locked_out) is some(words) {
       <span class="badge">{words}</span>
     } else {
