@@ -128,12 +128,19 @@ pub fn OpenPost.elders_shown(self) -> List<PersonId> {
   @post.elders.keys().filter(elder => @part() != :reader or not @post.awaits(elder))
 }
 
+// Someone who is only a spokesperson reads nothing from before they were named. They were named
+// while the post was held, so all of that is private.
+fn OpenPost.reads_from(self) -> Moment? {
+  if @part() is :spokesperson { @post.spokesperson_since(@reader) } else { none }
+}
+
 // This is the only way to a reply's text, as main.stet claims.
 pub fn reply_text(db: State, user: User, post_id: Str, id: Str) -> Text? {
   claim (result is not none) == may_see_reply(db, user, post_id, id)
 
   (open, reply) = (try find_post(db, user, post_id), try db.replies.get((post_id, id)))
   if reply.is_among_elders and open.part() is :reader { return none }
+  if open.reads_from() is some(since) and reply.at < since { return none }
   some(try reply.text.read(private_rows.read_as(reply.text.owner)))
 }
 
@@ -141,12 +148,22 @@ pub spec fn may_see_reply(db: State, user: User, post_id: Str, id: Str) -> Bool 
   db.places.row(user.id) is some(me)
     and db.posts.row(post_id) is some(saved)
     and db.replies.row((post_id, id)) is some(said)
-    and is_their_turn(saved, me)
-    and (not said.is_among_elders or me == saved.host or saved.elders.has(me))
+    and is_for_them(saved, said, me)
+}
+
+pub spec fn is_for_them(post: Post, said: Reply, id: PersonId) -> Bool {
+  if id == post.host or post.elders.has(id) {
+    true
+  } else if any _, named in post.spokespeople { named.id == id } {
+    any _, named in post.spokespeople { named.id == id and named.since <= said.at }
+  } else {
+    is_their_turn(post, id) and not said.is_among_elders
+  }
 }
 
 // The newest `count` replies that the user may see, newest first. A reader's come from an index
-// that has no private ones, so those can't shorten a page.
+// that has no private ones, and a spokesperson's start at their naming, so those that they may not
+// see can't shorten a page.
 pub fn newest_replies(db: State, user: User, post_id: Str, count: Size) -> List<Text> {
   claim if succeeds { result.size <= count }
   claim if succeeds {
@@ -192,6 +209,8 @@ fn replies_for(
 
   if open.part() is :reader {
     db.replies.all_by(it => it.for_family).under(open.id)
+  } else if open.reads_from() is some(since) {
+    db.replies.all_by(it => it.all).under(open.id).from((open.id, since, ""))
   } else {
     db.replies.all_by(it => it.all).under(open.id)
   }

@@ -24,13 +24,14 @@ test "each route keeps users apart" with scenarios {
   set_time_limit(5m)
   access_test.run(play, set_up_users, [
     :shared("/_calls/reset/*"),
-    // The tree is everyone's, and a host may address anyone in it.
+    // The tree is everyone's, and a host may address or name anyone in it.
     :shared("/_calls/family/*"),
     :shared("/_calls/hosting/preview"),
     :shared("/_calls/hosting/locked_out"),
     :shared_input("POST /_calls/hosting/publish", "elders"),
     :shared_input("POST /_calls/hosting/publish", "around"),
     :shared_input("POST /_calls/hosting/publish", "previewed"),
+    :shared_input("POST /_calls/revising/change_spokesperson", "named"),
   ])
 }
 
@@ -69,6 +70,7 @@ fn set_up_users(name: Str) -> Customer {
   spokespeople = Map.of([other_id], other => (other, id))
   through_user = Address { ..address_to(user, groups, [elder_id, other_id]), spokespeople }
   carried_id = user.send(Server.hosting.publish(through_user, words))
+  user.send(Server.revising.change_spokesperson(carried_id, elder_id, Seen.of(none), id))
   user.send(Server.news.confirm(carried_id, other_id, Seen.of(words)))
 
   // This gives the posts' audiences someone new.
@@ -112,6 +114,9 @@ fn pry(outsiders: [TestClient], id: Text, words: Words) {
 fn act_on(someone: TestClient, id: Text, words: Words) {
   _ = someone.post_call(Server.news.acknowledge(id, Seen.of(words)))
   _ = someone.post_call(Server.news.confirm(id, Who.akosua.id(), Seen.of(words)))
+  _ = someone.post_call(
+    Server.revising.change_spokesperson(id, Who.kwame.id(), Seen.of(none), Who.abena.id())
+  )
   _ = someone.post_call(Server.receipts.answer(id, Seen.of(words.gathers_at()), :coming))
   for is_held in [true, false] {
     _ = someone.post_call(Server.revising.reword(id, Seen.of(is_held), Edit.of(words, words)))

@@ -33,6 +33,7 @@ claim never uses state.State.acknowledge_post except [news.acknowledge]
 claim never uses state.State.confirm_post except [news.confirm]
 claim never uses state.State.reword_post except [revising.reword]
 claim never uses state.State.readdress_post except [revising.readdress]
+claim never uses state.State.set_spokesperson except [revising.change_spokesperson]
 claim never uses state.State.remove_post except [hosting.take_down]
 
 // Nor can one of those decisions be made for someone, by calling its mutation from another file, or
@@ -43,6 +44,7 @@ claim never uses news.acknowledge except [news.add_routes]
 claim never uses news.confirm except [news.add_routes]
 claim never uses revising.reword except [revising.add_routes]
 claim never uses revising.readdress except [revising.add_routes]
+claim never uses revising.change_spokesperson except [revising.add_routes]
 claim never uses calls.Seen.of
 
 // The only other mail is a link to choose a password.

@@ -95,6 +95,11 @@ pub fn Post.hearing(self, elder: PersonId) -> Hearing {
   if @edited_at is some(at) and heard_at < at { :before_edit } else { :heard }
 }
 
+// The clock can be set back, and a reply mustn't seem older than a naming that it followed.
+pub fn Post.date_for_reply(self, now: Moment) -> Moment {
+  max(now, @spokespeople.values().map(it => it.since).max() else now)
+}
+
 // Whether these are its words. Only a claim can ask, since the answer would give them away.
 pub spec fn Post.says(self, words: Words) -> Bool { @words == Private(@words.owner, words) }
 

@@ -24,6 +24,10 @@ pub fn decisions_come_alone(before: Post?, after: Post?) -> Bool {
     return now == Post { ..was, readers: now.readers, added_at: now.added_at }
   }
 
+  if now.spokespeople != was.spokespeople {
+    return now == Post { ..was, spokespeople: now.spokespeople }
+  }
+
   now.acknowledged.all((elder, _) => was.acknowledged.has(elder))
     or now == Post { ..was, acknowledged: now.acknowledged, heard_through: now.heard_through }
 }
@@ -40,6 +44,28 @@ pub fn elders_speak_or_are_spoken_for(before: Post?, after: Post?, actor: Person
     } else {
       through == actor and was.spokesperson_of(elder) == actor
     }
+  })
+}
+
+pub fn spokespeople_are_for_awaited_elders(before: Post?, after: Post?) -> Bool {
+  now = after else return true
+  was = before else return now.spokespeople.all((elder, it) => now.awaits(elder) and it.id != elder)
+  was.spokespeople.all((elder, _) => is_fair_change(was, now, elder))
+    and now.spokespeople.all((elder, _) => is_fair_change(was, now, elder))
+}
+
+fn is_fair_change(was: Post, now: Post, elder: PersonId) -> Bool {
+  now.spokespeople.get(elder) == was.spokespeople.get(elder)
+    or (not was.is_out() and was.awaits(elder) and now.spokesperson_of(elder) != elder)
+}
+
+// A spokesperson reads the replies that are dated from their naming on, so that has to be after
+// every reply that's there. One who is given another elder keeps their date.
+pub fn namings_follow_replies(before: Post?, after: Post?, last_reply_at: Moment?) -> Bool {
+  (some(was), some(now)) = (before, after) else return true
+  now.spokespeople.all((_, named) => {
+    was.spokespeople.any((_, earlier) => earlier == named)
+      or if last_reply_at is some(at) { at < named.since } else { true }
   })
 }
 

@@ -142,7 +142,7 @@ NewReply is backend.Change {
     reply = Reply {
       writer: open.reader,
       text: Private(@post_id, @text),
-      at: tx.now,
+      at: open.post.date_for_reply(tx.now),
       is_among_elders,
     }
 

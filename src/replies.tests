@@ -69,19 +69,19 @@ test "a reply is removed only by its writer or the host" with scenarios {
 
 // ## Long threads
 
-const show_earlier = "Show earlier replies"
+pub const show_earlier = "Show earlier replies"
 
-fn numbers(first: Int, last: Int) -> List<Text> {
+pub fn numbers(first: Int, last: Int) -> List<Text> {
   List.filled_by(last - first + 1, i => "{first + i}")
 }
 
-fn write(writer: TestClient, id: Text, texts: [Text], is_private: Bool = false) {
+pub fn write(writer: TestClient, id: Text, texts: [Text], is_private: Bool = false) {
   for text in texts {
     writer.send(Server.replies.add(id, is_private, Message.of(text) else never))
   }
 }
 
-fn thread_on(tab: BrowserTab) -> List<Text> {
+pub fn thread_on(tab: BrowserTab) -> List<Text> {
   wait(2s)
   tab.texts(css(".reply p"))
 }

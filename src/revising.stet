@@ -1,10 +1,11 @@
-// How a host changes what a post says, or who gets it, after sending it.
+// How a host changes what a post says, who gets it or who carries it, after sending it.
 import calls { Edit, Seen }
 import server/backend { Tx, User }
 import ./access
-import ./hosting { readers_for }
+import ./hosting { check_can_speak_for, readers_for }
 import ./kinship { Kinship, Relative }
 import ./notices
+import ./person { PersonId }
 import ./post { Post, Words }
 import ./state { State }
 
@@ -74,5 +75,44 @@ export mutation readdress(user: User, edit db: State, edit tx: Tx, id: Text, see
   seen.check_unchanged(Drift(kin, open.post))
   readers = Set.of(readers_for(kin.tree, open.post.groups, open.post.host))
   db.readdress_post(id, readers, tx.now)
+  notices.send_for(db, edit tx, id, open.post)
+}
+
+// Names, replaces or drops an elder's spokesperson. `seen` is the one whom the host was shown.
+export mutation change_spokesperson(
+  user: User,
+  edit db: State,
+  edit tx: Tx,
+  id: Text,
+  elder: PersonId,
+  seen: Seen<PersonId?>,
+  named: PersonId?,
+) {
+  claim if succeeds {
+    is_still_held(db, id) and db.posts.row(id)?.spokesperson_of(elder) == named
+  }
+
+  // The harm to rule out is that what the elders have said is opened to someone else.
+  claim if succeeds and (old db).posts.row(id) is some(was) and db.posts.row(id) is some(now) {
+    every reply_id: Text, someone: PersonId {
+      if db.replies.row((id, reply_id)) is some(said) and access.is_for_them(now, said, someone) {
+        access.is_for_them(was, said, someone)
+      }
+    }
+  }
+
+  open = access.post_to_host(db, user, id)
+  if open.post.is_out() {
+    fail calls.invalid("This has already gone out to the family.")
+  }
+
+  if not open.post.awaits(elder) {
+    fail calls.invalid("A spokesperson can only be changed for an elder who hasn't heard.")
+  }
+
+  seen.check_unchanged(open.post.spokesperson_of(elder))
+  if named is some(person) { check_can_speak_for(db, person, elder) }
+  if named == open.post.spokesperson_of(elder) { return }
+  db.set_spokesperson(id, elder, named, tx.now)
   notices.send_for(db, edit tx, id, open.post)
 }

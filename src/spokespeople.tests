@@ -90,7 +90,7 @@ pub fn confirm(spokesperson: TestClient, id: Text, elder: Who = :akosua, words: 
 }
 
 // What's beside each elder on their screen.
-fn marks(reader: TestClient, id: Text) -> List<Text> {
+pub fn marks(reader: TestClient, id: Text) -> List<Text> {
   reader.open_tab("/news/{id}").texts(css(".elders .badge"))
 }
 

@@ -9,7 +9,7 @@ import ./gathering { Answer }
 import ./lineage
 import ./paths { Link }
 import ./person { Person, PersonId }
-import ./post { Post, Reply, Words }
+import ./post { Post, Reply, Spokesperson, Words }
 import ./post_rules
 import ./roles { Role }
 import ./tree { Tree }
@@ -183,6 +183,28 @@ pub fn State.readdress_post(edit self, id: Str, readers: Set<PersonId>, now: Mom
   })
 }
 
+// A newcomer is dated after every reply, whatever the clock says, so that none is opened to them.
+pub fn State.set_spokesperson(edit self, id: Str, elder: PersonId, named: PersonId?, now: Moment) {
+  after_replies = max(now, @last_reply_at(id).map(just_after) else now)
+  _ = @posts.update(id, post => {
+    if named is some(person) {
+      since = post.spokesperson_since(person) else after_replies
+      post.spokespeople[elder] = Spokesperson { id: person, since }
+    } else {
+      _ = post.spokespeople.swap_remove(elder)
+    }
+  })
+}
+
+fn State.last_reply_at(self, post_id: Str) -> Moment? {
+  claim every id: Text {
+    if @replies.row((post_id, id)) is some(reply) { result is some(at) and reply.at <= at }
+  }
+
+  newest = @replies.all_by(it => it.all).under(post_id).reversed().limit(1).keys()
+  @replies.get(try newest.first())?.at
+}
+
 pub fn State.remove_post(edit self, id: Str) {
   @forget_receipts(id)
   for key in @replies.all().under(id).keys() { @replies.remove(key) }
@@ -274,7 +296,7 @@ pub State is saved_state.Stored {
     proved require kept_hosts
 
     kept_apart = tx.keeps_rule(
-      "a release, an acknowledgment or a change of readers comes with no other change to its post",
+      "a release, an acknowledgment, or a change of readers or spokespeople, comes with no other",
       posts.all_changes(before.posts, (_, was, now) => post_rules.decisions_come_alone(was, now)),
     )
     proved require kept_apart
@@ -287,6 +309,24 @@ pub State is saved_state.Stored {
       ),
     )
     proved require kept_elders
+
+    kept_spokespeople = tx.keeps_rule(
+      "a spokesperson changes only while the post is held for their elder, and isn't that elder",
+      posts.all_changes(
+        before.posts,
+        (_, was, now) => post_rules.spokespeople_are_for_awaited_elders(was, now),
+      ),
+    )
+    proved require kept_spokespeople
+
+    kept_namings = tx.keeps_rule(
+      "a spokesperson's naming is dated after every earlier reply",
+      posts.all_changes(
+        before.posts,
+        (id, was, now) => post_rules.namings_follow_replies(was, now, before.last_reply_at(id)),
+      ),
+    )
+    proved require kept_namings
 
     kept_words = tx.keeps_rule(
       "the elders are asked again if a held post is edited",
@@ -334,6 +374,15 @@ pub State is saved_state.Stored {
     kept_marks =
       tx.keeps_rule("a reply to a held post is marked as among the elders", held_replies_are_marked)
     proved require kept_marks
+
+    replies_follow_namings = replies.all_changes(before.replies, (key, _, now) => {
+      (some(reply), some(post)) = (now, posts.get(key.0)) else return true
+      post.spokespeople.all((_, named) => named.since <= reply.at)
+    })
+
+    kept_dates =
+      tx.keeps_rule("a reply is dated no earlier than its post's namings", replies_follow_namings)
+    proved require kept_dates
   }
 
   // A new release also tests these on all the rows that it starts with.

@@ -48,6 +48,7 @@ fn is_allowed(user_id: Str, role: Int = 0, make_edit: fn(edit State)) -> Bool {
   before.parentage.insert((1, 2), Tie {})
   before.posts.insert("held", anns_post())
   acknowledge(edit before, 2)
+  before.replies.insert(("held", "1"), cys_reply())
   before.replies.insert(("out", "1"), dis_reply())
   before.replies.insert(("out", "while held"), cys_reply())
   before.posts.insert("out", Post { ..anns_post(), released_at: Moment.epoch() })
@@ -157,6 +158,41 @@ test "only an elder's spokesperson confirms for them, and the first word stands"
   heard = Post { ..anns_post(), acknowledged: Map.of([3], elder => (elder, Moment.epoch())) }
   told = Post { ..heard, heard_through: Map.of([3], elder => (elder, 2)) }
   expect not post_rules.elders_speak_or_are_spoken_for(told, heard, through)
+}
+
+fn name(edit current: State, post_id: Str, elder: PersonId, named: PersonId?) {
+  current.set_spokesperson(post_id, elder, named, Moment.epoch())
+}
+
+test "only its host changes a spokesperson, alone, and while the post is held for that elder" {
+  (user, named) = (each("ann", "bo", "cy", "di"), each(some(4), none))
+  expect is_allowed(user, current => name(edit current, "held", 3, named)) == (user == "ann")
+  expect not is_allowed("ann", current => name(edit current, "out", 3, named))
+
+  // Bo has heard, Cy can't speak for Cy, and Di isn't an elder.
+  for (elder, other) in [(2, 4), (3, 3), (4, 2)] {
+    expect not is_allowed("ann", current => name(edit current, "held", elder, other))
+  }
+
+  expect not is_allowed("ann", current => current.posts.put("new", Post {
+    ..anns_post(),
+    elders: Set.of([2]),
+  }))
+
+  expect not is_allowed("ann", current => {
+    name(edit current, "held", 3, named)
+    current.reword_post("held", Words { headline: "A boy", message: "Come." }, Moment.epoch())
+  })
+}
+
+test "namings and replies are dated in the order in which they happened" {
+  (at, offset) = (Moment.epoch(), each(-1s, 0s, 1s))
+  expect is_allowed("ann", current => change_held(edit current, held => {
+    held.spokespeople[3] = Spokesperson { id: 4, since: at + offset }
+  })) == (offset > 0s)
+
+  reply = Reply { ..cys_reply(), at: at + offset }
+  expect is_allowed("cy", current => current.replies.put(("held", "2"), reply)) == (offset >= 0s)
 }
 
 test "the elders are asked again if a held post is edited" {

@@ -1,0 +1,133 @@
+// A host names, replaces and drops spokespeople while a post is held.
+import calls { Edit, Seen }
+import test_tabs { css }
+import server/scenarios { TestClient, move_clock, stored_rows, wait }
+import ./hosting { announce, birth }
+import ./main { play }
+import ./mensahs { invited, Who }
+import ./news { headlines }
+import ./post { Bookmark, Words }
+import ./recording
+import ./replies { numbers, PageOfIds, show_earlier, thread_on, write }
+import ./revising
+import ./spokespeople { acknowledge, announce_through, confirm, usual_four }
+
+pub fn change(host: TestClient, id: Text, from: Who?, to: Who?, elder: Who = :akosua) {
+  host.send(Server.revising.change_spokesperson(id, elder.id(), Seen.of(from?.id()), to?.id()))
+}
+
+fn thread_of(reader: TestClient, id: Text) -> List<Text> {
+  reader.send(Server.replies.list(id, none)).newest.map(reply => reply.text)
+}
+
+test "a replaced spokesperson loses the post, and the new one gets no earlier reply"
+    with scenarios, test_tabs {
+  play(() => {
+    (abena, ama, kwame, kojo) = usual_four()
+    yaa = invited(abena, :yaa)
+    id = announce_through(ama)
+    write(kwame, id, numbers(1, 60))
+    write(abena, id, numbers(61, 61))
+    dropped = abena.open_tab("/news/{id}")
+    change(ama, id, :abena, :yaa)
+    write(kwame, id, numbers(62, 62))
+    wait(5s)
+    for outsider in [dropped, kojo.open_tab("/news/{id}")] {
+      expect outsider.texts(css("h1"))
+        == ["There's no news for you here. It may have been taken down."]
+    }
+
+    expect confirm(abena, id) fails e and e.kind is :not_found
+
+    tab = yaa.open_tab("/news/{id}")
+    expect thread_on(tab) == ["62"] and not tab.is_visible(show_earlier)
+    for insider in [copy ama, copy kwame] {
+      theirs = insider.open_tab("/news/{id}")
+      theirs.click(show_earlier)
+      expect thread_on(theirs) == numbers(1, 62)
+    }
+
+    // Nor does it help to know an earlier reply's id, or its place.
+    ids = PageOfIds.of(ama.send(Server.replies.list(id, none)).newest.map(it => it.id)) else never
+    expect yaa.send(Server.replies.with_ids(id, ids)).map(reply => reply.text) == ["62"]
+    expect yaa.send(Server.replies.remove(id, ids[0])) fails e and e.kind is :not_found
+    expect yaa.send(Server.replies.list(id, Bookmark { at: Moment.epoch(), id: "" }))
+      == yaa.send(Server.replies.list(id, none))
+
+    confirm(yaa, id)
+    acknowledge(kwame, id)
+    expect headlines(abena) == ["A girl!"] and thread_of(abena, id) == []
+    abena.send(Server.recording.untie(Who.adwoa.id(), :spouse, Who.kwame.id()))
+    ama.send(Server.revising.readdress(id, Seen.of(ama.send(Server.revising.drift(id)))))
+    write(kojo, id, ["Ayekoo!"])
+    write(yaa, id, ["She is glad."], is_private: true)
+    expect thread_of(yaa, id) == ["62", "Ayekoo!", "She is glad."]
+    expect thread_of(abena, id) == ["Ayekoo!"]
+  })
+}
+
+test "a spokesperson reads from when they last became one, whatever the clock says" with scenarios {
+  (before_naming, after_naming) = (each(0s, -1h), each(0s, -1h))
+  play(() => {
+    (abena, ama, kwame, _) = usual_four()
+    id = announce_through(ama)
+    write(abena, id, ["1"])
+
+    // She's a spokesperson throughout, though for another elder.
+    change(ama, id, none, :abena, elder: :kwame)
+    change(ama, id, :abena, none)
+    write(kwame, id, ["2"])
+    expect thread_of(abena, id) == ["1", "2"]
+
+    change(ama, id, :abena, none, elder: :kwame)
+    write(kwame, id, ["3"])
+    move_clock(before_naming)
+    change(ama, id, none, :abena)
+    move_clock(after_naming)
+    write(kwame, id, ["4"])
+    expect thread_of(abena, id) == ["4"] and thread_of(ama, id) == numbers(1, 4)
+
+    change(ama, id, :abena, :kwame)
+    expect thread_of(kwame, id) == numbers(1, 4)
+  })
+}
+
+test "a change of spokesperson that's refused changes nothing" with scenarios {
+  play(() => {
+    (abena, ama, kwame, kojo) = usual_four()
+    (id, heard, out) = (announce_through(ama), announce_through(ama), announce_through(ama))
+    confirm(abena, heard)
+    ama.send(Server.hosting.release(out, Seen.of(birth)))
+    saved = stored_rows("posts").map(row => row.value)
+
+    for named in [Who.kwame, Who.kwabena, Who.baby] {
+      expect change(ama, id, none, named, elder: :kwame) fails e and e.kind is :invalid
+    }
+
+    expect change(ama, id, none, :kojo, elder: :efua) fails e and e.kind is :invalid
+    expect change(ama, id, none, :kojo) fails e and e.code == "changed_elsewhere"
+    expect change(kojo, id, :abena, :kojo) fails e and e.kind is :not_found
+    for other in [copy kwame, copy abena] {
+      expect change(other, id, none, :kojo, elder: :kwame) fails e and e.kind is :forbidden
+    }
+
+    for named in [some(Who.kojo), none] {
+      expect change(ama, heard, :abena, named) fails e and e.message.contains("hasn't heard")
+      expect change(ama, out, :abena, named) fails e and e.message.contains("gone out")
+    }
+
+    expect stored_rows("posts").map(row => row.value) == saved
+  })
+}
+
+test "a spokesperson who is named after an edit doesn't see that it was edited" with scenarios {
+  play(() => {
+    (abena, ama, _, kojo) = usual_four()
+    id = announce_through(ama)
+    twins = Words { ..birth, headline: "Twins!" }
+    _ = ama.send(Server.revising.reword(id, Seen.of(true), Edit.of(birth, twins)))
+    change(ama, id, none, :kojo, elder: :kwame)
+    expect abena.send(Server.news.one(id)).was_edited
+    expect not kojo.send(Server.news.one(id)).was_edited
+  })
+}
