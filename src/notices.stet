@@ -1,5 +1,6 @@
-// The mail that tells someone that their turn has come, or that a venue has changed. It names the
-// writer, and leaves the news itself to be read after signing in.
+// The mail that tells someone that their turn has come, that they're to carry news to an elder, or
+// that a venue has changed. It names the writer, and leaves the news itself to be read after
+// signing in.
 import error
 import json { Json }
 import smtp
@@ -19,7 +20,12 @@ import ./person { PersonId }
 import ./post { Post }
 import ./state { database, State }
 
-data Notice { post_id: Text, to: PersonId, is_of_new_venue: Bool = false }
+data Notice {
+  post_id: Text,
+  to: PersonId,
+  is_of_new_venue: Bool = false,
+  is_to_carry: Bool = false,
+}
 
 Notice is Json { is_saved = true }
 
@@ -30,15 +36,20 @@ Notices is jobs.Queue {
   Value = Notice
 }
 
-// Tells those whom a post has just reached, and the elders who are being asked again. With no
-// `before`, it tells everyone whose turn has come.
+// Tells those whom a post has just reached, and the elders and spokespeople who are being asked
+// afresh. With no `before`, it tells everyone whose turn has come.
 pub fn send_for(db: State, edit tx: Tx, post_id: Str, before: Post?) {
   after = db.posts.get(post_id) else panic("a post is saved before its notices are sent")
   for id in after.recipients() {
     if db.account_of(id) is none { continue }
     knows = before is some(was) and was.has_reached(id) and (was.awaits(id) or not after.awaits(id))
-    if after.has_reached(id) and not knows {
-      Notices {}.add(edit tx, post_id, Notice { post_id, to: id })
+    is_to_carry = not after.is_out() and after.elders_of(id).any(elder => {
+      knows_of_them = before is some(was) and was.awaits(elder) and was.spokesperson_of(elder) == id
+      after.awaits(elder) and not knows_of_them
+    })
+
+    if is_to_carry or (after.has_reached(id) and not knows) {
+      Notices {}.add(edit tx, post_id, Notice { post_id, to: id, is_to_carry })
     }
   }
 }
@@ -106,6 +117,7 @@ fn compose(db: State, site_url: Href, notice: Notice) -> (Text, Text)? {
   claim (result is not none)
     == (db.posts.row(notice.post_id) is some(saved)
       and is_their_turn(saved, notice.to)
+      and (not notice.is_to_carry or saved.is_spokesperson(notice.to) or saved.awaits(notice.to))
       and db.people.row(notice.to)?.is_late == false)
 
   claim if result is some((_, text)) and db.posts.row(notice.post_id) is some(saved) {
@@ -121,6 +133,10 @@ fn compose(db: State, site_url: Href, notice: Notice) -> (Text, Text)? {
   kin = Kinship(db.family_tree(), notice.to)
   if not post.has_reached(notice.to) or not kin.tree.is_living(notice.to) { return none }
 
+  // Someone who has been dropped meanwhile has nothing to be asked, unless they're an elder too.
+  is_to_carry = notice.is_to_carry and post.is_spokesperson(notice.to)
+  if notice.is_to_carry and not is_to_carry and not post.awaits(notice.to) { return none }
+
   writer = kin.relative(post.host)
   who: Text = if writer.relation.is_empty() {
     writer.name
@@ -133,6 +149,14 @@ fn compose(db: State, site_url: Href, notice: Notice) -> (Text, Text)? {
     return (
       "A family gathering's place has changed",
       "{who} has changed the place of a gathering.\n\n{link}\n",
+    )
+  }
+
+  if is_to_carry {
+    as_elder = if post.awaits(notice.to) { " Please acknowledge it yourself too." } else { "" }
+    return (
+      "Family news, for you to carry to an elder",
+      "{who} asks you to carry news to an elder.\n\nPlease tell them, and confirm that you have.{as_elder}\n{link}\n",
     )
   }
 

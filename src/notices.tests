@@ -6,11 +6,13 @@ import ./gathering { at_the_hall, at_venue, outdooring }
 import ./hosting { announce, birth }
 import ./main { play }
 import ./mensahs { invited, organized, Who }
+import ./naming { change }
 import ./news
 import ./post { Words }
 import ./receipts
 import ./recording
 import ./revising
+import ./spokespeople { acknowledge, announce_through, confirm, usual_four }
 
 // Abena is the organizer, and has that address.
 fn mailbox(who: Who) -> Text {
@@ -124,6 +126,7 @@ test "an elder's mail asks them to acknowledge, and no mail or log has the news"
 // ## When a venue changes
 
 const has_news = "has news for you."
+const asks_to_hear = "would like you to hear some news first."
 const has_new_place = "has changed the place of a gathering."
 
 // How each mail to them begins, after the words that introduce Ama.
@@ -133,7 +136,7 @@ fn mail_to(since: Checkpoint, who: Who) -> List<Text> {
     .map(sent => Text(sent.body.lines()[0].cut_last(',').1?.trim() else ""))
 }
 
-fn edit_to(host: TestClient, id: Text, words: Words) {
+pub fn edit_to(host: TestClient, id: Text, words: Words) {
   story = host.send(Server.news.one(id)).story
   _ = host.send(Server.revising.reword(id, Seen.of(story.awaited > 0), Edit.of(story.words, words)))
 }
@@ -219,7 +222,7 @@ test "any edit to where or when to go is mailed once, to just those who have the
     since = checkpoint()
     edit_to(ama, id, edited)
     has_new_time = timing is :another_day | :called_off
-    asking: List<Text> = ["would like you to hear some news first."]
+    asking: List<Text> = [asks_to_hear]
     for who in [Who.ama, Who.kwame, Who.efua, Who.kojo, Who.esi, Who.yaa] {
       expect mail_to(since, who) == match (stage, who) {
         (:held, :kwame) if edited != planned => asking
@@ -233,6 +236,111 @@ test "any edit to where or when to go is mailed once, to just those who have the
 
     for secret in ["The family house", "The church hall", edited.headline, edited.message] {
       expect since.places_reached(secret) == []
+    }
+  })
+}
+
+// ## To spokespeople
+
+const asks_to_carry = "asks you to carry news to an elder."
+
+test "a spokesperson is asked to carry the news, and isn't mailed again when it goes out"
+    with scenarios {
+  play(() => {
+    (abena, ama, kwame, _) = usual_four()
+    (since, people) = (checkpoint(), [Who.abena, Who.kwame, Who.kojo, Who.ama])
+    id = announce_through(ama)
+    confirm(abena, id)
+    expect mail_counts(since, people) == [1, 1, 0, 0]
+    expect last_as_reply(since.outgoing_calls(mailbox(:abena))).body
+      .starts_with("Ama Boateng, your father's sister's daughter, {asks_to_carry}")
+    acknowledge(kwame, id)
+    expect mail_counts(since, people) == [1, 1, 1, 0]
+    for secret in [birth.headline, birth.message] { expect since.places_reached(secret) == [] }
+  })
+}
+
+test "someone with several parts gets one mail for a change, and the host gets none"
+    with scenarios {
+  play(() => {
+    (abena, ama, _, _) = usual_four()
+    (efua, _, since) = (invited(abena, :efua), invited(abena, :yaw), checkpoint())
+    id = announce_through(ama, [(:akosua, :efua), (:yaw, :efua)], [:akosua, :yaw, :efua])
+    expect mail_to(since, :efua) == [asks_to_carry]
+    expect last_as_reply(since.outgoing_calls(mailbox(:efua))).body
+      .contains("acknowledge it yourself")
+    acknowledge(efua, id)
+    confirm(efua, id)
+    edit_to(ama, id, Words { ..birth, message: "Twins!" })
+    expect mail_to(since, :efua) == [asks_to_carry, asks_to_carry]
+
+    _ = announce_through(ama, [(:akosua, :ama)])
+    change(ama, id, :efua, :ama)
+    expect mail_to(since, :ama) == []
+  })
+}
+
+test "a new spokesperson is mailed, and the one they replace only when it goes out" with scenarios {
+  play(() => {
+    (abena, ama, kwame, _) = usual_four()
+    (yaa, id) = (invited(abena, :yaa), announce_through(ama))
+    wait(1m)
+
+    since = checkpoint()
+    change(ama, id, :abena, :yaa)
+    change(ama, id, :yaa, :yaa)
+    expect mail_counts(since, [:yaa, :abena, :kwame]) == [1, 0, 0]
+    confirm(yaa, id)
+    acknowledge(kwame, id)
+    expect mail_to(since, :yaa) == [asks_to_carry] and mail_to(since, :abena) == [has_news]
+  })
+}
+
+test "a request to carry news isn't sent to someone who was dropped while it waited"
+    with scenarios {
+  play(() => {
+    (_, ama, _, _) = usual_four()
+    (since, named) = (checkpoint(), each(Who.abena, Who.kwame))
+    set_peer("smtp", :down)
+    id = announce_through(ama, [(:akosua, named)])
+    change(ama, id, named, none)
+    is_released = each(true, false)
+    if is_released { ama.send(Server.hosting.release(id, Seen.of(birth))) }
+    set_peer("smtp", :ok)
+    wait(15m)
+    expect mail_to(since, :abena) == if is_released { [has_news] } else { [] }
+    expect mail_to(since, :kwame) == if is_released { [has_news] } else { [asks_to_hear] }
+  })
+}
+
+// Abena speaks for Akosua, and has confirmed. Yaa, who isn't in the audience, speaks for Kwame, who
+// hasn't heard until it's `out`.
+test "a spokesperson is mailed about an edit just as their elder would be" with scenarios {
+  set_time_limit(2m)
+  (stage, timing, has_new_venue) = (each(Stage.all), each(Timing.all), each(true, false))
+  planned = Timing.as_planned.words()
+  edited = if has_new_venue { at_the_hall(timing.words()) } else { timing.words() }
+  play(() => {
+    (abena, ama, kwame, _) = usual_four()
+    _ = invited(abena, :yaa)
+    id = announce_through(ama, [(:akosua, :abena), (:kwame, :yaa)], words: planned)
+    confirm(abena, id, words: planned)
+    if stage is :released { ama.send(Server.hosting.release(id, Seen.of(planned))) }
+    if stage is :out | :begun { acknowledge(kwame, id, planned) }
+    wait(if stage is :begun { 1h } else { 1m })
+
+    since = checkpoint()
+    edit_to(ama, id, edited)
+    has_new_time = timing is :another_day | :called_off
+    for who in [Who.abena, Who.yaa] {
+      expect mail_to(since, who) == match (stage, who) {
+        (:held, :abena) if edited != planned => [asks_to_carry]
+        (:held, :yaa) if has_new_time => [asks_to_carry]
+        (:held, _) => []
+        _ if has_new_time => [has_news]
+        (:released | :out, _) if has_new_venue => [has_new_place]
+        else => []
+      }
     }
   })
 }
