@@ -124,8 +124,12 @@ pub fn post_to_speak_for(db: State, user: User, id: Str, elder: PersonId) -> Ope
 }
 
 // The wider family isn't told of an elder whom the host didn't wait for.
+pub fn OpenPost.shows_elder(self, elder: PersonId) -> Bool {
+  @part() != :reader or not @post.awaits(elder)
+}
+
 pub fn OpenPost.elders_shown(self) -> List<PersonId> {
-  @post.elders.keys().filter(elder => @part() != :reader or not @post.awaits(elder))
+  @post.elders.keys().filter(elder => @shows_elder(elder))
 }
 
 // Someone who is only a spokesperson reads nothing from before they were named. They were named

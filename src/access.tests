@@ -72,6 +72,7 @@ fn set_up_users(name: Str) -> Customer {
   carried_id = user.send(Server.hosting.publish(through_user, words))
   user.send(Server.revising.change_spokesperson(carried_id, elder_id, Seen.of(none), id))
   user.send(Server.news.confirm(carried_id, other_id, Seen.of(words)))
+  user.send(Server.receipts.answer_for(carried_id, other_id, Seen.of(words.gathers_at()), :coming))
 
   // This gives the posts' audiences someone new.
   organizer.send(Server.recording.add_relative([elder_id], :child, Details {
@@ -117,7 +118,9 @@ fn act_on(someone: TestClient, id: Text, words: Words) {
   _ = someone.post_call(
     Server.revising.change_spokesperson(id, Who.kwame.id(), Seen.of(none), Who.abena.id())
   )
-  _ = someone.post_call(Server.receipts.answer(id, Seen.of(words.gathers_at()), :coming))
+  start = Seen.of(words.gathers_at())
+  _ = someone.post_call(Server.receipts.answer(id, start, :coming))
+  _ = someone.post_call(Server.receipts.answer_for(id, Who.akosua.id(), start, :coming))
   for is_held in [true, false] {
     _ = someone.post_call(Server.revising.reword(id, Seen.of(is_held), Edit.of(words, words)))
   }

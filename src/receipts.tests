@@ -1,12 +1,14 @@
 import calls { Edit }
 import test_tabs { css }
-import server/scenarios { wait }
-import ./gathering { outdooring }
+import server/scenarios { TestClient, stored_rows, wait }
+import ./gathering { at_the_hall, outdooring }
 import ./hosting { announce }
 import ./main { play }
-import ./mensahs { invited, organized }
-import ./post { Words }
+import ./mensahs { invited, organized, Who }
+import ./naming { change }
+import ./notices { edit_to }
 import ./revising
+import ./spokespeople { acknowledge, announce_through, confirm, usual_four }
 
 test "news is marked new until it's opened, and only its host sees who has"
     with scenarios, test_tabs {
@@ -67,5 +69,97 @@ test "news with no gathering takes no answers" with scenarios {
     (abena, no_start) = (organized(), Seen.of(hosting.birth.gathers_at()))
     expect abena.send(Server.receipts.answer(announce(abena, []), no_start, :coming)) fails e
       and e.message == "This news has no gathering."
+  })
+}
+
+// ## Answering for an elder
+
+fn planned() -> Words { outdooring("2027-03-08") }
+
+fn answer_for_akosua(spokesperson: TestClient, id: Text) {
+  spokesperson.send(
+    Server.receipts.answer_for(id, Who.akosua.id(), Seen.of(planned().gathers_at()), :coming)
+  )
+}
+
+fn guests_for(reader: TestClient, id: Text) -> List<Text> {
+  reader.open_tab("/news/{id}").texts(css(".guests p"))
+}
+
+const akosua_is_coming = "Coming (1): Akosua Mensah (through Abena Mensah)"
+const nobody = "Nobody has answered."
+
+test "a spokesperson answers for an elder who has heard, until the elder answers"
+    with scenarios, test_tabs {
+  play(() => {
+    (abena, ama, kwame, kojo) = usual_four()
+    id = announce_through(ama, words: planned())
+    tab = abena.open_tab("/news/{id}")
+    expect not tab.is_visible("Akosua Mensah: Coming")
+    expect answer_for_akosua(abena, id) fails e and e.message.contains("once they've heard")
+    tab.click("I have told Akosua Mensah")
+    tab.click("Akosua Mensah: Can't come")
+    tab.click("Akosua Mensah: Coming")
+    tab.click("I'll join from afar")
+    expect tab.texts(css(".guests [aria-pressed=true]")) == ["I'll join from afar", "Coming"]
+    acknowledge(kwame, id, planned())
+    expect answer_for_akosua(ama, id) fails e and e.kind is :forbidden
+
+    edit_to(ama, id, at_the_hall(planned()))
+    abena_is_afar = "Joining from afar (1): Abena Mensah"
+    expect guests_for(kojo, id) == [akosua_is_coming, abena_is_afar]
+    opened = ama.send(Server.receipts.deliveries(id)).filter(it => it.is_opened)
+    expect opened.map(it => it.addressee.relative.name) == ["Abena Mensah", "Kojo Owusu"]
+
+    invited(abena, :akosua).open_tab("/news/{id}").click("I can't come")
+    expect answer_for_akosua(abena, id) fails e and e.message.contains("answered for themselves")
+    expect guests_for(kojo, id) == [abena_is_afar, "Can't come (1): Akosua Mensah"]
+    wait(2s)
+    expect not tab.is_visible("Akosua Mensah: Coming")
+
+    edit_to(ama, id, outdooring("2027-03-09"))
+    expect guests_for(kojo, id) == [nobody]
+    expect answer_for_akosua(abena, id) fails e and e.code == "changed_elsewhere"
+  })
+}
+
+test "a dropped spokesperson's answer is shown only if they can see the post"
+    with scenarios, test_tabs {
+  play(() => {
+    (abena, ama, _, _) = usual_four()
+    yaa = invited(abena, :yaa)
+    id = announce_through(ama, [(:akosua, :abena), (:kwame, :yaa)], words: planned())
+    for client in [abena, yaa] {
+      client.send(Server.receipts.answer(id, Seen.of(planned().gathers_at()), :coming))
+    }
+
+    expect guests_for(ama, id) == ["Coming (2): Abena Mensah and Yaa Owusu"]
+    change(ama, id, :abena, none)
+    change(ama, id, :yaa, none, elder: :kwame)
+    expect guests_for(ama, id) == [nobody]
+    ama.send(Server.hosting.release(id, Seen.of(planned())))
+    expect guests_for(ama, id) == ["Coming (1): Abena Mensah"]
+  })
+}
+
+test "an answer that outlasts a held edit tells the family of no unheard elder or old spokesperson"
+    with scenarios, test_tabs {
+  play(() => {
+    (abena, ama, _, kojo) = usual_four()
+    (id, moved) = (announce_through(ama, words: planned()), at_the_hall(planned()))
+    confirm(abena, id, words: planned())
+    answer_for_akosua(abena, id)
+    edit_to(ama, id, moved)
+    expect guests_for(ama, id) == [akosua_is_coming]
+
+    is_replaced = each(true, false)
+    if is_replaced { change(ama, id, :abena, :ama) }
+    ama.send(Server.hosting.release(id, Seen.of(moved)))
+    expect guests_for(kojo, id) == [nobody]
+    confirm(if is_replaced { ama } else { abena }, id, words: moved)
+    expect guests_for(kojo, id) == [if is_replaced { nobody } else { akosua_is_coming }]
+
+    ama.send(Server.hosting.take_down(id, Seen.of(moved)))
+    expect stored_rows("relayed").is_empty()
   })
 }

@@ -20,6 +20,10 @@ pub data Tie {}
 // Someone has one for each post that they've opened.
 pub data Receipt { answer: Answer? = none }
 
+// What a spokesperson answered for their elder. It's no Receipt, since the elder has opened
+// nothing.
+pub data RelayedAnswer { answer: Answer, through: PersonId }
+
 pub data PlaceIndexes { person: store.Index<PersonId> }
 
 pub PlaceIndexes is store.Indexes<Text, PersonId> {
@@ -46,7 +50,8 @@ pub type State {
   pub parentage: store.Table<(PersonId, PersonId), Tie> = store.Table(),  // by parent and child
   pub marriages: store.Table<(PersonId, PersonId), Tie> = store.Table(),  // the lower id first
   pub readonly posts: store.Table<Text, Post> = store.Table(),
-  pub receipts: store.Table<(Text, PersonId), Receipt> = store.Table(),  // by post and reader
+  pub receipts: store.Table<(Text, PersonId), Receipt> = store.Table(),       // by post and reader
+  pub relayed: store.Table<(Text, PersonId), RelayedAnswer> = store.Table(),  // by post and elder
 
   // By post and id.
   pub replies: store.Table<(Text, Text), Reply, store.InMemory, ReplyIndexes> = store.Table(),
@@ -213,6 +218,11 @@ pub fn State.remove_post(edit self, id: Str) {
 
 pub fn State.forget_receipts(edit self, post_id: Str) {
   for key in @receipts.all().under(post_id).keys() { @receipts.remove(key) }
+  for key in @relayed.all().under(post_id).keys() { @relayed.remove(key) }
+}
+
+pub fn State.own_answer(self, post_id: Str, id: PersonId) -> Answer? {
+  @receipts.get((post_id, id))?.answer
 }
 
 fn State.is_host(self, post_id: Str, someone: PersonId?) -> Bool {
@@ -239,7 +249,18 @@ pub State is saved_state.Stored {
   // This runs after every change, and nothing is saved if a rule is broken. Each `proved require`
   // has the prover show that no mutation could break that rule.
   fn rules(before: State, after: State, edit tx: saved_state.Tx) {
-    State { places, people, last_person_id, parentage, marriages, posts, receipts, replies } = after
+    State {
+      places,
+      people,
+      last_person_id,
+      parentage,
+      marriages,
+      posts,
+      receipts,
+      relayed,
+      replies,
+    } = after
+
     is_organizer = tx.role >= Role.organizer.rank()
 
     places_stay = places.all_changes(before.places, (_, old_place, new_place) => {
@@ -355,6 +376,21 @@ pub State is saved_state.Stored {
 
     kept_receipts = tx.keeps_rule("nobody answers in someone else's name", only_own_receipts)
     proved require kept_receipts
+
+    only_spokespeople_relay = relayed.all_changes(before.relayed, (key, _, now) => match now {
+      some(given) => given.through == actor
+        and before.posts.get(key.0) is some(post)
+        and post.spokesperson_of(key.1) == actor
+        and not post.awaits(key.1)
+        and before.own_answer(key.0, key.1) is none
+      none => before.is_host(key.0, actor)
+    })
+
+    kept_relayed = tx.keeps_rule(
+      "only their spokesperson answers for an elder, who has heard and hasn't answered",
+      only_spokespeople_relay,
+    )
+    proved require kept_relayed
 
     only_own_replies = replies.all_changes(before.replies, (key, was, now) => match now {
       some(reply) => was is none and reply.writer == actor

@@ -36,7 +36,8 @@ fn confirm(edit current: State, elder: PersonId, through: PersonId) {
 }
 
 // Returns whether the rules let `user_id` make this edit. Ann has one post that's out, and one that
-// Bo has acknowledged and Cy hasn't. Flo is person 5, and has no account.
+// Bo has acknowledged and Cy hasn't. Bo has told Cy of two more, and each has answered one for Cy.
+// Flo is person 5, and has no account.
 fn is_allowed(user_id: Str, role: Int = 0, make_edit: fn(edit State)) -> Bool {
   var before = State {}
   for name in ["ann", "bo", "cy", "di"] {
@@ -48,6 +49,13 @@ fn is_allowed(user_id: Str, role: Int = 0, make_edit: fn(edit State)) -> Bool {
   before.parentage.insert((1, 2), Tie {})
   before.posts.insert("held", anns_post())
   acknowledge(edit before, 2)
+  for id in ["told", "answered"] {
+    before.posts.insert(id, anns_post())
+    before.confirm_post(id, 3, 2, Moment.epoch())
+  }
+
+  before.relayed.insert(("told", 3), RelayedAnswer { answer: :from_afar, through: 2 })
+  before.receipts.insert(("answered", 3), Receipt { answer: :from_afar })
   before.replies.insert(("held", "1"), cys_reply())
   before.replies.insert(("out", "1"), dis_reply())
   before.replies.insert(("out", "while held"), cys_reply())
@@ -226,6 +234,15 @@ test "nobody answers in someone else's name" {
   user = each("ann", "bo", "di")
   expect is_allowed(user, current => current.receipts.put(("out", 4), Receipt { answer: :coming }))
     == (user == "di")
+}
+
+test "only their spokesperson answers for an elder, who has heard and hasn't answered" {
+  (user, id, through) =
+    (each("ann", "bo", "cy", "di"), each("held", "told", "answered"), each(1..=4))
+  given = RelayedAnswer { answer: :coming, through }
+  expect is_allowed(user, current => current.relayed.put((id, 3), given))
+    == (user == "bo" and id == "told" and through == 2)
+  expect is_allowed(user, current => current.relayed.remove(("told", 3))) == (user == "ann")
 }
 
 test "a reply is its writer's, and only they or the host can remove it" {
