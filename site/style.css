@@ -82,6 +82,8 @@ form.with-aside { max-width: none }
 textarea.roomy { min-height: 9rem }
 .group-row { display: flex; flex-wrap: wrap; gap: .5rem }
 .group-row > :not(button) { flex: 1 1 14rem; width: auto; min-width: 0 }
+.spokesperson-row { align-items: end }
+button.wraps { max-width: 100%; height: auto; white-space: normal; overflow-wrap: anywhere }
 .group-row input { width: 100% }
 .roll { --gap: .625rem; max-height: 24rem; overflow-y: auto }
 .when { --column-width: 9rem; --gap: 1rem }

@@ -12,6 +12,7 @@ pub data Listed {
   relation: Text,
   home: Text,
   is_late: Bool,
+  has_account: Bool,
   parents: List<PersonId>,
   spouses: List<PersonId>,
   children: List<PersonId>,
@@ -25,6 +26,7 @@ export query everyone(user: User, db: State) -> List<Listed> {
     relation: kin.relative(id).relation,
     home: person.home,
     is_late: person.is_late,
+    has_account: db.account_of(id) is not none,
     parents: kin.tree.next_to(id, :parent),
     spouses: kin.tree.next_to(id, :spouse),
     children: kin.tree.next_to(id, :child),

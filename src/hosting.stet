@@ -46,9 +46,20 @@ pub fn readers_for(tree: Tree, groups: [Group], host: PersonId) -> List<PersonId
 }
 
 // `left_out` has those who won't get the news, though it's addressed to their descendants.
-pub data Preview { elders: List<Addressee>, readers: List<Addressee>, left_out: List<Relative> }
+pub data Preview {
+  elders: List<Addressee>,
+  spokespeople: List<Addressee>,
+  readers: List<Addressee>,
+  left_out: List<Relative>,
+}
 
-export query preview(user: User, db: State, groups: Groups, elders: List<PersonId>) -> Preview {
+export query preview(
+  user: User,
+  db: State,
+  groups: Groups,
+  elders: List<PersonId>,
+  spokespeople: List<PersonId> = [],
+) -> Preview {
   claim if succeeds {
     every id: PersonId {
       result.left_out.any(warned => warned.id == id)
@@ -57,6 +68,7 @@ export query preview(user: User, db: State, groups: Groups, elders: List<PersonI
           and db.people.row(id)?.is_late == false
           and db.places.row(user.id) != id
           and not elders.has(id)
+          and not spokespeople.has(id)
           and not is_addressed(db.family_tree(), groups, id))
     }
   }
@@ -71,11 +83,16 @@ export query preview(user: User, db: State, groups: Groups, elders: List<PersonI
   }
 
   left_out = ancestors.filter(id => {
-    kin.tree.is_living(id) and id != host and not elders.has(id) and not readers.has(id)
+    kin.tree.is_living(id)
+      and id != host
+      and not elders.has(id)
+      and not spokespeople.has(id)
+      and not readers.has(id)
   })
 
   Preview {
     elders: Set.of(elders).map(id => addressee(db, kin, id)),
+    spokespeople: Set.of(spokespeople).map(id => addressee(db, kin, id)),
     readers: readers.map(id => addressee(db, kin, id)),
     left_out: kin.relatives(left_out),
   }

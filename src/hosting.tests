@@ -176,6 +176,53 @@ test "a host sees who will hear first and who next, each once" with scenarios, t
   })
 }
 
+pub fn name_spokesperson(tab: BrowserTab, elder: Who, spokesperson: Who) {
+  tab.click("Name a spokesperson for {elder.full_name}")
+  tab.type("Spokesperson for {elder.full_name}", spokesperson.full_name)
+  tab.press("enter")
+}
+
+test "a host names spokespeople, and sees each once among those who hear first"
+    with scenarios, test_tabs {
+  play(() => {
+    abena = organized()
+    (tab, _) = (drafted_to(invited(abena, :ama), :akosua), invited(abena, :kwame))
+    for elder in [Who.akosua, Who.kwame, Who.yaw, Who.efua] { name_elder(tab, elder) }
+    name_spokesperson(tab, :akosua, :abena)
+    name_spokesperson(tab, :yaw, :abena)
+    name_spokesperson(tab, :efua, :kwame)
+    wait(2s)
+    tab.reload()
+    expect tab.texts(css("aside h3")) == ["First, 4 elders and 1 spokesperson", "Then, 6 relatives"]
+    expect tab.texts(css(".first b"))
+      == ["Akosua Mensah", "Kwame Mensah", "Yaw Mensah", "Efua Owusu", "Abena Mensah"]
+    expect tab.value("Spokesperson for Efua Owusu") == "Kwame Mensah"
+
+    // An elder who is taken off takes their spokesperson with them.
+    tab.click("Remove: Yaw Mensah")
+    tab.click("Send to the elders first")
+    expect tab.texts(css(".elders .badge"))
+      == ["Waiting for Abena Mensah", "Waiting", "Waiting for Kwame Mensah"]
+  })
+}
+
+test "news isn't sent while a spokesperson's field has nobody who could be one"
+    with scenarios, test_tabs {
+  play(() => {
+    ama = invited(organized(), :ama)
+    tab = drafted(ama)
+    name_elder(tab, :abena)
+    tab.click("Name a spokesperson for Abena Mensah")
+    tab.type(
+      "Spokesperson for Abena Mensah",
+      each("", "Abena Mensah", "Baby Boateng", "Kwabena Mensah"),
+    )
+    tab.press("tab")
+    tab.click("Send to the elders first")
+    expect headlines(ama) == []
+  })
+}
+
 test "news isn't sent past an elder whose name was typed but not picked" with scenarios, test_tabs {
   play(() => {
     abena = organized()
@@ -269,6 +316,14 @@ test "someone who heads two groups is named once" with scenarios {
     // Efua is in the audience already, as Akosua's daughter.
     expect organized().send(Server.hosting.preview(groups, [])).left_out.map(it => it.id)
       == [akosua]
+  })
+}
+
+test "nothing is said of a spokesperson, who gets the news anyway" with scenarios {
+  play(() => {
+    groups: Groups = [:around(:descendants, Who.efua.id())]
+    previewing = Server.hosting.preview(groups, [Who.akosua.id()], [Who.efua.id()])
+    expect organized().send(previewing).left_out == []
   })
 }
 

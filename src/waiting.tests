@@ -3,7 +3,7 @@ import calls { Seen }
 import test_tabs { BrowserTab, css }
 import server/scenarios { TestClient, anonymous, as_user, checkpoint, wait }
 import ./account { mailed_code }
-import ./hosting { announce, birth, drafted_to, name_elder }
+import ./hosting { announce, birth, drafted_to, name_elder, name_spokesperson }
 import ./main { play }
 import ./membership
 import ./mensahs { invited, organized, Who }
@@ -11,7 +11,7 @@ import ./news
 import ./receipts
 import ./reset
 
-const advice = "Tell them yourself, and then release it."
+const advice = "Name a spokesperson who can sign in, to carry it to them."
 
 fn account_id(organizer: TestClient, who: Who) -> Text {
   organizer.send(Server.membership.list()).first_where(it => it.place == who.id())?.id else never
@@ -60,6 +60,22 @@ test "someone who is disabled later still shows what they did" with scenarios, t
     host = abena.open_tab("/news/{id}")
     host.click(css("summary"))
     expect mark(host, ".elders", :yaw) == "Heard" and mark(host, ".roll", :yaw) == "Opened"
+  })
+}
+
+test "the preview advises a spokesperson until an elder has one who can sign in"
+    with scenarios, test_tabs {
+  play(() => {
+    abena = organized()
+    abena.send(Server.membership.invite(Who.efua.id(), "efua@example.com"))
+    host = drafted_to(invited(abena, :ama), :akosua)
+    name_elder(host, :akosua)
+    expect host.has_text(css(".first"), advice)
+    name_spokesperson(host, :akosua, :efua)
+    expect mark(host, ".first", :efua) == "Can't sign in" and host.has_text(css(".first"), advice)
+    host.click("Remove the spokesperson for Akosua Mensah")
+    name_spokesperson(host, :akosua, :abena)
+    expect not host.has_text(css(".first"), advice)
   })
 }
 

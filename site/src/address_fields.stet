@@ -1,11 +1,13 @@
-// The fields in which a host builds an audience out of kinship groups, and names the elders.
+// The fields in which a host builds an audience out of kinship groups, and names the elders and
+// their spokespeople.
 import editing { Draft }
 import icons { Icon }
 import widgets/combobox { MultiSelect, Option }
 import ../../src/audience { Circle, Group }
 import ../../src/family { Listed }
 import ../../src/kinship { Relative }
-import ./relatives { option_with_value, options_for, PersonOption }
+import ../../src/person { PersonId }
+import ./relatives { could_speak_for, option_with_value, options_for, PersonOption }
 
 pub table Reach | label: Str                             | circle: Circle? {
   in_laws_too   | "Descendants and their spouses"        | :descendants_and_spouses
@@ -27,11 +29,20 @@ pub fn Choice.group(self) -> Group? {
   :around(circle, try @person?.to_int())
 }
 
+// Each is the value of the option that was picked.
+pub data Speaking { key elder: Text = "", spokesperson: Text? = none }
+
+// This is none until the row is complete.
+pub fn Speaking.ids(self) -> (PersonId, PersonId)? {
+  (try @elder.to_int(), try @spokesperson?.to_int())
+}
+
 // `unpicked_elder` is a name that has been typed in the elders' field, and not yet picked.
 pub data Addressing {
   choices: List<Choice> = [Choice { id: 0 }],
   elders: List<Text> = [],
   unpicked_elder: Text = "",
+  spokespeople: List<Speaking> = [],
 }
 
 pub view AudiencePicker(edit to: Draft<Addressing>, everyone: [Listed]) {
@@ -92,16 +103,28 @@ view ChoiceFields(edit choice: Draft<Choice>, number: Int, everyone: [Listed]) {
   }
 }
 
-pub view ElderPicker(edit to: Draft<Addressing>, edit typed: Text, people: [Listed]) {
+pub view ElderPicker(
+  edit to: Draft<Addressing>,
+  edit typed: Text,
+  people: [Listed],
+  everyone: [Listed],
+) {
   live chosen = @to.elders.map(elder => {
     option_with_value(people, elder.text())
       else Option { value: elder.text(), label: "No longer listed" }
   })
 
+  fn choose(elders: List<Text>) {
+    @to.spokespeople.retain(row => elders.has(row.elder.text()))
+    @to.elders.set(elders)
+  }
+
   <div class="card stack">
     <hgroup>
       <h2>"Should any elders hear first?"</h2>
-      <p>"Nobody else will see it until they've all acknowledged it, or you release it."</p>
+      <p>
+        "Only they and any spokespeople will see it until they've all acknowledged it, or you release it."
+      </p>
     </hgroup>
     <MultiSelect
       aria-label="Elders"
@@ -112,7 +135,7 @@ pub view ElderPicker(edit to: Draft<Addressing>, edit typed: Text, people: [List
         @typed = value
         @to.unpicked_elder.set(value)
       }
-      on.change={@to.elders.set(value.map(option => option.value))}
+      on.change={choose(value.map(option => option.value))}
     >
       view row(option) { <PersonOption option={option} people={people}/> }
     </MultiSelect>
@@ -124,5 +147,53 @@ pub view ElderPicker(edit to: Draft<Addressing>, edit typed: Text, people: [List
         <button type="button" class="end" on.click={@to.unpicked_elder.set("")}>"Clear it"</button>
       </div>
     }
+    for elder in @chosen key elder.value {
+      if @to.spokespeople.find_where(row => row.elder.text() == elder.value) is some(i) {
+        <SpokespersonField
+          chosen={edit @to.spokespeople[i].spokesperson}
+          elder={elder}
+          everyone={everyone}
+          on.remove={@to.spokespeople.retain(row => row.elder.text() != elder.value)}
+        />
+      } else {
+        <button
+          type="button"
+          class="small wraps"
+          on.click={@to.spokespeople.add().elder.set(elder.value)}
+        >
+          <Icon name={icons.plus}/>"Name a spokesperson for {elder.label}"
+        </button>
+      }
+    }
+  </div>
+}
+
+view SpokespersonField(edit chosen: Draft<Text?>, elder: Option, everyone: [Listed], on.remove) {
+  var typed = ""
+  live people = could_speak_for(everyone, elder.value.to_int())
+
+  <div class="group-row spokesperson-row">
+    <div>
+      <label>
+        "Spokesperson for {elder.label}"
+        <combobox.SelectField
+          placeholder="Who? They need an account"
+          required
+          mode={:auto_highlight}
+          value={edit @chosen}
+          saved={option_with_value(@people, @chosen.value() else "")}
+          options={options_for(@people, @typed)}
+          on.search={@typed = value}
+        />
+      </label>
+    </div>
+    <button
+      type="button"
+      class="ghost icon"
+      aria-label="Remove the spokesperson for {elder.label}"
+      on.click={on.remove()}
+    >
+      <Icon name={icons.x}/>
+    </button>
   </div>
 }

@@ -24,7 +24,9 @@ view ComposeScreen() at "/share" in Shell {
   var typed_elder = ""
   live groups = Groups.of(@draft.to.choices.filter_map(choice => choice.value()?.group())) else []
   live elders = @draft.to.elders.filter_map(elder => elder.text().to_int())
-  live latest = Server.hosting.preview(@groups, @elders)
+  live pairs = @draft.to.spokespeople.filter_map(row => row.value()?.ids())
+  live spokespeople = Map.of(@pairs, pair => pair)
+  live latest = Server.hosting.preview(@groups, @elders, @spokespeople.values())
   live preview = calls.keep_previous(@latest)
 
   fn send(composed: Composition) -> Text {
@@ -38,7 +40,7 @@ view ComposeScreen() at "/share" in Shell {
 
     previewed = @preview.value?.readers.map(reader => reader.relative.id) else []
     await Server.hosting.publish(
-      Address { groups: @groups, previewed, elders: @elders },
+      Address { groups: @groups, previewed, elders: @elders, spokespeople: @spokespeople },
       composed.words,
     )
   }
@@ -69,11 +71,14 @@ view ComposeScreen() at "/share" in Shell {
         to={edit @draft.to}
         typed={edit @typed_elder}
         people={@everyone.filter(it => not it.is_late and it.id != @me.place)}
+        everyone={@everyone}
       />
     </div>
     <aside class="card stack">
       <h2>"How it will travel"</h2>
-      if @preview.value is some(preview) { <Journey preview={preview} locked_out={@locked_out}/> }
+      if @preview.value is some(preview) {
+        <Journey preview={preview} spokespeople={@spokespeople} locked_out={@locked_out}/>
+      }
       for person in @preview.value?.left_out else [] {
         <LeftOut to={edit @draft.to} person={person} is_stale={@latest is none}/>
       }
@@ -85,14 +90,26 @@ view ComposeScreen() at "/share" in Shell {
   </form>
 }
 
-view Journey(preview: Preview, locked_out: [PersonId]) {
-  live later = preview.readers.filter(reader => not preview.elders.has(reader))
+// `spokespeople` is by elder.
+view Journey(preview: Preview, spokespeople: Map<PersonId, PersonId>, locked_out: [PersonId]) {
+  live others = preview.spokespeople.filter(it => not preview.elders.has(it))
+  live first = preview.elders + @others
+  live later = preview.readers.filter(reader => not @first.has(reader))
+  live able = @first.filter(it => obstacle(it, locked_out) is none).map(it => it.relative.id)
 
   if not preview.elders.is_empty() {
     <div class="notice stack first">
-      <h3>"First, {preview.elders.size.with_noun("elder", "elders")}"</h3>
-      <Addressees people={preview.elders} locked_out={locked_out}/>
-      stuck = preview.elders.filter(elder => obstacle(elder, locked_out) is not none)
+      <h3>
+        "First, {preview.elders.size.with_noun("elder", "elders")}"
+        if not @others.is_empty() {
+          " and {@others.size.with_noun("spokesperson", "spokespeople")}"
+        }
+      </h3>
+      <Addressees people={@first} locked_out={locked_out}/>
+      stuck = preview.elders.filter(elder => {
+        not @able.any(id => id == elder.relative.id or id == spokespeople.get(elder.relative.id))
+      })
+
       if not stuck.is_empty() {
         which = if stuck.any(it => it.has_account) {
           "who can't sign in"
@@ -100,7 +117,7 @@ view Journey(preview: Preview, locked_out: [PersonId]) {
           "with no account"
         }
         <small>
-          "An elder {which} can't acknowledge it. Tell them yourself, and then release it."
+          "An elder {which} can't acknowledge it. Name a spokesperson who can sign in, to carry it to them."
         </small>
       }
     </div>

@@ -21,6 +21,10 @@ pub fn obstacle(person: Addressee, locked_out: [PersonId]) -> Text? {
   if locked_out.has(person.relative.id) { "Can't sign in" } else { none }
 }
 
+pub fn could_speak_for(everyone: [Listed], elder: PersonId?) -> List<Listed> {
+  everyone.filter(it => it.has_account and not it.is_late and it.id != elder)
+}
+
 // A form's field for one of `people`, which gives their id.
 pub view PersonField(label: Str, name: HtmlName, people: [Listed]) {
   var typed = ""

@@ -93,7 +93,7 @@ view Confirm(story: Story) {
     toasts.show("Medaase. {elder.name} is now shown as having heard.", kind: :success)
   }
 
-  <div class="notice stack acknowledge confirm">
+  <div class="notice stack acknowledge">
     <h2 class="fact"><Icon name={icons.crown}/>"This news is yours to carry"</h2>
     <p>
       if story.awaited == 0 {
@@ -103,7 +103,9 @@ view Confirm(story: Story) {
       }
     </p>
     for elder in story.to_tell {
-      <button class="primary" on.click={await confirm(elder)}>"I have told {elder.name}"</button>
+      <button class="primary wraps" on.click={await confirm(elder)}>
+        "I have told {elder.name}"
+      </button>
     }
   </div>
 }
