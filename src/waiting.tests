@@ -7,9 +7,10 @@ import ./hosting { announce, birth, drafted_to, name_elder, name_spokesperson }
 import ./main { play }
 import ./membership
 import ./mensahs { invited, organized, Who }
-import ./news
+import ./news { headlines }
 import ./receipts
 import ./reset
+import ./spokespeople { acknowledge, announce_through, confirm, marks, usual_four }
 
 const advice = "Name a spokesperson who can sign in, to carry it to them."
 
@@ -76,6 +77,52 @@ test "the preview advises a spokesperson until an elder has one who can sign in"
     host.click("Remove the spokesperson for Akosua Mensah")
     name_spokesperson(host, :akosua, :abena)
     expect not host.has_text(css(".first"), advice)
+  })
+}
+
+fn pick_spokesperson(host: BrowserTab, button: Str, who: Who) {
+  host.click("{button} spokesperson for Akosua Mensah")
+  host.type("Spokesperson", who.full_name)
+  host.click(css("[role=option]"))
+  host.click("Name them")
+}
+
+test "a host finds a spokesperson who can sign in, for a post that was sent with none"
+    with scenarios, test_tabs {
+  play(() => {
+    (abena, ama, kwame, kojo) = usual_four()
+    (_, id) = (invited(abena, :esi), announce(ama, [:akosua, :kwame]))
+    acknowledge(kwame, id)
+    host = ama.open_tab("/news/{id}")
+    expect not host.is_visible("Name a spokesperson for Kwame Mensah")
+    pick_spokesperson(host, "Name a", :esi)
+    expect host.texts(css(".elders .badge")) == ["Waiting for Esi Mensah", "Heard"]
+    expect host.texts(css(".elders .danger")) == [] and headlines(kojo) == []
+
+    abena.send(Server.membership.set_disabled(account_id(abena, :esi), true))
+    wait(5s)
+    expect host.texts(css(".elders .danger")) == ["Esi Mensah can't sign in."]
+    elder = kwame.open_tab("/news/{id}")
+    expect elder.texts(css(".elders .badge")) == ["Waiting for Esi Mensah", "Heard"]
+    expect not elder.screen().contains("sign in") and elder.count(css(".elders button")) == 0
+
+    host.click("Drop spokesperson for Akosua Mensah")
+    expect host.texts(css(".elders .badge")) == ["No account", "Heard"]
+    pick_spokesperson(host, "Name a", :kojo)
+    confirm(kojo, id)
+    expect marks(abena, id) == ["Heard through Kojo Owusu", "Heard"]
+  })
+}
+
+test "a host can replace a spokesperson until the post is out" with scenarios, test_tabs {
+  play(() => {
+    (_, ama, _, _) = usual_four()
+    host = ama.open_tab("/news/{announce_through(ama)}")
+    pick_spokesperson(host, "Replace", :ama)
+    expect host.texts(css(".elders .badge")) == ["Waiting for Ama Boateng", "Waiting"]
+    host.click("Release to the family")
+    host.click("Release it")
+    expect host.count(css(".elders button")) == 0 and host.is_visible("I have told Akosua Mensah")
   })
 }
 

@@ -15,6 +15,7 @@ import ./layout { Shell }
 import ./news_screen { Byline }
 import ./relatives { NameTag, obstacle }
 import ./reply_thread { ReplyThread }
+import ./spokesperson_controls { SpokespersonControls }
 
 view StoryScreen(id: Text) at "/news/{id}" in Shell {
   live full = await Server.news.one(id)
@@ -131,10 +132,13 @@ view Elders(full: FullStory, locked_out: [PersonId] = []) {
     </hgroup>
     for elder in full.elders key elder.addressee.relative.id {
       <ElderRow elder={elder} locked_out={locked_out}/>
-      if full.my_part is :host and elder.hearing is :not_yet and elder.through is some(through) {
-        if obstacle(through, locked_out) is some(words) {
-          <small class="danger stuck">"{through.relative.name}: {words}"</small>
-        }
+      if full.my_part is :host and elder.hearing is :not_yet {
+        <SpokespersonControls
+          story={full.story}
+          elder={elder.addressee.relative}
+          current={elder.through}
+          locked_out={locked_out}
+        />
       }
     }
     if full.my_part is :host and @awaited > 0 { <ReleaseButton story={full.story}/> }

@@ -1,0 +1,84 @@
+// What a host sees under an elder who hasn't heard.
+import calls
+import widgets/dialog { Dialog }
+import ../../src/family
+import ../../src/hosting { Addressee }
+import ../../src/kinship { Relative }
+import ../../src/news { Story }
+import ../../src/person { PersonId }
+import ../../src/revising
+import ./layout { FormButtons }
+import ./relatives { could_speak_for, obstacle, PersonField }
+
+pub view SpokespersonControls(
+  story: Story,
+  elder: Relative,
+  current: Addressee?,
+  locked_out: [PersonId],
+) {
+  var is_choosing = false
+  live decision = calls.deciding_on(current?.relative.id)
+
+  fn change(named: PersonId?) {
+    await Server.revising.change_spokesperson(story.id, elder.id, @decision.seen, named)
+    @is_choosing = false
+  }
+
+  if current is some(spokesperson) and obstacle(spokesperson, locked_out) is not none {
+    <small class="danger">
+      "{spokesperson.relative.name} {if spokesperson.has_account { "can't sign in" } else { "has no account" }}."
+    </small>
+  }
+  if story.awaited == 0 { return }
+  <div class="row">
+    if current is none {
+      <button
+        class="small"
+        aria-label="Name a spokesperson for {elder.name}"
+        on.click={@is_choosing = true}
+      >
+        "Name a spokesperson"
+      </button>
+    } else {
+      <button
+        class="small"
+        aria-label="Replace spokesperson for {elder.name}"
+        on.click={@is_choosing = true}
+      >
+        "Replace spokesperson"
+      </button>
+      <button
+        class="small ghost"
+        aria-label="Drop spokesperson for {elder.name}"
+        on.click={await change(none)}
+      >
+        "Drop"
+      </button>
+    }
+  </div>
+  if @is_choosing {
+    <Choosing elder={elder} on.choose={await change(value)} on.close={@is_choosing = false}/>
+  }
+}
+
+view Choosing(elder: Relative, on.choose: PersonId, on.close) {
+  live everyone = Server.family.everyone()
+
+  fn choose(named: PersonId) { await on.choose(named) }
+
+  <Dialog aria-label="A spokesperson" on.close={on.close()}>
+    // allow(unchecked-edit): Its field starts empty, and the call says whom the host was shown.
+    <form on.submit={await choose(form)}>
+      <h2>"Who will tell {elder.name}?"</h2>
+      <p>
+        "They need an account, and will see this news at once. Naming them opens none of the replies so far."
+      </p>
+      <PersonField
+        label="Spokesperson"
+        name="named"
+        people={could_speak_for(@everyone else [], elder.id)}
+      />
+      <FormButtons submit="Name them" on.cancel={on.close()}/>
+    </form>
+  </Dialog>
+}
