@@ -158,6 +158,7 @@ pub data FullStory {
   my_part: Part,
   audience: List<Text>,
   elders: List<Elder>,
+  has_spokespeople: Bool,
   was_released: Bool,
   was_edited: Bool,
 }
@@ -179,6 +180,7 @@ export query one(user: User, db: State, id: Text) -> FullStory {
     my_part: open.part(),
     audience: post.groups.map(group => audience.describe(kin.tree, group)),
     elders: open.elders_shown().map(elder => Elder(db, kin, post, elder)),
+    has_spokespeople: not post.spokespeople.is_empty() and post.hears_first(open.reader),
     was_released: post.released_at is not none and post.hears_first(open.reader),
     was_edited: post.edited_at is some(at) and at > post.arrival_for(open.reader),
   }

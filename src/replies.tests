@@ -4,7 +4,9 @@ import server/scenarios { TestClient, stored_rows, wait }
 import ./hosting { announce, birth }
 import ./main { play }
 import ./mensahs { invited, organized }
+import ./naming { change }
 import ./news
+import ./spokespeople { announce_through, usual_four }
 
 test "what an elder writes while news is held stays among the elders" with scenarios, test_tabs {
   play(() => {
@@ -49,6 +51,27 @@ test "a private reply is still private after a look at another screen" with scen
     tab.click("Reply")
     expect ama.send(Server.replies.list(id, none)).newest.map(it => it.text) == ["Call your uncle."]
     expect abena.send(Server.replies.list(id, none)).newest == []
+  })
+}
+
+test "the notes on who reads a reply mention spokespeople while there are any"
+    with scenarios, test_tabs {
+  play(() => {
+    (abena, ama, kwame, _) = usual_four()
+    id = announce_through(ama)
+    (spokesperson, elder) = (abena.open_tab("/news/{id}"), kwame.open_tab("/news/{id}"))
+    spokesperson.type("Your reply", "I'll call her tonight.")
+    spokesperson.click("Reply")
+    wait(5s)
+    for tab in [spokesperson, copy elder] {
+      expect tab.is_visible("Between the host, the elders and their spokespeople")
+      expect tab.is_checked("Only for the host, the elders and their spokespeople")
+    }
+
+    change(ama, id, :abena, none)
+    expect thread_on(elder) == ["I'll call her tonight."]
+    expect elder.is_visible("Between the host and the elders")
+    expect elder.is_checked("Only for the host and the elders")
   })
 }
 

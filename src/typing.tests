@@ -7,8 +7,10 @@ import server/scenarios { TestClient, wait }
 import ./hosting { announce, birth, drafted }
 import ./main { play }
 import ./mensahs { invited, organized }
+import ./naming { change }
 import ./news { headlines }
 import ./replies
+import ./spokespeople { announce_through, usual_four }
 
 type Absence = staying | reloading | going_back | following_a_link | closing_the_tab
 
@@ -72,6 +74,27 @@ test "a private reply stays private" with scenarios, test_tabs {
     tab.click("Reply")
     expect kojo.send(Server.replies.list(id, none)).newest == []
     expect abena.send(Server.replies.list(id, none)).newest.last()?.text == secret
+  })
+}
+
+test "a dropped spokesperson's private reply isn't sent to the family until they say so"
+    with scenarios, test_tabs {
+  absence = each(Absence.all)
+  play(() => {
+    (abena, ama, _, kojo) = usual_four()
+    id = announce_through(ama)
+    var tab = abena.open_tab("/news/{id}")
+    tab.type("Your reply", secret)
+    tab = interrupt(abena, tab, absence, () => {
+      change(ama, id, :abena, none)
+      ama.send(Server.hosting.release(id, Seen.of(birth)))
+    })
+
+    tab.click("Reply")
+    expect ama.send(Server.replies.list(id, none)).newest == []
+    tab.click(private_box)
+    tab.click("Reply")
+    expect kojo.send(Server.replies.list(id, none)).newest.last()?.text == secret
   })
 }
 

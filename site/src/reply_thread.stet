@@ -38,9 +38,20 @@ pub view ReplyThread(full: FullStory, opening: Thread) {
     if not @missing.is_empty() {
       <Fetching post_id={full.story.id} missing={@missing} kept={edit @kept}/>
     }
-    for reply in @shown { <ReplyRow post_id={full.story.id} reply={reply}/> }
+    for reply in @shown {
+      <ReplyRow post_id={full.story.id} reply={reply} circle={inner_circle(full)}/>
+    }
     <ReplyForm full={full}/>
   </article>
+}
+
+// Who reads a private reply.
+fn inner_circle(full: FullStory) -> Text {
+  if full.has_spokespeople {
+    "the host, the elders and their spokespeople"
+  } else {
+    "the host and the elders"
+  }
 }
 
 // Adds the missing replies to `kept`, a page at a time.
@@ -57,7 +68,7 @@ view Fetching(post_id: Str, missing: [Text], edit kept: Map<Text, ShownReply>) {
   <p class="muted" role="status">"Loading earlier replies…"</p>
 }
 
-view ReplyRow(post_id: Str, reply: ShownReply) {
+view ReplyRow(post_id: Str, reply: ShownReply, circle: Str) {
   fn remove() {
     if await dialog.confirm("Remove this reply?", accept: "Remove it", is_destructive: true) {
       await Server.replies.remove(post_id, reply.id)
@@ -82,7 +93,7 @@ view ReplyRow(post_id: Str, reply: ShownReply) {
     </div>
     <p class="message">{reply.text}</p>
     if reply.is_among_elders {
-      <small class="fact muted"><Icon name={icons.lock}/>"Between the host and the elders"</small>
+      <small class="fact muted"><Icon name={icons.lock}/>"Between {circle}"</small>
     }
   </div>
 }
@@ -120,10 +131,13 @@ view ReplyForm(full: FullStory) {
     </div>
     <div class="row">
       <button>"Reply"</button>
-      if full.my_part != :reader and not full.elders.is_empty() {
+
+      // A spokesperson who was dropped may still have a private draft, which only they can unmark.
+      if (full.my_part != :reader and not full.elders.is_empty())
+          or @draft.is_among_elders.value() == true {
         <label class="end">
           <input type="checkbox" checked={edit @draft.is_among_elders} disabled={@is_held}/>
-          "Only for the host and the elders"
+          "Only for {inner_circle(full)}"
         </label>
       }
     </div>
