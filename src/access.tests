@@ -9,10 +9,12 @@ import ./hosting { Address, address_to, announce, birth }
 import ./main { play }
 import ./membership
 import ./mensahs { invited, invited_as, organized, Who }
+import ./naming { change }
 import ./receipts
 import ./recording { Details }
 import ./replies { PageOfIds }
 import ./revising
+import ./spokespeople { acknowledge, announce_through, usual_four }
 import ./news
 import ./person { PersonId }
 import ./post { Bookmark, Words }
@@ -98,6 +100,11 @@ fn pry(outsiders: [TestClient], id: Text, words: Words) {
   groups: List<Group> = [:everyone, :around(:descendants_and_spouses, Who.akosua.id())]
   elders: List<PersonId> = [Who.kwame.id(), Who.akosua.id()]
   for outsider in outsiders {
+    // It has too many searches to try them all, so these are the ones that would find the post.
+    for search in ["", words.headline, words.message, "Ama Boateng"] {
+      _ = outsider.post_call(Server.news.feed(search, 1))
+    }
+
     act_on(outsider, id, words)
     previewing = Server.hosting.preview(groups, elders)
     readers = previewing.result_in(outsider.post_call(previewing).body)?.readers else []
@@ -158,7 +165,7 @@ test "the wider family, and even the organizer, can't tell that a post is being 
     outsiders = [copy kojo, copy abena, anonymous()]
     secret = worlds.secretly(owner: ama, outsiders: outsiders, () => {
       _ = ama.send(Server.hosting.publish(address_to(ama, [:everyone], [Who.kwame.id()]), birth))
-      id = announce(ama, [:kwame, :akosua], words)
+      id = announce_through(ama, [(:akosua, :kwame)], words: words)
       kwame.send(Server.news.acknowledge(id, Seen.of(words)))
       kwame.send(Server.receipts.answer(id, Seen.of(words.gathers_at()), :coming))
       kwame.send(Server.replies.add(id, false, "Ayekoo!"))
@@ -182,6 +189,37 @@ test "the wider family can't tell that the host and the elders wrote to each oth
     _ = worlds.secretly(owner: kwame, outsiders: [copy kojo], () => kwame.post_call(replying))
     kwame.send(Server.news.acknowledge(id, Seen.of(words)))
     kojo.send(Server.replies.add(id, false, "Ayekoo!"))
+    pry([kojo], id, words)
+  })
+}
+
+test "a new spokesperson can't tell that there were earlier replies" with scenarios {
+  set_time_limit(5m)
+  two_worlds.run(play, worlds => {
+    (abena, words) = (organized(), outdooring("2030-01-01"))
+    (kwame, yaa) = (invited(abena, :kwame), invited(abena, :yaa))
+    id = announce(abena, [:akosua, :kwame], words)
+    replying = Server.replies.add(id, true, "Wait for the eighth day.")
+    _ = worlds.secretly(owner: kwame, outsiders: [copy yaa], () => kwame.post_call(replying))
+    change(abena, id, none, :yaa)
+    kwame.send(Server.replies.add(id, true, "Welcome."))
+    pry([yaa], id, words)
+  })
+}
+
+test "the wider family can't tell of a spokesperson through whom nobody heard" with scenarios {
+  set_time_limit(5m)
+  two_worlds.run(play, worlds => {
+    ((_, ama, kwame, kojo), words) = (usual_four(), outdooring("2030-01-01"))
+    id = announce(ama, [:akosua, :kwame], words)
+    _ = worlds.secretly(owner: ama, outsiders: [copy kojo], () => {
+      change(ama, id, none, :abena)
+      change(ama, id, none, :abena, elder: :kwame)
+      ama.post_call(Server.news.one(id))
+    })
+
+    acknowledge(kwame, id, words)
+    ama.send(Server.hosting.release(id, Seen.of(words)))
     pry([kojo], id, words)
   })
 }

@@ -3,7 +3,7 @@
 // told of the elders, and how much mail they've had.
 import calls { Edit, Seen }
 import server/scenarios { Checkpoint, TestClient, checkpoint, kill, start, wait }
-import ./hosting { announce, birth }
+import ./hosting { birth }
 import ./main { play }
 import ./mensahs { invited, organized, Who }
 import ./news { headlines }
@@ -12,17 +12,37 @@ import ./receipts
 import ./recording
 import ./replies
 import ./revising { Drift }
+import ./spokespeople { announce_through }
 
 // Ama writes to Akosua's descendants and their spouses, such as Kojo. Kwame and Akosua
 // are the elders, though Akosua isn't in that audience. Adwoa is in it while she's Kwame's wife.
+// Any of them may be a spokesperson.
 const cast: List<Who> = [:ama, :kwame, :akosua, :kojo, :adwoa]
 const elders: List<Who> = [:kwame, :akosua]
 
 type Actor = Int where 0 <= it < 5
-type Act = acknowledge | reply | reply_privately | open | reword | readdress | release
+type Elder = Int where 0 <= it < 2
 
-// `host` and `elder` are short for `anyone`, and make the steps that are allowed more common.
-type Step = host(Act) | elder(is_kwame: Bool) | anyone(Actor, Act) | marry_or_part | crash
+type Act =
+  | acknowledge
+  | reply
+  | reply_privately
+  | open
+  | reword
+  | readdress
+  | release
+  | confirm(Elder)
+  | name(Elder, Actor?)
+
+// The first four are short for `anyone`, and make the steps that are allowed more common.
+type Step =
+  | host(Act)
+  | elder(is_kwame: Bool)
+  | naming(Elder, Actor?)
+  | spokesperson(Elder)
+  | anyone(Actor, Act)
+  | marry_or_part
+  | crash
 
 data Said { text: Text, is_private: Bool }
 
@@ -35,14 +55,31 @@ data Model {
   replies: List<Said> = [],
   mailed: List<Who> = elders,
   reached_at: Map<Who, Moment>,
+  spokespeople: Map<Who, Who> = Map(),  // by elder
+  told_by: Map<Who, Who> = Map(),
+  replies_missed: Map<Who, Int> = Map(),  // how many there were when each became a spokesperson
 }
 
 fn Model.is_held(self) -> Bool { not @is_released and @have_heard.size < elders.size }
 
-fn hears_first(who: Who) -> Bool { who == :ama or elders.has(who) }
+fn is_host_or_elder(who: Who) -> Bool { who == :ama or elders.has(who) }
+
+fn Model.hears_first(self, who: Who) -> Bool {
+  is_host_or_elder(who) or @spokespeople.values().has(who)
+}
+
+fn Model.thread_for(self, who: Who) -> List<Text> {
+  var texts = List<Text>()
+  for number, said in @replies {
+    was_there = @hears_first(who) and number >= (@replies_missed.get(who) else 0)
+    if not said.is_private or is_host_or_elder(who) or was_there { texts.push(said.text) }
+  }
+
+  texts
+}
 
 fn Model.sees(self, who: Who) -> Bool {
-  hears_first(who) or (not @is_held() and (who != :adwoa or @is_adwoa_addressed))
+  @hears_first(who) or (not @is_held() and (who != :adwoa or @is_adwoa_addressed))
 }
 
 fn Model.hearing(self, elder: Who) -> Hearing {
@@ -54,8 +91,30 @@ fn Model.allows(self, who: Who, act: Act) -> Bool {
   match act {
     :acknowledge => elders.has(who)
     :reply | :open => @sees(who)
-    :reply_privately => hears_first(who)
-    :reword | :readdress | :release => who == :ama
+    :reply_privately => @hears_first(who)
+    :reword | :readdress | :release | :name(_, _) => who == :ama
+    :confirm(elder) => @spokespeople.get(elders[elder]) == who
+  }
+}
+
+// Whether an act makes no sense, though it's theirs to do.
+fn Model.is_invalid(self, act: Act) -> Bool {
+  :name(elder, named) = act else return false
+  not @is_held() or @have_heard.has(elders[elder]) or named.map(i => cast[i]) == elders[elder]
+}
+
+fn Model.name(edit self, elder: Who, named: Who?) {
+  if named == @spokespeople.get(elder) { return }
+  if named is some(who) {
+    if not @hears_first(who) {
+      @replies_missed[who] = @replies.size
+      @reached_at[who] = Clock.now()
+    }
+
+    if who != :ama { @mailed.push(who) }
+    @spokespeople[elder] = who
+  } else {
+    _ = @spokespeople.swap_remove(elder)
   }
 }
 
@@ -68,10 +127,20 @@ fn Model.apply(edit self, who: Who, act: Act, words: Words) {
     :open => {}
     :reword => {
       @words = words
-      if @is_held() { @mailed.extend(replace(edit @have_heard, Map()).keys()) }
+      if @is_held() {
+        cleared = replace(edit @have_heard, Map()).keys()
+        asked = Set.of(cleared + cleared.filter_map(elder => @spokespeople.get(elder)))
+        @mailed.extend(asked.keys().filter(one => one != :ama))
+        @told_by = Map()
+      }
     }
     :readdress => @is_adwoa_addressed = @is_adwoa_married
     :release => @is_released = true
+    :confirm(elder) => if not @have_heard.has(elders[elder]) {
+      @have_heard[elders[elder]] = @words
+      @told_by[elders[elder]] = who
+    }
+    :name(elder, named) => return @name(elders[elder], named.map(i => cast[i]))
   }
 
   for reached in unaware.filter(one => @sees(one)) {
@@ -103,11 +172,32 @@ fn play_act(
       client.post_call(Server.revising.readdress(id, Seen.of(drift)))
     }
     :release => client.post_call(Server.hosting.release(id, seen))
+    :confirm(elder) => client.post_call(Server.news.confirm(id, elders[elder].id(), seen))
+    :name(elder, named) => {
+      current = Seen.of(model.spokespeople.get(elders[elder])?.id())
+      client.post_call(
+        Server.revising.change_spokesperson(
+          id,
+          elders[elder].id(),
+          current,
+          named.map(i => cast[i].id()),
+        )
+      )
+    }
   }
 
   expect reply.status()
-    == if model.allows(who, act) { 200 } else if model.sees(who) { 403 } else { 404 }
-  if model.allows(who, act) { model.apply(who, act, words) }
+    == if not model.sees(who) {
+      404
+    } else if not model.allows(who, act) {
+      403
+    } else if model.is_invalid(act) {
+      400
+    } else {
+      200
+    }
+
+  if reply.status() == 200 { model.apply(who, act, words) }
 }
 
 fn compare(clients: [TestClient], id: Text, since: Checkpoint, model: Model) {
@@ -120,21 +210,23 @@ fn compare(clients: [TestClient], id: Text, since: Checkpoint, model: Model) {
       reached_at = model.reached_at.get(who) else never
       full = clients[i].send(Server.news.one(id))
       expect reached_at - 1s <= full.story.arrived_at <= reached_at
-      expect full.elders.map(elder => elder.hearing)
-        == elders
-          .filter(elder => hears_first(who) or model.have_heard.has(elder))
-          .map(elder => model.hearing(elder))
+      listed = elders.filter(elder => model.hears_first(who) or model.have_heard.has(elder))
+      expect full.elders.map(elder => elder.hearing) == listed.map(elder => model.hearing(elder))
+      expect full.elders.map(elder => elder.through?.relative.id) == listed.map(elder => {
+        (if model.have_heard.has(elder) { model.told_by } else { model.spokespeople }).get(elder)
+          ?.id()
+      })
+
       expect clients[i].send(Server.replies.list(id, none)).newest.map(shown => shown.text)
-        == model.replies
-          .filter(said => hears_first(who) or not said.is_private)
-          .map(said => said.text)
+        == model.thread_for(who)
     }
   }
 }
 
 test "the server agrees with a plain model of a post's life" (
   starts_married: Bool,
-  steps: [Step; 16],
+  starts_with_kojo_named: Bool,
+  steps: [Step; 24],
 ) with scenarios {
   set_time_limit(2m)
   play(() => {
@@ -142,13 +234,15 @@ test "the server agrees with a plain model of a post's life" (
     clients = cast.map(who => invited(abena, who))
     (wife, husband) = (Who.adwoa.id(), Who.kwame.id())
     if not starts_married { abena.send(Server.recording.untie(wife, :spouse, husband)) }
-    (since, id) = (checkpoint(), announce(clients[0], elders))
+    pairs: List<(Who, Who)> = if starts_with_kojo_named { [(:akosua, :kojo)] } else { [] }
+    (since, id) = (checkpoint(), announce_through(clients[0], pairs, elders))
     var model = Model {
       is_adwoa_married: starts_married,
       is_adwoa_addressed: starts_married,
-      reached_at: Map.of(cast.filter(hears_first), who => (who, Clock.now())),
+      reached_at: Map.of(cast.filter(is_host_or_elder), who => (who, Clock.now())),
     }
 
+    for (elder, named) in pairs { model.name(elder, named) }
     compare(clients, id, since, model)
     for number, step in steps {
       match step {
@@ -169,6 +263,11 @@ test "the server agrees with a plain model of a post's life" (
         :host(act) => play_act(clients, id, edit model, 0, act, number)
         :elder(is_kwame) =>
           play_act(clients, id, edit model, if is_kwame { 1 } else { 2 }, :acknowledge, number)
+        :naming(elder, named) => play_act(clients, id, edit model, 0, :name(elder, named), number)
+        :spokesperson(elder) => {
+          actor = cast.find(model.spokespeople.get(elders[elder]) else Who.kojo) else never
+          play_act(clients, id, edit model, Actor.of(actor) else never, :confirm(elder), number)
+        }
         :anyone(actor, act) => play_act(clients, id, edit model, actor, act, number)
       }
 

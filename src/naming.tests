@@ -1,8 +1,9 @@
 // A host names, replaces and drops spokespeople while a post is held.
 import calls { Edit, Seen }
+import tasks
 import test_tabs { css }
 import server/scenarios { TestClient, move_clock, stored_rows, wait }
-import ./hosting { announce, birth }
+import ./hosting { birth }
 import ./main { play }
 import ./mensahs { invited, Who }
 import ./news { headlines }
@@ -129,5 +130,34 @@ test "a spokesperson who is named after an edit doesn't see that it was edited" 
     change(ama, id, none, :kojo, elder: :kwame)
     expect abena.send(Server.news.one(id)).was_edited
     expect not kojo.send(Server.news.one(id)).was_edited
+  })
+}
+
+test "a confirmation, an acknowledgment and a replacement that race leave one true story"
+    with scenarios {
+  play(() => {
+    (abena, ama, _, _) = usual_four()
+    (akosua, id) = (invited(abena, :akosua), announce_through(ama))
+    (elder, seen) = (Who.akosua.id(), Seen.of(birth))
+    count = each(2, 3)
+    statuses = simulate(only: [], () => tasks.map_index(count, i => match i {
+      0 => abena.post_call(Server.news.confirm(id, elder, seen)).status()
+      1 => ama.post_call(
+        Server.revising.change_spokesperson(id, elder, Seen.of(Who.abena.id()), Who.kojo.id())
+      ).status()
+      else => akosua.post_call(Server.news.acknowledge(id, seen)).status()
+    }))
+
+    // She's either replaced or she confirms, and never both.
+    is_replaced = statuses[1] == 200
+    expect statuses[..2] == if is_replaced { [404, 200] } else { [200, 400] }
+    expect headlines(abena).is_empty() == is_replaced
+    shown = ama.send(Server.news.one(id)).elders[0]
+    expect (shown.hearing is :heard) == (count == 3 or not is_replaced)
+    if count == 2 {
+      expect shown.through?.relative.id == if is_replaced { Who.kojo.id() } else { Who.abena.id() }
+    } else if is_replaced {
+      expect shown.through is none
+    }
   })
 }
