@@ -132,10 +132,25 @@ pub fn OpenPost.elders_shown(self) -> List<PersonId> {
   @post.elders.keys().filter(elder => @shows_elder(elder))
 }
 
-// Someone who is only a spokesperson reads nothing from before they were named. They were named
-// while the post was held, so all of that is private.
-fn OpenPost.reads_from(self) -> Moment? {
-  if @part() is :spokesperson { @post.spokesperson_since(@reader) } else { none }
+// Which of a post's replies someone reads. A spokesperson was named while the post was held, so all
+// that came before that is private.
+type Scope = all | for_family | since(Moment)
+
+fn OpenPost.scope(self) -> Scope {
+  claim every said: Reply {
+    if is_their_turn(@post, @reader) { result.has(said) == is_for_them(@post, said, @reader) }
+  }
+
+  if @part() is :host | :elder { return :all }
+  if @post.spokesperson_since(@reader) is some(named_at) { :since(named_at) } else { :for_family }
+}
+
+fn Scope.has(self, reply: Reply) -> Bool {
+  match self {
+    :all => true
+    :for_family => not reply.is_among_elders
+    :since(named_at) => named_at <= reply.at
+  }
 }
 
 // This is the only way to a reply's text, as main.stet claims.
@@ -143,8 +158,7 @@ pub fn reply_text(db: State, user: User, post_id: Str, id: Str) -> Text? {
   claim (result is not none) == may_see_reply(db, user, post_id, id)
 
   (open, reply) = (try find_post(db, user, post_id), try db.replies.get((post_id, id)))
-  if reply.is_among_elders and open.part() is :reader { return none }
-  if open.reads_from() is some(since) and reply.at < since { return none }
+  if not open.scope().has(reply) { return none }
   some(try reply.text.read(private_rows.read_as(reply.text.owner)))
 }
 
@@ -166,8 +180,8 @@ pub spec fn is_for_them(post: Post, said: Reply, id: PersonId) -> Bool {
 }
 
 // The newest `count` replies that the user may see, newest first. A reader's come from an index
-// that has no private ones, and a spokesperson's start at their naming, so those that they may not
-// see can't shorten a page.
+// that has no private ones, and those that a spokesperson may not see are the oldest, so neither
+// can shorten a page.
 pub fn newest_replies(db: State, user: User, post_id: Str, count: Size) -> List<Text> {
   claim if succeeds { result.size <= count }
   claim if succeeds {
@@ -189,9 +203,32 @@ pub fn newest_replies(db: State, user: User, post_id: Str, count: Size) -> List<
     }
   }
 
-  keys = replies_for(db, post(db, user, post_id)).reversed().limit(count).keys()
+  scope = post(db, user, post_id).scope()
+  ids = newest_in(db, post_id, scope is :for_family, count)
+  :since(named_at) = scope else return ids
+  ids.filter(id => db.replies.read((post_id, id), reply => named_at <= reply.at) == true)
+}
+
+fn newest_in(db: State, post_id: Str, is_for_family: Bool, count: Size) -> List<Text> {
+  claim result.size <= count
+  claim every id in result { is_indexed(db, post_id, is_for_family, id) }
+  claim every i in 0..result.size {
+    every j in 0..i { is_no_later(db, post_id, result[i], result[j]) }
+  }
+
+  claim every id: Text {
+    if is_indexed(db, post_id, is_for_family, id) and not result.has(id) {
+      result.size == count and every other in result { is_no_later(db, post_id, id, other) }
+    }
+  }
+
+  keys = replies_in(db, post_id, is_for_family).reversed().limit(count).keys()
   prove every key in keys { key.0 == post_id }
   keys.map(key => key.1)
+}
+
+spec fn is_indexed(db: State, post_id: Str, is_for_family: Bool, id: Str) -> Bool {
+  db.replies.row((post_id, id)) is some(said) and not (is_for_family and said.is_among_elders)
 }
 
 spec fn is_no_later(db: State, post_id: Str, id: Str, other: Str) -> Bool {
@@ -202,21 +239,22 @@ spec fn is_no_later(db: State, post_id: Str, id: Str, other: Str) -> Bool {
 
 // How many replies the user may see, from `start` on. It needn't be a reply that's still there.
 pub fn count_replies_from(db: State, user: User, post_id: Str, start: Bookmark) -> Size {
-  replies_for(db, post(db, user, post_id)).from((post_id, start.at, start.id)).count()
+  scope = post(db, user, post_id).scope()
+  later = replies_in(db, post_id, scope is :for_family).from((post_id, start.at, start.id))
+  if scope is :since(named_at) { later.from((post_id, named_at)).count() } else { later.count() }
 }
 
-fn replies_for(
+fn replies_in(
   db: State,
-  open: OpenPost,
+  post_id: Str,
+  is_for_family: Bool,
 ) -> store.Iter<(Text, Text), Reply, store.InMemory, store.ByIndex<ReplyOrder>> {
   from db
 
-  if open.part() is :reader {
-    db.replies.all_by(it => it.for_family).under(open.id)
-  } else if open.reads_from() is some(since) {
-    db.replies.all_by(it => it.all).under(open.id).from((open.id, since, ""))
+  if is_for_family {
+    db.replies.all_by(it => it.for_family).under(post_id)
   } else {
-    db.replies.all_by(it => it.all).under(open.id)
+    db.replies.all_by(it => it.all).under(post_id)
   }
 }
 

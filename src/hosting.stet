@@ -134,11 +134,24 @@ NewPost is backend.Change {
         }
     }
 
+    claim if succeeds {
+      every elder, id in @address.spokespeople { can_speak_for(db, id, elder) }
+    }
+
     host = access.place(db, user)
     check_address(db.family_tree(), @address, host)
     if @words.gathering is some(gathering) { gathering.check_is_ahead(tx.now) }
     var spokespeople = Map<PersonId, Spokesperson>()
     for elder, id in @address.spokespeople {
+      invariant every other: PersonId {
+        spokespeople.get(other)?.id
+          == if _rest.has(other) { none } else { @address.spokespeople.get(other) }
+      }
+
+      invariant every other, named in spokespeople {
+        @address.elders.has(other) and can_speak_for(db, named.id, other)
+      }
+
       if not @address.elders.has(elder) {
         fail calls.invalid("Only an elder can have a spokesperson.")
       }
@@ -185,7 +198,13 @@ fn check_address(tree: Tree, address: Address, host: PersonId) {
   }
 }
 
+pub spec fn can_speak_for(db: State, id: PersonId, elder: PersonId) -> Bool {
+  id != elder and db.people.row(id)?.is_late == false and db.account_of(id) is not none
+}
+
 pub fn check_can_speak_for(db: State, id: PersonId, elder: PersonId) {
+  claim succeeds == can_speak_for(db, id, elder)
+
   person = recorded(db, id)
   if id == elder {
     fail calls.invalid("{person.name} can't be their own spokesperson.")

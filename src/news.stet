@@ -173,6 +173,14 @@ export query one(user: User, db: State, id: Text) -> FullStory {
     every elder in result.elders { elder.hearing == saved.hearing(elder.addressee.relative.id) }
   }
 
+  // An elder who heard through a spokesperson is never given as having acknowledged in person.
+  claim if succeeds and db.posts.row(id) is some(saved) {
+    every elder in result.elders {
+      elder.hearing is :not_yet
+        or elder.through?.relative.id == saved.heard_through.get(elder.addressee.relative.id)
+    }
+  }
+
   (open, kin) = (access.post(db, user, id), access.family(db, user))
   post = open.post
   FullStory {

@@ -57,6 +57,12 @@ pub fn Post.spokesperson_of(self, elder: PersonId) -> PersonId? { @spokespeople.
 
 // This is none for anyone who isn't a spokesperson now.
 pub fn Post.spokesperson_since(self, id: PersonId) -> Moment? {
+  claim (result is none) == every _, named in @spokespeople { named.id != id }
+  claim if result is some(since) {
+    (any _, named in @spokespeople { named.id == id and named.since == since })
+      and every _, named in @spokespeople { named.id != id or since <= named.since }
+  }
+
   @spokespeople.values().filter(it => it.id == id).map(it => it.since).min()
 }
 

@@ -92,6 +92,8 @@ export mutation change_spokesperson(
     is_still_held(db, id) and db.posts.row(id)?.spokesperson_of(elder) == named
   }
 
+  claim if succeeds and named is some(person) { hosting.can_speak_for(db, person, elder) }
+
   // The harm to rule out is that what the elders have said is opened to someone else.
   claim if succeeds and (old db).posts.row(id) is some(was) and db.posts.row(id) is some(now) {
     every reply_id: Text, someone: PersonId {
