@@ -3,7 +3,7 @@
 // that every query still answers rightly, within a request's limits. It prints how long each takes.
 import assert from "node:assert/strict";
 import { readdirSync, readFileSync } from "node:fs";
-import { organizer, server, signIn, timed } from "./shared/server.mjs";
+import { invited, organizer, server, signIn, timed } from "./shared/server.mjs";
 
 let call;
 
@@ -33,6 +33,30 @@ async function postNews(groups) {
   return id;
 }
 
+// Everyone else is an elder, and one relative speaks for nearly all of them. She tells one.
+async function postThroughSpokesperson(groups) {
+  const spokesperson = await invited(call, 999);
+  const elders = Array.from({ length: 998 }, (_, index) => index + 1);
+  const previewed = [...elders.slice(1), 999];
+  const spokespeople = elders.map(elder => [elder, 999]);
+  const gathering = { venue: "The hall", day: "9999-01-01", time: "05:30", zone_name: "Africa/Accra" };
+  const words = { headline: "For the elders", message: "🎉".repeat(5000), gathering };
+  const address = { groups, previewed, elders, spokespeople };
+  const id = await timed(call, "hosting/publish", { address, words });
+  await timed(call, "revising/change_spokesperson", { id, elder: 2, seen: 999, named: 1000 });
+  await timed(spokesperson, "news/confirm", { id, elder: 1, seen: words });
+  const start = "9999-01-01T05:30:00Z";
+  await timed(spokesperson, "receipts/answer_for", { id, elder: 1, start, choice: "coming" });
+
+  const { stories } = await timed(spokesperson, "news/feed", { search: "", page: 1 });
+  assert(stories[0].id === id && stories[0].to_tell.length === 996);
+  const full = await timed(spokesperson, "news/one", { id });
+  assert.equal(full.elders.filter(elder => elder.through.relative.id === 999).length, 997);
+  const { guests } = await timed(spokesperson, "receipts/guest_list", { id });
+  assert.deepEqual(guests.map(guest => [guest.relative.id, guest.through.id]), [[1, 999]]);
+  assert.equal((await timed(call, "receipts/deliveries", { id })).length, 999);
+}
+
 // Each query, with its costliest arguments and a test of its answer.
 function reads(groups, id, replyIds) {
   const first = { at: "1970-01-01T00:00:00Z", id: "" };
@@ -45,7 +69,7 @@ function reads(groups, id, replyIds) {
     ["hosting/locked_out", {}, ids => ids.length === 0],
     [
       "hosting/preview",
-      { groups: Array(50).fill(groups[0]), elders: everyone },
+      { groups: Array(50).fill(groups[0]), elders: everyone, spokespeople: everyone },
       preview => preview.readers.length === 998 && preview.elders.length === 1000,
     ],
     ["hosting/time_zones", {}, zones => zones.includes("Africa/Accra")],
@@ -89,6 +113,7 @@ try {
       .catch(error => failures.push(error.message));
   }
   assert.deepEqual(failures, []);
+  await postThroughSpokesperson(groups);
 } finally {
   server.kill();
 }
