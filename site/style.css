@@ -46,6 +46,10 @@ article.card form { max-width: none }
 .name-tag:hover b { text-decoration: underline }
 .person-row { display: flex; align-items: center; justify-content: space-between; gap: .75rem }
 .elders .badge { max-width: 7rem; height: auto; white-space: normal; text-align: center }
+/* What's said of a spokesperson goes under their elder's name. */
+.elders .spoken-for { flex-direction: column; align-items: start; gap: .375rem }
+.elders .spoken-for .badge { max-width: calc(100% - 2.625rem); margin-inline-start: 2.625rem; text-align: start; overflow-wrap: anywhere }
+.spokesperson-controls { --gap: .375rem; margin-block-start: -.625rem; margin-inline-start: 2.625rem }
 .profile > .avatar { width: 4rem; height: 4rem; margin-inline-end: .5rem; font-size: 1.4rem }
 .ties { --column-width: 16rem; --gap: 1rem; align-items: stretch }
 .ties > .card { align-content: start }

@@ -123,7 +123,7 @@ pub view ElderPicker(
     <hgroup>
       <h2>"Should any elders hear first?"</h2>
       <p>
-        "Only they and any spokespeople will see it until they've all acknowledged it, or you release it."
+        "Only they and any spokespeople will see it until every elder has acknowledged it, or you release it."
       </p>
     </hgroup>
     <MultiSelect

@@ -25,12 +25,12 @@ pub view SpokespersonControls(
   }
 
   if current is some(spokesperson) and obstacle(spokesperson, locked_out) is not none {
-    <small class="danger">
+    <small class="danger spokesperson-controls">
       "{spokesperson.relative.name} {if spokesperson.has_account { "can't sign in" } else { "has no account" }}."
     </small>
   }
   if story.awaited == 0 { return }
-  <div class="row">
+  <div class="row spokesperson-controls">
     if current is none {
       <button
         class="small"

@@ -152,7 +152,7 @@ view ElderRow(elder: Elder, locked_out: [PersonId]) {
     "Heard"
   }
 
-  <div class="person-row">
+  <div class="person-row" class.spoken-for={elder.through is not none}>
     <NameTag relative={elder.addressee.relative}/>
     if elder.hearing is :heard {
       <span class="badge success"><Icon name={icons.check}/>{@heard}</span>
