@@ -1,6 +1,6 @@
 # News Through the Family
 
-An announcement board for one family. A host addresses news by kinship, as to a grandmother's descendants and their spouses, and can name elders who should hear it first. Everyone else sees it when those elders have acknowledged it, with the writer introduced as "your mother's brother". A post can invite people to a gathering, which each sees in their own time zone, and it takes answers and replies.
+An announcement board for one family. A host addresses news by kinship, as to a grandmother's descendants and their spouses, and can name elders who should hear it first. A spokesperson can carry it to an elder, and bring back their word. Everyone else sees it when those elders have acknowledged it, with the writer introduced as "your mother's brother". A post can invite people to a gathering, which each sees in their own time zone, and it takes answers and replies.
 
 ## Starting it
 It's written in Stet, and needs Node 22.15 or later.
@@ -15,22 +15,23 @@ Open http://127.0.0.1:8081 and sign in. You're the organizer: add yourself and y
 NOTES.md has the rules in words. In the code, start at src/post.stet, src/access.stet and src/state.stet. The page is in site/.
 
 ## What's proved
-- **Whose turn it is.** A post's words can only be read through one function. It gives them to the host and the elders, to the post's readers once every elder has acknowledged it or it has been released, and to nobody else.
+- **Whose turn it is.** A post's words can only be read through one function. It gives them to the host, the elders and their current spokespeople, to the post's readers once every elder has acknowledged it or it has been released, and to nobody else.
 - **Who its readers are.** When a post is sent, and when its host updates who gets it, its readers are exactly the living people in its groups, apart from the host. Nothing else changes them. src/audience_rules.stet says who is in each kind of group, and the proof starts from the saved people and ties.
-- **Who can send a post out.** Only its host can write, edit, release, readdress or delete a post, and each of those, like an acknowledgment, happens only by way of its own mutation. A post is saved with the words and the elders that its host sent. An acknowledgment or a release is for the very words that its sender saw. Editing or readdressing a held post leaves it held, and an edit that was sent for a held post is refused once that's out. Nobody acknowledges in an elder's place, changes which elders were named, or edits a held post and keeps its acknowledgments. A post that's out is never held again.
-- **What an elder has heard.** An elder is given as "Heard" from when they acknowledge a post until its words change, and as "Heard before the edit" once they've changed on a post that's out. That holds even if the server's clock is set back.
-- **Who is left out.** A preview warns of just those whose descendants are addressed, and who are living, aren't the host, aren't an elder and aren't in the audience.
+- **Who can send a post out.** Only its host can write, edit, release, readdress or delete a post, or change its spokespeople, and each of those, like an acknowledgment or a spokesperson's confirmation, happens only by way of its own mutation. A post is saved with the words, the elders and the spokespeople that its host sent. An acknowledgment, a confirmation or a release is for the very words that its sender saw. Editing or readdressing a held post, or changing a spokesperson, leaves it held, and an edit that was sent for a held post is refused once that's out. Nobody but an elder's spokesperson at that moment acknowledges in their place. Nobody changes which elders were named, or edits a held post and keeps its acknowledgments. A post that's out is never held again.
+- **Spokespeople.** One is living and has an account when they're named, and isn't their own elder. They're changed only while the post is held and that elder hasn't heard. They can't confirm for an elder who has passed on, and whichever of the two spoke first stands. Only they answer a gathering for the elder, and only if the elder has heard and hasn't answered. A confirmation or an answer of theirs is never given as the elder's own, and names the one who gave it.
+- **What an elder has heard.** An elder is given as "Heard" from when they or their spokesperson acknowledge a post until its words change, and as "Heard before the edit" once they've changed on a post that's out. That holds even if the server's clock is set back.
+- **Who is left out.** A preview warns of just those whose descendants are addressed, and who are living, aren't the host, aren't an elder or a spokesperson, and aren't in the audience.
 - **Long threads.** No answer has the text of more than 50 replies, and every reply or id in one is for that reader. A page has fewer than 50, or has no button, only if the reader has been given every reply that they may see.
-- **Replies among the elders.** A reply that's saved while its post is held, or that's sent as private, is marked, and keeps its mark. A marked reply's text goes only to the host and the elders, and any other's only to those who can see the post.
+- **Replies among the elders.** A reply that's saved while its post is held, or that's sent as private, is marked, and keeps its mark. A marked reply's text goes only to the host, the elders and their current spokespeople, and any other's only to those who can see the post. Someone who is only a spokesperson gets just the replies that are dated from their naming on. A change of spokesperson opens no existing reply to anyone, and hides no later one from the person named, even if the server's clock is set back.
 - **Mail.** A mail about a post goes to one address, that of someone whose turn has come and whose account is in use. The code that sends it can't read the news, and nothing else sends mail but the code for choosing a password.
 - **One copy, labeled by the shortest connection.** No page of a reader's news has a post twice. The writer of each post and reply that they're shown is labeled by a shortest path through the saved ties, in the words that src/kinship_rules.stet gives it. The search for it always ends.
 - **Nobody is their own ancestor.** The saved ties have no loop at first, or after any change. The test for a loop objects only to real ones.
-- **Who changes the rest.** Only an organizer changes the tree or gives an account its place. That place is someone in the tree who has no other account, and a removed person's id is never given to anyone else. Nobody replies or answers in another's name.
+- **Who changes the rest.** Only an organizer changes the tree or gives an account its place. That place is someone in the tree who has no other account, and a removed person's id is never given to anyone else. Nobody replies in another's name, or gives an answer as another's own.
 
 ### Where the proofs stop
 - They take Stet's store, sign-in and mail client on trust, and say nothing of a call that panics.
 - They end at what the server replies, and don't cover the page.
-- No other file can call the mutations that edit, release, readdress, acknowledge or delete a post, and no code can make up what a caller saw with `Seen.of`. But a new mutation in the same file, as beside `hosting.release`, could pass on what its own caller saw. None does.
+- No other file can call the mutations that edit, release, readdress, acknowledge, confirm or delete a post, or change its spokespeople, and no code can make up what a caller saw with `Seen.of`. But a new mutation in the same file, as beside `hosting.release`, could pass on what its own caller saw. None does.
 - A post's host, readers and times aren't wrapped as its words are, so it's the tests that keep a query from showing those.
 - A mail is judged by the data that was read just before it was sent. Its text is proved to begin with the writer's label where it's composed, and only tested from there on.
 - They're about this program's changes, and not about rows that another version saved.
@@ -39,19 +40,20 @@ NOTES.md has the rules in words. In the code, start at src/post.stet, src/access
 Each rule in `State.rules` is tested on every change, as well as proved. A new version tests the saved ties for a loop before it starts, and that's the only rule that it tests on old rows.
 
 ## What's only tested
-- That nobody can even tell that there's a held post, a private reply or a post that isn't for them. The tests play a scene with and without one, and compare what every route sends. Another checks that an open screen is sent nothing. None compares how long a reply takes.
+- That nobody can even tell that there's a held post, a private reply, a reply from before they were named, a spokesperson whom they aren't to be told of, or a post that isn't for them. The tests play a scene with and without one, and compare what every route sends. Another checks that an open screen is sent nothing. None compares how long a reply takes.
 - That a fair request is accepted, and a stale one refused.
 - That a thread shows its newest replies in order, each once and with no gaps, and has the button only if there's more to see.
 - Who is shown as "Can't sign in", and to whom.
-- That each person does get their mail, and only once, and which edits send one. A crash just as a mail is sent can repeat it, with the same Message-ID, which many mailboxes then hide.
+- That a spokesperson who is given another elder keeps the replies that they had, and which answers are left off a guest list once a spokesperson is dropped or a held post is edited.
+- That each person does get their mail, and only once, and which edits and namings send one. A crash just as a mail is sent can repeat it, with the same Message-ID, which many mailboxes then hide.
 - The order, the pages and the search of a reader's news, and the labels of anyone but a writer.
-- Invitations, gatherings and all of the page, with stale screens, races, lost replies and restarts.
+- Invitations, the rest of gatherings and all of the page, with stale screens, races, lost replies and restarts.
 - That typing which the page puts back is still for the same people.
-- That every query answers for a family of 1,000 with 3,000 posts of the longest kind, and that a post with 9,000 such replies can be read to its start and taken down.
+- That every query answers for a family of 1,000 with 3,000 posts of the longest kind, that one person can speak for 998 elders, and that a post with 9,000 such replies can be read to its start and taken down.
 
 src/model.tests plays generated steps in a post's life against a plain model, src/replies.tests does the same for an open thread, and src/drawn_family.tests gives audiences and labels a model on generated families. The access test can't make up a post to the whole family, and says so. The tests of what nobody can tell cover one.
 
-An organizer chooses whose address is whose, so has to be trusted. A dishonest one could invite their own address in an elder's or a host's place, read that person's news, and acknowledge or release it. If that person had joined, they'd find themselves locked out. If not, the organizer can remove the account again, and the post just shows "Heard".
+An organizer chooses whose address is whose, so has to be trusted. A dishonest one could invite their own address in an elder's, a spokesperson's or a host's place, read that person's news, and acknowledge or release it. If that person had joined, they'd find themselves locked out. If not, the organizer can remove the account again, and the post just shows "Heard".
 
 ## Parts of Stet that it leaves
 The family chart is plain lists. A row of extra/tree_view is one item on one line, where the chart needs couples and a column for each generation. extra/zoomable would shrink the names to fit a phone, where the chart reflows. There are no uploads, since this copy of Stet has no package to take the location out of a baby's photo.
