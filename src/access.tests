@@ -210,7 +210,7 @@ test "a new spokesperson can't tell that there were earlier replies" with scenar
 test "the wider family can't tell of a spokesperson through whom nobody heard" with scenarios {
   set_time_limit(5m)
   two_worlds.run(play, worlds => {
-    ((_, ama, kwame, kojo), words) = (usual_four(), outdooring("2030-01-01"))
+    ((abena, ama, kwame, kojo), words) = (usual_four(), outdooring("2030-01-01"))
     id = announce(ama, [:akosua, :kwame], words)
     _ = worlds.secretly(owner: ama, outsiders: [copy kojo], () => {
       change(ama, id, none, :abena)
@@ -220,6 +220,10 @@ test "the wider family can't tell of a spokesperson through whom nobody heard" w
 
     acknowledge(kwame, id, words)
     ama.send(Server.hosting.release(id, Seen.of(words)))
+    for guest in [abena, copy kojo] {
+      guest.send(Server.receipts.answer(id, Seen.of(words.gathers_at()), :coming))
+    }
+
     pry([kojo], id, words)
   })
 }

@@ -78,10 +78,11 @@ pub fn Post.has_reached(self, id: PersonId) -> Bool {
   @hears_first(id) or (@readers.has(id) and @is_out())
 }
 
-// Someone who has several parts is here once. The host isn't here, even as a spokesperson.
+// Someone who has several parts is here once. The host isn't here, even as a spokesperson. A reader
+// keeps their place, so that a guest list's order gives no spokesperson away.
 pub fn Post.recipients(self) -> List<PersonId> {
   spokespeople = Set.of(@spokespeople.values().map(it => it.id).filter(id => id != @host))
-  @elders.union(spokespeople).union(@readers).keys()
+  @elders.union(@readers).union(spokespeople).keys()
 }
 
 pub fn Post.awaits(self, id: PersonId) -> Bool { @elders.has(id) and not @acknowledged.has(id) }

@@ -109,7 +109,7 @@ test "a spokesperson answers for an elder who has heard, until the elder answers
     abena_is_afar = "Joining from afar (1): Abena Mensah"
     expect guests_for(kojo, id) == [akosua_is_coming, abena_is_afar]
     opened = ama.send(Server.receipts.deliveries(id)).filter(it => it.is_opened)
-    expect opened.map(it => it.addressee.relative.name) == ["Abena Mensah", "Kojo Owusu"]
+    expect opened.map(it => it.addressee.relative.name) == ["Kojo Owusu", "Abena Mensah"]
 
     invited(abena, :akosua).open_tab("/news/{id}").click("I can't come")
     expect answer_for_akosua(abena, id) fails e and e.message.contains("answered for themselves")
