@@ -55,10 +55,10 @@ Each has the answer that the app gives today.
 - Someone who joins later finds the news that was addressed to them.
 - A reader's list has what awaits their acknowledgment or confirmation first, and then what reached them most recently. A post reaches someone whom its host adds later, or names as a spokesperson, at that time. It's marked "Edited" only for those whom it had reached before the edit, though the others do see "Heard before the edit".
 - Each person who has joined is mailed when their turn comes. Every mail about a post names its writer, and links to it.
-- A spokesperson is asked by mail to carry the news whenever they're named for an elder, and when an edit clears their elder's acknowledgment. A new time or venue is mailed to them as to an elder. Nobody gets two mails for one change, and the host gets none.
+- A spokesperson is asked by mail to carry the news whenever they're named for an elder, and when an edit clears their elder's acknowledgment. A new time or venue is mailed to them as to an elder. Nobody gets two mails for one change, and the host gets none. A request that's still waiting to be mailed when they're dropped isn't sent.
 - A post's host sees who has opened it, with each spokesperson once. Everyone who can see a gathering sees who is coming.
 - An elder whose spokesperson has answered for them is counted once, as "Akosua Mensah (through Abena Mensah)", and isn't marked "Opened". The elder's own answer replaces that, and the spokesperson can't then change it. A held edit keeps such an answer, but the wider family sees it only once the elder has heard.
-- A dropped spokesperson's own answer is shown only if they can see the post.
+- A spokesperson's own answer is listed like any guest's, even from outside the audience. A dropped one's is shown only if they can see the post.
 - A gathering can't be set in the past, and answers close when it begins. Changing its time clears the answers, including those given for elders, and mails its readers again.
 - A venue can be changed at any time, and the answers are kept. If the post is out and the gathering hasn't begun, each person who has joined and whose turn has come is mailed that its place has changed, apart from the host. If its time changes too, they get only the mail for that.
 - News or a reply that hasn't been sent is kept on the writer's device, with who it was for, even after they sign out. An edit that was typed while its post was held isn't put back in the form once the post is out.
