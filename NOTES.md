@@ -2,10 +2,8 @@
 
 ## Open questions
 Each has the answer that the app gives today.
-- **Does a post still top a spokesperson's list if their elder has passed on without hearing it?** It doesn't, and they have no button for that elder. They couldn't confirm, so it would stay there for good.
-- **What becomes of an answer that a spokesperson gave for an elder, if they're then replaced or dropped?** That can follow a held edit. The answer is shown only while they're that elder's spokesperson, since it would tell the family of another.
-- **May the wider family see "(through Esi Mensah)" beside an elder who acknowledged for themselves?** They do if Esi answers for that elder, since her word can't be shown as the elder's own.
-- **Is a host who is a spokesperson in their own list of who has opened the post?** They aren't, as no host is.
+- **Is the wider family mailed when a gathering is called off while its post is held?** They aren't, then or later, since nobody is mailed before their turn. Only the elders and their spokespeople are, and the host is told so.
+- **Is a call-off that's still waiting to be mailed sent if the host gives the post a gathering again?** It isn't, since it could arrive after the new invitation. The guests get just that, as they do for a new time.
 
 ## Who may do what
 - **A visitor** can only sign in. Nobody joins without an invitation.
@@ -20,6 +18,8 @@ Each has the answer that the app gives today.
 - Nobody but its host, its elders, their current spokespeople and its audience ever sees a post.
 - A post's readers are the living people who were in its groups when its host sent it, or last updated who gets it. A change to the tree changes them only when the host says so.
 - Nobody is mailed about a post before their turn, and no mail has any of the news, not even a venue.
+- Nobody is told that a gathering is off unless its host called it off.
+- Nobody gets two mails for one change.
 - Only an elder, or their spokesperson at that moment, acknowledges or answers for them. A spokesperson's word is never shown as the elder's own.
 - Nobody changes which elders were named.
 - Once a post is sent, only its host names, replaces or drops a spokesperson, and only while it's held and that elder hasn't heard.
@@ -46,7 +46,7 @@ Each has the answer that the app gives today.
 - A descendants group, of either kind, leaves out its named person and their spouse. The preview says that the named person won't get the news, unless they've passed on, are the host, or are already an elder, a spokesperson or in the audience. A button adds them as a "One person" group, and the host can still send without them.
 - Someone who has passed on still connects the others, but can't be addressed, named as an elder or invited. Any account of theirs works until an organizer disables it.
 - An elder needn't be in the audience, or have an account, but can't be the host. A post that's held for someone who can't acknowledge it waits until their spokesperson confirms or its host releases it. The preview advises naming a spokesperson for them, unless they have one who can sign in.
-- A spokesperson's confirmation counts as the elder's acknowledgment, under the same rules, and whichever comes first stands. It's refused for an elder who has passed on or been removed from the tree.
+- A spokesperson's confirmation counts as the elder's acknowledgment, under the same rules, and whichever comes first stands. It's refused for an elder who has passed on or been removed from the tree. They then have no button for that elder, and the post doesn't top their list.
 - The host, the elders and the spokespeople see "Waiting for Abena Mensah" beside an elder whom she has yet to tell, and only the host is shown if she can't sign in. Once she has confirmed, everyone who is shown that elder sees "Heard through Abena Mensah". The wider family isn't told of other spokespeople.
 - A spokesperson writes among the elders as an elder does, and the notes on who reads such a reply mention spokespeople if the post has any. Their replies stay if they're dropped.
 - A host is shown "Can't sign in" for anyone who is disabled or hasn't accepted their invitation, and isn't told which. That's in the preview, among the elders and in the list of who has opened the post, unless that place shows that they've heard it or opened it. Other elders see "Waiting". Since any relative may host, any can learn from a preview who can't sign in.
@@ -54,13 +54,16 @@ Each has the answer that the app gives today.
 - A post is refused if its audience has nobody but the host, or has changed since the host's preview.
 - Someone who joins later finds the news that was addressed to them.
 - A reader's list has what awaits their acknowledgment or confirmation first, and then what reached them most recently. A post reaches someone whom its host adds later, or names as a spokesperson, at that time. It's marked "Edited" only for those whom it had reached before the edit, though the others do see "Heard before the edit".
-- Each person who has joined is mailed when their turn comes. Every mail about a post names its writer, and links to it.
-- A spokesperson is asked by mail to carry the news whenever they're named for an elder, and when an edit clears their elder's acknowledgment. A new time or venue is mailed to them as to an elder. Nobody gets two mails for one change, and the host gets none. A request that's still waiting to be mailed when they're dropped isn't sent.
-- A post's host sees who has opened it, with each spokesperson once. Everyone who can see a gathering sees who is coming.
-- An elder whose spokesperson has answered for them is counted once, as "Akosua Mensah (through Abena Mensah)", and isn't marked "Opened". The elder's own answer replaces that, and the spokesperson can't then change it. A held edit keeps such an answer, but the wider family sees it only once the elder has heard.
+- Each person who has joined is mailed when their turn comes. Every mail about a post names its writer, and links to it, or to the reader's list of news if it has been taken down.
+- A spokesperson is asked by mail to carry the news whenever they're named for an elder, and when an edit clears their elder's acknowledgment. A new time or venue is mailed to them as to an elder. The host gets no mail. A request that's still waiting to be mailed when they're dropped isn't sent.
+- A post's host sees who has opened it, with each spokesperson once. The host isn't in that list, even as a spokesperson. Everyone who can see a gathering sees who is coming.
+- An elder whose spokesperson has answered for them is counted once, as "Akosua Mensah (through Abena Mensah)", and isn't marked "Opened". That's so even if the elder acknowledged in person. The elder's own answer replaces that, and the spokesperson can't then change it. A held edit keeps such an answer, but the wider family sees it only once the elder has heard. It's shown only while the one who gave it is that elder's spokesperson.
 - A spokesperson's own answer is listed like any guest's, even from outside the audience. A dropped one's is shown only if they can see the post.
 - A gathering can't be set in the past, and answers close when it begins. Changing its time clears the answers, including those given for elders, and mails its readers again.
 - A venue can be changed at any time, and the answers are kept. If the post is out and the gathering hasn't begun, each person who has joined and whose turn has come is mailed that its place has changed, apart from the host. If its time changes too, they get only the mail for that.
+- A host calls a gathering off by taking its post down, or removing it in an edit, before it has begun. Everyone whose turn has come is mailed "A family gathering has been called off", whatever they answered, if they're living and can sign in when it's sent. No other take-down mails anyone.
+- After an edit, that mail takes the place of any other. If the post is held, it also asks an elder to acknowledge it, and a spokesperson to carry it. One that's still waiting is sent even if the post is then taken down, but not to someone who had lost the post by then.
+- The host is told that the guests will be mailed, in the question before a take-down, and on the edit screen once the gathering is unticked.
 - News or a reply that hasn't been sent is kept on the writer's device, with who it was for, even after they sign out. An edit that was typed while its post was held isn't put back in the form once the post is out.
 - A post shows the newest 50 replies that its reader may see, oldest first. "Show earlier replies" brings 50 more, and is there only if that reader has more to see. Once it has been pressed, new replies push none off the screen, until the screen is left or reloaded. Every reply can be reached, and none is shown twice.
 - Nothing limits how much a relative writes.
