@@ -229,9 +229,11 @@ export mutation release(user: User, edit db: State, edit tx: Tx, id: Text, seen:
   notices.send_for(db, edit tx, id, open.post)
 }
 
-export mutation take_down(user: User, edit db: State, id: Text, seen: Seen<Words>) {
-  seen.check_unchanged(access.post_to_host(db, user, id).words)
+export mutation take_down(user: User, edit db: State, edit tx: Tx, id: Text, seen: Seen<Words>) {
+  open = access.post_to_host(db, user, id)
+  seen.check_unchanged(open.words)
   db.remove_post(id)
+  if open.words.gathers_after(tx.now) { notices.send_for_call_off(db, edit tx, id, open.post) }
 }
 
 export query time_zones(_: User) -> List<Text> { zone_names() }

@@ -1,6 +1,6 @@
 // The mail that tells someone that their turn has come, that they're to carry news to an elder, or
-// that a venue has changed. It names the writer, and leaves the news itself to be read after
-// signing in.
+// that a gathering has a new venue or is off. It names the writer, and leaves the news itself to be
+// read after signing in.
 import error
 import json { Json }
 import smtp
@@ -25,6 +25,7 @@ data Notice {
   to: PersonId,
   is_of_new_venue: Bool = false,
   is_to_carry: Bool = false,
+  called_off_by: PersonId? = none,  // the host, since the post may be gone when this is sent
 }
 
 Notice is Json { is_saved = true }
@@ -59,6 +60,16 @@ pub fn send_for_new_venue(db: State, edit tx: Tx, post_id: Str, post: Post) {
   for id in post.recipients() {
     if db.account_of(id) is not none and post.has_reached(id) {
       Notices {}.add(edit tx, post_id, Notice { post_id, to: id, is_of_new_venue: true })
+    }
+  }
+}
+
+// Tells the same people that its gathering is off. The wider family was never invited to one that's
+// still held, and mustn't learn of it now.
+pub fn send_for_call_off(db: State, edit tx: Tx, post_id: Str, post: Post) {
+  for id in post.recipients() {
+    if db.account_of(id) is not none and post.has_reached(id) {
+      Notices {}.add(edit tx, post_id, Notice { post_id, to: id, called_off_by: post.host })
     }
   }
 }
@@ -98,8 +109,7 @@ pub fn send(mailer: Mailer, site_url: Href, job: jobs.Job<Notice>) {
 
 // The mail goes to one address, which is that of an account in use by someone whose turn has come.
 spec fn is_due(db: State, accounts: members.Members, notice: Notice, sent: smtp.Mail) -> Bool {
-  db.posts.row(notice.post_id) is some(post)
-    and is_their_turn(post, notice.to)
+  is_still_for_them(db, notice)
     and sent.to.size == 1
     and sent.cc.is_empty()
     and sent.bcc.is_empty()
@@ -112,38 +122,48 @@ spec fn is_due(db: State, accounts: members.Members, notice: Notice, sent: smtp.
     }
 }
 
+// Only a call-off outlasts its post. Their turn had come when it was queued.
+spec fn is_still_for_them(db: State, notice: Notice) -> Bool {
+  post = db.posts.row(notice.post_id) else return notice.called_off_by is not none
+  is_their_turn(post, notice.to)
+}
+
 // Returns a subject and a text, or none if the notice has been overtaken, as by a take-down.
 fn compose(db: State, site_url: Href, notice: Notice) -> (Text, Text)? {
   claim (result is not none)
-    == (db.posts.row(notice.post_id) is some(saved)
-      and is_their_turn(saved, notice.to)
-      and (not notice.is_to_carry or saved.is_spokesperson(notice.to) or saved.awaits(notice.to))
+    == (is_still_for_them(db, notice)
+      and (if notice.is_to_carry and db.posts.row(notice.post_id) is some(saved) {
+        saved.is_spokesperson(notice.to) or saved.awaits(notice.to)
+      })
       and db.people.row(notice.to)?.is_late == false)
 
-  claim if result is some((_, text)) and db.posts.row(notice.post_id) is some(saved) {
+  claim if result is some((_, text))
+      and (db.posts.row(notice.post_id)?.host else notice.called_off_by) is some(host_id) {
     any host: Relative {
-      introduces(db.family_tree(), notice.to, saved.host, host)
+      introduces(db.family_tree(), notice.to, host_id, host)
         and text.starts_with(
           if host.relation == "" { "{host.name}" } else { "{host.name}, {host.relation}," }
         )
     }
   }
 
-  post = try db.posts.get(notice.post_id)
-  kin = Kinship(db.family_tree(), notice.to)
-  if not post.has_reached(notice.to) or not kin.tree.is_living(notice.to) { return none }
+  if db.people.get(notice.to)?.is_late != false { return none }
+  post = db.posts.get(notice.post_id) else {
+    who = introduction(db, notice.to, try notice.called_off_by)
+    link: Href = "{site_url}/"
+    return (
+      called_off,
+      "{who} has called off a gathering.\n\nSee what's still coming up:\n{link}\n",
+    )
+  }
+
+  if not post.has_reached(notice.to) { return none }
 
   // Someone who has been dropped meanwhile has nothing to be asked, unless they're an elder too.
   is_to_carry = notice.is_to_carry and post.is_spokesperson(notice.to)
   if notice.is_to_carry and not is_to_carry and not post.awaits(notice.to) { return none }
 
-  writer = kin.relative(post.host)
-  who: Text = if writer.relation.is_empty() {
-    writer.name
-  } else {
-    "{writer.name}, {writer.relation},"
-  }
-
+  who = introduction(db, notice.to, post.host)
   link: Href = "{site_url}/news/{notice.post_id}"
   if notice.is_of_new_venue {
     return (
@@ -168,4 +188,12 @@ fn compose(db: State, site_url: Href, notice: Notice) -> (Text, Text)? {
     "Family news, for you to hear first",
     "{who} would like you to hear some news first.\n\nPlease read and acknowledge it:\n{link}\n",
   )
+}
+
+const called_off = "A family gathering has been called off"
+
+// How a mail to `reader` begins, as in "Ama Boateng, your sister,".
+fn introduction(db: State, reader: PersonId, host: PersonId) -> Text {
+  writer = Kinship(db.family_tree(), reader).relative(host)
+  if writer.relation.is_empty() { writer.name } else { "{writer.name}, {writer.relation}," }
 }

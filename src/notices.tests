@@ -15,7 +15,7 @@ import ./revising
 import ./spokespeople { acknowledge, announce_through, confirm, usual_four }
 
 // Abena is the organizer, and has that address.
-fn mailbox(who: Who) -> Text {
+pub fn mailbox(who: Who) -> Text {
   if who is :abena { "MAIL admin@example.com" } else { "MAIL {who.name}@example.com" }
 }
 

@@ -1,0 +1,170 @@
+// Ama calls off a gathering that she hosts, for Akosua's descendants and their spouses.
+import calls { Seen }
+import server/scenarios {
+  Checkpoint, OutgoingCall, TestClient, checkpoint, kill, set_peer, start, stored_rows, wait,
+}
+import ./gathering { outdooring }
+import ./hosting { announce, birth }
+import ./main { play }
+import ./membership
+import ./mensahs { invited, organized, Who }
+import ./news { headlines }
+import ./notices { edit_to, mailbox }
+import ./post { Words }
+import ./receipts
+import ./replies
+import ./spokespeople { acknowledge, announce_through, confirm, record_passing }
+
+const the_nine: List<Who> = [:kwame, :efua, :yaw, :adwoa, :kofi, :kojo, :esi, :daniel, :abena]
+const subject = "A family gathering has been called off"
+
+fn planned() -> Words { outdooring("2027-03-01", at: "12:00") }
+
+// Everyone who is living has joined, apart from Akosua and Baby.
+data Family { clients: Map<Who, TestClient> }
+
+fn Family.new() -> Family {
+  abena = organized()
+  Family {
+    clients: Map.of(the_nine + [Who.ama, Who.yaa], who => {
+      (who, if who is :abena { copy abena } else { invited(abena, who) })
+    }),
+  }
+}
+
+fn Family.client(self, who: Who) -> TestClient { @clients.get(who) else never }
+
+fn take_down(someone: TestClient, id: Text, words: Words = planned()) {
+  someone.send(Server.hosting.take_down(id, Seen.of(words)))
+}
+
+// Lets the mail so far go out.
+fn quiet_moment() -> Checkpoint {
+  wait(1m)
+  checkpoint()
+}
+
+fn only_mail_to(since: Checkpoint, who: Who) -> OutgoingCall {
+  [sent] = since.outgoing_calls(mailbox(who)) else panic("{who.name} should have one mail")
+  sent
+}
+
+// Each of `told` has had one mail, which is a call-off with this link, and nobody else has had any.
+fn expect_told(since: Checkpoint, told: [Who], path: Str = "/") {
+  wait(1m)
+  expect since.outgoing_calls("MAIL").size == told.size
+  for who in told {
+    sent = only_mail_to(since, who)
+    expect sent.header("subject") == subject
+    expect sent.body.lines()[0].ends_with(", has called off a gathering.")
+    expect sent.body.trim().lines().last() == "https://app.example{path}"
+  }
+
+  for secret in [planned().headline, planned().message, "The family house"] {
+    expect since.places_reached(secret) == []
+  }
+}
+
+// ## By taking the post down
+
+test "a take-down is mailed to every guest, whatever they answered" with scenarios {
+  play(() => {
+    family = Family()
+    (ama, kojo) = (family.client(:ama), family.client(:kojo))
+    (id, time) = (announce(ama, [], planned()), Seen.of(planned().gathers_at()))
+    kojo.send(Server.receipts.answer(id, time, :coming))
+    kojo.send(Server.replies.add(id, false, "I've booked my flight."))
+    family.client(:esi).send(Server.receipts.answer(id, time, :not_coming))
+
+    since = quiet_moment()
+    take_down(ama, id)
+    expect_told(since, the_nine)
+    expect only_mail_to(since, :kojo).body
+      .starts_with("Ama Boateng, your sister, has called off a gathering.")
+    expect headlines(kojo) == []
+    for rows in ["posts", "replies", "receipts"] { expect stored_rows(rows).is_empty() }
+  })
+}
+
+test "the elders and a spokesperson from outside the audience are told too" with scenarios {
+  play(() => {
+    family = Family()
+    id = announce_through(family.client(:ama), [(:akosua, :yaa)], words: planned())
+    confirm(family.client(:yaa), id, words: planned())
+    acknowledge(family.client(:kwame), id, planned())
+
+    since = quiet_moment()
+    take_down(family.client(:ama), id)
+    expect_told(since, the_nine + [Who.yaa])
+    expect only_mail_to(since, :yaa).body.starts_with("Ama Boateng, your son's daughter,")
+  })
+}
+
+test "the wider family isn't told of a gathering that was still held" with scenarios {
+  play(() => {
+    family = Family()
+
+    // Kwame has three parts, and Ama has two.
+    pairs: List<(Who, Who)> = [(:akosua, :yaa), (:efua, :kwame), (:kwame, :ama)]
+    id = announce_through(family.client(:ama), pairs, [:akosua, :efua, :kwame], planned())
+    since = quiet_moment()
+    take_down(family.client(:ama), id)
+    expect_told(since, [:yaa, :efua, :kwame])
+  })
+}
+
+test "taking down a gathering that has begun, or news that has none, mails nobody" with scenarios {
+  play(() => {
+    ama = Family().client(:ama)
+    (begun, plain) = (announce(ama, [], planned()), announce(ama, []))
+    wait(3h)
+
+    since = checkpoint()
+    take_down(ama, begun)
+    take_down(ama, plain, birth)
+    expect_told(since, [])
+  })
+}
+
+test "a take-down that's refused mails nobody, and one that's repeated mails once" with scenarios {
+  play(() => {
+    (family, edited) = (Family(), Words { ..planned(), message: "Wear white." })
+    ama = family.client(:ama)
+    id = announce(ama, [], planned())
+    edit_to(ama, id, edited)
+
+    since = quiet_moment()
+    for who in [Who.kojo, Who.abena] {
+      expect take_down(family.client(who), id, edited) fails e and e.kind is :forbidden
+    }
+
+    expect take_down(ama, id, planned()) fails e and e.code == "changed_elsewhere"
+    expect_told(since, [])
+    take_down(ama, id, edited)
+    expect take_down(ama, id, edited) fails e and e.kind is :not_found
+    expect_told(since, the_nine)
+  })
+}
+
+test "a call-off outlasts an outage and a restart, and goes only to those who can still read it"
+    with scenarios {
+  play(() => {
+    family = Family()
+    (ama, abena) = (family.client(:ama), family.client(:abena))
+    id = announce(ama, [], planned())
+
+    since = quiet_moment()
+    set_peer("smtp", :down)
+    take_down(ama, id)
+    esi = abena.send(Server.membership.list()).first_where(it => it.place == Who.esi.id())
+      else never
+    abena.send(Server.membership.set_disabled(esi.id, true))
+    has_yaw_passed = each(false, true)
+    if has_yaw_passed { record_passing(abena, :yaw) }
+    kill()
+    start([])
+    set_peer("smtp", :ok)
+    wait(15m)
+    expect_told(since, the_nine.filter(who => who != :esi and not (has_yaw_passed and who is :yaw)))
+  })
+}
