@@ -168,3 +168,71 @@ test "a call-off outlasts an outage and a restart, and goes only to those who ca
     expect_told(since, the_nine.filter(who => who != :esi and not (has_yaw_passed and who is :yaw)))
   })
 }
+
+// ## By an edit
+
+fn without_gathering() -> Words {
+  Words { ..planned(), message: "We'll find another day.", gathering: none }
+}
+
+test "an edit that removes the gathering is mailed as a call-off, and the post stays"
+    with scenarios {
+  play(() => {
+    family = Family()
+    (ama, kojo) = (family.client(:ama), family.client(:kojo))
+    id = announce(ama, [], planned())
+    kojo.send(Server.replies.add(id, false, "I've booked my flight."))
+
+    since = quiet_moment()
+    edit_to(ama, id, without_gathering())
+    expect_told(since, the_nine, "/news/{id}")
+    expect only_mail_to(since, :kojo).body.lines().join(" ")
+      == "Ama Boateng, your sister, has called off a gathering.  https://app.example/news/{id}"
+    expect headlines(kojo) == [planned().headline] and kojo.send(Server.news.coming_up()) == []
+    expect kojo.send(Server.replies.list(id, none)).newest.map(it => it.text)
+      == ["I've booked my flight."]
+
+    afterwards = checkpoint()
+    take_down(ama, id, without_gathering())
+    expect_told(afterwards, [])
+  })
+}
+
+test "a held post's call-off asks for it to be heard again, and the family never gets one"
+    with scenarios {
+  play(() => {
+    family = Family()
+    (ama, pairs) = (family.client(:ama), [(Who.akosua, Who.yaa), (Who.kwame, Who.efua)])
+    id = announce_through(ama, pairs, [:akosua, :kwame, :efua], planned())
+    acknowledge(family.client(:kwame), id, planned())
+
+    since = quiet_moment()
+    edit_to(ama, id, without_gathering())
+    expect_told(since, [:kwame, :yaa, :efua], "/news/{id}")
+    to_carry = "Please tell your elder, and confirm that you have."
+    expect only_mail_to(since, :kwame).body.lines()[2] == "Please read and acknowledge it:"
+    expect only_mail_to(since, :yaa).body.lines()[2] == to_carry
+    expect only_mail_to(since, :efua).body.lines()[2]
+      == "{to_carry} Please acknowledge it yourself too."
+
+    ama.send(Server.hosting.release(id, Seen.of(without_gathering())))
+    wait(1m)
+    expect only_mail_to(since, :kojo).header("subject") == "Family news"
+  })
+}
+
+test "a call-off that's waiting when its post is taken down leads to the list of news"
+    with scenarios {
+  play(() => {
+    ama = Family().client(:ama)
+    id = announce(ama, [], planned())
+
+    since = quiet_moment()
+    set_peer("smtp", :down)
+    edit_to(ama, id, without_gathering())
+    take_down(ama, id, without_gathering())
+    set_peer("smtp", :ok)
+    wait(15m)
+    expect_told(since, the_nine)
+  })
+}

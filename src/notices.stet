@@ -165,6 +165,13 @@ fn compose(db: State, site_url: Href, notice: Notice) -> (Text, Text)? {
 
   who = introduction(db, notice.to, post.host)
   link: Href = "{site_url}/news/{notice.post_id}"
+  if notice.called_off_by is not none {
+    return (
+      called_off,
+      "{who} has called off a gathering.\n\n{request_of(post, notice.to)}{link}\n",
+    )
+  }
+
   if notice.is_of_new_venue {
     return (
       "A family gathering's place has changed",
@@ -191,6 +198,18 @@ fn compose(db: State, site_url: Href, notice: Notice) -> (Text, Text)? {
 }
 
 const called_off = "A family gathering has been called off"
+
+// A held post that loses its gathering has to be heard again, and the call-off is its only mail.
+fn request_of(post: Post, id: PersonId) -> Str {
+  if post.is_out() { return "" }
+  match (post.elders_of(id).any(elder => post.awaits(elder)), post.awaits(id)) {
+    (true, true) =>
+      "Please tell your elder, and confirm that you have. Please acknowledge it yourself too.\n"
+    (true, false) => "Please tell your elder, and confirm that you have.\n"
+    (false, true) => "Please read and acknowledge it:\n"
+    (false, false) => ""
+  }
+}
 
 // How a mail to `reader` begins, as in "Ama Boateng, your sister,".
 fn introduction(db: State, reader: PersonId, host: PersonId) -> Text {

@@ -127,6 +127,7 @@ test "an elder's mail asks them to acknowledge, and no mail or log has the news"
 
 const has_news = "has news for you."
 const asks_to_hear = "would like you to hear some news first."
+const is_off = "has called off a gathering."
 const has_new_place = "has changed the place of a gathering."
 
 // How each mail to them begins, after the words that introduce Ama.
@@ -222,9 +223,11 @@ test "any edit to where or when to go is mailed once, to just those who have the
     since = checkpoint()
     edit_to(ama, id, edited)
     has_new_time = timing is :another_day | :called_off
+    is_called_off = timing is :called_off and stage != :begun
     asking: List<Text> = [asks_to_hear]
     for who in [Who.ama, Who.kwame, Who.efua, Who.kojo, Who.esi, Who.yaa] {
       expect mail_to(since, who) == match (stage, who) {
+        (_, :kwame | :efua) | (:released | :out, :kojo) if is_called_off => [is_off]
         (:held, :kwame) if edited != planned => asking
         (:held, :efua) if has_new_time => asking
         (:held, _) | (_, :ama | :esi | :yaa) => []
@@ -334,6 +337,7 @@ test "a spokesperson is mailed about an edit just as their elder would be" with 
     has_new_time = timing is :another_day | :called_off
     for who in [Who.abena, Who.yaa] {
       expect mail_to(since, who) == match (stage, who) {
+        (:held | :released | :out, _) if timing is :called_off => [is_off]
         (:held, :abena) if edited != planned => [asks_to_carry]
         (:held, :yaa) if has_new_time => [asks_to_carry]
         (:held, _) => []

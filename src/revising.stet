@@ -44,10 +44,13 @@ export mutation reword(
   if has_moved { db.forget_receipts(id) }
 
   db.reword_post(id, words, tx.now)
-  notices.send_for(db, edit tx, id, if has_moved { none } else { open.post })
   has_new_venue = words.gathering?.venue != open.words.gathering?.venue
-  if has_new_venue and not has_moved and open.post.is_out() and words.gathers_after(tx.now) {
+  if words.gathering is none and open.words.gathers_after(tx.now) {
+    notices.send_for_call_off(db, edit tx, id, open.post)
+  } else if has_new_venue and not has_moved and open.post.is_out() and words.gathers_after(tx.now) {
     notices.send_for_new_venue(db, edit tx, id, open.post)
+  } else {
+    notices.send_for(db, edit tx, id, if has_moved { none } else { open.post })
   }
 
   words
