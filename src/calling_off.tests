@@ -8,11 +8,14 @@ import ./hosting { announce, birth }
 import ./main { play }
 import ./membership
 import ./mensahs { invited, organized, Who }
+import ./naming { change }
 import ./news { headlines }
 import ./notices { edit_to, mailbox }
 import ./post { Words }
 import ./receipts
+import ./recording
 import ./replies
+import ./revising
 import ./spokespeople { acknowledge, announce_through, confirm, record_passing }
 
 const the_nine: List<Who> = [:kwame, :efua, :yaw, :adwoa, :kofi, :kojo, :esi, :daniel, :abena]
@@ -234,5 +237,58 @@ test "a call-off that's waiting when its post is taken down leads to the list of
     set_peer("smtp", :ok)
     wait(15m)
     expect_told(since, the_nine)
+  })
+}
+
+// ## While the mail waits
+
+test "a call-off isn't sent once the post has a gathering again, unless that's called off too"
+    with scenarios {
+  play(() => {
+    ama = Family().client(:ama)
+    (id, other) = (announce(ama, [], planned()), announce(ama, [:kwame], planned()))
+
+    since = quiet_moment()
+    set_peer("smtp", :down)
+    edit_to(ama, id, without_gathering())
+    edit_to(ama, other, without_gathering())
+    edit_to(ama, id, planned())
+    is_taken_down = each(false, true)
+    if is_taken_down { take_down(ama, id) }
+    set_peer("smtp", :ok)
+    wait(15m)
+    for who in the_nine {
+      var expected: List<Text> = [if is_taken_down { subject } else { "Family news" }]
+      if who is :kwame { expected.push(subject) }  // for the other post
+      expect since.outgoing_calls(mailbox(who)).map(it => it.header("subject")).sorted()
+        == expected.sorted()
+    }
+  })
+}
+
+test "a call-off isn't sent to someone who has lost the post, even if that's then taken down"
+    with scenarios {
+  play(() => {
+    family = Family()
+    ama = family.client(:ama)
+    (held, out) = (announce_through(ama, words: planned()), announce(ama, [], planned()))
+    (is_held, is_taken_down) = (each(true, false), each(true, false))
+    id = if is_held { held } else { out }
+
+    since = quiet_moment()
+    set_peer("smtp", :down)
+    edit_to(ama, id, without_gathering())
+    if is_held {
+      change(ama, id, :abena, none)
+    } else {
+      family.client(:abena).send(Server.recording.untie(Who.adwoa.id(), :spouse, Who.kwame.id()))
+      ama.send(Server.revising.readdress(id, Seen.of(ama.send(Server.revising.drift(id)))))
+    }
+
+    if is_taken_down { take_down(ama, id, without_gathering()) }
+    set_peer("smtp", :ok)
+    wait(15m)
+    told: List<Who> = if is_held { [:kwame] } else { the_nine.filter(who => who != :adwoa) }
+    expect_told(since, told, if is_taken_down { "/" } else { "/news/{id}" })
   })
 }

@@ -41,6 +41,11 @@ Notices is jobs.Queue {
 // afresh. With no `before`, it tells everyone whose turn has come.
 pub fn send_for(db: State, edit tx: Tx, post_id: Str, before: Post?) {
   after = db.posts.get(post_id) else panic("a post is saved before its notices are sent")
+  if before is some(was) {
+    dropped = was.recipients().filter(id => was.has_reached(id) and not after.has_reached(id))
+    withdraw_call_off(edit tx, post_id, dropped)
+  }
+
   for id in after.recipients() {
     if db.account_of(id) is none { continue }
     knows = before is some(was) and was.has_reached(id) and (was.awaits(id) or not after.awaits(id))
@@ -69,10 +74,20 @@ pub fn send_for_new_venue(db: State, edit tx: Tx, post_id: Str, post: Post) {
 pub fn send_for_call_off(db: State, edit tx: Tx, post_id: Str, post: Post) {
   for id in post.recipients() {
     if db.account_of(id) is not none and post.has_reached(id) {
-      Notices {}.add(edit tx, post_id, Notice { post_id, to: id, called_off_by: post.host })
+      notice = Notice { post_id, to: id, called_off_by: post.host }
+      Notices {}.add(edit tx, call_off_owner(post_id, id), notice)
     }
   }
 }
+
+// Drops any call-off that's still waiting for these people. `send` couldn't tell that it's stale,
+// since it can't read a post's words, or see who had a post that's gone.
+pub fn withdraw_call_off(edit tx: Tx, post_id: Str, people: [PersonId]) {
+  for id in people { Notices {}.remove_for(edit tx, call_off_owner(post_id, id)) }
+}
+
+// A queue removes jobs by their owner, so each call-off has its own.
+fn call_off_owner(post_id: Str, to: PersonId) -> Text { "{post_id} off {to}" }
 
 // Sends the notices until the server stops. account_mail logs what's wrong with the settings.
 pub fn keep_sending() {

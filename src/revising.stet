@@ -43,6 +43,11 @@ export mutation reword(
   // A gathering at another time is fresh news, and everyone has to answer again.
   if has_moved { db.forget_receipts(id) }
 
+  // Mail goes in any order, so a call-off could arrive after the new invitation.
+  if words.gathering is not none and open.words.gathering is none {
+    notices.withdraw_call_off(edit tx, id, open.post.recipients())
+  }
+
   db.reword_post(id, words, tx.now)
   has_new_venue = words.gathering?.venue != open.words.gathering?.venue
   if words.gathering is none and open.words.gathers_after(tx.now) {
