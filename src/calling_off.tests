@@ -1,5 +1,6 @@
 // Ama calls off a gathering that she hosts, for Akosua's descendants and their spouses.
 import calls { Seen }
+import test_tabs { css }
 import server/scenarios {
   Checkpoint, OutgoingCall, TestClient, checkpoint, kill, set_peer, start, stored_rows, wait,
 }
@@ -290,5 +291,74 @@ test "a call-off isn't sent to someone who has lost the post, even if that's the
     wait(15m)
     told: List<Who> = if is_held { [:kwame] } else { the_nine.filter(who => who != :adwoa) }
     expect_told(since, told, if is_taken_down { "/" } else { "/news/{id}" })
+  })
+}
+
+// ## On the page
+
+const warning = "Its guests will be mailed that the gathering is called off."
+const only_the_elders = "While it's held, that's only the elders and any spokespeople."
+const untick = "This invites people to a gathering"
+
+test "the host is warned before a take-down, and a guest's link shows what's still coming up"
+    with scenarios, test_tabs {
+  play(() => {
+    family = Family()
+    ama = family.client(:ama)
+    (id, _) = (announce(ama, [], planned()), announce(ama, [], outdooring("2027-03-08")))
+    (tab, since) = (ama.open_tab("/news/{id}"), quiet_moment())
+    tab.click("Take down")
+    expect tab.has_text(css("dialog"), "Take this news down?")
+    expect tab.has_text(css("dialog"), warning)
+    tab.set_network(each(:ok, :lost_reply(1)))
+    tab.click("Take it down")
+    expect_told(since, the_nine)
+    expect tab.address() == "/"
+
+    guest = family.client(:kojo).open_tab("/")
+    expect guest.texts(css(".story h2")) == ["Outdooring on 2027-03-08"]
+    expect guest.texts(css(".coming-up b")) == ["Outdooring on 2027-03-08"]
+  })
+}
+
+test "the host is warned once the gathering is unticked" with scenarios, test_tabs {
+  play(() => {
+    ama = Family().client(:ama)
+    id = announce(ama, [], planned())
+    (tab, since) = (ama.open_tab("/news/{id}/edit"), quiet_moment())
+    tab.type("Message", "We'll find another day.")
+    for is_unticked in [false, true, false] {
+      expect tab.has_text(css("form .notice"), warning) == is_unticked
+      tab.click(untick)
+    }
+
+    expect tab.texts(css("form .notice"))
+      == ["This has gone out, so the family will see your change at once. {warning}"]
+    tab.click("Save")
+    expect_told(since, the_nine, "/news/{id}")
+  })
+}
+
+type Occasion = out | held | begun | no_gathering
+
+test "both warnings say who will be mailed, even on a screen that's older than the gathering"
+    with scenarios, test_tabs {
+  occasion = each(Occasion.all)
+  play(() => {
+    host = organized()
+    elders: List<Who> = if occasion is :held { [:kwame] } else { [] }
+    id = announce(host, elders, if occasion is :no_gathering { birth } else { planned() })
+    (post, editor) = (host.open_tab("/news/{id}"), host.open_tab("/news/{id}/edit"))
+    if occasion is :begun { wait(3h) }
+    post.click("Take down")
+    editor.click(untick)
+    if occasion is :no_gathering { editor.click(untick) }
+    for shown in post.texts(css("dialog")) + editor.texts(css("form .notice")) {
+      expect shown.contains("mail") == (occasion is :out | :held)
+      expect shown.contains(warning) == (occasion is :out | :held)
+      expect shown.contains(only_the_elders) == (occasion is :held)
+    }
+
+    expect post.is_visible("Take it down")
   })
 }

@@ -3,7 +3,7 @@ import icons { Icon }
 import locale
 import time
 import ../../src/gathering { Gathering }
-import ../../src/news { Upcoming }
+import ../../src/news { Story, Upcoming }
 
 pub view WhenAndWhere(gathering: Gathering, starts_at: Moment?) {
   <div class="gathering">
@@ -33,6 +33,13 @@ pub view ComingUp(gatherings: [Upcoming]) {
       </a>
     }
   </aside>
+}
+
+// What a host is told before they call a gathering off.
+pub fn call_off_warning(story: Story) -> Text {
+  warning = "Its guests will be mailed that the gathering is called off."
+  if story.awaited == 0 { return warning }
+  "{warning} While it's held, that's only the elders and any spokespeople."
 }
 
 view CalendarLeaf(day: time.Date) {

@@ -9,6 +9,7 @@ import ../../src/news { Story }
 import ../../src/person { PersonId }
 import ../../src/receipts { Delivery }
 import ../../src/revising { Drift }
+import ./gathering_views { call_off_warning }
 import ./relatives { NameTag, obstacle }
 
 pub view HostPanel(story: Story, locked_out: [PersonId]) {
@@ -83,7 +84,13 @@ view TakeDownButton(story: Story) {
   live decision = calls.deciding_on(story.words)
 
   fn take_down() {
-    detail = "It will be deleted for everyone, with its replies. This can't be undone."
+    var detail = "It will be deleted for everyone, with its replies. This can't be undone."
+
+    // It may have begun since the screen was drawn, and the server's clock decides that.
+    if story.words.gathering is not none and (await Server.receipts.guest_list(story.id)).is_open {
+      detail += " {call_off_warning(story)}"
+    }
+
     if await dialog.confirm(
       "Take this news down?",
       detail: detail,

@@ -2,8 +2,10 @@
 import calls
 import editing { Draft }
 import router
-import ../../src/news
+import ../../src/news { Story }
+import ../../src/receipts
 import ../../src/revising
+import ./gathering_views { call_off_warning }
 import ./layout { FormButtons, Shell }
 import ./words_fields { WordsFields }
 
@@ -36,9 +38,20 @@ view RewordScreen(id: Text) at "/news/{id}/edit" in Shell {
         "This has gone out, so the family will see your change at once."
       }
       if @full.story.words.gathering is not none {
-        " If you change the gathering's time, everyone will have to answer again."
+        if @draft.gathering.is_on() {
+          " If you change the gathering's time, everyone will have to answer again."
+        } else {
+          <CallOffWarning story={@full.story}/>
+        }
       }
     </p>
     <FormButtons submit="Save" on.cancel={router.return_to("/news/{id}")}/>
   </form>
+}
+
+// The host is warned unless the server says that it has begun, so that a slow answer can't hide this.
+view CallOffWarning(story: Story) {
+  live guest_list = Server.receipts.guest_list(story.id)
+
+  if @guest_list?.is_open != false { <b>" {call_off_warning(story)}"</b> }
 }
