@@ -1,5 +1,6 @@
 // Ama calls off a gathering that she hosts, for Akosua's descendants and their spouses.
-import calls { Seen }
+import calls { Edit, Seen }
+import tasks
 import test_tabs { css }
 import server/scenarios {
   Checkpoint, OutgoingCall, TestClient, checkpoint, kill, set_peer, start, stored_rows, wait,
@@ -17,7 +18,7 @@ import ./receipts
 import ./recording
 import ./replies
 import ./revising
-import ./spokespeople { acknowledge, announce_through, confirm, record_passing }
+import ./spokespeople { acknowledge, announce_through, confirm, record_passing, usual_four }
 
 const the_nine: List<Who> = [:kwame, :efua, :yaw, :adwoa, :kofi, :kojo, :esi, :daniel, :abena]
 const subject = "A family gathering has been called off"
@@ -238,6 +239,29 @@ test "a call-off that's waiting when its post is taken down leads to the list of
     set_peer("smtp", :ok)
     wait(15m)
     expect_told(since, the_nine)
+  })
+}
+
+test "a take-down, an edit and the last acknowledgment that race call it off once" with scenarios {
+  play(() => {
+    (_, ama, kwame, _) = usual_four()
+    (id, seen) = (announce(ama, [:kwame], planned()), Seen.of(planned()))
+    unticking = Server.revising.reword(id, Seen.of(true), Edit.of(planned(), without_gathering()))
+
+    since = quiet_moment()
+    statuses = simulate(only: [], () => tasks.map_index(3, i => match i {
+      0 => ama.post_call(Server.hosting.take_down(id, seen)).status()
+      1 => ama.post_call(unticking).status()
+      else => kwame.post_call(Server.news.acknowledge(id, seen)).status()
+    }))
+
+    wait(1m)
+    expect statuses[..2].count(status => status == 200) == 1
+    has_gone_out = statuses[2] == 200
+    for who in [Who.kwame, Who.kojo] {
+      expect since.outgoing_calls(mailbox(who)).count(sent => sent.header("subject") == subject)
+        == if who is :kwame or has_gone_out { 1 } else { 0 }
+    }
   })
 }
 

@@ -1,8 +1,9 @@
 // Plays generated steps on the real server and on a plain model of NOTES.md. After each, it
 // compares whether the step was allowed, what everyone can read, when it reached them, what they're
-// told of the elders, and how much mail they've had.
+// told of the elders, and how much mail they've had. The host takes the post down at the end.
 import calls { Edit, Seen }
 import server/scenarios { Checkpoint, TestClient, checkpoint, kill, start, wait }
+import ./gathering { outdooring }
 import ./hosting { birth }
 import ./main { play }
 import ./mensahs { invited, organized, Who }
@@ -29,6 +30,7 @@ type Act =
   | reply_privately
   | open
   | reword
+  | tick_or_untick
   | readdress
   | release
   | confirm(Elder)
@@ -47,13 +49,14 @@ type Step =
 data Said { text: Text, is_private: Bool }
 
 data Model {
-  words: Words = birth,
+  words: Words,
   have_heard: Map<Who, Words> = Map(),  // with the words that each heard
   is_released: Bool = false,
   is_adwoa_married: Bool,
   is_adwoa_addressed: Bool,
   replies: List<Said> = [],
   mailed: List<Who> = elders,
+  told_it_is_off: List<Who> = [],
   reached_at: Map<Who, Moment>,
   spokespeople: Map<Who, Who> = Map(),  // by elder
   told_by: Map<Who, Who> = Map(),
@@ -92,7 +95,7 @@ fn Model.allows(self, who: Who, act: Act) -> Bool {
     :acknowledge => elders.has(who)
     :reply | :open => @sees(who)
     :reply_privately => @hears_first(who)
-    :reword | :readdress | :release | :name(_, _) => who == :ama
+    :reword | :tick_or_untick | :readdress | :release | :name(_, _) => who == :ama
     :confirm(elder) => @spokespeople.get(elders[elder]) == who
   }
 }
@@ -118,6 +121,13 @@ fn Model.name(edit self, elder: Who, named: Who?) {
   }
 }
 
+// Everyone whose turn has come gets one mail when a gathering is added or called off.
+fn Model.mail_guests(edit self, is_called_off: Bool) {
+  guests = cast.filter(who => who != :ama and @sees(who))
+  @mailed.extend(guests)
+  if is_called_off { @told_it_is_off.extend(guests) }
+}
+
 fn Model.apply(edit self, who: Who, act: Act, words: Words) {
   unaware = cast.filter(one => not @sees(one))
   match act {
@@ -133,6 +143,15 @@ fn Model.apply(edit self, who: Who, act: Act, words: Words) {
         @mailed.extend(asked.keys().filter(one => one != :ama))
         @told_by = Map()
       }
+    }
+    :tick_or_untick => {
+      @words = words
+      if @is_held() {
+        @have_heard = Map()
+        @told_by = Map()
+      }
+
+      @mail_guests(words.gathering is none)
     }
     :readdress => @is_adwoa_addressed = @is_adwoa_married
     :release => @is_released = true
@@ -158,13 +177,15 @@ fn play_act(
   number: Int,
 ) {
   (client, who, seen) = (clients[actor], cast[actor], Seen.of(model.words))
-  words = Words { headline: "Headline {number}", message: "Message {number}" }
+  has_gathering = (model.words.gathering is not none) != (act is :tick_or_untick)
+  gathering = if has_gathering { outdooring("2030-01-01").gathering } else { none }
+  words = Words { headline: "Headline {number}", message: "Message {number}", gathering }
   reply = match act {
     :acknowledge => client.post_call(Server.news.acknowledge(id, seen))
     :reply => client.post_call(Server.replies.add(id, false, words.message))
     :reply_privately => client.post_call(Server.replies.add(id, true, words.message))
     :open => client.post_call(Server.receipts.mark_opened(id))
-    :reword => client.post_call(
+    :reword | :tick_or_untick => client.post_call(
       Server.revising.reword(id, Seen.of(model.is_held()), Edit.of(model.words, words))
     )
     :readdress => {
@@ -200,10 +221,19 @@ fn play_act(
   if reply.status() == 200 { model.apply(who, act, words) }
 }
 
-fn compare(clients: [TestClient], id: Text, since: Checkpoint, model: Model) {
+fn compare_mail(since: Checkpoint, model: Model) {
   wait(5s)  // for the mail, which a crash could repeat if it were still being sent
+  for who in cast {
+    sent = since.outgoing_calls("MAIL {who.name}@")
+    expect sent.size == model.mailed.count(one => one == who)
+    expect sent.count(mail => mail.contains("called off"))
+      == model.told_it_is_off.count(one => one == who)
+  }
+}
+
+fn compare(clients: [TestClient], id: Text, since: Checkpoint, model: Model) {
+  compare_mail(since, model)
   for i, who in cast {
-    expect since.outgoing_calls("MAIL {who.name}@").size == model.mailed.count(one => one == who)
     expect headlines(clients[i]) == if model.sees(who) { [model.words.headline] } else { [] }
     if model.sees(who) {
       // The model reads the clock just after each step, and steps are five seconds apart.
@@ -226,6 +256,7 @@ fn compare(clients: [TestClient], id: Text, since: Checkpoint, model: Model) {
 test "the server agrees with a plain model of a post's life" (
   starts_married: Bool,
   starts_with_kojo_named: Bool,
+  starts_with_gathering: Bool,
   steps: [Step; 24],
 ) with scenarios {
   set_time_limit(2m)
@@ -235,8 +266,10 @@ test "the server agrees with a plain model of a post's life" (
     (wife, husband) = (Who.adwoa.id(), Who.kwame.id())
     if not starts_married { abena.send(Server.recording.untie(wife, :spouse, husband)) }
     pairs: List<(Who, Who)> = if starts_with_kojo_named { [(:akosua, :kojo)] } else { [] }
-    (since, id) = (checkpoint(), announce_through(clients[0], pairs, elders))
+    words = if starts_with_gathering { outdooring("2030-01-01") } else { birth }
+    (since, id) = (checkpoint(), announce_through(clients[0], pairs, elders, words))
     var model = Model {
+      words,
       is_adwoa_married: starts_married,
       is_adwoa_addressed: starts_married,
       reached_at: Map.of(cast.filter(is_host_or_elder), who => (who, Clock.now())),
@@ -273,5 +306,9 @@ test "the server agrees with a plain model of a post's life" (
 
       compare(clients, id, since, model)
     }
+
+    clients[0].send(Server.hosting.take_down(id, Seen.of(model.words)))
+    if model.words.gathering is not none { model.mail_guests(true) }
+    compare_mail(since, model)
   })
 }
