@@ -121,6 +121,8 @@ data NewPost { id: Text, address: Address, words: Words }
 
 NewPost is backend.Change {
   fn save(self, user: User, edit db: State, edit tx: Tx) -> Text {
+    claim notices.mailings() <= 1
+
     // The post waits for each elder whom its host named, and is for just the people they were
     // shown.
     claim if succeeds {
@@ -218,6 +220,7 @@ pub fn check_can_speak_for(db: State, id: PersonId, elder: PersonId) {
 
 // If the last elder has acknowledged it meanwhile, it's out already, as the host wanted.
 export mutation release(user: User, edit db: State, edit tx: Tx, id: Text, seen: Seen<Words>) {
+  claim notices.mailings() <= 1
   claim if succeeds {
     db.posts.row(id) is some(saved) and not is_held(saved) and saved.says(seen.value)
   }
@@ -229,7 +232,26 @@ export mutation release(user: User, edit db: State, edit tx: Tx, id: Text, seen:
   notices.send_for(db, edit tx, id, open.post)
 }
 
+// `post` is saved under this id, the user is its host, and it has a gathering that hasn't begun.
+pub spec fn hosts_a_gathering(db: State, user: User, id: Str, post: Post, now: Moment) -> Bool {
+  db.posts.row(id) == post and db.places.row(user.id) == post.host and any words: Words {
+    post.says(words) and words.gathers_at() is some(start) and now < start
+  }
+}
+
 export mutation take_down(user: User, edit db: State, edit tx: Tx, id: Text, seen: Seen<Words>) {
+  // The guests are told that it's off just when its host takes down a gathering that hasn't begun.
+  claim before notices.send_for_call_off(after, _, post_id, post) {
+    post_id == id
+      and hosts_a_gathering(old db, user, id, post, old tx.now)
+      and after.posts.row(id) is none
+  }
+
+  claim notices.mailings() <= 1
+  claim if succeeds {
+    (notices.send_for_call_off called) == seen.value.gathers_after(old tx.now)
+  }
+
   open = access.post_to_host(db, user, id)
   seen.check_unchanged(open.words)
   db.remove_post(id)

@@ -11,6 +11,7 @@ import server/compression
 import server/config
 import server/earlier_pages
 import server/http
+import server/jobs
 import server/password_reset
 import server/private_rows
 import server/saved_state
@@ -19,6 +20,7 @@ import ./hosting
 import ./membership
 import ./news
 import ./notices
+import ./reset
 import ./revising
 import ./routes
 import ./state { database }
@@ -46,6 +48,17 @@ claim never uses revising.reword except [revising.add_routes]
 claim never uses revising.readdress except [revising.add_routes]
 claim never uses revising.change_spokesperson except [revising.add_routes]
 claim never uses calls.Seen.of
+
+// Only a take-down or an edit says that a gathering is off, and each claims when it does.
+claim never uses notices.send_for_call_off except [hosting.take_down, revising.reword]
+
+claim never uses notices.queue except [
+  notices.send_for,
+  notices.send_for_new_venue,
+  notices.send_for_call_off,
+]
+
+claim never uses jobs.Queue.add except [notices.queue, membership.Invitation.save, reset.send_link]
 
 // The only other mail is a link to choose a password.
 claim never uses Net.connect except [notices.send, password_reset.mail_codes]

@@ -196,6 +196,7 @@ export query one(user: User, db: State, id: Text) -> FullStory {
 
 // `seen` is what the elder read, so they can't acknowledge an edit unread.
 export mutation acknowledge(user: User, edit db: State, edit tx: Tx, id: Text, seen: Seen<Words>) {
+  claim notices.mailings() <= 1
   claim if succeeds {
     db.places.row(user.id) is some(me)
       and db.posts.row(id) is some(saved)
@@ -220,6 +221,7 @@ export mutation confirm(
   elder: PersonId,
   seen: Seen<Words>,
 ) {
+  claim notices.mailings() <= 1
   claim if succeeds {
     db.places.row(user.id) is some(me)
       and db.posts.row(id) is some(saved)

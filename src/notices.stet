@@ -37,16 +37,42 @@ Notices is jobs.Queue {
   Value = Notice
 }
 
+// This is the only way that a notice is queued, as main.stet claims.
+fn queue(edit tx: Tx, notice: Notice) {
+  owner = if notice.called_off_by is none {
+    notice.post_id
+  } else {
+    call_off_owner(notice.post_id, notice.to)
+  }
+
+  Notices {}.add(edit tx, owner, notice)
+}
+
+// Each of these queues at most one notice for a person, and each mutation claims to make one call.
+pub spec fn mailings() -> Int {
+  send_for.calls.size + send_for_new_venue.calls.size + send_for_call_off.calls.size
+}
+
+// No notice has been queued for them so far.
+spec fn has_none_yet(id: PersonId) -> Bool {
+  every queue(_, earlier) returned _ { earlier.to != id }
+}
+
 // Tells those whom a post has just reached, and the elders and spokespeople who are being asked
 // afresh. With no `before`, it tells everyone whose turn has come.
 pub fn send_for(db: State, edit tx: Tx, post_id: Str, before: Post?) {
+  claim before queue(_, notice) { has_none_yet(notice.to) and notice.called_off_by is none }
+
   after = db.posts.get(post_id) else panic("a post is saved before its notices are sent")
   if before is some(was) {
     dropped = was.recipients().filter(id => was.has_reached(id) and not after.has_reached(id))
     withdraw_call_off(edit tx, post_id, dropped)
   }
 
-  for id in after.recipients() {
+  people = after.recipients()
+  for done, id in people {
+    invariant every queue(_, notice) returned _ { people[..done].has(notice.to) }
+
     if db.account_of(id) is none { continue }
     knows = before is some(was) and was.has_reached(id) and (was.awaits(id) or not after.awaits(id))
     is_to_carry = not after.is_out() and after.elders_of(id).any(elder => {
@@ -55,16 +81,18 @@ pub fn send_for(db: State, edit tx: Tx, post_id: Str, before: Post?) {
     })
 
     if is_to_carry or (after.has_reached(id) and not knows) {
-      Notices {}.add(edit tx, post_id, Notice { post_id, to: id, is_to_carry })
+      queue(edit tx, Notice { post_id, to: id, is_to_carry })
     }
   }
 }
 
 // Tells everyone whose turn has come, apart from the host.
 pub fn send_for_new_venue(db: State, edit tx: Tx, post_id: Str, post: Post) {
+  claim before queue(_, notice) { has_none_yet(notice.to) and notice.called_off_by is none }
+
   for id in post.recipients() {
     if db.account_of(id) is not none and post.has_reached(id) {
-      Notices {}.add(edit tx, post_id, Notice { post_id, to: id, is_of_new_venue: true })
+      queue(edit tx, Notice { post_id, to: id, is_of_new_venue: true })
     }
   }
 }
@@ -72,10 +100,30 @@ pub fn send_for_new_venue(db: State, edit tx: Tx, post_id: Str, post: Post) {
 // Tells the same people that its gathering is off. The wider family was never invited to one that's
 // still held, and mustn't learn of it now.
 pub fn send_for_call_off(db: State, edit tx: Tx, post_id: Str, post: Post) {
-  for id in post.recipients() {
+  claim before queue(_, notice) {
+    has_none_yet(notice.to)
+      and is_their_turn(post, notice.to)
+      and notice.post_id == post_id
+      and notice.called_off_by == post.host
+  }
+
+  claim every id: PersonId {
+    if id != post.host and is_their_turn(post, id) and db.account_of(id) is not none {
+      any queue(_, notice) returned _ { notice.to == id }
+    }
+  }
+
+  people = post.recipients()
+  for done, id in people {
+    invariant every queue(_, notice) returned _ { people[..done].has(notice.to) }
+    invariant every told in people[..done] {
+      if is_their_turn(post, told) and db.account_of(told) is not none {
+        any queue(_, notice) returned _ { notice.to == told }
+      }
+    }
+
     if db.account_of(id) is not none and post.has_reached(id) {
-      notice = Notice { post_id, to: id, called_off_by: post.host }
-      Notices {}.add(edit tx, call_off_owner(post_id, id), notice)
+      queue(edit tx, Notice { post_id, to: id, called_off_by: post.host })
     }
   }
 }
@@ -104,6 +152,11 @@ pub fn send(mailer: Mailer, site_url: Href, job: jobs.Job<Notice>) {
       and is_due(saved, accounts, job.value, sent)
   }
 
+  claim before mail.try_send_smtp(_, _, sent) {
+    (sent.subject == called_off) == (job.value.called_off_by is not none)
+  }
+
+  claim mail.try_send_smtp.calls.size <= 1
   claim never uses network except [mail.try_send_smtp]
   claim never uses private_rows.read_as
 
@@ -118,7 +171,7 @@ pub fn send(mailer: Mailer, site_url: Href, job: jobs.Job<Notice>) {
   sender = smtp.Mailbox { name: "News Through the Family", address: mailer.sender }
   message = smtp.Mail { sender, to: [smtp.Mailbox { name: "", address }], subject, text }
 
-  // The key lets a mailbox hide a repeat. Its wording may differ, but it has the same link.
+  // The key lets a mailbox hide a repeat. Its wording may differ, but it's about the same change.
   jobs.require_sent(mail.try_send_smtp(mailer.relay, job.idempotency_key, message))
 }
 
@@ -160,6 +213,10 @@ fn compose(db: State, site_url: Href, notice: Notice) -> (Text, Text)? {
           if host.relation == "" { "{host.name}" } else { "{host.name}, {host.relation}," }
         )
     }
+  }
+
+  claim if result is some((subject, _)) {
+    (subject == called_off) == (notice.called_off_by is not none)
   }
 
   if db.people.get(notice.to)?.is_late != false { return none }

@@ -81,6 +81,15 @@ pub fn Post.has_reached(self, id: PersonId) -> Bool {
 // Someone who has several parts is here once. The host isn't here, even as a spokesperson. A reader
 // keeps their place, so that a guest list's order gives no spokesperson away.
 pub fn Post.recipients(self) -> List<PersonId> {
+  claim every i in 0..result.size {
+    every j in 0..i { result[i] != result[j] }
+  }
+
+  claim every id: PersonId {
+    result.has(id)
+      == (@elders.has(id) or @readers.has(id) or (id != @host and @is_spokesperson(id)))
+  }
+
   spokespeople = Set.of(@spokespeople.values().map(it => it.id).filter(id => id != @host))
   @elders.union(@readers).union(spokespeople).keys()
 }

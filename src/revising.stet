@@ -28,6 +28,22 @@ export mutation reword(
   // What its host wrote for the elders to hear doesn't go straight to the family.
   claim if succeeds and is_held.value { is_still_held(db, id) }
 
+  claim notices.mailings() <= 1
+
+  // The guests are told that it's off just when its host removes a gathering that hasn't begun.
+  claim before notices.send_for_call_off(after, _, post_id, post) {
+    post_id == id
+      and hosting.hosts_a_gathering(old db, user, id, post, old tx.now)
+      and after.posts.row(id) is some(saved)
+      and any words: Words { saved.says(words) and words.gathering is none }
+  }
+
+  claim if succeeds and result.gathering is none and (old db).posts.row(id) is some(was) {
+    if hosting.hosts_a_gathering(old db, user, id, was, old tx.now) {
+      notices.send_for_call_off called
+    }
+  }
+
   open = access.post_to_host(db, user, id)
   is_held.check_unchanged(
     not open.post.is_out(),
@@ -43,12 +59,13 @@ export mutation reword(
   // A gathering at another time is fresh news, and everyone has to answer again.
   if has_moved { db.forget_receipts(id) }
 
+  db.reword_post(id, words, tx.now)
+
   // Mail goes in any order, so a call-off could arrive after the new invitation.
   if words.gathering is not none and open.words.gathering is none {
     notices.withdraw_call_off(edit tx, id, open.post.recipients())
   }
 
-  db.reword_post(id, words, tx.now)
   has_new_venue = words.gathering?.venue != open.words.gathering?.venue
   if words.gathering is none and open.words.gathers_after(tx.now) {
     notices.send_for_call_off(db, edit tx, id, open.post)
@@ -77,6 +94,7 @@ export query drift(user: User, db: State, id: Text) -> Drift {
 }
 
 export mutation readdress(user: User, edit db: State, edit tx: Tx, id: Text, seen: Seen<Drift>) {
+  claim notices.mailings() <= 1
   claim if is_still_held(old db, id) { is_still_held(db, id) }
 
   (open, kin) = (access.post_to_host(db, user, id), access.family(db, user))
@@ -96,6 +114,7 @@ export mutation change_spokesperson(
   seen: Seen<PersonId?>,
   named: PersonId?,
 ) {
+  claim notices.mailings() <= 1
   claim if succeeds {
     is_still_held(db, id) and db.posts.row(id)?.spokesperson_of(elder) == named
   }

@@ -49,7 +49,8 @@ view RewordScreen(id: Text) at "/news/{id}/edit" in Shell {
   </form>
 }
 
-// The host is warned unless the server says that it has begun, so that a slow answer can't hide this.
+// The host is warned unless the server says that it has begun, so that a slow answer can't hide
+// this.
 view CallOffWarning(story: Story) {
   live guest_list = Server.receipts.guest_list(story.id)
 
