@@ -3,7 +3,7 @@
 // that every query still answers rightly, within a request's limits. It prints how long each takes.
 import assert from "node:assert/strict";
 import { readdirSync, readFileSync } from "node:fs";
-import { invited, organizer, server, signIn, timed } from "./shared/server.mjs";
+import { callOffs, invited, organizer, server, signIn, timed, until } from "./shared/server.mjs";
 
 let call;
 
@@ -55,6 +55,22 @@ async function postThroughSpokesperson(groups) {
   const { guests } = await timed(spokesperson, "receipts/guest_list", { id });
   assert.deepEqual(guests.map(guest => [guest.relative.id, guest.through.id]), [[1, 999]]);
   assert.equal((await timed(call, "receipts/deliveries", { id })).length, 999);
+  return { id, words };
+}
+
+// Everyone has an account, so a notice is queued for each. Only the spokesperson has joined.
+async function callOff({ id, words }) {
+  for (let guest = 1; guest <= 998; guest++) {
+    await call("membership/invite", { id: guest, email: `relative-${guest}@example.com` });
+  }
+  const plain = { ...words, gathering: null };
+  const edit = (was, now) => timed(call, "revising/reword", { id, is_held: true, change: { was, now } });
+  await edit(words, plain);
+  await until(() => callOffs.length === 1);
+  await edit(plain, words);
+  await timed(call, "hosting/take_down", { id, seen: words });
+  await until(() => callOffs.length === 2);
+  assert.equal(callOffs.length, 2);
 }
 
 // Each query, with its costliest arguments and a test of its answer.
@@ -113,7 +129,7 @@ try {
       .catch(error => failures.push(error.message));
   }
   assert.deepEqual(failures, []);
-  await postThroughSpokesperson(groups);
+  await callOff(await postThroughSpokesperson(groups));
 } finally {
   server.kill();
 }

@@ -12,13 +12,17 @@ export const server = spawn(PROGRAM, {
   timeout: 300_000,
 });
 
-// The server prints each mail. These are the codes in their links.
+// The server prints each mail. These are the codes in their links, and the call-offs' first lines.
 const mailedCodes = [];
+export const callOffs = [];
 for (const output of [server.stdout, server.stderr]) {
-  createInterface(output).on("line", line => mailedCodes.push(...(line.match(/(?<=http\S+#)[\w.-]+/) ?? [])));
+  createInterface(output).on("line", line => {
+    mailedCodes.push(...(line.match(/(?<=http\S+#)[\w.-]+/) ?? []));
+    if (line.includes("has called off a gathering")) callOffs.push(line);
+  });
 }
 
-async function until(isReady) {
+export async function until(isReady) {
   for (let tries = 0; tries < 300 && !(await isReady()); tries++) await sleep(100);
 }
 
