@@ -1,6 +1,6 @@
 # News Through the Family
 
-An announcement board for one family. A host addresses news by kinship, as to a grandmother's descendants and their spouses, and can name elders who should hear it first. A spokesperson can carry it to an elder, and bring back their word. Everyone else sees it when those elders have acknowledged it, with the writer introduced as "your mother's brother". A post can invite people to a gathering, which each sees in their own time zone, and it takes answers and replies.
+An announcement board for one family. A host addresses news by kinship, as to a grandmother's descendants and their spouses, and can name elders who should hear it first. A spokesperson can carry it to an elder, and bring back their word. Everyone else sees it when those elders have acknowledged it, with the writer introduced as "your mother's brother". A post can invite people to a gathering, which each sees in their own time zone, and it takes answers and replies. If the host calls the gathering off, its guests are mailed.
 
 ## Starting it
 It's written in Stet, and needs Node 22.15 or later.
@@ -23,7 +23,8 @@ NOTES.md has the rules in words. In the code, start at src/post.stet, src/access
 - **Who is left out.** A preview warns of just those whose descendants are addressed, and who are living, aren't the host, aren't an elder or a spokesperson, and aren't in the audience.
 - **Long threads.** No answer has the text of more than 50 replies, and every reply or id in one is for that reader. A page has fewer than 50, or has no button, only if the reader has been given every reply that they may see.
 - **Replies among the elders.** A reply that's saved while its post is held, or that's sent as private, is marked, and keeps its mark. A marked reply's text goes only to the host, the elders and their current spokespeople, and any other's only to those who can see the post. Someone who is only a spokesperson gets just the replies that are dated from their naming on. A change of spokesperson opens no existing reply to anyone, and hides no later one from the person named, even if the server's clock is set back.
-- **Mail.** A mail about a post goes to one address, that of someone whose turn has come and whose account is in use. The code that sends it can't read the news, and nothing else sends mail but the code for choosing a password.
+- **Mail.** A mail about a post goes to one address, that of someone whose turn has come and whose account is in use. Only a call-off is sent once its post is gone. No change queues two mails for one person. The code that sends it can't read the news, and nothing else sends mail but the code for choosing a password.
+- **Calling a gathering off.** A call-off is queued when a post's host takes it down or removes its gathering, before that has begun, and at no other time. It's queued for everyone else who has an account and whose turn has come, and for nobody whose turn hasn't. No other mail has its subject. When a gathering begins, by its time zone, is only tested.
 - **One copy, labeled by the shortest connection.** No page of a reader's news has a post twice. The writer of each post and reply that they're shown is labeled by a shortest path through the saved ties, in the words that src/kinship_rules.stet gives it. The search for it always ends.
 - **Nobody is their own ancestor.** The saved ties have no loop at first, or after any change. The test for a loop objects only to real ones.
 - **Who changes the rest.** Only an organizer changes the tree or gives an account its place. That place is someone in the tree who has no other account, and a removed person's id is never given to anyone else. Nobody replies in another's name, or gives an answer as another's own.
@@ -33,7 +34,7 @@ NOTES.md has the rules in words. In the code, start at src/post.stet, src/access
 - They end at what the server replies, and don't cover the page.
 - No other file can call the mutations that edit, release, readdress, acknowledge, confirm or delete a post, or change its spokespeople, and no code can make up what a caller saw with `Seen.of`. But a new mutation in the same file, as beside `hosting.release`, could pass on what its own caller saw. None does.
 - A post's host, readers and times aren't wrapped as its words are, so it's the tests that keep a query from showing those.
-- A mail is judged by the data that was read just before it was sent. Its text is proved to begin with the writer's label where it's composed, and only tested from there on.
+- A mail is judged by the data that was read just before it was sent, or if its post is gone, by whose turn it was when it was queued. Its text is proved to begin with the writer's label where it's composed, and only tested from there on.
 - They're about this program's changes, and not about rows that another version saved.
 
 ## What's checked as it runs
@@ -45,11 +46,12 @@ Each rule in `State.rules` is tested on every change, as well as proved. A new v
 - That a thread shows its newest replies in order, each once and with no gaps, and has the button only if there's more to see.
 - Who is shown as "Can't sign in", and to whom.
 - That a spokesperson who is given another elder keeps the replies that they had, and which answers are left off a guest list once a spokesperson is dropped or a held post is edited.
-- That each person does get their mail, and only once, and which edits and namings send one. A crash just as a mail is sent can repeat it, with the same Message-ID, which many mailboxes then hide.
+- That each person does get the mail that's queued for them, and only once, that the host gets none, and which other edits and namings send one. A crash just as a mail is sent can repeat it, with the same Message-ID, which many mailboxes then hide.
+- That a waiting call-off is withdrawn if its post has a gathering again, or its reader loses the post. One that's being sent just then still goes.
 - The order, the pages and the search of a reader's news, and the labels of anyone but a writer.
 - Invitations, the rest of gatherings and all of the page, with stale screens, races, lost replies and restarts.
 - That typing which the page puts back is still for the same people.
-- That every query answers for a family of 1,000 with 3,000 posts of the longest kind, that one person can speak for 998 elders, and that a post with 9,000 such replies can be read to its start and taken down.
+- That every query answers for a family of 1,000 with 3,000 posts of the longest kind, that one person can speak for 998 elders, that their gathering can be called off, and that a post with 9,000 such replies can be read to its start and taken down.
 
 src/model.tests plays generated steps in a post's life against a plain model, src/replies.tests does the same for an open thread, and src/drawn_family.tests gives audiences and labels a model on generated families. The access test can't make up a post to the whole family, and says so. The tests of what nobody can tell cover one.
 
