@@ -26,3 +26,27 @@ Each of these was seen, and could hurt someone, but may be what you want.
 7. **Nobody can call off a gathering whose host has passed on or is disabled.** It stays under "Coming up", and the organizer's take-down is refused, as NOTES.md says.
 8. **An organizer can acknowledge for an elder who hasn't joined,** as README.md warns. Abena invited her own address as Akosua, acknowledged, and removed the account. The post went out, and Ama was shown just "Heard".
 9. **A guest list's order hints at an elder whom the host didn't wait for.** Kwame and Kojo are coming. The family sees "Kwame Mensah and Kojo Owusu", but Kojo comes first if he's an elder and the post was released without him. NOTES.md says that they're shown only the elders who have heard.
+
+## 2027-01-08, of 7fccbee
+A second look at the same code, where the first didn't go. The names are as above.
+
+**Tried on the built server,** with a local mail relay and Chromium: the organizer's screens, with odd addresses, withdrawn and reused links, and 60 races of two organizers demoting each other; a chart with a second wife, an adoption and cousins' children; repeated taps on a slow phone; the pickers on "Share news"; an edit that crosses a call-off or a new gathering; readers in other time zones and languages; searches in Twi; and 50 guests answering and replying at once. Also data saved by db8da62 and then upgraded with mail waiting, a store cut short, one behind a link, and two servers on one store. With 6,000 relatives no screen took over 5 s, and with 60,000 posts no list of news took over a second. No saved data was lost.
+
+### Bugs
+1. **A second tap confirms an elder whom nobody has told, and sends the post to the family.**
+   - Input: the elders are Akosua and Yaa, and Abena speaks for both. She has told only Akosua. On a phone whose requests take a second, she taps "I have told Akosua Mensah", and taps the same spot again 1.1 s later. On a fast connection, 0.6 s between the taps does the same.
+   - Right answer: only Akosua has heard, and the post stays held, as it does when the taps are 0.4 s apart. SPEC.md holds a post for every named elder, and a post that's out is never held again.
+   - What it did: "I have told Yaa Owusu" had taken the first button's place, about a tenth of a second before the second tap. Nothing asked if she meant it. Both elders were marked as having heard, Kojo could read the post, and he and Kwame were mailed. The same happens to an elder who also speaks for another, and taps "I have heard this news" twice.
+2. **Under Invitations, two people with one name can't be told apart, so one can be given the other's account.**
+   - Input: Abena adds a second Efua Owusu, Yaa's daughter in Cape Coast, and goes to invite her. Ama's mother is also Efua Owusu, hasn't been invited either, and is the one elder of a held post.
+   - Right answer: the screen shows which is which, as the list of elders and the Directory do. Day names make namesakes common, and NOTES.md says that nobody outside a post's circle ever sees it.
+   - What it did: both rows read "Efua Owusu, Not invited", with no relationship, town or link, and the dialog said only "Invite Efua Owusu". Abena took the first, which was Ama's mother. The aunt joined as her, read the held post, and acknowledged it, and it went out to the family.
+
+### For the owner to decide
+Each of these was seen, and could hurt someone, but may be what you want.
+1. **A mother whose gender is "Not stated" cuts her line out of an abusua.** That's what a new person starts with, and the form offers it only as a choice of words. With Efua's not stated, Akosua's abusua lost Ama, Kojo and Baby. The preview just listed fewer people, with no warning.
+2. **A time zone is offered by a bare name, and the post doesn't show it.** "Norfolk" is Norfolk Island, "Victoria" is in Australia, and "San Juan" is in Argentina. For 2 PM on June 5 in Norfolk, Virginia, with "Norfolk" picked, a guest in New York was told "Jun 4, 2027, 11:00 PM where you are".
+3. **Removing a forebear can cost a post all of its readers.** Abena removed Akosua, with no word that a post was addressed through her, and recorded her again. Ama's post then read "To: A former relative's descendants and their spouses", and listed every reader as "No longer in it". One press of "Update who gets this" left it with none, though such a post can't be sent, and a host can't change its groups.
+4. **A gathering can pass while its post is held.** Kwame acknowledged two days after the outdooring, and the invitation then went out to the family, with "Answers have closed".
+5. **An invitation that has expired still shows as "Invited".** After eight days, nothing told the organizer that Akosua's link, which lasts a week, needs sending again.
+6. **With SMTP set and SITE_URL missing, the server starts and mails nobody.** A host's post was accepted, and its elder wasn't mailed until a restart with the setting. The log's one warning speaks only of invitations and passwords.
