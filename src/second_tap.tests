@@ -1,11 +1,17 @@
 // A second tap on one spot never speaks for another elder. These need layout, so run in Chromium.
+import calls { Seen }
 import test_tabs { BrowserTab, css }
 import server/scenarios { TestClient, checkpoint, wait }
+import ./gathering { outdooring }
 import ./main { play }
-import ./mensahs { Who }
+import ./mensahs { invited, Who }
+import ./naming { change }
 import ./news { headlines }
-import ./notices { mailbox }
-import ./spokespeople { announce_through, usual_four }
+import ./notices { edit_to, mailbox }
+import ./post { Words }
+import ./receipts
+import ./spokespeople { acknowledge, announce_through, confirm, record_passing, usual_four }
+import ./hosting
 
 // A point of the window, which stays where it is when the page moves under it.
 data Spot { x: F64, y: F64 }
@@ -68,5 +74,104 @@ test "an elder's second tap doesn't confirm the elder whom he speaks for"
     wait(gap)
     tap_at(tab, spot)
     expect have_heard(ama, id) == [:kwame] and headlines(kojo) == []
+  })
+}
+
+// ## Whatever moves the page
+
+// Kwame is an elder, and speaks for the other three.
+const elders: List<Who> = [:kwame, :akosua, :efua, :yaa]
+
+type Elder = Int where 0 <= it < 4
+type Lines = Int where 1 <= it <= 8
+type Tenths = Int where 1 <= it <= 9
+
+type Meanwhile = nothing | efua_hears | dropped(Elder) | passes_on(Elder) | released | edited(Lines)
+
+fn button_for(elder: Who) -> Text {
+  if elder is :kwame { "I have heard this news" } else { "I have told {elder.full_name}" }
+}
+
+fn with_lines(count: Int) -> Words {
+  Words { ..outdooring("2027-03-08"), message: "Come.\n".repeat(count) + "Do." }
+}
+
+fn announce_to_kwame(host: TestClient) -> Text {
+  announce_through(host, elders[1..].map(elder => (elder, Who.kwame)), elders, with_lines(4))
+}
+
+test "taps on one spot speak for one elder, whatever happens between them" (
+  is_phone: Bool,
+  meant: Elder,
+  depth: Tenths,
+  events: [Meanwhile; 4],
+) with scenarios, test_tabs {
+  set_time_limit(5m)
+  play(() => {
+    (abena, ama, kwame, _) = usual_four()
+    (efua, id) = (invited(abena, :efua), announce_to_kwame(ama))
+    tab = open_at_width(kwame, id, if is_phone { 390 } else { 1280 })
+    spot = tap_on(tab, button_for(elders[meant]), F64(depth) / 10.0)
+    expect have_heard(ama, id) == [elders[meant]]
+    for event in events {
+      words = ama.send(Server.news.one(id)).story.words
+
+      // Some of these come too late to be allowed, and then nothing happens.
+      match event {
+        :nothing => wait(10m)
+        :efua_hears => acknowledge(efua, id, words)
+        :dropped(elder) => change(ama, id, :kwame, none, elders[elder])
+        :passes_on(elder) => record_passing(abena, elders[elder])
+        :released => ama.send(Server.hosting.release(id, Seen.of(words)))
+        :edited(lines) => edit_to(ama, id, with_lines(lines))
+      } catch _ {}
+
+      others = have_heard(ama, id).filter(who => who != elders[meant])
+      tap_at(tab, spot)
+      expect have_heard(ama, id).filter(who => who != elders[meant]) == others
+      expect ama.send(Server.receipts.guest_list(id)).guests
+        .all(guest => guest.through is none or guest.relative.id == elders[meant].id())
+    }
+  })
+}
+
+test "no button for an elder moves when another is pressed" with scenarios, test_tabs {
+  set_time_limit(5m)
+  (width, order) = (each(390, 1280), each(elders, elders.reversed()))
+  play(() => {
+    (_, ama, kwame, _) = usual_four()
+    id = announce_to_kwame(ama)
+    tab = open_at_width(kwame, id, width)
+    wait(2s)
+    tops = order.map(elder => top_of(tab, button_for(elder)))
+    for done, elder in order {
+      expect order[done..].map(later => top_of(tab, button_for(later))) == tops[done..]
+      _ = tap_on(tab, button_for(elder))
+      expect have_heard(ama, id).size == done + 1
+    }
+  })
+}
+
+// How far down the page it is, however that's scrolled.
+fn top_of(tab: BrowserTab, button: Str) -> F64 {
+  (tab.bounding_box(button).y - tab.bounding_box(css("html")).y).round()
+}
+
+test "a second tap doesn't answer a gathering for another elder" with scenarios, test_tabs {
+  set_time_limit(5m)
+  play(() => {
+    (abena, ama, kwame, _) = usual_four()
+    (id, words) = (announce_to_kwame(ama), with_lines(4))
+    for elder in [Who.efua, Who.yaa] { confirm(kwame, id, elder, words) }
+    tab = open_at_width(kwame, id, each(390, 1280))
+    spot = tap_on(tab, "Efua Owusu: Coming")
+
+    // Once she has answered for herself, her row goes.
+    start = Seen.of(words.gathers_at())
+    invited(abena, :efua).send(Server.receipts.answer(id, start, :coming))
+    wait(5s)
+    tap_at(tab, spot)
+    wait(2s)
+    expect tab.texts(css(".guests p")) == ["Coming (1): Efua Owusu"]
   })
 }
