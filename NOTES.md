@@ -21,6 +21,7 @@ Each has the answer that the app gives today.
 - Nobody is told that a gathering is off unless its host called it off.
 - Nobody gets two mails for one change.
 - Only an elder, or their spokesperson at that moment, acknowledges or answers for them. A spokesperson's word is never shown as the elder's own.
+- An elder is marked as having heard only by a press that was meant for that elder.
 - Nobody changes which elders were named.
 - Once a post is sent, only its host names, replaces or drops a spokesperson, and only while it's held and that elder hasn't heard.
 - Only its host edits a post, releases it, changes its readers or takes it down. An organizer can't, even if the host's account is disabled or removed.
@@ -47,6 +48,7 @@ Each has the answer that the app gives today.
 - Someone who has passed on still connects the others, but can't be addressed, named as an elder or invited. Any account of theirs works until an organizer disables it.
 - An elder needn't be in the audience, or have an account, but can't be the host. A post that's held for someone who can't acknowledge it waits until their spokesperson confirms or its host releases it. The preview advises naming a spokesperson for them, unless they have one who can sign in.
 - A spokesperson's confirmation counts as the elder's acknowledgment, under the same rules, and whichever comes first stands. It's refused for an elder who has passed on or been removed from the tree. They then have no button for that elder, and the post doesn't top their list.
+- While a post's screen is open, each elder's button keeps its place, and says that they have heard once they have. If anything else, such as an edit, moves a button under a spot that was tapped for another elder, a tap there is refused until the reader scrolls, and another part of the button works. That goes for answering a gathering for an elder too.
 - The host, the elders and the spokespeople see "Waiting for Abena Mensah" beside an elder whom she has yet to tell, and only the host is shown if she can't sign in. Once she has confirmed, everyone who is shown that elder sees "Heard through Abena Mensah". The wider family isn't told of other spokespeople.
 - A spokesperson writes among the elders as an elder does, and the notes on who reads such a reply mention spokespeople if the post has any. Their replies stay if they're dropped.
 - A host is shown "Can't sign in" for anyone who is disabled or hasn't accepted their invitation, and isn't told which. That's in the preview, among the elders and in the list of who has opened the post, unless that place shows that they've heard it or opened it. Other elders see "Waiting". Since any relative may host, any can learn from a preview who can't sign in.

@@ -78,7 +78,12 @@ article.card form { max-width: none }
 .letter { gap: 1.25rem; padding: clamp(1.25rem, 3vw, 2rem) }
 .message { white-space: pre-wrap; overflow-wrap: anywhere }
 .letter .message { font-size: 1.125rem; line-height: 1.65 }
-.acknowledge button { min-height: 3.25rem; padding-inline: 1.75rem; font-size: 1.125rem }
+.acknowledge button { padding-inline: 1.75rem }
+.acknowledge :is(button, .settled) { min-height: 3.25rem; font-size: 1.125rem }
+.settled { line-height: 1.25; overflow-wrap: anywhere }
+.one-of { display: grid }
+.one-of > * { grid-area: 1 / 1; margin: 0 }
+.one-of > .unshown { visibility: hidden }
 .reply { display: grid; gap: .375rem; padding-bottom: 1rem; border-bottom: 1px solid var(--border) }
 
 /* Writing */

@@ -155,6 +155,7 @@ fn Elder.new(db: State, kin: Kinship, post: Post, id: PersonId) -> Elder {
 
 pub data FullStory {
   story: Story,
+  reader: Relative,
   my_part: Part,
   audience: List<Text>,
   elders: List<Elder>,
@@ -185,6 +186,7 @@ export query one(user: User, db: State, id: Text) -> FullStory {
   post = open.post
   FullStory {
     story: Story(db, kin, open),
+    reader: kin.relative(open.reader),
     my_part: open.part(),
     audience: post.groups.map(group => audience.describe(kin.tree, group)),
     elders: open.elders_shown().map(elder => Elder(db, kin, post, elder)),

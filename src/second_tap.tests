@@ -1,6 +1,6 @@
 // A second tap on one spot never speaks for another elder. These need layout, so run in Chromium.
 import calls { Seen }
-import test_tabs { BrowserTab, css }
+import test_tabs { BrowserTab, css, role }
 import server/scenarios { TestClient, checkpoint, wait }
 import ./gathering { outdooring }
 import ./main { play }
@@ -22,9 +22,17 @@ fn tap_at(tab: BrowserTab, spot: Spot) {
   tab.finger_up()
 }
 
-// Taps a button, and says where. `depth` is how far down it, from 0 to 1.
+// The first press after an edit is always stopped, so that the new words are read.
+fn tap_twice_at(tab: BrowserTab, spot: Spot) {
+  tap_at(tab, spot)
+  wait(1s)
+  tap_at(tab, spot)
+}
+
+// Scrolls a button clear of the page's bars, taps it and says where. `depth` is how far down it.
 fn tap_on(tab: BrowserTab, button: Str, depth: F64 = 0.5) -> Spot {
-  tab.hover(button)  // which scrolls to it
+  tab.hover(button)
+  tab.scroll_by(button, 0.0, tab.bounding_box(button).y - 400.0)
   box = tab.bounding_box(button)
   spot = Spot { x: box.x + 40.0, y: box.y + box.height * depth }
   tap_at(tab, spot)
@@ -127,12 +135,17 @@ test "taps on one spot speak for one elder, whatever happens between them" (
       } catch _ {}
 
       others = have_heard(ama, id).filter(who => who != elders[meant])
-      tap_at(tab, spot)
+      tap_twice_at(tab, spot)
       expect have_heard(ama, id).filter(who => who != elders[meant]) == others
       expect ama.send(Server.receipts.guest_list(id)).guests
         .all(guest => guest.through is none or guest.relative.id == elders[meant].id())
     }
   })
+}
+
+// How far down the page it is, however that's scrolled.
+fn top_of(tab: BrowserTab, button: Str) -> F64 {
+  (tab.bounding_box(button).y - tab.bounding_box(css("html")).y).round()
 }
 
 test "no button for an elder moves when another is pressed" with scenarios, test_tabs {
@@ -152,9 +165,50 @@ test "no button for an elder moves when another is pressed" with scenarios, test
   })
 }
 
-// How far down the page it is, however that's scrolled.
-fn top_of(tab: BrowserTab, button: Str) -> F64 {
-  (tab.bounding_box(button).y - tab.bounding_box(css("html")).y).round()
+test "someone who has told both can confirm both by the keyboard, but not with one key twice"
+    with scenarios, test_tabs {
+  play(() => {
+    (_, ama, kwame, _) = usual_four()
+    id = announce_to_kwame(ama)
+    tab = kwame.open_tab("/news/{id}")
+    tab.press_in(button_for(:akosua), "enter")
+    wait(5s)
+    tab.press("enter")
+    expect have_heard(ama, id) == [:akosua]
+    tab.press_in(button_for(:efua), "enter")
+    expect have_heard(ama, id) == [:akosua, :efua]
+    expect tab.texts(css(".settled")) == ["Akosua Mensah has heard", "Efua Owusu has heard"]
+  })
+}
+
+test "a button that an edit has moved under a finger says so, and works at another spot"
+    with scenarios, test_tabs {
+  play(() => {
+    (_, ama, kwame, _) = usual_four()
+    id = announce_to_kwame(ama)
+    tab = open_at_width(kwame, id, 1280)
+    spot = tap_on(tab, button_for(:efua))
+    edit_to(ama, id, with_lines(6))
+    wait(5s)
+    tap_at(tab, spot)
+    expect tab.has_text(role(:alert), "If you mean Akosua Mensah, tap another part of the button.")
+    expect have_heard(ama, id) == []
+    tap_twice_at(tab, Spot { ..spot, x: spot.x + 60.0 })
+    expect have_heard(ama, id) == [:akosua]
+  })
+}
+
+test "a button that an edit brings back works at once" with scenarios, test_tabs {
+  play(() => {
+    ((_, ama, kwame, _), elder) = (usual_four(), each(Who.kwame, Who.akosua))
+    id = announce_through(ama, [(:akosua, :kwame)], words: with_lines(1))
+    tab = kwame.open_tab("/news/{id}")
+    tab.click(button_for(elder))
+    edit_to(ama, id, with_lines(2))
+    expect have_heard(ama, id) == []
+    tab.click(button_for(elder))
+    expect have_heard(ama, id) == [elder]
+  })
 }
 
 test "a second tap doesn't answer a gathering for another elder" with scenarios, test_tabs {

@@ -4,6 +4,7 @@ import locale
 import ../../src/gathering { Answer }
 import ../../src/news { Story }
 import ../../src/receipts { Guest, GuestList }
+import ./taps { elder_taps }
 
 // What someone presses, and the heading that they're then listed under.
 table wording(answer: Answer) -> (Str, Str) {
@@ -17,7 +18,7 @@ fn listed_name(guest: Guest) -> Text {
   "{guest.relative.name} (through {spokesperson.name})"
 }
 
-pub view Guests(story: Story, list: GuestList) {
+pub view Guests(story: Story, list: GuestList, taps: elder_taps) {
   live decision = calls.deciding_on(story.gathers_at)
 
   <article class="card stack guests">
@@ -45,6 +46,7 @@ pub view Guests(story: Story, list: GuestList) {
               aria-label="{elder.relative.name}: {wording(answer).1}"
               aria-pressed={elder.answer == answer}
               on.click={
+                taps.check_is_meant(elder.relative, event)
                 await Server.receipts.answer_for(
                   story.id, elder.relative.id, @decision.seen, answer,
                 )

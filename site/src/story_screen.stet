@@ -1,13 +1,11 @@
 // One post in full, with what its host, elders, spokespeople and readers can each do.
-import calls
 import icons { Icon }
-import widgets/toasts
 import ../../src/hosting
-import ../../src/kinship { Relative }
-import ../../src/news { Elder, FullStory, Story }
+import ../../src/news { Elder, FullStory }
 import ../../src/person { PersonId }
 import ../../src/receipts
 import ../../src/replies
+import ./acknowledging { Acknowledging }
 import ./gathering_views { WhenAndWhere }
 import ./guest_list { Guests }
 import ./host_panel { HostPanel, ReleaseButton }
@@ -16,12 +14,14 @@ import ./news_screen { Byline }
 import ./relatives { NameTag, obstacle }
 import ./reply_thread { ReplyThread }
 import ./spokesperson_controls { SpokespersonControls }
+import ./taps { elder_taps }
 
 view StoryScreen(id: Text) at "/news/{id}" in Shell {
   live full = await Server.news.one(id)
   live guest_list = await Server.receipts.guest_list(id)
   live thread = await Server.replies.list(id, none)
   live story = @full.story
+  live taps = elder_taps()
 
   task mark_opened {
     run while @story.is_new
@@ -44,9 +44,8 @@ view StoryScreen(id: Text) at "/news/{id}" in Shell {
           if @full.was_edited { <span class="badge">"Edited"</span> }
         </p>
       </article>
-      if @story.needs_my_acknowledgment { <Acknowledge story={@story}/> }
-      if not @story.to_tell.is_empty() { <Confirm story={@story}/> }
-      if @story.words.gathering is not none { <Guests story={@story} list={@guest_list}/> }
+      <Acknowledging full={@full} taps={@taps}/>
+      if @story.words.gathering is not none { <Guests story={@story} list={@guest_list} taps={@taps}/> }
     </div>
     <aside class="stack">
       if @full.my_part is :host { <HostsAside full={@full}/> } else { <Elders full={@full}/> }
@@ -61,54 +60,6 @@ view HostsAside(full: FullStory) {
 
   <Elders full={full} locked_out={@locked_out else []}/>
   <HostPanel story={full.story} locked_out={@locked_out else []}/>
-}
-
-view Acknowledge(story: Story) {
-  live decision = calls.deciding_on(story.words)
-
-  fn acknowledge() {
-    await Server.news.acknowledge(story.id, @decision.seen)
-    toasts.show("Medaase. {story.writer.name} can see that you've heard.", kind: :success)
-  }
-
-  <div class="notice stack acknowledge">
-    <h2 class="fact">
-      <Icon name={icons.crown}/>"{story.writer.name} wanted you to hear this first"
-    </h2>
-    <p>
-      match story.awaited {
-        0 => "It has since been released to the family, but you can still acknowledge it."
-        1 => "The wider family will see it as soon as you acknowledge it."
-        else => "The wider family will see it once every named elder has acknowledged it."
-      }
-    </p>
-    <button class="primary" on.click={await acknowledge()}>"I have heard this news"</button>
-  </div>
-}
-
-view Confirm(story: Story) {
-  live decision = calls.deciding_on(story.words)
-
-  fn confirm(elder: Relative) {
-    await Server.news.confirm(story.id, elder.id, @decision.seen)
-    toasts.show("Medaase. {elder.name} is now shown as having heard.", kind: :success)
-  }
-
-  <div class="notice stack acknowledge">
-    <h2 class="fact"><Icon name={icons.crown}/>"This news is yours to carry"</h2>
-    <p>
-      if story.awaited == 0 {
-        "It has since been released to the family, but you can still tell them and confirm it."
-      } else {
-        "Tell them first, and then confirm it here. That counts as their acknowledgment."
-      }
-    </p>
-    for elder in story.to_tell {
-      <button class="primary wraps" on.click={await confirm(elder)}>
-        "I have told {elder.name}"
-      </button>
-    }
-  </div>
 }
 
 view Elders(full: FullStory, locked_out: [PersonId] = []) {
