@@ -1,11 +1,15 @@
 // Day names make namesakes common, and whoever picks or invites one has to see which it is.
 import test_tabs { BrowserTab, css }
 import server/scenarios { TestClient }
+import ./account { signed_in }
+import ./family
+import ./gathering { outdooring }
 import ./hosting { announce, drafted_to, name_elder }
 import ./main { play }
 import ./mensahs { invited, organized, Who }
 import ./person { Gender }
 import ./recording { Details }
+import ./spokespeople { announce_through, confirm }
 
 fn add_child_of_yaa(organizer: TestClient, name: Text, gender: Gender) {
   details = Details { name, gender, home: "Cape Coast" }
@@ -58,5 +62,95 @@ test "a spokesperson is told apart from a namesake who has no account" with scen
     held.click("Name a spokesperson for Akosua Mensah")
     held.type("Spokesperson", "Kojo")
     expect held.texts(css("[role=option]")) == offered
+  })
+}
+
+// ## Wherever a person is picked
+
+type Spelling = same | lower_case | two_spaces
+
+fn spelled(name: Str, spelling: Spelling) -> Text {
+  match spelling {
+    :same => name
+    :lower_case => name.lower_ascii()
+    :two_spaces => name.replace(" ", "  ")
+  }
+}
+
+// Of what's there to be pressed or picked, and what a dialog asks, all that names one of the
+// Mensahs has their relationship to the reader and their town. No two choices read alike.
+fn expect_told_apart(reader: TestClient, tab: BrowserTab, choices: Literal) {
+  everyone = reader.send(Server.family.everyone())
+  texts = tab.texts(css(choices))
+  expect not texts.is_empty() and Set.of(texts).size == texts.size
+  for text in texts + tab.texts(css("main button, dialog h2")) {
+    named = everyone.filter(it => text.contains(it.name))
+    expect named.is_empty()
+      or named.any(it => text.contains(it.relation) and text.contains(it.home) and text.has('('))
+  }
+}
+
+test "whoever has a namesake anywhere in the tree is told apart in every choice"
+    with scenarios, test_tabs {
+  set_time_limit(5m)
+  (spelling, are_late) = (each(Spelling.all), each(true, false))
+  play(() => {
+    abena = organized()
+    (ama, _) = (invited(abena, :ama), invited(abena, :kojo))
+    for who in Who.all {
+      twin = Details { name: spelled(who.full_name, spelling), home: who.home, is_late: are_late }
+      abena.send(Server.recording.add_relative([Who.yaa.id()], :child, twin))
+    }
+
+    tab = abena.open_tab("/invitations")
+    expect_told_apart(abena, tab, "tbody td:first-child")
+    tab.click(css("[aria-label^='Invite Efua Owusu'][aria-label$='London, no. 4)']"))
+    expect_told_apart(abena, tab, "dialog h2")
+    tab.click("Cancel")
+    expect tab.is_visible("Manage Kojo Owusu (your father's sister's son, Hamburg, no. 9)")
+
+    tab.visit("/family")
+    expect_told_apart(abena, tab, "option")
+    tab.visit("/family/{Who.kwame.id()}")
+    tab.click("Add a child")
+    expect_told_apart(abena, tab, "dialog option")
+    tab.click("Already in the tree")
+    tab.type("Who", "Mensah")
+    expect_told_apart(abena, tab, "[role=option]")
+
+    tab.visit("/share")
+    tab.type("Person for group 1", "Akosua Mensah (your father's mother")
+    expect_told_apart(abena, tab, "[role=option]")
+    tab.click(css("[role=option]"))
+    expect_told_apart(abena, tab, ".left-out button")
+    tab.type("Elders", "Mensah")
+    expect_told_apart(abena, tab, "[role=option]")
+    tab.press("enter")
+    tab.click(css("button", showing: "Name a spokesperson"))
+    tab.type(css(".spokesperson-row input[role=combobox]"), "o")
+    expect_told_apart(abena, tab, "[role=option]")
+
+    words = outdooring("2027-03-08")
+    id = announce_through(ama, [(:akosua, :abena), (:yaa, :abena)], [:akosua, :yaa], words)
+    confirm(abena, id, words: words)
+    tab.visit("/news/{id}")
+    expect_told_apart(abena, tab, ".acknowledge button, .settled, .guests h3")
+    host = ama.open_tab("/news/{id}")
+    host.click(css("button", text: "Replace spokesperson"))
+    host.type("Spokesperson", "o")
+    expect_told_apart(ama, host, "[role=option]")
+  })
+}
+
+test "a new organizer is asked which namesake they are" with scenarios, test_tabs {
+  play(() => {
+    organizer = signed_in("admin")
+    for home in ["Accra", "London"] {
+      _ = organizer.send(Server.recording.add_person(Details { name: "Efua Owusu", home }))
+    }
+
+    tab = organizer.open_tab("/family/2")
+    tab.click("This is me")
+    expect tab.has_text(css("dialog"), "Are you Efua Owusu (London, no. 2)?")
   })
 }
