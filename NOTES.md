@@ -43,6 +43,7 @@ Each has the answer that the app gives today.
 ## Other rules
 - A person can have any number of parents and spouses. A half-brother is called a brother.
 - The shortest connection has the fewest recorded parent and spouse ties, so a brother is two ties away. An uncle who is also your father-in-law is "your wife's father". Of two that are as short, the one through fewer marriages wins.
+- Wherever a person is picked, invited or has their account managed, one whose name anyone else in the tree has, but for its case or spacing, reads as "Efua Owusu (your father's sister, London, no. 4)". The number is the one in the address of their page. The buttons that speak for an elder read that way too.
 - An abusua is everyone who is joined to a person only by ties between a mother and her child. A household is a person, their spouses and their children.
 - A descendants group, of either kind, leaves out its named person and their spouse. The preview says that the named person won't get the news, unless they've passed on, are the host, or are already an elder, a spokesperson or in the audience. A button adds them as a "One person" group, and the host can still send without them.
 - Someone who has passed on still connects the others, but can't be addressed, named as an elder or invited. Any account of theirs works until an organizer disables it.

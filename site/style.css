@@ -78,8 +78,7 @@ article.card form { max-width: none }
 .letter { gap: 1.25rem; padding: clamp(1.25rem, 3vw, 2rem) }
 .message { white-space: pre-wrap; overflow-wrap: anywhere }
 .letter .message { font-size: 1.125rem; line-height: 1.65 }
-.acknowledge button { padding-inline: 1.75rem }
-.acknowledge :is(button, .settled) { min-height: 3.25rem; font-size: 1.125rem }
+.acknowledge :is(button, .button) { min-height: 3.25rem; padding-inline: 1.75rem; font-size: 1.125rem }
 .settled { line-height: 1.25; overflow-wrap: anywhere }
 .one-of { display: grid }
 .one-of > * { grid-area: 1 / 1; margin: 0 }
@@ -92,7 +91,9 @@ textarea.roomy { min-height: 9rem }
 .group-row { display: flex; flex-wrap: wrap; gap: .5rem }
 .group-row > :not(button) { flex: 1 1 14rem; width: auto; min-width: 0 }
 .spokesperson-row { align-items: end }
-button.wraps { max-width: 100%; height: auto; white-space: normal; overflow-wrap: anywhere }
+.wraps { max-width: 100%; height: auto; white-space: normal; overflow-wrap: anywhere }
+/* What tells two namesakes apart is at the end. */
+[role=option] { padding-block: .25rem; white-space: normal; overflow-wrap: anywhere }
 .group-row input { width: 100% }
 .roll { --gap: .625rem; max-height: 24rem; overflow-y: auto }
 .when { --column-width: 9rem; --gap: 1rem }

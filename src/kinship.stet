@@ -7,10 +7,16 @@ import ./person { Gender, PersonId }
 import ./tree { Tree }
 
 // Someone as they're introduced to one reader. `relation` is "" if no connection is recorded.
-pub data Relative { key id: PersonId, name: Text, relation: Text }
+// `distinct_name` also tells them from any namesake, so it's for wherever they're picked.
+pub data Relative { key id: PersonId, name: Text, relation: Text, distinct_name: Text }
 
 // The family as it looks from one person's place in it.
-pub type Kinship { pub readonly tree: Tree, pub readonly reader: PersonId?, paths: Paths }
+pub type Kinship {
+  pub readonly tree: Tree,
+  pub readonly reader: PersonId?,
+  paths: Paths,
+  namesakes: Set<PersonId>,
+}
   claim every id: PersonId {
     @paths.has(id) == (@reader is some(start) and leads_to(@tree.links, start, id))
   }
@@ -21,13 +27,28 @@ pub type Kinship { pub readonly tree: Tree, pub readonly reader: PersonId?, path
 // An organizer who hasn't yet taken their own place is related to nobody.
 pub fn Kinship.new(take tree: Tree, reader: PersonId?) -> Kinship {
   found = if reader is some(id) { paths.shortest_from(tree.links, id) } else { Paths() }
-  Kinship { tree, reader, paths: found }
+  namesakes = tree.namesakes()
+  Kinship { tree, reader, paths: found, namesakes }
 }
 
 pub fn Kinship.relative(self, id: PersonId) -> Relative {
   claim introduces(@tree, @reader, id, result)
 
-  @chain_to(id).last() else Relative { id, name: @tree.person(id).name, relation: "" }
+  @chain_to(id).last() else @introduce(id, "")
+}
+
+// Day names make namesakes common, and two may be the same relation in the same town.
+fn Kinship.introduce(self, id: PersonId, relation: Str) -> Relative {
+  claim result.id == id and result.name == @tree.person(id).name and result.relation == relation
+
+  person = @tree.person(id)
+  var distinct_name: Text = person.name
+  if @namesakes.has(id) {
+    hints: List<Text> = [relation, person.home, "no. {id}"]
+    distinct_name += " ({hints.filter(it => not it.is_blank()).join(", ")})"
+  }
+
+  Relative { id, name: person.name, relation, distinct_name }
 }
 
 pub fn Kinship.relatives(self, ids: [PersonId]) -> List<Relative> {
@@ -49,9 +70,7 @@ pub fn Kinship.chain_to(self, id: PersonId) -> List<Relative> {
 
   path = @paths.get(id) else return []
   reader = @reader else never
-  var chain: List<Relative> = [
-    Relative { id: reader, name: @tree.person(reader).name, relation: "you" },
-  ]
+  var chain: List<Relative> = [@introduce(reader, "you")]
   var whose = "your"
   terms = terms_for(path)
   proof terms_spell_the_label(@tree, path)
@@ -62,10 +81,9 @@ pub fn Kinship.chain_to(self, id: PersonId) -> List<Relative> {
       and last.id == (if done == 0 { reader } else { terms[done - 1].1 })
       and last.name == @tree.person(last.id).name
 
-    person = @tree.person(next)
-    relation = "{whose} {word_for(term, person.gender)}"
+    relation = "{whose} {word_for(term, @tree.person(next).gender)}"
     whose = "{relation}'s"
-    chain.push(Relative { id: next, name: person.name, relation })
+    chain.push(@introduce(next, relation))
   }
 
   chain

@@ -84,7 +84,7 @@ fn expect_told_apart(reader: TestClient, tab: BrowserTab, choices: Literal) {
   texts = tab.texts(css(choices))
   expect not texts.is_empty() and Set.of(texts).size == texts.size
   for text in texts + tab.texts(css("main button, dialog h2")) {
-    named = everyone.filter(it => text.contains(it.name))
+    named = everyone.filter(it => text.contains(it.name.replace("  ", " ")))
     expect named.is_empty()
       or named.any(it => text.contains(it.relation) and text.contains(it.home) and text.has('('))
   }
@@ -139,6 +139,18 @@ test "whoever has a namesake anywhere in the tree is told apart in every choice"
     host.click(css("button", text: "Replace spokesperson"))
     host.type("Spokesperson", "o")
     expect_told_apart(ama, host, "[role=option]")
+  })
+}
+
+test "on a phone, a list shows all that tells namesakes apart" with scenarios, test_tabs {
+  play(() => {
+    abena = organized()
+    add_child_of_yaa(abena, "Efua Owusu", :female)
+    tab = abena.open_tab("/share")
+    tab.resize(390, 800)
+    tab.type("Person for group 1", "Efua")
+    expect tab.count(css("[role=option]")) == 2
+    expect not tab.overflows_horizontally(css("[role=listbox]"))
   })
 }
 

@@ -1,5 +1,5 @@
 // A second tap on one spot never speaks for another elder. These need layout, so run in Chromium.
-import calls { Seen }
+import calls { Edit, Seen }
 import test_tabs { BrowserTab, css, role }
 import server/scenarios { TestClient, checkpoint, wait }
 import ./gathering { outdooring }
@@ -10,6 +10,7 @@ import ./news { headlines }
 import ./notices { edit_to, mailbox }
 import ./post { Words }
 import ./receipts
+import ./recording { Details }
 import ./spokespeople { acknowledge, announce_through, confirm, record_passing, usual_four }
 import ./hosting
 
@@ -97,7 +98,8 @@ type Tenths = Int where 1 <= it <= 9
 type Meanwhile = nothing | efua_hears | dropped(Elder) | passes_on(Elder) | released | edited(Lines)
 
 fn button_for(elder: Who) -> Text {
-  if elder is :kwame { "I have heard this news" } else { "I have told {elder.full_name}" }
+  if elder is :kwame { return "I have heard this news" }
+  css(".acknowledge button", showing: elder.full_name)
 }
 
 fn with_lines(count: Int) -> Words {
@@ -152,7 +154,13 @@ test "no button for an elder moves when another is pressed" with scenarios, test
   set_time_limit(5m)
   (width, order) = (each(390, 1280), each(elders, elders.reversed()))
   play(() => {
-    (_, ama, kwame, _) = usual_four()
+    (abena, ama, kwame, _) = usual_four()
+
+    // A namesake makes Efua's button a tall one.
+    home = "Walthamstow, in the north-east of London"
+    moving = Edit.of(Details(Who.efua.person()), Details { ..Details(Who.efua.person()), home })
+    _ = abena.send(Server.recording.change_person(Who.efua.id(), moving))
+    _ = abena.send(Server.recording.add_person(Details { name: "Efua Owusu" }))
     id = announce_to_kwame(ama)
     tab = open_at_width(kwame, id, width)
     wait(2s)

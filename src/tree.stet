@@ -1,4 +1,5 @@
 // The whole family as one plain value, for the code that works out relationships and audiences.
+import unicode
 import ./paths { Link, Step }
 import ./person { Person, PersonId }
 
@@ -40,6 +41,16 @@ pub fn Tree.person(self, id: PersonId) -> Person {
 }
 
 pub fn Tree.is_living(self, id: PersonId) -> Bool { @people.get(id)?.is_late == false }
+
+// Everyone whose name someone else has too, but for its case or spacing.
+pub fn Tree.namesakes(self) -> Set<PersonId> {
+  var by_name = Map<Text, List<PersonId>>()
+  for id, person in @people {
+    by_name.get_or_insert(unicode.name_key(person.name.words().list().join(" ")), []).push(id)
+  }
+
+  Set.of(by_name.values().filter(ids => ids.size > 1).flat_map(ids => ids))
+}
 
 // Someone's parents, children or spouses.
 pub fn Tree.next_to(self, id: PersonId, step: Step) -> List<PersonId> {

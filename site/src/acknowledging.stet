@@ -63,10 +63,11 @@ view Acknowledge(full: FullStory, taps: elder_taps, on.press) {
       ]}
       shown={if @story.needs_my_acknowledgment { min(@story.awaited, 2) } else { 3 }}
     />
+    label = "I have heard this news"
     if @story.needs_my_acknowledgment {
-      <button class="primary" on.click={await acknowledge(event)}>"I have heard this news"</button>
+      <button class="primary" on.click={await acknowledge(event)}>{label}</button>
     } else {
-      <Settled full={full} elder={full.reader}/>
+      <Settled full={full} elder={full.reader} label={label}/>
     }
   </div>
 }
@@ -94,12 +95,11 @@ view Confirm(full: FullStory, listed: [Relative], taps: elder_taps, on.press) {
       shown={if @to_tell.is_empty() { 2 } else { min(@story.awaited, 1) }}
     />
     for elder in listed {
+      label = "I have told {elder.distinct_name}"
       if @to_tell.has(elder.id) {
-        <button class="primary wraps" on.click={await confirm(elder, event)}>
-          "I have told {elder.name}"
-        </button>
+        <button class="primary wraps" on.click={await confirm(elder, event)}>{label}</button>
       } else {
-        <Settled full={full} elder={elder}/>
+        <Settled full={full} elder={elder} label={label}/>
       }
     }
   </div>
@@ -112,13 +112,16 @@ view OneOf(texts: [Str], shown: Int) {
   </div>
 }
 
-// Stands where an elder's button was.
-view Settled(full: FullStory, elder: Relative) {
-  <p class="fact settled">
-    if full.elders.any(it => it.addressee.relative.id == elder.id and it.hearing != :not_yet) {
-      <Icon name={icons.check}/>"{elder.name} has heard"
-    } else {
-      "Nothing to do for {elder.name}"
-    }
-  </p>
+// Stands where an elder's button was, and takes its room, however many lines its `label` had.
+view Settled(full: FullStory, elder: Relative, label: Str) {
+  <div class="one-of">
+    <span class="button wraps unshown">{label}</span>
+    <p class="fact settled">
+      if full.elders.any(it => it.addressee.relative.id == elder.id and it.hearing != :not_yet) {
+        <Icon name={icons.check}/>"{elder.distinct_name} has heard"
+      } else {
+        "Nothing to do for {elder.distinct_name}"
+      }
+    </p>
+  </div>
 }

@@ -21,7 +21,7 @@ pub view FamilyChart(everyone: [Listed], chosen_head: Int?) {
     "Descendants of"
     <select value={@head} on.change={router.replace("/family?head={value}")}>
       for person in everyone if person.id == @head or not person.children.is_empty() {
-        <option value={person.id}>{person.name}</option>
+        <option value={person.id}>{person.distinct_name}</option>
       }
     </select>
   </label>
@@ -71,7 +71,7 @@ view OtherParents(child: Listed, parent: Listed, people: People) {
 
 view Tag(person: Listed) {
   <div class="tag" class.you={person.relation == "you"} class.late={person.is_late}>
-    <NameTag relative={Relative { id: person.id, name: person.name, relation: person.relation }}/>
+    <NameTag relative={Relative { id: person.id, name: person.name, relation: person.relation, distinct_name: person.distinct_name }}/>
     if person.is_late { <small class="muted">"late"</small> }
   </div>
 }

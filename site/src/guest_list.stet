@@ -38,12 +38,12 @@ pub view Guests(story: Story, list: GuestList, taps: elder_taps) {
         }
       </div>
       for elder in list.my_elders key elder.relative.id {
-        <h3>"Will {elder.relative.name} be there?"</h3>
+        <h3>"Will {elder.relative.distinct_name} be there?"</h3>
         <div class="row">
           for answer in Answer.all {
             <button
               class.primary={elder.answer == answer}
-              aria-label="{elder.relative.name}: {wording(answer).1}"
+              aria-label="{elder.relative.distinct_name}: {wording(answer).1}"
               aria-pressed={elder.answer == answer}
               on.click={
                 taps.check_is_meant(elder.relative, event)

@@ -31,10 +31,10 @@ view InvitationsScreen() at "/invitations" in Shell {
   live everyone = await Server.family.everyone()
   live entries = @everyone
       .filter(it => not it.is_late or account_at(it.id) is not none)
-      .map(it => entry_for(it.id, it.name, account_at(it.id)))
+      .map(it => entry_for(it.id, it.distinct_name, account_at(it.id)))
     + @accounts.filter(it => it.place is none).map(it => entry_for(none, "Not in the tree", it))
   live columns = [
-    data_table.column("name", "Name"),
+    data_table.column("name", "Name", cell_class: "wrap"),
     data_table.column("email", "Email"),
     data_table.column("status", "Status", filter: true),
     data_table.actions_column("Actions", width: 100),

@@ -30,7 +30,7 @@ view PersonScreen(id: Int) at "/family/{id}" in Shell {
     </hgroup>
     if @me.is_organizer { <OrganizerButtons id={id} details={@details}/> }
   </header>
-  if @me.place is none and not @details.is_late { <TakePlace id={id} name={@details.name}/> }
+  if @me.place is none and not @details.is_late { <TakePlace id={id} name={@profile.distinct_name}/> }
   if @me.place is some(place) and place != id { <Connection chain={@profile.chain}/> }
   <div class="columns ties">
     for step in [Step.parent, Step.spouse, Step.child] key step {
@@ -96,7 +96,7 @@ view Ties(id: Int, profile: family.Profile, step: Step, may_change: Bool) {
     if @is_adding {
       <AddTieDialog
         id={id}
-        name={profile.details.name}
+        name={profile.distinct_name}
         step={step}
         spouses={profile.spouses}
         on.close={@is_adding = false}

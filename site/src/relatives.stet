@@ -59,7 +59,7 @@ const max_options = 100
 pub fn options_for(people: [Listed], typed: Str) -> List<Option> {
   var options = List<Option>()
   for person in people {
-    option = option_for(people, person)
+    option = option_for(person)
     if text_search.contains("{option.label} {person.relation}", typed) { options.push(option) }
     if options.size == max_options { break }
   }
@@ -68,16 +68,9 @@ pub fn options_for(people: [Listed], typed: Str) -> List<Option> {
 }
 
 pub fn option_with_value(people: [Listed], value: Str) -> Option? {
-  option_for(people, try people.first_where(it => it.id == value.to_int()))
+  option_for(try people.first_where(it => it.id == value.to_int()))
 }
 
-// Day names make namesakes common, and each option needs a label of its own.
-fn option_for(people: [Listed], person: Listed) -> Option {
-  has_namesake = people.any(other => other.name == person.name and other.id != person.id)
-  if not has_namesake { return Option { value: "{person.id}", label: person.name } }
-  hints: List<Text> = [person.relation, person.home, "no. {person.id}"]
-  Option {
-    value: "{person.id}",
-    label: "{person.name} ({hints.filter(it => not it.is_empty()).join(", ")})",
-  }
+fn option_for(person: Listed) -> Option {
+  Option { value: "{person.id}", label: person.distinct_name }
 }

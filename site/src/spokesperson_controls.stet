@@ -34,7 +34,7 @@ pub view SpokespersonControls(
     if current is none {
       <button
         class="small"
-        aria-label="Name a spokesperson for {elder.name}"
+        aria-label="Name a spokesperson for {elder.distinct_name}"
         on.click={@is_choosing = true}
       >
         "Name a spokesperson"
@@ -42,14 +42,14 @@ pub view SpokespersonControls(
     } else {
       <button
         class="small"
-        aria-label="Replace spokesperson for {elder.name}"
+        aria-label="Replace spokesperson for {elder.distinct_name}"
         on.click={@is_choosing = true}
       >
         "Replace spokesperson"
       </button>
       <button
         class="small ghost"
-        aria-label="Drop spokesperson for {elder.name}"
+        aria-label="Drop spokesperson for {elder.distinct_name}"
         on.click={await change(none)}
       >
         "Drop"
@@ -69,7 +69,7 @@ view Choosing(elder: Relative, on.choose: PersonId, on.close) {
   <Dialog aria-label="A spokesperson" on.close={on.close()}>
     // allow(unchecked-edit): Its field starts empty, and the call says whom the host was shown.
     <form on.submit={await choose(form)}>
-      <h2>"Who will tell {elder.name}?"</h2>
+      <h2>"Who will tell {elder.distinct_name}?"</h2>
       <p>
         "They need an account, and will see this news at once. Naming them opens none of the replies so far."
       </p>

@@ -21,7 +21,7 @@ pub helper elder_taps() {
     for earlier in @taps {
       if earlier.elder != tap.elder and is_near(earlier, tap) and not has_scrolled(earlier, tap) {
         fail calls.invalid(
-          "The page has moved since you last tapped there. If you mean {elder.name}, tap another part of the button."
+          "The page has moved since you last tapped there. If you mean {elder.distinct_name}, tap another part of the button."
         )
       }
     }
