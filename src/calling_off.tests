@@ -5,7 +5,7 @@ import test_tabs { css }
 import server/scenarios {
   Checkpoint, OutgoingCall, TestClient, checkpoint, kill, set_peer, start, stored_rows, wait,
 }
-import ./gathering { outdooring }
+import ./gathering { at_the_hall, outdooring }
 import ./hosting { announce, birth }
 import ./main { play }
 import ./membership
@@ -315,6 +315,57 @@ test "a call-off isn't sent to someone who has lost the post, even if that's the
     wait(15m)
     told: List<Who> = if is_held { [:kwame] } else { the_nine.filter(who => who != :adwoa) }
     expect_told(since, told, if is_taken_down { "/" } else { "/news/{id}" })
+  })
+}
+
+fn subjects_to(since: Checkpoint, who: Who) -> List<Text> {
+  since.outgoing_calls(mailbox(who)).map(it => Text(it.header("subject")))
+}
+
+test "a new venue or date that's still waiting isn't mailed after a call-off" with scenarios {
+  (changed, restarts) = (each(at_the_hall(planned()), outdooring("2027-03-08")), each(false, true))
+  play(() => {
+    ama = Family().client(:ama)
+    id = announce(ama, [], planned())
+
+    since = quiet_moment()
+    set_peer("smtp", :down)
+    edit_to(ama, id, changed)
+    wait(1m)
+    set_peer("smtp", :ok)
+    edit_to(ama, id, without_gathering())
+    if restarts {
+      wait(5s)  // for the call-off, which a crash could repeat if it were still being sent
+      kill()
+      start([])
+    }
+
+    wait(24h)
+    expect_told(since, the_nine, "/news/{id}")
+  })
+}
+
+test "a call-off takes the place of a held post's first mail, and its release is mailed as usual"
+    with scenarios {
+  play(() => {
+    ama = Family().client(:ama)
+    since = quiet_moment()
+    set_peer("smtp", :down)
+    id = announce_through(ama, [(:akosua, :yaa)], words: planned())
+    edit_to(ama, id, without_gathering())
+    set_peer("smtp", :ok)
+    wait(15m)
+    expect_told(since, [:kwame, :yaa], "/news/{id}")
+    expect only_mail_to(since, :kwame).contains("Please read and acknowledge it")
+    expect only_mail_to(since, :yaa).contains("Please tell your elder")
+
+    afterwards = checkpoint()
+    ama.send(Server.hosting.release(id, Seen.of(without_gathering())))
+    wait(1m)
+    expect afterwards.outgoing_calls("MAIL").size == 8
+    for who in the_nine.filter(who => who != :kwame) {
+      expect subjects_to(afterwards, who) == ["Family news"]
+    }
   })
 }
 
