@@ -5,7 +5,7 @@ import test_tabs { css }
 import server/scenarios {
   Checkpoint, OutgoingCall, TestClient, checkpoint, kill, set_peer, start, stored_rows, wait,
 }
-import ./gathering { at_the_hall, outdooring }
+import ./gathering { at_the_hall, at_venue, outdooring }
 import ./hosting { announce, birth }
 import ./main { play }
 import ./membership
@@ -365,6 +365,60 @@ test "a call-off takes the place of a held post's first mail, and its release is
     expect afterwards.outgoing_calls("MAIL").size == 8
     for who in the_nine.filter(who => who != :kwame) {
       expect subjects_to(afterwards, who) == ["Family news"]
+    }
+  })
+}
+
+// Each kind of change that queues mail.
+type Change = venue | date | message | off_and_on | heard | released | named | readdressed
+
+test "no mail from before a call-off is sent after it, and no other post's is lost" (
+  starts_held: Bool,
+  changes: [Change; 5],
+  is_taken_down: Bool,
+) with scenarios {
+  set_time_limit(2m)
+  play(() => {
+    (abena, ama, kwame, kojo) = usual_four()
+    (yaa, since) = (invited(abena, :yaa), quiet_moment())
+    set_peer("smtp", :down)
+    other = announce(ama, [])
+    id = announce(ama, if starts_held { [:kwame] } else { [] }, planned())
+    for number, what in changes {
+      words = ama.send(Server.news.one(id)).story.words
+
+      // Some of these aren't allowed at this point, and then nothing happens.
+      match what {
+        :venue => edit_to(ama, id, at_venue(words, "Hall {number}"))
+        :date => edit_to(ama, id, outdooring("2027-04-0{number + 1}"))
+        :message => edit_to(ama, id, Words { ..words, message: "Message {number}" })
+        :off_and_on => for next in [without_gathering(), words] { edit_to(ama, id, next) }
+        :heard => acknowledge(kwame, id, words)
+        :released => ama.send(Server.hosting.release(id, Seen.of(words)))
+        :named => change(ama, id, none, :yaa, elder: :kwame)
+        :readdressed => {
+          abena.send(Server.recording.tie(Who.yaw.id(), :spouse, Who.yaa.id()))
+          ama.send(Server.revising.readdress(id, Seen.of(ama.send(Server.revising.drift(id)))))
+        }
+      } catch _ {}
+    }
+
+    guests = [(Who.abena, abena), (Who.kwame, kwame), (Who.kojo, kojo), (Who.yaa, yaa)].map(
+      ((who, client)) => (who, client.post_call(Server.news.one(id)).status() == 200)
+    )
+    if is_taken_down {
+      take_down(ama, id, ama.send(Server.news.one(id)).story.words)
+    } else {
+      edit_to(ama, id, without_gathering())
+    }
+
+    set_peer("smtp", :ok)
+    wait(30m)
+    for (who, had_it) in guests {
+      sent = since.outgoing_calls(mailbox(who))
+      expect sent.filter(it => not it.contains(other)).map(it => Text(it.header("subject")))
+        == if had_it { [subject] } else { [] }
+      expect sent.count(it => it.contains(other)) == if who is :yaa { 0 } else { 1 }
     }
   })
 }
