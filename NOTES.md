@@ -1,9 +1,7 @@
 # Notes
 
 ## Open questions
-Each has the answer that the app gives today.
-- **Is the wider family mailed when a gathering is called off while its post is held?** They aren't, then or later, since nobody is mailed before their turn. Only the elders and their spokespeople are, and the host is told so.
-- **Is a call-off that's still waiting to be mailed sent if the host gives the post a gathering again?** It isn't, since it could arrive after the new invitation. The guests get just that, as they do for a new time.
+There are none.
 
 ## Who may do what
 - **A visitor** can only sign in. Nobody joins without an invitation.
@@ -19,6 +17,7 @@ Each has the answer that the app gives today.
 - A post's readers are the living people who were in its groups when its host sent it, or last updated who gets it. A change to the tree changes them only when the host says so.
 - Nobody is mailed about a post before their turn, and no mail has any of the news, not even a venue.
 - Nobody is told that a gathering is off unless its host called it off.
+- No mail from before a call-off is sent after it, unless it was being sent just then.
 - Nobody gets two mails for one change.
 - Only an elder, or their spokesperson at that moment, acknowledges or answers for them. A spokesperson's word is never shown as the elder's own.
 - An elder is marked as having heard only by a press that was meant for that elder.
@@ -65,7 +64,8 @@ Each has the answer that the app gives today.
 - A gathering can't be set in the past, and answers close when it begins. Changing its time clears the answers, including those given for elders, and mails its readers again.
 - A venue can be changed at any time, and the answers are kept. If the post is out and the gathering hasn't begun, each person who has joined and whose turn has come is mailed that its place has changed, apart from the host. If its time changes too, they get only the mail for that.
 - A host calls a gathering off by taking its post down, or removing it in an edit, before it has begun. Everyone whose turn has come is mailed "A family gathering has been called off", whatever they answered, if they're living and can sign in when it's sent. No other take-down mails anyone.
-- After an edit, that mail takes the place of any other. If the post is held, it also asks an elder to acknowledge it, and a spokesperson to carry it. One that's still waiting is sent even if the post is then taken down, but not to someone who had lost the post by then.
+- The wider family isn't mailed about a gathering that's called off while its post is held, then or later. Only the elders and their spokespeople are, and the host is told so.
+- A call-off takes the place of any other mail for that edit, and of all that post's mail that's still waiting. Later changes are mailed as usual. If the post is held, it also asks an elder to acknowledge it, and a spokesperson to carry it. One that's still waiting is sent even if the post is then taken down, but not to someone who had lost the post by then. Nor is it sent if the host gives the post a gathering again, and the guests then get just the new invitation.
 - The host is told that the guests will be mailed, in the question before a take-down, and on the edit screen once the gathering is unticked.
 - News or a reply that hasn't been sent is kept on the writer's device, with who it was for, even after they sign out. An edit that was typed while its post was held isn't put back in the form once the post is out.
 - A post shows the newest 50 replies that its reader may see, oldest first. "Show earlier replies" brings 50 more, and is there only if that reader has more to see. Once it has been pressed, new replies push none off the screen, until the screen is left or reloaded. Every reply can be reached, and none is shown twice.

@@ -35,7 +35,7 @@ NOTES.md has the rules in words. In the code, start at src/post.stet, src/access
 - They end at what the server replies, and don't cover the page.
 - No other file can call the mutations that edit, release, readdress, acknowledge, confirm or delete a post, or change its spokespeople, and no code can make up what a caller saw with `Seen.of`. But a new mutation in the same file, as beside `hosting.release`, could pass on what its own caller saw. None does.
 - A post's host, readers and times aren't wrapped as its words are, so it's the tests that keep a query from showing those.
-- Nothing proves that a mail arrives, or that it's still true when it does. Mail goes in any order, so one about a new time or place can follow a call-off. It's given up after three days of failed tries, or at once if the relay refuses it for good, as for a full mailbox. Only the server's log says so.
+- Nothing proves that a mail arrives, or that it's still true when it does. Mail goes in any order, and one that's being sent just as a gathering is called off may still go, and arrive after the call-off. A mail is given up after three days of failed tries, or at once if the relay refuses it for good, as for a full mailbox. Only the server's log says so.
 - A mail is judged by the data that was read just before it was sent, or if its post is gone, by whose turn it was when it was queued. Its text is proved to begin with the writer's label where it's composed, and only tested from there on.
 - They're about this program's changes, and not about rows that another version saved.
 
@@ -50,6 +50,7 @@ Each rule in `State.rules` is tested on every change, as well as proved. A new v
 - That a spokesperson who is given another elder keeps the replies that they had, and which answers are left off a guest list once a spokesperson is dropped or a held post is edited.
 - That a person is mailed when their turn comes, when they're named as a spokesperson, and about a new time or place, and that the host gets none.
 - That a queued mail is sent, and only once. A crash just as a mail is sent can repeat it, with the same Message-ID, which many mailboxes then hide.
+- That a call-off drops all of its post's mail that was still waiting, and no other post's.
 - That a waiting call-off is withdrawn if its post has a gathering again, or its reader loses the post, and not otherwise. One that's being sent just then still goes.
 - That a reader's list has all of their news, its order, pages and search, and the labels of anyone but a writer.
 - Invitations, the rest of gatherings and all of the page, with stale screens, races, lost replies and restarts.

@@ -369,6 +369,23 @@ test "a call-off takes the place of a held post's first mail, and its release is
   })
 }
 
+test "a mail that was being sent at the call-off isn't tried again if it fails" with scenarios {
+  play(() => {
+    ama = Family().client(:ama)
+    id = announce(ama, [], planned())
+    _ = quiet_moment()
+    set_peer("smtp", :stall)
+    edit_to(ama, id, at_the_hall(planned()))
+    wait(5s)
+
+    since = checkpoint()
+    set_peer("smtp", :ok)
+    edit_to(ama, id, without_gathering())
+    wait(24h)
+    expect_told(since, the_nine, "/news/{id}")
+  })
+}
+
 // Each kind of change that queues mail.
 type Change = venue | date | message | off_and_on | heard | released | named | readdressed
 

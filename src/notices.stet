@@ -113,6 +113,9 @@ pub fn send_for_call_off(db: State, edit tx: Tx, post_id: Str, post: Post) {
     }
   }
 
+  // Mail goes in any order, and any from before this would sound as if it were back on.
+  Notices {}.remove_for(edit tx, post_id)
+
   people = post.recipients()
   for done, id in people {
     invariant every queue(_, notice) returned _ { people[..done].has(notice.to) }
@@ -134,7 +137,7 @@ pub fn withdraw_call_off(edit tx: Tx, post_id: Str, people: [PersonId]) {
   for id in people { Notices {}.remove_for(edit tx, call_off_owner(post_id, id)) }
 }
 
-// A queue removes jobs by their owner, so each call-off has its own.
+// A queue removes jobs by their owner. Each call-off has its own, and a post owns its other mail.
 fn call_off_owner(post_id: Str, to: PersonId) -> Text { "{post_id} off {to}" }
 
 // Sends the notices until the server stops. account_mail logs what's wrong with the settings.
