@@ -1,10 +1,13 @@
 import test_tabs { css }
-import server/scenarios { TestClient, move_clock, wait }
+import server/scenarios { TestClient, checkpoint, move_clock, wait }
+import ./audience { Group }
+import ./gathering { outdooring }
 import ./hosting { address_to, announce, birth }
 import ./main { play }
 import ./mensahs { invited, organized, Who }
 import ./news { headlines }
-import ./recording
+import ./notices { mailbox }
+import ./recording { Details }
 
 const twins = Words { ..birth, headline: "Twins!" }
 
@@ -155,5 +158,69 @@ test "updating who gets a post adds nobody whom its host wasn't shown" with scen
     abena.send(Server.recording.tie(Who.yaw.id(), :spouse, Who.yaa.id()))
     expect abena.send(Server.revising.readdress(id, seen)) fails e and e.code == "changed_elsewhere"
     expect headlines(yaa) == []
+  })
+}
+
+// ## An update that can't be made
+
+fn update_readers(host: TestClient, id: Text) {
+  host.send(Server.revising.readdress(id, Seen.of(host.send(Server.revising.drift(id)))))
+}
+
+fn remove(organizer: TestClient, who: Who) {
+  organizer.send(Server.recording.remove_person(who.id(), Seen.of(Details(who.person()))))
+}
+
+test "a post keeps its readers if its forebear is removed, and its host is told why"
+    with scenarios, test_tabs {
+  play(() => {
+    abena = organized()
+    others: List<Who> = [:kwame, :efua, :yaw, :adwoa, :kofi, :esi, :daniel, :yaa]
+    for who in others { _ = invited(abena, who) }
+    (ama, kojo, words) = (invited(abena, :ama), invited(abena, :kojo), outdooring("2027-03-08"))
+    groups: List<Group> = [
+      :around(:descendants_and_spouses, Who.akosua.id()),
+      :around(:alone, Who.yaa.id()),
+    ]
+    id = ama.send(Server.hosting.publish(address_to(ama, groups, []), words))
+    remove(abena, :akosua)
+    children = [Who.kwame, Who.efua, Who.yaw].map(who => who.id())
+    abena.send(Server.recording.add_relative(children, :parent, Details(Who.akosua.person())))
+
+    why = "You can't update who gets this, because one of its groups is built on someone who has been removed from the tree."
+    expect update_readers(ama, id) fails e and e.message == why
+    tab = ama.open_tab("/news/{id}")
+    expect tab.has_text(css(".drift"), why) and not tab.is_visible("Update who gets this")
+    expect headlines(kojo) == [words.headline]
+
+    wait(1m)
+    since = checkpoint()
+    ama.send(Server.hosting.take_down(id, Seen.of(words)))
+    wait(1m)
+    for who in others + [Who.kojo, Who.abena] {
+      expect since.outgoing_calls(mailbox(who)).size == 1
+    }
+  })
+}
+
+test "an update that would leave a post with no readers is refused, until the tree is put right"
+    with scenarios, test_tabs {
+  play(() => {
+    abena = organized()
+    ama = invited(abena, :ama)
+    to_yaws = address_to(ama, [:around(:descendants, Who.yaw.id())], [])
+    id = ama.send(Server.hosting.publish(to_yaws, birth))
+    abena.send(Server.recording.untie(Who.abena.id(), :parent, Who.yaw.id()))
+
+    why = "You can't update who gets this, because nobody would be left to read it."
+    expect update_readers(ama, id) fails e and e.message == why
+    tab = ama.open_tab("/news/{id}")
+    expect tab.has_text(css(".drift"), why) and not tab.is_visible("Update who gets this")
+    expect headlines(abena) == ["A girl!"]
+
+    abena.send(Server.recording.tie(Who.esi.id(), :parent, Who.yaw.id()))
+    wait(5s)
+    tab.click("Update who gets this")
+    expect headlines(abena) == []
   })
 }
