@@ -32,6 +32,12 @@ pub fn decisions_come_alone(before: Post?, after: Post?) -> Bool {
     or now == Post { ..was, acknowledged: now.acknowledged, heard_through: now.heard_through }
 }
 
+// An earlier version could leave a post with none, and that one may still be changed in other ways.
+pub fn keeps_some_readers(before: Post?, after: Post?) -> Bool {
+  now = after else return true
+  not now.readers.is_empty() or before?.readers.is_empty() == true
+}
+
 // A spokesperson's word is saved as theirs, and whichever word came first stands.
 pub fn elders_speak_or_are_spoken_for(before: Post?, after: Post?, actor: PersonId?) -> Bool {
   now = after else return true

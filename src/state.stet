@@ -4,6 +4,7 @@ import server/members
 import server/private_rows { Private }
 import server/saved_state
 import server/store
+import ./audience { Group }
 import ./audience_rules { is_addressed }
 import ./gathering { Answer }
 import ./lineage
@@ -127,6 +128,14 @@ spec fn State.are_readers_for(self, post: Post, readers: Set<PersonId>) -> Bool 
   }
 }
 
+// A group that's built on someone who has been removed has lost everyone who was in it through
+// them.
+spec fn State.can_look_up(self, groups: [Group]) -> Bool {
+  every group in groups {
+    if group is :around(circle, id) { circle is :alone or @people.row(id) is not none }
+  }
+}
+
 // Other modules can change a post only by the methods below, and main.stet claims that each is used
 // by just one mutation. So a post can't be released, say, as a side effect of something else.
 pub fn State.add_post(edit self, id: Str, take post: Post) {
@@ -178,6 +187,7 @@ fn just_after(at: Moment) -> Moment {
 
 pub fn State.readdress_post(edit self, id: Str, readers: Set<PersonId>, now: Moment) {
   proved require @posts.row(id) is some(saved) and @are_readers_for(saved, readers)
+  proved require @posts.row(id) is some(saved) and @can_look_up(saved.groups)
 
   _ = @posts.update(id, post => {
     for reader in readers {
@@ -321,6 +331,12 @@ pub State is saved_state.Stored {
       posts.all_changes(before.posts, (_, was, now) => post_rules.decisions_come_alone(was, now)),
     )
     proved require kept_apart
+
+    kept_readers = tx.keeps_rule(
+      "no change leaves a post without readers",
+      posts.all_changes(before.posts, (_, was, now) => post_rules.keeps_some_readers(was, now)),
+    )
+    proved require kept_readers
 
     kept_elders = tx.keeps_rule(
       "only an elder or their spokesperson acknowledges, and nobody changes which elders were named",

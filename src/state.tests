@@ -147,6 +147,16 @@ test "a release, an acknowledgment or a change of readers comes with no other ch
   }))
 }
 
+test "no change leaves a post without readers" {
+  unread = Post { ..anns_post(), readers: Set() }
+  expect not is_allowed("ann", current => current.posts.put("new", unread))
+  expect not is_allowed("ann", current => change_held(edit current, held => {
+    held.readers = Set()
+  }))
+
+  expect post_rules.keeps_some_readers(unread, Post { ..unread, released_at: Moment.epoch() })
+}
+
 test "nobody acknowledges in an elder's own name, or changes which elders were named" {
   expect is_allowed("cy", current => acknowledge(edit current, 3))
   expect not is_allowed(each("ann", "bo", "di"), current => acknowledge(edit current, 3))
