@@ -15,6 +15,7 @@ There are none.
 - The wider family sees nothing of a post until every named elder has acknowledged it or its host releases it. Until then, only its host, its elders and their current spokespeople see anything of it.
 - Nobody but its host, its elders, their current spokespeople and its audience ever sees a post.
 - A post's readers are the living people who were in its groups when its host sent it, or last updated who gets it. A change to the tree changes them only when the host says so.
+- "Update who gets this" never leaves a post without readers.
 - Nobody is mailed about a post before their turn, and no mail has any of the news, not even a venue.
 - Nobody is told that a gathering is off unless its host called it off.
 - No mail from before a call-off is sent after it, unless it was being sent just then.
@@ -54,6 +55,7 @@ There are none.
 - A host is shown "Can't sign in" for anyone who is disabled or hasn't accepted their invitation, and isn't told which. That's in the preview, among the elders and in the list of who has opened the post, unless that place shows that they've heard it or opened it. Other elders see "Waiting". Since any relative may host, any can learn from a preview who can't sign in.
 - An elder can still acknowledge a released post, but not a second time after an edit. The wider family is shown only the elders who have.
 - A post is refused if its audience has nobody but the host, or has changed since the host's preview.
+- "Update who gets this" is refused if it would leave nobody, or if any group but "One person" is built on someone who has been removed from the tree. The host is told why in place of the button. Recording that person again doesn't lift it, since they're then someone new.
 - Someone who joins later finds the news that was addressed to them.
 - A reader's list has what awaits their acknowledgment or confirmation first, and then what reached them most recently. A post reaches someone whom its host adds later, or names as a spokesperson, at that time. It's marked "Edited" only for those whom it had reached before the edit, though the others do see "Heard before the edit".
 - Each person who has joined is mailed when their turn comes. Every mail about a post names its writer, and links to it, or to the reader's list of news if it has been taken down.

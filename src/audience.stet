@@ -63,6 +63,11 @@ pub fn ancestor_of(group: Group) -> PersonId? {
   if group is :around(:descendants | :descendants_and_spouses, id) { id } else { none }
 }
 
+// Whether it was found through someone who has since been removed from the tree.
+pub fn is_uprooted(tree: Tree, group: Group) -> Bool {
+  group is :around(circle, id) and circle != :alone and not tree.people.has(id)
+}
+
 pub fn describe(tree: Tree, group: Group) -> Text {
   :around(circle, id) = group else return "The whole family"
   name = tree.person(id).name

@@ -2,12 +2,14 @@
 import calls { Edit, Seen }
 import server/backend { Tx, User }
 import ./access
+import ./audience { Group }
 import ./hosting { check_can_speak_for, readers_for }
 import ./kinship { Kinship, Relative }
 import ./notices
 import ./person { PersonId }
 import ./post { Post, Words }
 import ./state { State }
+import ./tree { Tree }
 
 // Nothing in this file may send a post past its elders.
 spec fn is_still_held(db: State, id: Text) -> Bool {
@@ -78,15 +80,27 @@ export mutation reword(
   words
 }
 
-// How a post's readers would change if its groups were looked up in today's tree.
-pub data Drift { added: List<Relative>, dropped: List<Relative> }
+// How a post's readers would change if its groups were looked up in today's tree. `refusal` says
+// why they can't be.
+pub data Drift { added: List<Relative>, dropped: List<Relative>, refusal: Text? = none }
 
 fn Drift.new(kin: Kinship, post: Post) -> Drift {
   current = readers_for(kin.tree, post.groups, post.host)
   Drift {
     added: kin.relatives(current.filter(id => not post.readers.has(id))),
     dropped: kin.relatives(post.readers.keys().filter(id => not current.has(id))),
+    refusal: why_not_update(kin.tree, post.groups, current),
   }
+}
+
+// A host can't change a post's groups, so couldn't give it back to those who lost it.
+fn why_not_update(tree: Tree, groups: [Group], readers: [PersonId]) -> Text? {
+  start = "You can't update who gets this, because"
+  if groups.any(group => audience.is_uprooted(tree, group)) {
+    return "{start} one of its groups is built on someone who has been removed from the tree."
+  }
+
+  if readers.is_empty() { "{start} nobody would be left to read it." } else { none }
 }
 
 export query drift(user: User, db: State, id: Text) -> Drift {
@@ -98,7 +112,9 @@ export mutation readdress(user: User, edit db: State, edit tx: Tx, id: Text, see
   claim if is_still_held(old db, id) { is_still_held(db, id) }
 
   (open, kin) = (access.post_to_host(db, user, id), access.family(db, user))
-  seen.check_unchanged(Drift(kin, open.post))
+  current = Drift(kin, open.post)
+  if current.refusal is some(why) { fail calls.invalid(why) }
+  seen.check_unchanged(current)
   readers = Set.of(readers_for(kin.tree, open.post.groups, open.post.host))
   db.readdress_post(id, readers, tx.now)
   notices.send_for(db, edit tx, id, open.post)

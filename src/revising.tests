@@ -1,6 +1,6 @@
 import test_tabs { css }
 import server/scenarios { TestClient, checkpoint, move_clock, wait }
-import ./audience { Group }
+import ./audience { Circle, Group }
 import ./gathering { outdooring }
 import ./hosting { address_to, announce, birth }
 import ./main { play }
@@ -8,6 +8,7 @@ import ./mensahs { invited, organized, Who }
 import ./news { headlines }
 import ./notices { mailbox }
 import ./recording { Details }
+import ./spokespeople { record_passing }
 
 const twins = Words { ..birth, headline: "Twins!" }
 
@@ -200,6 +201,20 @@ test "a post keeps its readers if its forebear is removed, and its host is told 
     for who in others + [Who.kojo, Who.abena] {
       expect since.outgoing_calls(mailbox(who)).size == 1
     }
+  })
+}
+
+test "only “One person” can be updated once its person is removed, and any once they pass on"
+    with scenarios {
+  (circle, is_removed) = (each(Circle.all), each(true, false))
+  play(() => {
+    abena = organized()
+    groups: List<Group> = [:around(:alone, Who.kojo.id()), :around(circle, Who.akosua.id())]
+    id = abena.send(Server.hosting.publish(address_to(abena, groups, []), birth))
+    if is_removed { remove(abena, :akosua) } else { record_passing(abena, :akosua) }
+    seen = Seen.of(abena.send(Server.revising.drift(id)))
+    expect abena.post_call(Server.revising.readdress(id, seen)).status()
+      == if is_removed and circle != :alone { 400 } else { 200 }
   })
 }
 

@@ -60,9 +60,13 @@ view DriftNotice(id: Str, drift: Drift) {
     if not drift.dropped.is_empty() {
       <p>"No longer in it: {locale.list(drift.dropped.map(it => it.name))}"</p>
     }
-    <button on.click={await Server.revising.readdress(id, @decision.seen)}>
-      "Update who gets this"
-    </button>
+    if drift.refusal is some(why) {
+      <p><b>"{why} Its readers stay as they are."</b></p>
+    } else {
+      <button on.click={await Server.revising.readdress(id, @decision.seen)}>
+        "Update who gets this"
+      </button>
+    }
   </div>
 }
 
