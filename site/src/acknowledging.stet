@@ -5,7 +5,7 @@ import icons { Icon }
 import widgets/toasts
 import ../../src/kinship { Relative }
 import ../../src/news { FullStory }
-import ./taps { elder_taps }
+import ./tapping { elder_taps }
 
 pub view Acknowledging(full: FullStory, taps: elder_taps) {
   live story = full.story

@@ -76,7 +76,9 @@ pub view LeftOut(edit to: Draft<Addressing>, person: Relative, is_stale: Bool) {
   <div class="notice stack left-out">
     <p>"{person.name} won't get this."</p>
     <small>"A group of someone's descendants doesn't include that person."</small>
-    <button type="button" class="wraps" disabled={is_stale} on.click={add_them()}>"Add {person.distinct_name}"</button>
+    <button type="button" class="wraps" disabled={is_stale} on.click={add_them()}>
+      "Add {person.distinct_name}"
+    </button>
   </div>
 }
 

@@ -71,7 +71,14 @@ view OtherParents(child: Listed, parent: Listed, people: People) {
 
 view Tag(person: Listed) {
   <div class="tag" class.you={person.relation == "you"} class.late={person.is_late}>
-    <NameTag relative={Relative { id: person.id, name: person.name, relation: person.relation, distinct_name: person.distinct_name }}/>
+    <NameTag
+      relative={Relative {
+        id: person.id,
+        name: person.name,
+        relation: person.relation,
+        distinct_name: person.distinct_name,
+      }}
+    />
     if person.is_late { <small class="muted">"late"</small> }
   </div>
 }

@@ -4,7 +4,7 @@ import locale
 import ../../src/gathering { Answer }
 import ../../src/news { Story }
 import ../../src/receipts { Guest, GuestList }
-import ./taps { elder_taps }
+import ./tapping { elder_taps }
 
 // What someone presses, and the heading that they're then listed under.
 table wording(answer: Answer) -> (Str, Str) {

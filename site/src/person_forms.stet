@@ -110,7 +110,9 @@ view OtherParentField(edit chosen: Int?, spouses: [Relative]) {
   <label>
     "Other parent"
     <select value={edit @chosen}>
-      for spouse in spouses { <option value={spouse.id}>{spouse.distinct_name}</option> }
+      for spouse in spouses {
+        <option value={spouse.id}>{spouse.distinct_name}</option>
+      }
       <option value="">"Someone else, or not known"</option>
     </select>
   </label>

@@ -30,7 +30,9 @@ view PersonScreen(id: Int) at "/family/{id}" in Shell {
     </hgroup>
     if @me.is_organizer { <OrganizerButtons id={id} details={@details}/> }
   </header>
-  if @me.place is none and not @details.is_late { <TakePlace id={id} name={@profile.distinct_name}/> }
+  if @me.place is none and not @details.is_late {
+    <TakePlace id={id} name={@profile.distinct_name}/>
+  }
   if @me.place is some(place) and place != id { <Connection chain={@profile.chain}/> }
   <div class="columns ties">
     for step in [Step.parent, Step.spouse, Step.child] key step {

@@ -14,14 +14,14 @@ import ./news_screen { Byline }
 import ./relatives { NameTag, obstacle }
 import ./reply_thread { ReplyThread }
 import ./spokesperson_controls { SpokespersonControls }
-import ./taps { elder_taps }
+import ./tapping
 
 view StoryScreen(id: Text) at "/news/{id}" in Shell {
   live full = await Server.news.one(id)
   live guest_list = await Server.receipts.guest_list(id)
   live thread = await Server.replies.list(id, none)
   live story = @full.story
-  live taps = elder_taps()
+  live taps = tapping.elder_taps()
 
   task mark_opened {
     run while @story.is_new
@@ -45,7 +45,9 @@ view StoryScreen(id: Text) at "/news/{id}" in Shell {
         </p>
       </article>
       <Acknowledging full={@full} taps={@taps}/>
-      if @story.words.gathering is not none { <Guests story={@story} list={@guest_list} taps={@taps}/> }
+      if @story.words.gathering is not none {
+        <Guests story={@story} list={@guest_list} taps={@taps}/>
+      }
     </div>
     <aside class="stack">
       if @full.my_part is :host { <HostsAside full={@full}/> } else { <Elders full={@full}/> }
