@@ -34,6 +34,12 @@ pub fn record_passing(organizer: TestClient, who: Who) {
   _ = organizer.send(Server.recording.change_person(who.id(), Edit.of(living, late)))
 }
 
+pub fn put_record_right(organizer: TestClient, who: Who) {
+  living = Details(who.person())
+  late = Details { ..living, is_late: true }
+  _ = organizer.send(Server.recording.change_person(who.id(), Edit.of(late, living)))
+}
+
 test "a spokesperson sees a post at once, and keeps it, even from outside its audience"
     with scenarios {
   play(() => {

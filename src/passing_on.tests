@@ -1,0 +1,154 @@
+// An elder passes on while a post is under way. Ama hosts, to Akosua's descendants and their
+// spouses, and the elders are Akosua and Kwame.
+import calls { Seen }
+import test_tabs { css }
+import server/scenarios { Checkpoint, checkpoint, set_peer, wait }
+import ./gathering { outdooring }
+import ./hosting { birth, drafted_to, name_elder }
+import ./main { play }
+import ./mensahs { invited, Who }
+import ./naming { change }
+import ./news { headlines }
+import ./notices { edit_to, mailbox }
+import ./post { Words }
+import ./receipts
+import ./spokespeople {
+  acknowledge, announce_through, confirm, marks, put_record_right, record_passing, usual_four,
+}
+
+fn planned() -> Words { outdooring("2027-03-08") }
+
+test "nobody speaks for a late elder, or as one, until the record is put right"
+    with scenarios, test_tabs {
+  play(() => {
+    (abena, ama, kwame, kojo) = usual_four()
+    (id, start) = (announce_through(ama, words: planned()), Seen.of(planned().gathers_at()))
+    answering = Server.receipts.answer_for(id, Who.akosua.id(), start, :coming)
+    confirm(abena, id, words: planned())
+    abena.send(answering)
+    kwame.send(Server.receipts.answer(id, start, :coming))
+    for elder in [Who.akosua, Who.kwame] { record_passing(abena, elder) }
+
+    (tab, host, late) =
+      (abena.open_tab("/news/{id}"), ama.open_tab("/news/{id}"), kwame.open_tab("/news/{id}"))
+    expect marks(ama, id) == ["Heard through Abena Mensah", "Waiting"]
+    expect tab.texts(css(".guests p")) == ["Nobody has answered."]
+    expect not tab.is_visible("Will Akosua Mensah be there?")
+    expect abena.send(answering) fails e and e.message == "Akosua Mensah has passed on."
+    expect not host.is_visible("Name a spokesperson for Kwame Mensah")
+    expect host.is_visible("Kwame Mensah can no longer be told.")
+    expect change(ama, id, none, :kojo, elder: :kwame) fails e
+      and e.message == "Kwame Mensah can no longer be told."
+    expect not late.is_visible("I have heard this news")
+    expect acknowledge(kwame, id, planned()) fails e and e.kind is :invalid
+    expect headlines(kojo) == []
+
+    for elder in [Who.akosua, Who.kwame] { put_record_right(abena, elder) }
+    wait(5s)
+    expect tab.is_visible("Will Akosua Mensah be there?")
+    expect tab.texts(css(".guests p"))
+      == ["Coming (2): Akosua Mensah (through Abena Mensah) and Kwame Mensah"]
+    expect host.is_visible("Name a spokesperson for Kwame Mensah")
+    late.click("I have heard this news")
+    expect headlines(kojo) == [planned().headline]
+  })
+}
+
+test "a late relative's account confirms for nobody, and the host is told"
+    with scenarios, test_tabs {
+  play(() => {
+    (abena, ama, kwame, _) = usual_four()
+    id = announce_through(ama, [(:akosua, :kwame)])
+    record_passing(abena, :kwame)
+    expect confirm(kwame, id) fails e and e.kind is :invalid
+    expect kwame.open_tab("/").texts(css(".stage")) == ["Held for 2 elders"]
+    expect kwame.open_tab("/news/{id}").count(css(".acknowledge")) == 0
+    expect ama.open_tab("/news/{id}").texts(css(".elders .danger"))
+      == ["Kwame Mensah has passed on.", "Kwame Mensah can no longer be told."]
+
+    put_record_right(abena, :kwame)
+    confirm(kwame, id)
+  })
+}
+
+test "a late elder's spokesperson can be dropped, but not replaced" with scenarios, test_tabs {
+  play(() => {
+    (abena, ama, _, _) = usual_four()
+    id = announce_through(ama)
+    record_passing(abena, :akosua)
+    expect change(ama, id, :abena, :kojo) fails e and e.kind is :invalid
+    host = ama.open_tab("/news/{id}")
+    expect not host.is_visible("Replace spokesperson for Akosua Mensah")
+    host.click("Drop spokesperson for Akosua Mensah")
+    expect headlines(abena) == []
+  })
+}
+
+test "a draft offers no spokesperson for an elder who has passed on since"
+    with scenarios, test_tabs {
+  play(() => {
+    (abena, ama, _, _) = usual_four()
+    tab = drafted_to(ama, :akosua)
+    name_elder(tab, :akosua)
+    expect tab.count(css("button", showing: "Name a spokesperson")) == 1
+    record_passing(abena, :akosua)
+    wait(5s)
+    expect not tab.screen().contains("Name a spokesperson")
+  })
+}
+
+// ## Mail
+
+fn mail_to(since: Checkpoint, who: Who) -> List<Text> {
+  wait(15m)
+  since.outgoing_calls(mailbox(who)).map(sent => {
+    asks = sent.body.contains("Please")
+    "{sent.header("subject")}{if asks { ", with a request" } else { "" }}"
+  })
+}
+
+type Rewording = message | date | call_off
+
+test "no edit has a spokesperson asked to tell a late elder" with scenarios {
+  (rewording, had_heard) = (each(Rewording.all), each(true, false))
+  play(() => {
+    (abena, ama, _, _) = usual_four()
+    id = announce_through(ama, words: planned())
+    if had_heard { confirm(abena, id, words: planned()) }
+    wait(1m)
+    record_passing(abena, :akosua)
+
+    since = checkpoint()
+    edit_to(ama, id, match rewording {
+      :message => Words { ..planned(), message: "Wear white." }
+      :date => outdooring("2027-03-09")
+      :call_off => birth
+    })
+
+    expect mail_to(since, :abena) == match rewording {
+      :message => []
+      :date => ["Family news"]
+      :call_off => ["A family gathering has been called off"]
+    }
+  })
+}
+
+test "a request that's waiting when its elder passes on goes as plain news" with scenarios {
+  play(() => {
+    (abena, ama, _, kojo) = usual_four()
+    (_, since) = (invited(abena, :yaa), checkpoint())
+    set_peer("smtp", :down)
+    pairs: List<(Who, Who)> = [
+      (:akosua, :abena), (:efua, :kwame), (:yaw, :yaa), (:kofi, :yaa), (:esi, :kojo),
+      (:adwoa, :kojo),
+    ]
+    id = announce_through(ama, pairs, pairs.map(pair => pair.0) + [Who.kwame])
+    confirm(kojo, id, :adwoa)
+    for elder in [Who.akosua, Who.efua, Who.yaw, Who.esi] { record_passing(abena, elder) }
+    set_peer("smtp", :ok)
+    expect mail_to(since, :abena) == ["Family news"]
+    expect mail_to(since, :kwame) == ["Family news, for you to hear first, with a request"]
+    expect mail_to(since, :yaa) == ["Family news, for you to carry to an elder, with a request"]
+    expect mail_to(since, :kojo) == ["Family news"]
+  })
+}
