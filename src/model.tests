@@ -13,11 +13,11 @@ import ./receipts
 import ./recording
 import ./replies
 import ./revising { Drift }
-import ./spokespeople { announce_through }
+import ./spokespeople { announce_through, put_record_right, record_passing }
 
 // Ama writes to Akosua's descendants and their spouses, such as Kojo. Kwame and Akosua
 // are the elders, though Akosua isn't in that audience. Adwoa is in it while she's Kwame's wife.
-// Any of them may be a spokesperson.
+// Any of them may be a spokesperson, and one at a time may be recorded as having passed on.
 const cast: List<Who> = [:ama, :kwame, :akosua, :kojo, :adwoa]
 const elders: List<Who> = [:kwame, :akosua]
 
@@ -44,6 +44,7 @@ type Step =
   | spokesperson(Elder)
   | anyone(Actor, Act)
   | marry_or_part
+  | record_as_late(Actor?)
   | crash
 
 data Said { text: Text, is_private: Bool }
@@ -53,7 +54,8 @@ data Model {
   have_heard: Map<Who, Words> = Map(),  // with the words that each heard
   is_released: Bool = false,
   is_adwoa_married: Bool,
-  is_adwoa_addressed: Bool,
+  unaddressed: List<Who>,
+  late: Who? = none,
   replies: List<Said> = [],
   mailed: List<Who> = elders,
   told_it_is_off: List<Who> = [],
@@ -82,7 +84,7 @@ fn Model.thread_for(self, who: Who) -> List<Text> {
 }
 
 fn Model.sees(self, who: Who) -> Bool {
-  @hears_first(who) or (not @is_held() and (who != :adwoa or @is_adwoa_addressed))
+  @hears_first(who) or (not @is_held() and not @unaddressed.has(who))
 }
 
 fn Model.hearing(self, elder: Who) -> Hearing {
@@ -101,9 +103,29 @@ fn Model.allows(self, who: Who, act: Act) -> Bool {
 }
 
 // Whether an act makes no sense, though it's theirs to do.
-fn Model.is_invalid(self, act: Act) -> Bool {
-  :name(elder, named) = act else return false
-  not @is_held() or @have_heard.has(elders[elder]) or named.map(i => cast[i]) == elders[elder]
+fn Model.is_invalid(self, who: Who, act: Act) -> Bool {
+  match act {
+    :acknowledge => @late == who
+    :confirm(elder) => @late == who or @late == elders[elder]
+    :name(elder, named) => not @is_held()
+      or @have_heard.has(elders[elder])
+      or (named is some(i)
+        and (cast[i] == elders[elder] or @late == cast[i] or @late == elders[elder]))
+    else => false
+  }
+}
+
+// The elders for whom they're offered a button.
+fn Model.to_tell(self, who: Who) -> List<Who> {
+  elders.filter(elder => {
+    @spokespeople.get(elder) == who
+      and not @have_heard.has(elder)
+      and not @is_invalid(who, :confirm(if elder is :kwame { 0 } else { 1 }))
+  })
+}
+
+fn Model.mail(edit self, people: [Who]) {
+  @mailed.extend(people.filter(who => who != :ama and who != @late))
 }
 
 fn Model.name(edit self, elder: Who, named: Who?) {
@@ -114,7 +136,7 @@ fn Model.name(edit self, elder: Who, named: Who?) {
       @reached_at[who] = Clock.now()
     }
 
-    if who != :ama { @mailed.push(who) }
+    @mail([who])
     @spokespeople[elder] = who
   } else {
     _ = @spokespeople.swap_remove(elder)
@@ -123,7 +145,7 @@ fn Model.name(edit self, elder: Who, named: Who?) {
 
 // Everyone whose turn has come gets one mail when a gathering is added or called off.
 fn Model.mail_guests(edit self, is_called_off: Bool) {
-  guests = cast.filter(who => who != :ama and @sees(who))
+  guests = cast.filter(who => who != :ama and who != @late and @sees(who))
   @mailed.extend(guests)
   if is_called_off { @told_it_is_off.extend(guests) }
 }
@@ -139,8 +161,8 @@ fn Model.apply(edit self, who: Who, act: Act, words: Words) {
       @words = words
       if @is_held() {
         cleared = replace(edit @have_heard, Map()).keys()
-        asked = Set.of(cleared + cleared.filter_map(elder => @spokespeople.get(elder)))
-        @mailed.extend(asked.keys().filter(one => one != :ama))
+        living = cleared.filter(elder => elder != @late)
+        @mail(Set.of(living + living.filter_map(elder => @spokespeople.get(elder))).keys())
         @told_by = Map()
       }
     }
@@ -153,7 +175,8 @@ fn Model.apply(edit self, who: Who, act: Act, words: Words) {
 
       @mail_guests(words.gathering is none)
     }
-    :readdress => @is_adwoa_addressed = @is_adwoa_married
+    :readdress =>
+      @unaddressed = cast.filter(one => one == @late or (one is :adwoa and not @is_adwoa_married))
     :release => @is_released = true
     :confirm(elder) => if not @have_heard.has(elders[elder]) {
       @have_heard[elders[elder]] = @words
@@ -163,7 +186,7 @@ fn Model.apply(edit self, who: Who, act: Act, words: Words) {
   }
 
   for reached in unaware.filter(one => @sees(one)) {
-    @mailed.push(reached)
+    @mail([reached])
     @reached_at[reached] = Clock.now()
   }
 }
@@ -212,7 +235,7 @@ fn play_act(
       404
     } else if not model.allows(who, act) {
       403
-    } else if model.is_invalid(act) {
+    } else if model.is_invalid(who, act) {
       400
     } else {
       200
@@ -240,6 +263,10 @@ fn compare(clients: [TestClient], id: Text, since: Checkpoint, model: Model) {
       reached_at = model.reached_at.get(who) else never
       full = clients[i].send(Server.news.one(id))
       expect reached_at - 1s <= full.story.arrived_at <= reached_at
+      expect full.story.needs_my_acknowledgment
+        == (elders.has(who) and not model.have_heard.has(who) and who != model.late)
+      expect full.story.to_tell.map(it => it.id).sorted()
+        == model.to_tell(who).map(it => it.id()).sorted()
       listed = elders.filter(elder => model.hears_first(who) or model.have_heard.has(elder))
       expect full.elders.map(elder => elder.hearing) == listed.map(elder => model.hearing(elder))
       expect full.elders.map(elder => elder.through?.relative.id) == listed.map(elder => {
@@ -271,13 +298,14 @@ test "the server agrees with a plain model of a post's life" (
     var model = Model {
       words,
       is_adwoa_married: starts_married,
-      is_adwoa_addressed: starts_married,
+      unaddressed: if starts_married { [] } else { [:adwoa] },
       reached_at: Map.of(cast.filter(is_host_or_elder), who => (who, Clock.now())),
     }
 
     for (elder, named) in pairs { model.name(elder, named) }
     compare(clients, id, since, model)
     for number, step in steps {
+      before_step = checkpoint()
       match step {
         :crash => {
           kill()
@@ -293,6 +321,11 @@ test "the server agrees with a plain model of a post's life" (
             }
           )
         }
+        :record_as_late(actor) => {
+          if model.late is some(who) { put_record_right(abena, who) }
+          model.late = actor.map(i => cast[i])
+          if model.late is some(who) { record_passing(abena, who) }
+        }
         :host(act) => play_act(clients, id, edit model, 0, act, number)
         :elder(is_kwame) =>
           play_act(clients, id, edit model, if is_kwame { 1 } else { 2 }, :acknowledge, number)
@@ -305,6 +338,10 @@ test "the server agrees with a plain model of a post's life" (
       }
 
       compare(clients, id, since, model)
+      for who in cast.filter(one => model.to_tell(one).is_empty()) {
+        expect not before_step.outgoing_calls("MAIL {who.name}@")
+          .any(it => it.contains("Please tell"))
+      }
     }
 
     clients[0].send(Server.hosting.take_down(id, Seen.of(model.words)))

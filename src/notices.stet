@@ -222,6 +222,13 @@ fn compose(db: State, site_url: Href, notice: Notice) -> (Text, Text)? {
     (subject == called_off) == (notice.called_off_by is not none)
   }
 
+  // Nobody is asked to carry news unless they speak for someone who is living.
+  claim if result is some((subject, _)) and subject == to_carry {
+    db.posts.row(notice.post_id) is some(saved) and any elder, named in saved.spokespeople {
+      named.id == notice.to and db.people.row(elder)?.is_late == false
+    }
+  }
+
   if db.people.get(notice.to)?.is_late != false { return none }
   post = db.posts.get(notice.post_id) else {
     who = introduction(db, notice.to, try notice.called_off_by)
@@ -257,7 +264,7 @@ fn compose(db: State, site_url: Href, notice: Notice) -> (Text, Text)? {
   if is_to_carry {
     as_elder = if post.awaits(notice.to) { " Please acknowledge it yourself too." } else { "" }
     return (
-      "Family news, for you to carry to an elder",
+      to_carry,
       "{who} asks you to carry news to an elder.\n\nPlease tell them, and confirm that you have.{as_elder}\n{link}\n",
     )
   }
@@ -273,6 +280,7 @@ fn compose(db: State, site_url: Href, notice: Notice) -> (Text, Text)? {
 }
 
 const called_off = "A family gathering has been called off"
+const to_carry = "Family news, for you to carry to an elder"
 
 // A held post that loses its gathering has to be heard again, and the call-off is its only mail.
 fn request_of(post: Post, id: PersonId) -> Str {

@@ -1,6 +1,7 @@
 // How a saved post may change. State.rules applies each of these to every change. `before` is none
 // for a new post, `after` is none for one that's taken down, and `actor` is who made the change.
-import ./person { PersonId }
+import server/store
+import ./person { Person, PersonId }
 import ./post { Post }
 
 // All that anyone else can do to a post is add an acknowledgment.
@@ -51,6 +52,24 @@ pub fn elders_speak_or_are_spoken_for(before: Post?, after: Post?, actor: Person
       through == actor and was.spokesperson_of(elder) == actor
     }
   })
+}
+
+// Someone who has passed on hears nothing more, is given no spokesperson, and speaks for nobody.
+pub fn only_the_living_hear(
+  before: Post?,
+  after: Post?,
+  actor: PersonId?,
+  people: store.Table<PersonId, Person>,
+) -> Bool {
+  now = after else return true
+  is_actor_living = actor is some(id) and people.get(id)?.is_late == false
+  now.acknowledged.all((elder, _) => {
+    before?.acknowledged.has(elder) == true
+      or (is_actor_living and people.get(elder)?.is_late == false)
+  })
+    and now.spokespeople.all((elder, named) => {
+      before?.spokespeople.get(elder) == named or people.get(elder)?.is_late == false
+    })
 }
 
 pub fn spokespeople_are_for_awaited_elders(before: Post?, after: Post?) -> Bool {

@@ -43,6 +43,12 @@ export query guest_list(user: User, db: State, now: Now, id: Text) -> GuestList 
     every guest in result.guests { is_rightly_listed(db, id, guest) }
   }
 
+  // Nobody who has passed on is listed, or asked after.
+  claim if succeeds {
+    (every guest in result.guests { db.people.row(guest.relative.id)?.is_late != true })
+      and every elder in result.my_elders { db.people.row(elder.relative.id)?.is_late != true }
+  }
+
   (open, kin) = (access.post(db, user, id), access.family(db, user))
   my_elders = open.post.elders_of(open.reader)
     .filter(elder => not open.post.awaits(elder) and db.own_answer(id, elder) is none)

@@ -347,6 +347,15 @@ pub State is saved_state.Stored {
     )
     proved require kept_elders
 
+    kept_living = tx.keeps_rule(
+      "only a living elder hears or is given a spokesperson, and only the living say who has heard",
+      posts.all_changes(
+        before.posts,
+        (_, was, now) => post_rules.only_the_living_hear(was, now, actor, before.people),
+      ),
+    )
+    proved require kept_living
+
     kept_spokespeople = tx.keeps_rule(
       "a spokesperson changes only while the post is held for their elder, and isn't that elder",
       posts.all_changes(
@@ -398,12 +407,13 @@ pub State is saved_state.Stored {
         and before.posts.get(key.0) is some(post)
         and post.spokesperson_of(key.1) == actor
         and not post.awaits(key.1)
+        and before.people.get(key.1)?.is_late != true
         and before.own_answer(key.0, key.1) is none
       none => before.is_host(key.0, actor)
     })
 
     kept_relayed = tx.keeps_rule(
-      "only their spokesperson answers for an elder, who has heard and hasn't answered",
+      "only their spokesperson answers for an elder, who has heard, and hasn't answered or passed on",
       only_spokespeople_relay,
     )
     proved require kept_relayed

@@ -38,10 +38,10 @@ fn confirm(edit current: State, elder: PersonId, through: PersonId) {
 // Returns whether the rules let `user_id` make this edit. Ann has one post that's out, and one that
 // Bo has acknowledged and Cy hasn't. Bo has told Cy of two more, and each has answered one for Cy.
 // Flo is person 5, and has no account.
-fn is_allowed(user_id: Str, role: Int = 0, make_edit: fn(edit State)) -> Bool {
+fn is_allowed(user_id: Str, role: Int = 0, late: Str = "", make_edit: fn(edit State)) -> Bool {
   var before = State {}
   for name in ["ann", "bo", "cy", "di"] {
-    id = before.add_person(Person { name })
+    id = before.add_person(Person { name, is_late: name == late })
     before.places.insert(name, id)
   }
 
@@ -201,6 +201,19 @@ test "only its host changes a spokesperson, alone, and while the post is held fo
     name(edit current, "held", 3, named)
     current.reword_post("held", Words { headline: "A boy", message: "Come." }, Moment.epoch())
   })
+}
+
+test "nobody who has passed on hears, is spoken for or says who has heard" {
+  late = each("ann", "bo", "cy", "di")
+  expect is_allowed("cy", late: late, current => acknowledge(edit current, 3)) == (late != "cy")
+  expect is_allowed("bo", late: late, current => confirm(edit current, 3, 2))
+    == (late is "ann" | "di")
+  expect is_allowed("ann", late: late, current => name(edit current, "held", 3, 1))
+    == (late != "cy")
+  expect is_allowed("ann", late: late, current => name(edit current, "held", 3, none))
+  given = RelayedAnswer { answer: :coming, through: 2 }
+  expect is_allowed("bo", late: late, current => current.relayed.put(("told", 3), given))
+    == (late != "cy")
 }
 
 test "namings and replies are dated in the order in which they happened" {
