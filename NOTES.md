@@ -1,12 +1,14 @@
 # Notes
 
 ## Open questions
-There are none.
+Each has the answer that the app gives today.
+- **May the account of a spokesperson who has passed on still answer a gathering for a living elder who has heard?** It may, until an organizer disables it. Only acknowledging and confirming are refused.
+- **Is an elder who has been removed from the tree treated as one who has passed on?** For carrying news, yes: she can't be given a spokesperson, and nobody is asked to tell her. An answer for her still stands, as "A former relative", since she may only have been recorded again.
 
 ## Who may do what
 - **A visitor** can only sign in. Nobody joins without an invitation.
 - **A relative** sees the family tree, and the news whose turn has come to them. They can reply, and say whether they're coming to a gathering. Any relative may post, and is that post's host.
-- **A post's host** always sees it, and can edit it, release it or take it down. They can give any elder one spokesperson, who is a living relative with an account, other than that elder.
+- **A post's host** always sees it, and can edit it, release it or take it down. They can give any living elder one spokesperson, who is a living relative with an account, other than that elder.
 - **A post's elders** see it at once, and can acknowledge it.
 - **An elder's spokesperson** sees it at once, and keeps it once it's out. They can confirm that they've told the elder, and once the elder has heard, answer for them about a gathering. They may be the host, another elder or outside the audience, and may speak for several.
 - **An organizer** is a relative who also records people, parents and spouses, and invites people. They're trusted with invitations, which nobody else has to approve. The role shows them no more news than anyone else.
@@ -21,7 +23,7 @@ There are none.
 - No mail from before a call-off is sent after it, unless it was being sent just then.
 - Nobody gets two mails for one change.
 - Only an elder, or their spokesperson at that moment, acknowledges or answers for them. A spokesperson's word is never shown as the elder's own.
-- An elder is marked as having heard only by a press that was meant for that elder.
+- An elder is marked as having heard only by a press that was meant for that elder, from a living person's account.
 - Nobody changes which elders were named.
 - Once a post is sent, only its host names, replaces or drops a spokesperson, and only while it's held and that elder hasn't heard.
 - Only its host edits a post, releases it, changes its readers or takes it down. An organizer can't, even if the host's account is disabled or removed.
@@ -46,11 +48,14 @@ There are none.
 - Wherever a person is picked, invited or has their account managed, one whose name anyone else in the tree has, but for its case or spacing, reads as "Efua Owusu (your father's sister, London, no. 4)". The number is the one in the address of their page. The buttons that speak for an elder read that way too.
 - An abusua is everyone who is joined to a person only by ties between a mother and her child. A household is a person, their spouses and their children.
 - A descendants group, of either kind, leaves out its named person and their spouse. The preview says that the named person won't get the news, unless they've passed on, are the host, or are already an elder, a spokesperson or in the audience. A button adds them as a "One person" group, and the host can still send without them.
-- Someone who has passed on still connects the others, but can't be addressed, named as an elder or invited. Any account of theirs works until an organizer disables it.
+- Someone who has passed on still connects the others, but can't be addressed, named as an elder or invited. Any account of theirs works until an organizer disables it, except that it can't acknowledge a post or confirm for an elder, and is offered neither.
+- An elder who has passed on can't be given a spokesperson, or be answered for, and the host is shown that they "can no longer be told". Their spokesperson can still be dropped. An acknowledgment or confirmation from before stands, until a held post is edited, and otherwise the post waits for its host to release it.
+- No mail asks anyone to carry news to an elder who has passed on. If a spokesperson has nobody else to tell, a request that was waiting, or the mail about a new time, goes as plain "Family news".
+- Guest lists leave out anyone who has passed on, whenever they answered. If the record is put right, their answer is back and all of the above works again, but nobody is mailed for that.
 - An elder needn't be in the audience, or have an account, but can't be the host. A post that's held for someone who can't acknowledge it waits until their spokesperson confirms or its host releases it. The preview advises naming a spokesperson for them, unless they have one who can sign in.
 - A spokesperson's confirmation counts as the elder's acknowledgment, under the same rules, and whichever comes first stands. It's refused for an elder who has passed on or been removed from the tree. They then have no button for that elder, and the post doesn't top their list.
 - While a post's screen is open, each elder's button keeps its place, and says that they have heard once they have. If anything else, such as an edit, moves a button under a spot that was tapped for another elder, a tap there is refused until the reader scrolls, and another part of the button works. That goes for answering a gathering for an elder too.
-- The host, the elders and the spokespeople see "Waiting for Abena Mensah" beside an elder whom she has yet to tell, and only the host is shown if she can't sign in. Once she has confirmed, everyone who is shown that elder sees "Heard through Abena Mensah". The wider family isn't told of other spokespeople.
+- The host, the elders and the spokespeople see "Waiting for Abena Mensah" beside an elder whom she has yet to tell, and only the host is shown if she can't sign in or has passed on. Once she has confirmed, everyone who is shown that elder sees "Heard through Abena Mensah". The wider family isn't told of other spokespeople.
 - A spokesperson writes among the elders as an elder does, and the notes on who reads such a reply mention spokespeople if the post has any. Their replies stay if they're dropped.
 - A host is shown "Can't sign in" for anyone who is disabled or hasn't accepted their invitation, and isn't told which. That's in the preview, among the elders and in the list of who has opened the post, unless that place shows that they've heard it or opened it. Other elders see "Waiting". Since any relative may host, any can learn from a preview who can't sign in.
 - An elder can still acknowledge a released post, but not a second time after an edit. The wider family is shown only the elders who have.

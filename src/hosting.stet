@@ -17,10 +17,14 @@ import ./state { database, State }
 import ./tree { Tree }
 
 // Someone with no account can be addressed, and finds the news waiting when they join.
-pub data Addressee { relative: Relative, has_account: Bool }
+pub data Addressee { relative: Relative, has_account: Bool, is_living: Bool }
 
 pub fn addressee(db: State, kin: Kinship, id: PersonId) -> Addressee {
-  Addressee { relative: kin.relative(id), has_account: db.account_of(id) is not none }
+  Addressee {
+    relative: kin.relative(id),
+    has_account: db.account_of(id) is not none,
+    is_living: db.is_living(id),
+  }
 }
 
 // Those who have an account but can't sign in, for either reason. Any relative may host, so any may
@@ -201,12 +205,22 @@ fn check_address(tree: Tree, address: Address, host: PersonId) {
 }
 
 pub spec fn can_speak_for(db: State, id: PersonId, elder: PersonId) -> Bool {
-  id != elder and db.people.row(id)?.is_late == false and db.account_of(id) is not none
+  id != elder
+    and db.people.row(elder)?.is_late == false
+    and db.people.row(id)?.is_late == false
+    and db.account_of(id) is not none
+}
+
+pub fn check_can_be_told(db: State, elder: PersonId) {
+  if not db.is_living(elder) {
+    fail calls.invalid("{db.family_tree().person(elder).name} can no longer be told.")
+  }
 }
 
 pub fn check_can_speak_for(db: State, id: PersonId, elder: PersonId) {
   claim succeeds == can_speak_for(db, id, elder)
 
+  check_can_be_told(db, elder)
   person = recorded(db, id)
   if id == elder {
     fail calls.invalid("{person.name} can't be their own spokesperson.")

@@ -5,12 +5,13 @@ import server/backend { Now, Tx, User }
 import ./access { OpenPost, Part }
 import ./audience
 import ./gathering { Gathering }
-import ./hosting { addressee, Addressee }
+import ./hosting { addressee, Addressee, check_can_be_told }
 import ./kinship { Kinship, Relative }
 import ./kinship_rules { introduces }
 import ./notices
 import ./person { PersonId }
 import ./post { Hearing, Post, Words }
+import ./recording { check_is_living }
 import ./state { State }
 import ./tree { Tree }
 
@@ -37,17 +38,14 @@ fn Story.new(db: State, kin: Kinship, open: OpenPost) -> Story {
     gathers_at: open.words.gathering?.starts_at(),
     is_new: open.part() != :host and not db.receipts.has((open.id, open.reader)),
     awaited: if post.is_out() { 0 } else { post.elders.count(elder => post.awaits(elder)) },
-    needs_my_acknowledgment: post.awaits(open.reader),
-    to_tell: kin.relatives(elders_to_tell(db, open)),
+    needs_my_acknowledgment: can_acknowledge(db, open),
+    to_tell: kin.relatives(db.elders_to_tell(post, open.reader)),
   }
 }
 
-// Those for whom the reader can still confirm.
-fn elders_to_tell(db: State, open: OpenPost) -> List<PersonId> {
-  open.post.elders_of(open.reader).filter(elder => open.post.awaits(elder) and is_living(db, elder))
+fn can_acknowledge(db: State, open: OpenPost) -> Bool {
+  open.post.awaits(open.reader) and db.is_living(open.reader)
 }
-
-fn is_living(db: State, id: PersonId) -> Bool { db.people.get(id)?.is_late == false }
 
 // It's the user's turn, and the post's host is introduced to them by the saved ties.
 spec fn is_rightly_shown(db: State, user: User, story: Story) -> Bool {
@@ -105,7 +103,7 @@ fn ids_in_order(db: State, user: User, search: Str) -> List<Text> {
 }
 
 fn rank(db: State, open: OpenPost) -> (Bool, Int) {
-  is_waiting = open.post.awaits(open.reader) or not elders_to_tell(db, open).is_empty()
+  is_waiting = can_acknowledge(db, open) or not db.elders_to_tell(open.post, open.reader).is_empty()
   (not is_waiting, -open.post.arrival_for(open.reader).ms())
 }
 
@@ -209,6 +207,7 @@ export mutation acknowledge(user: User, edit db: State, edit tx: Tx, id: Text, s
 
   open = access.post_to_acknowledge(db, user, id)
   seen.check_unchanged(open.words)
+  check_is_living(db, open.reader)
   if not open.post.awaits(open.reader) { return }
   db.acknowledge_post(id, open.reader, tx.now)
   notices.send_for(db, edit tx, id, open.post)
@@ -235,10 +234,8 @@ export mutation confirm(
 
   open = access.post_to_speak_for(db, user, id, elder)
   seen.check_unchanged(open.words)
-  if not is_living(db, elder) {
-    fail calls.invalid("{db.family_tree().person(elder).name} can no longer be told.")
-  }
-
+  check_is_living(db, open.reader)
+  check_can_be_told(db, elder)
   if not open.post.awaits(elder) { return }
   db.confirm_post(id, elder, open.reader, tx.now)
   notices.send_for(db, edit tx, id, open.post)

@@ -75,9 +75,8 @@ pub fn send_for(db: State, edit tx: Tx, post_id: Str, before: Post?) {
 
     if db.account_of(id) is none { continue }
     knows = before is some(was) and was.has_reached(id) and (was.awaits(id) or not after.awaits(id))
-    is_to_carry = not after.is_out() and after.elders_of(id).any(elder => {
-      knows_of_them = before is some(was) and was.awaits(elder) and was.spokesperson_of(elder) == id
-      after.awaits(elder) and not knows_of_them
+    is_to_carry = not after.is_out() and db.elders_to_tell(after, id).any(elder => {
+      not (before is some(was) and was.awaits(elder) and was.spokesperson_of(elder) == id)
     })
 
     if is_to_carry or (after.has_reached(id) and not knows) {
@@ -242,15 +241,15 @@ fn compose(db: State, site_url: Href, notice: Notice) -> (Text, Text)? {
   if not post.has_reached(notice.to) { return none }
 
   // Someone who has been dropped meanwhile has nothing to be asked, unless they're an elder too.
-  is_to_carry = notice.is_to_carry and post.is_spokesperson(notice.to)
-  if notice.is_to_carry and not is_to_carry and not post.awaits(notice.to) { return none }
+  is_spokesperson = post.is_spokesperson(notice.to)
+  if notice.is_to_carry and not is_spokesperson and not post.awaits(notice.to) { return none }
 
   who = introduction(db, notice.to, post.host)
   link: Href = "{site_url}/news/{notice.post_id}"
   if notice.called_off_by is not none {
     return (
       called_off,
-      "{who} has called off a gathering.\n\n{request_of(post, notice.to)}{link}\n",
+      "{who} has called off a gathering.\n\n{request_of(db, post, notice.to)}{link}\n",
     )
   }
 
@@ -261,7 +260,7 @@ fn compose(db: State, site_url: Href, notice: Notice) -> (Text, Text)? {
     )
   }
 
-  if is_to_carry {
+  if notice.is_to_carry and is_spokesperson and not has_lost_their_elder(db, post, notice.to) {
     as_elder = if post.awaits(notice.to) { " Please acknowledge it yourself too." } else { "" }
     return (
       to_carry,
@@ -269,7 +268,9 @@ fn compose(db: State, site_url: Href, notice: Notice) -> (Text, Text)? {
     )
   }
 
-  if post.is_out() {
+  // A spokesperson who has nobody left to tell is only told that there's news.
+  is_as_spokesperson = notice.is_to_carry or not post.elders.has(notice.to)
+  if post.is_out() or (is_as_spokesperson and not post.awaits(notice.to)) {
     return ("Family news", "{who} has news for you.\n\n{link}\n")
   }
 
@@ -282,10 +283,16 @@ fn compose(db: State, site_url: Href, notice: Notice) -> (Text, Text)? {
 const called_off = "A family gathering has been called off"
 const to_carry = "Family news, for you to carry to an elder"
 
+// Whether one of their elders has passed on or been removed, and they have nobody else to tell.
+fn has_lost_their_elder(db: State, post: Post, id: PersonId) -> Bool {
+  post.elders_of(id).any(elder => not db.is_living(elder))
+    and db.elders_to_tell(post, id).is_empty()
+}
+
 // A held post that loses its gathering has to be heard again, and the call-off is its only mail.
-fn request_of(post: Post, id: PersonId) -> Str {
+fn request_of(db: State, post: Post, id: PersonId) -> Str {
   if post.is_out() { return "" }
-  match (post.elders_of(id).any(elder => post.awaits(elder)), post.awaits(id)) {
+  match (not db.elders_to_tell(post, id).is_empty(), post.awaits(id)) {
     (true, true) =>
       "Please tell your elder, and confirm that you have. Please acknowledge it yourself too.\n"
     (true, false) => "Please tell your elder, and confirm that you have.\n"

@@ -135,7 +135,7 @@ test "no edit has a spokesperson asked to tell a late elder" with scenarios {
 
 test "a request that's waiting when its elder passes on goes as plain news" with scenarios {
   play(() => {
-    (abena, ama, _, kojo) = usual_four()
+    (abena, ama, kwame, kojo) = usual_four()
     (_, since) = (invited(abena, :yaa), checkpoint())
     set_peer("smtp", :down)
     pairs: List<(Who, Who)> = [
@@ -144,10 +144,18 @@ test "a request that's waiting when its elder passes on goes as plain news" with
     ]
     id = announce_through(ama, pairs, pairs.map(pair => pair.0) + [Who.kwame])
     confirm(kojo, id, :adwoa)
+    has_kwame_heard = each(false, true)
+    if has_kwame_heard { acknowledge(kwame, id) }
     for elder in [Who.akosua, Who.efua, Who.yaw, Who.esi] { record_passing(abena, elder) }
     set_peer("smtp", :ok)
     expect mail_to(since, :abena) == ["Family news"]
-    expect mail_to(since, :kwame) == ["Family news, for you to hear first, with a request"]
+    expect mail_to(since, :kwame) == [
+      if has_kwame_heard {
+        "Family news"
+      } else {
+        "Family news, for you to hear first, with a request"
+      },
+    ]
     expect mail_to(since, :yaa) == ["Family news, for you to carry to an elder, with a request"]
     expect mail_to(since, :kojo) == ["Family news"]
   })

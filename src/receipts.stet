@@ -7,6 +7,7 @@ import ./hosting { addressee, Addressee }
 import ./kinship { Kinship, Relative }
 import ./person { PersonId }
 import ./post { Words }
+import ./recording { recorded }
 import ./state { Receipt, RelayedAnswer, State }
 
 export mutation mark_opened(user: User, edit db: State, id: Text) {
@@ -50,8 +51,10 @@ export query guest_list(user: User, db: State, now: Now, id: Text) -> GuestList 
   }
 
   (open, kin) = (access.post(db, user, id), access.family(db, user))
-  my_elders = open.post.elders_of(open.reader)
-    .filter(elder => not open.post.awaits(elder) and db.own_answer(id, elder) is none)
+  my_elders = open.post.elders_of(open.reader).filter(elder => {
+    not open.post.awaits(elder) and not db.is_late(elder) and db.own_answer(id, elder) is none
+  })
+
   GuestList {
     guests: ([open.post.host] + open.post.recipients()).filter_map(
       person => guest(db, kin, open, person)
@@ -78,6 +81,8 @@ spec fn is_rightly_listed(db: State, id: Text, listed: Guest) -> Bool {
 
 fn guest(db: State, kin: Kinship, open: OpenPost, person: PersonId) -> Guest? {
   claim if result is some(listed) { is_rightly_listed(db, open.id, listed) }
+
+  if db.is_late(person) { return none }
 
   // A spokesperson may have answered, and then been dropped.
   if not open.post.has_reached(person) { return none }
@@ -122,6 +127,10 @@ export mutation answer_for(
 ) {
   open = access.post_to_speak_for(db, user, id, elder)
   check_takes_answers(open.words, start, tx.now)
+  if db.is_late(elder) {
+    fail calls.invalid("{recorded(db, elder).name} has passed on.")
+  }
+
   if open.post.awaits(elder) {
     fail calls.invalid("You can answer for them once they've heard.")
   }

@@ -70,6 +70,16 @@ pub fn State.account_of(self, id: PersonId) -> Text? {
   @places.find(it => it.person, id).map(((account_id, _)) => account_id)
 }
 
+// Neither of these is true of someone who has been removed from the tree.
+pub fn State.is_living(self, id: PersonId) -> Bool { @people.get(id)?.is_late == false }
+pub fn State.is_late(self, id: PersonId) -> Bool { @people.get(id)?.is_late == true }
+
+// Those to whom this person can still carry a post.
+pub fn State.elders_to_tell(self, post: Post, id: PersonId) -> List<PersonId> {
+  if not @is_living(id) { return [] }
+  post.elders_of(id).filter(elder => post.awaits(elder) and @is_living(elder))
+}
+
 // Whether a saved tie says just what this link does.
 pub spec fn State.has_tie(self, link: Link) -> Bool {
   (forward, backward) = ((link.from, link.to), (link.to, link.from))

@@ -149,7 +149,7 @@ pub view ElderPicker(
         <button type="button" class="end" on.click={@to.unpicked_elder.set("")}>"Clear it"</button>
       </div>
     }
-    for elder in @chosen key elder.value {
+    for elder in @chosen if option_with_value(people, elder.value) is not none key elder.value {
       if @to.spokespeople.find_where(row => row.elder.text() == elder.value) is some(i) {
         <SpokespersonField
           chosen={edit @to.spokespeople[i].spokesperson}

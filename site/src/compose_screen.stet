@@ -107,7 +107,10 @@ view Journey(preview: Preview, spokespeople: Map<PersonId, PersonId>, locked_out
       </h3>
       <Addressees people={@first} locked_out={locked_out}/>
       stuck = preview.elders.filter(elder => {
-        not @able.any(id => id == elder.relative.id or id == spokespeople.get(elder.relative.id))
+        elder.is_living
+          and not @able.any(
+            id => id == elder.relative.id or id == spokespeople.get(elder.relative.id)
+          )
       })
 
       if not stuck.is_empty() {

@@ -8,11 +8,12 @@ import ../../src/news { Story }
 import ../../src/person { PersonId }
 import ../../src/revising
 import ./layout { FormButtons }
-import ./relatives { could_speak_for, obstacle, PersonField }
+import ./relatives { could_speak_for, PersonField }
 
 pub view SpokespersonControls(
   story: Story,
   elder: Relative,
+  is_living: Bool,
   current: Addressee?,
   locked_out: [PersonId],
 ) {
@@ -24,12 +25,12 @@ pub view SpokespersonControls(
     @is_choosing = false
   }
 
-  if current is some(spokesperson) and obstacle(spokesperson, locked_out) is not none {
-    <small class="danger spokesperson-controls">
-      "{spokesperson.relative.name} {if spokesperson.has_account { "can't sign in" } else { "has no account" }}."
-    </small>
+  if not is_living {
+    <small class="danger spokesperson-controls">"{elder.name} can no longer be told."</small>
+  } else if current is some(spokesperson) and hindrance(spokesperson, locked_out) is some(words) {
+    <small class="danger spokesperson-controls">"{spokesperson.relative.name} {words}."</small>
   }
-  if story.awaited == 0 { return }
+  if story.awaited == 0 or (current is none and not is_living) { return }
   <div class="row spokesperson-controls">
     if current is none {
       <button
@@ -40,13 +41,15 @@ pub view SpokespersonControls(
         "Name a spokesperson"
       </button>
     } else {
-      <button
-        class="small"
-        aria-label="Replace spokesperson for {elder.distinct_name}"
-        on.click={@is_choosing = true}
-      >
-        "Replace spokesperson"
-      </button>
+      if is_living {
+        <button
+          class="small"
+          aria-label="Replace spokesperson for {elder.distinct_name}"
+          on.click={@is_choosing = true}
+        >
+          "Replace spokesperson"
+        </button>
+      }
       <button
         class="small ghost"
         aria-label="Drop spokesperson for {elder.distinct_name}"
@@ -56,9 +59,16 @@ pub view SpokespersonControls(
       </button>
     }
   </div>
-  if @is_choosing {
+  if @is_choosing and is_living {
     <Choosing elder={elder} on.choose={await change(value)} on.close={@is_choosing = false}/>
   }
+}
+
+// What keeps a spokesperson from confirming.
+fn hindrance(spokesperson: Addressee, locked_out: [PersonId]) -> Text? {
+  if not spokesperson.has_account { return "has no account" }
+  if not spokesperson.is_living { return "has passed on" }
+  if locked_out.has(spokesperson.relative.id) { "can't sign in" } else { none }
 }
 
 view Choosing(elder: Relative, on.choose: PersonId, on.close) {

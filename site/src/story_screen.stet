@@ -89,6 +89,7 @@ view Elders(full: FullStory, locked_out: [PersonId] = []) {
         <SpokespersonControls
           story={full.story}
           elder={elder.addressee.relative}
+          is_living={elder.addressee.is_living}
           current={elder.through}
           locked_out={locked_out}
         />
