@@ -7,9 +7,9 @@ import { callOffs, invited, organizer, server, signIn, timed, until } from "./sh
 
 let call;
 
-// The mother of person n is person n / 2, so there are ten generations.
+// The mother of person n is person n / 2, so there are ten generations. Everyone has a namesake.
 async function recordFamily() {
-  const details = id => ({ name: `Relative ${id}`, gender: "female", home: "", is_late: false });
+  const details = id => ({ name: `Relative ${id % 500}`, gender: "female", home: "", is_late: false });
   await call("recording/add_person", { details: details(1) });
   for (let id = 2; id <= 1000; id++) {
     await call("recording/add_relative", { ids: [id >> 1], step: "child", details: details(id) });
@@ -73,6 +73,22 @@ async function callOff({ id, words }) {
   assert.equal(callOffs.length, 2);
 }
 
+// A newcomer is added to the post. Then its forebear is removed, and it keeps its readers.
+async function updateReaders(id) {
+  const details = { name: "Relative 1", gender: "female", home: "", is_late: false };
+  const update = async () => {
+    const seen = await call("revising/drift", { id });
+    await timed(call, "revising/readdress", { id, seen });
+  };
+  await call("recording/add_relative", { ids: [2], step: "child", details });
+  await update();
+  const forebear = (await call("membership/list")).find(account => account.place === 1);
+  await call("membership/remove", { id: forebear.id });
+  await call("recording/remove_person", { id: 1, seen: details });
+  await assert.rejects(update(), /removed from the tree/);
+  assert.equal((await call("receipts/deliveries", { id })).length, 999);
+}
+
 // Each query, with its costliest arguments and a test of its answer.
 function reads(groups, id, replyIds) {
   const first = { at: "1970-01-01T00:00:00Z", id: "" };
@@ -80,7 +96,7 @@ function reads(groups, id, replyIds) {
   const aunt = `your ${"mother's ".repeat(8)}sister`;
   return [
     ["account/me", {}, me => me.place === 1000],
-    ["family/everyone", {}, people => people[1].relation === aunt],
+    ["family/everyone", {}, people => people[1].distinct_name === `Relative 2 (${aunt}, no. 2)`],
     ["family/profile", { id: 1 }, profile => profile.chain.length === 10],
     ["hosting/locked_out", {}, ids => ids.length === 0],
     [
@@ -130,6 +146,7 @@ try {
   }
   assert.deepEqual(failures, []);
   await callOff(await postThroughSpokesperson(groups));
+  await updateReaders(id);
 } finally {
   server.kill();
 }
