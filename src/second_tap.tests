@@ -1,5 +1,6 @@
 // A second tap on one spot never speaks for another elder. These need layout, so run in Chromium.
 import calls { Edit, Seen }
+import random
 import test_tabs { BrowserTab, css, role }
 import server/scenarios { TestClient, checkpoint, wait }
 import ./gathering { outdooring }
@@ -91,11 +92,13 @@ test "an elder's second tap doesn't confirm the elder whom he speaks for"
 // Kwame is an elder, and speaks for the other three.
 const elders: List<Who> = [:kwame, :akosua, :efua, :yaa]
 
-type Elder = Int where 0 <= it < 4
-type Lines = Int where 1 <= it <= 8
-type Tenths = Int where 1 <= it <= 9
-
-type Meanwhile = nothing | efua_hears | dropped(Elder) | passes_on(Elder) | released | edited(Lines)
+type Meanwhile =
+  | nothing
+  | efua_hears
+  | dropped(Who)
+  | passes_on(Who)
+  | released
+  | edited(lines: Int)
 
 fn button_for(elder: Who) -> Text {
   if elder is :kwame { return "I have heard this news" }
@@ -110,19 +113,29 @@ fn announce_to_kwame(host: TestClient) -> Text {
   announce_through(host, elders[1..].map(elder => (elder, Who.kwame)), elders, with_lines(4))
 }
 
-test "taps on one spot speak for one elder, whatever happens between them" (
-  is_phone: Bool,
-  meant: Elder,
-  depth: Tenths,
-  events: [Meanwhile; 4],
-) with scenarios, test_tabs {
+test "taps on one spot speak for one elder, whatever happens between them"
+    with scenarios, test_tabs {
   set_time_limit(5m)
+
+  // A run in Chromium takes seconds, so there are few, and each has every kind of event.
+  var draw = random.new(each(0..24))
+  (width, meant) = (if draw.below(2) == 0 { 390 } else { 1280 }, elders[draw.below(4)])
+  depth = 0.1 + 0.8 * draw.float()
+  var events: List<Meanwhile> = [
+    :nothing,
+    :efua_hears,
+    :released,
+    :dropped(elders[draw.below(4)]),
+    :passes_on(elders[draw.below(4)]),
+  ]
+  for _ in 0..3 { events.push(:edited(1 + draw.below(8))) }
+  draw.shuffle(edit events)
   play(() => {
     (abena, ama, kwame, _) = usual_four()
     (efua, id) = (invited(abena, :efua), announce_to_kwame(ama))
-    tab = open_at_width(kwame, id, if is_phone { 390 } else { 1280 })
-    spot = tap_on(tab, button_for(elders[meant]), F64(depth) / 10.0)
-    expect have_heard(ama, id) == [elders[meant]]
+    tab = open_at_width(kwame, id, width)
+    spot = tap_on(tab, button_for(meant), depth)
+    expect have_heard(ama, id) == [meant]
     for event in events {
       words = ama.send(Server.news.one(id)).story.words
 
@@ -130,17 +143,17 @@ test "taps on one spot speak for one elder, whatever happens between them" (
       match event {
         :nothing => wait(10m)
         :efua_hears => acknowledge(efua, id, words)
-        :dropped(elder) => change(ama, id, :kwame, none, elders[elder])
-        :passes_on(elder) => record_passing(abena, elders[elder])
+        :dropped(elder) => change(ama, id, :kwame, none, elder)
+        :passes_on(elder) => record_passing(abena, elder)
         :released => ama.send(Server.hosting.release(id, Seen.of(words)))
         :edited(lines) => edit_to(ama, id, with_lines(lines))
       } catch _ {}
 
-      others = have_heard(ama, id).filter(who => who != elders[meant])
+      others = have_heard(ama, id).filter(who => who != meant)
       tap_twice_at(tab, spot)
-      expect have_heard(ama, id).filter(who => who != elders[meant]) == others
+      expect have_heard(ama, id).filter(who => who != meant) == others
       expect ama.send(Server.receipts.guest_list(id)).guests
-        .all(guest => guest.through is none or guest.relative.id == elders[meant].id())
+        .all(guest => guest.through is none or guest.relative.id == meant.id())
     }
   })
 }
