@@ -245,6 +245,7 @@ test "a second tap doesn't answer a gathering for another elder" with scenarios,
     start = Seen.of(words.gathers_at())
     invited(abena, :efua).send(Server.receipts.answer(id, start, :coming))
     wait(5s)
+    tab.scroll_by(css(".guests"), 0.0, each(0.0, 3.0))  // A finger may nudge the page.
     tap_at(tab, spot)
     wait(2s)
     expect tab.texts(css(".guests p")) == ["Coming (1): Efua Owusu"]

@@ -39,5 +39,6 @@ fn has_scrolled(earlier: Tap, now: Tap) -> Bool {
   if (now.letter.height - earlier.letter.height).abs() >= 1.0 { return false }
   whole = page.rect("html") else panic("a page has a root")
   is_at_end = whole.y + whole.height < F64(Window.size().1) + 1.0
-  now.letter.y < earlier.letter.y or (now.letter.y > earlier.letter.y and not is_at_end)
+  down = earlier.letter.y - now.letter.y
+  down > half_a_fingertip or (down < -half_a_fingertip and not is_at_end)
 }
