@@ -71,7 +71,7 @@ Each has the answer that the app gives today.
 - A gathering can't be set in the past, and answers close when it begins. Changing its time clears the answers, including those given for elders, and mails its readers again.
 - A venue can be changed at any time, and the answers are kept. If the post is out and the gathering hasn't begun, each person who has joined and whose turn has come is mailed that its place has changed, apart from the host. If its time changes too, they get only the mail for that.
 - A host calls a gathering off by taking its post down, or removing it in an edit, before it has begun. Everyone whose turn has come is mailed "A family gathering has been called off", whatever they answered, if they're living and can sign in when it's sent. No other take-down mails anyone.
-- The wider family isn't mailed about a gathering that's called off while its post is held, then or later. Only the elders and their spokespeople are, and the host is told so.
+- The wider family gets no call-off, then or later, for a gathering that's called off while its post is held. Only the elders and their spokespeople do, and the host is told so.
 - A call-off takes the place of any other mail for that edit, and of all that post's mail that's still waiting. Later changes are mailed as usual. If the post is held, it also asks an elder to acknowledge it, and a spokesperson to carry it. One that's still waiting is sent even if the post is then taken down, but not to someone who had lost the post by then. Nor is it sent if the host gives the post a gathering again, and the guests then get just the new invitation.
 - The host is told that the guests will be mailed, in the question before a take-down, and on the edit screen once the gathering is unticked.
 - News or a reply that hasn't been sent is kept on the writer's device, with who it was for, even after they sign out. An edit that was typed while its post was held isn't put back in the form once the post is out.

@@ -16,10 +16,11 @@ NOTES.md has the rules in words. In the code, start at src/post.stet, src/access
 
 ## What's proved
 - **Whose turn it is.** A post's words can only be read through one function. It gives them to the host, the elders and their current spokespeople, to the post's readers once every elder has acknowledged it or it has been released, and to nobody else.
-- **Who its readers are.** When a post is sent, its readers are exactly the living people in its groups, apart from the host, going by the saved tree. Only its host can change them. "Update who gets this" works them out afresh by the same rule, but that its list replaces the old one is only tested. src/audience_rules.stet says who is in each kind of group.
+- **Who its readers are.** When a post is sent, its readers are exactly the living people in its groups, apart from the host, going by the saved tree. Only its host can change them. "Update who gets this" works them out afresh by the same rule, but that its list replaces the old one is only tested. No change leaves a post without readers, and no update is made if one of its groups, other than "One person", is built on someone who has been removed. src/audience_rules.stet says who is in each kind of group.
 - **What only a host can do.** Only its host can write, edit, release or take down a post, or change its spokespeople. None of those happens as a side effect of another request. A new post is saved with the words, the elders and the spokespeople that its host sent, and nobody changes which elders were named.
 - **When a post goes out.** Only an elder, or their spokesperson at that moment, acknowledges for that elder. An acknowledgment, a spokesperson's confirmation or a release is for the very words that its sender saw. Editing a held post clears its acknowledgments. It stays held when it's edited, or its readers or spokespeople change. An edit that was meant for a held post is refused once that's out. A post that's out is never held again.
 - **Spokespeople.** One is living and has an account when they're named, and isn't their own elder. They're changed only while the post is held and that elder hasn't heard. They can't confirm for an elder who has passed on, and whichever of the two spoke first stands. Only they answer a gathering for the elder, and only if the elder has heard and hasn't answered. A confirmation or an answer of theirs is never given as the elder's own, and names the one who gave it.
+- **Someone who has passed on.** An elder is marked as having heard only while they're living, and only from a living person's account. One who has passed on is given no spokesperson, and nobody answers for them. No guest list has anyone who has passed on, or asks after them. A mail is headed "for you to carry to an elder" only if its reader speaks for someone who is living. The rest of what a mail asks is only tested.
 - **What an elder has heard.** An elder is given as "Heard" from when they or their spokesperson acknowledge a post until its words change, and as "Heard before the edit" once they've changed on a post that's out. That holds even if the server's clock is set back.
 - **Who is left out.** If a post is for someone's descendants, and that person is living and wouldn't get it, the preview warns the host. It warns of nobody else.
 - **Long threads.** The server sends the text of at most 50 replies at a time, and only replies that the reader may see. A page has fewer than 50, or has no "Show earlier replies", only if the reader has been given every reply that they may see.
@@ -54,8 +55,11 @@ Each rule in `State.rules` is tested on every change, as well as proved. A new v
 - That a waiting call-off is withdrawn if its post has a gathering again, or its reader loses the post, and not otherwise. One that's being sent just then still goes.
 - That a reader's list has all of their news, its order, pages and search, and the labels of anyone but a writer.
 - Invitations, the rest of gatherings and all of the page, with stale screens, races, lost replies and restarts.
+- That a second tap on one spot speaks for no other elder, in Chromium, at a phone's width and a wide screen's.
+- That namesakes read differently wherever a person is picked, invited or managed.
+- That the page offers nothing that's refused for someone who has passed on, that it all works again once their record is put right, and that a host is told why an update is refused.
 - That typing which the page puts back is still for the same people.
-- That every query answers for a family of 1,000 with 3,000 posts of the longest kind, that one person can speak for 998 elders, that their gathering can be called off, and that a post with 9,000 such replies can be read to its start and taken down.
+- That every query answers for a family of 1,000 with 3,000 posts of the longest kind, that one person can speak for 998 elders, that their gathering can be called off, that such a post's readers can be updated, and that a post with 9,000 such replies can be read to its start and taken down.
 
 src/model.tests plays generated steps in a post's life against a plain model, src/replies.tests does the same for an open thread, and src/drawn_family.tests gives audiences and labels a model on generated families. The access test can't make up a post to the whole family, and says so. The tests of what nobody can tell cover one.
 
