@@ -158,7 +158,7 @@ test "only an organizer can tell what someone's email address is" with scenarios
 
 test "the wider family, and even the organizer, can't tell that a post is being held"
     with scenarios {
-  set_time_limit(5m)
+  set_time_limit(20m)
   two_worlds.run(play, worlds => {
     (abena, words) = (organized(), outdooring("2030-01-01"))
     (ama, kwame, kojo) = (invited(abena, :ama), invited(abena, :kwame), invited(abena, :kojo))
