@@ -2,22 +2,21 @@ import calls { Edit, Seen }
 import server/access_test { Customer }
 import server/scenarios { TestClient, anonymous }
 import server/two_worlds
-import ./account { signed_in }
+import ./account
 import ./audience { Circle, Group }
-import ./gathering { outdooring }
-import ./hosting { Address, address_to, announce, birth }
+import ./helpers/mensahs { invited, invited_as, organized, signed_in, usual_four, Who }
+import ./helpers/samples { birth, outdooring }
+import ./helpers/steps { acknowledge, address_to, announce, announce_through, change }
+import ./hosting { Address }
 import ./main { play }
 import ./membership
-import ./mensahs { invited, invited_as, organized, Who }
-import ./naming { change }
+import ./news
+import ./person { PersonId }
+import ./post { Bookmark, Words }
 import ./receipts
 import ./recording { Details }
 import ./replies { PageOfIds }
 import ./revising
-import ./spokespeople { acknowledge, announce_through, usual_four }
-import ./news
-import ./person { PersonId }
-import ./post { Bookmark, Words }
 
 // This fails if a user can see or change what's another's, or use what's only for organizers. It
 // finds each export by itself. It reports that it can't post to `:everyone`, since that takes in

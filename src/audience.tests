@@ -1,5 +1,5 @@
 import ./drawn_family { Draw, everyone, Family, Someone }
-import ./mensahs { mensah_tree, Who }
+import ./helpers/mensahs { mensah_tree, Who }
 
 fn who_is_in(groups: [Group]) -> List<Who> {
   var found = List<Who>()

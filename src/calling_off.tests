@@ -5,20 +5,21 @@ import test_tabs { css }
 import server/scenarios {
   Checkpoint, OutgoingCall, TestClient, checkpoint, kill, set_peer, start, stored_rows, wait,
 }
-import ./gathering { at_the_hall, at_venue, outdooring }
-import ./hosting { announce, birth }
+import ./helpers/mailboxes { mailbox }
+import ./helpers/mensahs { invited, organized, record_passing, usual_four, Who }
+import ./helpers/samples { at_the_hall, at_venue, birth, outdooring }
+import ./helpers/steps {
+  acknowledge, announce, announce_through, change, confirm, edit_to, headlines,
+}
+import ./hosting
 import ./main { play }
 import ./membership
-import ./mensahs { invited, organized, Who }
-import ./naming { change }
-import ./news { headlines }
-import ./notices { edit_to, mailbox }
+import ./news
 import ./post { Words }
 import ./receipts
 import ./recording
 import ./replies
 import ./revising
-import ./spokespeople { acknowledge, announce_through, confirm, record_passing, usual_four }
 
 const the_nine: List<Who> = [:kwame, :efua, :yaw, :adwoa, :kofi, :kojo, :esi, :daniel, :abena]
 const subject = "A family gathering has been called off"

@@ -1,8 +1,7 @@
 import test_tabs { BrowserTab, css }
 import server/scenarios
-import ./account { signed_in }
+import ./helpers/mensahs { invited, organized, signed_in, Who }
 import ./main { play }
-import ./mensahs { invited, organized, Who }
 import ./recording { Details }
 
 fn add_by_form(tab: BrowserTab, button: Str, name: Str, gender: Str) {

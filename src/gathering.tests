@@ -1,24 +1,13 @@
 import calls { Edit, Seen }
 import test_tabs { css }
 import server/scenarios { wait }
-import ./hosting { announce, birth }
+import ./helpers/mensahs { organized }
+import ./helpers/samples { at_the_hall, birth, outdooring }
+import ./helpers/steps { announce }
 import ./main { play }
-import ./mensahs { organized }
 import ./news
 import ./post { Words }
 import ./revising
-
-// A scene begins on 2027-03-01, just after 09:00 UTC.
-pub fn outdooring(day: Str, zone_name: Str = "Africa/Accra", at: Str = "05:30") -> Words {
-  gathering = Gathering {
-    venue: "The family house",
-    day: time.Date.parse(day) else never,
-    time: time.TimeOfDay.parse(at) else never,
-    zone_name,
-  }
-
-  Words { ..birth, headline: "Outdooring on {day}", gathering }
-}
 
 fn start_of(words: Words) -> Moment? { words.gathering?.starts_at() }
 
@@ -55,13 +44,6 @@ test "gatherings are listed soonest first, and can't be set in the past" with sc
     )
   })
 }
-
-pub fn at_venue(words: Words, venue: Venue) -> Words {
-  gathering = words.gathering else return words
-  Words { ..words, gathering: Gathering { ..gathering, venue } }
-}
-
-pub fn at_the_hall(words: Words) -> Words { at_venue(words, "The church hall") }
 
 test "a host can change the venue just after a gathering has begun" with scenarios {
   play(() => {

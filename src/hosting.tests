@@ -1,34 +1,16 @@
 import calls { Edit }
 import test_tabs { BrowserTab, css }
 import server/scenarios { TestClient, kill, start, stored_rows, wait }
+import ./helpers/mensahs { invited, organized, Who }
+import ./helpers/samples { birth }
+import ./helpers/screens { drafted, drafted_to, name_elder, name_spokesperson }
+import ./helpers/steps { address, announce, headlines }
 import ./main { play }
-import ./mensahs { invited, organized, Who }
-import ./news { headlines }
+import ./news
 import ./receipts
 import ./recording { Details }
 import ./replies
 import ./revising
-
-pub const birth = Words { headline: "A girl!", message: "Mother and baby are both well." }
-
-// These groups, as this host's preview shows them.
-pub fn address_to(host: TestClient, groups: Groups, elders: [PersonId]) -> Address {
-  previewed = host.send(Server.hosting.preview(groups, elders)).readers.map(it => it.relative.id)
-  Address { groups, previewed, elders }
-}
-
-// Akosua's descendants and their spouses.
-pub fn address(host: TestClient, elders: [Who]) -> Address {
-  address_to(
-    host,
-    [:around(:descendants_and_spouses, Who.akosua.id())],
-    elders.map(elder => elder.id()),
-  )
-}
-
-pub fn announce(host: TestClient, elders: [Who], words: Words = birth) -> Text {
-  host.send(Server.hosting.publish(address(host, elders), words))
-}
 
 test "only the host releases a post or takes it down" with scenarios {
   play(() => {
@@ -133,23 +115,6 @@ test "removing an elder from the tree doesn't send out what was held for them" w
 
 // ## Through the page
 
-pub fn drafted(host: TestClient) -> BrowserTab { drafted_to(host, :efua) }
-
-// It's for that person's descendants and their spouses.
-pub fn drafted_to(host: TestClient, named: Who) -> BrowserTab {
-  tab = host.open_tab("/")
-  tab.click("Share news")
-  tab.type("Headline", birth.headline)
-  tab.type("Message", birth.message)
-  tab.type("Person for group 1", named.full_name)
-  tab
-}
-
-pub fn name_elder(tab: BrowserTab, elder: Who) {
-  tab.type("Elders", elder.full_name)
-  tab.click(css("[role=option]"))
-}
-
 test "a host sees who will hear first and who next, each once" with scenarios, test_tabs {
   play(() => {
     abena = organized()
@@ -174,12 +139,6 @@ test "a host sees who will hear first and who next, each once" with scenarios, t
     expect tab.is_visible("0 of 1 acknowledged. The wider family can't see this yet.")
     expect headlines(kojo) == []
   })
-}
-
-pub fn name_spokesperson(tab: BrowserTab, elder: Who, spokesperson: Who) {
-  tab.click("Name a spokesperson for {elder.full_name}")
-  tab.type("Spokesperson for {elder.full_name}", spokesperson.full_name)
-  tab.press("enter")
 }
 
 test "a host names spokespeople, and sees each once among those who hear first"

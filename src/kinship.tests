@@ -1,5 +1,5 @@
 import ./drawn_family { Draw, everyone, Family }
-import ./mensahs { mensah_tree, Who }
+import ./helpers/mensahs { mensah_tree, Who }
 
 fn relation(reader: Who, other: Who) -> Text {
   Kinship(mensah_tree(), reader.id()).relative(other.id()).relation

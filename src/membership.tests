@@ -1,9 +1,10 @@
 import calls { Seen }
 import test_tabs { css }
 import server/scenarios { anonymous, checkpoint }
-import ./account { mailed_code, signed_in }
+import ./account
+import ./helpers/mailboxes { mailed_code }
+import ./helpers/mensahs { invited, organized, signed_in, Who }
 import ./main { play }
-import ./mensahs { invited, organized, Who }
 import ./recording { Details }
 import ./reset
 

@@ -3,17 +3,17 @@
 // told of the elders, and how much mail they've had. The host takes the post down at the end.
 import calls { Edit, Seen }
 import server/scenarios { Checkpoint, TestClient, checkpoint, kill, start, wait }
-import ./gathering { outdooring }
-import ./hosting { birth }
+import ./helpers/mensahs { invited, organized, put_record_right, record_passing, Who }
+import ./helpers/samples { birth, outdooring }
+import ./helpers/steps { announce_through, confirm, headlines }
+import ./hosting
 import ./main { play }
-import ./mensahs { invited, organized, Who }
-import ./news { headlines }
+import ./news
 import ./post { Hearing, Words }
 import ./receipts
 import ./recording
 import ./replies
 import ./revising { Drift }
-import ./spokespeople { announce_through, put_record_right, record_passing }
 
 // Ama writes to Akosua's descendants and their spouses, such as Kojo. Kwame and Akosua
 // are the elders, though Akosua isn't in that audience. Adwoa is in it while she's Kwame's wife.

@@ -1,15 +1,14 @@
 // Day names make namesakes common, and whoever picks or invites one has to see which it is.
 import test_tabs { BrowserTab, css }
 import server/scenarios { TestClient }
-import ./account { signed_in }
 import ./family
-import ./gathering { outdooring }
-import ./hosting { announce, drafted_to, name_elder }
+import ./helpers/mensahs { invited, organized, signed_in, Who }
+import ./helpers/samples { outdooring }
+import ./helpers/screens { drafted_to, name_elder }
+import ./helpers/steps { announce, announce_through, confirm }
 import ./main { play }
-import ./mensahs { invited, organized, Who }
 import ./person { Gender }
 import ./recording { Details }
-import ./spokespeople { announce_through, confirm }
 
 fn add_child_of_yaa(organizer: TestClient, name: Text, gender: Gender) {
   details = Details { name, gender, home: "Cape Coast" }

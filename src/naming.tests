@@ -3,19 +3,17 @@ import calls { Edit, Seen }
 import tasks
 import test_tabs { css }
 import server/scenarios { TestClient, move_clock, stored_rows, wait }
-import ./hosting { birth }
+import ./helpers/mensahs { invited, usual_four, Who }
+import ./helpers/samples { birth, numbers }
+import ./helpers/screens { show_earlier, thread_on }
+import ./helpers/steps { acknowledge, announce_through, change, confirm, headlines, write }
+import ./hosting
 import ./main { play }
-import ./mensahs { invited, Who }
-import ./news { headlines }
+import ./news
 import ./post { Bookmark, Words }
 import ./recording
-import ./replies { numbers, PageOfIds, show_earlier, thread_on, write }
+import ./replies { PageOfIds }
 import ./revising
-import ./spokespeople { acknowledge, announce_through, confirm, usual_four }
-
-pub fn change(host: TestClient, id: Text, from: Who?, to: Who?, elder: Who = :akosua) {
-  host.send(Server.revising.change_spokesperson(id, elder.id(), Seen.of(from?.id()), to?.id()))
-}
 
 fn thread_of(reader: TestClient, id: Text) -> List<Text> {
   reader.send(Server.replies.list(id, none)).newest.map(reply => reply.text)

@@ -1,13 +1,11 @@
 import tasks
 import test_tabs { css }
 import server/scenarios { TestClient, anonymous, wait }
-import ./hosting { announce, birth }
+import ./helpers/mensahs { invited, organized, Who }
+import ./helpers/samples { birth }
+import ./helpers/steps { announce, headlines }
+import ./hosting
 import ./main { play }
-import ./mensahs { invited, organized, Who }
-
-pub fn headlines(reader: TestClient) -> List<Text> {
-  reader.send(Server.news.feed("", 1)).stories.map(story => story.words.headline)
-}
 
 test "the wider family waits for every elder, and outsiders never hear" with scenarios {
   play(() => {

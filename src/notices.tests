@@ -2,22 +2,18 @@ import calls { Edit, Seen }
 import server/scenarios {
   Checkpoint, TestClient, checkpoint, kill, last_as_reply, set_peer, start, wait,
 }
-import ./gathering { at_the_hall, at_venue, outdooring }
-import ./hosting { announce, birth }
+import ./helpers/mailboxes { mailbox }
+import ./helpers/mensahs { invited, organized, usual_four, Who }
+import ./helpers/samples { at_the_hall, at_venue, birth, outdooring }
+import ./helpers/steps { acknowledge, announce, announce_through, change, confirm, edit_to }
+import ./hosting
 import ./main { play }
-import ./mensahs { invited, organized, Who }
-import ./naming { change }
+import ./membership
 import ./news
 import ./post { Words }
 import ./receipts
 import ./recording
 import ./revising
-import ./spokespeople { acknowledge, announce_through, confirm, usual_four }
-
-// Abena is the organizer, and has that address.
-pub fn mailbox(who: Who) -> Text {
-  if who is :abena { "MAIL admin@example.com" } else { "MAIL {who.name}@example.com" }
-}
 
 fn mail_counts(since: Checkpoint, people: [Who]) -> List<Int> {
   wait(1m)
@@ -135,11 +131,6 @@ fn mail_to(since: Checkpoint, who: Who) -> List<Text> {
   wait(1m)
   since.outgoing_calls(mailbox(who))
     .map(sent => Text(sent.body.lines()[0].cut_last(',').1?.trim() else ""))
-}
-
-pub fn edit_to(host: TestClient, id: Text, words: Words) {
-  story = host.send(Server.news.one(id)).story
-  _ = host.send(Server.revising.reword(id, Seen.of(story.awaited > 0), Edit.of(story.words, words)))
 }
 
 test "guests are mailed when a venue changes, and keep their answers" with scenarios {

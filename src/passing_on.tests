@@ -3,18 +3,14 @@
 import calls { Seen }
 import test_tabs { css }
 import server/scenarios { Checkpoint, checkpoint, set_peer, wait }
-import ./gathering { outdooring }
-import ./hosting { birth, drafted_to, name_elder }
+import ./helpers/mailboxes { mailbox }
+import ./helpers/mensahs { invited, put_record_right, record_passing, usual_four, Who }
+import ./helpers/samples { birth, outdooring }
+import ./helpers/screens { drafted_to, marks, name_elder }
+import ./helpers/steps { acknowledge, announce_through, change, confirm, edit_to, headlines }
 import ./main { play }
-import ./mensahs { invited, Who }
-import ./naming { change }
-import ./news { headlines }
-import ./notices { edit_to, mailbox }
 import ./post { Words }
 import ./receipts
-import ./spokespeople {
-  acknowledge, announce_through, confirm, marks, put_record_right, record_passing, usual_four,
-}
 
 fn planned() -> Words { outdooring("2027-03-08") }
 

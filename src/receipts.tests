@@ -1,14 +1,12 @@
 import calls { Edit }
 import test_tabs { css }
 import server/scenarios { TestClient, stored_rows, wait }
-import ./gathering { at_the_hall, outdooring }
-import ./hosting { announce }
+import ./helpers/mensahs { invited, organized, usual_four, Who }
+import ./helpers/samples { at_the_hall, birth, outdooring }
+import ./helpers/steps { acknowledge, announce, announce_through, change, confirm, edit_to }
+import ./hosting
 import ./main { play }
-import ./mensahs { invited, organized, Who }
-import ./naming { change }
-import ./notices { edit_to }
 import ./revising
-import ./spokespeople { acknowledge, announce_through, confirm, usual_four }
 
 test "news is marked new until it's opened, and only its host sees who has"
     with scenarios, test_tabs {
@@ -66,7 +64,7 @@ test "answers are asked for again if a gathering moves, and close when it begins
 
 test "news with no gathering takes no answers" with scenarios {
   play(() => {
-    (abena, no_start) = (organized(), Seen.of(hosting.birth.gathers_at()))
+    (abena, no_start) = (organized(), Seen.of(birth.gathers_at()))
     expect abena.send(Server.receipts.answer(announce(abena, []), no_start, :coming)) fails e
       and e.message == "This news has no gathering."
   })

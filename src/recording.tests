@@ -1,7 +1,7 @@
 import tasks
 import server/scenarios { TestClient }
-import ./account { signed_in }
 import ./family
+import ./helpers/mensahs { signed_in }
 import ./main { play }
 
 fn add(organizer: TestClient, name: Str) -> PersonId {

@@ -1,12 +1,13 @@
 import calls { Seen }
 import test_tabs { BrowserTab, css }
 import server/scenarios { TestClient, stored_rows, wait }
-import ./hosting { announce, birth }
+import ./helpers/mensahs { invited, organized, usual_four }
+import ./helpers/samples { birth, numbers }
+import ./helpers/screens { show_earlier, thread_on }
+import ./helpers/steps { announce, announce_through, change, write }
+import ./hosting
 import ./main { play }
-import ./mensahs { invited, organized }
-import ./naming { change }
 import ./news
-import ./spokespeople { announce_through, usual_four }
 
 test "what an elder writes while news is held stays among the elders" with scenarios, test_tabs {
   play(() => {
@@ -91,23 +92,6 @@ test "a reply is removed only by its writer or the host" with scenarios {
 }
 
 // ## Long threads
-
-pub const show_earlier = "Show earlier replies"
-
-pub fn numbers(first: Int, last: Int) -> List<Text> {
-  List.filled_by(last - first + 1, i => "{first + i}")
-}
-
-pub fn write(writer: TestClient, id: Text, texts: [Text], is_private: Bool = false) {
-  for text in texts {
-    writer.send(Server.replies.add(id, is_private, Message.of(text) else never))
-  }
-}
-
-pub fn thread_on(tab: BrowserTab) -> List<Text> {
-  wait(2s)
-  tab.texts(css(".reply p"))
-}
 
 test "a long thread is shown 50 at a time, from its end" with scenarios, test_tabs {
   play(() => {

@@ -1,8 +1,10 @@
 import test_tabs { open_tab }
 import server/scenarios { anonymous, checkpoint }
-import ./account { mailed_code, sign_in_by_form }
+import ./account
+import ./helpers/mailboxes { mailed_code }
+import ./helpers/mensahs { invited, organized }
+import ./helpers/screens { sign_in_by_form }
 import ./main { play }
-import ./mensahs { invited, organized }
 
 test "a mailed link replaces a forgotten password, and works once" with scenarios, test_tabs {
   play(() => {

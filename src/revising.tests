@@ -1,14 +1,14 @@
 import test_tabs { css }
 import server/scenarios { TestClient, checkpoint, move_clock, wait }
 import ./audience { Circle, Group }
-import ./gathering { outdooring }
-import ./hosting { address_to, announce, birth }
+import ./helpers/mailboxes { mailbox }
+import ./helpers/mensahs { invited, organized, record_passing, Who }
+import ./helpers/samples { birth, outdooring }
+import ./helpers/steps { address_to, announce, headlines }
+import ./hosting
 import ./main { play }
-import ./mensahs { invited, organized, Who }
-import ./news { headlines }
-import ./notices { mailbox }
+import ./news
 import ./recording { Details }
-import ./spokespeople { record_passing }
 
 const twins = Words { ..birth, headline: "Twins!" }
 

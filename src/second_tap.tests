@@ -3,17 +3,16 @@ import calls { Edit, Seen }
 import random
 import test_tabs { BrowserTab, css, role }
 import server/scenarios { TestClient, checkpoint, wait }
-import ./gathering { outdooring }
+import ./helpers/mailboxes { mailbox }
+import ./helpers/mensahs { invited, record_passing, usual_four, Who }
+import ./helpers/samples { outdooring }
+import ./helpers/steps { acknowledge, announce_through, change, confirm, edit_to, headlines }
+import ./hosting
 import ./main { play }
-import ./mensahs { invited, Who }
-import ./naming { change }
-import ./news { headlines }
-import ./notices { edit_to, mailbox }
+import ./news
 import ./post { Words }
 import ./receipts
 import ./recording { Details }
-import ./spokespeople { acknowledge, announce_through, confirm, record_passing, usual_four }
-import ./hosting
 
 // A point of the window, which stays where it is when the page moves under it.
 data Spot { x: F64, y: F64 }

@@ -2,43 +2,16 @@
 import calls { Edit, Seen }
 import test_tabs { BrowserTab, css }
 import server/scenarios { TestClient, wait }
-import ./hosting { Address, address, announce, birth }
+import ./helpers/mensahs { invited, record_passing, usual_four, Who }
+import ./helpers/samples { birth }
+import ./helpers/screens { marks }
+import ./helpers/steps { acknowledge, announce, announce_through, confirm, headlines }
+import ./hosting
 import ./main { play }
-import ./mensahs { invited, organized, Who }
-import ./news { headlines }
+import ./news
 import ./post { Words }
 import ./receipts
-import ./recording { Details }
 import ./revising
-
-// Each pair is an elder and then their spokesperson.
-pub fn announce_through(
-  host: TestClient,
-  pairs: [(Who, Who)] = [(:akosua, :abena)],
-  elders: [Who] = [:akosua, :kwame],
-  words: Words = birth,
-) -> Text {
-  spokespeople = Map.of(pairs, ((elder, spokesperson)) => (elder.id(), spokesperson.id()))
-  host.send(Server.hosting.publish(Address { ..address(host, elders), spokespeople }, words))
-}
-
-// Abena, who is the organizer, and then Ama, Kwame and Kojo.
-pub fn usual_four() -> (TestClient, TestClient, TestClient, TestClient) {
-  abena = organized()
-  (copy abena, invited(abena, :ama), invited(abena, :kwame), invited(abena, :kojo))
-}
-
-pub fn record_passing(organizer: TestClient, who: Who) {
-  living = Details(who.person())
-  late = Details { ..living, is_late: true }
-  _ = organizer.send(Server.recording.change_person(who.id(), Edit.of(living, late)))
-}
-
-pub fn put_record_right(organizer: TestClient, who: Who) {
-  living = Details(who.person())
-  late = Details { ..living, is_late: true }
-  _ = organizer.send(Server.recording.change_person(who.id(), Edit.of(late, living)))
-}
 
 test "a spokesperson sees a post at once, and keeps it, even from outside its audience"
     with scenarios {
@@ -86,19 +59,6 @@ test "the host's list of who has opened a post has each spokesperson once" with 
 }
 
 // ## Confirming
-
-pub fn acknowledge(elder: TestClient, id: Text, words: Words = birth) {
-  elder.send(Server.news.acknowledge(id, Seen.of(words)))
-}
-
-pub fn confirm(spokesperson: TestClient, id: Text, elder: Who = :akosua, words: Words = birth) {
-  spokesperson.send(Server.news.confirm(id, elder.id(), Seen.of(words)))
-}
-
-// What's beside each elder on their screen.
-pub fn marks(reader: TestClient, id: Text) -> List<Text> {
-  reader.open_tab("/news/{id}").texts(css(".elders .badge"))
-}
 
 fn buttons(tab: BrowserTab) -> List<Text> {
   wait(2s)

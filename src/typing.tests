@@ -4,13 +4,14 @@
 import calls { Seen }
 import test_tabs { BrowserTab, css }
 import server/scenarios { TestClient, wait }
-import ./hosting { announce, birth, drafted }
+import ./helpers/mensahs { invited, organized, usual_four }
+import ./helpers/samples { birth }
+import ./helpers/screens { drafted }
+import ./helpers/steps { announce, announce_through, change, headlines }
+import ./hosting
 import ./main { play }
-import ./mensahs { invited, organized }
-import ./naming { change }
-import ./news { headlines }
+import ./news
 import ./replies
-import ./spokespeople { announce_through, usual_four }
 
 type Absence = staying | reloading | going_back | following_a_link | closing_the_tab
 

@@ -2,15 +2,17 @@
 import calls { Seen }
 import test_tabs { BrowserTab, css }
 import server/scenarios { TestClient, anonymous, as_user, checkpoint, wait }
-import ./account { mailed_code }
-import ./hosting { announce, birth, drafted_to, name_elder, name_spokesperson }
+import ./account
+import ./helpers/mailboxes { mailed_code }
+import ./helpers/mensahs { invited, organized, usual_four, Who }
+import ./helpers/samples { birth }
+import ./helpers/screens { drafted_to, marks, name_elder, name_spokesperson }
+import ./helpers/steps { acknowledge, announce, announce_through, confirm, headlines }
 import ./main { play }
 import ./membership
-import ./mensahs { invited, organized, Who }
-import ./news { headlines }
+import ./news
 import ./receipts
 import ./reset
-import ./spokespeople { acknowledge, announce_through, confirm, marks, usual_four }
 
 const advice = "Name a spokesperson who can sign in, to carry it to them."
 

@@ -8,13 +8,15 @@
 //          Abena              Esi     =     Kojo          Ama = Daniel
 //                                                             │
 //                                                            Baby
-import server/scenarios { TestClient, anonymous, checkpoint }
-import ./account { mailed_code, signed_in }
-import ./membership
-import ./person { Gender, Person, PersonId }
-import ./recording { Details }
-import ./reset
-import ./tree { Tree }
+import calls { Edit }
+import server/scenarios { TestClient, anonymous, as_user, checkpoint }
+import ../account
+import ../membership
+import ../person { Gender, Person, PersonId }
+import ../recording { Details }
+import ../reset
+import ../tree { Tree }
+import ./mailboxes { mailed_code }
 
 pub table Who | full_name: Str   | gender: Gender | home: Str {
   akosua      | "Akosua Mensah"  | :female        | "Kumasi"
@@ -93,4 +95,28 @@ pub fn invited_as(organizer: TestClient, id: PersonId, name: Str) -> TestClient 
   organizer.send(Server.membership.invite(id, "{name}@example.com"))
   anonymous().send(Server.reset.set_password(mailed_code(name, since), "a-password"))
   signed_in(name)
+}
+
+// The settings in `play` add an organizer, who is `signed_in("admin")`.
+pub fn signed_in(name: Str) -> TestClient {
+  signing_in = Server.account.sign_in("{name}@example.com", "a-password")
+  as_user(name).with_login(anonymous().post_call(signing_in))
+}
+
+// Abena, who is the organizer, and then Ama, Kwame and Kojo.
+pub fn usual_four() -> (TestClient, TestClient, TestClient, TestClient) {
+  abena = organized()
+  (copy abena, invited(abena, :ama), invited(abena, :kwame), invited(abena, :kojo))
+}
+
+pub fn record_passing(organizer: TestClient, who: Who) {
+  living = Details(who.person())
+  late = Details { ..living, is_late: true }
+  _ = organizer.send(Server.recording.change_person(who.id(), Edit.of(living, late)))
+}
+
+pub fn put_record_right(organizer: TestClient, who: Who) {
+  living = Details(who.person())
+  late = Details { ..living, is_late: true }
+  _ = organizer.send(Server.recording.change_person(who.id(), Edit.of(late, living)))
 }

@@ -1,0 +1,46 @@
+// Filling in the page's forms, and reading its screens.
+import test_tabs { BrowserTab, css }
+import server/scenarios { TestClient, wait }
+import ./mensahs { Who }
+import ./samples { birth }
+
+pub fn sign_in_by_form(tab: BrowserTab, name: Str, password: Str) {
+  tab.type("Email", "{name}@example.com")
+  tab.type("Password", password)
+  tab.click("Sign in")
+}
+
+pub fn drafted(host: TestClient) -> BrowserTab { drafted_to(host, :efua) }
+
+// It's for that person's descendants and their spouses.
+pub fn drafted_to(host: TestClient, named: Who) -> BrowserTab {
+  tab = host.open_tab("/")
+  tab.click("Share news")
+  tab.type("Headline", birth.headline)
+  tab.type("Message", birth.message)
+  tab.type("Person for group 1", named.full_name)
+  tab
+}
+
+pub fn name_elder(tab: BrowserTab, elder: Who) {
+  tab.type("Elders", elder.full_name)
+  tab.click(css("[role=option]"))
+}
+
+pub fn name_spokesperson(tab: BrowserTab, elder: Who, spokesperson: Who) {
+  tab.click("Name a spokesperson for {elder.full_name}")
+  tab.type("Spokesperson for {elder.full_name}", spokesperson.full_name)
+  tab.press("enter")
+}
+
+// What's beside each elder on their screen.
+pub fn marks(reader: TestClient, id: Text) -> List<Text> {
+  reader.open_tab("/news/{id}").texts(css(".elders .badge"))
+}
+
+pub const show_earlier = "Show earlier replies"
+
+pub fn thread_on(tab: BrowserTab) -> List<Text> {
+  wait(2s)
+  tab.texts(css(".reply p"))
+}
