@@ -6,7 +6,9 @@ import ./account
 import ./audience { Circle, Group }
 import ./helpers/mensahs { invited, invited_as, organized, signed_in, usual_four, Who }
 import ./helpers/samples { birth, outdooring }
-import ./helpers/steps { acknowledge, address_to, announce, announce_through, change }
+import ./helpers/steps {
+  acknowledge, address_to, announce, announce_through, change_spokesperson, release, update_readers,
+}
 import ./hosting { Address }
 import ./main { play }
 import ./membership
@@ -61,9 +63,9 @@ fn set_up_users(name: Str) -> Customer {
   _ = user.send(Server.revising.reword(held_id, Seen.of(true), Edit.of(words, words)))
   to_elder = address_to(user, [:around(:household, elder_id)], [elder_id])
   post_id = user.send(Server.hosting.publish(to_elder, words))
-  elder.send(Server.news.acknowledge(post_id, Seen.of(words)))
+  acknowledge(elder, post_id, words)
   _ = user.send(Server.revising.reword(post_id, Seen.of(false), Edit.of(words, words)))
-  user.send(Server.revising.readdress(post_id, Seen.of(user.send(Server.revising.drift(post_id)))))
+  update_readers(user, post_id)
   user.send(Server.receipts.answer(post_id, Seen.of(words.gathers_at()), :coming))
   user.send(Server.replies.add(post_id, false, "A reply from {name}"))
 
@@ -165,7 +167,7 @@ test "the wider family, and even the organizer, can't tell that a post is being 
     secret = worlds.secretly(owner: ama, outsiders: outsiders, () => {
       _ = ama.send(Server.hosting.publish(address_to(ama, [:everyone], [Who.kwame.id()]), birth))
       id = announce_through(ama, [(:akosua, :kwame)], words: words)
-      kwame.send(Server.news.acknowledge(id, Seen.of(words)))
+      acknowledge(kwame, id, words)
       kwame.send(Server.receipts.answer(id, Seen.of(words.gathers_at()), :coming))
       kwame.send(Server.replies.add(id, false, "Ayekoo!"))
       ama.post_call(Server.news.one(id))
@@ -186,7 +188,7 @@ test "the wider family can't tell that the host and the elders wrote to each oth
     id = announce(abena, [:kwame], words)
     replying = Server.replies.add(id, true, "Wait for the eighth day.")
     _ = worlds.secretly(owner: kwame, outsiders: [copy kojo], () => kwame.post_call(replying))
-    kwame.send(Server.news.acknowledge(id, Seen.of(words)))
+    acknowledge(kwame, id, words)
     kojo.send(Server.replies.add(id, false, "Ayekoo!"))
     pry([kojo], id, words)
   })
@@ -200,7 +202,7 @@ test "a new spokesperson can't tell that there were earlier replies" with scenar
     id = announce(abena, [:akosua, :kwame], words)
     replying = Server.replies.add(id, true, "Wait for the eighth day.")
     _ = worlds.secretly(owner: kwame, outsiders: [copy yaa], () => kwame.post_call(replying))
-    change(abena, id, none, :yaa)
+    change_spokesperson(abena, id, none, :yaa)
     kwame.send(Server.replies.add(id, true, "Welcome."))
     pry([yaa], id, words)
   })
@@ -212,13 +214,13 @@ test "the wider family can't tell of a spokesperson through whom nobody heard" w
     ((abena, ama, kwame, kojo), words) = (usual_four(), outdooring("2030-01-01"))
     id = announce(ama, [:akosua, :kwame], words)
     _ = worlds.secretly(owner: ama, outsiders: [copy kojo], () => {
-      change(ama, id, none, :abena)
-      change(ama, id, none, :abena, elder: :kwame)
+      change_spokesperson(ama, id, none, :abena)
+      change_spokesperson(ama, id, none, :abena, elder: :kwame)
       ama.post_call(Server.news.one(id))
     })
 
     acknowledge(kwame, id, words)
-    ama.send(Server.hosting.release(id, Seen.of(words)))
+    release(ama, id, words)
     for guest in [abena, copy kojo] {
       guest.send(Server.receipts.answer(id, Seen.of(words.gathers_at()), :coming))
     }

@@ -6,14 +6,16 @@ import server/scenarios {
   Checkpoint, OutgoingCall, TestClient, checkpoint, kill, set_peer, start, stored_rows, wait,
 }
 import ./helpers/mailboxes { mailbox }
-import ./helpers/mensahs { invited, organized, record_passing, usual_four, Who }
-import ./helpers/samples { at_the_hall, at_venue, birth, outdooring }
+import ./helpers/mensahs {
+  Clients, disable, invited, organized, record_passing, the_nine, usual_four, Who,
+}
+import ./helpers/samples { at_the_hall, at_venue, birth, outdooring, today_at_noon }
 import ./helpers/steps {
-  acknowledge, announce, announce_through, change, confirm, edit_to, headlines,
+  acknowledge, announce, announce_through, change_spokesperson, confirm, edit_to, headlines,
+  release, take_down, update_readers,
 }
 import ./hosting
 import ./main { play }
-import ./membership
 import ./news
 import ./post { Words }
 import ./receipts
@@ -21,28 +23,7 @@ import ./recording
 import ./replies
 import ./revising
 
-const the_nine: List<Who> = [:kwame, :efua, :yaw, :adwoa, :kofi, :kojo, :esi, :daniel, :abena]
 const subject = "A family gathering has been called off"
-
-fn planned() -> Words { outdooring("2027-03-01", at: "12:00") }
-
-// Everyone who is living has joined, apart from Akosua and Baby.
-data Family { clients: Map<Who, TestClient> }
-
-fn Family.new() -> Family {
-  abena = organized()
-  Family {
-    clients: Map.of(the_nine + [Who.ama, Who.yaa], who => {
-      (who, if who is :abena { copy abena } else { invited(abena, who) })
-    }),
-  }
-}
-
-fn Family.client(self, who: Who) -> TestClient { @clients.get(who) else never }
-
-fn take_down(someone: TestClient, id: Text, words: Words = planned()) {
-  someone.send(Server.hosting.take_down(id, Seen.of(words)))
-}
 
 // Lets the mail so far go out.
 fn quiet_moment() -> Checkpoint {
@@ -66,7 +47,7 @@ fn expect_told(since: Checkpoint, told: [Who], path: Str = "/") {
     expect sent.body.trim().lines().last() == "https://app.example{path}"
   }
 
-  for secret in [planned().headline, planned().message, "The family house"] {
+  for secret in [today_at_noon().headline, today_at_noon().message, "The family house"] {
     expect since.places_reached(secret) == []
   }
 }
@@ -75,15 +56,15 @@ fn expect_told(since: Checkpoint, told: [Who], path: Str = "/") {
 
 test "a take-down is mailed to every guest, whatever they answered" with scenarios {
   play(() => {
-    family = Family()
-    (ama, kojo) = (family.client(:ama), family.client(:kojo))
-    (id, time) = (announce(ama, [], planned()), Seen.of(planned().gathers_at()))
+    clients = Clients()
+    (ama, kojo) = (clients.of(:ama), clients.of(:kojo))
+    (id, time) = (announce(ama, [], today_at_noon()), Seen.of(today_at_noon().gathers_at()))
     kojo.send(Server.receipts.answer(id, time, :coming))
     kojo.send(Server.replies.add(id, false, "I've booked my flight."))
-    family.client(:esi).send(Server.receipts.answer(id, time, :not_coming))
+    clients.of(:esi).send(Server.receipts.answer(id, time, :not_coming))
 
     since = quiet_moment()
-    take_down(ama, id)
+    take_down(ama, id, today_at_noon())
     expect_told(since, the_nine)
     expect only_mail_to(since, :kojo).body
       .starts_with("Ama Boateng, your sister, has called off a gathering.")
@@ -94,13 +75,13 @@ test "a take-down is mailed to every guest, whatever they answered" with scenari
 
 test "the elders and a spokesperson from outside the audience are told too" with scenarios {
   play(() => {
-    family = Family()
-    id = announce_through(family.client(:ama), [(:akosua, :yaa)], words: planned())
-    confirm(family.client(:yaa), id, words: planned())
-    acknowledge(family.client(:kwame), id, planned())
+    clients = Clients()
+    id = announce_through(clients.of(:ama), [(:akosua, :yaa)], words: today_at_noon())
+    confirm(clients.of(:yaa), id, words: today_at_noon())
+    acknowledge(clients.of(:kwame), id, today_at_noon())
 
     since = quiet_moment()
-    take_down(family.client(:ama), id)
+    take_down(clients.of(:ama), id, today_at_noon())
     expect_told(since, the_nine + [Who.yaa])
     expect only_mail_to(since, :yaa).body.starts_with("Ama Boateng, your son's daughter,")
   })
@@ -108,43 +89,43 @@ test "the elders and a spokesperson from outside the audience are told too" with
 
 test "the wider family isn't told of a gathering that was still held" with scenarios {
   play(() => {
-    family = Family()
+    clients = Clients()
 
     // Kwame has three parts, and Ama has two.
     pairs: List<(Who, Who)> = [(:akosua, :yaa), (:efua, :kwame), (:kwame, :ama)]
-    id = announce_through(family.client(:ama), pairs, [:akosua, :efua, :kwame], planned())
+    id = announce_through(clients.of(:ama), pairs, [:akosua, :efua, :kwame], today_at_noon())
     since = quiet_moment()
-    take_down(family.client(:ama), id)
+    take_down(clients.of(:ama), id, today_at_noon())
     expect_told(since, [:yaa, :efua, :kwame])
   })
 }
 
 test "taking down a gathering that has begun, or news that has none, mails nobody" with scenarios {
   play(() => {
-    ama = Family().client(:ama)
-    (begun, plain) = (announce(ama, [], planned()), announce(ama, []))
+    ama = Clients().of(:ama)
+    (begun, plain) = (announce(ama, [], today_at_noon()), announce(ama, []))
     wait(3h)
 
     since = checkpoint()
-    take_down(ama, begun)
-    take_down(ama, plain, birth)
+    take_down(ama, begun, today_at_noon())
+    take_down(ama, plain)
     expect_told(since, [])
   })
 }
 
 test "a take-down that's refused mails nobody, and one that's repeated mails once" with scenarios {
   play(() => {
-    (family, edited) = (Family(), Words { ..planned(), message: "Wear white." })
-    ama = family.client(:ama)
-    id = announce(ama, [], planned())
+    (clients, edited) = (Clients(), Words { ..today_at_noon(), message: "Wear white." })
+    ama = clients.of(:ama)
+    id = announce(ama, [], today_at_noon())
     edit_to(ama, id, edited)
 
     since = quiet_moment()
     for who in [Who.kojo, Who.abena] {
-      expect take_down(family.client(who), id, edited) fails e and e.kind is :forbidden
+      expect take_down(clients.of(who), id, edited) fails e and e.kind is :forbidden
     }
 
-    expect take_down(ama, id, planned()) fails e and e.code == "changed_elsewhere"
+    expect take_down(ama, id, today_at_noon()) fails e and e.code == "changed_elsewhere"
     expect_told(since, [])
     take_down(ama, id, edited)
     expect take_down(ama, id, edited) fails e and e.kind is :not_found
@@ -155,16 +136,14 @@ test "a take-down that's refused mails nobody, and one that's repeated mails onc
 test "a call-off outlasts an outage and a restart, and goes only to those who can still read it"
     with scenarios {
   play(() => {
-    family = Family()
-    (ama, abena) = (family.client(:ama), family.client(:abena))
-    id = announce(ama, [], planned())
+    clients = Clients()
+    (ama, abena) = (clients.of(:ama), clients.of(:abena))
+    id = announce(ama, [], today_at_noon())
 
     since = quiet_moment()
     set_peer("smtp", :down)
-    take_down(ama, id)
-    esi = abena.send(Server.membership.list()).first_where(it => it.place == Who.esi.id())
-      else never
-    abena.send(Server.membership.set_disabled(esi.id, true))
+    take_down(ama, id, today_at_noon())
+    disable(abena, :esi)
     has_yaw_passed = each(false, true)
     if has_yaw_passed { record_passing(abena, :yaw) }
     kill()
@@ -178,15 +157,15 @@ test "a call-off outlasts an outage and a restart, and goes only to those who ca
 // ## By an edit
 
 fn without_gathering() -> Words {
-  Words { ..planned(), message: "We'll find another day.", gathering: none }
+  Words { ..today_at_noon(), message: "We'll find another day.", gathering: none }
 }
 
 test "an edit that removes the gathering is mailed as a call-off, and the post stays"
     with scenarios {
   play(() => {
-    family = Family()
-    (ama, kojo) = (family.client(:ama), family.client(:kojo))
-    id = announce(ama, [], planned())
+    clients = Clients()
+    (ama, kojo) = (clients.of(:ama), clients.of(:kojo))
+    id = announce(ama, [], today_at_noon())
     kojo.send(Server.replies.add(id, false, "I've booked my flight."))
 
     since = quiet_moment()
@@ -194,7 +173,8 @@ test "an edit that removes the gathering is mailed as a call-off, and the post s
     expect_told(since, the_nine, "/news/{id}")
     expect only_mail_to(since, :kojo).body.lines().join(" ")
       == "Ama Boateng, your sister, has called off a gathering.  https://app.example/news/{id}"
-    expect headlines(kojo) == [planned().headline] and kojo.send(Server.news.coming_up()) == []
+    expect headlines(kojo) == [today_at_noon().headline]
+      and kojo.send(Server.news.coming_up()) == []
     expect kojo.send(Server.replies.list(id, none)).newest.map(it => it.text)
       == ["I've booked my flight."]
 
@@ -207,10 +187,10 @@ test "an edit that removes the gathering is mailed as a call-off, and the post s
 test "a held post's call-off asks for it to be heard again, and the family never gets one"
     with scenarios {
   play(() => {
-    family = Family()
-    (ama, pairs) = (family.client(:ama), [(Who.akosua, Who.yaa), (Who.kwame, Who.efua)])
-    id = announce_through(ama, pairs, [:akosua, :kwame, :efua], planned())
-    acknowledge(family.client(:kwame), id, planned())
+    clients = Clients()
+    (ama, pairs) = (clients.of(:ama), [(Who.akosua, Who.yaa), (Who.kwame, Who.efua)])
+    id = announce_through(ama, pairs, [:akosua, :kwame, :efua], today_at_noon())
+    acknowledge(clients.of(:kwame), id, today_at_noon())
 
     since = quiet_moment()
     edit_to(ama, id, without_gathering())
@@ -221,7 +201,7 @@ test "a held post's call-off asks for it to be heard again, and the family never
     expect only_mail_to(since, :efua).body.lines()[2]
       == "{to_carry} Please acknowledge it yourself too."
 
-    ama.send(Server.hosting.release(id, Seen.of(without_gathering())))
+    release(ama, id, without_gathering())
     wait(1m)
     expect only_mail_to(since, :kojo).header("subject") == "Family news"
   })
@@ -230,8 +210,8 @@ test "a held post's call-off asks for it to be heard again, and the family never
 test "a call-off that's waiting when its post is taken down leads to the list of news"
     with scenarios {
   play(() => {
-    ama = Family().client(:ama)
-    id = announce(ama, [], planned())
+    ama = Clients().of(:ama)
+    id = announce(ama, [], today_at_noon())
 
     since = quiet_moment()
     set_peer("smtp", :down)
@@ -246,8 +226,9 @@ test "a call-off that's waiting when its post is taken down leads to the list of
 test "a take-down, an edit and the last acknowledgment that race call it off once" with scenarios {
   play(() => {
     (_, ama, kwame, _) = usual_four()
-    (id, seen) = (announce(ama, [:kwame], planned()), Seen.of(planned()))
-    unticking = Server.revising.reword(id, Seen.of(true), Edit.of(planned(), without_gathering()))
+    (id, seen) = (announce(ama, [:kwame], today_at_noon()), Seen.of(today_at_noon()))
+    unticking =
+      Server.revising.reword(id, Seen.of(true), Edit.of(today_at_noon(), without_gathering()))
 
     since = quiet_moment()
     statuses = simulate(only: [], () => tasks.map_index(3, i => match i {
@@ -271,16 +252,16 @@ test "a take-down, an edit and the last acknowledgment that race call it off onc
 test "a call-off isn't sent once the post has a gathering again, unless that's called off too"
     with scenarios {
   play(() => {
-    ama = Family().client(:ama)
-    (id, other) = (announce(ama, [], planned()), announce(ama, [:kwame], planned()))
+    ama = Clients().of(:ama)
+    (id, other) = (announce(ama, [], today_at_noon()), announce(ama, [:kwame], today_at_noon()))
 
     since = quiet_moment()
     set_peer("smtp", :down)
     edit_to(ama, id, without_gathering())
     edit_to(ama, other, without_gathering())
-    edit_to(ama, id, planned())
+    edit_to(ama, id, today_at_noon())
     is_taken_down = each(false, true)
-    if is_taken_down { take_down(ama, id) }
+    if is_taken_down { take_down(ama, id, today_at_noon()) }
     set_peer("smtp", :ok)
     wait(15m)
     for who in the_nine {
@@ -295,9 +276,10 @@ test "a call-off isn't sent once the post has a gathering again, unless that's c
 test "a call-off isn't sent to someone who has lost the post, even if that's then taken down"
     with scenarios {
   play(() => {
-    family = Family()
-    ama = family.client(:ama)
-    (held, out) = (announce_through(ama, words: planned()), announce(ama, [], planned()))
+    clients = Clients()
+    ama = clients.of(:ama)
+    (held, out) =
+      (announce_through(ama, words: today_at_noon()), announce(ama, [], today_at_noon()))
     (is_held, is_taken_down) = (each(true, false), each(true, false))
     id = if is_held { held } else { out }
 
@@ -305,10 +287,10 @@ test "a call-off isn't sent to someone who has lost the post, even if that's the
     set_peer("smtp", :down)
     edit_to(ama, id, without_gathering())
     if is_held {
-      change(ama, id, :abena, none)
+      change_spokesperson(ama, id, :abena, none)
     } else {
-      family.client(:abena).send(Server.recording.untie(Who.adwoa.id(), :spouse, Who.kwame.id()))
-      ama.send(Server.revising.readdress(id, Seen.of(ama.send(Server.revising.drift(id)))))
+      clients.of(:abena).send(Server.recording.untie(Who.adwoa.id(), :spouse, Who.kwame.id()))
+      update_readers(ama, id)
     }
 
     if is_taken_down { take_down(ama, id, without_gathering()) }
@@ -324,10 +306,11 @@ fn subjects_to(since: Checkpoint, who: Who) -> List<Text> {
 }
 
 test "a new venue or date that's still waiting isn't mailed after a call-off" with scenarios {
-  (changed, restarts) = (each(at_the_hall(planned()), outdooring("2027-03-08")), each(false, true))
+  (changed, restarts) =
+    (each(at_the_hall(today_at_noon()), outdooring("2027-03-08")), each(false, true))
   play(() => {
-    ama = Family().client(:ama)
-    id = announce(ama, [], planned())
+    ama = Clients().of(:ama)
+    id = announce(ama, [], today_at_noon())
 
     since = quiet_moment()
     set_peer("smtp", :down)
@@ -349,10 +332,10 @@ test "a new venue or date that's still waiting isn't mailed after a call-off" wi
 test "a call-off takes the place of a held post's first mail, and its release is mailed as usual"
     with scenarios {
   play(() => {
-    ama = Family().client(:ama)
+    ama = Clients().of(:ama)
     since = quiet_moment()
     set_peer("smtp", :down)
-    id = announce_through(ama, [(:akosua, :yaa)], words: planned())
+    id = announce_through(ama, [(:akosua, :yaa)], words: today_at_noon())
     edit_to(ama, id, without_gathering())
     set_peer("smtp", :ok)
     wait(15m)
@@ -361,7 +344,7 @@ test "a call-off takes the place of a held post's first mail, and its release is
     expect only_mail_to(since, :yaa).contains("Please tell your elder")
 
     afterwards = checkpoint()
-    ama.send(Server.hosting.release(id, Seen.of(without_gathering())))
+    release(ama, id, without_gathering())
     wait(1m)
     expect afterwards.outgoing_calls("MAIL").size == 8
     for who in the_nine.filter(who => who != :kwame) {
@@ -372,11 +355,11 @@ test "a call-off takes the place of a held post's first mail, and its release is
 
 test "a mail that was being sent at the call-off isn't tried again if it fails" with scenarios {
   play(() => {
-    ama = Family().client(:ama)
-    id = announce(ama, [], planned())
+    ama = Clients().of(:ama)
+    id = announce(ama, [], today_at_noon())
     _ = quiet_moment()
     set_peer("smtp", :stall)
-    edit_to(ama, id, at_the_hall(planned()))
+    edit_to(ama, id, at_the_hall(today_at_noon()))
     wait(5s)
 
     since = checkpoint()
@@ -401,7 +384,7 @@ test "no mail from before a call-off is sent after it, and no other post's is lo
     (yaa, since) = (invited(abena, :yaa), quiet_moment())
     set_peer("smtp", :down)
     other = announce(ama, [])
-    id = announce(ama, if starts_held { [:kwame] } else { [] }, planned())
+    id = announce(ama, if starts_held { [:kwame] } else { [] }, today_at_noon())
     for number, what in changes {
       words = ama.send(Server.news.one(id)).story.words
 
@@ -412,11 +395,11 @@ test "no mail from before a call-off is sent after it, and no other post's is lo
         :message => edit_to(ama, id, Words { ..words, message: "Message {number}" })
         :off_and_on => for next in [without_gathering(), words] { edit_to(ama, id, next) }
         :heard => acknowledge(kwame, id, words)
-        :released => ama.send(Server.hosting.release(id, Seen.of(words)))
-        :named => change(ama, id, none, :yaa, elder: :kwame)
+        :released => release(ama, id, words)
+        :named => change_spokesperson(ama, id, none, :yaa, elder: :kwame)
         :readdressed => {
           abena.send(Server.recording.tie(Who.yaw.id(), :spouse, Who.yaa.id()))
-          ama.send(Server.revising.readdress(id, Seen.of(ama.send(Server.revising.drift(id)))))
+          update_readers(ama, id)
         }
       } catch _ {}
     }
@@ -450,9 +433,9 @@ const untick = "This invites people to a gathering"
 test "the host is warned before a take-down, and a guest's link shows what's still coming up"
     with scenarios, test_tabs {
   play(() => {
-    family = Family()
-    ama = family.client(:ama)
-    (id, _) = (announce(ama, [], planned()), announce(ama, [], outdooring("2027-03-08")))
+    clients = Clients()
+    ama = clients.of(:ama)
+    (id, _) = (announce(ama, [], today_at_noon()), announce(ama, [], outdooring("2027-03-08")))
     (tab, since) = (ama.open_tab("/news/{id}"), quiet_moment())
     tab.click("Take down")
     expect tab.has_text(css("dialog"), "Take this news down?")
@@ -462,7 +445,7 @@ test "the host is warned before a take-down, and a guest's link shows what's sti
     expect_told(since, the_nine)
     expect tab.address() == "/"
 
-    guest = family.client(:kojo).open_tab("/")
+    guest = clients.of(:kojo).open_tab("/")
     expect guest.texts(css(".story h2")) == ["Outdooring on 2027-03-08"]
     expect guest.texts(css(".coming-up b")) == ["Outdooring on 2027-03-08"]
   })
@@ -470,8 +453,8 @@ test "the host is warned before a take-down, and a guest's link shows what's sti
 
 test "the host is warned once the gathering is unticked" with scenarios, test_tabs {
   play(() => {
-    ama = Family().client(:ama)
-    id = announce(ama, [], planned())
+    ama = Clients().of(:ama)
+    id = announce(ama, [], today_at_noon())
     (tab, since) = (ama.open_tab("/news/{id}/edit"), quiet_moment())
     tab.type("Message", "We'll find another day.")
     for is_unticked in [false, true, false] {
@@ -494,7 +477,7 @@ test "both warnings say who will be mailed, even on a screen that's older than t
   play(() => {
     host = organized()
     elders: List<Who> = if occasion is :held { [:kwame] } else { [] }
-    id = announce(host, elders, if occasion is :no_gathering { birth } else { planned() })
+    id = announce(host, elders, if occasion is :no_gathering { birth } else { today_at_noon() })
     (post, editor) = (host.open_tab("/news/{id}"), host.open_tab("/news/{id}/edit"))
     if occasion is :begun { wait(3h) }
     post.click("Take down")

@@ -1,10 +1,10 @@
 import calls { Edit }
 import test_tabs { BrowserTab, css }
 import server/scenarios { TestClient, kill, start, stored_rows, wait }
-import ./helpers/mensahs { invited, organized, Who }
+import ./helpers/mensahs { invited, organized, remove_from_tree, Who }
 import ./helpers/samples { birth }
 import ./helpers/screens { drafted, drafted_to, name_elder, name_spokesperson }
-import ./helpers/steps { address, announce, headlines }
+import ./helpers/steps { address, announce, headlines, take_down }
 import ./main { play }
 import ./news
 import ./receipts
@@ -59,7 +59,7 @@ test "taking a post down deletes its replies and receipts, and no other's" with 
       abena.send(Server.receipts.mark_opened(id))
     }
 
-    abena.send(Server.hosting.take_down(mistake, Seen.of(birth)))
+    take_down(abena, mistake)
     for name in ["posts", "replies", "receipts"] {
       expect stored_rows(name).map(row => row.key.contains(kept)) == [true]
     }
@@ -107,7 +107,7 @@ test "removing an elder from the tree doesn't send out what was held for them" w
     abena = organized()
     ama = invited(abena, :ama)
     id = announce(ama, [:yaa])
-    abena.send(Server.recording.remove_person(Who.yaa.id(), Seen.of(Details(Who.yaa.person()))))
+    remove_from_tree(abena, :yaa)
     expect headlines(abena) == []
     expect ama.send(Server.news.one(id)).elders[0].addressee.relative.name == "A former relative"
   })

@@ -5,7 +5,7 @@ import calls { Edit, Seen }
 import server/scenarios { Checkpoint, TestClient, checkpoint, kill, start, wait }
 import ./helpers/mensahs { invited, organized, put_record_right, record_passing, Who }
 import ./helpers/samples { birth, outdooring }
-import ./helpers/steps { announce_through, confirm, headlines }
+import ./helpers/steps { announce_through, confirm, headlines, take_down }
 import ./hosting
 import ./main { play }
 import ./news
@@ -344,7 +344,7 @@ test "the server agrees with a plain model of a post's life" (
       }
     }
 
-    clients[0].send(Server.hosting.take_down(id, Seen.of(model.words)))
+    take_down(clients[0], id, model.words)
     if model.words.gathering is not none { model.mail_guests(true) }
     compare_mail(since, model)
   })

@@ -6,8 +6,10 @@ import server/scenarios { TestClient, move_clock, stored_rows, wait }
 import ./helpers/mensahs { invited, usual_four, Who }
 import ./helpers/samples { birth, numbers }
 import ./helpers/screens { show_earlier, thread_on }
-import ./helpers/steps { acknowledge, announce_through, change, confirm, headlines, write }
-import ./hosting
+import ./helpers/steps {
+  acknowledge, announce_through, change_spokesperson, confirm, headlines, release, update_readers,
+  write,
+}
 import ./main { play }
 import ./news
 import ./post { Bookmark, Words }
@@ -28,7 +30,7 @@ test "a replaced spokesperson loses the post, and the new one gets no earlier re
     write(kwame, id, numbers(1, 60))
     write(abena, id, numbers(61, 61))
     dropped = abena.open_tab("/news/{id}")
-    change(ama, id, :abena, :yaa)
+    change_spokesperson(ama, id, :abena, :yaa)
     write(kwame, id, numbers(62, 62))
     wait(5s)
     for outsider in [dropped, kojo.open_tab("/news/{id}")] {
@@ -57,7 +59,7 @@ test "a replaced spokesperson loses the post, and the new one gets no earlier re
     acknowledge(kwame, id)
     expect headlines(abena) == ["A girl!"] and thread_of(abena, id) == []
     abena.send(Server.recording.untie(Who.adwoa.id(), :spouse, Who.kwame.id()))
-    ama.send(Server.revising.readdress(id, Seen.of(ama.send(Server.revising.drift(id)))))
+    update_readers(ama, id)
     write(kojo, id, ["Ayekoo!"])
     write(yaa, id, ["She is glad."], is_private: true)
     expect thread_of(yaa, id) == ["62", "Ayekoo!", "She is glad."]
@@ -73,20 +75,20 @@ test "a spokesperson reads from when they last became one, whatever the clock sa
     write(abena, id, ["1"])
 
     // She's a spokesperson throughout, though for another elder.
-    change(ama, id, none, :abena, elder: :kwame)
-    change(ama, id, :abena, none)
+    change_spokesperson(ama, id, none, :abena, elder: :kwame)
+    change_spokesperson(ama, id, :abena, none)
     write(kwame, id, ["2"])
     expect thread_of(abena, id) == ["1", "2"]
 
-    change(ama, id, :abena, none, elder: :kwame)
+    change_spokesperson(ama, id, :abena, none, elder: :kwame)
     write(kwame, id, ["3"])
     move_clock(before_naming)
-    change(ama, id, none, :abena)
+    change_spokesperson(ama, id, none, :abena)
     move_clock(after_naming)
     write(kwame, id, ["4"])
     expect thread_of(abena, id) == ["4"] and thread_of(ama, id) == numbers(1, 4)
 
-    change(ama, id, :abena, :kwame)
+    change_spokesperson(ama, id, :abena, :kwame)
     expect thread_of(kwame, id) == numbers(1, 4)
   })
 }
@@ -96,23 +98,25 @@ test "a change of spokesperson that's refused changes nothing" with scenarios {
     (abena, ama, kwame, kojo) = usual_four()
     (id, heard, out) = (announce_through(ama), announce_through(ama), announce_through(ama))
     confirm(abena, heard)
-    ama.send(Server.hosting.release(out, Seen.of(birth)))
+    release(ama, out)
     saved = stored_rows("posts").map(row => row.value)
 
     for named in [Who.kwame, Who.kwabena, Who.baby] {
-      expect change(ama, id, none, named, elder: :kwame) fails e and e.kind is :invalid
+      expect change_spokesperson(ama, id, none, named, elder: :kwame) fails e and e.kind is :invalid
     }
 
-    expect change(ama, id, none, :kojo, elder: :efua) fails e and e.kind is :invalid
-    expect change(ama, id, none, :kojo) fails e and e.code == "changed_elsewhere"
-    expect change(kojo, id, :abena, :kojo) fails e and e.kind is :not_found
+    expect change_spokesperson(ama, id, none, :kojo, elder: :efua) fails e and e.kind is :invalid
+    expect change_spokesperson(ama, id, none, :kojo) fails e and e.code == "changed_elsewhere"
+    expect change_spokesperson(kojo, id, :abena, :kojo) fails e and e.kind is :not_found
     for other in [copy kwame, copy abena] {
-      expect change(other, id, none, :kojo, elder: :kwame) fails e and e.kind is :forbidden
+      expect change_spokesperson(other, id, none, :kojo, elder: :kwame) fails e
+        and e.kind is :forbidden
     }
 
     for named in [some(Who.kojo), none] {
-      expect change(ama, heard, :abena, named) fails e and e.message.contains("hasn't heard")
-      expect change(ama, out, :abena, named) fails e and e.message.contains("gone out")
+      expect change_spokesperson(ama, heard, :abena, named) fails e
+        and e.message.contains("hasn't heard")
+      expect change_spokesperson(ama, out, :abena, named) fails e and e.message.contains("gone out")
     }
 
     expect stored_rows("posts").map(row => row.value) == saved
@@ -125,7 +129,7 @@ test "a spokesperson who is named after an edit doesn't see that it was edited" 
     id = announce_through(ama)
     twins = Words { ..birth, headline: "Twins!" }
     _ = ama.send(Server.revising.reword(id, Seen.of(true), Edit.of(birth, twins)))
-    change(ama, id, none, :kojo, elder: :kwame)
+    change_spokesperson(ama, id, none, :kojo, elder: :kwame)
     expect abena.send(Server.news.one(id)).was_edited
     expect not kojo.send(Server.news.one(id)).was_edited
   })

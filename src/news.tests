@@ -3,8 +3,7 @@ import test_tabs { css }
 import server/scenarios { TestClient, anonymous, wait }
 import ./helpers/mensahs { invited, organized, Who }
 import ./helpers/samples { birth }
-import ./helpers/steps { announce, headlines }
-import ./hosting
+import ./helpers/steps { acknowledge, announce, headlines, release }
 import ./main { play }
 
 test "the wider family waits for every elder, and outsiders never hear" with scenarios {
@@ -13,18 +12,17 @@ test "the wider family waits for every elder, and outsiders never hear" with sce
     [ama, akosua, kwame, yaa] =
       [Who.ama, Who.akosua, Who.kwame, Who.yaa].map(who => invited(abena, who)) else never
     id = announce(ama, [:akosua, :kwame])
-    acknowledging = Server.news.acknowledge(id, Seen.of(birth))
     expect headlines(akosua) == ["A girl!"] and headlines(kwame) == ["A girl!"]
 
     // One elder twice isn't two elders, and the host can't stand in for the other.
-    akosua.send(acknowledging)
-    akosua.send(acknowledging)
-    expect ama.send(acknowledging) fails e
+    acknowledge(akosua, id)
+    acknowledge(akosua, id)
+    expect acknowledge(ama, id) fails e
       and e.message == "Only the elders who were named can do that."
     expect headlines(abena) == []
     expect abena.send(Server.news.one(id)) fails e and e.kind is :not_found
 
-    kwame.send(acknowledging)
+    acknowledge(kwame, id)
     expect headlines(abena) == ["A girl!"]
       and headlines(kwame) == ["A girl!"]
       and headlines(yaa) == []
@@ -41,16 +39,9 @@ test "elders who acknowledge at once are both counted, even as the host releases
     id = announce(callers[2], [:akosua, :kwame])
     count = each(2, 3)
     simulate(only: [], () => {
-      _ = tasks.map_index(
-        count,
-        i => callers[i].send(
-          if i < 2 {
-            Server.news.acknowledge(id, Seen.of(birth))
-          } else {
-            Server.hosting.release(id, Seen.of(birth))
-          }
-        ),
-      )
+      _ = tasks.map_index(count, i => {
+        if i < 2 { acknowledge(callers[i], id) } else { release(callers[i], id) }
+      })
     })
 
     expect headlines(abena) == ["A girl!"] and abena.send(Server.news.one(id)).elders.size == 2
@@ -66,7 +57,7 @@ test "news that was held is new when it arrives, and an elder's own comes first"
     _ = announce(ama, [], Words { ..birth, headline: "Chairs" })
     wait(1h)
     expect headlines(kwame) == ["A girl!", "Chairs"]
-    kwame.send(Server.news.acknowledge(id, Seen.of(birth)))
+    acknowledge(kwame, id)
     expect headlines(kwame) == ["Chairs", "A girl!"] and headlines(abena) == ["A girl!", "Chairs"]
   })
 }
@@ -126,11 +117,11 @@ test "an open screen is sent nothing at all while a post is held" with scenarios
     wait(5s)
     before = tab.received_text()
     id = announce(abena, [:kwame, :akosua])
-    kwame.send(Server.news.acknowledge(id, Seen.of(birth)))
+    acknowledge(kwame, id)
     wait(5s)
     expect tab.received_text() == before
 
-    abena.send(Server.hosting.release(id, Seen.of(birth)))
+    release(abena, id)
     wait(5s)
     expect tab.received_text().contains(birth.headline)
   })
@@ -141,7 +132,7 @@ test "a host releases news, and readers aren't told who hadn't heard" with scena
     abena = organized()
     (ama, kwame) = (invited(abena, :ama), invited(abena, :kwame))
     id = announce(ama, [:akosua, :kwame, :yaa])
-    kwame.send(Server.news.acknowledge(id, Seen.of(birth)))
+    acknowledge(kwame, id)
     host = ama.open_tab("/")
     expect host.texts(css(".stage")) == ["Held for 2 elders"]
     host.click("A girl!")

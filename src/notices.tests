@@ -5,11 +5,12 @@ import server/scenarios {
 import ./helpers/mailboxes { mailbox }
 import ./helpers/mensahs { invited, organized, usual_four, Who }
 import ./helpers/samples { at_the_hall, at_venue, birth, outdooring }
-import ./helpers/steps { acknowledge, announce, announce_through, change, confirm, edit_to }
-import ./hosting
+import ./helpers/steps {
+  acknowledge, announce, announce_through, change_spokesperson, confirm, edit_to, release,
+  take_down, update_readers,
+}
 import ./main { play }
 import ./membership
-import ./news
 import ./post { Words }
 import ./receipts
 import ./recording
@@ -29,8 +30,8 @@ test "each person is mailed once, when their turn comes" with scenarios {
     id = announce(yaw, [:efua])
     expect mail_counts(since, people) == [0, 1, 0, 0]
 
-    if each(true, false) { yaw.send(Server.hosting.release(id, Seen.of(birth))) }
-    efua.send(Server.news.acknowledge(id, Seen.of(birth)))
+    if each(true, false) { release(yaw, id) }
+    acknowledge(efua, id)
     expect mail_counts(since, people) == [0, 1, 1, 0]
     lines = last_as_reply(since.outgoing_calls("MAIL kojo@example.com")).body
       .lines()
@@ -47,12 +48,12 @@ test "mail goes again to an elder who is asked again, and to all if a gathering 
     (efua, _, _) = (invited(abena, :efua), invited(abena, :yaw), invited(abena, :kojo))
     (since, people) = (checkpoint(), [Who.efua, Who.yaw, Who.kojo])
     id = announce(abena, [:efua, :yaw])
-    efua.send(Server.news.acknowledge(id, Seen.of(birth)))
+    acknowledge(efua, id)
     twins = Words { ..birth, headline: "Twins!" }
     _ = abena.send(Server.revising.reword(id, Seen.of(true), Edit.of(birth, twins)))
     expect mail_counts(since, people) == [2, 1, 0]
 
-    abena.send(Server.hosting.release(id, Seen.of(twins)))
+    release(abena, id, twins)
     _ = abena.send(
       Server.revising.reword(id, Seen.of(false), Edit.of(twins, outdooring("2027-03-08")))
     )
@@ -76,9 +77,9 @@ test "mail that waits for the relay goes only to those who still have the post" 
     since = checkpoint()
     set_peer("smtp", :down)
     (id, mistake) = (announce(abena, []), announce(abena, []))
-    abena.send(Server.hosting.take_down(mistake, Seen.of(birth)))
+    take_down(abena, mistake)
     abena.send(Server.recording.untie(Who.adwoa.id(), :spouse, Who.kwame.id()))
-    abena.send(Server.revising.readdress(id, Seen.of(abena.send(Server.revising.drift(id)))))
+    update_readers(abena, id)
     expect mail_counts(since, [:kojo, :adwoa]) == [0, 0]
 
     set_peer("smtp", :ok)
@@ -169,7 +170,7 @@ test "a new venue isn't mailed while its post is held, or once it has begun" wit
     id = announce(ama, [:kwame], planned)
     edit_to(ama, id, at_the_hall(planned))
     expect mail_to(since, :kojo) == []
-    kwame.send(Server.news.acknowledge(id, Seen.of(at_the_hall(planned))))
+    acknowledge(kwame, id, at_the_hall(planned))
     expect mail_to(since, :kojo) == [has_news]
 
     wait(1h)
@@ -206,9 +207,9 @@ test "any edit to where or when to go is mailed once, to just those who have the
       [Who.ama, Who.kwame, Who.efua, Who.kojo, Who.yaa].map(who => invited(abena, who)) else never
     abena.send(Server.membership.invite(Who.esi.id(), "esi@example.com"))
     id = announce(ama, [:kwame, :efua], planned)
-    kwame.send(Server.news.acknowledge(id, Seen.of(planned)))
-    if stage is :released { ama.send(Server.hosting.release(id, Seen.of(planned))) }
-    if stage is :out | :begun { efua.send(Server.news.acknowledge(id, Seen.of(planned))) }
+    acknowledge(kwame, id, planned)
+    if stage is :released { release(ama, id, planned) }
+    if stage is :out | :begun { acknowledge(efua, id, planned) }
     wait(if stage is :begun { 1h } else { 1m })
 
     since = checkpoint()
@@ -269,7 +270,7 @@ test "someone with several parts gets one mail for a change, and the host gets n
     expect mail_to(since, :efua) == [asks_to_carry, asks_to_carry]
 
     _ = announce_through(ama, [(:akosua, :ama)])
-    change(ama, id, :efua, :ama)
+    change_spokesperson(ama, id, :efua, :ama)
     expect mail_to(since, :ama) == []
   })
 }
@@ -281,8 +282,8 @@ test "a new spokesperson is mailed, and the one they replace only when it goes o
     wait(1m)
 
     since = checkpoint()
-    change(ama, id, :abena, :yaa)
-    change(ama, id, :yaa, :yaa)
+    change_spokesperson(ama, id, :abena, :yaa)
+    change_spokesperson(ama, id, :yaa, :yaa)
     expect mail_counts(since, [:yaa, :abena, :kwame]) == [1, 0, 0]
     confirm(yaa, id)
     acknowledge(kwame, id)
@@ -297,9 +298,9 @@ test "a request to carry news isn't sent to someone who was dropped while it wai
     (since, named) = (checkpoint(), each(Who.abena, Who.kwame))
     set_peer("smtp", :down)
     id = announce_through(ama, [(:akosua, named)])
-    change(ama, id, named, none)
+    change_spokesperson(ama, id, named, none)
     is_released = each(true, false)
-    if is_released { ama.send(Server.hosting.release(id, Seen.of(birth))) }
+    if is_released { release(ama, id) }
     set_peer("smtp", :ok)
     wait(15m)
     expect mail_to(since, :abena) == if is_released { [has_news] } else { [] }
@@ -319,7 +320,7 @@ test "a spokesperson is mailed about an edit just as their elder would be" with 
     _ = invited(abena, :yaa)
     id = announce_through(ama, [(:akosua, :abena), (:kwame, :yaa)], words: planned)
     confirm(abena, id, words: planned)
-    if stage is :released { ama.send(Server.hosting.release(id, Seen.of(planned))) }
+    if stage is :released { release(ama, id, planned) }
     if stage is :out | :begun { acknowledge(kwame, id, planned) }
     wait(if stage is :begun { 1h } else { 1m })
 

@@ -5,38 +5,38 @@ import test_tabs { css }
 import server/scenarios { Checkpoint, checkpoint, set_peer, wait }
 import ./helpers/mailboxes { mailbox }
 import ./helpers/mensahs { invited, put_record_right, record_passing, usual_four, Who }
-import ./helpers/samples { birth, outdooring }
-import ./helpers/screens { drafted_to, marks, name_elder }
-import ./helpers/steps { acknowledge, announce_through, change, confirm, edit_to, headlines }
+import ./helpers/samples { birth, next_week, outdooring }
+import ./helpers/screens { drafted_to, elder_badges, name_elder }
+import ./helpers/steps {
+  acknowledge, announce_through, change_spokesperson, confirm, edit_to, headlines,
+}
 import ./main { play }
 import ./post { Words }
 import ./receipts
-
-fn planned() -> Words { outdooring("2027-03-08") }
 
 test "nobody speaks for a late elder, or as one, until the record is put right"
     with scenarios, test_tabs {
   play(() => {
     (abena, ama, kwame, kojo) = usual_four()
-    (id, start) = (announce_through(ama, words: planned()), Seen.of(planned().gathers_at()))
+    (id, start) = (announce_through(ama, words: next_week()), Seen.of(next_week().gathers_at()))
     answering = Server.receipts.answer_for(id, Who.akosua.id(), start, :coming)
-    confirm(abena, id, words: planned())
+    confirm(abena, id, words: next_week())
     abena.send(answering)
     kwame.send(Server.receipts.answer(id, start, :coming))
     for elder in [Who.akosua, Who.kwame] { record_passing(abena, elder) }
 
     (tab, host, late) =
       (abena.open_tab("/news/{id}"), ama.open_tab("/news/{id}"), kwame.open_tab("/news/{id}"))
-    expect marks(ama, id) == ["Heard through Abena Mensah", "Waiting"]
+    expect elder_badges(ama, id) == ["Heard through Abena Mensah", "Waiting"]
     expect tab.texts(css(".guests p")) == ["Nobody has answered."]
     expect not tab.is_visible("Will Akosua Mensah be there?")
     expect abena.send(answering) fails e and e.message == "Akosua Mensah has passed on."
     expect not host.is_visible("Name a spokesperson for Kwame Mensah")
     expect host.is_visible("Kwame Mensah can no longer be told.")
-    expect change(ama, id, none, :kojo, elder: :kwame) fails e
+    expect change_spokesperson(ama, id, none, :kojo, elder: :kwame) fails e
       and e.message == "Kwame Mensah can no longer be told."
     expect not late.is_visible("I have heard this news")
-    expect acknowledge(kwame, id, planned()) fails e and e.kind is :invalid
+    expect acknowledge(kwame, id, next_week()) fails e and e.kind is :invalid
     expect headlines(kojo) == []
 
     for elder in [Who.akosua, Who.kwame] { put_record_right(abena, elder) }
@@ -46,7 +46,7 @@ test "nobody speaks for a late elder, or as one, until the record is put right"
       == ["Coming (2): Akosua Mensah (through Abena Mensah) and Kwame Mensah"]
     expect host.is_visible("Name a spokesperson for Kwame Mensah")
     late.click("I have heard this news")
-    expect headlines(kojo) == [planned().headline]
+    expect headlines(kojo) == [next_week().headline]
   })
 }
 
@@ -72,7 +72,7 @@ test "a late elder's spokesperson can be dropped, but not replaced" with scenari
     (abena, ama, _, _) = usual_four()
     id = announce_through(ama)
     record_passing(abena, :akosua)
-    expect change(ama, id, :abena, :kojo) fails e and e.kind is :invalid
+    expect change_spokesperson(ama, id, :abena, :kojo) fails e and e.kind is :invalid
     host = ama.open_tab("/news/{id}")
     expect not host.is_visible("Replace spokesperson for Akosua Mensah")
     host.click("Drop spokesperson for Akosua Mensah")
@@ -109,14 +109,14 @@ test "no edit has a spokesperson asked to tell a late elder" with scenarios {
   (rewording, had_heard) = (each(Rewording.all), each(true, false))
   play(() => {
     (abena, ama, _, _) = usual_four()
-    id = announce_through(ama, words: planned())
-    if had_heard { confirm(abena, id, words: planned()) }
+    id = announce_through(ama, words: next_week())
+    if had_heard { confirm(abena, id, words: next_week()) }
     wait(1m)
     record_passing(abena, :akosua)
 
     since = checkpoint()
     edit_to(ama, id, match rewording {
-      :message => Words { ..planned(), message: "Wear white." }
+      :message => Words { ..next_week(), message: "Wear white." }
       :date => outdooring("2027-03-09")
       :call_off => birth
     })

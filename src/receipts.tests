@@ -2,9 +2,11 @@ import calls { Edit }
 import test_tabs { css }
 import server/scenarios { TestClient, stored_rows, wait }
 import ./helpers/mensahs { invited, organized, usual_four, Who }
-import ./helpers/samples { at_the_hall, birth, outdooring }
-import ./helpers/steps { acknowledge, announce, announce_through, change, confirm, edit_to }
-import ./hosting
+import ./helpers/samples { at_the_hall, birth, next_week, outdooring }
+import ./helpers/steps {
+  acknowledge, announce, announce_through, change_spokesperson, confirm, edit_to, release,
+  take_down,
+}
 import ./main { play }
 import ./revising
 
@@ -72,11 +74,9 @@ test "news with no gathering takes no answers" with scenarios {
 
 // ## Answering for an elder
 
-fn planned() -> Words { outdooring("2027-03-08") }
-
 fn answer_for_akosua(spokesperson: TestClient, id: Text) {
   spokesperson.send(
-    Server.receipts.answer_for(id, Who.akosua.id(), Seen.of(planned().gathers_at()), :coming)
+    Server.receipts.answer_for(id, Who.akosua.id(), Seen.of(next_week().gathers_at()), :coming)
   )
 }
 
@@ -89,9 +89,10 @@ const nobody = "Nobody has answered."
 
 test "a spokesperson answers for an elder who has heard, until the elder answers"
     with scenarios, test_tabs {
+  set_time_limit(2m)
   play(() => {
     (abena, ama, kwame, kojo) = usual_four()
-    id = announce_through(ama, words: planned())
+    id = announce_through(ama, words: next_week())
     tab = abena.open_tab("/news/{id}")
     expect not tab.is_visible("Akosua Mensah: Coming")
     expect answer_for_akosua(abena, id) fails e and e.message.contains("once they've heard")
@@ -100,10 +101,10 @@ test "a spokesperson answers for an elder who has heard, until the elder answers
     tab.click("Akosua Mensah: Coming")
     tab.click("I'll join from afar")
     expect tab.texts(css(".guests [aria-pressed=true]")) == ["I'll join from afar", "Coming"]
-    acknowledge(kwame, id, planned())
+    acknowledge(kwame, id, next_week())
     expect answer_for_akosua(ama, id) fails e and e.kind is :forbidden
 
-    edit_to(ama, id, at_the_hall(planned()))
+    edit_to(ama, id, at_the_hall(next_week()))
     abena_is_afar = "Joining from afar (1): Abena Mensah"
     expect guests_for(kojo, id) == [akosua_is_coming, abena_is_afar]
     opened = ama.send(Server.receipts.deliveries(id)).filter(it => it.is_opened)
@@ -126,16 +127,16 @@ test "a dropped spokesperson's answer is shown only if they can see the post"
   play(() => {
     (abena, ama, _, _) = usual_four()
     yaa = invited(abena, :yaa)
-    id = announce_through(ama, [(:akosua, :abena), (:kwame, :yaa)], words: planned())
+    id = announce_through(ama, [(:akosua, :abena), (:kwame, :yaa)], words: next_week())
     for client in [abena, yaa] {
-      client.send(Server.receipts.answer(id, Seen.of(planned().gathers_at()), :coming))
+      client.send(Server.receipts.answer(id, Seen.of(next_week().gathers_at()), :coming))
     }
 
     expect guests_for(ama, id) == ["Coming (2): Abena Mensah and Yaa Owusu"]
-    change(ama, id, :abena, none)
-    change(ama, id, :yaa, none, elder: :kwame)
+    change_spokesperson(ama, id, :abena, none)
+    change_spokesperson(ama, id, :yaa, none, elder: :kwame)
     expect guests_for(ama, id) == [nobody]
-    ama.send(Server.hosting.release(id, Seen.of(planned())))
+    release(ama, id, next_week())
     expect guests_for(ama, id) == ["Coming (1): Abena Mensah"]
   })
 }
@@ -144,20 +145,20 @@ test "an answer that outlasts a held edit tells the family of no unheard elder o
     with scenarios, test_tabs {
   play(() => {
     (abena, ama, _, kojo) = usual_four()
-    (id, moved) = (announce_through(ama, words: planned()), at_the_hall(planned()))
-    confirm(abena, id, words: planned())
+    (id, moved) = (announce_through(ama, words: next_week()), at_the_hall(next_week()))
+    confirm(abena, id, words: next_week())
     answer_for_akosua(abena, id)
     edit_to(ama, id, moved)
     expect guests_for(ama, id) == [akosua_is_coming]
 
     is_replaced = each(true, false)
-    if is_replaced { change(ama, id, :abena, :ama) }
-    ama.send(Server.hosting.release(id, Seen.of(moved)))
+    if is_replaced { change_spokesperson(ama, id, :abena, :ama) }
+    release(ama, id, moved)
     expect guests_for(kojo, id) == [nobody]
     confirm(if is_replaced { ama } else { abena }, id, words: moved)
     expect guests_for(kojo, id) == [if is_replaced { nobody } else { akosua_is_coming }]
 
-    ama.send(Server.hosting.take_down(id, Seen.of(moved)))
+    take_down(ama, id, moved)
     expect stored_rows("relayed").is_empty()
   })
 }

@@ -2,12 +2,12 @@ import calls { Seen }
 import test_tabs { BrowserTab, css }
 import server/scenarios { TestClient, stored_rows, wait }
 import ./helpers/mensahs { invited, organized, usual_four }
-import ./helpers/samples { birth, numbers }
+import ./helpers/samples { numbers }
 import ./helpers/screens { show_earlier, thread_on }
-import ./helpers/steps { announce, announce_through, change, write }
-import ./hosting
+import ./helpers/steps {
+  acknowledge, announce, announce_through, change_spokesperson, release, write,
+}
 import ./main { play }
-import ./news
 
 test "what an elder writes while news is held stays among the elders" with scenarios, test_tabs {
   play(() => {
@@ -19,7 +19,7 @@ test "what an elder writes while news is held stays among the elders" with scena
 
     tab = akosua.open_tab("/news/{id}")
     tab.type("Your reply", "And call your uncle.")
-    ama.send(Server.hosting.release(id, Seen.of(birth)))
+    release(ama, id)
     wait(5s)
     tab.click("Reply")
     wait(5s)
@@ -69,7 +69,7 @@ test "the notes on who reads a reply mention spokespeople while there are any"
       expect tab.is_checked("Only for the host, the elders and their spokespeople")
     }
 
-    change(ama, id, :abena, none)
+    change_spokesperson(ama, id, :abena, none)
     expect thread_on(elder) == ["I'll call her tonight."]
     expect elder.is_visible("Between the host and the elders")
     expect elder.is_checked("Only for the host and the elders")
@@ -119,7 +119,7 @@ test "private replies neither shorten a reader's page nor give it a button"
     (ama, kwame, kojo) = (invited(abena, :ama), invited(abena, :kwame), invited(abena, :kojo))
     id = announce(ama, [:kwame])
     write(kwame, id, numbers(1, 30), is_private: true)
-    kwame.send(Server.news.acknowledge(id, Seen.of(birth)))
+    acknowledge(kwame, id)
     write(abena, id, numbers(31, 80))
     write(kwame, id, numbers(81, 110), is_private: true)
     (reader, host) = (kojo.open_tab("/news/{id}"), ama.open_tab("/news/{id}"))
@@ -153,7 +153,7 @@ test "an open thread has each reply once, with no gaps, while others come and go
   play(() => {
     abena = organized()
     (kwame, kojo, id) = (invited(abena, :kwame), invited(abena, :kojo), announce(abena, [:kwame]))
-    kwame.send(Server.news.acknowledge(id, Seen.of(birth)))
+    acknowledge(kwame, id)
     write(abena, id, numbers(1, 110))
     tab = (if is_elder { kwame } else { kojo }).open_tab("/news/{id}")
     var visible = List.filled_by(110, i => i + 1), written = 110, oldest: Int? = none

@@ -2,9 +2,12 @@ import test_tabs { css }
 import server/scenarios { TestClient, checkpoint, move_clock, wait }
 import ./audience { Circle, Group }
 import ./helpers/mailboxes { mailbox }
-import ./helpers/mensahs { invited, organized, record_passing, Who }
+import ./helpers/mensahs { invited, organized, record_passing, remove_from_tree, Who }
 import ./helpers/samples { birth, outdooring }
-import ./helpers/steps { address_to, announce, headlines }
+import ./helpers/screens { elder_badges }
+import ./helpers/steps {
+  acknowledge, address_to, announce, headlines, release, take_down, update_readers,
+}
 import ./hosting
 import ./main { play }
 import ./news
@@ -17,7 +20,7 @@ test "editing a held post asks its elders again" with scenarios, test_tabs {
     abena = organized()
     (ama, akosua, kwame) = (invited(abena, :ama), invited(abena, :akosua), invited(abena, :kwame))
     id = announce(ama, [:akosua, :kwame])
-    akosua.send(Server.news.acknowledge(id, Seen.of(birth)))
+    acknowledge(akosua, id)
     wait(1m)
     tab = ama.open_tab("/news/{id}")
     tab.click("Edit")
@@ -25,14 +28,13 @@ test "editing a held post asks its elders again" with scenarios, test_tabs {
     tab.click("Save")
     expect tab.texts(css(".elders .badge")) == ["Waiting", "Waiting"] and tab.is_visible("Edited")
 
-    expect kwame.send(Server.news.acknowledge(id, Seen.of(birth))) fails e
-      and e.code == "changed_elsewhere"
-    kwame.send(Server.news.acknowledge(id, Seen.of(twins)))
+    expect acknowledge(kwame, id) fails e and e.code == "changed_elsewhere"
+    acknowledge(kwame, id, twins)
     expect headlines(abena) == []
 
     // Saving the same words undoes nothing.
     _ = ama.send(Server.revising.reword(id, Seen.of(true), Edit.of(twins, twins)))
-    akosua.send(Server.news.acknowledge(id, Seen.of(twins)))
+    acknowledge(akosua, id, twins)
     expect headlines(abena) == ["Twins!"] and not abena.send(Server.news.one(id)).was_edited
   })
 }
@@ -42,7 +44,7 @@ test "a post that's out stays out when its host, and only its host, edits it" wi
     abena = organized()
     (ama, kwame) = (invited(abena, :ama), invited(abena, :kwame))
     id = announce(ama, [:kwame])
-    kwame.send(Server.news.acknowledge(id, Seen.of(birth)))
+    acknowledge(kwame, id)
     expect ama.send(Server.revising.reword(id, Seen.of(true), Edit.of(birth, twins))) fails e
       and e.message.contains("has just gone out")
 
@@ -54,30 +56,26 @@ test "a post that's out stays out when its host, and only its host, edits it" wi
   })
 }
 
-fn elder_badges(reader: TestClient, id: Str) -> List<Text> {
-  reader.open_tab("/news/{id}").texts(css(".elders .badge"))
-}
-
 test "everyone is shown which elders heard a post before its edit" with scenarios, test_tabs {
   play(() => {
     abena = organized()
     [ama, kwame, efua, kojo, yaa] =
       [Who.ama, Who.kwame, Who.efua, Who.kojo, Who.yaa].map(who => invited(abena, who)) else never
     (id, edited) = (announce(ama, [:kwame, :efua]), Words { ..birth, message: "She is Adjoa." })
-    kwame.send(Server.news.acknowledge(id, Seen.of(birth)))
-    ama.send(Server.hosting.release(id, Seen.of(birth)))
+    acknowledge(kwame, id)
+    release(ama, id)
     _ = ama.send(Server.revising.reword(id, Seen.of(false), Edit.of(birth, edited)))
-    efua.send(Server.news.acknowledge(id, Seen.of(edited)))
+    acknowledge(efua, id, edited)
     abena.send(Server.recording.tie(Who.yaw.id(), :spouse, Who.yaa.id()))
-    ama.send(Server.revising.readdress(id, Seen.of(ama.send(Server.revising.drift(id)))))
+    update_readers(ama, id)
     for reader in [copy ama, copy kwame, kojo, yaa] {
       expect elder_badges(reader, id) == ["Heard before the edit", "Heard"]
     }
 
     other = announce(ama, [:kwame, :efua])
-    kwame.send(Server.news.acknowledge(other, Seen.of(birth)))
+    acknowledge(kwame, other)
     _ = ama.send(Server.revising.reword(other, Seen.of(true), Edit.of(birth, edited)))
-    for elder in [kwame, efua] { elder.send(Server.news.acknowledge(other, Seen.of(edited))) }
+    for elder in [kwame, efua] { acknowledge(elder, other, edited) }
     expect elder_badges(ama, other) == ["Heard", "Heard"]
   })
 }
@@ -88,12 +86,12 @@ test "what an elder heard doesn't depend on the server's clock" with scenarios, 
     abena = organized()
     (kwame, efua) = (invited(abena, :kwame), invited(abena, :efua))
     id = announce(abena, [:kwame, :efua])
-    kwame.send(Server.news.acknowledge(id, Seen.of(birth)))
-    abena.send(Server.hosting.release(id, Seen.of(birth)))
+    acknowledge(kwame, id)
+    release(abena, id)
     move_clock(before_edit)
     _ = abena.send(Server.revising.reword(id, Seen.of(false), Edit.of(birth, twins)))
     move_clock(after_edit)
-    efua.send(Server.news.acknowledge(id, Seen.of(twins)))
+    acknowledge(efua, id, twins)
     expect elder_badges(abena, id) == ["Heard before the edit", "Heard"]
   })
 }
@@ -131,7 +129,7 @@ test "an old post is the newest for someone who has just been added to it" with 
     _ = abena.send(Server.hosting.publish(address_to(abena, [:everyone], []), chairs))
     wait(1h)
     abena.send(Server.recording.tie(Who.yaw.id(), :spouse, Who.yaa.id()))
-    abena.send(Server.revising.readdress(id, Seen.of(abena.send(Server.revising.drift(id)))))
+    update_readers(abena, id)
     expect headlines(yaa) == ["Twins!", "Chairs"] and headlines(kojo) == ["Chairs", "Twins!"]
     expect not yaa.send(Server.news.one(id)).was_edited
   })
@@ -143,10 +141,10 @@ test "updating who gets a held post doesn't send it past its elders" with scenar
     (ama, kwame, yaa) = (invited(abena, :ama), invited(abena, :kwame), invited(abena, :yaa))
     id = announce(ama, [:kwame])
     abena.send(Server.recording.tie(Who.yaw.id(), :spouse, Who.yaa.id()))
-    ama.send(Server.revising.readdress(id, Seen.of(ama.send(Server.revising.drift(id)))))
+    update_readers(ama, id)
     expect headlines(abena) == [] and headlines(yaa) == []
 
-    kwame.send(Server.news.acknowledge(id, Seen.of(birth)))
+    acknowledge(kwame, id)
     expect headlines(abena) == ["A girl!"] and headlines(yaa) == ["A girl!"]
   })
 }
@@ -164,14 +162,6 @@ test "updating who gets a post adds nobody whom its host wasn't shown" with scen
 
 // ## An update that can't be made
 
-fn update_readers(host: TestClient, id: Text) {
-  host.send(Server.revising.readdress(id, Seen.of(host.send(Server.revising.drift(id)))))
-}
-
-fn remove(organizer: TestClient, who: Who) {
-  organizer.send(Server.recording.remove_person(who.id(), Seen.of(Details(who.person()))))
-}
-
 test "a post keeps its readers if its forebear is removed, and its host is told why"
     with scenarios, test_tabs {
   play(() => {
@@ -184,7 +174,7 @@ test "a post keeps its readers if its forebear is removed, and its host is told 
       :around(:alone, Who.yaa.id()),
     ]
     id = ama.send(Server.hosting.publish(address_to(ama, groups, []), words))
-    remove(abena, :akosua)
+    remove_from_tree(abena, :akosua)
     children = [Who.kwame, Who.efua, Who.yaw].map(who => who.id())
     abena.send(Server.recording.add_relative(children, :parent, Details(Who.akosua.person())))
 
@@ -196,7 +186,7 @@ test "a post keeps its readers if its forebear is removed, and its host is told 
 
     wait(1m)
     since = checkpoint()
-    ama.send(Server.hosting.take_down(id, Seen.of(words)))
+    take_down(ama, id, words)
     wait(1m)
     for who in others + [Who.kojo, Who.abena] {
       expect since.outgoing_calls(mailbox(who)).size == 1
@@ -211,7 +201,7 @@ test "only “One person” can be updated once its person is removed, and any o
     abena = organized()
     groups: List<Group> = [:around(:alone, Who.kojo.id()), :around(circle, Who.akosua.id())]
     id = abena.send(Server.hosting.publish(address_to(abena, groups, []), birth))
-    if is_removed { remove(abena, :akosua) } else { record_passing(abena, :akosua) }
+    if is_removed { remove_from_tree(abena, :akosua) } else { record_passing(abena, :akosua) }
     seen = Seen.of(abena.send(Server.revising.drift(id)))
     expect abena.post_call(Server.revising.readdress(id, seen)).status()
       == if is_removed and circle != :alone { 400 } else { 200 }

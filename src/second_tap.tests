@@ -6,8 +6,9 @@ import server/scenarios { TestClient, checkpoint, wait }
 import ./helpers/mailboxes { mailbox }
 import ./helpers/mensahs { invited, record_passing, usual_four, Who }
 import ./helpers/samples { outdooring }
-import ./helpers/steps { acknowledge, announce_through, change, confirm, edit_to, headlines }
-import ./hosting
+import ./helpers/steps {
+  acknowledge, announce_through, change_spokesperson, confirm, edit_to, headlines, release,
+}
 import ./main { play }
 import ./news
 import ./post { Words }
@@ -142,9 +143,9 @@ test "taps on one spot speak for one elder, whatever happens between them"
       match event {
         :nothing => wait(10m)
         :efua_hears => acknowledge(efua, id, words)
-        :dropped(elder) => change(ama, id, :kwame, none, elder)
+        :dropped(elder) => change_spokesperson(ama, id, :kwame, none, elder)
         :passes_on(elder) => record_passing(abena, elder)
-        :released => ama.send(Server.hosting.release(id, Seen.of(words)))
+        :released => release(ama, id, words)
         :edited(lines) => edit_to(ama, id, with_lines(lines))
       } catch _ {}
 

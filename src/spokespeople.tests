@@ -4,9 +4,8 @@ import test_tabs { BrowserTab, css }
 import server/scenarios { TestClient, wait }
 import ./helpers/mensahs { invited, record_passing, usual_four, Who }
 import ./helpers/samples { birth }
-import ./helpers/screens { marks }
-import ./helpers/steps { acknowledge, announce, announce_through, confirm, headlines }
-import ./hosting
+import ./helpers/screens { elder_badges }
+import ./helpers/steps { acknowledge, announce, announce_through, confirm, headlines, release }
 import ./main { play }
 import ./news
 import ./post { Words }
@@ -20,7 +19,7 @@ test "a spokesperson sees a post at once, and keeps it, even from outside its au
     yaa = invited(abena, :yaa)
     id = announce_through(ama, [(:akosua, :yaa)])
     expect headlines(yaa) == ["A girl!"] and headlines(kojo) == [] and headlines(abena) == []
-    ama.send(Server.hosting.release(id, Seen.of(birth)))
+    release(ama, id)
     expect headlines(yaa) == ["A girl!"] and headlines(kojo) == ["A girl!"]
   })
 }
@@ -71,7 +70,7 @@ test "a spokesperson's confirmation counts for the elder, and is shown as the sp
     (abena, ama, kwame, kojo) = usual_four()
     id = announce_through(ama)
     for insider in [copy ama, copy kwame, copy abena] {
-      expect marks(insider, id) == ["Waiting for Abena Mensah", "Waiting"]
+      expect elder_badges(insider, id) == ["Waiting for Abena Mensah", "Waiting"]
     }
 
     tab = abena.open_tab("/")
@@ -80,7 +79,7 @@ test "a spokesperson's confirmation counts for the elder, and is shown as the sp
     tab.click("I have told Akosua Mensah")
     expect buttons(tab) == [] and headlines(kojo) == []
     acknowledge(kwame, id)
-    expect marks(kojo, id) == ["Heard through Abena Mensah", "Heard"]
+    expect elder_badges(kojo, id) == ["Heard through Abena Mensah", "Heard"]
   })
 }
 
@@ -97,7 +96,8 @@ test "an elder who speaks for two others has a button for each" with scenarios, 
     expect buttons(tab) == ["I have told Yaw Mensah"] and headlines(kojo) == []
     expect tab.is_visible("2 of 3 acknowledged. The wider family can't see this yet.")
     tab.click("I have told Yaw Mensah")
-    expect marks(kojo, id) == ["Heard through Efua Owusu", "Heard through Efua Owusu", "Heard"]
+    expect elder_badges(kojo, id)
+      == ["Heard through Efua Owusu", "Heard through Efua Owusu", "Heard"]
   })
 }
 
@@ -116,7 +116,8 @@ test "a host who speaks for one elder still waits for the other" with scenarios,
     (_, ama, _, kojo) = usual_four()
     id = announce_through(ama, [(:akosua, :ama)])
     ama.open_tab("/news/{id}").click("I have told Akosua Mensah")
-    expect marks(ama, id) == ["Heard through Ama Boateng", "Waiting"] and headlines(kojo) == []
+    expect elder_badges(ama, id) == ["Heard through Ama Boateng", "Waiting"]
+      and headlines(kojo) == []
   })
 }
 
@@ -129,13 +130,13 @@ test "a confirmation is for the words that were on the screen" with scenarios, t
     confirm(abena, id)
     _ = ama.send(Server.revising.reword(id, Seen.of(true), Edit.of(birth, second)))
     expect confirm(abena, id) fails e and e.code == "changed_elsewhere"
-    expect marks(ama, id) == ["Waiting for Abena Mensah", "Waiting"]
+    expect elder_badges(ama, id) == ["Waiting for Abena Mensah", "Waiting"]
 
     confirm(abena, id, words: second)
     acknowledge(kwame, id, second)
     _ = ama.send(Server.revising.reword(id, Seen.of(false), Edit.of(second, third)))
     confirm(abena, id, words: third)  // The first one stands.
-    expect marks(kojo, id)
+    expect elder_badges(kojo, id)
       == ["Heard through Abena Mensah before the edit", "Heard before the edit"]
   })
 }
@@ -167,14 +168,14 @@ test "the wider family is told only of a spokesperson through whom an elder hear
     acknowledge(kwame, id)
     expect buttons(esi.open_tab("/news/{id}")) == []
     confirm(esi, id, :kwame)  // from a screen that's out of date
-    expect marks(ama, id) == ["Waiting for Abena Mensah", "Heard"]
+    expect elder_badges(ama, id) == ["Waiting for Abena Mensah", "Heard"]
 
-    ama.send(Server.hosting.release(id, Seen.of(birth)))
+    release(ama, id)
     tab = kojo.open_tab("/news/{id}")
-    expect tab.texts(css(".elders b")) == ["Kwame Mensah"] and marks(kojo, id) == ["Heard"]
+    expect tab.texts(css(".elders b")) == ["Kwame Mensah"] and elder_badges(kojo, id) == ["Heard"]
     for name in ["Esi", "Abena"] { expect not tab.received_text().contains(name) }
     abena.open_tab("/news/{id}").click("I have told Akosua Mensah")
-    expect marks(kojo, id) == ["Heard through Abena Mensah", "Heard"]
+    expect elder_badges(kojo, id) == ["Heard through Abena Mensah", "Heard"]
   })
 }
 
@@ -184,7 +185,7 @@ test "a post tops a spokesperson's list until all of their elders have heard" wi
     id = announce_through(ama, [(:akosua, :abena), (:kwame, :abena)])
     wait(1h)
     _ = announce(ama, [], Words { ..birth, headline: "Chairs" })
-    if each(true, false) { ama.send(Server.hosting.release(id, Seen.of(birth))) }
+    if each(true, false) { release(ama, id) }
     acknowledge(kwame, id)
     expect headlines(abena) == ["A girl!", "Chairs"]
     if each(true, false) { confirm(abena, id) } else { record_passing(abena, :akosua) }

@@ -7,10 +7,10 @@ import server/scenarios { TestClient, wait }
 import ./helpers/mensahs { invited, organized, usual_four }
 import ./helpers/samples { birth }
 import ./helpers/screens { drafted }
-import ./helpers/steps { announce, announce_through, change, headlines }
-import ./hosting
+import ./helpers/steps {
+  acknowledge, announce, announce_through, change_spokesperson, headlines, release, take_down,
+}
 import ./main { play }
-import ./news
 import ./replies
 
 type Absence = staying | reloading | going_back | following_a_link | closing_the_tab
@@ -58,10 +58,9 @@ test "a private reply stays private" with scenarios, test_tabs {
   play(() => {
     abena = organized()
     (kwame, kojo, id) = (invited(abena, :kwame), invited(abena, :kojo), announce(abena, [:kwame]))
-    releasing = Server.hosting.release(id, Seen.of(birth))
-    if goes_out is :before_opening { abena.send(releasing) }
+    if goes_out is :before_opening { release(abena, id) }
     var tab = kwame.open_tab("/news/{id}")
-    if goes_out is :before_typing { abena.send(releasing) }
+    if goes_out is :before_typing { release(abena, id) }
     wait(3s)
     if not tab.is_checked(private_box) { tab.click(private_box) }
     if is_second {
@@ -71,7 +70,7 @@ test "a private reply stays private" with scenarios, test_tabs {
     }
 
     tab.type("Your reply", secret)
-    tab = interrupt(kwame, tab, absence, () => abena.send(releasing))
+    tab = interrupt(kwame, tab, absence, () => release(abena, id))
     tab.click("Reply")
     expect kojo.send(Server.replies.list(id, none)).newest == []
     expect abena.send(Server.replies.list(id, none)).newest.last()?.text == secret
@@ -87,8 +86,8 @@ test "a dropped spokesperson's private reply isn't sent to the family until they
     var tab = abena.open_tab("/news/{id}")
     tab.type("Your reply", secret)
     tab = interrupt(abena, tab, absence, () => {
-      change(ama, id, :abena, none)
-      ama.send(Server.hosting.release(id, Seen.of(birth)))
+      change_spokesperson(ama, id, :abena, none)
+      release(ama, id)
     })
 
     tab.click("Reply")
@@ -106,8 +105,7 @@ test "an edit for the elders to hear doesn't go straight out" with scenarios, te
     (kwame, kojo, id) = (invited(abena, :kwame), invited(abena, :kojo), announce(abena, [:kwame]))
     var tab = abena.open_tab("/news/{id}/edit")
     tab.type("Headline", secret)
-    acknowledging = Server.news.acknowledge(id, Seen.of(birth))
-    tab = interrupt(abena, tab, absence, () => kwame.send(acknowledging))
+    tab = interrupt(abena, tab, absence, () => acknowledge(kwame, id))
     tab.click("Save")
     expect headlines(kojo) == [birth.headline]
   })
@@ -175,7 +173,6 @@ test "a reply can still be copied if its post is taken down" with scenarios, tes
     (kojo, id) = (invited(abena, :kojo), announce(abena, []))
     tab = kojo.open_tab("/news/{id}")
     tab.type("Your reply", secret)
-    taking_down = Server.hosting.take_down(id, Seen.of(birth))
-    _ = interrupt(kojo, tab, each(:staying, :reloading), () => abena.send(taking_down))
+    _ = interrupt(kojo, tab, each(:staying, :reloading), () => take_down(abena, id))
   })
 }

@@ -4,9 +4,9 @@ import test_tabs { BrowserTab, css }
 import server/scenarios { TestClient, anonymous, as_user, checkpoint, wait }
 import ./account
 import ./helpers/mailboxes { mailed_code }
-import ./helpers/mensahs { invited, organized, usual_four, Who }
+import ./helpers/mensahs { disable, invited, organized, usual_four, Who }
 import ./helpers/samples { birth }
-import ./helpers/screens { drafted_to, marks, name_elder, name_spokesperson }
+import ./helpers/screens { drafted_to, elder_badges, name_elder, name_spokesperson }
 import ./helpers/steps { acknowledge, announce, announce_through, confirm, headlines }
 import ./main { play }
 import ./membership
@@ -15,10 +15,6 @@ import ./receipts
 import ./reset
 
 const advice = "Name a spokesperson who can sign in, to carry it to them."
-
-fn account_id(organizer: TestClient, who: Who) -> Text {
-  organizer.send(Server.membership.list()).first_where(it => it.place == who.id())?.id else never
-}
 
 // The badge beside their name in one part of the screen, or "".
 fn mark(tab: BrowserTab, part: Literal, who: Who) -> Text {
@@ -32,7 +28,7 @@ test "a host is told which elders can't sign in, and the other elders aren't"
     (ama, kwame, _) = (invited(abena, :ama), invited(abena, :kwame), invited(abena, :yaw))
     since = checkpoint()
     abena.send(Server.membership.invite(Who.efua.id(), "efua@example.com"))
-    abena.send(Server.membership.set_disabled(account_id(abena, :yaw), true))
+    disable(abena, :yaw)
 
     elders: List<Who> = [:kwame, :efua, :yaw, :akosua]
     host = drafted_to(ama, :akosua)
@@ -58,8 +54,8 @@ test "someone who is disabled later still shows what they did" with scenarios, t
     abena = organized()
     (yaw, id) = (invited(abena, :yaw), announce(abena, [:yaw]))
     yaw.send(Server.receipts.mark_opened(id))
-    yaw.send(Server.news.acknowledge(id, Seen.of(birth)))
-    abena.send(Server.membership.set_disabled(account_id(abena, :yaw), true))
+    acknowledge(yaw, id)
+    disable(abena, :yaw)
     host = abena.open_tab("/news/{id}")
     host.click(css("summary"))
     expect mark(host, ".elders", :yaw) == "Heard" and mark(host, ".roll", :yaw) == "Opened"
@@ -101,7 +97,7 @@ test "a host finds a spokesperson who can sign in, for a post that was sent with
     expect host.texts(css(".elders .badge")) == ["Waiting for Esi Mensah", "Heard"]
     expect host.texts(css(".elders .danger")) == [] and headlines(kojo) == []
 
-    abena.send(Server.membership.set_disabled(account_id(abena, :esi), true))
+    disable(abena, :esi)
     wait(5s)
     expect host.texts(css(".elders .danger")) == ["Esi Mensah can't sign in."]
     elder = kwame.open_tab("/news/{id}")
@@ -112,7 +108,7 @@ test "a host finds a spokesperson who can sign in, for a post that was sent with
     expect host.texts(css(".elders .badge")) == ["No account", "Heard"]
     pick_spokesperson(host, "Name a", :kojo)
     confirm(kojo, id)
-    expect marks(abena, id) == ["Heard through Kojo Owusu", "Heard"]
+    expect elder_badges(abena, id) == ["Heard through Kojo Owusu", "Heard"]
   })
 }
 

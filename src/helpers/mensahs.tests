@@ -8,7 +8,7 @@
 //          Abena              Esi     =     Kojo          Ama = Daniel
 //                                                             │
 //                                                            Baby
-import calls { Edit }
+import calls { Edit, Seen }
 import server/scenarios { TestClient, anonymous, as_user, checkpoint }
 import ../account
 import ../membership
@@ -109,6 +109,25 @@ pub fn usual_four() -> (TestClient, TestClient, TestClient, TestClient) {
   (copy abena, invited(abena, :ama), invited(abena, :kwame), invited(abena, :kojo))
 }
 
+// Those who get Ama's news for Akosua's descendants and their spouses, apart from Baby.
+pub const the_nine: List<Who> = [:kwame, :efua, :yaw, :adwoa, :kofi, :kojo, :esi, :daniel, :abena]
+
+// Everyone who is living has joined, apart from Akosua and Baby.
+pub type Clients { joined: Map<Who, TestClient> }
+
+pub fn Clients.new() -> Clients {
+  abena = organized()
+  Clients {
+    joined: Map.of(the_nine + [Who.ama, Who.yaa], who => {
+      (who, if who is :abena { copy abena } else { invited(abena, who) })
+    }),
+  }
+}
+
+pub fn Clients.of(self, who: Who) -> TestClient { @joined.get(who) else never }
+
+// ## What the organizer records
+
 pub fn record_passing(organizer: TestClient, who: Who) {
   living = Details(who.person())
   late = Details { ..living, is_late: true }
@@ -119,4 +138,16 @@ pub fn put_record_right(organizer: TestClient, who: Who) {
   living = Details(who.person())
   late = Details { ..living, is_late: true }
   _ = organizer.send(Server.recording.change_person(who.id(), Edit.of(late, living)))
+}
+
+pub fn remove_from_tree(organizer: TestClient, who: Who) {
+  organizer.send(Server.recording.remove_person(who.id(), Seen.of(Details(who.person()))))
+}
+
+pub fn account_id(organizer: TestClient, who: Who) -> Text {
+  organizer.send(Server.membership.list()).first_where(it => it.place == who.id())?.id else never
+}
+
+pub fn disable(organizer: TestClient, who: Who) {
+  organizer.send(Server.membership.set_disabled(account_id(organizer, who), true))
 }

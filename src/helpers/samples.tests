@@ -17,6 +17,10 @@ pub fn outdooring(day: Str, zone_name: Str = "Africa/Accra", at: Str = "05:30") 
   Words { ..birth, headline: "Outdooring on {day}", gathering }
 }
 
+pub fn today_at_noon() -> Words { outdooring("2027-03-01", at: "12:00") }
+
+pub fn next_week() -> Words { outdooring("2027-03-08") }
+
 pub fn at_venue(words: Words, venue: Venue) -> Words {
   gathering = words.gathering else return words
   Words { ..words, gathering: Gathering { ..gathering, venue } }

@@ -34,7 +34,7 @@ pub fn name_spokesperson(tab: BrowserTab, elder: Who, spokesperson: Who) {
 }
 
 // What's beside each elder on their screen.
-pub fn marks(reader: TestClient, id: Text) -> List<Text> {
+pub fn elder_badges(reader: TestClient, id: Text) -> List<Text> {
   reader.open_tab("/news/{id}").texts(css(".elders .badge"))
 }
 

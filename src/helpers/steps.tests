@@ -47,7 +47,20 @@ pub fn edit_to(host: TestClient, id: Text, words: Words) {
   _ = host.send(Server.revising.reword(id, Seen.of(story.awaited > 0), Edit.of(story.words, words)))
 }
 
-pub fn change(host: TestClient, id: Text, from: Who?, to: Who?, elder: Who = :akosua) {
+pub fn update_readers(host: TestClient, id: Text) {
+  host.send(Server.revising.readdress(id, Seen.of(host.send(Server.revising.drift(id)))))
+}
+
+pub fn release(host: TestClient, id: Text, words: Words = birth) {
+  host.send(Server.hosting.release(id, Seen.of(words)))
+}
+
+pub fn take_down(host: TestClient, id: Text, words: Words = birth) {
+  host.send(Server.hosting.take_down(id, Seen.of(words)))
+}
+
+// `from` is the spokesperson whom the host was shown.
+pub fn change_spokesperson(host: TestClient, id: Text, from: Who?, to: Who?, elder: Who = :akosua) {
   host.send(Server.revising.change_spokesperson(id, elder.id(), Seen.of(from?.id()), to?.id()))
 }
 
