@@ -2,10 +2,8 @@
 import calls { Edit, Seen }
 import tasks
 import test_tabs { css }
-import server/scenarios {
-  Checkpoint, OutgoingCall, TestClient, checkpoint, kill, set_peer, start, stored_rows, wait,
-}
-import ./helpers/mailboxes { mailbox }
+import server/scenarios { Checkpoint, checkpoint, kill, set_peer, start, stored_rows, wait }
+import ./helpers/mailboxes { Mail, mail_to, mailbox, only_mail_to, quiet_moment }
 import ./helpers/mensahs {
   Clients, disable, invited, organized, record_passing, the_nine, usual_four, Who,
 }
@@ -23,18 +21,7 @@ import ./recording
 import ./replies
 import ./revising
 
-const subject = "A family gathering has been called off"
-
-// Lets the mail so far go out.
-fn quiet_moment() -> Checkpoint {
-  wait(1m)
-  checkpoint()
-}
-
-fn only_mail_to(since: Checkpoint, who: Who) -> OutgoingCall {
-  [sent] = since.outgoing_calls(mailbox(who)) else panic("{who.name} should have one mail")
-  sent
-}
+const subject = Mail.call_off.subject
 
 // Each of `told` has had one mail, which is a call-off with this link, and nobody else has had any.
 fn expect_told(since: Checkpoint, told: [Who], path: Str = "/") {
@@ -241,7 +228,7 @@ test "a take-down, an edit and the last acknowledgment that race call it off onc
     expect statuses[..2].count(status => status == 200) == 1
     has_gone_out = statuses[2] == 200
     for who in [Who.kwame, Who.kojo] {
-      expect since.outgoing_calls(mailbox(who)).count(sent => sent.header("subject") == subject)
+      expect mailbox(since, who).count(sent => sent.header("subject") == subject)
         == if who is :kwame or has_gone_out { 1 } else { 0 }
     }
   })
@@ -267,8 +254,7 @@ test "a call-off isn't sent once the post has a gathering again, unless that's c
     for who in the_nine {
       var expected: List<Text> = [if is_taken_down { subject } else { "Family news" }]
       if who is :kwame { expected.push(subject) }  // for the other post
-      expect since.outgoing_calls(mailbox(who)).map(it => it.header("subject")).sorted()
-        == expected.sorted()
+      expect mailbox(since, who).map(it => it.header("subject")).sorted() == expected.sorted()
     }
   })
 }
@@ -299,10 +285,6 @@ test "a call-off isn't sent to someone who has lost the post, even if that's the
     told: List<Who> = if is_held { [:kwame] } else { the_nine.filter(who => who != :adwoa) }
     expect_told(since, told, if is_taken_down { "/" } else { "/news/{id}" })
   })
-}
-
-fn subjects_to(since: Checkpoint, who: Who) -> List<Text> {
-  since.outgoing_calls(mailbox(who)).map(it => Text(it.header("subject")))
 }
 
 test "a new venue or date that's still waiting isn't mailed after a call-off" with scenarios {
@@ -347,9 +329,7 @@ test "a call-off takes the place of a held post's first mail, and its release is
     release(ama, id, without_gathering())
     wait(1m)
     expect afterwards.outgoing_calls("MAIL").size == 8
-    for who in the_nine.filter(who => who != :kwame) {
-      expect subjects_to(afterwards, who) == ["Family news"]
-    }
+    for who in the_nine.filter(who => who != :kwame) { expect mail_to(afterwards, who) == [:news] }
   })
 }
 
@@ -416,7 +396,7 @@ test "no mail from before a call-off is sent after it, and no other post's is lo
     set_peer("smtp", :ok)
     wait(30m)
     for (who, had_it) in guests {
-      sent = since.outgoing_calls(mailbox(who))
+      sent = mailbox(since, who)
       expect sent.filter(it => not it.contains(other)).map(it => Text(it.header("subject")))
         == if had_it { [subject] } else { [] }
       expect sent.count(it => it.contains(other)) == if who is :yaa { 0 } else { 1 }

@@ -1,6 +1,6 @@
 import calls { Edit }
 import test_tabs { BrowserTab, css }
-import server/scenarios { TestClient, kill, start, stored_rows, wait }
+import server/scenarios { kill, start, stored_rows, wait }
 import ./helpers/mensahs { invited, organized, remove_from_tree, Who }
 import ./helpers/samples { birth }
 import ./helpers/screens { drafted, drafted_to, name_elder, name_spokesperson }

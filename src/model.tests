@@ -3,6 +3,7 @@
 // told of the elders, and how much mail they've had. The host takes the post down at the end.
 import calls { Edit, Seen }
 import server/scenarios { Checkpoint, TestClient, checkpoint, kill, start, wait }
+import ./helpers/mailboxes { mailbox }
 import ./helpers/mensahs { invited, organized, put_record_right, record_passing, Who }
 import ./helpers/samples { birth, outdooring }
 import ./helpers/steps { announce_through, confirm, headlines, take_down }
@@ -247,7 +248,7 @@ fn play_act(
 fn compare_mail(since: Checkpoint, model: Model) {
   wait(5s)  // for the mail, which a crash could repeat if it were still being sent
   for who in cast {
-    sent = since.outgoing_calls("MAIL {who.name}@")
+    sent = mailbox(since, who)
     expect sent.size == model.mailed.count(one => one == who)
     expect sent.count(mail => mail.contains("called off"))
       == model.told_it_is_off.count(one => one == who)
@@ -339,8 +340,7 @@ test "the server agrees with a plain model of a post's life" (
 
       compare(clients, id, since, model)
       for who in cast.filter(one => model.to_tell(one).is_empty()) {
-        expect not before_step.outgoing_calls("MAIL {who.name}@")
-          .any(it => it.contains("Please tell"))
+        expect not mailbox(before_step, who).any(it => it.contains("Please tell"))
       }
     }
 

@@ -1,6 +1,6 @@
 import tasks
 import test_tabs { css }
-import server/scenarios { TestClient, anonymous, wait }
+import server/scenarios { anonymous, wait }
 import ./helpers/mensahs { invited, organized, Who }
 import ./helpers/samples { birth }
 import ./helpers/steps { acknowledge, announce, headlines, release }

@@ -1,8 +1,6 @@
 import calls { Edit, Seen }
-import server/scenarios {
-  Checkpoint, TestClient, checkpoint, kill, last_as_reply, set_peer, start, wait,
-}
-import ./helpers/mailboxes { mailbox }
+import server/scenarios { checkpoint, kill, set_peer, start, wait }
+import ./helpers/mailboxes { Mail, mail_to, mail_to_each, mailbox, only_mail_to, quiet_moment }
 import ./helpers/mensahs { invited, organized, usual_four, Who }
 import ./helpers/samples { at_the_hall, at_venue, birth, outdooring }
 import ./helpers/steps {
@@ -16,11 +14,6 @@ import ./receipts
 import ./recording
 import ./revising
 
-fn mail_counts(since: Checkpoint, people: [Who]) -> List<Int> {
-  wait(1m)
-  people.map(who => Int(since.outgoing_calls(mailbox(who)).size))
-}
-
 test "each person is mailed once, when their turn comes" with scenarios {
   play(() => {
     abena = organized()
@@ -28,14 +21,12 @@ test "each person is mailed once, when their turn comes" with scenarios {
       (invited(abena, :yaw), invited(abena, :efua), invited(abena, :kojo), invited(abena, :yaa))
     (since, people) = (checkpoint(), [Who.yaw, Who.efua, Who.kojo, Who.yaa])
     id = announce(yaw, [:efua])
-    expect mail_counts(since, people) == [0, 1, 0, 0]
+    expect mail_to_each(since, people) == [[], [:hear_first], [], []]
 
     if each(true, false) { release(yaw, id) }
     acknowledge(efua, id)
-    expect mail_counts(since, people) == [0, 1, 1, 0]
-    lines = last_as_reply(since.outgoing_calls("MAIL kojo@example.com")).body
-      .lines()
-      .map(line => Text(line))
+    expect mail_to_each(since, people) == [[], [:hear_first], [:news], []]
+    lines = only_mail_to(since, :kojo).body.lines().map(line => Text(line))
     expect lines[0] == "Yaw Mensah, your mother's brother, has news for you."
     expect lines[2] == "https://app.example/news/{id}"
   })
@@ -51,13 +42,14 @@ test "mail goes again to an elder who is asked again, and to all if a gathering 
     acknowledge(efua, id)
     twins = Words { ..birth, headline: "Twins!" }
     _ = abena.send(Server.revising.reword(id, Seen.of(true), Edit.of(birth, twins)))
-    expect mail_counts(since, people) == [2, 1, 0]
+    expect mail_to_each(since, people) == [[:hear_first, :hear_first], [:hear_first], []]
 
     release(abena, id, twins)
     _ = abena.send(
       Server.revising.reword(id, Seen.of(false), Edit.of(twins, outdooring("2027-03-08")))
     )
-    expect mail_counts(since, people) == [3, 2, 2]
+    expect mail_to_each(since, people)
+      == [[:hear_first, :hear_first, :news], [:hear_first, :news], [:news, :news]]
   })
 }
 
@@ -66,7 +58,7 @@ test "no news is mailed to an address whose invitation hasn't been accepted" wit
     (abena, since) = (organized(), checkpoint())
     abena.send(Server.membership.invite(Who.kojo.id(), "kojo@example.com"))
     _ = announce(abena, [])
-    expect mail_counts(since, [:kojo]) == [1]  // the invitation
+    expect mail_to(since, :kojo) == [:invitation]
   })
 }
 
@@ -80,11 +72,11 @@ test "mail that waits for the relay goes only to those who still have the post" 
     take_down(abena, mistake)
     abena.send(Server.recording.untie(Who.adwoa.id(), :spouse, Who.kwame.id()))
     update_readers(abena, id)
-    expect mail_counts(since, [:kojo, :adwoa]) == [0, 0]
+    expect mail_to_each(since, [:kojo, :adwoa]) == [[], []]
 
     set_peer("smtp", :ok)
     wait(15m)
-    expect mail_counts(since, [:kojo, :adwoa]) == [1, 0]
+    expect mail_to_each(since, [:kojo, :adwoa]) == [[:news], []]
   })
 }
 
@@ -100,10 +92,9 @@ test "a mail that a crash repeats has the same id, so that a mailbox shows it on
     start([])
     wait(5m)
     _ = announce(abena, [])
-    expect mail_counts(since, [:kojo]) == [3]
-    [first, repeated, other] = since.outgoing_calls("MAIL kojo@example.com")
-        .map(sent => sent.header("message-id"))
-      else never
+    expect mail_to(since, :kojo) == [:news, :news, :news]
+    [first, repeated, other] =
+      mailbox(since, :kojo).map(sent => sent.header("message-id")) else never
     expect first == repeated and first != other
   })
 }
@@ -113,26 +104,14 @@ test "an elder's mail asks them to acknowledge, and no mail or log has the news"
     abena = organized()
     (_, since) = (invited(abena, :efua), checkpoint())
     _ = announce(abena, [:efua])
-    expect mail_counts(since, [:efua]) == [1]
-    expect last_as_reply(since.outgoing_calls("MAIL efua@example.com")).body
+    expect mail_to(since, :efua) == [:hear_first]
+    expect only_mail_to(since, :efua).body
       .starts_with("Abena Mensah, your brother's daughter, would like you to hear some news first.")
     expect since.places_reached(birth.headline) == [] and since.places_reached(birth.message) == []
   })
 }
 
 // ## When a venue changes
-
-const has_news = "has news for you."
-const asks_to_hear = "would like you to hear some news first."
-const is_off = "has called off a gathering."
-const has_new_place = "has changed the place of a gathering."
-
-// How each mail to them begins, after the words that introduce Ama.
-fn mail_to(since: Checkpoint, who: Who) -> List<Text> {
-  wait(1m)
-  since.outgoing_calls(mailbox(who))
-    .map(sent => Text(sent.body.lines()[0].cut_last(',').1?.trim() else ""))
-}
 
 test "guests are mailed when a venue changes, and keep their answers" with scenarios {
   play(() => {
@@ -141,23 +120,22 @@ test "guests are mailed when a venue changes, and keep their answers" with scena
     (planned, guests) = (outdooring("2027-03-08"), [Who.abena, Who.kojo, Who.esi])
     id = announce(ama, [], planned)
     kojo.send(Server.receipts.answer(id, Seen.of(planned.gathers_at()), :coming))
-    wait(1m)
 
-    since = checkpoint()
+    since = quiet_moment()
     edit_to(ama, id, at_the_hall(planned))
-    for who in guests { expect mail_to(since, who) == [has_new_place] }
-    expect last_as_reply(since.outgoing_calls("MAIL kojo@example.com")).body.lines().join(" ")
-      == "Ama Boateng, your sister, {has_new_place}  https://app.example/news/{id}"
+    for who in guests { expect mail_to(since, who) == [:new_venue] }
+    expect only_mail_to(since, :kojo).body.lines().join(" ")
+      == "Ama Boateng, your sister, {Mail.new_venue.opening}  https://app.example/news/{id}"
     for secret in ["The family house", "The church hall", planned.headline] {
       expect since.places_reached(secret) == []
     }
 
     edit_to(ama, id, Words { ..at_the_hall(planned), message: "Wear white." })
-    expect mail_counts(since, guests) == [1, 1, 1]
+    expect mail_to_each(since, guests) == [[:new_venue], [:new_venue], [:new_venue]]
     expect kojo.send(Server.receipts.guest_list(id)).my_answer == :coming
 
     edit_to(ama, id, at_venue(outdooring("2027-03-09"), "The school"))
-    for who in guests { expect mail_to(since, who) == [has_new_place, has_news] }
+    for who in guests { expect mail_to(since, who) == [:new_venue, :news] }
     expect kojo.send(Server.receipts.guest_list(id)).guests == [] and mail_to(since, :ama) == []
   })
 }
@@ -171,11 +149,11 @@ test "a new venue isn't mailed while its post is held, or once it has begun" wit
     edit_to(ama, id, at_the_hall(planned))
     expect mail_to(since, :kojo) == []
     acknowledge(kwame, id, at_the_hall(planned))
-    expect mail_to(since, :kojo) == [has_news]
+    expect mail_to(since, :kojo) == [:news]
 
     wait(1h)
     edit_to(ama, id, at_venue(planned, "The school"))
-    expect mail_counts(since, [:ama, :kwame, :kojo]) == [0, 1, 1]
+    expect mail_to_each(since, [:ama, :kwame, :kojo]) == [[], [:hear_first], [:news]]
   })
 }
 
@@ -216,15 +194,15 @@ test "any edit to where or when to go is mailed once, to just those who have the
     edit_to(ama, id, edited)
     has_new_time = timing is :another_day | :called_off
     is_called_off = timing is :called_off and stage != :begun
-    asking: List<Text> = [asks_to_hear]
     for who in [Who.ama, Who.kwame, Who.efua, Who.kojo, Who.esi, Who.yaa] {
       expect mail_to(since, who) == match (stage, who) {
-        (_, :kwame | :efua) | (:released | :out, :kojo) if is_called_off => [is_off]
-        (:held, :kwame) if edited != planned => asking
-        (:held, :efua) if has_new_time => asking
+        (:held, :kwame | :efua) if is_called_off => [:call_off_with_request]
+        (_, :kwame | :efua) | (:released | :out, :kojo) if is_called_off => [:call_off]
+        (:held, :kwame) if edited != planned => [:hear_first]
+        (:held, :efua) if has_new_time => [:hear_first]
         (:held, _) | (_, :ama | :esi | :yaa) => []
-        _ if has_new_time => [has_news]
-        (:released | :out, _) if has_new_venue => [has_new_place]
+        _ if has_new_time => [:news]
+        (:released | :out, _) if has_new_venue => [:new_venue]
         else => []
       }
     }
@@ -237,8 +215,6 @@ test "any edit to where or when to go is mailed once, to just those who have the
 
 // ## To spokespeople
 
-const asks_to_carry = "asks you to carry news to an elder."
-
 test "a spokesperson is asked to carry the news, and isn't mailed again when it goes out"
     with scenarios {
   play(() => {
@@ -246,11 +222,11 @@ test "a spokesperson is asked to carry the news, and isn't mailed again when it 
     (since, people) = (checkpoint(), [Who.abena, Who.kwame, Who.kojo, Who.ama])
     id = announce_through(ama)
     confirm(abena, id)
-    expect mail_counts(since, people) == [1, 1, 0, 0]
-    expect last_as_reply(since.outgoing_calls(mailbox(:abena))).body
-      .starts_with("Ama Boateng, your father's sister's daughter, {asks_to_carry}")
+    expect mail_to_each(since, people) == [[:carry], [:hear_first], [], []]
+    expect only_mail_to(since, :abena).body
+      .starts_with("Ama Boateng, your father's sister's daughter, {Mail.carry.opening}")
     acknowledge(kwame, id)
-    expect mail_counts(since, people) == [1, 1, 1, 0]
+    expect mail_to_each(since, people) == [[:carry], [:hear_first], [:news], []]
     for secret in [birth.headline, birth.message] { expect since.places_reached(secret) == [] }
   })
 }
@@ -261,13 +237,12 @@ test "someone with several parts gets one mail for a change, and the host gets n
     (abena, ama, _, _) = usual_four()
     (efua, _, since) = (invited(abena, :efua), invited(abena, :yaw), checkpoint())
     id = announce_through(ama, [(:akosua, :efua), (:yaw, :efua)], [:akosua, :yaw, :efua])
-    expect mail_to(since, :efua) == [asks_to_carry]
-    expect last_as_reply(since.outgoing_calls(mailbox(:efua))).body
-      .contains("acknowledge it yourself")
+    expect mail_to(since, :efua) == [:carry]
+    expect only_mail_to(since, :efua).body.contains("acknowledge it yourself")
     acknowledge(efua, id)
     confirm(efua, id)
     edit_to(ama, id, Words { ..birth, message: "Twins!" })
-    expect mail_to(since, :efua) == [asks_to_carry, asks_to_carry]
+    expect mail_to(since, :efua) == [:carry, :carry]
 
     _ = announce_through(ama, [(:akosua, :ama)])
     change_spokesperson(ama, id, :efua, :ama)
@@ -279,15 +254,14 @@ test "a new spokesperson is mailed, and the one they replace only when it goes o
   play(() => {
     (abena, ama, kwame, _) = usual_four()
     (yaa, id) = (invited(abena, :yaa), announce_through(ama))
-    wait(1m)
 
-    since = checkpoint()
+    since = quiet_moment()
     change_spokesperson(ama, id, :abena, :yaa)
     change_spokesperson(ama, id, :yaa, :yaa)
-    expect mail_counts(since, [:yaa, :abena, :kwame]) == [1, 0, 0]
+    expect mail_to_each(since, [:yaa, :abena, :kwame]) == [[:carry], [], []]
     confirm(yaa, id)
     acknowledge(kwame, id)
-    expect mail_to(since, :yaa) == [asks_to_carry] and mail_to(since, :abena) == [has_news]
+    expect mail_to(since, :yaa) == [:carry] and mail_to(since, :abena) == [:news]
   })
 }
 
@@ -303,8 +277,8 @@ test "a request to carry news isn't sent to someone who was dropped while it wai
     if is_released { release(ama, id) }
     set_peer("smtp", :ok)
     wait(15m)
-    expect mail_to(since, :abena) == if is_released { [has_news] } else { [] }
-    expect mail_to(since, :kwame) == if is_released { [has_news] } else { [asks_to_hear] }
+    expect mail_to(since, :abena) == if is_released { [:news] } else { [] }
+    expect mail_to(since, :kwame) == if is_released { [:news] } else { [:hear_first] }
   })
 }
 
@@ -329,12 +303,13 @@ test "a spokesperson is mailed about an edit just as their elder would be" with 
     has_new_time = timing is :another_day | :called_off
     for who in [Who.abena, Who.yaa] {
       expect mail_to(since, who) == match (stage, who) {
-        (:held | :released | :out, _) if timing is :called_off => [is_off]
-        (:held, :abena) if edited != planned => [asks_to_carry]
-        (:held, :yaa) if has_new_time => [asks_to_carry]
+        (:held, _) if timing is :called_off => [:call_off_with_request]
+        (:released | :out, _) if timing is :called_off => [:call_off]
+        (:held, :abena) if edited != planned => [:carry]
+        (:held, :yaa) if has_new_time => [:carry]
         (:held, _) => []
-        _ if has_new_time => [has_news]
-        (:released | :out, _) if has_new_venue => [has_new_place]
+        _ if has_new_time => [:news]
+        (:released | :out, _) if has_new_venue => [:new_venue]
         else => []
       }
     }

@@ -2,8 +2,8 @@
 // spouses, and the elders are Akosua and Kwame.
 import calls { Seen }
 import test_tabs { css }
-import server/scenarios { Checkpoint, checkpoint, set_peer, wait }
-import ./helpers/mailboxes { mailbox }
+import server/scenarios { checkpoint, set_peer, wait }
+import ./helpers/mailboxes { mail_to }
 import ./helpers/mensahs { invited, put_record_right, record_passing, usual_four, Who }
 import ./helpers/samples { birth, next_week, outdooring }
 import ./helpers/screens { drafted_to, elder_badges, name_elder }
@@ -95,14 +95,6 @@ test "a draft offers no spokesperson for an elder who has passed on since"
 
 // ## Mail
 
-fn mail_to(since: Checkpoint, who: Who) -> List<Text> {
-  wait(15m)
-  since.outgoing_calls(mailbox(who)).map(sent => {
-    asks = sent.body.contains("Please")
-    "{sent.header("subject")}{if asks { ", with a request" } else { "" }}"
-  })
-}
-
 type Rewording = message | date | call_off
 
 test "no edit has a spokesperson asked to tell a late elder" with scenarios {
@@ -121,10 +113,11 @@ test "no edit has a spokesperson asked to tell a late elder" with scenarios {
       :call_off => birth
     })
 
+    wait(15m)
     expect mail_to(since, :abena) == match rewording {
       :message => []
-      :date => ["Family news"]
-      :call_off => ["A family gathering has been called off"]
+      :date => [:news]
+      :call_off => [:call_off]
     }
   })
 }
@@ -144,15 +137,10 @@ test "a request that's waiting when its elder passes on goes as plain news" with
     if has_kwame_heard { acknowledge(kwame, id) }
     for elder in [Who.akosua, Who.efua, Who.yaw, Who.esi] { record_passing(abena, elder) }
     set_peer("smtp", :ok)
-    expect mail_to(since, :abena) == ["Family news"]
-    expect mail_to(since, :kwame) == [
-      if has_kwame_heard {
-        "Family news"
-      } else {
-        "Family news, for you to hear first, with a request"
-      },
-    ]
-    expect mail_to(since, :yaa) == ["Family news, for you to carry to an elder, with a request"]
-    expect mail_to(since, :kojo) == ["Family news"]
+    wait(15m)
+    expect mail_to(since, :abena) == [:news]
+    expect mail_to(since, :kwame) == if has_kwame_heard { [:news] } else { [:hear_first] }
+    expect mail_to(since, :yaa) == [:carry]
+    expect mail_to(since, :kojo) == [:news]
   })
 }

@@ -1,6 +1,5 @@
-import calls { Seen }
-import test_tabs { BrowserTab, css }
-import server/scenarios { TestClient, stored_rows, wait }
+import test_tabs { css }
+import server/scenarios { stored_rows, wait }
 import ./helpers/mensahs { invited, organized, usual_four }
 import ./helpers/samples { numbers }
 import ./helpers/screens { show_earlier, thread_on }

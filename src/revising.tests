@@ -1,7 +1,7 @@
 import test_tabs { css }
-import server/scenarios { TestClient, checkpoint, move_clock, wait }
+import server/scenarios { move_clock, wait }
 import ./audience { Circle, Group }
-import ./helpers/mailboxes { mailbox }
+import ./helpers/mailboxes { mailbox, quiet_moment }
 import ./helpers/mensahs { invited, organized, record_passing, remove_from_tree, Who }
 import ./helpers/samples { birth, outdooring }
 import ./helpers/screens { elder_badges }
@@ -184,13 +184,10 @@ test "a post keeps its readers if its forebear is removed, and its host is told 
     expect tab.has_text(css(".drift"), why) and not tab.is_visible("Update who gets this")
     expect headlines(kojo) == [words.headline]
 
-    wait(1m)
-    since = checkpoint()
+    since = quiet_moment()
     take_down(ama, id, words)
     wait(1m)
-    for who in others + [Who.kojo, Who.abena] {
-      expect since.outgoing_calls(mailbox(who)).size == 1
-    }
+    for who in others + [Who.kojo, Who.abena] { expect mailbox(since, who).size == 1 }
   })
 }
 

@@ -65,7 +65,7 @@ test "a spokesperson's second tap doesn't confirm her other elder" with scenario
     wait(gap)
     tap_at(tab, spot)
     expect have_heard(ama, id) == [:akosua]
-    expect headlines(kojo) == [] and since.outgoing_calls(mailbox(:kojo)).is_empty()
+    expect headlines(kojo) == [] and mailbox(since, :kojo).is_empty()
 
     _ = tap_on(tab, "I have told Yaa Owusu")
     expect have_heard(ama, id) == [:akosua, :yaa] and headlines(kojo) == ["A girl!"]

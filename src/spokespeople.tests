@@ -1,7 +1,7 @@
 // A spokesperson carries news to an elder. Ama hosts, to Akosua's descendants and their spouses.
 import calls { Edit, Seen }
 import test_tabs { BrowserTab, css }
-import server/scenarios { TestClient, wait }
+import server/scenarios { wait }
 import ./helpers/mensahs { invited, record_passing, usual_four, Who }
 import ./helpers/samples { birth }
 import ./helpers/screens { elder_badges }

@@ -1,7 +1,6 @@
 // The page puts back what someone had typed when they return to a screen. However they left it, and
 // whatever became of the post meanwhile, what they meant for the elders must not then be one press
 // away from the whole family.
-import calls { Seen }
 import test_tabs { BrowserTab, css }
 import server/scenarios { TestClient, wait }
 import ./helpers/mensahs { invited, organized, usual_four }
