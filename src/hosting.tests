@@ -8,7 +8,7 @@ import ./helpers/steps { address, announce, headlines, take_down }
 import ./main { play }
 import ./news
 import ./receipts
-import ./recording { Details }
+import ./recording
 import ./replies
 import ./revising
 
@@ -220,21 +220,6 @@ test "Enter in a field doesn't send news before its elders are named" with scena
     abena = organized()
     drafted(abena).press_in(each("Headline", "Person for group 1", "Elders"), "enter")
     expect headlines(abena) == []
-  })
-}
-
-test "a host can tell two namesakes apart" with scenarios, test_tabs {
-  play(() => {
-    abena = organized()
-    abena.send(Server.recording.add_relative([Who.abena.id()], :child, Details {
-      name: "Yaw Mensah",
-    }))
-
-    tab = drafted(abena)
-    tab.type("Elders", "Yaw")
-    tab.press("enter")
-    expect tab.has_text(css(".chip"), "Yaw Mensah (your father, Toronto, no. 5)")
-    expect tab.texts(css(".first .name-tag small")) == ["your father"]
   })
 }
 

@@ -4,7 +4,7 @@ import server/scenarios { TestClient }
 import ./family
 import ./helpers/mensahs { invited, organized, signed_in, Who }
 import ./helpers/samples { outdooring }
-import ./helpers/screens { drafted_to, name_elder }
+import ./helpers/screens { drafted, drafted_to, name_elder }
 import ./helpers/steps { announce, announce_through, confirm }
 import ./main { play }
 import ./person { Gender }
@@ -61,6 +61,21 @@ test "a spokesperson is told apart from a namesake who has no account" with scen
     held.click("Name a spokesperson for Akosua Mensah")
     held.type("Spokesperson", "Kojo")
     expect held.texts(css("[role=option]")) == offered
+  })
+}
+
+test "a host can tell two namesakes apart" with scenarios, test_tabs {
+  play(() => {
+    abena = organized()
+    abena.send(Server.recording.add_relative([Who.abena.id()], :child, Details {
+      name: "Yaw Mensah",
+    }))
+
+    tab = drafted(abena)
+    tab.type("Elders", "Yaw")
+    tab.press("enter")
+    expect tab.has_text(css(".chip"), "Yaw Mensah (your father, Toronto, no. 5)")
+    expect tab.texts(css(".first .name-tag small")) == ["your father"]
   })
 }
 

@@ -87,6 +87,17 @@ test "an elder's second tap doesn't confirm the elder whom he speaks for"
   })
 }
 
+test "a double click tells only the elder whose button it began on" with scenarios, test_tabs {
+  play(() => {
+    (abena, ama, _, _) = usual_four()
+    id = announce_through(ama, [(:akosua, :abena), (:kwame, :abena)])
+    tab = abena.open_tab("/news/{id}")
+    tab.double_click("I have told Akosua Mensah")
+    wait(2s)
+    expect tab.texts(css(".acknowledge button")) == ["I have told Kwame Mensah"]
+  })
+}
+
 // ## Whatever moves the page
 
 // Kwame is an elder, and speaks for the other three.

@@ -101,16 +101,6 @@ test "an elder who speaks for two others has a button for each" with scenarios, 
   })
 }
 
-test "a double click tells only the elder whose button it began on" with scenarios, test_tabs {
-  play(() => {
-    (abena, ama, _, _) = usual_four()
-    id = announce_through(ama, [(:akosua, :abena), (:kwame, :abena)])
-    tab = abena.open_tab("/news/{id}")
-    tab.double_click("I have told Akosua Mensah")
-    expect buttons(tab) == ["I have told Kwame Mensah"]
-  })
-}
-
 test "a host who speaks for one elder still waits for the other" with scenarios, test_tabs {
   play(() => {
     (_, ama, _, kojo) = usual_four()

@@ -27,11 +27,11 @@ fn change_held(edit current: State, change: fn(edit Post)) {
   _ = current.posts.update("held", change)
 }
 
-fn acknowledge(edit current: State, elder: PersonId) {
+fn mark_heard(edit current: State, elder: PersonId) {
   change_held(edit current, held => { held.acknowledged[elder] = Moment.epoch() })
 }
 
-fn confirm(edit current: State, elder: PersonId, through: PersonId) {
+fn mark_told(edit current: State, elder: PersonId, through: PersonId) {
   current.confirm_post("held", elder, through, Moment.epoch())
 }
 
@@ -48,7 +48,7 @@ fn is_allowed(user_id: Str, role: Int = 0, late: Str = "", make_edit: fn(edit St
   _ = before.add_person(Person { name: "flo" })
   before.parentage.insert((1, 2), Tie {})
   before.posts.insert("held", anns_post())
-  acknowledge(edit before, 2)
+  mark_heard(edit before, 2)
   for id in ["told", "answered"] {
     before.posts.insert(id, anns_post())
     before.confirm_post(id, 3, 2, Moment.epoch())
@@ -158,8 +158,8 @@ test "no change leaves a post without readers" {
 }
 
 test "nobody acknowledges in an elder's own name, or changes which elders were named" {
-  expect is_allowed("cy", current => acknowledge(edit current, 3))
-  expect not is_allowed(each("ann", "bo", "di"), current => acknowledge(edit current, 3))
+  expect is_allowed("cy", current => mark_heard(edit current, 3))
+  expect not is_allowed(each("ann", "bo", "di"), current => mark_heard(edit current, 3))
   expect not is_allowed("ann", current => change_held(edit current, held => {
     held.elders = Set.of([2])
   }))
@@ -167,11 +167,11 @@ test "nobody acknowledges in an elder's own name, or changes which elders were n
 
 test "only an elder's spokesperson confirms for them, and the first word stands" {
   (user, through) = (each("ann", "bo", "cy", "di"), each(1..=4))
-  expect is_allowed(user, current => confirm(edit current, 3, through))
+  expect is_allowed(user, current => mark_told(edit current, 3, through))
     == (user == "bo" and through == 2)
 
   // Bo has acknowledged in person.
-  expect not is_allowed(user, current => confirm(edit current, 2, through))
+  expect not is_allowed(user, current => mark_told(edit current, 2, through))
 
   heard = Post { ..anns_post(), acknowledged: Map.of([3], elder => (elder, Moment.epoch())) }
   told = Post { ..heard, heard_through: Map.of([3], elder => (elder, 2)) }
@@ -205,8 +205,8 @@ test "only its host changes a spokesperson, alone, and while the post is held fo
 
 test "nobody who has passed on hears, is spoken for or says who has heard" {
   late = each("ann", "bo", "cy", "di")
-  expect is_allowed("cy", late: late, current => acknowledge(edit current, 3)) == (late != "cy")
-  expect is_allowed("bo", late: late, current => confirm(edit current, 3, 2))
+  expect is_allowed("cy", late: late, current => mark_heard(edit current, 3)) == (late != "cy")
+  expect is_allowed("bo", late: late, current => mark_told(edit current, 3, 2))
     == (late is "ann" | "di")
   expect is_allowed("ann", late: late, current => name(edit current, "held", 3, 1))
     == (late != "cy")
@@ -283,7 +283,7 @@ test "a reply to a held post is marked as among the elders, and stays so" {
 
   // The last elder wrote it before their acknowledgment sent the post out.
   expect not is_allowed("cy", current => {
-    acknowledge(edit current, 3)
+    mark_heard(edit current, 3)
     current.replies.put(("held", "2"), unmarked)
   })
 }

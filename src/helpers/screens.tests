@@ -27,6 +27,7 @@ pub fn name_elder(tab: BrowserTab, elder: Who) {
   tab.click(css("[role=option]"))
 }
 
+// In a draft.
 pub fn name_spokesperson(tab: BrowserTab, elder: Who, spokesperson: Who) {
   tab.click("Name a spokesperson for {elder.full_name}")
   tab.type("Spokesperson for {elder.full_name}", spokesperson.full_name)
@@ -43,4 +44,12 @@ pub const show_earlier = "Show earlier replies"
 pub fn thread_on(tab: BrowserTab) -> List<Text> {
   wait(2s)
   tab.texts(css(".reply p"))
+}
+
+// On a post that has been sent. `button` is "Name a" or "Replace".
+pub fn pick_spokesperson(host: BrowserTab, button: Str, who: Who) {
+  host.click("{button} spokesperson for Akosua Mensah")
+  host.type("Spokesperson", who.full_name)
+  host.click(css("[role=option]"))
+  host.click("Name them")
 }

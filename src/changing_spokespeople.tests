@@ -5,7 +5,7 @@ import test_tabs { css }
 import server/scenarios { TestClient, move_clock, stored_rows, wait }
 import ./helpers/mensahs { invited, usual_four, Who }
 import ./helpers/samples { birth, numbers }
-import ./helpers/screens { show_earlier, thread_on }
+import ./helpers/screens { pick_spokesperson, show_earlier, thread_on }
 import ./helpers/steps {
   acknowledge, announce_through, change_spokesperson, confirm, headlines, release, update_readers,
   write,
@@ -161,5 +161,17 @@ test "a confirmation, an acknowledgment and a replacement that race leave one tr
     } else if is_replaced {
       expect shown.through is none
     }
+  })
+}
+
+test "a host can replace a spokesperson until the post is out" with scenarios, test_tabs {
+  play(() => {
+    (_, ama, _, _) = usual_four()
+    host = ama.open_tab("/news/{announce_through(ama)}")
+    pick_spokesperson(host, "Replace", :ama)
+    expect host.texts(css(".elders .badge")) == ["Waiting for Ama Boateng", "Waiting"]
+    host.click("Release to the family")
+    host.click("Release it")
+    expect host.count(css(".elders button")) == 0 and host.is_visible("I have told Akosua Mensah")
   })
 }

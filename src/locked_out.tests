@@ -1,4 +1,4 @@
-// A host is never left waiting for someone who can't answer.
+// A host is told who can't sign in, so that they aren't left waiting for someone who can't answer.
 import calls { Seen }
 import test_tabs { BrowserTab, css }
 import server/scenarios { TestClient, anonymous, as_user, checkpoint, wait }
@@ -6,8 +6,10 @@ import ./account
 import ./helpers/mailboxes { mailed_code }
 import ./helpers/mensahs { disable, invited, organized, usual_four, Who }
 import ./helpers/samples { birth }
-import ./helpers/screens { drafted_to, elder_badges, name_elder, name_spokesperson }
-import ./helpers/steps { acknowledge, announce, announce_through, confirm, headlines }
+import ./helpers/screens {
+  drafted_to, elder_badges, name_elder, name_spokesperson, pick_spokesperson,
+}
+import ./helpers/steps { acknowledge, announce, confirm, headlines }
 import ./main { play }
 import ./membership
 import ./news
@@ -78,13 +80,6 @@ test "the preview advises a spokesperson until an elder has one who can sign in"
   })
 }
 
-fn pick_spokesperson(host: BrowserTab, button: Str, who: Who) {
-  host.click("{button} spokesperson for Akosua Mensah")
-  host.type("Spokesperson", who.full_name)
-  host.click(css("[role=option]"))
-  host.click("Name them")
-}
-
 test "a host finds a spokesperson who can sign in, for a post that was sent with none"
     with scenarios, test_tabs {
   play(() => {
@@ -109,18 +104,6 @@ test "a host finds a spokesperson who can sign in, for a post that was sent with
     pick_spokesperson(host, "Name a", :kojo)
     confirm(kojo, id)
     expect elder_badges(abena, id) == ["Heard through Kojo Owusu", "Heard"]
-  })
-}
-
-test "a host can replace a spokesperson until the post is out" with scenarios, test_tabs {
-  play(() => {
-    (_, ama, _, _) = usual_four()
-    host = ama.open_tab("/news/{announce_through(ama)}")
-    pick_spokesperson(host, "Replace", :ama)
-    expect host.texts(css(".elders .badge")) == ["Waiting for Ama Boateng", "Waiting"]
-    host.click("Release to the family")
-    host.click("Release it")
-    expect host.count(css(".elders button")) == 0 and host.is_visible("I have told Akosua Mensah")
   })
 }
 
