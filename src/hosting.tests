@@ -1,4 +1,5 @@
 import calls { Edit }
+import json
 import test_tabs { BrowserTab, css }
 import server/scenarios { kill, start, stored_rows, wait }
 import ./helpers/mensahs { invited, organized, remove_from_tree, Who }
@@ -75,6 +76,38 @@ test "a post needs readers, and elders who could acknowledge it" with scenarios 
     only_me = Address { groups: [:around(:alone, Who.abena.id())], previewed: [], elders: [] }
     expect abena.send(Server.hosting.publish(only_me, birth)) fails e
       and e.message.contains("besides you")
+  })
+}
+
+// This is written out as JSON, since the page's types can't hold too much.
+const post_to_kojo = `
+  {
+    "address": {"groups": [{"around": ["alone", 9]}], "previewed": [9], "elders": []},
+    "words": {
+      "headline": ?,
+      "message": ?,
+      "gathering": {"venue": ?, "day": "2027-03-08", "time": "05:30"}
+    }
+  }
+  `
+
+test "a post's words are limited in letters, and its groups in number" with scenarios {
+  play(() => {
+    ama = invited(organized(), :ama)
+    for (headline, message, venue, status) in [
+      (120, 5_000, 200, 200), (121, 5_000, 200, 400), (120, 5_001, 200, 400),
+      (120, 5_000, 201, 400),
+    ] {
+      body = json.fill(post_to_kojo, "ɛ".repeat(headline), "ɛ".repeat(message), "ɛ".repeat(venue))
+      expect ama.post("/_calls/hosting/publish", body).status() == status
+    }
+
+    for count in [50, 51] {
+      groups = List.filled(count, `"everyone"`).join(",")
+      reply = ama.post("/_calls/hosting/preview", "\{\"groups\": [{groups}], \"elders\": []}")
+      expect reply.status() == if count == 50 { 200 } else { 400 }
+      expect reply.contains("Choose at most 50 groups.") == (count == 51)
+    }
   })
 }
 

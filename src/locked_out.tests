@@ -4,12 +4,14 @@ import test_tabs { BrowserTab, css }
 import server/scenarios { TestClient, anonymous, as_user, checkpoint, wait }
 import ./account
 import ./helpers/mailboxes { mailed_code }
-import ./helpers/mensahs { disable, invited, organized, usual_four, Who }
+import ./helpers/mensahs {
+  account_id, disable, invited, organized, record_passing, usual_four, Who,
+}
 import ./helpers/samples { birth }
 import ./helpers/screens {
   drafted_to, elder_badges, name_elder, name_spokesperson, pick_spokesperson,
 }
-import ./helpers/steps { acknowledge, announce, confirm, headlines }
+import ./helpers/steps { acknowledge, announce, announce_through, confirm, headlines }
 import ./main { play }
 import ./membership
 import ./news
@@ -104,6 +106,22 @@ test "a host finds a spokesperson who can sign in, for a post that was sent with
     pick_spokesperson(host, "Name a", :kojo)
     confirm(kojo, id)
     expect elder_badges(abena, id) == ["Heard through Kojo Owusu", "Heard"]
+  })
+}
+
+test "a host is given one reason why a spokesperson can't confirm" with scenarios, test_tabs {
+  play(() => {
+    (abena, ama, _, _) = usual_four()
+    host = ama.open_tab("/news/{announce_through(ama, [(:akosua, :kojo)])}")
+    disable(abena, :kojo)
+    wait(5s)
+    expect host.texts(css(".elders .danger")) == ["Kojo Owusu can't sign in."]
+    record_passing(abena, :kojo)
+    wait(5s)
+    expect host.texts(css(".elders .danger")) == ["Kojo Owusu has passed on."]
+    abena.send(Server.membership.remove(account_id(abena, :kojo)))
+    wait(5s)
+    expect host.texts(css(".elders .danger")) == ["Kojo Owusu has no account."]
   })
 }
 

@@ -1,8 +1,9 @@
 import tasks
 import test_tabs { css }
 import server/scenarios { anonymous, wait }
-import ./helpers/mensahs { invited, organized, Who }
+import ./helpers/mensahs { Clients, invited, organized, Who }
 import ./helpers/samples { birth }
+import ./helpers/screens { guidance_on }
 import ./helpers/steps { acknowledge, announce, headlines, release }
 import ./main { play }
 
@@ -106,6 +107,27 @@ test "news appears on an open screen when the last elder acknowledges it"
     expect kojo.texts(css(".story h2")) == ["A girl!"]
     expect kojo.texts(css(".story .name-tag small")) == ["your mother's brother"]
     expect host.is_visible("All have heard, and it has gone out to the family.")
+  })
+}
+
+test "an elder is told what their acknowledgment will do" with scenarios, test_tabs {
+  play(() => {
+    clients = Clients()
+    id = announce(clients.of(:ama), [:kwame, :yaw, :efua])
+    tab = clients.of(:kwame).open_tab("/news/{id}")
+    for other in [Who.yaw, Who.efua] {
+      expect guidance_on(tab)
+        == ["The wider family will see it once every named elder has acknowledged it."]
+      acknowledge(clients.of(other), id)
+    }
+
+    expect guidance_on(tab) == ["The wider family will see it as soon as you acknowledge it."]
+    release(clients.of(:ama), id)
+    expect guidance_on(tab)
+      == ["It has since been released to the family, but you can still acknowledge it."]
+    tab.click("I have heard this news")
+    expect guidance_on(tab)
+      == ["There's nothing left for you to acknowledge.", "Kwame Mensah has heard"]
   })
 }
 

@@ -1,8 +1,8 @@
 import calls { Edit, Seen }
 import server/scenarios { checkpoint, kill, set_peer, start, wait }
 import ./helpers/mailboxes { Mail, mail_to, mail_to_each, mailbox, only_mail_to, quiet_moment }
-import ./helpers/mensahs { invited, organized, usual_four, Who }
-import ./helpers/samples { at_the_hall, at_venue, birth, outdooring }
+import ./helpers/mensahs { Clients, invited, organized, the_nine, usual_four, Who }
+import ./helpers/samples { at_the_hall, at_venue, birth, next_week, outdooring }
 import ./helpers/steps {
   acknowledge, announce, announce_through, change_spokesperson, confirm, edit_to, release,
   take_down, update_readers,
@@ -313,5 +313,50 @@ test "a spokesperson is mailed about an edit just as their elder would be" with 
         else => []
       }
     }
+  })
+}
+
+// ## While the mail waits
+
+test "every kind of waiting mail outlasts a restart" with scenarios {
+  play(() => {
+    ama = Clients().of(:ama)
+    [moved, unticked, taken_down] =
+      List.filled_by(3, _ => announce(ama, [], next_week())) else never
+
+    since = quiet_moment()
+    set_peer("smtp", :down)
+    edit_to(ama, moved, at_the_hall(next_week()))
+    edit_to(ama, unticked, birth)
+    take_down(ama, taken_down, next_week())
+    _ = announce(ama, [], next_week())
+    _ = announce_through(ama, [(:akosua, :yaa)], words: next_week())
+    kill()
+    start([])
+    set_peer("smtp", :ok)
+    wait(15m)
+    for who in the_nine {
+      var expected: List<Mail> = [:new_venue, :call_off, :call_off, :news]
+      if who is :kwame { expected.push(:hear_first) }
+      expect mail_to(since, who).sorted_by(it => it.name) == expected.sorted_by(it => it.name)
+    }
+
+    expect mail_to_each(since, [:yaa, :ama]) == [[:carry], []]
+  })
+}
+
+test "a request still goes to someone who did as it asks while it waited" with scenarios {
+  is_released = each(false, true)
+  play(() => {
+    ((abena, ama, kwame, _), since) = (usual_four(), checkpoint())
+    set_peer("smtp", :down)
+    id = announce_through(ama, elders: [:akosua, :kwame, :efua])
+    confirm(abena, id)
+    acknowledge(kwame, id)
+    if is_released { release(ama, id) }
+    set_peer("smtp", :ok)
+    wait(15m)
+    expect mail_to(since, :abena) == [:carry]
+    expect mail_to(since, :kwame) == if is_released { [:news] } else { [:hear_first] }
   })
 }

@@ -3,12 +3,14 @@
 import calls { Seen }
 import test_tabs { css }
 import server/scenarios { checkpoint, set_peer, wait }
-import ./helpers/mailboxes { mail_to }
-import ./helpers/mensahs { invited, put_record_right, record_passing, usual_four, Who }
+import ./helpers/mailboxes { mail_to, mail_to_each, quiet_moment }
+import ./helpers/mensahs {
+  Clients, invited, put_record_right, record_passing, remove_from_tree, usual_four, Who,
+}
 import ./helpers/samples { birth, next_week, outdooring }
-import ./helpers/screens { drafted_to, elder_badges, name_elder }
+import ./helpers/screens { drafted_to, elder_badges, guests_for, name_elder }
 import ./helpers/steps {
-  acknowledge, announce_through, change_spokesperson, confirm, edit_to, headlines,
+  acknowledge, announce_through, answer_for, change_spokesperson, confirm, edit_to, headlines,
 }
 import ./main { play }
 import ./post { Words }
@@ -19,9 +21,8 @@ test "nobody speaks for a late elder, or as one, until the record is put right"
   play(() => {
     (abena, ama, kwame, kojo) = usual_four()
     (id, start) = (announce_through(ama, words: next_week()), Seen.of(next_week().gathers_at()))
-    answering = Server.receipts.answer_for(id, Who.akosua.id(), start, :coming)
     confirm(abena, id, words: next_week())
-    abena.send(answering)
+    answer_for(abena, id)
     kwame.send(Server.receipts.answer(id, start, :coming))
     for elder in [Who.akosua, Who.kwame] { record_passing(abena, elder) }
 
@@ -30,7 +31,7 @@ test "nobody speaks for a late elder, or as one, until the record is put right"
     expect elder_badges(ama, id) == ["Heard through Abena Mensah", "Waiting"]
     expect tab.texts(css(".guests p")) == ["Nobody has answered."]
     expect not tab.is_visible("Will Akosua Mensah be there?")
-    expect abena.send(answering) fails e and e.message == "Akosua Mensah has passed on."
+    expect answer_for(abena, id) fails e and e.message == "Akosua Mensah has passed on."
     expect not host.is_visible("Name a spokesperson for Kwame Mensah")
     expect host.is_visible("Kwame Mensah can no longer be told.")
     expect change_spokesperson(ama, id, none, :kojo, elder: :kwame) fails e
@@ -90,6 +91,50 @@ test "a draft offers no spokesperson for an elder who has passed on since"
     record_passing(abena, :akosua)
     wait(5s)
     expect not tab.screen().contains("Name a spokesperson")
+  })
+}
+
+test "a late spokesperson's account still answers for a living elder" with scenarios, test_tabs {
+  play(() => {
+    (abena, ama, _, kojo) = usual_four()
+    id = announce_through(ama, [(:akosua, :kojo)], words: next_week())
+    confirm(kojo, id, words: next_week())
+    record_passing(abena, :kojo)
+    answer_for(kojo, id)
+    expect guests_for(ama, id) == ["Coming (1): Akosua Mensah (through Kojo Owusu)"]
+  })
+}
+
+test "an elder's passing is the reason that's given, before any other" with scenarios {
+  play(() => {
+    (abena, ama, _, _) = usual_four()
+    id = announce_through(ama, [(:kwame, :abena)], words: next_week())
+    for who in [Who.kwame, Who.kojo] { record_passing(abena, who) }
+    expect answer_for(abena, id, :kwame) fails e and e.message == "Kwame Mensah has passed on."
+    expect change_spokesperson(ama, id, :abena, :kojo, elder: :kwame) fails e
+      and e.message == "Kwame Mensah can no longer be told."
+  })
+}
+
+test "an elder who is removed from the tree can't be told, but is still answered for"
+    with scenarios, test_tabs {
+  play(() => {
+    clients = Clients()
+    (abena, ama) = (clients.of(:abena), clients.of(:ama))
+    id = announce_through(ama, elders: [:akosua, :yaw], words: next_week())
+    confirm(abena, id, words: next_week())
+    answer_for(abena, id)
+    remove_from_tree(abena, :akosua)
+    expect guests_for(ama, id) == ["Coming (1): A former relative (through Abena Mensah)"]
+    answer_for(abena, id, choice: :not_coming)
+    expect guests_for(ama, id) == ["Can't come (1): A former relative (through Abena Mensah)"]
+
+    (since, edited) = (quiet_moment(), Words { ..next_week(), message: "Wear white." })
+    edit_to(ama, id, edited)
+    expect mail_to_each(since, Who.all).all(mail => mail.is_empty())
+    why = "A former relative can no longer be told."
+    expect confirm(abena, id, words: edited) fails e and e.message == why
+    expect change_spokesperson(ama, id, :abena, :yaa) fails e and e.message == why
   })
 }
 

@@ -1,11 +1,12 @@
 import calls { Edit }
 import test_tabs { css }
-import server/scenarios { TestClient, stored_rows, wait }
-import ./helpers/mensahs { invited, organized, usual_four, Who }
+import server/scenarios { stored_rows, wait }
+import ./helpers/mensahs { invited, organized, usual_four }
 import ./helpers/samples { at_the_hall, birth, next_week, outdooring }
+import ./helpers/screens { guests_for }
 import ./helpers/steps {
-  acknowledge, announce, announce_through, change_spokesperson, confirm, edit_to, release,
-  take_down,
+  acknowledge, announce, announce_through, answer_for, change_spokesperson, confirm, edit_to,
+  release, take_down,
 }
 import ./main { play }
 import ./revising
@@ -74,16 +75,6 @@ test "news with no gathering takes no answers" with scenarios {
 
 // ## Answering for an elder
 
-fn answer_for_akosua(spokesperson: TestClient, id: Text) {
-  spokesperson.send(
-    Server.receipts.answer_for(id, Who.akosua.id(), Seen.of(next_week().gathers_at()), :coming)
-  )
-}
-
-fn guests_for(reader: TestClient, id: Text) -> List<Text> {
-  reader.open_tab("/news/{id}").texts(css(".guests p"))
-}
-
 const akosua_is_coming = "Coming (1): Akosua Mensah (through Abena Mensah)"
 const nobody = "Nobody has answered."
 
@@ -95,14 +86,14 @@ test "a spokesperson answers for an elder who has heard, until the elder answers
     id = announce_through(ama, words: next_week())
     tab = abena.open_tab("/news/{id}")
     expect not tab.is_visible("Akosua Mensah: Coming")
-    expect answer_for_akosua(abena, id) fails e and e.message.contains("once they've heard")
+    expect answer_for(abena, id) fails e and e.message.contains("once they've heard")
     tab.click("I have told Akosua Mensah")
     tab.click("Akosua Mensah: Can't come")
     tab.click("Akosua Mensah: Coming")
     tab.click("I'll join from afar")
     expect tab.texts(css(".guests [aria-pressed=true]")) == ["I'll join from afar", "Coming"]
     acknowledge(kwame, id, next_week())
-    expect answer_for_akosua(ama, id) fails e and e.kind is :forbidden
+    expect answer_for(ama, id) fails e and e.kind is :forbidden
 
     edit_to(ama, id, at_the_hall(next_week()))
     abena_is_afar = "Joining from afar (1): Abena Mensah"
@@ -111,14 +102,14 @@ test "a spokesperson answers for an elder who has heard, until the elder answers
     expect opened.map(it => it.addressee.relative.name) == ["Kojo Owusu", "Abena Mensah"]
 
     invited(abena, :akosua).open_tab("/news/{id}").click("I can't come")
-    expect answer_for_akosua(abena, id) fails e and e.message.contains("answered for themselves")
+    expect answer_for(abena, id) fails e and e.message.contains("answered for themselves")
     expect guests_for(kojo, id) == [abena_is_afar, "Can't come (1): Akosua Mensah"]
     wait(2s)
     expect not tab.is_visible("Akosua Mensah: Coming")
 
     edit_to(ama, id, outdooring("2027-03-09"))
     expect guests_for(kojo, id) == [nobody]
-    expect answer_for_akosua(abena, id) fails e and e.code == "changed_elsewhere"
+    expect answer_for(abena, id) fails e and e.code == "changed_elsewhere"
   })
 }
 
@@ -147,7 +138,7 @@ test "an answer that outlasts a held edit tells the family of no unheard elder o
     (abena, ama, _, kojo) = usual_four()
     (id, moved) = (announce_through(ama, words: next_week()), at_the_hall(next_week()))
     confirm(abena, id, words: next_week())
-    answer_for_akosua(abena, id)
+    answer_for(abena, id)
     edit_to(ama, id, moved)
     expect guests_for(ama, id) == [akosua_is_coming]
 

@@ -4,7 +4,7 @@ import test_tabs { BrowserTab, css }
 import server/scenarios { wait }
 import ./helpers/mensahs { invited, record_passing, usual_four, Who }
 import ./helpers/samples { birth }
-import ./helpers/screens { elder_badges }
+import ./helpers/screens { elder_badges, guidance_on }
 import ./helpers/steps { acknowledge, announce, announce_through, confirm, headlines, release }
 import ./main { play }
 import ./news
@@ -98,6 +98,25 @@ test "an elder who speaks for two others has a button for each" with scenarios, 
     tab.click("I have told Yaw Mensah")
     expect elder_badges(kojo, id)
       == ["Heard through Efua Owusu", "Heard through Efua Owusu", "Heard"]
+  })
+}
+
+test "a spokesperson is told what's left to do" with scenarios, test_tabs {
+  play(() => {
+    (abena, ama, _, kojo) = usual_four()
+    id = announce_through(ama, [(:akosua, :kojo), (:yaa, :kojo)], [:akosua, :yaa, :kwame])
+    (tab, has_heard) = (kojo.open_tab("/news/{id}"), "Akosua Mensah has heard")
+    expect guidance_on(tab)
+      == ["Tell them first, and then confirm it here. That counts as their acknowledgment."]
+    tab.click("I have told Akosua Mensah")
+    release(ama, id)
+    expect guidance_on(tab) == [
+      "It has since been released to the family, but you can still tell them and confirm it.",
+      has_heard,
+    ]
+    record_passing(abena, :yaa)
+    expect guidance_on(tab)
+      == ["There's nobody left for you to tell.", has_heard, "Nothing to do for Yaa Owusu"]
   })
 }
 

@@ -39,6 +39,16 @@ pub fn elder_badges(reader: TestClient, id: Text) -> List<Text> {
   reader.open_tab("/news/{id}").texts(css(".elders .badge"))
 }
 
+// The sentences that an elder or a spokesperson is shown where they acknowledge or confirm.
+pub fn guidance_on(tab: BrowserTab) -> List<Text> {
+  wait(5s)
+  tab.texts(css(".acknowledge p:not(.unshown)"))
+}
+
+pub fn guests_for(reader: TestClient, id: Text) -> List<Text> {
+  reader.open_tab("/news/{id}").texts(css(".guests p"))
+}
+
 pub const show_earlier = "Show earlier replies"
 
 pub fn thread_on(tab: BrowserTab) -> List<Text> {

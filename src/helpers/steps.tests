@@ -1,14 +1,16 @@
 // What people do with a post, by the calls that the page would make.
 import calls { Edit, Seen }
 import server/scenarios { TestClient }
+import ../gathering { Answer }
 import ../hosting { Address, Groups }
 import ../news
 import ../person { PersonId }
 import ../post { Message, Words }
+import ../receipts
 import ../replies
 import ../revising
 import ./mensahs { Who }
-import ./samples { birth }
+import ./samples { birth, next_week }
 
 // ## The host
 
@@ -72,6 +74,17 @@ pub fn acknowledge(elder: TestClient, id: Text, words: Words = birth) {
 
 pub fn confirm(spokesperson: TestClient, id: Text, elder: Who = :akosua, words: Words = birth) {
   spokesperson.send(Server.news.confirm(id, elder.id(), Seen.of(words)))
+}
+
+// The post's gathering is that of `next_week`.
+pub fn answer_for(
+  spokesperson: TestClient,
+  id: Text,
+  elder: Who = :akosua,
+  choice: Answer = :coming,
+) {
+  start = Seen.of(next_week().gathers_at())
+  spokesperson.send(Server.receipts.answer_for(id, elder.id(), start, choice))
 }
 
 pub fn write(writer: TestClient, id: Text, texts: [Text], is_private: Bool = false) {
