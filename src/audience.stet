@@ -20,7 +20,7 @@ pub fn members(tree: Tree, groups: [Group]) -> Set<PersonId> {
     gathered.has(id) == any group in groups { audience_rules.is_in(tree, group, id) }
   }
 
-  Set.of(gathered.filter(id => tree.is_living(id)).sorted())
+  Set.of(gathered.filter(id => tree.life_of(id) is :living).sorted())
 }
 
 fn members_of(tree: Tree, group: Group) -> List<PersonId> {
@@ -65,7 +65,7 @@ pub fn ancestor_of(group: Group) -> PersonId? {
 
 // Whether it was found through someone who has since been removed from the tree.
 pub fn is_uprooted(tree: Tree, group: Group) -> Bool {
-  group is :around(circle, id) and circle != :alone and not tree.people.has(id)
+  group is :around(circle, id) and circle != :alone and tree.life_of(id) is :removed
 }
 
 pub fn describe(tree: Tree, group: Group) -> Text {

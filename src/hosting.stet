@@ -10,6 +10,7 @@ import ./gathering { zone_names }
 import ./kinship { Kinship, Relative }
 import ./membership
 import ./notices
+import ./passing_on { check_can_be_told, check_is_living }
 import ./person { PersonId }
 import ./post { is_held, Post, Spokesperson, Words }
 import ./recording { recorded }
@@ -23,7 +24,7 @@ pub fn addressee(db: State, kin: Kinship, id: PersonId) -> Addressee {
   Addressee {
     relative: kin.relative(id),
     has_account: db.account_of(id) is not none,
-    is_living: db.is_living(id),
+    is_living: db.life_of(id) is :living,
   }
 }
 
@@ -87,7 +88,7 @@ export query preview(
   }
 
   left_out = ancestors.filter(id => {
-    kin.tree.is_living(id)
+    kin.tree.life_of(id) is :living
       and id != host
       and not elders.has(id)
       and not spokespeople.has(id)
@@ -198,7 +199,7 @@ fn check_address(tree: Tree, address: Address, host: PersonId) {
       fail calls.invalid("You can't be an elder for your own news.")
     }
 
-    if not tree.is_living(elder) {
+    if tree.life_of(elder) != :living {
       fail calls.invalid("{tree.person(elder).name} can no longer be named as an elder.")
     }
   }
@@ -211,24 +212,18 @@ pub spec fn can_speak_for(db: State, id: PersonId, elder: PersonId) -> Bool {
     and db.account_of(id) is not none
 }
 
-pub fn check_can_be_told(db: State, elder: PersonId) {
-  if not db.is_living(elder) {
-    fail calls.invalid("{db.family_tree().person(elder).name} can no longer be told.")
-  }
-}
-
 pub fn check_can_speak_for(db: State, id: PersonId, elder: PersonId) {
   claim succeeds == can_speak_for(db, id, elder)
 
   check_can_be_told(db, elder)
-  person = recorded(db, id)
+  check_is_living(db, id)
+  name = recorded(db, id).name
   if id == elder {
-    fail calls.invalid("{person.name} can't be their own spokesperson.")
+    fail calls.invalid("{name} can't be their own spokesperson.")
   }
 
-  if person.is_late { fail calls.invalid("{person.name} has passed on.") }
   if db.account_of(id) is none {
-    fail calls.invalid("{person.name} has no account, so can't be a spokesperson.")
+    fail calls.invalid("{name} has no account, so can't be a spokesperson.")
   }
 }
 

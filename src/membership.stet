@@ -7,6 +7,7 @@ import server/backend { After, Staff, Tx }
 import server/members
 import server/password_reset
 import ./account_mail
+import ./passing_on { check_is_living }
 import ./person { PersonId }
 import ./recording { recorded }
 import ./roles { Role }
@@ -50,14 +51,16 @@ export mutation take_place(staff: Staff, edit db: State, id: PersonId) {
 }
 
 fn give_place(edit db: State, account_id: Str, id: PersonId) {
-  person = recorded(db, id)
-  if person.is_late { fail calls.invalid("{person.name} has passed on.") }
+  check_is_living(db, id)
   if db.places.get(account_id) is some(held) {
     if held == id { return }
     fail calls.invalid("That account already belongs to {recorded(db, held).name}.")
   }
 
-  if db.account_of(id) is not none { fail calls.invalid("{person.name} already has an account.") }
+  if db.account_of(id) is not none {
+    fail calls.invalid("{recorded(db, id).name} already has an account.")
+  }
+
   db.places.insert(account_id, id)
 }
 

@@ -5,13 +5,13 @@ import server/backend { Now, Tx, User }
 import ./access { OpenPost, Part }
 import ./audience
 import ./gathering { Gathering }
-import ./hosting { addressee, Addressee, check_can_be_told }
+import ./hosting { addressee, Addressee }
 import ./kinship { Kinship, Relative }
 import ./kinship_rules { introduces }
 import ./notices
+import ./passing_on { check_can_be_told, check_is_living }
 import ./person { PersonId }
 import ./post { Hearing, Post, Words }
-import ./recording { check_is_living }
 import ./state { State }
 import ./tree { Tree }
 
@@ -44,7 +44,7 @@ fn Story.new(db: State, kin: Kinship, open: OpenPost) -> Story {
 }
 
 fn can_acknowledge(db: State, open: OpenPost) -> Bool {
-  open.post.awaits(open.reader) and db.is_living(open.reader)
+  open.post.awaits(open.reader) and db.life_of(open.reader) is :living
 }
 
 // It's the user's turn, and the post's host is introduced to them by the saved ties.

@@ -228,7 +228,7 @@ fn compose(db: State, site_url: Href, notice: Notice) -> (Text, Text)? {
     }
   }
 
-  if db.people.get(notice.to)?.is_late != false { return none }
+  if db.life_of(notice.to) != :living { return none }
   post = db.posts.get(notice.post_id) else {
     who = introduction(db, notice.to, try notice.called_off_by)
     link: Href = "{site_url}/"
@@ -285,7 +285,7 @@ const to_carry = "Family news, for you to carry to an elder"
 
 // Whether one of their elders has passed on or been removed, and they have nobody else to tell.
 fn has_lost_their_elder(db: State, post: Post, id: PersonId) -> Bool {
-  post.elders_of(id).any(elder => not db.is_living(elder))
+  post.elders_of(id).any(elder => db.life_of(elder) != :living)
     and db.elders_to_tell(post, id).is_empty()
 }
 

@@ -13,3 +13,12 @@ pub type Home = Text where it.char_count() <= 100, "Keep this to 100 characters.
 pub type Gender = female | male | unstated
 
 pub data Person { name: Name, gender: Gender = :unstated, home: Home = "", is_late: Bool = false }
+
+// A post can outlast the people that it names. Someone who has been `removed` from the tree isn't
+// known to be living, so can't be told anything. But they may only have been recorded again, so
+// what was said for them stands, which isn't so for someone who is `late`.
+pub type Life = living | late | removed
+
+pub fn Person.life(self) -> Life {
+  if @is_late { :late } else { :living }
+}

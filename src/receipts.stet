@@ -5,9 +5,9 @@ import ./access { OpenPost }
 import ./gathering { Answer }
 import ./hosting { addressee, Addressee }
 import ./kinship { Kinship, Relative }
+import ./passing_on { check_is_not_late }
 import ./person { PersonId }
 import ./post { Words }
-import ./recording { recorded }
 import ./state { Receipt, RelayedAnswer, State }
 
 export mutation mark_opened(user: User, edit db: State, id: Text) {
@@ -52,7 +52,7 @@ export query guest_list(user: User, db: State, now: Now, id: Text) -> GuestList 
 
   (open, kin) = (access.post(db, user, id), access.family(db, user))
   my_elders = open.post.elders_of(open.reader).filter(elder => {
-    not open.post.awaits(elder) and not db.is_late(elder) and db.own_answer(id, elder) is none
+    not open.post.awaits(elder) and db.life_of(elder) != :late and db.own_answer(id, elder) is none
   })
 
   GuestList {
@@ -82,7 +82,8 @@ spec fn is_rightly_listed(db: State, id: Text, listed: Guest) -> Bool {
 fn guest(db: State, kin: Kinship, open: OpenPost, person: PersonId) -> Guest? {
   claim if result is some(listed) { is_rightly_listed(db, open.id, listed) }
 
-  if db.is_late(person) { return none }
+  // The answer for an elder who was only removed from the tree stands.
+  if db.life_of(person) is :late { return none }
 
   // A spokesperson may have answered, and then been dropped.
   if not open.post.has_reached(person) { return none }
@@ -127,10 +128,7 @@ export mutation answer_for(
 ) {
   open = access.post_to_speak_for(db, user, id, elder)
   check_takes_answers(open.words, start, tx.now)
-  if db.is_late(elder) {
-    fail calls.invalid("{recorded(db, elder).name} has passed on.")
-  }
-
+  check_is_not_late(db, elder)
   if open.post.awaits(elder) {
     fail calls.invalid("You can answer for them once they've heard.")
   }

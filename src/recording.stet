@@ -22,11 +22,6 @@ pub fn recorded(db: State, id: PersonId) -> Person {
   db.people.get(id) else fail calls.not_found("That person isn't in the family tree.")
 }
 
-pub fn check_is_living(db: State, id: PersonId) {
-  person = recorded(db, id)
-  if person.is_late { fail calls.invalid("{person.name} has passed on.") }
-}
-
 export mutation add_person(_: Staff, edit db: State, details: Details) -> PersonId {
   db.add_person(details.to_person())
 }

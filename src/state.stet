@@ -9,7 +9,7 @@ import ./audience_rules { is_addressed }
 import ./gathering { Answer }
 import ./lineage
 import ./paths { Link }
-import ./person { Person, PersonId }
+import ./person { Life, Person, PersonId }
 import ./post { Post, Reply, Spokesperson, Words }
 import ./post_rules
 import ./roles { Role }
@@ -70,14 +70,12 @@ pub fn State.account_of(self, id: PersonId) -> Text? {
   @places.find(it => it.person, id).map(((account_id, _)) => account_id)
 }
 
-// Neither of these is true of someone who has been removed from the tree.
-pub fn State.is_living(self, id: PersonId) -> Bool { @people.get(id)?.is_late == false }
-pub fn State.is_late(self, id: PersonId) -> Bool { @people.get(id)?.is_late == true }
+pub fn State.life_of(self, id: PersonId) -> Life { @people.get(id)?.life() else :removed }
 
 // Those to whom this person can still carry a post.
 pub fn State.elders_to_tell(self, post: Post, id: PersonId) -> List<PersonId> {
-  if not @is_living(id) { return [] }
-  post.elders_of(id).filter(elder => post.awaits(elder) and @is_living(elder))
+  if @life_of(id) != :living { return [] }
+  post.elders_of(id).filter(elder => post.awaits(elder) and @life_of(elder) is :living)
 }
 
 // Whether a saved tie says just what this link does.

@@ -1,7 +1,7 @@
 // The whole family as one plain value, for the code that works out relationships and audiences.
 import unicode
 import ./paths { Link, Step }
-import ./person { Person, PersonId }
+import ./person { Life, Person, PersonId }
 
 // Each recorded tie is two links, one in each direction.
 pub data Tree { people: Map<PersonId, Person>, links: List<Link> }
@@ -40,7 +40,7 @@ pub fn Tree.person(self, id: PersonId) -> Person {
   @people.get(id) else Person { name: "A former relative" }
 }
 
-pub fn Tree.is_living(self, id: PersonId) -> Bool { @people.get(id)?.is_late == false }
+pub fn Tree.life_of(self, id: PersonId) -> Life { @people.get(id)?.life() else :removed }
 
 // Everyone whose name someone else has too, but for its case or spacing.
 pub fn Tree.namesakes(self) -> Set<PersonId> {
