@@ -23,6 +23,15 @@ pub fn members(tree: Tree, groups: [Group]) -> Set<PersonId> {
   Set.of(gathered.filter(id => tree.life_of(id) is :living).sorted())
 }
 
+// A post's host isn't one of its readers.
+pub fn readers_for(tree: Tree, groups: [Group], host: PersonId) -> List<PersonId> {
+  claim every id: PersonId {
+    result.has(id) == (id != host and audience_rules.is_addressed(tree, groups, id))
+  }
+
+  members(tree, groups).keys().filter(id => id != host)
+}
+
 fn members_of(tree: Tree, group: Group) -> List<PersonId> {
   claim every someone: PersonId {
     result.has(someone) == audience_rules.is_in(tree, group, someone)

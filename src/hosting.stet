@@ -1,32 +1,22 @@
 // What a host does: address a post, send it, release it and take it down.
 import calls { Seen }
-import codec
 import server/backend { After, Tx, User }
 import server/private_rows { Private }
 import ./access
-import ./audience { Group }
+import ./addressee { Addressee }
+import ./audience { Group, readers_for }
 import ./audience_rules { is_addressed }
+import ./calling_off { hosts_a_gathering }
 import ./gathering { zone_names }
-import ./kinship { Kinship, Relative }
+import ./ids { random_id }
+import ./kinship { Relative }
 import ./membership
 import ./notices
-import ./passing_on { check_can_be_told, check_is_living }
 import ./person { PersonId }
 import ./post { is_held, Post, Spokesperson, Words }
-import ./recording { recorded }
+import ./spokespeople { can_speak_for, check_can_speak_for }
 import ./state { database, State }
 import ./tree { Tree }
-
-// Someone with no account can be addressed, and finds the news waiting when they join.
-pub data Addressee { relative: Relative, has_account: Bool, is_living: Bool }
-
-pub fn addressee(db: State, kin: Kinship, id: PersonId) -> Addressee {
-  Addressee {
-    relative: kin.relative(id),
-    has_account: db.account_of(id) is not none,
-    is_living: db.life_of(id) is :living,
-  }
-}
 
 // Those who have an account but can't sign in, for either reason. Any relative may host, so any may
 // ask. It's not part of Addressee, since a query that takes `db` can't read the accounts.
@@ -41,14 +31,6 @@ export query locked_out(_: User) -> List<PersonId> {
 
 // Each group takes a search of the tree, so a caller can't send any number of them.
 pub type Groups = List<Group> where it.size <= 50, "Choose at most 50 groups."
-
-pub fn readers_for(tree: Tree, groups: [Group], host: PersonId) -> List<PersonId> {
-  claim every id: PersonId {
-    result.has(id) == (id != host and is_addressed(tree, groups, id))
-  }
-
-  audience.members(tree, groups).keys().filter(id => id != host)
-}
 
 // `left_out` has those who won't get the news, though it's addressed to their descendants.
 pub data Preview {
@@ -96,9 +78,9 @@ export query preview(
   })
 
   Preview {
-    elders: Set.of(elders).map(id => addressee(db, kin, id)),
-    spokespeople: Set.of(spokespeople).map(id => addressee(db, kin, id)),
-    readers: readers.map(id => addressee(db, kin, id)),
+    elders: Set.of(elders).map(id => Addressee(db, kin, id)),
+    spokespeople: Set.of(spokespeople).map(id => Addressee(db, kin, id)),
+    readers: readers.map(id => Addressee(db, kin, id)),
     left_out: kin.relatives(left_out),
   }
 }
@@ -110,9 +92,6 @@ pub data Address {
   elders: List<PersonId>,
   spokespeople: Map<PersonId, PersonId> = Map(),  // by elder
 }
-
-// A gap between counted ids would tell the family that something is being held.
-pub fn random_id() -> Text { codec.hex(Random.bytes(12)) }
 
 export mutation publish(_: User, address: Address, words: Words) -> After<NewPost, Text> {
   claim if succeeds {
@@ -205,28 +184,6 @@ fn check_address(tree: Tree, address: Address, host: PersonId) {
   }
 }
 
-pub spec fn can_speak_for(db: State, id: PersonId, elder: PersonId) -> Bool {
-  id != elder
-    and db.people.row(elder)?.is_late == false
-    and db.people.row(id)?.is_late == false
-    and db.account_of(id) is not none
-}
-
-pub fn check_can_speak_for(db: State, id: PersonId, elder: PersonId) {
-  claim succeeds == can_speak_for(db, id, elder)
-
-  check_can_be_told(db, elder)
-  check_is_living(db, id)
-  name = recorded(db, id).name
-  if id == elder {
-    fail calls.invalid("{name} can't be their own spokesperson.")
-  }
-
-  if db.account_of(id) is none {
-    fail calls.invalid("{name} has no account, so can't be a spokesperson.")
-  }
-}
-
 // If the last elder has acknowledged it meanwhile, it's out already, as the host wanted.
 export mutation release(user: User, edit db: State, edit tx: Tx, id: Text, seen: Seen<Words>) {
   claim notices.mailings() <= 1
@@ -239,13 +196,6 @@ export mutation release(user: User, edit db: State, edit tx: Tx, id: Text, seen:
   if open.post.is_out() { return }
   db.release_post(id, tx.now)
   notices.send_for(db, edit tx, id, open.post)
-}
-
-// `post` is saved under this id, the user is its host, and it has a gathering that hasn't begun.
-pub spec fn hosts_a_gathering(db: State, user: User, id: Str, post: Post, now: Moment) -> Bool {
-  db.posts.row(id) == post and db.places.row(user.id) == post.host and any words: Words {
-    post.says(words) and words.gathers_at() is some(start) and now < start
-  }
 }
 
 export mutation take_down(user: User, edit db: State, edit tx: Tx, id: Text, seen: Seen<Words>) {

@@ -3,9 +3,9 @@ import calls { Seen }
 import text_search
 import server/backend { Now, Tx, User }
 import ./access { OpenPost, Part }
+import ./addressee { Addressee }
 import ./audience
 import ./gathering { Gathering }
-import ./hosting { addressee, Addressee }
 import ./kinship { Kinship, Relative }
 import ./kinship_rules { introduces }
 import ./notices
@@ -145,9 +145,9 @@ pub data Elder { addressee: Addressee, hearing: Hearing, through: Addressee? }
 fn Elder.new(db: State, kin: Kinship, post: Post, id: PersonId) -> Elder {
   through = if post.awaits(id) { post.spokesperson_of(id) } else { post.heard_through.get(id) }
   Elder {
-    addressee: addressee(db, kin, id),
+    addressee: Addressee(db, kin, id),
     hearing: post.hearing(id),
-    through: through.map(spokesperson => addressee(db, kin, spokesperson)),
+    through: through.map(spokesperson => Addressee(db, kin, spokesperson)),
   }
 }
 

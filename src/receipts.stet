@@ -2,8 +2,8 @@
 import calls { Seen }
 import server/backend { Now, Tx, User }
 import ./access { OpenPost }
+import ./addressee { Addressee }
 import ./gathering { Answer }
-import ./hosting { addressee, Addressee }
 import ./kinship { Kinship, Relative }
 import ./passing_on { check_is_not_late }
 import ./person { PersonId }
@@ -21,7 +21,7 @@ pub data Delivery { addressee: Addressee, is_opened: Bool }
 export query deliveries(user: User, db: State, id: Text) -> List<Delivery> {
   (open, kin) = (access.post_to_host(db, user, id), access.family(db, user))
   open.post.recipients().map(person => Delivery {
-    addressee: addressee(db, kin, person),
+    addressee: Addressee(db, kin, person),
     is_opened: db.receipts.has((id, person)),
   })
 }

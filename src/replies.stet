@@ -4,7 +4,7 @@ import server/backend { After, Tx, User }
 import server/private_rows { Private }
 import /share/paging { replies_per_page }
 import ./access
-import ./hosting { random_id }
+import ./ids { random_id }
 import ./kinship { Relative }
 import ./kinship_rules { introduces }
 import ./post { Bookmark, Message, Reply }

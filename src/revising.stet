@@ -2,12 +2,13 @@
 import calls { Edit, Seen }
 import server/backend { Tx, User }
 import ./access
-import ./audience { Group }
-import ./hosting { check_can_speak_for, readers_for }
+import ./audience { Group, readers_for }
+import ./calling_off { hosts_a_gathering }
 import ./kinship { Kinship, Relative }
 import ./notices
 import ./person { PersonId }
 import ./post { Post, Words }
+import ./spokespeople { can_speak_for, check_can_speak_for }
 import ./state { State }
 import ./tree { Tree }
 
@@ -35,15 +36,13 @@ export mutation reword(
   // The guests are told that it's off just when its host removes a gathering that hasn't begun.
   claim before notices.send_for_call_off(after, _, post_id, post) {
     post_id == id
-      and hosting.hosts_a_gathering(old db, user, id, post, old tx.now)
+      and hosts_a_gathering(old db, user, id, post, old tx.now)
       and after.posts.row(id) is some(saved)
       and any words: Words { saved.says(words) and words.gathering is none }
   }
 
   claim if succeeds and result.gathering is none and (old db).posts.row(id) is some(was) {
-    if hosting.hosts_a_gathering(old db, user, id, was, old tx.now) {
-      notices.send_for_call_off called
-    }
+    if hosts_a_gathering(old db, user, id, was, old tx.now) { notices.send_for_call_off called }
   }
 
   open = access.post_to_host(db, user, id)
@@ -135,7 +134,7 @@ export mutation change_spokesperson(
     is_still_held(db, id) and db.posts.row(id)?.spokesperson_of(elder) == named
   }
 
-  claim if succeeds and named is some(person) { hosting.can_speak_for(db, person, elder) }
+  claim if succeeds and named is some(person) { can_speak_for(db, person, elder) }
 
   // The harm to rule out is that what the elders have said is opened to someone else.
   claim if succeeds and (old db).posts.row(id) is some(was) and db.posts.row(id) is some(now) {

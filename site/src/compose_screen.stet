@@ -4,8 +4,9 @@ import drafts
 import editing { Draft }
 import router
 import ../../src/account
+import ../../src/addressee { Addressee }
 import ../../src/family
-import ../../src/hosting { Address, Addressee, Groups, Preview }
+import ../../src/hosting { Address, Groups, Preview }
 import ../../src/person { PersonId }
 import ../../src/post { Words }
 import ./address_fields { Addressing, AudiencePicker, ElderPicker, LeftOut }

@@ -2,8 +2,8 @@
 import avatar { Avatar }
 import text_search
 import widgets/combobox { Option }
+import ../../src/addressee { Addressee }
 import ../../src/family { Listed }
-import ../../src/hosting { Addressee }
 import ../../src/kinship { Relative }
 import ../../src/person { PersonId }
 

@@ -1,8 +1,8 @@
 // What a host sees under an elder who hasn't heard.
 import calls
 import widgets/dialog { Dialog }
+import ../../src/addressee { Addressee }
 import ../../src/family
-import ../../src/hosting { Addressee }
 import ../../src/kinship { Relative }
 import ../../src/news { Story }
 import ../../src/person { PersonId }
