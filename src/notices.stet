@@ -20,15 +20,46 @@ import ./person { PersonId }
 import ./post { Post }
 import ./state { database, State }
 
-data Notice {
+// Why someone is to be mailed.
+type Reason =
+  | their_turn  // The post has reached them, or they have to hear it afresh.
+  | to_carry
+  | new_venue
+  | called_off(host: PersonId)  // The post may be gone when this is sent.
+
+data Notice { post_id: Text, to: PersonId, reason: Reason }
+
+Notice is Json {
+  is_saved = true
+  version = 2
+
+  fn upgrade(take old: NoticeV1) -> Notice {
+    Notice { post_id: old.post_id, to: old.to, reason: old.reason() }
+  }
+}
+
+Reason is Json
+
+// Mail may be waiting in this form, or be in a backup. At most one of its last three was ever set.
+data NoticeV1 {
   post_id: Text,
   to: PersonId,
   is_of_new_venue: Bool = false,
   is_to_carry: Bool = false,
-  called_off_by: PersonId? = none,  // the host, since the post may be gone when this is sent
+  called_off_by: PersonId? = none,
 }
 
-Notice is Json { is_saved = true }
+NoticeV1 is Json
+
+fn NoticeV1.reason(self) -> Reason {
+  if @called_off_by is some(host) { return :called_off(host) }
+  if @is_of_new_venue { return :new_venue }
+  if @is_to_carry { :to_carry } else { :their_turn }
+}
+
+fn Notice.called_off_by(self) -> PersonId? {
+  if @reason is :called_off(host) { host } else { none }
+}
 
 data Notices {}
 
@@ -39,10 +70,10 @@ Notices is jobs.Queue {
 
 // This is the only way that a notice is queued, as main.stet claims.
 fn queue(edit tx: Tx, notice: Notice) {
-  owner = if notice.called_off_by is none {
-    notice.post_id
-  } else {
+  owner = if notice.reason is :called_off(_) {
     call_off_owner(notice.post_id, notice.to)
+  } else {
+    notice.post_id
   }
 
   Notices {}.add(edit tx, owner, notice)
@@ -61,7 +92,9 @@ spec fn has_none_yet(id: PersonId) -> Bool {
 // Tells those whom a post has just reached, and the elders and spokespeople who are being asked
 // afresh. With no `before`, it tells everyone whose turn has come.
 pub fn send_for(db: State, edit tx: Tx, post_id: Str, before: Post?) {
-  claim before queue(_, notice) { has_none_yet(notice.to) and notice.called_off_by is none }
+  claim before queue(_, notice) {
+    has_none_yet(notice.to) and notice.reason is not :called_off(_)
+  }
 
   after = db.posts.get(post_id) else panic("a post is saved before its notices are sent")
   if before is some(was) {
@@ -74,24 +107,44 @@ pub fn send_for(db: State, edit tx: Tx, post_id: Str, before: Post?) {
     invariant every queue(_, notice) returned _ { people[..done].has(notice.to) }
 
     if db.account_of(id) is none { continue }
-    knows = before is some(was) and was.has_reached(id) and (was.awaits(id) or not after.awaits(id))
-    is_to_carry = not after.is_out() and db.elders_to_tell(after, id).any(elder => {
-      not (before is some(was) and was.awaits(elder) and was.spokesperson_of(elder) == id)
-    })
-
-    if is_to_carry or (after.has_reached(id) and not knows) {
-      queue(edit tx, Notice { post_id, to: id, is_to_carry })
+    if is_given_an_elder_to_tell(db, before, after, id) {
+      queue(edit tx, Notice { post_id, to: id, reason: :to_carry })
+    } else if is_given_their_turn(before, after, id) {
+      queue(edit tx, Notice { post_id, to: id, reason: :their_turn })
     }
   }
 }
 
+fn is_given_an_elder_to_tell(db: State, before: Post?, after: Post, id: PersonId) -> Bool {
+  if after.is_out() { return false }
+  db.elders_to_tell(after, id).any(elder => {
+    was = before else return true
+    is_newly_named = was.spokesperson_of(elder) != id
+    is_newly_named or has_to_hear_again(was, after, elder)
+  })
+}
+
+fn is_given_their_turn(before: Post?, after: Post, id: PersonId) -> Bool {
+  if not after.has_reached(id) { return false }
+  was = before else return true
+  is_newly_reached = not was.has_reached(id)
+  is_newly_reached or has_to_hear_again(was, after, id)
+}
+
+// Whether the change cleared their acknowledgment.
+fn has_to_hear_again(was: Post, after: Post, elder: PersonId) -> Bool {
+  after.awaits(elder) and not was.awaits(elder)
+}
+
 // Tells everyone whose turn has come, apart from the host.
 pub fn send_for_new_venue(db: State, edit tx: Tx, post_id: Str, post: Post) {
-  claim before queue(_, notice) { has_none_yet(notice.to) and notice.called_off_by is none }
+  claim before queue(_, notice) {
+    has_none_yet(notice.to) and notice.reason is not :called_off(_)
+  }
 
   for id in post.recipients() {
     if db.account_of(id) is not none and post.has_reached(id) {
-      queue(edit tx, Notice { post_id, to: id, is_of_new_venue: true })
+      queue(edit tx, Notice { post_id, to: id, reason: :new_venue })
     }
   }
 }
@@ -103,7 +156,7 @@ pub fn send_for_call_off(db: State, edit tx: Tx, post_id: Str, post: Post) {
     has_none_yet(notice.to)
       and is_their_turn(post, notice.to)
       and notice.post_id == post_id
-      and notice.called_off_by == post.host
+      and notice.reason == :called_off(post.host)
   }
 
   claim every id: PersonId {
@@ -125,7 +178,7 @@ pub fn send_for_call_off(db: State, edit tx: Tx, post_id: Str, post: Post) {
     }
 
     if db.account_of(id) is not none and post.has_reached(id) {
-      queue(edit tx, Notice { post_id, to: id, called_off_by: post.host })
+      queue(edit tx, Notice { post_id, to: id, reason: :called_off(post.host) })
     }
   }
 }
@@ -155,7 +208,7 @@ pub fn send(mailer: Mailer, site_url: Href, job: jobs.Job<Notice>) {
   }
 
   claim before mail.try_send_smtp(_, _, sent) {
-    (sent.subject == called_off) == (job.value.called_off_by is not none)
+    (sent.subject == called_off) == (job.value.reason is :called_off(_))
   }
 
   claim mail.try_send_smtp.calls.size <= 1
@@ -194,7 +247,7 @@ spec fn is_due(db: State, accounts: members.Members, notice: Notice, sent: smtp.
 
 // Only a call-off outlasts its post. Their turn had come when it was queued.
 spec fn is_still_for_them(db: State, notice: Notice) -> Bool {
-  post = db.posts.row(notice.post_id) else return notice.called_off_by is not none
+  post = db.posts.row(notice.post_id) else return notice.reason is :called_off(_)
   is_their_turn(post, notice.to)
 }
 
@@ -202,13 +255,13 @@ spec fn is_still_for_them(db: State, notice: Notice) -> Bool {
 fn compose(db: State, site_url: Href, notice: Notice) -> (Text, Text)? {
   claim (result is not none)
     == (is_still_for_them(db, notice)
-      and (if notice.is_to_carry and db.posts.row(notice.post_id) is some(saved) {
+      and (if notice.reason is :to_carry and db.posts.row(notice.post_id) is some(saved) {
         saved.is_spokesperson(notice.to) or saved.awaits(notice.to)
       })
       and db.people.row(notice.to)?.is_late == false)
 
   claim if result is some((_, text))
-      and (db.posts.row(notice.post_id)?.host else notice.called_off_by) is some(host_id) {
+      and (db.posts.row(notice.post_id)?.host else notice.called_off_by()) is some(host_id) {
     any host: Relative {
       introduces(db.family_tree(), notice.to, host_id, host)
         and text.starts_with(
@@ -218,7 +271,7 @@ fn compose(db: State, site_url: Href, notice: Notice) -> (Text, Text)? {
   }
 
   claim if result is some((subject, _)) {
-    (subject == called_off) == (notice.called_off_by is not none)
+    (subject == called_off) == (notice.reason is :called_off(_))
   }
 
   // Nobody is asked to carry news unless they speak for someone who is living.
@@ -230,7 +283,7 @@ fn compose(db: State, site_url: Href, notice: Notice) -> (Text, Text)? {
 
   if db.life_of(notice.to) != :living { return none }
   post = db.posts.get(notice.post_id) else {
-    who = introduction(db, notice.to, try notice.called_off_by)
+    who = introduction(db, notice.to, try notice.called_off_by())
     link: Href = "{site_url}/"
     return (
       called_off,
@@ -242,25 +295,29 @@ fn compose(db: State, site_url: Href, notice: Notice) -> (Text, Text)? {
 
   // Someone who has been dropped meanwhile has nothing to be asked, unless they're an elder too.
   is_spokesperson = post.is_spokesperson(notice.to)
-  if notice.is_to_carry and not is_spokesperson and not post.awaits(notice.to) { return none }
+  if notice.reason is :to_carry and not is_spokesperson and not post.awaits(notice.to) {
+    return none
+  }
 
   who = introduction(db, notice.to, post.host)
   link: Href = "{site_url}/news/{notice.post_id}"
-  if notice.called_off_by is not none {
+  if notice.reason is :called_off(_) {
     return (
       called_off,
       "{who} has called off a gathering.\n\n{request_of(db, post, notice.to)}{link}\n",
     )
   }
 
-  if notice.is_of_new_venue {
+  if notice.reason is :new_venue {
     return (
       "A family gathering's place has changed",
       "{who} has changed the place of a gathering.\n\n{link}\n",
     )
   }
 
-  if notice.is_to_carry and is_spokesperson and not has_lost_their_elder(db, post, notice.to) {
+  if notice.reason is :to_carry
+      and is_spokesperson
+      and not has_lost_their_elder(db, post, notice.to) {
     as_elder = if post.awaits(notice.to) { " Please acknowledge it yourself too." } else { "" }
     return (
       to_carry,
@@ -269,7 +326,7 @@ fn compose(db: State, site_url: Href, notice: Notice) -> (Text, Text)? {
   }
 
   // A spokesperson who has nobody left to tell is only told that there's news.
-  is_as_spokesperson = notice.is_to_carry or not post.elders.has(notice.to)
+  is_as_spokesperson = notice.reason is :to_carry or not post.elders.has(notice.to)
   if post.is_out() or (is_as_spokesperson and not post.awaits(notice.to)) {
     return ("Family news", "{who} has news for you.\n\n{link}\n")
   }

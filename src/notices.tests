@@ -360,3 +360,15 @@ test "a request still goes to someone who did as it asks while it waited" with s
     expect mail_to(since, :kwame) == if is_released { [:news] } else { [:hear_first] }
   })
 }
+
+test "mail that an earlier version left waiting keeps its reason" {
+  (fields, reason) = each(
+    ("", Reason.their_turn),
+    (`,"is_of_new_venue":false,"is_to_carry":false,"called_off_by":null`, Reason.their_turn),
+    (`,"is_of_new_venue":true,"is_to_carry":false,"called_off_by":null`, Reason.new_venue),
+    (`,"is_of_new_venue":false,"is_to_carry":true,"called_off_by":null`, Reason.to_carry),
+    (`,"is_of_new_venue":false,"is_to_carry":false,"called_off_by":8`, Reason.called_off(8)),
+  )
+  expect json.decode_saved<Notice>(`{"post_id":"a1","to":9` + fields + "}")
+    == Notice { post_id: "a1", to: 9, reason }
+}
