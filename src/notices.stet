@@ -1,6 +1,5 @@
-// The mail that tells someone that their turn has come, that they're to carry news to an elder, or
-// that a gathering has a new venue or is off. It names the writer, and leaves the news itself to be
-// read after signing in.
+// Who is mailed about each change to a post. The change queues a notice for each of them, which
+// waits for the mail relay. notice_mail.stet then says which mail that becomes.
 import error
 import json { Json }
 import smtp
@@ -12,24 +11,23 @@ import server/private_rows
 import server/saved_state
 import ./access { is_their_turn }
 import ./account_mail
-import ./kinship { Kinship, Relative }
-import ./kinship_rules { introduces }
 import ./mail_settings { Mailer }
 import ./membership
+import ./notice_mail { compose, Heading, is_still_for_them }
 import ./person { PersonId }
 import ./post { Post }
 import ./state { database, State }
 
 // Why someone is to be mailed.
-type Reason =
+pub type Reason =
   | their_turn  // The post has reached them, or they have to hear it afresh.
   | to_carry
   | new_venue
   | called_off(host: PersonId)  // The post may be gone when this is sent.
 
-data Notice { post_id: Text, to: PersonId, reason: Reason }
+pub data Notice { post_id: Text, to: PersonId, reason: Reason }
 
-Notice is Json {
+pub Notice is Json {
   is_saved = true
   version = 2
 
@@ -38,7 +36,7 @@ Notice is Json {
   }
 }
 
-Reason is Json
+pub Reason is Json
 
 // Mail may be waiting in this form, or be in a backup. At most one of its last three was ever set.
 data NoticeV1 {
@@ -49,16 +47,12 @@ data NoticeV1 {
   called_off_by: PersonId? = none,
 }
 
-NoticeV1 is Json
+pub NoticeV1 is Json
 
 fn NoticeV1.reason(self) -> Reason {
   if @called_off_by is some(host) { return :called_off(host) }
   if @is_of_new_venue { return :new_venue }
   if @is_to_carry { :to_carry } else { :their_turn }
-}
-
-fn Notice.called_off_by(self) -> PersonId? {
-  if @reason is :called_off(host) { host } else { none }
 }
 
 data Notices {}
@@ -78,6 +72,8 @@ fn queue(edit tx: Tx, notice: Notice) {
 
   Notices {}.add(edit tx, owner, notice)
 }
+
+// ## Who is told
 
 // Each of these queues at most one notice for a person, and each mutation claims to make one call.
 pub spec fn mailings() -> Int {
@@ -192,6 +188,8 @@ pub fn withdraw_call_off(edit tx: Tx, post_id: Str, people: [PersonId]) {
 // A queue removes jobs by their owner. Each call-off has its own, and a post owns its other mail.
 fn call_off_owner(post_id: Str, to: PersonId) -> Text { "{post_id} off {to}" }
 
+// ## Sending
+
 // Sends the notices until the server stops. account_mail logs what's wrong with the settings.
 pub fn keep_sending() {
   (mailer, site_url) = account_mail.read_settings() catch _ { return }
@@ -208,7 +206,7 @@ pub fn send(mailer: Mailer, site_url: Href, job: jobs.Job<Notice>) {
   }
 
   claim before mail.try_send_smtp(_, _, sent) {
-    (sent.subject == called_off) == (job.value.reason is :called_off(_))
+    (sent.subject == Heading.called_off.subject) == (job.value.reason is :called_off(_))
   }
 
   claim mail.try_send_smtp.calls.size <= 1
@@ -243,123 +241,4 @@ spec fn is_due(db: State, accounts: members.Members, notice: Notice, sent: smtp.
         and not member.disabled
         and not member.invited
     }
-}
-
-// Only a call-off outlasts its post. Their turn had come when it was queued.
-spec fn is_still_for_them(db: State, notice: Notice) -> Bool {
-  post = db.posts.row(notice.post_id) else return notice.reason is :called_off(_)
-  is_their_turn(post, notice.to)
-}
-
-// Returns a subject and a text, or none if the notice has been overtaken, as by a take-down.
-fn compose(db: State, site_url: Href, notice: Notice) -> (Text, Text)? {
-  claim (result is not none)
-    == (is_still_for_them(db, notice)
-      and (if notice.reason is :to_carry and db.posts.row(notice.post_id) is some(saved) {
-        saved.is_spokesperson(notice.to) or saved.awaits(notice.to)
-      })
-      and db.people.row(notice.to)?.is_late == false)
-
-  claim if result is some((_, text))
-      and (db.posts.row(notice.post_id)?.host else notice.called_off_by()) is some(host_id) {
-    any host: Relative {
-      introduces(db.family_tree(), notice.to, host_id, host)
-        and text.starts_with(
-          if host.relation == "" { "{host.name}" } else { "{host.name}, {host.relation}," }
-        )
-    }
-  }
-
-  claim if result is some((subject, _)) {
-    (subject == called_off) == (notice.reason is :called_off(_))
-  }
-
-  // Nobody is asked to carry news unless they speak for someone who is living.
-  claim if result is some((subject, _)) and subject == to_carry {
-    db.posts.row(notice.post_id) is some(saved) and any elder, named in saved.spokespeople {
-      named.id == notice.to and db.people.row(elder)?.is_late == false
-    }
-  }
-
-  if db.life_of(notice.to) != :living { return none }
-  post = db.posts.get(notice.post_id) else {
-    who = introduction(db, notice.to, try notice.called_off_by())
-    link: Href = "{site_url}/"
-    return (
-      called_off,
-      "{who} has called off a gathering.\n\nSee what's still coming up:\n{link}\n",
-    )
-  }
-
-  if not post.has_reached(notice.to) { return none }
-
-  // Someone who has been dropped meanwhile has nothing to be asked, unless they're an elder too.
-  is_spokesperson = post.is_spokesperson(notice.to)
-  if notice.reason is :to_carry and not is_spokesperson and not post.awaits(notice.to) {
-    return none
-  }
-
-  who = introduction(db, notice.to, post.host)
-  link: Href = "{site_url}/news/{notice.post_id}"
-  if notice.reason is :called_off(_) {
-    return (
-      called_off,
-      "{who} has called off a gathering.\n\n{request_of(db, post, notice.to)}{link}\n",
-    )
-  }
-
-  if notice.reason is :new_venue {
-    return (
-      "A family gathering's place has changed",
-      "{who} has changed the place of a gathering.\n\n{link}\n",
-    )
-  }
-
-  if notice.reason is :to_carry
-      and is_spokesperson
-      and not has_lost_their_elder(db, post, notice.to) {
-    as_elder = if post.awaits(notice.to) { " Please acknowledge it yourself too." } else { "" }
-    return (
-      to_carry,
-      "{who} asks you to carry news to an elder.\n\nPlease tell them, and confirm that you have.{as_elder}\n{link}\n",
-    )
-  }
-
-  // A spokesperson who has nobody left to tell is only told that there's news.
-  is_as_spokesperson = notice.reason is :to_carry or not post.elders.has(notice.to)
-  if post.is_out() or (is_as_spokesperson and not post.awaits(notice.to)) {
-    return ("Family news", "{who} has news for you.\n\n{link}\n")
-  }
-
-  (
-    "Family news, for you to hear first",
-    "{who} would like you to hear some news first.\n\nPlease read and acknowledge it:\n{link}\n",
-  )
-}
-
-const called_off = "A family gathering has been called off"
-const to_carry = "Family news, for you to carry to an elder"
-
-// Whether one of their elders has passed on or been removed, and they have nobody else to tell.
-fn has_lost_their_elder(db: State, post: Post, id: PersonId) -> Bool {
-  post.elders_of(id).any(elder => db.life_of(elder) != :living)
-    and db.elders_to_tell(post, id).is_empty()
-}
-
-// A held post that loses its gathering has to be heard again, and the call-off is its only mail.
-fn request_of(db: State, post: Post, id: PersonId) -> Str {
-  if post.is_out() { return "" }
-  match (not db.elders_to_tell(post, id).is_empty(), post.awaits(id)) {
-    (true, true) =>
-      "Please tell your elder, and confirm that you have. Please acknowledge it yourself too.\n"
-    (true, false) => "Please tell your elder, and confirm that you have.\n"
-    (false, true) => "Please read and acknowledge it:\n"
-    (false, false) => ""
-  }
-}
-
-// How a mail to `reader` begins, as in "Ama Boateng, your sister,".
-fn introduction(db: State, reader: PersonId, host: PersonId) -> Text {
-  writer = Kinship(db.family_tree(), reader).relative(host)
-  if writer.relation.is_empty() { writer.name } else { "{writer.name}, {writer.relation}," }
 }
