@@ -1,11 +1,79 @@
-// How a saved post may change. State.rules applies each of these to every change. `before` is none
-// for a new post, `after` is none for one that's taken down, and `actor` is who made the change.
+// How a saved post may change. It's one group of State.rules. `actor` is who made the change.
+import server/saved_state { Tx }
 import server/store
 import ./person { Person, PersonId }
 import ./post { Post }
+import ./state { State }
+
+pub fn keep(before: State, after: State, actor: PersonId?, edit tx: Tx) {
+  kept_hosts = tx.keeps_rule(
+    "only its host writes, edits, releases, readdresses or takes down a post",
+    after.posts.all_changes(before.posts, (_, was, now) => is_left_to_host(was, now, actor)),
+  )
+  proved require kept_hosts
+
+  kept_apart = tx.keeps_rule(
+    "a release, an acknowledgment, or a change of readers or spokespeople, comes with no other",
+    after.posts.all_changes(before.posts, (_, was, now) => decisions_come_alone(was, now)),
+  )
+  proved require kept_apart
+
+  kept_readers = tx.keeps_rule(
+    "no change leaves a post without readers",
+    after.posts.all_changes(before.posts, (_, was, now) => keeps_some_readers(was, now)),
+  )
+  proved require kept_readers
+
+  kept_elders = tx.keeps_rule(
+    "only an elder or their spokesperson acknowledges, and nobody changes which elders were named",
+    after.posts.all_changes(
+      before.posts,
+      (_, was, now) => elders_speak_or_are_spoken_for(was, now, actor),
+    ),
+  )
+  proved require kept_elders
+
+  kept_living = tx.keeps_rule(
+    "only a living elder hears or is given a spokesperson, and only the living say who has heard",
+    after.posts.all_changes(
+      before.posts,
+      (_, was, now) => only_the_living_hear(was, now, actor, before.people),
+    ),
+  )
+  proved require kept_living
+
+  kept_spokespeople = tx.keeps_rule(
+    "a spokesperson changes only while the post is held for their elder, and isn't that elder",
+    after.posts.all_changes(
+      before.posts,
+      (_, was, now) => spokespeople_are_for_awaited_elders(was, now),
+    ),
+  )
+  proved require kept_spokespeople
+
+  kept_words = tx.keeps_rule(
+    "the elders are asked again if a held post is edited",
+    after.posts.all_changes(before.posts, (_, was, now) => edits_are_heard_again(was, now)),
+  )
+  proved require kept_words
+
+  kept_hearing = tx.keeps_rule(
+    "an elder has heard only the words that they acknowledged",
+    after.posts.all_changes(before.posts, (_, was, now) => hearing_follows_the_words(was, now)),
+  )
+  proved require kept_hearing
+
+  kept_out = tx.keeps_rule(
+    "news that has gone out is never held again",
+    after.posts.all_changes(before.posts, (_, was, now) => stays_out(was, now)),
+  )
+  proved require kept_out
+}
+
+// Below, `before` is none for a new post, and `after` is none for one that's taken down.
 
 // All that anyone else can do to a post is add an acknowledgment.
-pub fn is_left_to_host(before: Post?, after: Post?, actor: PersonId?) -> Bool {
+fn is_left_to_host(before: Post?, after: Post?, actor: PersonId?) -> Bool {
   was = before else return after?.host == actor
   now = after else return was.host == actor
   if was.host == actor { return now.host == was.host }
@@ -14,7 +82,7 @@ pub fn is_left_to_host(before: Post?, after: Post?, actor: PersonId?) -> Bool {
 }
 
 // Each of these can show a post to more people, so none may ride along with another change.
-pub fn decisions_come_alone(before: Post?, after: Post?) -> Bool {
+fn decisions_come_alone(before: Post?, after: Post?) -> Bool {
   now = after else return true
   was = before else return now.released_at is none
   if now.released_at != was.released_at {
@@ -55,7 +123,7 @@ pub fn elders_speak_or_are_spoken_for(before: Post?, after: Post?, actor: Person
 }
 
 // Someone who has passed on hears nothing more, is given no spokesperson, and speaks for nobody.
-pub fn only_the_living_hear(
+fn only_the_living_hear(
   before: Post?,
   after: Post?,
   actor: PersonId?,
@@ -72,7 +140,7 @@ pub fn only_the_living_hear(
     })
 }
 
-pub fn spokespeople_are_for_awaited_elders(before: Post?, after: Post?) -> Bool {
+fn spokespeople_are_for_awaited_elders(before: Post?, after: Post?) -> Bool {
   now = after else return true
   was = before else return now.spokespeople.all((elder, it) => now.awaits(elder) and it.id != elder)
   was.spokespeople.all((elder, _) => is_fair_change(was, now, elder))
@@ -84,18 +152,8 @@ fn is_fair_change(was: Post, now: Post, elder: PersonId) -> Bool {
     or (not was.is_out() and was.awaits(elder) and now.spokesperson_of(elder) != elder)
 }
 
-// A spokesperson reads the replies that are dated from their naming on, so that has to be after
-// every reply that's there. One who is given another elder keeps their date.
-pub fn namings_follow_replies(before: Post?, after: Post?, last_reply_at: Moment?) -> Bool {
-  (some(was), some(now)) = (before, after) else return true
-  now.spokespeople.all((_, named) => {
-    was.spokespeople.any((_, earlier) => earlier == named)
-      or if last_reply_at is some(at) { at < named.since } else { true }
-  })
-}
-
 // An elder's acknowledgment can't send out words that they haven't read.
-pub fn edits_are_heard_again(before: Post?, after: Post?) -> Bool {
+fn edits_are_heard_again(before: Post?, after: Post?) -> Bool {
   (some(was), some(now)) = (before, after) else return true
   was.is_out() or now.words == was.words or now.acknowledged.is_empty()
 }
@@ -115,7 +173,7 @@ pub fn hearing_follows_the_words(before: Post?, after: Post?) -> Bool {
   })
 }
 
-pub fn stays_out(before: Post?, after: Post?) -> Bool {
+fn stays_out(before: Post?, after: Post?) -> Bool {
   (some(was), some(now)) = (before, after) else return true
   now.is_out() or not was.is_out()
 }

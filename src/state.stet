@@ -4,6 +4,7 @@ import server/members
 import server/private_rows { Private }
 import server/saved_state
 import server/store
+import ./answer_rules
 import ./audience { Group }
 import ./audience_rules { is_addressed }
 import ./gathering { Answer }
@@ -12,8 +13,10 @@ import ./paths { Link }
 import ./person { Life, Person, PersonId }
 import ./post { Post, Reply, Spokesperson, Words }
 import ./post_rules
+import ./reply_rules
 import ./roles { Role }
 import ./tree { Tree }
+import ./tree_rules
 
 // A tie's key says all that there is to say about it.
 pub data Tie {}
@@ -47,7 +50,7 @@ pub type State {
   // Whom each account belongs to, by the account's id.
   pub places: store.Table<Text, PersonId, store.InMemory, PlaceIndexes> = store.Table(),
   pub people: store.Table<PersonId, Person> = store.Table(),
-  last_person_id: PersonId = 0,
+  pub readonly last_person_id: PersonId = 0,
   pub parentage: store.Table<(PersonId, PersonId), Tie> = store.Table(),  // by parent and child
   pub marriages: store.Table<(PersonId, PersonId), Tie> = store.Table(),  // the lower id first
   pub readonly posts: store.Table<Text, Post> = store.Table(),
@@ -219,7 +222,7 @@ pub fn State.set_spokesperson(edit self, id: Str, elder: PersonId, named: Person
   })
 }
 
-fn State.last_reply_at(self, post_id: Str) -> Moment? {
+pub fn State.last_reply_at(self, post_id: Str) -> Moment? {
   claim every id: Text {
     if @replies.row((post_id, id)) is some(reply) { result is some(at) and reply.at <= at }
   }
@@ -243,7 +246,7 @@ pub fn State.own_answer(self, post_id: Str, id: PersonId) -> Answer? {
   @receipts.get((post_id, id))?.answer
 }
 
-fn State.is_host(self, post_id: Str, someone: PersonId?) -> Bool {
+pub fn State.is_host(self, post_id: Str, someone: PersonId?) -> Bool {
   @posts.get(post_id) is some(post) and post.host == someone
 }
 
@@ -265,194 +268,35 @@ pub State is saved_state.Stored {
   staff_role = Role.organizer.rank()  // The lowest rank for an export that takes `Staff`.
 
   // This runs after every change, and nothing is saved if a rule is broken. Each `proved require`
-  // has the prover show that no mutation could break that rule.
+  // in these groups has the prover show that no mutation could break that rule.
   fn rules(before: State, after: State, edit tx: saved_state.Tx) {
+    // A new table won't compile until it's listed here, so that its rules aren't forgotten.
     State {
-      places,
-      people,
-      last_person_id,
-      parentage,
-      marriages,
-      posts,
-      receipts,
-      relayed,
-      replies,
+      places: _,
+      people: _,
+      last_person_id: _,
+      parentage: _,
+      marriages: _,
+      posts: _,
+      receipts: _,
+      relayed: _,
+      replies: _,
     } = after
 
-    is_organizer = tx.role >= Role.organizer.rank()
+    actor = before.places.get(tx.user_id)
+    tree_rules.keep(before, after, edit tx)
+    post_rules.keep(before, after, actor, edit tx)
+    answer_rules.keep(before, after, actor, edit tx)
+    reply_rules.keep(before, after, actor, edit tx)
 
-    places_stay = places.all_changes(before.places, (_, old_place, new_place) => {
-      is_organizer and (old_place is none or new_place is none)
-    })
-
-    kept_places =
-      tx.keeps_rule("an organizer gives an account its place, which never changes", places_stay)
-    proved require kept_places
-
-    places_are_people = places.all_new_values(
-      before.places,
-      id => id,
-      id => people.has(id) and places.count_by(it => it.person, id) == 1,
-    )
-      and people.all_changes(
-        before.people,
-        (id, _, now) => now is not none or places.count_by(it => it.person, id) == 0,
-      )
-    kept_accounts = tx.keeps_rule(
-      "an account belongs to someone in the tree, who has no other",
-      places_are_people,
-    )
-    proved require kept_accounts
-
-    // Posts name people by id, so a newcomer with a used one would take over someone else's news.
-    ids_are_fresh = last_person_id >= before.last_person_id
-      and people.all_changes(before.people, (id, was, _) => {
-        was is not none or before.last_person_id < id <= last_person_id
-      })
-
-    kept_ids = tx.keeps_rule("a person's id is never used again", ids_are_fresh)
-    proved require kept_ids
-
-    is_tree_unchanged = people.all_changes(before.people, (_, _, _) => false)
-      and parentage.all_changes(before.parentage, (_, _, _) => false)
-      and marriages.all_changes(before.marriages, (_, _, _) => false)
-    kept_tree =
-      tx.keeps_rule("only an organizer changes the family tree", is_tree_unchanged or is_organizer)
-    proved require kept_tree
-
-    has_no_new_loop = parentage.all_changes(before.parentage, (pair, _, tie) => {
+    // This one stays here, beside the invariant that builds on it. The groups' proofs are only
+    // passed on to each mutation while this function has a `proved require` of its own.
+    has_no_new_loop = after.parentage.all_changes(before.parentage, (pair, _, tie) => {
       tie is none or not after.closes_a_loop(pair.0, pair.1)
     })
 
     kept_ancestry = tx.keeps_rule("no new tie makes someone their own ancestor", has_no_new_loop)
     proved require kept_ancestry
-
-    actor = before.places.get(tx.user_id)
-    kept_hosts = tx.keeps_rule(
-      "only its host writes, edits, releases, readdresses or takes down a post",
-      posts.all_changes(before.posts, (_, was, now) => post_rules.is_left_to_host(was, now, actor)),
-    )
-    proved require kept_hosts
-
-    kept_apart = tx.keeps_rule(
-      "a release, an acknowledgment, or a change of readers or spokespeople, comes with no other",
-      posts.all_changes(before.posts, (_, was, now) => post_rules.decisions_come_alone(was, now)),
-    )
-    proved require kept_apart
-
-    kept_readers = tx.keeps_rule(
-      "no change leaves a post without readers",
-      posts.all_changes(before.posts, (_, was, now) => post_rules.keeps_some_readers(was, now)),
-    )
-    proved require kept_readers
-
-    kept_elders = tx.keeps_rule(
-      "only an elder or their spokesperson acknowledges, and nobody changes which elders were named",
-      posts.all_changes(
-        before.posts,
-        (_, was, now) => post_rules.elders_speak_or_are_spoken_for(was, now, actor),
-      ),
-    )
-    proved require kept_elders
-
-    kept_living = tx.keeps_rule(
-      "only a living elder hears or is given a spokesperson, and only the living say who has heard",
-      posts.all_changes(
-        before.posts,
-        (_, was, now) => post_rules.only_the_living_hear(was, now, actor, before.people),
-      ),
-    )
-    proved require kept_living
-
-    kept_spokespeople = tx.keeps_rule(
-      "a spokesperson changes only while the post is held for their elder, and isn't that elder",
-      posts.all_changes(
-        before.posts,
-        (_, was, now) => post_rules.spokespeople_are_for_awaited_elders(was, now),
-      ),
-    )
-    proved require kept_spokespeople
-
-    kept_namings = tx.keeps_rule(
-      "a spokesperson's naming is dated after every earlier reply",
-      posts.all_changes(
-        before.posts,
-        (id, was, now) => post_rules.namings_follow_replies(was, now, before.last_reply_at(id)),
-      ),
-    )
-    proved require kept_namings
-
-    kept_words = tx.keeps_rule(
-      "the elders are asked again if a held post is edited",
-      posts.all_changes(before.posts, (_, was, now) => post_rules.edits_are_heard_again(was, now)),
-    )
-    proved require kept_words
-
-    kept_hearing = tx.keeps_rule(
-      "an elder has heard only the words that they acknowledged",
-      posts.all_changes(
-        before.posts,
-        (_, was, now) => post_rules.hearing_follows_the_words(was, now),
-      ),
-    )
-    proved require kept_hearing
-
-    kept_out = tx.keeps_rule(
-      "news that has gone out is never held again",
-      posts.all_changes(before.posts, (_, was, now) => post_rules.stays_out(was, now)),
-    )
-    proved require kept_out
-
-    only_own_receipts = receipts.all_changes(before.receipts, (key, _, now) => {
-      key.1 == actor or (now is none and before.is_host(key.0, actor))
-    })
-
-    kept_receipts = tx.keeps_rule("nobody answers in someone else's name", only_own_receipts)
-    proved require kept_receipts
-
-    only_spokespeople_relay = relayed.all_changes(before.relayed, (key, _, now) => match now {
-      some(given) => given.through == actor
-        and before.posts.get(key.0) is some(post)
-        and post.spokesperson_of(key.1) == actor
-        and not post.awaits(key.1)
-        and before.people.get(key.1)?.is_late != true
-        and before.own_answer(key.0, key.1) is none
-      none => before.is_host(key.0, actor)
-    })
-
-    kept_relayed = tx.keeps_rule(
-      "only their spokesperson answers for an elder, who has heard, and hasn't answered or passed on",
-      only_spokespeople_relay,
-    )
-    proved require kept_relayed
-
-    only_own_replies = replies.all_changes(before.replies, (key, was, now) => match now {
-      some(reply) => was is none and reply.writer == actor
-      none => was?.writer == actor or before.is_host(key.0, actor)
-    })
-
-    kept_replies = tx.keeps_rule(
-      "a reply is its writer's, and only they or the host can remove it",
-      only_own_replies,
-    )
-    proved require kept_replies
-
-    held_replies_are_marked = replies.all_changes(before.replies, (key, _, now) => {
-      now?.is_among_elders != false or before.posts.get(key.0)?.is_out() == true
-    })
-
-    kept_marks =
-      tx.keeps_rule("a reply to a held post is marked as among the elders", held_replies_are_marked)
-    proved require kept_marks
-
-    replies_follow_namings = replies.all_changes(before.replies, (key, _, now) => {
-      (some(reply), some(post)) = (now, posts.get(key.0)) else return true
-      post.spokespeople.all((_, named) => named.since <= reply.at)
-    })
-
-    kept_dates =
-      tx.keeps_rule("a reply is dated no earlier than its post's namings", replies_follow_namings)
-    proved require kept_dates
   }
 
   // A new release also tests these on all the rows that it starts with.
