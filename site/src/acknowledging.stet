@@ -4,7 +4,8 @@ import calls
 import icons { Icon }
 import widgets/toasts
 import ../../src/kinship { Relative }
-import ../../src/news { FullStory }
+import ../../src/news { FullStory, Story }
+import ./stories
 import ./tapping { elder_taps }
 
 pub view Acknowledging(full: FullStory, taps: elder_taps) {
@@ -39,6 +40,19 @@ pub view Acknowledging(full: FullStory, taps: elder_taps) {
   }
 }
 
+table ElderAdvice | text: Str {
+  released        | "It has since been released to the family, but you can still acknowledge it."
+  last_to_hear    | "The wider family will see it as soon as you acknowledge it."
+  one_of_several  | "The wider family will see it once every named elder has acknowledged it."
+  done            | "There's nothing left for you to acknowledge."
+}
+
+fn elder_advice(story: Story) -> ElderAdvice {
+  if not story.needs_my_acknowledgment { return :done }
+  if not stories.is_held(story) { return :released }
+  if story.awaited == 1 { :last_to_hear } else { :one_of_several }
+}
+
 view Acknowledge(full: FullStory, taps: elder_taps, on.press) {
   live story = full.story
   live decision = calls.deciding_on(@story.words)
@@ -54,15 +68,7 @@ view Acknowledge(full: FullStory, taps: elder_taps, on.press) {
     <h2 class="fact">
       <Icon name={icons.crown}/>"{@story.writer.name} wanted you to hear this first"
     </h2>
-    <OneOf
-      texts={[
-        "It has since been released to the family, but you can still acknowledge it.",
-        "The wider family will see it as soon as you acknowledge it.",
-        "The wider family will see it once every named elder has acknowledged it.",
-        "There's nothing left for you to acknowledge.",
-      ]}
-      shown={if @story.needs_my_acknowledgment { min(@story.awaited, 2) } else { 3 }}
-    />
+    <OneOf texts={ElderAdvice.all.map(it => it.text)} shown={elder_advice(@story).text}/>
     label = "I have heard this news"
     if @story.needs_my_acknowledgment {
       <button class="primary" on.click={await acknowledge(event)}>{label}</button>
@@ -70,6 +76,17 @@ view Acknowledge(full: FullStory, taps: elder_taps, on.press) {
       <Settled full={full} elder={full.reader} label={label}/>
     }
   </div>
+}
+
+table SpokespersonAdvice | text: Str {
+  released               | "It has since been released to the family, but you can still tell them and confirm it."
+  held                   | "Tell them first, and then confirm it here. That counts as their acknowledgment."
+  done                   | "There's nobody left for you to tell."
+}
+
+fn spokesperson_advice(story: Story) -> SpokespersonAdvice {
+  if story.to_tell.is_empty() { return :done }
+  if stories.is_held(story) { :held } else { :released }
 }
 
 view Confirm(full: FullStory, listed: [Relative], taps: elder_taps, on.press) {
@@ -87,12 +104,8 @@ view Confirm(full: FullStory, listed: [Relative], taps: elder_taps, on.press) {
   <div class="notice stack acknowledge">
     <h2 class="fact"><Icon name={icons.crown}/>"This news is yours to carry"</h2>
     <OneOf
-      texts={[
-        "It has since been released to the family, but you can still tell them and confirm it.",
-        "Tell them first, and then confirm it here. That counts as their acknowledgment.",
-        "There's nobody left for you to tell.",
-      ]}
-      shown={if @to_tell.is_empty() { 2 } else { min(@story.awaited, 1) }}
+      texts={SpokespersonAdvice.all.map(it => it.text)}
+      shown={spokesperson_advice(@story).text}
     />
     for elder in listed {
       label = "I have told {elder.distinct_name}"
@@ -106,9 +119,9 @@ view Confirm(full: FullStory, listed: [Relative], taps: elder_taps, on.press) {
 }
 
 // Takes the room of the longest, so that what's below stays put when another is shown.
-view OneOf(texts: [Str], shown: Int) {
+view OneOf(texts: [Str], shown: Str) {
   <div class="one-of">
-    for i, text in texts key i { <p class.unshown={i != shown}>{text}</p> }
+    for i, text in texts key i { <p class.unshown={text != shown}>{text}</p> }
   </div>
 }
 

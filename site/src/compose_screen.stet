@@ -140,7 +140,7 @@ view Addressees(people: [Addressee], locked_out: [PersonId]) {
   for person in people key person.relative.id {
     <div class="person-row">
       <NameTag relative={person.relative} target="_blank"/>
-      if obstacle(person, locked_out) is some(words) { <span class="badge">{words}</span> }
+      if obstacle(person, locked_out) is some(found) { <span class="badge">{found.badge}</span> }
     </div>
   }
 }

@@ -4,6 +4,7 @@ import locale
 import time
 import ../../src/gathering { Gathering }
 import ../../src/news { Story, Upcoming }
+import ./stories
 
 pub view WhenAndWhere(gathering: Gathering, starts_at: Moment?) {
   <div class="gathering">
@@ -38,7 +39,7 @@ pub view ComingUp(gatherings: [Upcoming]) {
 // What a host is told before they call a gathering off.
 pub fn call_off_warning(story: Story) -> Text {
   warning = "Its guests will be mailed that the gathering is called off."
-  if story.awaited == 0 { return warning }
+  if not stories.is_held(story) { return warning }
   "{warning} While it's held, that's only the elders and any spokespeople."
 }
 

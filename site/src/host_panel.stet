@@ -41,7 +41,9 @@ view Deliveries(deliveries: [Delivery], locked_out: [PersonId]) {
           if delivery.is_opened {
             <span class="badge success">"Opened"</span>
           } else {
-            <span class="badge">{obstacle(delivery.addressee, locked_out) else "Not yet"}</span>
+            <span class="badge">
+              {obstacle(delivery.addressee, locked_out)?.badge else "Not yet"}
+            </span>
           }
         </div>
       }

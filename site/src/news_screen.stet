@@ -7,6 +7,7 @@ import ../../src/news { PageNumber, Story }
 import ./gathering_views { ComingUp, WhenAndWhere }
 import ./layout { Shell }
 import ./relatives { NameTag }
+import ./stories
 
 view NewsScreen(edit search: Text = "", edit page: PageNumber = 1) at "/" in Shell {
   live me = await Server.account.me()
@@ -75,7 +76,7 @@ view StoryCard(story: Story) {
         <Icon name={icons.crown}/>
         <b>"Open this to carry it to {locale.list(story.to_tell.map(it => it.name))}"</b>
       </p>
-    } else if story.awaited > 0 {
+    } else if stories.is_held(story) {
       <p class="fact stage">
         <Icon name={icons.hourglass}/>"Held for {story.awaited.with_noun("elder", "elders")}"
       </p>

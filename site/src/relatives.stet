@@ -15,10 +15,15 @@ pub view NameTag(relative: Relative, ...a) {
   </a>
 }
 
-// What keeps someone from answering, in the words of their badge.
-pub fn obstacle(person: Addressee, locked_out: [PersonId]) -> Text? {
-  if not person.has_account { return "No account" }
-  if locked_out.has(person.relative.id) { "Can't sign in" } else { none }
+// What keeps someone from signing in to answer.
+pub table Obstacle | badge: Str {
+  no_account       | "No account"
+  locked_out       | "Can't sign in"
+}
+
+pub fn obstacle(person: Addressee, locked_out: [PersonId]) -> Obstacle? {
+  if not person.has_account { return :no_account }
+  if locked_out.has(person.relative.id) { :locked_out } else { none }
 }
 
 pub fn could_speak_for(everyone: [Listed], elder: PersonId?) -> List<Listed> {

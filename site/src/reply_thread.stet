@@ -10,6 +10,7 @@ import ../../src/news { FullStory }
 import ../../src/post { Bookmark, Message }
 import ../../src/replies { PageOfIds, ShownReply, Thread }
 import ./relatives { NameTag }
+import ./stories
 
 // `opening` is what the screen came with. Which replies are shown is always one answer from the
 // server, so none can be doubled or skipped, and one that's removed goes from any page.
@@ -102,10 +103,10 @@ view ReplyRow(post_id: Str, reply: ShownReply, circle: Str) {
 data Writing { text: Message, is_among_elders: Bool = false }
 
 view ReplyForm(full: FullStory) {
-  live is_held = full.story.awaited > 0
+  live is_held = stories.is_held(full.story)
 
   // The box stays as it is if the post goes out meanwhile, and from one reply to the next.
-  var starts_private = full.story.awaited > 0
+  var starts_private = stories.is_held(full.story)
   var draft = Draft<Writing>.blank().preset((edit new) => new.is_among_elders.set(@starts_private))
 
   fn send(writing: Writing) {

@@ -7,11 +7,12 @@ import ../../src/receipts
 import ../../src/revising
 import ./gathering_views { call_off_warning }
 import ./layout { FormButtons, Shell }
+import ./stories
 import ./words_fields { WordsFields }
 
 view RewordScreen(id: Text) at "/news/{id}/edit" in Shell {
   live full = await Server.news.one(id)
-  live is_held = @full.story.awaited > 0
+  live is_held = stories.is_held(@full.story)
   live decision = calls.deciding_on(@is_held)
 
   // As part of the form's key, this keeps what was typed for the elders from being put back after a

@@ -8,7 +8,8 @@ import ../../src/news { Story }
 import ../../src/person { PersonId }
 import ../../src/revising
 import ./layout { FormButtons }
-import ./relatives { could_speak_for, PersonField }
+import ./relatives { could_speak_for, obstacle, PersonField }
+import ./stories
 
 pub view SpokespersonControls(
   story: Story,
@@ -27,10 +28,11 @@ pub view SpokespersonControls(
 
   if not is_living {
     <small class="danger spokesperson-controls">"{elder.name} can no longer be told."</small>
-  } else if current is some(spokesperson) and hindrance(spokesperson, locked_out) is some(words) {
-    <small class="danger spokesperson-controls">"{spokesperson.relative.name} {words}."</small>
+  } else if current is some(spokesperson)
+      and why_not_confirm(spokesperson, locked_out) is some(why) {
+    <small class="danger spokesperson-controls">{why}</small>
   }
-  if story.awaited == 0 or (current is none and not is_living) { return }
+  if not stories.is_held(story) or (current is none and not is_living) { return }
   <div class="row spokesperson-controls">
     if current is none {
       <button
@@ -64,11 +66,15 @@ pub view SpokespersonControls(
   }
 }
 
-// What keeps a spokesperson from confirming.
-fn hindrance(spokesperson: Addressee, locked_out: [PersonId]) -> Text? {
-  if not spokesperson.has_account { return "has no account" }
-  if not spokesperson.is_living { return "has passed on" }
-  if locked_out.has(spokesperson.relative.id) { "can't sign in" } else { none }
+// The host is given one reason. A late spokesperson couldn't confirm even if they could sign in.
+fn why_not_confirm(spokesperson: Addressee, locked_out: [PersonId]) -> Text? {
+  name = spokesperson.relative.name
+  match obstacle(spokesperson, locked_out) {
+    some(:no_account) => "{name} has no account."
+    _ if not spokesperson.is_living => "{name} has passed on."
+    some(:locked_out) => "{name} can't sign in."
+    none => none
+  }
 }
 
 view Choosing(elder: Relative, on.choose: PersonId, on.close) {

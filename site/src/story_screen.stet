@@ -14,6 +14,7 @@ import ./news_screen { Byline }
 import ./relatives { NameTag, obstacle }
 import ./reply_thread { ReplyThread }
 import ./spokesperson_controls { SpokespersonControls }
+import ./stories
 import ./tapping
 
 view StoryScreen(id: Text) at "/news/{id}" in Shell {
@@ -21,7 +22,7 @@ view StoryScreen(id: Text) at "/news/{id}" in Shell {
   live guest_list = await Server.receipts.guest_list(id)
   live thread = await Server.replies.list(id, none)
   live story = @full.story
-  live taps = tapping.elder_taps()
+  live taps = tapping.elder_taps(".letter")
 
   task mark_opened {
     run while @story.is_new
@@ -32,6 +33,7 @@ view StoryScreen(id: Text) at "/news/{id}" in Shell {
   <title>{@story.words.headline}</title>
   <div class="with-aside">
     <div class="stack">
+      // `taps` finds this by its class, and needs every button for an elder to be below it.
       <article class="card letter">
         <Byline story={@story}/>
         <h1>{@story.words.headline}</h1>
@@ -65,7 +67,7 @@ view HostsAside(full: FullStory) {
 }
 
 view Elders(full: FullStory, locked_out: [PersonId] = []) {
-  live awaited = full.story.awaited
+  live is_held = stories.is_held(full.story)
 
   if full.elders.is_empty() { return }
   <article class="card stack elders">
@@ -73,9 +75,9 @@ view Elders(full: FullStory, locked_out: [PersonId] = []) {
       <h2>
         if full.my_part is :reader { "Elders who have heard" } else { "The elders hear first" }
       </h2>
-      if @awaited > 0 {
+      if @is_held {
         <p>
-          "{full.elders.size - @awaited} of {full.elders.size} acknowledged. The wider family can't see this yet."
+          "{full.elders.size - full.story.awaited} of {full.elders.size} acknowledged. The wider family can't see this yet."
         </p>
       } else if full.was_released {
         <p>"The host released this to the family without waiting."</p>
@@ -95,7 +97,7 @@ view Elders(full: FullStory, locked_out: [PersonId] = []) {
         />
       }
     }
-    if full.my_part is :host and @awaited > 0 { <ReleaseButton story={full.story}/> }
+    if full.my_part is :host and @is_held { <ReleaseButton story={full.story}/> }
   </article>
 }
 
@@ -114,8 +116,8 @@ view ElderRow(elder: Elder, locked_out: [PersonId]) {
       <span class="badge">"{@heard} before the edit"</span>
     } else if elder.through is some(through) {
       <span class="badge warning">"Waiting for {through.relative.name}"</span>
-    } else if obstacle(elder.addressee, locked_out) is some(words) {
-      <span class="badge">{words}</span>
+    } else if obstacle(elder.addressee, locked_out) is some(found) {
+      <span class="badge">{found.badge}</span>
     } else {
       <span class="badge warning">"Waiting"</span>
     }
