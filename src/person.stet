@@ -9,7 +9,8 @@ pub type Name = Text
 
 pub type Home = Text where it.char_count() <= 100, "Keep this to 100 characters."
 
-// This only chooses between words such as mother, father and parent.
+// This chooses between words such as mother, father and parent. It also decides who is in an
+// abusua, which passes only through a parent who is recorded as female.
 pub type Gender = female | male | unstated
 
 pub data Person { name: Name, gender: Gender = :unstated, home: Home = "", is_late: Bool = false }

@@ -122,7 +122,9 @@ pub fn elders_speak_or_are_spoken_for(before: Post?, after: Post?, actor: Person
   })
 }
 
-// Someone who has passed on hears nothing more, is given no spokesperson, and speaks for nobody.
+// Someone who has passed on, or been removed, hears nothing more, is given no spokesperson, and
+// can't say that an elder has heard. Their account can still answer for one, as answer_rules.stet
+// allows.
 fn only_the_living_hear(
   before: Post?,
   after: Post?,

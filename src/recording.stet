@@ -7,6 +7,8 @@ import ./paths { Link, Step }
 import ./person { Gender, Home, Name, Person, PersonId }
 import ./state { State }
 
+// A Person as the page reads and writes one. It's apart from the saved type, so that a field that's
+// added there isn't shown to everyone, or set by a form, unless it's added here too.
 pub data Details { name: Name, gender: Gender = :unstated, home: Home = "", is_late: Bool = false }
 
 pub fn Details.new(saved: Person) -> Details {
