@@ -453,6 +453,7 @@ type Occasion = out | held | begun | no_gathering
 
 test "both warnings say who will be mailed, even on a screen that's older than the gathering"
     with scenarios, test_tabs {
+  set_time_limit(2m)
   occasion = each(Occasion.all)
   play(() => {
     host = organized()

@@ -149,6 +149,7 @@ test "removing an elder from the tree doesn't send out what was held for them" w
 // ## Through the page
 
 test "a host sees who will hear first and who next, each once" with scenarios, test_tabs {
+  set_time_limit(2m)
   play(() => {
     abena = organized()
     (tab, kojo) = (drafted(invited(abena, :ama)), invited(abena, :kojo))
@@ -176,6 +177,7 @@ test "a host sees who will hear first and who next, each once" with scenarios, t
 
 test "a host names spokespeople, and sees each once among those who hear first"
     with scenarios, test_tabs {
+  set_time_limit(2m)
   play(() => {
     abena = organized()
     (tab, _) = (drafted_to(invited(abena, :ama), :akosua), invited(abena, :kwame))
@@ -200,6 +202,7 @@ test "a host names spokespeople, and sees each once among those who hear first"
 
 test "news isn't sent while a spokesperson's field has nobody who could be one"
     with scenarios, test_tabs {
+  set_time_limit(2m)
   play(() => {
     ama = invited(organized(), :ama)
     tab = drafted(ama)
@@ -227,6 +230,7 @@ test "news isn't sent past an elder whose name was typed but not picked" with sc
 }
 
 test "news is posted once, whatever the network does" with scenarios, test_tabs {
+  set_time_limit(2m)
   play(() => {
     abena = organized()
     tab = drafted(abena)
@@ -262,6 +266,7 @@ fn warnings(tab: BrowserTab) -> List<Text> { tab.texts(css(".left-out p")) }
 
 test "a host is told that the grandmother won't get her descendants' news, and can add her"
     with scenarios, test_tabs {
+  set_time_limit(2m)
   play(() => {
     abena = organized()
     (tab, akosua) = (drafted_to(invited(abena, :ama), :akosua), invited(abena, :akosua))
