@@ -1,79 +1,79 @@
 # News Through the Family
 
-An announcement board for one family. A host addresses news by kinship, as to a grandmother's descendants and their spouses, and can name elders who should hear it first. A spokesperson can carry it to an elder, and bring back their word. Everyone else sees it when those elders have acknowledged it, with the writer introduced as "your mother's brother". A post can invite people to a gathering, which each sees in their own time zone, and it takes answers and replies. If the host calls the gathering off, its guests are mailed.
+This is an announcement board for one family. It addresses news by kinship, lets chosen elders hear it first, and tells each reader how the writer is related, as in "your mother's brother".
 
-## Starting it
-It's written in Stet, and needs Node 22.15 or later.
+- An **organizer** records who is whose parent or spouse, and invites people. Nobody joins without an invitation, and everyone who has joined sees the tree.
+- Any relative can write a post, and is then its **host**. They address it to groups, such as a grandmother's descendants and their spouses, and the people in those groups are its **readers**.
+- An **elder** is someone whom the host names to hear that post first. They acknowledge it by pressing a button.
+- A **spokesperson** is a relative whom the host names to carry the news to an elder, such as one who has no account. They confirm when they've told the elder, and that counts as the elder's acknowledgment.
+- A post is **held** until every elder has acknowledged it, or its host **releases** it without waiting. Only the host, the elders and the spokespeople can see a held post. Afterwards it's **out**, and its readers are mailed.
 
-    ADMIN_EMAIL=you@example.com ADMIN_PASSWORD=… stet run --watch
+A post takes replies. It can also invite people to a **gathering**, such as an outdooring, which each sees in their own time zone and can answer. If the host calls it off, the guests are mailed.
 
-Open http://127.0.0.1:8081 and sign in. You're the organizer: add yourself and your relatives under Family, and invite them under Invitations. With no mail settings, each mail is printed in the terminal.
+## Sharing your first news
+The program is written in Stet, and needs Node 22.15 or later. In this example you're Ama, and your mother Efua should hear of a birth before your brother Kojo does.
 
+1. Start it from this folder. The first build takes a few minutes. Each mail is printed in the terminal, and the data is saved in data/.
+
+       ADMIN_EMAIL=ama@example.com ADMIN_PASSWORD=outdooring-2027 stet run
+
+2. Open http://127.0.0.1:8080, and sign in with that address and password. You're the organizer.
+3. Under **Family**, press **Add a person**, and add Ama Boateng, who is female. On her page, press **This is me** and **Yes, I am**.
+4. Press **Add a parent**, and add Efua Owusu, who is female. Follow her name to her page, press **Add a child**, and add Kojo Owusu, who is male.
+5. Under **Invitations**, invite Efua as efua@example.com and Kojo as kojo@example.com. The terminal prints a link for each. Open each in another browser or browser profile, so that all three stay signed in. Choose a password there, and sign in.
+6. As Ama, go to **News** and press **Share news**. Write the headline "A girl!" and a message. Under "Who is it for?", leave "Descendants and their spouses" and pick Efua Owusu. Pick her under "Should any elders hear first?" too, and press **Send to the elders first**.
+7. The post is now held. Kojo's screen says "No news has reached you yet.", and only Efua is mailed.
+8. As Efua, open "A girl!" and press **I have heard this news**. The post appears on Kojo's screen, from "your sister", and the terminal prints his mail: "Ama Boateng, your sister, has news for you."
+
+## Limits that a family could trip on
+- **An organizer has to be trusted.** They could invite their own address in someone's place, and read, acknowledge or release that person's news. If that person hadn't joined, nothing would show it.
+- **Only a host can change their post.** If they can't sign in, nobody can release it or call its gathering off. A gathering can also pass while its post is held, and the invitation still goes out afterwards.
+- **Mail can be lost without the host knowing.** It's given up after three days of failed tries, or at once if the relay refuses it for good, as for a full mailbox. Only the server's log says so.
+- **A new time is mailed only as "has news for you",** though it clears everyone's answers. Removing a gathering that's over sends the same mail, and erases who came and who opened the post.
+- **A post's groups can't be changed.** After a change to the tree, its host can press "Update who gets this". A guest who then loses the post isn't told, even of a later call-off. The update is refused for good if a group other than "One person" is built on someone who has been removed, and the organizer who removes them isn't warned.
+- **A mother has to be recorded as female** for her line to be in an abusua, which is the group for a mother's line. A new person's gender starts as "Not stated".
+- **A time zone is offered by a bare name,** which the post doesn't show. "Norfolk" is Norfolk Island, and "Victoria" is in Australia.
+- **An invitation lasts a week,** and still shows as "Invited" once it has expired.
+- **A guest list has the elders before the other guests,** which can hint at one whom the host didn't wait for.
+- **A post can have 50 groups.** With more, the page only says that nobody is in the audience. A headline can have 120 characters, a venue 200, and a message or a reply 5,000.
+
+## What's proved and what's tested
+These are proved of the server, for every request:
+- A post's words go only to its host, its elders and their current spokespeople, and to its readers once it's out. A reply that's private, or was written while the post was held, never goes to the other readers.
+- When a post is sent, its readers are exactly the living people in its groups, apart from the host. No change leaves it without readers.
+- Only its host edits a post, releases it, takes it down, or changes its readers or spokespeople. Editing a held post clears its acknowledgments, and a post that's out is never held again.
+- Only an elder or their spokesperson acknowledges for that elder, only for the words that they saw, and only while both are living. A spokesperson's word is never given as the elder's own.
+- A mail about a post goes only to someone whose turn has come, and the code that sends it can't read the news. No change queues two mails for one person. A call-off is queued just when a host takes down or removes a gathering that hasn't begun.
+- No page of a reader's news has a post twice, and each writer is labeled by a shortest connection.
+- Only an organizer changes the tree, and nobody becomes their own ancestor.
+
+The proofs take Stet's store, sign-in and mail client on trust. They say nothing of the page, of a call that panics, or of rows that another version saved, though a new version tests the saved tree for a loop before it starts.
+
+Everything else here is only tested, and that includes these:
+- Nobody else can even tell that a held post or a private reply exists. No test compares how long the server takes to answer.
+- A fair request is accepted, and "Update who gets this" saves the new list of readers.
+- Each mail is sent when it should be, with the right words, and a call-off drops its post's older mail. Nothing ensures that a mail arrives. A crash can repeat one, and one that's being sent just then can arrive after a call-off.
+- A gathering begins at the right moment for its time zone.
+- The page works, even with stale screens, lost replies, namesakes and second taps.
+- The server copes with a family of 1,000 with 3,000 posts, and with a post that has 9,000 replies.
+
+## Working on it
+NOTES.md has the rules, and AGENTS.md says where things go. The server is in src/, where post.stet, access.stet and state.stet are the files to read first. The page is in site/.
+
+    stet run --watch        # rebuilds as you edit, on port 8081, so put that port in a mail's link
     stet prove              # proves the claims
-    stet test --scripts     # runs the tests, and the built server with a family of 1,000 and a long thread
+    stet test --scripts     # runs the tests, including those of the built server
 
-NOTES.md has the rules in words. In the code, start at src/post.stet, src/access.stet and src/state.stet. The page is in site/.
-
-## What's proved
-- **Whose turn it is.** A post's words can only be read through one function. It gives them to the host, the elders and their current spokespeople, to the post's readers once every elder has acknowledged it or it has been released, and to nobody else.
-- **Who its readers are.** When a post is sent, its readers are exactly the living people in its groups, apart from the host, going by the saved tree. Only its host can change them. "Update who gets this" works them out afresh by the same rule, but that its list replaces the old one is only tested. No change leaves a post without readers, and no update is made if one of its groups, other than "One person", is built on someone who has been removed. src/audience_rules.stet says who is in each kind of group.
-- **What only a host can do.** Only its host can write, edit, release or take down a post, or change its spokespeople. None of those happens as a side effect of another request. A new post is saved with the words, the elders and the spokespeople that its host sent, and nobody changes which elders were named.
-- **When a post goes out.** Only an elder, or their spokesperson at that moment, acknowledges for that elder. An acknowledgment, a spokesperson's confirmation or a release is for the very words that its sender saw. Editing a held post clears its acknowledgments. It stays held when it's edited, or its readers or spokespeople change. An edit that was meant for a held post is refused once that's out. A post that's out is never held again.
-- **Spokespeople.** One is living and has an account when they're named, and isn't their own elder. They're changed only while the post is held and that elder hasn't heard. They can't confirm for an elder who has passed on, and whichever of the two spoke first stands. Only they answer a gathering for the elder, and only if the elder has heard and hasn't answered. A confirmation or an answer of theirs is never given as the elder's own, and names the one who gave it.
-- **Someone who has passed on.** An elder is marked as having heard only while they're living, and only from a living person's account. One who has passed on is given no spokesperson, and nobody answers for them. No guest list has anyone who has passed on, or asks after them. A mail is headed "for you to carry to an elder" only if its reader speaks for someone who is living. The rest of what a mail asks is only tested.
-- **What an elder has heard.** An elder is given as "Heard" from when they or their spokesperson acknowledge a post until its words change, and as "Heard before the edit" once they've changed on a post that's out. That holds even if the server's clock is set back.
-- **Who is left out.** If a post is for someone's descendants, and that person is living and wouldn't get it, the preview warns the host. It warns of nobody else.
-- **Long threads.** The server sends the text of at most 50 replies at a time, and only replies that the reader may see. A page has fewer than 50, or has no "Show earlier replies", only if the reader has been given every reply that they may see.
-- **Replies among the elders.** A reply that's saved while its post is held, or that's sent as private, is private for good. Its text goes only to the host, the elders and their current spokespeople, and any other reply's only to those who can see the post. Someone who is only a spokesperson gets just the replies that are dated from their naming on. A change of spokesperson opens no existing reply to anyone, and hides no later one from the person named, even if the server's clock is set back.
-- **Who may be mailed.** A mail about a post goes to one address, that of someone whose turn has come and whose account is in use. Only a call-off is sent once its post is gone. No change queues two mails for one person. The code that sends it can't read the news, and nothing else sends mail but the code for choosing a password.
-- **Calling a gathering off.** A call-off mail is queued when a host takes down or removes a gathering that hasn't begun, and at no other time. It's queued for everyone else who has an account and whose turn has come, and for nobody whose turn hasn't. No other mail has its subject. When a gathering begins, by its time zone, is only tested.
-- **One copy, labeled by the shortest connection.** No page of a reader's news has a post twice. The writer of each post and reply that they're shown is labeled by a shortest path through the saved ties, in the words that src/kinship_rules.stet gives it. The search for it always ends.
-- **Nobody is their own ancestor.** The saved ties have no loop at first, or after any change. The test for a loop objects only to real ones.
-- **Who changes the rest.** Only an organizer changes the tree or gives an account its place. That place is someone in the tree who has no other account, and a removed person's id is never given to anyone else. Nobody replies in another's name, or gives an answer as another's own.
-
-### Where the proofs stop
-- They take Stet's store, sign-in and mail client on trust, and say nothing of a call that panics.
-- They end at what the server replies, and don't cover the page.
-- No other file can call the mutations that edit, release, readdress, acknowledge, confirm or delete a post, or change its spokespeople, and no code can make up what a caller saw with `Seen.of`. But a new mutation in the same file, as beside `hosting.release`, could pass on what its own caller saw. None does.
-- A post's host, readers and times aren't wrapped as its words are, so it's the tests that keep a query from showing those.
-- Nothing proves that a mail arrives, or that it's still true when it does. Mail goes in any order, and one that's being sent just as a gathering is called off may still go, and arrive after the call-off. A mail is given up after three days of failed tries, or at once if the relay refuses it for good, as for a full mailbox. Only the server's log says so.
-- A mail is judged by the data that was read just before it was sent, or if its post is gone, by whose turn it was when it was queued. Its text is proved to begin with the writer's label where it's composed, and only tested from there on.
-- They're about this program's changes, and not about rows that another version saved.
-
-## What's checked as it runs
-Each rule in `State.rules` is tested on every change, as well as proved. A new version tests the saved ties for a loop before it starts, and that's the only rule that it tests on old rows.
-
-## What's only tested
-- That nobody can even tell that there's a held post, a private reply, a reply from before they were named, a spokesperson whom they aren't to be told of, or a post that isn't for them. The tests play a scene with and without one, and compare what every route sends. Another checks that an open screen is sent nothing. None compares how long a reply takes.
-- That a fair request is accepted, and a stale one refused, and that an edit saves the words that were sent.
-- That a thread shows its newest replies in order, each once and with no gaps, and has the button only if there's more to see.
-- Who is shown as "Can't sign in", and to whom.
-- That a spokesperson who is given another elder keeps the replies that they had, and which answers are left off a guest list once a spokesperson is dropped or a held post is edited.
-- That a person is mailed when their turn comes, when they're named as a spokesperson, and about a new time or place, and that the host gets none.
-- That a queued mail is sent, and only once. A crash just as a mail is sent can repeat it, with the same Message-ID, which many mailboxes then hide.
-- That a call-off drops all of its post's mail that was still waiting, and no other post's.
-- That a waiting call-off is withdrawn if its post has a gathering again, or its reader loses the post, and not otherwise. One that's being sent just then still goes.
-- That a reader's list has all of their news, its order, pages and search, and the labels of anyone but a writer.
-- Invitations, the rest of gatherings and all of the page, with stale screens, races, lost replies and restarts.
-- That a second tap on one spot speaks for no other elder, in Chromium, at a phone's width and a wide screen's.
-- That namesakes read differently wherever a person is picked, invited or managed.
-- That the page offers nothing that's refused for someone who has passed on, that it all works again once their record is put right, and that a host is told why an update is refused.
-- That typing which the page puts back is still for the same people.
-- That every query answers for a family of 1,000 with 3,000 posts of the longest kind, that one person can speak for 998 elders, that their gathering can be called off, that such a post's readers can be updated, and that a post with 9,000 such replies can be read to its start and taken down.
-
-src/model.tests plays generated steps in a post's life against a plain model, src/replies.tests does the same for an open thread, and src/drawn_family.tests gives audiences and labels a model on generated families. The access test can't make up a post to the whole family, and says so. The tests of what nobody can tell cover one.
-
-An organizer chooses whose address is whose, so has to be trusted. A dishonest one could invite their own address in an elder's, a spokesperson's or a host's place, read that person's news, and acknowledge or release it. If that person had joined, they'd find themselves locked out. If not, the organizer can remove the account again, and the post just shows "Heard".
-
-## Parts of Stet that it leaves
-The family chart is plain lists. A row of extra/tree_view is one item on one line, where the chart needs couples and a column for each generation. extra/zoomable would shrink the names to fit a phone, where the chart reflows. There are no uploads, since this copy of Stet has no package to take the location out of a baby's photo.
+It leaves out three of Stet's parts. The family chart is plain lists, since extra/tree_view has no room for couples, and extra/zoomable would shrink the names on a phone. There are no uploads, since this copy of Stet has no package to take the location out of a baby's photo.
 
 ## Putting it online
-Stet's pages are experimental, and `stet doc KNOWN.pages` lists their known bugs.
+Stet's web pages are still experimental, so try the app in the browsers that your family uses.
 
-For a hosting service, run `stet release --verify --target x86_64-linux-gnu` and then `stet deploy docker`, which adds a Dockerfile and out/backup. Ship everything in out/, and give it these settings. `stet doc DEPLOY BACKUPS` has the rest.
-- HOST=0.0.0.0 serves other machines, and PORT is 8080 by default. HOSTS lists the names that people call it by, separated by commas, such as notes.example.com or a router's nas.lan or nas.fritz.box. The server refuses any other, apart from an address or a local name such as localhost.
+For a hosting service, run `stet release --verify --target x86_64-linux-gnu` and then `stet deploy docker`, which adds a Dockerfile and out/backup. The `--verify` and the second command need Stet's extra tools, which are a separate download. Ship everything in out/, and run out/main with these settings.
+- HOST=0.0.0.0 serves other machines, and PORT is 8080 by default. HOSTS lists the names that people call it by, separated by commas, such as news.example.com. The server refuses any other, apart from an address or a local name such as localhost.
 - STET_BEHIND_PROXY=https says that a proxy in front of it handles TLS. With no proxy, as on a local network, set it to `none`. Passwords and cookies then travel unencrypted.
-- DATA is the folder that it saves in, which has to be on a disk that lasts. After the first start, set DATA_THERE=1, so that it won't start empty if that disk is missing. Back it up with `out/backup --from FOLDER --to NEW_FOLDER`, and never with cp.
-- ADMIN_EMAIL and ADMIN_PASSWORD add an organizer. Use an address that's yours, since its mail can reset the password. If no organizer can sign in, a new address adds another.
-- SMTP is the mail relay's HOST:PORT, and SMTP_LOGIN is user:password@HOST if it needs a login. MAIL_FROM is the sender's address, and SITE_URL is where a mail's links lead.
+- DATA is the folder that it saves in, which has to be on a disk that lasts. After the first start, set DATA_THERE=1, so that it won't start empty if that disk is missing.
+- ADMIN_EMAIL and ADMIN_PASSWORD add an organizer. Use a password of your own, and an address that's yours, since its mail can reset the password. If no organizer can sign in, a new address adds another.
+- SMTP is the mail relay's HOST:PORT, and SMTP_LOGIN is user:password@HOST if it needs a login. MAIL_FROM is the sender's address, and SITE_URL is where a mail's links lead. If SMTP is set and either of those two is missing, the server starts but mails nobody, and its log warns only of invitations and passwords.
+
+Back the data up with `out/backup --from FOLDER --to NEW_FOLDER`, and never with cp. Take a backup before you move to a new version, since an older one may not read what that saves.

@@ -1,15 +1,9 @@
-import test_tabs { BrowserTab, css }
+import test_tabs { css }
 import server/scenarios
 import ./helpers/mensahs { invited, organized, signed_in, Who }
+import ./helpers/screens { add_by_form }
 import ./main { play }
 import ./recording { Details }
-
-fn add_by_form(tab: BrowserTab, button: Str, name: Str, gender: Str) {
-  tab.click(button)
-  tab.type("Full name", name)
-  tab.type("Gender", gender)
-  tab.click("Add")
-}
 
 test "an organizer starts from nothing, and is told why a loop is refused"
     with scenarios, test_tabs {

@@ -10,6 +10,13 @@ pub fn sign_in_by_form(tab: BrowserTab, name: Str, password: Str) {
   tab.click("Sign in")
 }
 
+pub fn add_by_form(tab: BrowserTab, button: Str, name: Str, gender: Str) {
+  tab.click(button)
+  tab.type("Full name", name)
+  tab.type("Gender", gender)
+  tab.click("Add")
+}
+
 pub fn drafted(host: TestClient) -> BrowserTab { drafted_to(host, :efua) }
 
 // It's for that person's descendants and their spouses.
