@@ -24,7 +24,7 @@ There are none.
 - The shortest connection has the fewest parent and spouse ties, so an uncle who is also your father-in-law is "your wife's father". Of two that are as short, the one through fewer marriages wins.
 - Wherever a person is picked, invited, managed or spoken for, one who shares a name, but for its case or spacing, reads as "Efua Owusu (your father's sister, London, no. 4)".
 - A person with an account can't be removed from the tree, and an account that's in use has to be disabled before it's removed. Organizers can demote or disable each other, but not themselves.
-- Someone who has passed on still connects the others. They can't be addressed, invited, named as an elder or a spokesperson, spoken for or put on a guest list, and nobody is asked to tell them. What they had heard stands until a held edit, and their spokesperson can be dropped. Putting the record right undoes all this, and mails nobody.
+- Someone who has passed on still connects the others. They can't be addressed, invited, named as an elder or a spokesperson, spoken for or put on a guest list, and nobody is asked to tell them. What they had heard stands until a held edit, and otherwise the post waits to be released. Their spokesperson can be dropped. Putting the record right undoes all this, and mails nobody.
 - The account of someone who has passed on works until it's disabled. It can't acknowledge or confirm, but can still answer a gathering for a living elder.
 - An elder who has been removed from the tree can't be told or given a spokesperson either. But they can still be answered for, as "A former relative", since they may only have been recorded again.
 
@@ -38,7 +38,7 @@ There are none.
 - An elder needn't be in the audience or have an account, but can't be the host. The preview advises a spokesperson for one who can't acknowledge, unless they have one who can sign in.
 - An elder has at most one spokesperson, who can be any other living relative with an account, even the host. One person may speak for several, and keeps the post once it's out.
 - Whichever of an elder's acknowledgment and their spokesperson's confirmation comes first stands. Either can follow a release.
-- The wider family is shown only the elders who have heard, and only the spokespeople through whom they did. Until then, the others see "Waiting for Abena Mensah".
+- The wider family is shown only the elders who have heard, and only the spokespeople through whom they did. The host, the elders and the spokespeople also see "Waiting for Abena Mensah".
 - Only a host is shown that a spokesperson has passed on, or that someone who hasn't yet heard or opened the post "Can't sign in". That covers both a disabled account and an invitation that hasn't been accepted. Any relative can learn it from a preview.
 - Each elder's button keeps its place while the screen is open. If a button for one elder moves under a spot that was tapped for another, a tap there is refused until the reader scrolls.
 
@@ -46,7 +46,7 @@ There are none.
 - A reader's list has what awaits their acknowledgment or confirmation first, and then what reached them most recently. A post reaches someone who is added or named later at that time, and is marked "Edited" only for those whom it had reached before the edit.
 - A host sees who has opened their post, with each spokesperson once, and isn't in that list.
 - A post shows the newest 50 replies that its reader may see, oldest first, and "Show earlier replies" brings 50 more. Once that has been pressed, new replies push none off the screen.
-- The host, the elders and the spokespeople can still reply among themselves once a post is out. A dropped spokesperson's replies stay.
+- The host, the elders and the spokespeople can still reply among themselves once a post is out. The note on such a reply mentions spokespeople if the post has any. A dropped spokesperson's replies stay.
 - A reply can't be edited. Its writer or the host can remove it. Nothing limits how many posts or replies a relative writes.
 - Unsent news or a reply is kept on the writer's device, with who it was for, even after they sign out. An edit that was typed while its post was held isn't put back in the form once the post is out.
 
@@ -57,7 +57,7 @@ There are none.
 - A host calls a gathering off by taking its post down, or removing it in an edit, before it has begun. They're warned first that the guests will be mailed.
 
 ### Mail
-- Mail goes only to someone who is living, can sign in and still has the post when it's sent, and never to the host. It names the writer, and links to the post, or to the list of news if that's gone.
+- Mail goes only to someone who is living, can sign in and hasn't lost the post when it's sent, and never to the host. It names the writer, and links to the post, or to the list of news if that's gone.
 - Each person is mailed when their turn comes, and an elder again if an edit clears their acknowledgment. A new time is mailed to everyone whose turn has come, and so is a new venue, if the post is out and the gathering hasn't begun. If both change, they get only the mail for the time.
 - While a post is held, a spokesperson is asked to carry it when they're named, when its time changes, and when an edit clears their elder's acknowledgment. A waiting request isn't sent if they're dropped. If their elder has passed on or been removed, and they have nobody else to tell, they get plain "Family news" instead.
-- A call-off goes to everyone whose turn has come, whatever they answered, in place of all that post's other mail. For a held post it asks the elders and spokespeople to hear it again, and the wider family never gets one. A waiting call-off outlasts a take-down, but is withdrawn if the post has a gathering again. No other take-down mails anyone.
+- A call-off goes to everyone whose turn has come, whatever they answered, in place of all that post's other mail. The wider family never gets one for a held post. If that post stays, the call-off also asks its elders to acknowledge it, and their spokespeople to carry it. A waiting call-off is the only mail that outlasts a take-down, and is withdrawn if the post has a gathering again. No other take-down mails anyone.

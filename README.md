@@ -13,7 +13,7 @@ A post takes replies. It can also invite people to a **gathering**, such as an o
 ## Sharing your first news
 The program is written in Stet, and needs Node 22.15 or later. In this example you're Ama, and your mother Efua should hear of a birth before your brother Kojo does.
 
-1. Start it from this folder. The first build takes a few minutes. Each mail is printed in the terminal, and the data is saved in data/.
+1. Start it from this folder. The first build can take a few minutes. Each mail is printed in the terminal, and the data is saved in data/.
 
        ADMIN_EMAIL=ama@example.com ADMIN_PASSWORD=outdooring-2027 stet run
 
@@ -42,14 +42,14 @@ These are proved of the server, for every request:
 - A post's words go only to its host, its elders and their current spokespeople, and to its readers once it's out. A reply that's private, or was written while the post was held, never goes to the other readers.
 - When a post is sent, its readers are exactly the living people in its groups, apart from the host. No change leaves it without readers.
 - Only its host edits a post, releases it, takes it down, or changes its readers or spokespeople. Editing a held post clears its acknowledgments, and a post that's out is never held again.
-- Only an elder or their spokesperson acknowledges for that elder, only for the words that they saw, and only while both are living. A spokesperson's word is never given as the elder's own.
-- A mail about a post goes only to someone whose turn has come, and the code that sends it can't read the news. No change queues two mails for one person. A call-off is queued just when a host takes down or removes a gathering that hasn't begun.
+- An elder is marked as having heard only while they're living, only by themselves or a living spokesperson of theirs, and only for the words that this person saw. A spokesperson's word is never given as the elder's own.
+- A mail about a post goes only to someone who may see it, or for a call-off, who could before it was taken down. The code that sends it can't read the news. No change queues two mails for one person. A call-off is queued just when a host takes down or removes a gathering that hasn't begun.
 - No page of a reader's news has a post twice, and each writer is labeled by a shortest connection.
 - Only an organizer changes the tree, and nobody becomes their own ancestor.
 
 The proofs take Stet's store, sign-in and mail client on trust. They say nothing of the page, of a call that panics, or of rows that another version saved, though a new version tests the saved tree for a loop before it starts.
 
-Everything else here is only tested, and that includes these:
+These are only tested:
 - Nobody else can even tell that a held post or a private reply exists. No test compares how long the server takes to answer.
 - A fair request is accepted, and "Update who gets this" saves the new list of readers.
 - Each mail is sent when it should be, with the right words, and a call-off drops its post's older mail. Nothing ensures that a mail arrives. A crash can repeat one, and one that's being sent just then can arrive after a call-off.
